@@ -1,0 +1,4 @@
+// The state of the whole workbench. This module knows nothing about the screen or the keys.
+import ./editor { Editor }
+
+pub data App { editor: Editor }

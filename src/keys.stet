@@ -1,0 +1,28 @@
+// What each key does.
+import extra/term_ui as ui
+import extra/tui { Key, Mods }
+import ./app { App }
+import ./grid { Letter }
+
+// Returns false if the key means nothing.
+pub fn press(edit app: App, key: Key, mods: Mods) -> Bool {
+  match (key, mods) {
+    (:char(char), :plain) if letter_of(char) is some(letter) => app.editor.type_letter(letter)
+    (:left, :plain) => app.editor.move(-1, 0)
+    (:right, :plain) => app.editor.move(1, 0)
+    (:up, :plain) => app.editor.move(0, -1)
+    (:down, :plain) => app.editor.move(0, 1)
+    (:char(' '), :plain) => app.editor.turn()
+    (:backspace, :plain) => app.editor.backspace()
+    (:delete, :plain) => app.editor.erase()
+    (:char('q'), :ctrl) => ui.quit()
+    else => return false
+  }
+
+  true
+}
+
+fn letter_of(char: Char) -> Letter? {
+  byte = try u8.of(Int(char))
+  Letter.of(byte.upper_ascii())
+}

@@ -1,0 +1,64 @@
+// These tests press keys in a Session, which runs the view with no terminal.
+import ./editor { Editor }
+import ./grid { Grid }
+
+const up = "\x1b[A"
+const down = "\x1b[B"
+const right = "\x1b[C"
+const left = "\x1b[D"
+const delete = "\x1b[3~"
+const backspace = "\x7f"
+
+type Bench { app: App, session: ui.Session }
+
+fn Bench.new(take grid: Grid, size: (Int, Int) = (100, 30)) -> Bench {
+  Bench { app: App { editor: Editor.new(grid) }, session: ui.Session.new(size) }
+}
+
+fn Bench.frame(edit self) -> tui.Frame {
+  @session.render((edit provider) => with ui.View = edit provider { show(edit @app) })
+}
+
+// Types the keys, and returns the text on the screen.
+fn Bench.press(edit self, typed: Str) -> Text {
+  @session.send_keys(typed, uses_alt: false)
+  @frame().text()
+}
+
+fn Bench.rows(self) -> Text { @app.editor.grid.rows().join("/") }
+
+test "letters go across, and down after Space" {
+  var bench = Bench(Grid(3, 3))
+  _ = bench.press("caT ten")
+  expect bench.rows() == "CAT/..E/..N"
+}
+
+test "the arrows stop at the edges" {
+  var bench = Bench(Grid(3, 2))
+  _ = bench.press("{up}{left}a{down}{down}{right}{right}b")
+  expect bench.rows() == "A../..B"
+}
+
+test "Backspace takes back what was typed, and Delete stays where it is" {
+  var bench = Bench(Grid(3, 2))
+  _ = bench.press("cat{backspace}{backspace}")
+  expect bench.rows() == "C../..."
+  _ = bench.press("{left}{delete}{backspace}o")
+  expect bench.rows() == "O../..."
+}
+
+test "the grid grows to fill the terminal" {
+  var bench = Bench(Grid(3, 3), size: (100, 30))
+  expect bench.press("").lines().count(line => line.contains("┼") or line.contains("·")) == 5
+  expect bench.press("").lines().count(line => not line.is_blank()) >= 27
+}
+
+test "a grid that doesn't fit scrolls to the cursor" {
+  var bench = Bench(Grid(99, 99), size: (80, 24))
+  expect bench.press(right.repeat(98) + down.repeat(98) + "z").contains("Z")
+}
+
+test "any size of terminal can be drawn" (columns: u8, rows: u8) {
+  var bench = Bench(Grid(15, 15), size: (Int(columns), Int(rows)))
+  expect bench.press("a").lines().size <= rows
+}
