@@ -12,6 +12,7 @@ const ink: Color = :numbered(16)
 const line_style = Style { color: :numbered(245), background: paper }
 const number_style = Style { color: :numbered(238), background: paper }
 
+pub const block_style = Style { color: :numbered(238), background: :numbered(234) }
 pub const plain_style = Style { color: ink, background: paper }
 
 // Squares of more than one row have lines between them, and one more line closes the grid.

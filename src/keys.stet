@@ -6,6 +6,14 @@ import ./grid { Letter }
 
 // Returns false if the key means nothing.
 pub fn press(edit app: App, key: Key, mods: Mods) -> Bool {
+  app.notice.clear()
+  edit_grid(edit app, key, mods) catch refusal {
+    app.notice = refusal.message
+    true
+  }
+}
+
+fn edit_grid(edit app: App, key: Key, mods: Mods) -> Bool {
   match (key, mods) {
     (:char(char), :plain) if letter_of(char) is some(letter) => app.editor.type_letter(letter)
     (:left, :plain) => app.editor.move(-1, 0)
@@ -13,6 +21,10 @@ pub fn press(edit app: App, key: Key, mods: Mods) -> Bool {
     (:up, :plain) => app.editor.move(0, -1)
     (:down, :plain) => app.editor.move(0, 1)
     (:char(' '), :plain) => app.editor.turn()
+    (:tab, :plain) => app.editor.skip_slots(1)
+    (:tab, :shift) => app.editor.skip_slots(-1)
+    (:char('.' | '#'), :plain) => app.editor.toggle_block()
+    (:char('%'), :plain) => app.editor.change_mirror()
     (:backspace, :plain) => app.editor.backspace()
     (:delete, :plain) => app.editor.erase()
     (:char('q'), :ctrl) => ui.quit()

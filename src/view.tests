@@ -1,4 +1,5 @@
 // These tests press keys in a Session, which runs the view with no terminal.
+import ./drawn { grid_of, picture_of }
 import ./editor { Editor }
 import ./grid { Grid }
 
@@ -25,7 +26,7 @@ fn Bench.press(edit self, typed: Str) -> Text {
   @frame().text()
 }
 
-fn Bench.rows(self) -> Text { @app.editor.grid.rows().join("/") }
+fn Bench.rows(self) -> Text { picture_of(@app.editor.grid) }
 
 test "letters go across, and down after Space" {
   var bench = Bench(Grid(3, 3))
@@ -49,8 +50,9 @@ test "Backspace takes back what was typed, and Delete stays where it is" {
 
 test "the grid grows to fill the terminal" {
   var bench = Bench(Grid(3, 3), size: (100, 30))
-  expect bench.press("").lines().count(line => line.contains("┼") or line.contains("·")) == 5
-  expect bench.press("").lines().count(line => not line.is_blank()) >= 27
+  lines = bench.press("").lines().map(line => Text(line))
+  expect lines.count(line => line.contains("┼") or line.contains("·")) == 5
+  expect lines.count(line => line.contains("│" + " ".repeat(17) + "│")) >= 21
 }
 
 test "a grid that doesn't fit scrolls to the cursor" {
@@ -61,4 +63,26 @@ test "a grid that doesn't fit scrolls to the cursor" {
 test "any size of terminal can be drawn" (columns: u8, rows: u8) {
   var bench = Bench(Grid(15, 15), size: (Int(columns), Int(rows)))
   expect bench.press("a").lines().size <= rows
+}
+
+test "a block is mirrored until the mirror is turned off" {
+  var bench = Bench(Grid(4, 3))
+  expect bench.press(".").contains("Mirror: half turn") and bench.rows() == "#.../..../...#"
+  expect bench.press("%{down}.").contains("left to right") and bench.rows() == "#.../#..#/...#"
+  expect bench.press("%#").contains("Mirror: off") and bench.rows() == "#.../...#/...#"
+}
+
+test "typing stops at a block, and doesn't replace one" {
+  var bench = Bench(grid_of("..#./...."))
+  expect bench.press("abc{right}d").contains("is a block") and bench.rows() == "AC#./...."
+}
+
+test "Tab and Shift-Tab go through the entries in the order of their clues" {
+  var bench = Bench(grid_of("#at/one"))
+  expect bench.press("").contains("no entry here")
+  for name in ["1 Across (2)", "3 Across (3)", "1 Down (2)", "2 Down (2)", "1 Across (2)"] {
+    expect bench.press("\t").contains(name)
+  }
+
+  expect bench.press("\x1b[Z").contains("2 Down")
 }

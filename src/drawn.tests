@@ -1,0 +1,16 @@
+// Lets tests draw a grid as text.
+import ./grid { Grid, Letter }
+
+// Reads rows such as "ca.#/....", where # is a block and a dot is an empty square.
+pub fn grid_of(picture: Str) -> Grid {
+  rows = picture.split('/').list()
+  var drawn = Grid.new(rows[0].size, rows.size)
+  for at, byte in rows.join("").bytes {
+    if byte == '#' { drawn.toggle_block(at, :off) }
+    if Letter.of(byte.upper_ascii()) is some(letter) { drawn.write(at, letter) }
+  }
+
+  drawn
+}
+
+pub fn picture_of(drawn: Grid) -> Text { drawn.rows().join("/") }
