@@ -40,6 +40,9 @@ pub fn Editor.change_mirror(edit self) { @mirror = @mirror.next }
 
 pub fn Editor.toggle_block(edit self) { @grid.toggle_block(@cursor.at, @mirror) }
 
+// Returns true if the entry is now locked.
+pub fn Editor.toggle_lock(edit self) -> Bool { @grid.toggle_lock(@cursor.at, @cursor.direction) }
+
 pub fn Editor.type_letter(edit self, letter: Letter) {
   @grid.write(@cursor.at, letter)
   if @grid.open_after(@cursor.at, @cursor.direction) is some(next) { @cursor.at = next }
@@ -47,9 +50,9 @@ pub fn Editor.type_letter(edit self, letter: Letter) {
 
 pub fn Editor.erase(edit self) { @grid.write(@cursor.at, none) }
 
-// Erases the letter under the cursor, or if there's none, the one before it.
+// Erases the letter under the cursor. If there's none that can be erased, it steps back first.
 pub fn Editor.backspace(edit self) {
-  if @grid.squares[@cursor.at].letter() is none {
+  if @grid.squares[@cursor.at] is not :filled(_, :unlocked) {
     @cursor.at = @grid.open_before(@cursor.at, @cursor.direction) else return
   }
 

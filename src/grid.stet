@@ -4,7 +4,31 @@
 pub type Side = Int where 2 <= it <= 99
 
 pub type Letter = u8 where 'A' <= it <= 'Z'
-pub type Square = block | empty | filled(Letter)
+pub type Square = block | empty | filled(Letter, Lock)
+
+// Which of a square's entries have locked it. Unlocking one entry mustn't free a letter that a
+// locked entry crosses.
+pub table Lock | holds_across: Bool | holds_down: Bool {
+  unlocked     | false              | false
+  across       | true               | false
+  down         | false              | true
+  both         | true               | true
+}
+
+fn Lock.holds(self, direction: Direction) -> Bool {
+  if direction == :across { @holds_across } else { @holds_down }
+}
+
+table Lock.changed(self, direction: Direction, is_locking: Bool) -> Lock {
+  :unlocked or :across | :across | true  => :across
+  :unlocked or :across | :across | false => :unlocked
+  :down or :both       | :across | true  => :both
+  :down or :both       | :across | false => :down
+  :unlocked or :down   | :down   | true  => :down
+  :unlocked or :down   | :down   | false => :unlocked
+  :across or :both     | :down   | true  => :both
+  :across or :both     | :down   | false => :across
+}
 
 pub table Direction | columns: Int | rows: Int | title: Str {
   across            | 1            | 0         | "Across"
@@ -23,12 +47,16 @@ pub fn Direction.turned(self) -> Direction {
 }
 
 pub fn Square.letter(self) -> Letter? {
-  if self is :filled(letter) { letter } else { none }
+  if self is :filled(letter, _) { letter } else { none }
 }
+
+pub fn Square.is_locked(self) -> Bool { self is :filled(_, lock) and lock != :unlocked }
 
 // Why an edit wasn't made.
 pub table Refusal | message: Str {
   is_block        | "That square is a block. Press . to remove it."
+  is_locked       | "A locked letter is in the way. Press ! on its entry to unlock it."
+  nothing_to_lock | "There are no letters here to lock."
 }
 
 pub type Grid {
@@ -36,6 +64,16 @@ pub type Grid {
   pub readonly height: Side,
   pub readonly squares: List<Square>,
 } where squares.size == width * height
+  // No edit changes a locked letter.
+  claim every method { keeps_locked_letters(old @squares, @squares) }
+
+pub spec fn keeps_locked_letters(before: [Square], after: [Square]) -> Bool {
+  after.size == before.size and every at in 0..before.size {
+    if before[at] is :filled(letter, lock) and lock != :unlocked {
+      after[at] is :filled(kept, _) and kept == letter
+    }
+  }
+}
 
 pub fn Grid.new(width: Side, height: Side) -> Grid {
   Grid { width, height, squares: List.filled(width * height, Square.empty) }
@@ -83,20 +121,43 @@ pub fn Grid.twin(self, at: Size, mirror: Mirror) -> Size {
 
 // Adds or removes a block, and makes its twin match.
 pub fn Grid.toggle_block(edit self, at: Size, mirror: Mirror) {
-  is_adding = @squares[at] is not :block
-  for each in [at, @twin(at, mirror)] {
-    if is_adding {
-      @squares[each] = :block
-    } else if @squares[each] is :block {
-      @squares[each] = :empty
-    }
+  claim if fails { @squares == old @squares }
+  claim if succeeds { (@squares[at] is :block) != (old @squares[at] is :block) }
+  claim if succeeds {
+    (@squares[@twin(at, mirror)] is :block) == (@squares[at] is :block)
+  }
+
+  twin = @twin(at, mirror)
+  if @squares[at] is :block {
+    @squares[at] = :empty
+    if @squares[twin] is :block { @squares[twin] = :empty }
+  } else {
+    if @squares[at].is_locked() or @squares[twin].is_locked() { fail Refusal.is_locked }
+    (@squares[at], @squares[twin]) = (:block, :block)
   }
 }
 
 // Puts a letter in a square, or with none, empties it.
 pub fn Grid.write(edit self, at: Size, letter: Letter?) {
   if @squares[at] is :block { fail Refusal.is_block }
-  @squares[at] = if letter is some(written) { :filled(written) } else { :empty }
+  if @squares[at].letter() == letter { return }
+  if @squares[at].is_locked() { fail Refusal.is_locked }
+  @squares[at] = if letter is some(written) { :filled(written, :unlocked) } else { :empty }
+}
+
+// Locks the letters of the entry through `at`, or unlocks them if it has locked them all already.
+// Returns true if it locked them.
+pub fn Grid.toggle_lock(edit self, at: Size, direction: Direction) -> Bool {
+  run = @run_through(at, direction)
+  if run.all(each => @squares[each].letter() is none) { fail Refusal.nothing_to_lock }
+  is_locking = run.any(each => @squares[each] is :filled(_, lock) and not lock.holds(direction))
+  for each in run {
+    if @squares[each] is :filled(letter, lock) {
+      @squares[each] = :filled(letter, lock.changed(direction, is_locking))
+    }
+  }
+
+  is_locking
 }
 
 // Returns a line for each row, with # for a block and a dot for an empty square.

@@ -25,6 +25,11 @@ fn edit_grid(edit app: App, key: Key, mods: Mods) -> Bool {
     (:tab, :shift) => app.editor.skip_slots(-1)
     (:char('.' | '#'), :plain) => app.editor.toggle_block()
     (:char('%'), :plain) => app.editor.change_mirror()
+    (:char('!'), :plain) => app.notice = if app.editor.toggle_lock() {
+      "Locked."
+    } else {
+      "Unlocked."
+    }
     (:backspace, :plain) => app.editor.backspace()
     (:delete, :plain) => app.editor.erase()
     (:char('q'), :ctrl) => ui.quit()

@@ -21,5 +21,5 @@ pub fn show(edit app: App) {
   })
 
   ui.text(app.notice, style: Style { bold: true })
-  ui.label(". block  Space turn  ^Q quit", style: Style { dim: true })
+  ui.label(". block  ! lock  Space turn  ^Q quit", style: Style { dim: true })
 }

@@ -86,3 +86,14 @@ test "Tab and Shift-Tab go through the entries in the order of their clues" {
 
   expect bench.press("\x1b[Z").contains("2 Down")
 }
+
+test "a locked entry can be typed through, but not over" {
+  var bench = Bench(Grid(3, 3))
+  expect bench.press("!").contains("no letters")
+  expect bench.press("cat!").contains("Locked.")
+  expect bench.press(" x").contains("locked letter is in the way")
+  _ = bench.press("ten")
+  expect bench.rows() == "CAT/..E/..N"
+  _ = bench.press(backspace.repeat(4))
+  expect bench.rows() == "CAT/.../..."
+}
