@@ -1,32 +1,90 @@
-// The crossword that's being edited, the cursor in it, and the edits that a setter can make.
+// The crossword that's being edited, the cursor in it, and the edits that a setter can make and
+// undo.
 import ./grid { Direction, Grid, Letter, Mirror }
 import ./slots { Slot }
 
 pub data Cursor { at: Size = 0, direction: Direction = :across }
 
+// All that undo puts back. Versions share the parts that they have in common.
+pub data Document { grid: Frozen<Grid> }
+
+// The document on the other side of a change, and where that change was made.
+data Version { document: Document, cursor: Cursor }
+
 pub type Editor {
-  pub readonly grid: Grid,
+  pub readonly document: Document,
   pub readonly cursor: Cursor = Cursor {},
   pub readonly mirror: Mirror = :half_turn,
+  past: List<Version> = [],
+  future: List<Version> = [],
+}
+  // Whatever changes the document keeps the old one for `undo`, on top of all the earlier ones.
+  claim every method except [undo] {
+    (identical(@document, old @document) and identical(@past, old @past))
+      or is_added(old @past, old @document, @past)
+  }
+
+spec fn is_added(before: [Version], document: Document, after: [Version]) -> Bool {
+  after.size == before.size + 1
+    and identical(after[..before.size], before)
+    and identical(after[before.size].document, document)
 }
 
-pub fn Editor.new(take grid: Grid) -> Editor { Editor { grid } }
+pub fn Editor.new(take start: Grid) -> Editor {
+  Editor { document: Document { grid: Frozen.of(start) } }
+}
+
+pub fn Editor.grid(self) -> read Grid { @document.grid.value }
+
+// Returns false if there's nothing to undo.
+pub fn Editor.undo(edit self) -> Bool {
+  claim result == ((old @past).size > 0)
+  claim if result {
+    is_added(@past, @document, old @past) and is_added(old @future, old @document, @future)
+  }
+
+  version = @past.pop() else return false
+  @cursor = version.cursor
+  @future.push(Version { document: replace(edit @document, version.document), cursor: @cursor })
+  true
+}
+
+// Returns false if there's nothing to redo.
+pub fn Editor.redo(edit self) -> Bool {
+  claim result == ((old @future).size > 0)
+  claim if result { is_added(@future, @document, old @future) }
+
+  version = @future.pop() else return false
+  @cursor = version.cursor
+  @past.push(Version { document: replace(edit @document, version.document), cursor: @cursor })
+  true
+}
+
+fn Editor.change(edit self, take document: Document) {
+  @past.push(Version { document: replace(edit @document, document), cursor: @cursor })
+  @future.clear()
+}
+
+// An edit that changes nothing isn't a step to undo.
+fn Editor.change_grid(edit self, take changed: Grid) {
+  if changed != @grid() { @change(Document { ..@document, grid: Frozen.of(changed) }) }
+}
 
 // Returns the slot that the cursor is in.
 pub fn Editor.slot(self) -> Slot? {
-  all = slots.of(@grid)
+  all = slots.of(@grid())
   all[try slots.find(all, @cursor.at, @cursor.direction)]
 }
 
 pub fn Editor.move(edit self, columns: Int, rows: Int) {
-  if @grid.offset(@cursor.at, columns, rows) is some(to) { @cursor.at = to }
+  if @grid().offset(@cursor.at, columns, rows) is some(to) { @cursor.at = to }
 }
 
 pub fn Editor.turn(edit self) { @cursor.direction = @cursor.direction.turned() }
 
 // Moves to the start of the slot that's this many later in the order of the clues, wrapping round.
 pub fn Editor.skip_slots(edit self, count: Int) {
-  all = slots.in_clue_order(slots.of(@grid))
+  all = slots.in_clue_order(slots.of(@grid()))
   if all.is_empty() { return }
   next = match slots.find(all, @cursor.at, @cursor.direction) {
     some(current) => all[(current + count).floor_mod(all.size)]
@@ -38,22 +96,37 @@ pub fn Editor.skip_slots(edit self, count: Int) {
 
 pub fn Editor.change_mirror(edit self) { @mirror = @mirror.next }
 
-pub fn Editor.toggle_block(edit self) { @grid.toggle_block(@cursor.at, @mirror) }
-
-// Returns true if the entry is now locked.
-pub fn Editor.toggle_lock(edit self) -> Bool { @grid.toggle_lock(@cursor.at, @cursor.direction) }
-
-pub fn Editor.type_letter(edit self, letter: Letter) {
-  @grid.write(@cursor.at, letter)
-  if @grid.open_after(@cursor.at, @cursor.direction) is some(next) { @cursor.at = next }
+pub fn Editor.toggle_block(edit self) {
+  var changed = copy @grid()
+  changed.toggle_block(@cursor.at, @mirror)
+  @change_grid(changed)
 }
 
-pub fn Editor.erase(edit self) { @grid.write(@cursor.at, none) }
+// Returns true if the entry is now locked.
+pub fn Editor.toggle_lock(edit self) -> Bool {
+  var changed = copy @grid()
+  is_locked = changed.toggle_lock(@cursor.at, @cursor.direction)
+  @change_grid(changed)
+  is_locked
+}
+
+fn Editor.write(edit self, letter: Letter?) {
+  var changed = copy @grid()
+  changed.write(@cursor.at, letter)
+  @change_grid(changed)
+}
+
+pub fn Editor.type_letter(edit self, letter: Letter) {
+  @write(letter)
+  if @grid().open_after(@cursor.at, @cursor.direction) is some(next) { @cursor.at = next }
+}
+
+pub fn Editor.erase(edit self) { @write(none) }
 
 // Erases the letter under the cursor. If there's none that can be erased, it steps back first.
 pub fn Editor.backspace(edit self) {
-  if @grid.squares[@cursor.at] is not :filled(_, :unlocked) {
-    @cursor.at = @grid.open_before(@cursor.at, @cursor.direction) else return
+  if @grid().squares[@cursor.at] is not :filled(_, :unlocked) {
+    @cursor.at = @grid().open_before(@cursor.at, @cursor.direction) else return
   }
 
   @erase()

@@ -32,6 +32,16 @@ fn edit_grid(edit app: App, key: Key, mods: Mods) -> Bool {
     }
     (:backspace, :plain) => app.editor.backspace()
     (:delete, :plain) => app.editor.erase()
+    (:char('z'), :ctrl) => app.notice = if app.editor.undo() {
+      "Undone."
+    } else {
+      "Nothing to undo."
+    }
+    (:char('y'), :ctrl) => app.notice = if app.editor.redo() {
+      "Redone."
+    } else {
+      "Nothing to redo."
+    }
     (:char('q'), :ctrl) => ui.quit()
     else => return false
   }

@@ -14,5 +14,5 @@ pub fn show(app: App) {
 fn current_entry(app: App) {
   slot = app.editor.slot() else return ui.text("There's no entry here.", style: muted)
   ui.label("{slot.name()} ({slot.squares.size})", style: heading)
-  ui.label(slot.pattern(app.editor.grid))
+  ui.label(slot.pattern(app.editor.grid()))
 }

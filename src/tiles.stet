@@ -16,7 +16,7 @@ const locked_style = Style {
 }
 
 pub fn of(app: App) -> List<Tile> {
-  (shown, cursor) = (app.editor.grid, app.editor.cursor)
+  (shown, cursor) = (app.editor.grid(), app.editor.cursor)
   var tiles = shown.squares.map(square => tile_for(square))
   for slot in slots.of(shown) { tiles[slot.squares[0]].number = slot.number }
   for at in shown.run_through(cursor.at, cursor.direction) {

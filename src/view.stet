@@ -14,12 +14,12 @@ pub fn show(edit app: App) {
   ui.on_event(event => event is :key(key, mods) and keys.press(edit app, key, mods))
   ui.row(height: :fill, gap: 1, () => {
     ui.canvas((edit frame) => {
-      board.draw(edit frame, tiles.of(app), app.editor.grid.width, app.editor.cursor.at)
+      board.draw(edit frame, tiles.of(app), app.editor.grid().width, app.editor.cursor.at)
     })
 
     ui.column(width: :fixed(panel_width), () => panel.show(app))
   })
 
   ui.text(app.notice, style: Style { bold: true })
-  ui.label(". block  ! lock  Space turn  ^Q quit", style: Style { dim: true })
+  ui.label(". block  ! lock  Space turn  ^Z undo  ^Q quit", style: Style { dim: true })
 }

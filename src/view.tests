@@ -9,6 +9,8 @@ const right = "\x1b[C"
 const left = "\x1b[D"
 const delete = "\x1b[3~"
 const backspace = "\x7f"
+const undo = "\x1a"
+const redo = "\x19"
 
 type Bench { app: App, session: ui.Session }
 
@@ -26,7 +28,7 @@ fn Bench.press(edit self, typed: Str) -> Text {
   @frame().text()
 }
 
-fn Bench.rows(self) -> Text { picture_of(@app.editor.grid) }
+fn Bench.rows(self) -> Text { picture_of(@app.editor.grid()) }
 
 test "letters go across, and down after Space" {
   var bench = Bench(Grid(3, 3))
@@ -96,4 +98,33 @@ test "a locked entry can be typed through, but not over" {
   expect bench.rows() == "CAT/..E/..N"
   _ = bench.press(backspace.repeat(4))
   expect bench.rows() == "CAT/.../..."
+}
+
+test "undo goes back to where the change was made, and a new change drops what was undone" {
+  var bench = Bench(Grid(3, 2))
+  expect bench.press(undo).contains("Nothing to undo")
+  _ = bench.press("ab{down}{undo}")
+  expect bench.rows() == "A../..."
+  expect bench.press("x{redo}").contains("Nothing to redo") and bench.rows() == "AX./..."
+}
+
+const editing_keys = ["a", "b", ".", "!", "%", " ", "\t", up, down, left, right, delete, backspace]
+
+test "every change can be undone in turn, and then redone" (choices: List<u8>) {
+  var bench = Bench(Grid(3, 3), size: (50, 12))
+  var versions: List<editor.Document> = [bench.app.editor.document]
+  for choice in choices.first_items(40) {
+    _ = bench.press(editing_keys[choice % editing_keys.size])
+    if versions.last() != bench.app.editor.document { versions.push(bench.app.editor.document) }
+  }
+
+  for version in reverse versions {
+    expect bench.app.editor.document == version
+    _ = bench.press(undo)
+  }
+
+  for version in versions {
+    expect bench.app.editor.document == version
+    _ = bench.press(redo)
+  }
 }
