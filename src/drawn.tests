@@ -1,5 +1,7 @@
-// Lets tests draw a grid as text.
+// Lets tests write a grid or a word list as text.
 import ./grid { Grid, Letter }
+import ./lexicon { Lexicon }
+import ./word_list
 
 // Reads rows such as "ca.#/....", where # is a block and a dot is an empty square.
 pub fn grid_of(picture: Str) -> Grid {
@@ -14,3 +16,10 @@ pub fn grid_of(picture: Str) -> Grid {
 }
 
 pub fn picture_of(drawn: Grid) -> Text { drawn.rows().join("/") }
+
+// Reads words such as "cat dog;60".
+pub fn lexicon_of(words: Str) -> Lexicon {
+  var listed = Lexicon.new()
+  listed.add(word_list.parse(words.replace(" ", "\n")).words)
+  listed
+}

@@ -1,7 +1,9 @@
 // The grid's squares. A square is known by its position in reading order.
 
 // The largest side keeps the number of every entry to four digits.
-pub type Side = Int where 2 <= it <= 99
+pub const max_side = 99
+
+pub type Side = Int where 2 <= it <= max_side
 
 pub type Letter = u8 where 'A' <= it <= 'Z'
 pub type Square = block | empty | filled(Letter, Lock)

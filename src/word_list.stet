@@ -1,0 +1,52 @@
+// The text of a word list, which has a line such as "ice cream;60" for each word.
+import ./grid { max_side }
+
+// Capital letters that could fill a slot.
+pub type Word = Text where 2 <= it.size <= max_side and it.bytes.all(byte => byte is 'A'..='Z')
+
+pub type Score = Int where 0 <= it <= 100
+
+pub const usual_score: Score = 50
+
+pub data Scored { word: Word, score: Score }
+
+// `skipped` has the number of each line that isn't blank and couldn't be read.
+pub data WordList { words: List<Scored> = [], skipped: List<Int> = [] }
+
+const ignored_marks = ascii_set(" \t-'.,!?")
+const byte_order_mark = "\u{feff}"
+
+// Returns a phrase as it would go in a grid, or none if it can't.
+pub fn word_of(phrase: [u8]) -> Word? {
+  var word = ""
+  for byte in phrase {
+    if ignored_marks.has(byte) { continue }
+    letter = byte.upper_ascii()
+    if letter is not 'A'..='Z' { return none }
+    word.push(letter)
+  }
+
+  Word.of(word)
+}
+
+// The score may be left out. Anything after a second semicolon is a comment.
+pub fn parse_line(line: [u8]) -> Scored? {
+  (phrase, rest) = (line.strip_prefix(byte_order_mark) else line).trim().cut(';')
+  word = try word_of(phrase)
+  fields = rest else return Scored { word, score: usual_score }
+  (digits, _) = fields.cut(';')
+  Scored { word, score: try Score.of(try digits.trim().to_int()) }
+}
+
+pub fn parse(text: [u8]) -> WordList {
+  var list = WordList {}, number = 0
+  for line in text.split('\n') {
+    number += 1
+    match parse_line(line) {
+      some(scored) => list.words.push(scored)
+      none => if not line.trim().is_empty() { list.skipped.push(number) }
+    }
+  }
+
+  list
+}
