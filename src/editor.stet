@@ -1,12 +1,13 @@
 // The crossword that's being edited, the cursor in it, and the edits that a setter can make and
 // undo.
 import ./grid { Direction, Grid, Letter, Mirror }
+import ./lexicon { Lexicon }
 import ./slots { Slot }
 
 pub data Cursor { at: Size = 0, direction: Direction = :across }
 
 // All that undo puts back. Versions share the parts that they have in common.
-pub data Document { grid: Frozen<Grid> }
+pub data Document { grid: Frozen<Grid>, lexicon: Frozen<Lexicon> }
 
 // The document on the other side of a change, and where that change was made.
 data Version { document: Document, cursor: Cursor }
@@ -30,11 +31,13 @@ spec fn is_added(before: [Version], document: Document, after: [Version]) -> Boo
     and identical(after[before.size].document, document)
 }
 
-pub fn Editor.new(take start: Grid) -> Editor {
-  Editor { document: Document { grid: Frozen.of(start) } }
+pub fn Editor.new(take start: Grid, take words: Lexicon) -> Editor {
+  Editor { document: Document { grid: Frozen.of(start), lexicon: Frozen.of(words) } }
 }
 
 pub fn Editor.grid(self) -> read Grid { @document.grid.value }
+
+pub fn Editor.lexicon(self) -> read Lexicon { @document.lexicon.value }
 
 // Returns false if there's nothing to undo.
 pub fn Editor.undo(edit self) -> Bool {

@@ -9,6 +9,8 @@ import extra/term_ui as ui
 import ./app { App }
 import ./editor { Editor }
 import ./grid { Grid }
+import ./lexicon { Lexicon }
+import ./starter
 import ./view
 
 // Builds a crossword around your theme entries.
@@ -35,7 +37,9 @@ fn run_on_screen(edit app: App) -> ui.Ending {
 
 fn main() -> u8 {
   _ = cli.read<Options>("crossword") catch e { return cli.report(e) }
-  var app = App { editor: Editor.new(Grid.new(15, 15)) }
+  var words = Lexicon.new()
+  words.add(starter.words())
+  var app = App { editor: Editor.new(Grid.new(15, 15), words) }
   ending = run_on_screen(edit app) catch e {
     return io.report(1, "crossword: can't use the terminal: {e}")
   }

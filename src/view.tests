@@ -1,5 +1,5 @@
 // These tests press keys in a Session, which runs the view with no terminal.
-import ./drawn { grid_of, picture_of }
+import ./drawn { grid_of, lexicon_of, picture_of }
 import ./editor { Editor }
 import ./grid { Grid }
 
@@ -14,8 +14,8 @@ const redo = "\x19"
 
 type Bench { app: App, session: ui.Session }
 
-fn Bench.new(take grid: Grid, size: (Int, Int) = (100, 30)) -> Bench {
-  Bench { app: App { editor: Editor.new(grid) }, session: ui.Session.new(size) }
+fn Bench.new(take grid: Grid, words: Str = "", size: (Int, Int) = (100, 30)) -> Bench {
+  Bench { app: App { editor: Editor.new(grid, lexicon_of(words)) }, session: ui.Session.new(size) }
 }
 
 fn Bench.frame(edit self) -> tui.Frame {
@@ -127,4 +127,10 @@ test "every change can be undone in turn, and then redone" (choices: List<u8>) {
     expect bench.app.editor.document == version
     _ = bench.press(redo)
   }
+}
+
+test "a complete entry shows its score" {
+  var bench = Bench(Grid(3, 3), "cat;60")
+  expect bench.press("cat").contains("Its score is 60.")
+  expect bench.press("x").contains("isn't in your word lists")
 }
