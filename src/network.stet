@@ -1,0 +1,184 @@
+// What can still go in each slot and each square, given what can go in those that cross it.
+//
+// Only the slots that have been included count. A word or a letter is dropped only if there's no
+// way to use it and still give all of those slots different allowed words.
+import ./candidates { Candidates, LetterSet }
+import ./grid { Grid }
+import ./lexicon { Lexicon }
+import ./shelf { Shelf }
+import ./slots { Slot }
+
+// This slot has no words left. Roll the network back before using it again.
+pub data Conflict { slot: Size }
+
+// What a square or a slot had before a change.
+type Change = letters(Size, LetterSet) | words(Size, Frozen<Candidates>?)
+
+// A point that a network can be rolled back to.
+pub type Checkpoint { changes: Size }
+
+pub type Network {
+  pub readonly lexicon: Frozen<Lexicon>,
+  // The slots that have an empty square. Everywhere else, a slot is its position in this list.
+  pub readonly slots: Frozen<List<Slot>>,
+  // For each square, the slots through it.
+  pub readonly slots_at: Frozen<List<List<Size>>>,
+  // For each slot, the allowed words that match its letters and aren't in the grid already.
+  pub readonly matching: List<Frozen<Candidates>>,
+  // For each slot that's included, the words that still fit.
+  pub readonly words: List<Frozen<Candidates>?>,
+  // For each square, the letters that still fit.
+  pub readonly letters: List<LetterSet>,
+  // The work done so far. Unlike the time, it's the same on every run.
+  pub readonly effort: Int = 0,
+  trail: List<Change> = [],
+  // The slots that may disagree with their squares.
+  pending: List<Size> = [],
+}
+
+// No slot is included at first.
+pub fn Network.new(start: Grid, words: Frozen<Lexicon>) -> Network {
+  var open = List<Slot>(), used = List<Text>()
+  for slot in slots.of(start) {
+    pattern = slot.pattern(start)
+    if pattern.has('.') { open.push(slot) } else { used.push(pattern) }
+  }
+
+  letters = start.squares.map(square => match square.letter() {
+    some(letter) => candidates.only(letter)
+    none => candidates.any_letter
+  })
+
+  var slots_at = List.filled(letters.size, List<Size>())
+  var by_length = Map<Int, Frozen<Candidates>>(), matching = List<Frozen<Candidates>>()
+  for index, slot in open {
+    for at in slot.squares { slots_at[at].push(index) }
+    same_length = words.shelves[slot.squares.size].value
+    all = by_length.get_or_insert_by(same_length.length, () => {
+      Frozen.of(unused_words(same_length, words.min_score, used))
+    })
+
+    narrowed = all.narrowed(same_length, slot.squares.map(at => letters[at]))
+    matching.push(narrowed.map(fewer => Frozen.of(fewer)) else all)
+  }
+
+  Network {
+    lexicon: words,
+    words: List.filled(open.size, none),
+    slots: Frozen.of(open),
+    slots_at: Frozen.of(slots_at),
+    matching,
+    letters,
+  }
+}
+
+fn unused_words(words: Shelf, min_score: Int, used: [Text]) -> Candidates {
+  var is_usable = words.scores.map(score => score >= min_score)
+  for word in used {
+    if words.find(word) is some(id) { is_usable[id] = false }
+  }
+
+  Candidates.of(words, id => is_usable[id])
+}
+
+pub fn Network.shelf(self, slot: Size) -> read Shelf {
+  @lexicon.shelves[@slots[slot].squares.size].value
+}
+
+// Returns the words that still fit a slot, which has to be included.
+pub fn Network.included(self, slot: Size) -> read Frozen<Candidates> {
+  @words[slot] else panic("the slot is included")
+}
+
+pub fn Network.checkpoint(self) -> Checkpoint { Checkpoint { changes: @trail.size } }
+
+pub fn Network.roll_back(edit self, to: Checkpoint) {
+  @pending.clear()
+  while @trail.size > to.changes and @trail.pop() is some(change) {
+    match change {
+      :letters(at, letters) => @letters[at] = letters
+      :words(slot, words) => @words[slot] = words
+    }
+  }
+}
+
+// Makes the changes so far permanent, which frees their memory. Earlier checkpoints are spoiled.
+pub fn Network.commit(edit self) { @trail.clear() }
+
+// From now on, this slot needs a word.
+pub fn Network.include(edit self, slot: Size) fails Conflict {
+  @set_words(slot, @matching[slot])
+  for other in 0..@slots.size {
+    if @are_rivals(slot, other) and @words[other]?.single() is some(id) { @drop_word(slot, id) }
+  }
+
+  @pending.push_unique(slot)
+  @settle()
+}
+
+// Includes a slot unless that leads to a conflict, in which case nothing changes.
+pub fn Network.try_include(edit self, slot: Size) {
+  before = @checkpoint()
+  @include(slot) catch _ { @roll_back(before) }
+}
+
+// From now on, this square needs one of these letters.
+pub fn Network.restrict(edit self, at: Size, letters: LetterSet) fails Conflict {
+  @narrow_square(at, letters, by: none)
+  @settle()
+}
+
+// Revises slots until all agree. Those with the fewest words go first, since they're the quickest
+// and say the most.
+fn Network.settle(edit self) {
+  while @pending.find_min_by(slot => @included(slot).count) is some(next) {
+    @revise(@pending.swap_remove(next))
+  }
+}
+
+fn Network.revise(edit self, slot: Size) {
+  var fitting = copy @included(slot)
+  @effort += fitting.effort()
+  if fitting.narrowed(@shelf(slot), @slots[slot].squares.map(at => @letters[at])) is some(fewer) {
+    fitting = Frozen.of(fewer)
+    @set_words(slot, fitting)
+  }
+
+  if fitting.count == 0 { fail Conflict { slot } }
+  for position, letters in fitting.letters {
+    @narrow_square(@slots[slot].squares[position], letters, by: slot)
+  }
+
+  // No entry may be repeated.
+  id = fitting.single() else return
+  for other in 0..@slots.size {
+    if @are_rivals(slot, other) { @drop_word(other, id) }
+  }
+}
+
+// Returns whether two slots could want the same word.
+fn Network.are_rivals(self, slot: Size, other: Size) -> Bool {
+  slot != other and @slots[slot].squares.size == @slots[other].squares.size
+}
+
+fn Network.drop_word(edit self, slot: Size, id: Int) {
+  fitting = @words[slot] else return
+  fewer = fitting.without(@shelf(slot), id) else return
+  @effort += fewer.effort()
+  @set_words(slot, Frozen.of(fewer))
+  @pending.push_unique(slot)
+}
+
+fn Network.set_words(edit self, slot: Size, take fitting: Frozen<Candidates>) {
+  @trail.push(:words(slot, replace(edit @words[slot], fitting)))
+}
+
+// `by` is the slot that asks for this, which needn't be revised again.
+fn Network.narrow_square(edit self, at: Size, letters: LetterSet, by: Size?) {
+  if (@letters[at] & ~letters) == 0 { return }
+  @trail.push(:letters(at, @letters[at]))
+  @letters[at] &= letters
+  for slot in @slots_at[at] {
+    if slot != by and @words[slot] is not none { @pending.push_unique(slot) }
+  }
+}
