@@ -16,6 +16,8 @@ pub type Editor {
   pub readonly document: Document,
   pub readonly cursor: Cursor = Cursor {},
   pub readonly mirror: Mirror = :half_turn,
+  // This goes up whenever the document changes.
+  pub readonly revision: Int = 0,
   past: List<Version> = [],
   future: List<Version> = [],
 }
@@ -49,6 +51,7 @@ pub fn Editor.undo(edit self) -> Bool {
   version = @past.pop() else return false
   @cursor = version.cursor
   @future.push(Version { document: replace(edit @document, version.document), cursor: @cursor })
+  @revision += 1
   true
 }
 
@@ -60,12 +63,14 @@ pub fn Editor.redo(edit self) -> Bool {
   version = @future.pop() else return false
   @cursor = version.cursor
   @past.push(Version { document: replace(edit @document, version.document), cursor: @cursor })
+  @revision += 1
   true
 }
 
 fn Editor.change(edit self, take document: Document) {
   @past.push(Version { document: replace(edit @document, document), cursor: @cursor })
   @future.clear()
+  @revision += 1
 }
 
 // An edit that changes nothing isn't a step to undo.

@@ -2,12 +2,15 @@
 import extra/term_ui as ui
 import extra/tui { Style }
 import ./app { App }
+import ./survey
+import ./tiles
 
 const heading = Style { bold: true }
 const muted = Style { dim: true }
 
 pub fn show(app: App) {
   ui.panel("Entry", height: :fill, () => current_entry(app))
+  legend()
   ui.label(" {app.editor.lexicon().size().with_commas()} words", style: muted)
   ui.label(" Mirror: {app.editor.mirror.title}", style: muted)
 }
@@ -23,4 +26,22 @@ fn current_entry(app: App) {
       none => "It isn't in your word lists."
     })
   }
+}
+
+// Says what the shading means.
+fn legend() {
+  meanings: List<(survey.Pressure, Text)> = [
+    (:thin, "≤{survey.thin_words}"),
+    (:tight, "≤{survey.tight_words}"),
+    (:stuck, "0 words fit"),
+  ]
+  var runs = List<tui.Run>()
+  for (pressure, meaning) in meanings {
+    tile = tiles.shade(pressure)
+    runs.push(tui.Run { text: " " })
+    runs.push(tui.Run { text: " {tile.text} ", style: tile.style })
+    runs.push(tui.Run { text: meaning, style: muted })
+  }
+
+  ui.styled_text(runs, wraps: false)
 }

@@ -4,6 +4,7 @@ import ./app { App }
 import ./board { Tile }
 import ./grid { Square }
 import ./slots
+import ./survey { Outlook, Pressure }
 
 const cursor_color: Color = :numbered(75)
 const slot_color: Color = :numbered(195)
@@ -17,20 +18,40 @@ const locked_style = Style {
 
 pub fn of(app: App) -> List<Tile> {
   (shown, cursor) = (app.editor.grid(), app.editor.cursor)
-  var tiles = shown.squares.map(square => tile_for(square))
+  var tiles =
+    List.filled_by(shown.squares.size, at => tile_for(shown.squares[at], app.outlooks[at]))
   for slot in slots.of(shown) { tiles[slot.squares[0]].number = slot.number }
   for at in shown.run_through(cursor.at, cursor.direction) {
-    tiles[at].style.background = slot_color
+    // A warning matters more than the highlight.
+    if tiles[at].style.background == board.plain_style.background {
+      tiles[at].style.background = slot_color
+    }
   }
 
   tiles[cursor.at].style.background = cursor_color
   tiles
 }
 
-fn tile_for(square: Square) -> Tile {
+// Each pressure has a mark as well as a color, for terminals that have no colors.
+pub table shade(pressure: Pressure) -> Tile {
+  :easy  => Tile { text: "·", style: shade_style(231) }
+  :thin  => Tile { text: "-", style: shade_style(229) }
+  :tight => Tile { text: "=", style: shade_style(215) }
+  :stuck => Tile { text: "!", style: shade_style(210) }
+}
+
+fn shade_style(background: u8) -> Style {
+  Style { color: :numbered(240), background: :numbered(background) }
+}
+
+fn tile_for(square: Square, outlook: Outlook) -> Tile {
   match square {
     :block => Tile { text: "#", style: board.block_style }
-    :empty => Tile { text: "·", style: board.plain_style }
+    :empty if outlook.forced is some(letter) => Tile {
+      ..shade(outlook.pressure),
+      text: "{Char(letter.lower_ascii())}",
+    }
+    :empty => shade(outlook.pressure)
     :filled(letter, :unlocked) => Tile { text: "{Char(letter)}", style: board.plain_style }
     :filled(letter, _) => Tile { text: "{Char(letter)}", style: locked_style }
   }

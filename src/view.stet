@@ -11,7 +11,14 @@ const panel_width = 32
 
 // This runs again after every key or timer, so the state only changes inside a handler.
 pub fn show(edit app: App) {
-  ui.on_event(event => event is :key(key, mods) and keys.press(edit app, key, mods))
+  ui.on_event(event => {
+    is_handled = event is :key(key, mods) and keys.press(edit app, key, mods)
+    app.work()
+    is_handled
+  })
+
+  if app.has_work() and ui.every("work", 1ms) { app.work() }
+
   ui.row(height: :fill, gap: 1, () => {
     ui.canvas((edit frame) => {
       board.draw(edit frame, tiles.of(app), app.editor.grid().width, app.editor.cursor.at)

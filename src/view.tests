@@ -15,7 +15,7 @@ const redo = "\x19"
 type Bench { app: App, session: ui.Session }
 
 fn Bench.new(take grid: Grid, words: Str = "", size: (Int, Int) = (100, 30)) -> Bench {
-  Bench { app: App { editor: Editor.new(grid, lexicon_of(words)) }, session: ui.Session.new(size) }
+  Bench { app: App.new(Editor.new(grid, lexicon_of(words))), session: ui.Session.new(size) }
 }
 
 fn Bench.frame(edit self) -> tui.Frame {
@@ -133,4 +133,25 @@ test "a complete entry shows its score" {
   var bench = Bench(Grid(3, 3), "cat;60")
   expect bench.press("cat").contains("Its score is 60.")
   expect bench.press("x").contains("isn't in your word lists")
+}
+
+// Returns what's drawn in the squares of the top row, which has to have a block.
+fn Bench.top_row(edit self) -> Text {
+  screen = @frame().text()
+  row = screen.lines().first_where(line => line.contains("#")) else panic("there's no block")
+  row.split_text("│").list()[1..=@app.editor.grid().width].map(square => square.trim()).join("")
+}
+
+test "the shading follows each change, and its undo" {
+  var bench = Bench(grid_of("...#/####"), "cat cow dog emu")
+  _ = bench.press(left)
+  expect bench.top_row() == "---#"
+  _ = bench.press("c")
+  expect bench.top_row() == "C==#"
+  _ = bench.press("a")
+  expect bench.top_row() == "CAt#"
+  _ = bench.press("{left}x")
+  expect bench.top_row() == "CX!#"
+  _ = bench.press(undo)
+  expect bench.top_row() == "CAt#"
 }
