@@ -1,9 +1,14 @@
 // The state of the whole workbench. This module knows nothing about the screen or the keys.
 import ./editor { Editor }
+import ./slots
+import ./suggestions { Suggestion }
 import ./survey { Outlook, Survey }
 
 // How much work is done between looks at the keyboard. It takes a few hundredths of a second.
 const slice_effort = 1_000_000
+
+// The words for one of the survey's slots, and which of them is selected.
+pub data Choices { slot: Size, words: Frozen<List<Suggestion>>, selected: Size = 0 }
 
 pub type App {
   pub editor: Editor,
@@ -12,6 +17,9 @@ pub type App {
   pub readonly survey: Survey,
   // These come from the last survey to finish, so that the shading doesn't flicker.
   pub readonly outlooks: List<Outlook>,
+  // This is none while the survey is at work, or if the cursor isn't in a slot with an empty
+  // square.
+  pub readonly choices: Choices? = none,
   // The editor's revision that `survey` is about, or none before the first.
   surveyed: Int? = none,
 }
@@ -28,7 +36,12 @@ pub fn App.has_work(self) -> Bool { @surveyed != @editor.revision or not @survey
 
 // Does a slice of whatever work is left. Call it after each key, and for as long as there's work.
 pub fn App.work(edit self) {
-  if not @has_work() { return }
+  if @has_work() { @advance_survey() }
+  if @survey.is_finished() { @update_choices() }
+}
+
+fn App.advance_survey(edit self) {
+  @choices = none
   if @surveyed != @editor.revision {
     @survey = Survey.new(@editor.grid(), @editor.document.lexicon)
     @surveyed = @editor.revision
@@ -36,4 +49,34 @@ pub fn App.work(edit self) {
 
   @survey.work(slice_effort)
   if @survey.is_finished() { @outlooks = @survey.outlooks() }
+}
+
+fn App.update_choices(edit self) {
+  slot = slots.find(@survey.network.slots.value, @editor.cursor.at, @editor.cursor.direction)
+  if slot == @choices?.slot { return }
+  @choices = slot.map(current => Choices {
+    slot: current,
+    words: Frozen.of(suggestions.ranked(@survey.network, @editor.grid(), current)),
+  })
+}
+
+pub fn App.selected_suggestion(self) -> Suggestion? {
+  choices = try @choices
+  try choices.words.value.get(choices.selected)
+}
+
+// Moves the selection down the list, stopping at either end.
+pub fn App.select_later(edit self, count: Int) {
+  if edit @choices is some(choices) and not choices.words.is_empty() {
+    choices.selected = (choices.selected + count).clamp(0, choices.words.size - 1)
+  }
+}
+
+pub fn App.place_suggestion(edit self) {
+  (some(chosen), some(slot)) = (@selected_suggestion(), @editor.slot()) else {
+    @notice = "There's no suggestion to place."
+    return
+  }
+
+  @editor.place(slot, chosen.word)
 }

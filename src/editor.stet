@@ -3,6 +3,7 @@
 import ./grid { Direction, Grid, Letter, Mirror }
 import ./lexicon { Lexicon }
 import ./slots { Slot }
+import ./word_list { Word }
 
 pub data Cursor { at: Size = 0, direction: Direction = :across }
 
@@ -127,6 +128,15 @@ fn Editor.write(edit self, letter: Letter?) {
 pub fn Editor.type_letter(edit self, letter: Letter) {
   @write(letter)
   if @grid().open_after(@cursor.at, @cursor.direction) is some(next) { @cursor.at = next }
+}
+
+// Writes a whole word in a slot, as one change.
+pub fn Editor.place(edit self, slot: Slot, word: Word) {
+  require word.size == slot.squares.size
+
+  var changed = copy @grid()
+  for position, at in slot.squares { changed.write(at, Letter(word[position])) }
+  @change_grid(changed)
 }
 
 pub fn Editor.erase(edit self) { @write(none) }

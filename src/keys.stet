@@ -4,6 +4,8 @@ import extra/tui { Key, Mods }
 import ./app { App }
 import ./grid { Letter }
 
+const page_size = 10
+
 // Returns false if the key means nothing.
 pub fn press(edit app: App, key: Key, mods: Mods) -> Bool {
   app.notice.clear()
@@ -30,6 +32,11 @@ fn edit_grid(edit app: App, key: Key, mods: Mods) -> Bool {
     } else {
       "Unlocked."
     }
+    (:char('['), :plain) => app.select_later(-1)
+    (:char(']'), :plain) => app.select_later(1)
+    (:page_up, :plain) => app.select_later(-page_size)
+    (:page_down, :plain) => app.select_later(page_size)
+    (:enter, :plain) => app.place_suggestion()
     (:backspace, :plain) => app.editor.backspace()
     (:delete, :plain) => app.editor.erase()
     (:char('z'), :ctrl) => app.notice = if app.editor.undo() {

@@ -3,10 +3,11 @@
 // Only the slots that have been included count. A word or a letter is dropped only if there's no
 // way to use it and still give all of those slots different allowed words.
 import ./candidates { Candidates, LetterSet }
-import ./grid { Grid }
+import ./grid { Grid, Letter }
 import ./lexicon { Lexicon }
 import ./shelf { Shelf }
 import ./slots { Slot }
+import ./word_list { Score }
 
 // This slot has no words left. Roll the network back before using it again.
 pub data Conflict { slot: Size }
@@ -88,6 +89,14 @@ pub fn Network.shelf(self, slot: Size) -> read Shelf {
 // Returns the words that still fit a slot, which has to be included.
 pub fn Network.included(self, slot: Size) -> read Frozen<Candidates> {
   @words[slot] else panic("the slot is included")
+}
+
+// For each word that still fits a slot, calls `visit` with its letter in square `at`, and its
+// score.
+pub fn Network.each_word_at(self, slot: Size, at: Size, visit: fn(Letter, Score)) {
+  position = @slots[slot].squares.find(at) else panic("the square is in the slot")
+  words = @shelf(slot)
+  @included(slot).each_id(id => visit(words.word(id)[position], words.scores[id]))
 }
 
 pub fn Network.checkpoint(self) -> Checkpoint { Checkpoint { changes: @trail.size } }

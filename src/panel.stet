@@ -1,11 +1,13 @@
 // The panel beside the grid.
 import extra/term_ui as ui
 import extra/tui { Style }
-import ./app { App }
+import ./app { App, Choices }
+import ./suggestions { Suggestion }
 import ./survey
 import ./tiles
 
 const heading = Style { bold: true }
+const warning = Style { color: :red }
 const muted = Style { dim: true }
 
 pub fn show(app: App) {
@@ -25,6 +27,45 @@ fn current_entry(app: App) {
       some(score) => "Its score is {score}."
       none => "It isn't in your word lists."
     })
+  } else if app.choices is some(choices) {
+    suggestion_list(choices, app.survey.word_count(choices.slot))
+  } else {
+    ui.label("Working…", style: muted)
+  }
+}
+
+fn suggestion_list(choices: Choices, fitting: Int) {
+  words = choices.words.value
+  if words.is_empty() { return ui.text("No allowed word matches.", style: warning) }
+  if fitting == 0 { ui.text("No word fits the crossings.", style: warning) }
+  suggestion_row(
+    "{fitting.with_commas()} of {words.size.with_commas()} fit",
+    "score",
+    "room",
+    muted,
+  )
+  ui.with_size((_, rows) => {
+    first = (choices.selected - rows / 2).clamp(0, max(words.size - rows, 0))
+    for at, each in words[first..].first_items(rows) {
+      style = Style { reverse: first + at == choices.selected, dim: each.is_dead_end }
+      suggestion_row(each.word, "{each.score}", room_text(each), style)
+    }
+  })
+}
+
+fn suggestion_row(word: Str, score: Str, room: Str, style: Style) {
+  ui.row(() => {
+    ui.label(word, style: style, width: :fill)
+    ui.label(score, style: style, align: :right, width: :fixed(5))
+    ui.label(room, style: style, align: :right, width: :fixed(6))
+  })
+}
+
+fn room_text(suggestion: Suggestion) -> Text {
+  match suggestion.room {
+    _ if suggestion.is_dead_end => "dead"
+    some(room) => "{room}"
+    none => ""
   }
 }
 

@@ -28,5 +28,7 @@ pub fn show(edit app: App) {
   })
 
   ui.text(app.notice, style: Style { bold: true })
-  ui.label(". block  ! lock  Space turn  ^Z undo  ^Q quit", style: Style { dim: true })
+  ui.label(". block  ! lock  Space turn  [ ] Enter word  ^Z undo  ^Q quit", style: Style {
+    dim: true,
+  })
 }

@@ -155,3 +155,29 @@ test "the shading follows each change, and its undo" {
   _ = bench.press(undo)
   expect bench.top_row() == "CAt#"
 }
+
+test "Enter places the selected suggestion, as one change" {
+  var bench = Bench(grid_of("...#/####"), "cat;70 cow;60 dog")
+  expect bench.press(left).contains("3 of 3 fit")
+  _ = bench.press("]]]][\r")
+  expect bench.rows() == "COW#/####"
+  expect bench.press("\r").contains("no suggestion")
+  _ = bench.press(undo)
+  expect bench.rows() == "...#/####"
+}
+
+test "the suggestions follow the cursor and the letters" {
+  var bench = Bench(grid_of(".../.##"), "cat dog do ca")
+  expect bench.press(left).contains("DOG")
+  screen = bench.press(" ")
+  expect screen.contains("DO ") and not screen.contains("DOG")
+  expect not bench.press("c").contains("DO ")
+}
+
+test "a long list of suggestions scrolls to the selection" {
+  words = List.filled_by(26, at => "a{Char(u8(at + 'a'))}").join(" ")
+  var bench = Bench(grid_of("a./##"), words, size: (80, 14))
+  expect not bench.press(left).contains("AZ")
+  _ = bench.press("\x1b[6~".repeat(3))
+  expect ui.highlighted_text(bench.frame()).contains("AZ")
+}
