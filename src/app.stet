@@ -26,7 +26,7 @@ pub type App {
 
 pub fn App.new(take editor: Editor) -> App {
   App {
-    survey: Survey.new(editor.grid(), editor.document.lexicon),
+    survey: Survey.new(editor.document.grid, editor.document.lexicon),
     outlooks: List.filled(editor.grid().squares.size, Outlook {}),
     editor,
   }
@@ -43,7 +43,7 @@ pub fn App.work(edit self) {
 fn App.advance_survey(edit self) {
   @choices = none
   if @surveyed != @editor.revision {
-    @survey = Survey.new(@editor.grid(), @editor.document.lexicon)
+    @survey = Survey.new(@editor.document.grid, @editor.document.lexicon)
     @surveyed = @editor.revision
   }
 

@@ -71,17 +71,16 @@ fn room_text(suggestion: Suggestion) -> Text {
 
 // Says what the shading means.
 fn legend() {
-  meanings: List<(survey.Pressure, Text)> = [
-    (:thin, "≤{survey.thin_words}"),
-    (:tight, "≤{survey.tight_words}"),
-    (:stuck, "0 words fit"),
-  ]
+  legend_row([(:thin, "≤{survey.thin_words} words"), (:tight, "≤{survey.tight_words} words")])
+  legend_row([(:stuck, "no words"), (:needs_block, "needs a block")])
+}
+
+fn legend_row(meanings: [(survey.Pressure, Text)]) {
   var runs = List<tui.Run>()
   for (pressure, meaning) in meanings {
     tile = tiles.shade(pressure)
-    runs.push(tui.Run { text: " " })
     runs.push(tui.Run { text: " {tile.text} ", style: tile.style })
-    runs.push(tui.Run { text: meaning, style: muted })
+    runs.push(tui.Run { text: " {meaning.pad_end(10)}", style: muted })
   }
 
   ui.styled_text(runs, wraps: false)

@@ -4,7 +4,7 @@ import ./survey { Survey }
 // Lists the suggestions for the first slot, each with its room, or with ! if it's a dead end.
 fn listed(picture: Str, words: Str) -> Text {
   start = grid_of(picture)
-  var surveyed = Survey.new(start, Frozen.of(lexicon_of(words)))
+  var surveyed = Survey.new(Frozen.of(start), Frozen.of(lexicon_of(words)))
   while not surveyed.is_finished() { surveyed.work(1000) }
 
   ranked(surveyed.network, start, 0)

@@ -5,8 +5,9 @@ import ./grid { Grid, Letter }
 import ./lexicon { Lexicon }
 import ./network { Network }
 
-// How much choice there is in an empty square.
-pub type Pressure = easy | thin | tight | stuck
+// How much choice there is in an empty square. A square has the worse of its two entries'
+// pressures.
+pub type Pressure = easy | thin | tight | needs_block | stuck
 
 // `forced` is the only letter that fits, if there's just one.
 pub data Outlook { pressure: Pressure = :easy, forced: Letter? = none }
@@ -15,16 +16,20 @@ pub data Outlook { pressure: Pressure = :easy, forced: Letter? = none }
 pub const tight_words = 3
 pub const thin_words = 15
 
+// If no word fits a run with this many empty squares, the setter probably hasn't put its blocks in
+// yet. That gets a quieter warning, or a new grid would be red all over.
+const unshaped_squares = 8
+
 // Slots are included one by one, and one that can't join the others is left out as stuck. Otherwise
 // a single dead slot would empty every other, and hide where the trouble is.
-pub type Survey { pub readonly network: Network, waiting: List<Size> }
+pub type Survey { start: Frozen<Grid>, pub readonly network: Network, waiting: List<Size> }
 
-pub fn Survey.new(start: Grid, words: Frozen<Lexicon>) -> Survey {
-  network = Network.new(start, words)
+pub fn Survey.new(start: Frozen<Grid>, words: Frozen<Lexicon>) -> Survey {
+  network = Network.new(start.value, words)
 
   // The slots with the fewest words are taken last, so a conflict is blamed on them.
   all = List.filled_by(network.slots.size, slot => Size(slot))
-  Survey { waiting: all.sorted_by(slot => network.matching[slot].count), network }
+  Survey { waiting: all.sorted_by(slot => network.matching[slot].count), start, network }
 }
 
 pub fn Survey.is_finished(self) -> Bool { @waiting.is_empty() }
@@ -46,18 +51,20 @@ pub fn Survey.outlooks(self) -> List<Outlook> {
   require @is_finished()
 
   List.filled_by(@network.letters.size, at => {
-    fewest = @network.slots_at[at].map(slot => @word_count(slot)).min() else return Outlook {}
+    through = @network.slots_at[at]
+    pressure = through.map(slot => @pressure(slot)).max_by(each => Int(each)) else return Outlook {}
     letters = @network.letters[at]
-    is_forced = fewest > 0 and letters.count_ones() == 1
-    Outlook {
-      pressure: pressure_of(fewest),
-      forced: if is_forced { candidates.first_letter(letters) } else { none },
-    }
+    is_forced = letters.count_ones() == 1 and through.all(slot => @word_count(slot) > 0)
+    Outlook { pressure, forced: if is_forced { candidates.first_letter(letters) } else { none } }
   })
 }
 
-fn pressure_of(words: Int) -> Pressure {
+fn Survey.pressure(self, slot: Size) -> Pressure {
+  words = @word_count(slot)
   match words {
+    0
+      if @network.slots[slot].squares.count(at => @start.squares[at] is :empty)
+        >= unshaped_squares => :needs_block
     0 => :stuck
     _ if words <= tight_words => :tight
     _ if words <= thin_words => :thin

@@ -3,7 +3,7 @@ import ./drawn { grid_of, lexicon_of }
 // Draws each empty square as its forced letter, or as a mark for its pressure.
 fn shaded(picture: Str, words: Str) -> Text {
   start = grid_of(picture)
-  var survey = Survey.new(start, Frozen.of(lexicon_of(words)))
+  var survey = Survey.new(Frozen.of(start), Frozen.of(lexicon_of(words)))
   while not survey.is_finished() { survey.work(1) }
 
   var drawn = ""
@@ -12,7 +12,7 @@ fn shaded(picture: Str, words: Str) -> Text {
     drawn.push(match start.squares[at] {
       :block => '#'
       :filled(letter, _) => letter
-      :empty => outlook.forced?.lower_ascii() else ".-=!"[Int(outlook.pressure)]
+      :empty => outlook.forced?.lower_ascii() else ".-=:!"[Int(outlook.pressure)]
     })
   }
 
@@ -46,3 +46,8 @@ test "entries that can't both be filled are shaded, though each has a word" {
 }
 
 test "a square that's in no entry isn't shaded" { expect shaded(".#/#.", "") == ".#/#." }
+
+test "a long run that nothing fits asks for a block, unless it's crossed by one that's stuck" {
+  expect shaded("........./########.", "") == "::::::::!/########!"
+  expect shaded("qz......./#########", "") == "QZ!!!!!!!/#########"
+}

@@ -34,10 +34,11 @@ pub fn of(app: App) -> List<Tile> {
 
 // Each pressure has a mark as well as a color, for terminals that have no colors.
 pub table shade(pressure: Pressure) -> Tile {
-  :easy  => Tile { text: "·", style: shade_style(231) }
-  :thin  => Tile { text: "-", style: shade_style(229) }
-  :tight => Tile { text: "=", style: shade_style(215) }
-  :stuck => Tile { text: "!", style: shade_style(210) }
+  :easy        => Tile { text: "·", style: shade_style(231) }
+  :thin        => Tile { text: "-", style: shade_style(229) }
+  :tight       => Tile { text: "=", style: shade_style(215) }
+  :needs_block => Tile { text: ":", style: shade_style(253) }
+  :stuck       => Tile { text: "!", style: shade_style(210) }
 }
 
 fn shade_style(background: u8) -> Style {
