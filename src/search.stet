@@ -1,0 +1,190 @@
+// Looks for letters for some empty squares, a little at a time so that it can be stopped.
+//
+// It tries a letter in a square, and if that leads nowhere, rules the letter out and goes on. So it
+// only runs out of things to try when there's no answer.
+import random
+import ./candidates
+import ./grid { Grid, Letter }
+import ./lexicon { Lexicon }
+import ./network { Checkpoint, Conflict, Network }
+import ./shelf { alphabet_size }
+
+pub type Progress =
+  | searching
+  // A letter for each of the open squares, in their order.
+  | found(List<Letter>)
+  // Everything has been ruled out, apart from the answers that were already found.
+  | exhausted
+
+// A letter that's being tried, and how to take it back.
+data Guess { at: Size, letter: Letter, before: Checkpoint }
+
+// The search starts again after this many dead ends, with what it has learned about which slots are
+// hard. Each run is half as long again as the last, so one of them is sure to finish.
+const first_run = 50
+
+// After this many dead ends, it stops trying to spare the neighbors.
+const neighbor_patience = 2_000
+
+// A word counts twice as much as one whose score is this much lower.
+const points_to_double = 6.0
+
+const worth: List<F64> = List.filled_by(101, score => (F64(score) / points_to_double).exp2())
+
+pub type Search {
+  pub readonly progress: Progress = :searching,
+  pub readonly dead_ends: Int = 0,
+  network: Network,
+  open: List<Size>,
+  // The other squares of the slots through `open`. They get letters too, to show that those slots
+  // can be completed, but aren't part of the answer.
+  beyond: List<Size>,
+  // The slots through `open` that are still to be included.
+  needed: List<Size>,
+  // The slots that cross `beyond`, and are still to be included. An answer that leaves them a word
+  // is better, but they can't be the reason that there's no answer.
+  neighbors: List<Size>,
+  spares_neighbors: Bool,
+  // The network as it was before any neighbor or guess.
+  base: Checkpoint,
+  guesses: List<Guess> = [],
+  // For each slot, one more than the number of times that it has run out of words.
+  conflicts: List<Int>,
+  run_length: Int = first_run,
+  restart_at: Int = first_run,
+  earlier_answers: List<List<Letter>> = [],
+  rng: random.Rng,
+}
+
+// Each of the `open` squares has to be empty, and in a slot.
+pub fn Search.new(start: Grid, take open: List<Size>, words: Frozen<Lexicon>, seed: u64) -> Search {
+  network = Network.new(start, words)
+  needed = Set.of(open.flat_map(at => network.slots_at[at]))
+  squares = Set.of(needed.keys().flat_map(slot => network.slots[slot].squares))
+  beyond = squares.difference(Set.of(open)).keys().filter(at => start.squares[at] is :empty)
+  neighbors = Set.of(beyond.flat_map(at => network.slots_at[at])).difference(needed)
+  Search {
+    open,
+    beyond,
+    needed: needed.keys(),
+    neighbors: neighbors.keys(),
+    spares_neighbors: not neighbors.is_empty(),
+    base: network.checkpoint(),
+    conflicts: List.filled(network.slots.size, 1),
+    rng: random.new(seed),
+    network,
+  }
+}
+
+// Works until it has an answer or knows that there's none, or has spent about this much effort.
+pub fn Search.work(edit self, effort: Int) {
+  end = @network.effort + effort
+  while @progress is :searching and @network.effort < end {
+    if @needed.pop() is some(slot) {
+      @network.include(slot) catch _ { @progress = :exhausted }
+      @base = @network.checkpoint()
+    } else if @neighbors.pop() is some(slot) {
+      @network.try_include(slot)
+    } else {
+      @guess()
+    }
+  }
+}
+
+// After an answer, goes on to look for a different one.
+pub fn Search.look_again(edit self) {
+  :found(answer) = @progress else return
+  @earlier_answers.push(answer)
+  @progress = :searching
+  @restart()
+}
+
+fn Search.guess(edit self) {
+  var square = @hardest_of(@open)
+  if square is none {
+    answer = @open.map(at => candidates.first_letter(@network.letters[at]))
+    if @earlier_answers.has(answer) { return @backtrack() }
+    square = @hardest_of(@beyond)
+    if square is none { @progress = :found(answer) }
+  }
+
+  at = square else return
+  letter = @best_letter(at)
+  @guesses.push(Guess { at, letter, before: @network.checkpoint() })
+  @network.restrict(at, candidates.only(letter)) catch conflict {
+    @conflicts[conflict.slot] += 1
+    @backtrack()
+  }
+}
+
+// Rules out the last guess, and the one before it if that leaves nothing, and so on.
+fn Search.backtrack(edit self) {
+  @dead_ends += 1
+  while @guesses.pop() is some(wrong) {
+    @network.roll_back(wrong.before)
+    @network.restrict(wrong.at, ~candidates.only(wrong.letter)) catch conflict {
+      @conflicts[conflict.slot] += 1
+      continue
+    }
+
+    if @spares_neighbors and @dead_ends > neighbor_patience {
+      @forget_neighbors()
+    } else if @dead_ends >= @restart_at {
+      @run_length += @run_length / 2
+      @restart()
+    }
+
+    return
+  }
+
+  if @spares_neighbors { @forget_neighbors() } else { @progress = :exhausted }
+}
+
+fn Search.restart(edit self) {
+  if @guesses.first() is some(first) { @network.roll_back(first.before) }
+  @guesses.clear()
+  @restart_at = @dead_ends + @run_length
+}
+
+// This also forgets each letter that was ruled out, since a neighbor may have been the reason.
+fn Search.forget_neighbors(edit self) {
+  @network.roll_back(@base)
+  @guesses.clear()
+  @spares_neighbors = false
+}
+
+// Returns the undecided square that has the least choice, for the trouble that its slots have
+// given.
+fn Search.hardest_of(self, squares: [Size]) -> Size? {
+  var hardest: Size? = none, least = F64.infinity()
+  for at in squares {
+    letters = @network.letters[at].count_ones()
+    if letters == 1 { continue }
+    var fewest = Int.max_value(), conflicts = 0
+    for slot in @network.slots_at[at] {
+      fitting = @network.words[slot] else continue
+      fewest = min(fewest, fitting.count)
+      conflicts += @conflicts[slot]
+    }
+
+    choice = F64(letters) * F64(fewest).sqrt() / F64(conflicts)
+    if choice < least { (hardest, least) = (at, choice) }
+  }
+
+  hardest
+}
+
+// Returns a letter that leaves many good words both ways. Chance makes each run different.
+fn Search.best_letter(edit self, at: Size) -> Letter {
+  var promise = [1.0; alphabet_size]
+  for slot in @network.slots_at[at] {
+    if @network.words[slot] is none { continue }
+    var totals = [0.0; alphabet_size]
+    @network.each_word_at(slot, at, (letter, score) => totals[letter - 'A'] += worth[score])
+    for letter, total in totals { promise[letter] *= total }
+  }
+
+  for edit each in promise { each *= (3.0 * @rng.float()).exp2() }
+  best = promise.find_max_by(each => each) else panic("the alphabet isn't empty")
+  u8(best) + 'A'
+}
