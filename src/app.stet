@@ -1,5 +1,6 @@
 // The state of the whole workbench. This module knows nothing about the screen or the keys.
 import ./editor { Editor }
+import ./region { Region }
 import ./slots
 import ./suggestions { Suggestion }
 import ./survey { Outlook, Survey }
@@ -14,6 +15,7 @@ pub type App {
   pub editor: Editor,
   // What the last key did, or why it did nothing.
   pub notice: Text = "",
+  region: Region = Region.new(),
   pub readonly survey: Survey,
   // These come from the last survey to finish, so that the shading doesn't flicker.
   pub readonly outlooks: List<Outlook>,
@@ -80,3 +82,16 @@ pub fn App.place_suggestion(edit self) {
 
   @editor.place(slot, chosen.word)
 }
+
+pub fn App.marked(self) -> Set<Size> { @region.squares(@editor.grid().width, @editor.cursor.at) }
+
+pub fn App.mark_corner(edit self) {
+  @region.mark_corner(@editor.grid().width, @editor.cursor.at)
+  if @region.anchor is not none { @notice = "Move to the opposite corner, and press , again." }
+}
+
+pub fn App.mark_entry(edit self) {
+  @region.toggle(@editor.grid().run_through(@editor.cursor.at, @editor.cursor.direction))
+}
+
+pub fn App.clear_marks(edit self) { @region = Region.new() }

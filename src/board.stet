@@ -2,13 +2,14 @@
 import extra/tui { Color, Frame, Style }
 
 // How one square is drawn.
-pub data Tile { text: Text, style: Style, number: Int? = none }
+pub data Tile { text: Text, style: Style, number: Int? = none, is_marked: Bool = false }
 
 // The rows and columns of the screen that each square takes.
 data Scale { columns: Int, rows: Int }
 
 const paper: Color = :numbered(231)
 const ink: Color = :numbered(16)
+const mark_color: Color = :numbered(141)
 const line_style = Style { color: :numbered(245), background: paper }
 const number_style = Style { color: :numbered(238), background: paper }
 
@@ -47,6 +48,14 @@ pub fn draw(edit frame: Frame, tiles: [Tile], width: Int, cursor: Size) {
     (columns, rows) = (scale.columns - line, scale.rows - line)
     for row in 0..rows { frame.put(x, y + row, " ".repeat(columns), tile.style) }
     frame.put(x + columns / 2, y + rows / 2, tile.text, tile.style)
+    if tile.is_marked {
+      style = Style { color: mark_color, background: tile.style.background }
+      for row in 0..rows {
+        frame.put(x, y + row, "▌", style)
+        if columns > 2 { frame.put(x + columns - 1, y + row, "▐", style) }
+      }
+    }
+
     if line > 0 and tile.number is some(number) { frame.put(x, y - 1, "{number}", number_style) }
     if at == cursor { frame.cursor = (x + columns / 2, y + rows / 2) }
   }

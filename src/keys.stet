@@ -37,6 +37,9 @@ fn edit_grid(edit app: App, key: Key, mods: Mods) -> Bool {
     (:page_up, :plain) => app.select_later(-page_size)
     (:page_down, :plain) => app.select_later(page_size)
     (:enter, :plain) => app.place_suggestion()
+    (:char(','), :plain) => app.mark_corner()
+    (:char(';'), :plain) => app.mark_entry()
+    (:escape, :plain) => app.clear_marks()
     (:backspace, :plain) => app.editor.backspace()
     (:delete, :plain) => app.editor.erase()
     (:char('z'), :ctrl) => app.notice = if app.editor.undo() {

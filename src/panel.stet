@@ -14,6 +14,11 @@ pub fn show(app: App) {
   ui.panel("Entry", height: :fill, () => current_entry(app))
   legend()
   ui.label(" {app.editor.lexicon().size().with_commas()} words", style: muted)
+  marked = app.marked().count(at => app.editor.grid().squares[at] is not :block)
+  if marked > 0 {
+    ui.label(" {marked.with_noun("square", "squares")} marked", style: muted)
+  }
+
   ui.label(" Mirror: {app.editor.mirror.title}", style: muted)
 }
 

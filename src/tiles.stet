@@ -28,6 +28,7 @@ pub fn of(app: App) -> List<Tile> {
     }
   }
 
+  for at in app.marked() { tiles[at].is_marked = shown.squares[at] is not :block }
   tiles[cursor.at].style.background = cursor_color
   tiles
 }

@@ -9,6 +9,7 @@ const right = "\x1b[C"
 const left = "\x1b[D"
 const delete = "\x1b[3~"
 const backspace = "\x7f"
+const escape = "\x1b"
 const undo = "\x1a"
 const redo = "\x19"
 
@@ -180,4 +181,11 @@ test "a long list of suggestions scrolls to the selection" {
   expect not bench.press(left).contains("AZ")
   _ = bench.press("\x1b[6~".repeat(3))
   expect ui.highlighted_text(bench.frame()).contains("AZ")
+}
+
+test "marks are shown until Esc clears them" {
+  var bench = Bench(grid_of(".../.#./..."))
+  expect bench.press(",{down}{right}").contains("3 squares marked")
+  expect bench.press(",{down};").contains("6 squares marked")
+  expect bench.press("").contains("▌") and not bench.press(escape).contains("▌")
 }
