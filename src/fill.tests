@@ -1,0 +1,96 @@
+import random
+import ./drawn { grid_of, lexicon_of, picture_of }
+import ./starter
+
+fn begin(start: Grid, words: Lexicon, marked: [Size], scope: Scope) -> Fill? {
+  Fill.start(Frozen.of(start), Frozen.of(words), Set.of(marked), scope, 0s)
+}
+
+fn Fill.finish(edit self) {
+  while @status is :searching(_) { @work(1_000, 0s, 1s) }
+}
+
+// Fills the top row, and returns the grid or the reason that there's none.
+fn filled(start: Grid, words: Str, scope: Scope) -> Text {
+  var fill = begin(start, lexicon_of(words), [0, 1, 2], scope) else return "nothing to fill"
+  fill.finish()
+  if fill.proposal is some(found) { picture_of(found.after) } else { "impossible" }
+}
+
+test "typed letters are replaced only if that's asked for, and locked ones never" {
+  var start = grid_of("x../###")
+  expect filled(start, "cat", :empty_squares) == "impossible"
+  expect filled(start, "cat", :unlocked_squares) == "CAT/###"
+  _ = start.toggle_lock(0, :across)
+  expect filled(start, "cat", :unlocked_squares) == "impossible"
+}
+
+test "only marked squares that are in an entry are filled" {
+  expect filled(grid_of(".../##./##."), "cat top", :empty_squares) == "CAT/##./##."
+  expect filled(grid_of("cat/..."), "cat", :empty_squares) == "nothing to fill"
+  expect filled(grid_of(".#./###"), "cat", :unlocked_squares) == "nothing to fill"
+}
+
+test "running out of time isn't a verdict, and the search can go on from there" {
+  words = lexicon_of(each("at no an to", "at to"))
+  var fill = begin(grid_of("../.."), words, [0, 1, 2, 3], :empty_squares) else panic("it starts")
+  fill.work(1, 999ms, 1s)
+  expect fill.status is :searching(_)
+  fill.work(1, 1s, 1s)
+  expect fill.status is :out_of_time and fill.proposal is none
+
+  fill.keep_looking(0s)
+  fill.finish()
+  expect if words.allows("NO") { fill.status is :found } else { fill.status is :ruled_out }
+}
+
+// These grids are large enough to need restarts, which the search's model never is.
+test "a region that's known to have a fill is never called impossible" (seed: u64) {
+  var rng = random.new(seed), listed = List<Text>()
+  rows = List.filled_by(5, _ => List.filled_by(5, _ => "{Char("ABCDEFGH"[rng.below(8)])}").join(""))
+  solved = grid_of(rows.join("/"))
+  for slot in slots.of(solved) { listed.push_unique(slot.pattern(solved)) }
+  if listed.size < 10 { return }
+
+  // The decoys are just too few to make fills of their own.
+  for _ in 0..600 {
+    listed.push(List.filled_by(5, _ => "{Char("ABCDEFGH"[rng.below(8)])}").join("") + ";90")
+  }
+
+  marked = List.filled_by(25, at => Size(at)).filter(at => seed % 2 == 0 or at % 5 < 3)
+  start = grid_of("...../...../...../...../.....")
+  var fill =
+    begin(start, lexicon_of(listed.join(" ")), marked, :empty_squares) else panic("it starts")
+  fill.finish()
+  expect fill.status is :found
+}
+
+// Fills a full-size grid from the starter list, around CROSSWORDS and this second theme entry.
+fn themed(entry: Str) -> Fill {
+  var words = Lexicon.new()
+  words.add(starter.words())
+  var start = grid_of(
+    "....#.....#..../....#.....#..../crosswords#..../...#....#....../###....#....###/"
+      + "......#......../.....#....#..../....#.....#..../....#....#...../........#....../"
+      + "###....#....###/......#....#.../....#{entry}/....#.....#..../....#.....#...."
+  )
+  for at in [30, 194] { _ = start.toggle_lock(at, :across) }
+
+  all = List.filled_by(225, at => Size(at))
+  var fill = begin(start, words, all, :unlocked_squares) else panic("it starts")
+  fill.finish()
+  fill
+}
+
+test "the starter list fills a full-size grid around a theme entry that it doesn't have" {
+  fill = themed("letterhead")
+  after = fill.proposal?.after else panic("it has a fill")
+  entries = slots.of(after).map(slot => slot.pattern(after))
+  expect Set.of(entries).size == entries.size
+  expect entries.filter(entry => not fill.request.lexicon.allows(entry)) == ["LETTERHEAD"]
+}
+
+// A separate solver, which tries whole words, gave the same verdict on both.
+test "it rules out theme entries that the starter list can't surround" {
+  expect themed(each("wordsmiths", "pentameter")).status is :ruled_out
+}
