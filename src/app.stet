@@ -1,12 +1,14 @@
 // The state of the whole workbench. This module knows nothing about the screen or the keys.
 import ./editor { Editor }
+import ./fill { Fill, Scope }
+import ./grid { Grid }
 import ./region { Region }
 import ./slots
 import ./suggestions { Suggestion }
 import ./survey { Outlook, Survey }
 
 // How much work is done between looks at the keyboard. It takes a few hundredths of a second.
-const slice_effort = 1_000_000
+const slice_effort = 3_000_000
 
 // The words for one of the survey's slots, and which of them is selected.
 pub data Choices { slot: Size, words: Frozen<List<Suggestion>>, selected: Size = 0 }
@@ -16,6 +18,9 @@ pub type App {
   // What the last key did, or why it did nothing.
   pub notice: Text = "",
   region: Region = Region.new(),
+  // The document can't be edited while there's a fill.
+  pub readonly fill: Fill? = none,
+  pub readonly time_limit: Duration,
   pub readonly survey: Survey,
   // These come from the last survey to finish, so that the shading doesn't flicker.
   pub readonly outlooks: List<Outlook>,
@@ -26,26 +31,43 @@ pub type App {
   surveyed: Int? = none,
 }
 
-pub fn App.new(take editor: Editor) -> App {
+pub fn App.new(take editor: Editor, time_limit: Duration) -> App {
   App {
     survey: Survey.new(editor.document.grid, editor.document.lexicon),
     outlooks: List.filled(editor.grid().squares.size, Outlook {}),
     editor,
+    time_limit,
   }
 }
 
-pub fn App.has_work(self) -> Bool { @surveyed != @editor.revision or not @survey.is_finished() }
+// Returns the grid as the setter sees it, with any fill that's on offer.
+pub fn App.shown_grid(self) -> read Grid {
+  if @fill is some(current) and current.proposal is some(offered) {
+    offered.after
+  } else {
+    @editor.grid()
+  }
+}
+
+fn App.is_survey_stale(self) -> Bool {
+  @surveyed != @editor.revision or @survey.start.value != @shown_grid()
+}
+
+pub fn App.has_work(self) -> Bool {
+  @is_survey_stale() or not @survey.is_finished() or @fill?.status is some(:searching(_))
+}
 
 // Does a slice of whatever work is left. Call it after each key, and for as long as there's work.
-pub fn App.work(edit self) {
-  if @has_work() { @advance_survey() }
+pub fn App.work(edit self, now: Duration) {
+  @advance_fill(now)
+  if @is_survey_stale() or not @survey.is_finished() { @advance_survey() }
   if @survey.is_finished() { @update_choices() }
 }
 
 fn App.advance_survey(edit self) {
   @choices = none
-  if @surveyed != @editor.revision {
-    @survey = Survey.new(@editor.document.grid, @editor.document.lexicon)
+  if @is_survey_stale() {
+    @survey = Survey.new(Frozen.of(@shown_grid()), @editor.document.lexicon)
     @surveyed = @editor.revision
   }
 
@@ -58,7 +80,7 @@ fn App.update_choices(edit self) {
   if slot == @choices?.slot { return }
   @choices = slot.map(current => Choices {
     slot: current,
-    words: Frozen.of(suggestions.ranked(@survey.network, @editor.grid(), current)),
+    words: Frozen.of(suggestions.ranked(@survey.network, @shown_grid(), current)),
   })
 }
 
@@ -95,3 +117,57 @@ pub fn App.mark_entry(edit self) {
 }
 
 pub fn App.clear_marks(edit self) { @region = Region.new() }
+
+// Starts to fill the marked squares, or the whole grid if none is marked.
+pub fn App.start_fill(edit self, scope: Scope, now: Duration) {
+  if @region.anchor is not none { @mark_corner() }
+  var marked = @marked()
+  if marked.is_empty() {
+    marked = Set.of(List.filled_by(@editor.grid().squares.size, at => Size(at)))
+  }
+
+  @fill = Fill.start(@editor.document.grid, @editor.document.lexicon, marked, scope, now)
+  if @fill is none {
+    @notice = match scope {
+      :empty_squares => "There are no empty squares there to fill."
+      :unlocked_squares => "There are no unlocked squares there to fill."
+    }
+  }
+}
+
+fn App.advance_fill(edit self, now: Duration) {
+  edit current = @fill else return
+  current.work(slice_effort, now, @time_limit)
+  if current.status is :ruled_out and current.proposal is none {
+    @notice = match current.scope {
+      :empty_squares =>
+        "Impossible: every way to fill those squares around your letters is ruled out."
+      :unlocked_squares => "Impossible: every way to refill those squares is ruled out."
+    }
+
+    @fill = none
+  }
+}
+
+pub fn App.keep_looking(edit self, now: Duration) {
+  if edit @fill is some(current) { current.keep_looking(now) }
+}
+
+pub fn App.keep_fill(edit self) {
+  accepted = @fill?.proposal else return
+  @editor.keep(accepted)
+  (@fill, @region, @notice) = (none, Region.new(), "The fill is kept.")
+}
+
+// Stops the search, and rejects anything that it found.
+pub fn App.drop_fill(edit self) {
+  claim identical(@editor, old @editor) and @fill is none
+
+  @notice = if @fill?.proposal is not none {
+    "The fill is rejected."
+  } else {
+    "Stopped, with nothing decided."
+  }
+
+  @fill = none
+}

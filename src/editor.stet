@@ -2,6 +2,7 @@
 // undo.
 import ./grid { Direction, Grid, Letter, Mirror }
 import ./lexicon { Lexicon }
+import ./proposal { Proposal }
 import ./slots { Slot }
 import ./word_list { Word }
 
@@ -26,6 +27,10 @@ pub type Editor {
   claim every method except [undo] {
     (identical(@document, old @document) and identical(@past, old @past))
       or is_added(old @past, old @document, @past)
+  }
+  // Only going back or forward in time changes a locked letter.
+  claim every method except [undo, redo] {
+    grid.keeps_locked_letters((old @document).grid.squares, @document.grid.squares)
   }
 
 spec fn is_added(before: [Version], document: Document, after: [Version]) -> Bool {
@@ -69,6 +74,8 @@ pub fn Editor.redo(edit self) -> Bool {
 }
 
 fn Editor.change(edit self, take document: Document) {
+  proved require grid.keeps_locked_letters(@document.grid.squares, document.grid.squares)
+
   @past.push(Version { document: replace(edit @document, document), cursor: @cursor })
   @future.clear()
   @revision += 1
@@ -76,6 +83,8 @@ fn Editor.change(edit self, take document: Document) {
 
 // An edit that changes nothing isn't a step to undo.
 fn Editor.change_grid(edit self, take changed: Grid) {
+  proved require grid.keeps_locked_letters(@document.grid.squares, changed.squares)
+
   if changed != @grid() { @change(Document { ..@document, grid: Frozen.of(changed) }) }
 }
 
@@ -135,8 +144,21 @@ pub fn Editor.place(edit self, slot: Slot, word: Word) {
   require word.size == slot.squares.size
 
   var changed = copy @grid()
-  for position, at in slot.squares { changed.write(at, Letter(word[position])) }
+  for position, at in slot.squares {
+    invariant grid.has_same_locked_squares(@grid().squares, changed.squares)
+
+    changed.write(at, Letter(word[position]))
+  }
+
   @change_grid(changed)
+}
+
+// Takes a fill that was made for the grid as it is now, as one change.
+pub fn Editor.keep(edit self, accepted: Proposal) {
+  require accepted.request.before.value == @grid()
+  claim @grid() == accepted.after
+
+  @change_grid(accepted.after)
 }
 
 pub fn Editor.erase(edit self) { @write(none) }

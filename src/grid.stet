@@ -77,6 +77,13 @@ pub spec fn keeps_locked_letters(before: [Square], after: [Square]) -> Bool {
   }
 }
 
+// This says more, since the locks stay on too, and so it holds over a series of writes.
+pub spec fn has_same_locked_squares(before: [Square], after: [Square]) -> Bool {
+  after.size == before.size and every at in 0..before.size {
+    if before[at].is_locked() { after[at] == before[at] }
+  }
+}
+
 pub fn Grid.new(width: Side, height: Side) -> Grid {
   Grid { width, height, squares: List.filled(width * height, Square.empty) }
 }

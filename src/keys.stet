@@ -9,15 +9,17 @@ const page_size = 10
 // Returns false if the key means nothing.
 pub fn press(edit app: App, key: Key, mods: Mods) -> Bool {
   app.notice.clear()
+  if (key, mods) is (:char('q'), :ctrl) { ui.quit() }
+  if move(edit app, key, mods) { return true }
+  if app.fill is not none { return steer_fill(edit app, key, mods) }
   edit_grid(edit app, key, mods) catch refusal {
     app.notice = refusal.message
     true
   }
 }
 
-fn edit_grid(edit app: App, key: Key, mods: Mods) -> Bool {
+fn move(edit app: App, key: Key, mods: Mods) -> Bool {
   match (key, mods) {
-    (:char(char), :plain) if letter_of(char) is some(letter) => app.editor.type_letter(letter)
     (:left, :plain) => app.editor.move(-1, 0)
     (:right, :plain) => app.editor.move(1, 0)
     (:up, :plain) => app.editor.move(0, -1)
@@ -25,6 +27,26 @@ fn edit_grid(edit app: App, key: Key, mods: Mods) -> Bool {
     (:char(' '), :plain) => app.editor.turn()
     (:tab, :plain) => app.editor.skip_slots(1)
     (:tab, :shift) => app.editor.skip_slots(-1)
+    else => return false
+  }
+
+  true
+}
+
+fn steer_fill(edit app: App, key: Key, mods: Mods) -> Bool {
+  match (key, mods) {
+    (:enter, :plain) => app.keep_fill()
+    (:escape, :plain) | (:char('z' | 'c'), :ctrl) => app.drop_fill()
+    (:char('f' | 'r'), :ctrl) => app.keep_looking(ui.elapsed())
+    else => app.notice = "Finish with this fill first."
+  }
+
+  true
+}
+
+fn edit_grid(edit app: App, key: Key, mods: Mods) -> Bool {
+  match (key, mods) {
+    (:char(char), :plain) if letter_of(char) is some(letter) => app.editor.type_letter(letter)
     (:char('.' | '#'), :plain) => app.editor.toggle_block()
     (:char('%'), :plain) => app.editor.change_mirror()
     (:char('!'), :plain) => app.notice = if app.editor.toggle_lock() {
@@ -40,6 +62,8 @@ fn edit_grid(edit app: App, key: Key, mods: Mods) -> Bool {
     (:char(','), :plain) => app.mark_corner()
     (:char(';'), :plain) => app.mark_entry()
     (:escape, :plain) => app.clear_marks()
+    (:char('f'), :ctrl) => app.start_fill(:empty_squares, ui.elapsed())
+    (:char('r'), :ctrl) => app.start_fill(:unlocked_squares, ui.elapsed())
     (:backspace, :plain) => app.editor.backspace()
     (:delete, :plain) => app.editor.erase()
     (:char('z'), :ctrl) => app.notice = if app.editor.undo() {
@@ -52,7 +76,6 @@ fn edit_grid(edit app: App, key: Key, mods: Mods) -> Bool {
     } else {
       "Nothing to redo."
     }
-    (:char('q'), :ctrl) => ui.quit()
     else => return false
   }
 

@@ -2,6 +2,7 @@
 import extra/term_ui as ui
 import extra/tui { Style }
 import ./app { App, Choices }
+import ./fill_panel
 import ./suggestions { Suggestion }
 import ./survey
 import ./tiles
@@ -11,7 +12,12 @@ const warning = Style { color: :red }
 const muted = Style { dim: true }
 
 pub fn show(app: App) {
-  ui.panel("Entry", height: :fill, () => current_entry(app))
+  if app.fill is some(current) {
+    ui.panel("Fill", height: :fill, () => fill_panel.show(current))
+  } else {
+    ui.panel("Entry", height: :fill, () => current_entry(app))
+  }
+
   legend()
   ui.label(" {app.editor.lexicon().size().with_commas()} words", style: muted)
   marked = app.marked().count(at => app.editor.grid().squares[at] is not :block)

@@ -25,10 +25,7 @@ pub fn Proposal.checked(take request: Request, letters: [Letter]) -> Proposal? {
   if letters.size != request.open.size { return none }
   var after = copy request.before.value
   for index, at in request.open {
-    invariant after.squares.size == request.before.squares.size
-    invariant every each, square in request.before.squares {
-      if square.is_locked() { after.squares[each] == square }
-    }
+    invariant grid.has_same_locked_squares(request.before.squares, after.squares)
 
     after.write(at, letters[index]) catch _ { return none }
   }
@@ -36,6 +33,19 @@ pub fn Proposal.checked(take request: Request, letters: [Letter]) -> Proposal? {
   if not changes_only_open_squares(request, after) { return none }
   if not has_good_entries(request, after) { return none }
   Proposal { request, after }
+}
+
+// Returns the score and the word of each complete entry that the fill wrote in, the lowest first.
+pub fn Proposal.new_entries(self) -> List<(Int, Text)> {
+  open = Set.of(@request.open)
+  var entries = List<(Int, Text)>()
+  for slot in slots.of(@after) {
+    if not slot.squares.any(at => open.has(at)) { continue }
+    word = slot.pattern(@after)
+    if @request.lexicon.score(word) is some(score) { entries.push((score, word)) }
+  }
+
+  entries.sorted()
 }
 
 fn changes_only_open_squares(request: Request, after: Grid) -> Bool {

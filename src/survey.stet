@@ -22,7 +22,11 @@ const unshaped_squares = 8
 
 // Slots are included one by one, and one that can't join the others is left out as stuck. Otherwise
 // a single dead slot would empty every other, and hide where the trouble is.
-pub type Survey { start: Frozen<Grid>, pub readonly network: Network, waiting: List<Size> }
+pub type Survey {
+  pub readonly start: Frozen<Grid>,
+  pub readonly network: Network,
+  waiting: List<Size>,
+}
 
 pub fn Survey.new(start: Frozen<Grid>, words: Frozen<Lexicon>) -> Survey {
   network = Network.new(start.value, words)

@@ -9,6 +9,8 @@ import ./survey { Outlook, Pressure }
 const cursor_color: Color = :numbered(75)
 const slot_color: Color = :numbered(195)
 
+const offered_style = Style { color: :numbered(22), background: :numbered(194), italic: true }
+
 const locked_style = Style {
   ..board.plain_style,
   color: :numbered(19),
@@ -17,7 +19,7 @@ const locked_style = Style {
 }
 
 pub fn of(app: App) -> List<Tile> {
-  (shown, cursor) = (app.editor.grid(), app.editor.cursor)
+  (shown, cursor) = (app.shown_grid(), app.editor.cursor)
   var tiles =
     List.filled_by(shown.squares.size, at => tile_for(shown.squares[at], app.outlooks[at]))
   for slot in slots.of(shown) { tiles[slot.squares[0]].number = slot.number }
@@ -26,6 +28,10 @@ pub fn of(app: App) -> List<Tile> {
     if tiles[at].style.background == board.plain_style.background {
       tiles[at].style.background = slot_color
     }
+  }
+
+  if app.fill?.proposal is some(offered) {
+    for at in offered.request.open { tiles[at].style = offered_style }
   }
 
   for at in app.marked() { tiles[at].is_marked = shown.squares[at] is not :block }

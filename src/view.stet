@@ -13,11 +13,11 @@ const panel_width = 32
 pub fn show(edit app: App) {
   ui.on_event(event => {
     is_handled = event is :key(key, mods) and keys.press(edit app, key, mods)
-    app.work()
+    app.work(ui.elapsed())
     is_handled
   })
 
-  if app.has_work() and ui.every("work", 1ms) { app.work() }
+  if app.has_work() and ui.every("work", 1ms) { app.work(ui.elapsed()) }
 
   ui.row(height: :fill, gap: 1, () => {
     ui.canvas((edit frame) => {
@@ -28,7 +28,8 @@ pub fn show(edit app: App) {
   })
 
   ui.text(app.notice, style: Style { bold: true })
-  ui.label(". block  ! lock  Space turn  [ ] Enter word  ^Z undo  ^Q quit", style: Style {
-    dim: true,
-  })
+  ui.label(
+    ". block  ! lock  Space turn  [ ] Enter word  , mark  ^F fill  ^Z undo  ^Q quit",
+    style: Style { dim: true },
+  )
 }

@@ -2,6 +2,7 @@
 import ./drawn { grid_of, lexicon_of, picture_of }
 import ./editor { Editor }
 import ./grid { Grid }
+import ./starter
 
 const up = "\x1b[A"
 const down = "\x1b[B"
@@ -10,13 +11,15 @@ const left = "\x1b[D"
 const delete = "\x1b[3~"
 const backspace = "\x7f"
 const escape = "\x1b"
+const fill_key = "\x06"
+const refill_key = "\x12"
 const undo = "\x1a"
 const redo = "\x19"
 
 type Bench { app: App, session: ui.Session }
 
 fn Bench.new(take grid: Grid, words: Str = "", size: (Int, Int) = (100, 30)) -> Bench {
-  Bench { app: App.new(Editor.new(grid, lexicon_of(words))), session: ui.Session.new(size) }
+  Bench { app: App.new(Editor.new(grid, lexicon_of(words)), 5s), session: ui.Session.new(size) }
 }
 
 fn Bench.frame(edit self) -> tui.Frame {
@@ -140,7 +143,10 @@ test "a complete entry shows its score" {
 fn Bench.top_row(edit self) -> Text {
   screen = @frame().text()
   row = screen.lines().first_where(line => line.contains("#")) else panic("there's no block")
-  row.split_text("│").list()[1..=@app.editor.grid().width].map(square => square.trim()).join("")
+  row.split_text("│")
+    .list()[1..=@app.editor.grid().width]
+    .map(square => square.replace("▌", "").replace("▐", "").replace(" ", ""))
+    .join("")
 }
 
 test "the shading follows each change, and its undo" {
@@ -188,4 +194,61 @@ test "marks are shown until Esc clears them" {
   expect bench.press(",{down}{right}").contains("3 squares marked")
   expect bench.press(",{down};").contains("6 squares marked")
   expect bench.press("").contains("▌") and not bench.press(escape).contains("▌")
+}
+
+test "a fill is shown first, and is one change once it's kept" {
+  var bench = Bench(grid_of("c..#/##.#/##.#"), "cat;70 top;20")
+  screen = bench.press(",{right}{right}{fill_key}")
+  expect screen.contains("Here's a fill") and screen.contains("70 CAT")
+  expect bench.top_row() == "CAT#" and bench.rows() == "C..#/##.#/##.#"
+  expect bench.press("x").contains("Finish with this fill")
+  expect not bench.press("\r").contains("marked") and bench.rows() == "CAT#/##.#/##.#"
+  _ = bench.press(undo)
+  expect bench.rows() == "C..#/##.#/##.#"
+}
+
+test "a rejected fill leaves the grid as it was, and nothing to undo" {
+  var bench = Bench(grid_of("dog#/####"), "cat")
+  expect bench.press(fill_key).contains("no empty squares")
+  _ = bench.press(refill_key)
+  expect bench.top_row() == "CAT#"
+  expect bench.press(escape).contains("rejected") and bench.top_row() == "DOG#"
+  expect bench.press(undo).contains("Nothing to undo")
+}
+
+test "other fills are offered until there are none, and the last can still be kept" {
+  var bench = Bench(grid_of("ca./###"), "cat;90 cab;10")
+  expect bench.press(fill_key).contains("90 CAT") and bench.press(fill_key).contains("10 CAB")
+  screen = bench.press(fill_key)
+  expect screen.contains("no other fill") and not screen.contains("Impossible")
+  _ = bench.press("\r")
+  expect bench.rows() == "CAB/###"
+}
+
+test "a corner with no fill is called impossible" {
+  var bench = Bench(grid_of("qz./###"), "cat")
+  expect bench.press(fill_key).contains("Impossible") and bench.app.fill is none
+}
+
+// The starter list has no fill for this grid, and takes many slices of work to show it.
+fn hard_search() -> Bench {
+  var bench = Bench(Grid(6, 6), starter.words().map(scored => scored.word).join(" "))
+  expect bench.press(fill_key).contains("Searching")
+  bench
+}
+
+test "Esc or Ctrl-C stops a search, and not the program" {
+  var bench = hard_search()
+  expect bench.press(each(escape, "\x03")).contains("Stopped, with nothing decided")
+  expect not bench.app.has_work() and not bench.session.has_quit()
+  expect bench.app.editor.grid() == Grid(6, 6)
+}
+
+test "a search that runs out of time says so, and can be given more" {
+  var bench = hard_search()
+  bench.session.advance(5s)
+  screen = bench.press("")
+  expect screen.contains("Ran out of time") and screen.contains("may still exist")
+  expect not screen.contains("Impossible") and not bench.app.has_work()
+  expect bench.press(fill_key).contains("Searching, 0s")
 }

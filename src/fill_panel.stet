@@ -1,0 +1,34 @@
+// What the panel shows while a fill is being looked for, or is on offer.
+import extra/term_ui as ui
+import extra/tui { Style }
+import ./fill { Fill }
+
+const heading = Style { bold: true }
+const muted = Style { dim: true }
+
+pub fn show(current: Fill) {
+  match current.status {
+    :searching(started) => {
+      ui.spinner(title: "Searching, {(ui.elapsed() - started).seconds()}s")
+      ui.label("{current.search.dead_ends.with_commas()} dead ends so far", style: muted)
+    }
+    :found => ui.text("Here's a fill.", style: heading)
+    :ruled_out => ui.text("There's no other fill.", style: heading)
+    :out_of_time => {
+      ui.text("Ran out of time.", style: heading)
+      ui.text(
+        if current.proposal is none { "A fill may still exist." } else { "There may be more." }
+      )
+    }
+  }
+
+  if current.proposal is not none { ui.label("Enter  keep it") }
+  if current.status is :found { ui.label("^F     find another") }
+  if current.status is :out_of_time { ui.label("^F     search for longer") }
+  ui.label(if current.proposal is none { "Esc    stop" } else { "Esc    reject it" })
+
+  offered = current.proposal else return
+  ui.separator()
+  ui.label("New entries, the weakest first", style: muted)
+  for (score, word) in offered.new_entries() { ui.label("{"{score}".pad_start(3)} {word}") }
+}
