@@ -2,6 +2,7 @@
 import ./editor { Editor }
 import ./fill { Fill, Scope }
 import ./grid { Grid }
+import ./prompts { Prompt }
 import ./region { Region }
 import ./slots
 import ./suggestions { Suggestion }
@@ -17,6 +18,7 @@ pub type App {
   pub editor: Editor,
   // What the last key did, or why it did nothing.
   pub notice: Text = "",
+  pub prompt: Prompt? = none,
   region: Region = Region.new(),
   // The document can't be edited while there's a fill.
   pub readonly fill: Fill? = none,
@@ -27,17 +29,21 @@ pub type App {
   // This is none while the survey is at work, or if the cursor isn't in a slot with an empty
   // square.
   pub readonly choices: Choices? = none,
-  // The editor's revision that `survey` is about, or none before the first.
-  surveyed: Int? = none,
+  // The editor's revision that `survey` is about.
+  surveyed: Int,
 }
 
 pub fn App.new(take editor: Editor, time_limit: Duration) -> App {
-  App {
+  var app = App {
     survey: Survey.new(editor.document.grid, editor.document.lexicon),
     outlooks: List.filled(editor.grid().squares.size, Outlook {}),
+    surveyed: editor.revision,
     editor,
     time_limit,
   }
+
+  app.work(0s)
+  app
 }
 
 // Returns the grid as the setter sees it, with any fill that's on offer.
@@ -87,6 +93,13 @@ fn App.update_choices(edit self) {
 pub fn App.selected_suggestion(self) -> Suggestion? {
   choices = try @choices
   try choices.words.value.get(choices.selected)
+}
+
+// Returns the selected suggestion, or else the entry at the cursor if it's complete.
+pub fn App.word_at_hand(self) -> Text? {
+  if @selected_suggestion() is some(selected) { return selected.word }
+  pattern = (try @editor.slot()).pattern(@editor.grid())
+  if pattern.has('.') { none } else { pattern }
 }
 
 // Moves the selection down the list, stopping at either end.

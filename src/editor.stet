@@ -1,10 +1,10 @@
 // The crossword that's being edited, the cursor in it, and the edits that a setter can make and
 // undo.
 import ./grid { Direction, Grid, Letter, Mirror }
-import ./lexicon { Lexicon }
+import ./lexicon { Lexicon, MinScore }
 import ./proposal { Proposal }
 import ./slots { Slot }
-import ./word_list { Word }
+import ./word_list { Scored, Word }
 
 pub data Cursor { at: Size = 0, direction: Direction = :across }
 
@@ -170,4 +170,22 @@ pub fn Editor.backspace(edit self) {
   }
 
   @erase()
+}
+
+fn Editor.change_lexicon(edit self, take changed: Lexicon) {
+  @change(Document { ..@document, lexicon: Frozen.of(changed) })
+}
+
+pub fn Editor.rescore(edit self, scored: Scored) {
+  if @lexicon().own_score(scored.word) == scored.score { return }
+  var changed = copy @lexicon()
+  changed.rescore(scored)
+  @change_lexicon(changed)
+}
+
+pub fn Editor.set_min_score(edit self, score: MinScore) {
+  if @lexicon().min_score == score { return }
+  var changed = copy @lexicon()
+  changed.min_score = score
+  @change_lexicon(changed)
 }

@@ -3,6 +3,7 @@ import extra/term_ui as ui
 import extra/tui { Key, Mods }
 import ./app { App }
 import ./grid { Letter }
+import ./prompts
 
 const page_size = 10
 
@@ -10,6 +11,11 @@ const page_size = 10
 pub fn press(edit app: App, key: Key, mods: Mods) -> Bool {
   app.notice.clear()
   if (key, mods) is (:char('q'), :ctrl) { ui.quit() }
+  if app.prompt is not none {
+    if (key, mods) is (:escape, :plain) | (:char('c'), :ctrl) { app.prompt = none }
+    return true
+  }
+
   if move(edit app, key, mods) { return true }
   if app.fill is not none { return steer_fill(edit app, key, mods) }
   edit_grid(edit app, key, mods) catch refusal {
@@ -64,6 +70,8 @@ fn edit_grid(edit app: App, key: Key, mods: Mods) -> Bool {
     (:escape, :plain) => app.clear_marks()
     (:char('f'), :ctrl) => app.start_fill(:empty_squares, ui.elapsed())
     (:char('r'), :ctrl) => app.start_fill(:unlocked_squares, ui.elapsed())
+    (:char('='), :plain) => prompts.ask(edit app, :word_score)
+    (:char('>'), :plain) => prompts.ask(edit app, :min_score)
     (:backspace, :plain) => app.editor.backspace()
     (:delete, :plain) => app.editor.erase()
     (:char('z'), :ctrl) => app.notice = if app.editor.undo() {

@@ -1,7 +1,7 @@
 // All the words that the setter has loaded, and which of them are allowed.
 import ./grid { max_side }
 import ./shelf { Shelf }
-import ./word_list { Score, Scored }
+import ./word_list { Score, Scored, Word }
 
 // A score of 0 always bans a word.
 pub type MinScore = Int where 1 <= it <= 100
@@ -10,14 +10,39 @@ pub type Lexicon {
   // There's one for each length, from 0 up.
   pub readonly shelves: List<Frozen<Shelf>>,
   pub min_score: MinScore = 1,
+  // The scores that the setter has given in this session, and in earlier ones. No list overrides
+  // them.
+  pub readonly new_scores: Map<Word, Score> = Map(),
+  earlier_scores: Frozen<Map<Word, Score>> = Frozen.of(Map()),
 }
 
 pub fn Lexicon.new() -> Lexicon {
   Lexicon { shelves: List.filled_by(max_side + 1, length => Frozen.of(Shelf.new(length))) }
 }
 
-// A word that's already here takes its new score.
+// A word that's already here takes its new score, unless the setter has scored it.
 pub fn Lexicon.add(edit self, take words: List<Scored>) {
+  words.retain(scored => @own_score(scored.word) is none)
+  @put(words)
+}
+
+// Scores a word, and adds it if it's new.
+pub fn Lexicon.rescore(edit self, scored: Scored) {
+  @new_scores[scored.word] = scored.score
+  @put([scored])
+}
+
+// Brings in the scores that were saved by earlier sessions.
+pub fn Lexicon.restore_scores(edit self, take words: List<Scored>) {
+  @earlier_scores = Frozen.of(Map.of(words, scored => (scored.word, scored.score)))
+  @put(words)
+}
+
+pub fn Lexicon.own_score(self, word: Word) -> Score? {
+  @new_scores.get(word) else @earlier_scores.value.get(word)
+}
+
+fn Lexicon.put(edit self, take words: List<Scored>) {
   var by_length = List.filled(@shelves.size, List<Scored>())
   for scored in take words { by_length[scored.word.size].push(scored) }
   for length, added in by_length {

@@ -19,7 +19,8 @@ pub fn show(app: App) {
   }
 
   legend()
-  ui.label(" {app.editor.lexicon().size().with_commas()} words", style: muted)
+  words = app.editor.lexicon()
+  ui.label(" {words.size().with_commas()} words, min score {words.min_score}", style: muted)
   marked = app.marked().count(at => app.editor.grid().squares[at] is not :block)
   if marked > 0 {
     ui.label(" {marked.with_noun("square", "squares")} marked", style: muted)

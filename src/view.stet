@@ -5,9 +5,11 @@ import ./app { App }
 import ./board
 import ./keys
 import ./panel
+import ./prompts
 import ./tiles
 
 const panel_width = 32
+const hints = ". block  ! lock  Space turn  [ ] Enter word  , mark  ^F fill  ^Z undo  ^Q quit"
 
 // This runs again after every key or timer, so the state only changes inside a handler.
 pub fn show(edit app: App) {
@@ -22,14 +24,30 @@ pub fn show(edit app: App) {
   ui.row(height: :fill, gap: 1, () => {
     ui.canvas((edit frame) => {
       board.draw(edit frame, tiles.of(app), app.editor.grid().width, app.editor.cursor.at)
+      if app.prompt is not none { frame.cursor = none }
     })
 
     ui.column(width: :fixed(panel_width), () => panel.show(app))
   })
 
   ui.text(app.notice, style: Style { bold: true })
-  ui.label(
-    ". block  ! lock  Space turn  [ ] Enter word  , mark  ^F fill  ^Z undo  ^Q quit",
-    style: Style { dim: true },
-  )
+  if app.prompt is not none {
+    prompt_line(edit app)
+  } else {
+    ui.label(hints, style: Style { dim: true })
+  }
+}
+
+fn prompt_line(edit app: App) {
+  edit prompt = app.prompt else return
+  var is_submitted = false
+  ui.row(gap: 1, () => {
+    ui.label("{prompt.question.label}:", style: Style { bold: true })
+    is_submitted = ui.text_input("prompt", edit prompt.answer)
+  })
+
+  if is_submitted {
+    prompts.submit(edit app, copy prompt)
+    app.work(ui.elapsed())
+  }
 }

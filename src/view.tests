@@ -57,7 +57,7 @@ test "Backspace takes back what was typed, and Delete stays where it is" {
 test "the grid grows to fill the terminal" {
   var bench = Bench(Grid(3, 3), size: (100, 30))
   lines = bench.press("").lines().map(line => Text(line))
-  expect lines.count(line => line.contains("┼") or line.contains("·")) == 5
+  expect lines.count(line => line.contains("┼") or line.contains("   !   ")) == 5
   expect lines.count(line => line.contains("│" + " ".repeat(17) + "│")) >= 21
 }
 
@@ -251,4 +251,29 @@ test "a search that runs out of time says so, and can be given more" {
   expect screen.contains("Ran out of time") and screen.contains("may still exist")
   expect not screen.contains("Impossible") and not bench.app.has_work()
   expect bench.press(fill_key).contains("Searching, 0s")
+}
+
+test "scoring a suggestion ranks it again, 0 bans it, and both can be undone" {
+  var bench = Bench(grid_of("ca.#/####"), "cat;60 cab;50")
+  expect bench.press("]=").contains("Word;score: CAB;")
+  expect bench.press("90\r").contains("CAB scores 90.") and bench.app.word_at_hand() == "CAB"
+  expect bench.press("=0\r").contains("isn't allowed") and bench.top_row() == "CAt#"
+  expect bench.press(undo).contains("2 of 2 fit") and bench.app.word_at_hand() == "CAB"
+  _ = bench.press(undo)
+  expect bench.app.word_at_hand() == "CAT"
+}
+
+test "a new word can be added, and a bad answer can be corrected or dropped" {
+  var bench = Bench(grid_of("qi.#/####"))
+  expect bench.press("=qis;101\r").contains("from 0 to 100") and bench.app.prompt is not none
+  expect bench.press("{backspace}\r").contains("QIS scores 10.") and bench.top_row() == "QIs#"
+  _ = bench.press("=5{escape}")
+  expect bench.app.prompt is none and bench.app.editor.lexicon().score("QIS") == 10
+}
+
+test "a fill uses no word below the minimum score" {
+  var bench = Bench(grid_of("ca./###"), "cat;40")
+  expect bench.press(">0\r").contains("from 1 to 100")
+  expect bench.press("{backspace}41\r{fill_key}").contains("Impossible")
+  expect bench.press("{undo}{fill_key}").contains("40 CAT")
 }
