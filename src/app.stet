@@ -97,9 +97,7 @@ pub fn App.selected_suggestion(self) -> Suggestion? {
 
 // Returns the selected suggestion, or else the entry at the cursor if it's complete.
 pub fn App.word_at_hand(self) -> Text? {
-  if @selected_suggestion() is some(selected) { return selected.word }
-  pattern = (try @editor.slot()).pattern(@editor.grid())
-  if pattern.has('.') { none } else { pattern }
+  if @selected_suggestion() is some(selected) { selected.word } else { @editor.entry() }
 }
 
 // Moves the selection down the list, stopping at either end.

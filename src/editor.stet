@@ -5,11 +5,12 @@ import ./lexicon { Lexicon, MinScore }
 import ./proposal { Proposal }
 import ./slots { Slot }
 import ./word_list { Scored, Word }
+import ./writing { Writing }
 
 pub data Cursor { at: Size = 0, direction: Direction = :across }
 
 // All that undo puts back. Versions share the parts that they have in common.
-pub data Document { grid: Frozen<Grid>, lexicon: Frozen<Lexicon> }
+pub data Document { grid: Frozen<Grid>, writing: Frozen<Writing>, lexicon: Frozen<Lexicon> }
 
 // The document on the other side of a change, and where that change was made.
 data Version { document: Document, cursor: Cursor }
@@ -39,11 +40,19 @@ spec fn is_added(before: [Version], document: Document, after: [Version]) -> Boo
     and identical(after[before.size].document, document)
 }
 
-pub fn Editor.new(take start: Grid, take words: Lexicon) -> Editor {
-  Editor { document: Document { grid: Frozen.of(start), lexicon: Frozen.of(words) } }
+pub fn Editor.new(take start: Grid, take written: Writing, take words: Lexicon) -> Editor {
+  Editor {
+    document: Document {
+      grid: Frozen.of(start),
+      writing: Frozen.of(written),
+      lexicon: Frozen.of(words),
+    },
+  }
 }
 
 pub fn Editor.grid(self) -> read Grid { @document.grid.value }
+
+pub fn Editor.writing(self) -> read Writing { @document.writing.value }
 
 pub fn Editor.lexicon(self) -> read Lexicon { @document.lexicon.value }
 
@@ -94,6 +103,12 @@ pub fn Editor.slot(self) -> Slot? {
   all[try slots.find(all, @cursor.at, @cursor.direction)]
 }
 
+// Returns the entry that the cursor is in, if it's complete.
+pub fn Editor.entry(self) -> Text? {
+  pattern = (try @slot()).pattern(@grid())
+  if pattern.has('.') { none } else { pattern }
+}
+
 pub fn Editor.move(edit self, columns: Int, rows: Int) {
   if @grid().offset(@cursor.at, columns, rows) is some(to) { @cursor.at = to }
 }
@@ -110,6 +125,20 @@ pub fn Editor.skip_slots(edit self, count: Int) {
   }
 
   @cursor = Cursor { at: next.squares[0], direction: next.direction }
+}
+
+// Moves to the next complete entry that has no clue. Returns false if there's none.
+pub fn Editor.skip_to_unclued(edit self) -> Bool {
+  all = slots.in_clue_order(slots.of(@grid()))
+  current = slots.find(all, @cursor.at, @cursor.direction) else 0
+  for step in 1..=all.size {
+    next = all[(current + step) % all.size]
+    if next.pattern(@grid()).has('.') or @writing().clue(@grid(), next) is not none { continue }
+    @cursor = Cursor { at: next.squares[0], direction: next.direction }
+    return true
+  }
+
+  false
 }
 
 pub fn Editor.change_mirror(edit self) { @mirror = @mirror.next }
@@ -170,6 +199,12 @@ pub fn Editor.backspace(edit self) {
   }
 
   @erase()
+}
+
+pub fn Editor.set_writing(edit self, take changed: Writing) {
+  if changed != @writing() {
+    @change(Document { ..@document, writing: Frozen.of(changed) })
+  }
 }
 
 fn Editor.change_lexicon(edit self, take changed: Lexicon) {

@@ -72,6 +72,9 @@ fn edit_grid(edit app: App, key: Key, mods: Mods) -> Bool {
     (:char('r'), :ctrl) => app.start_fill(:unlocked_squares, ui.elapsed())
     (:char('='), :plain) => prompts.ask(edit app, :word_score)
     (:char('>'), :plain) => prompts.ask(edit app, :min_score)
+    (:char('\'' | '"'), :plain) => prompts.ask_for_clue(edit app)
+    (:char('t'), :ctrl) => prompts.ask(edit app, :title)
+    (:char('a'), :ctrl) => prompts.ask(edit app, :author)
     (:backspace, :plain) => app.editor.backspace()
     (:delete, :plain) => app.editor.erase()
     (:char('z'), :ctrl) => app.notice = if app.editor.undo() {

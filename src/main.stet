@@ -12,6 +12,7 @@ import ./grid { Grid }
 import ./lexicon { Lexicon }
 import ./starter
 import ./view
+import ./writing { Writing }
 
 // Builds a crossword around your theme entries.
 data Options is cli.Cli {}
@@ -39,7 +40,7 @@ fn main() -> u8 {
   _ = cli.read<Options>("crossword") catch e { return cli.report(e) }
   var words = Lexicon.new()
   words.add(starter.words())
-  var app = App.new(Editor.new(Grid.new(15, 15), words), 20s)
+  var app = App.new(Editor.new(Grid.new(15, 15), Writing {}, words), 20s)
   ending = run_on_screen(edit app) catch e {
     return io.report(1, "crossword: can't use the terminal: {e}")
   }

@@ -3,6 +3,7 @@ import extra/term_ui as ui
 import extra/tui { Style }
 import ./app { App, Choices }
 import ./fill_panel
+import ./slots
 import ./suggestions { Suggestion }
 import ./survey
 import ./tiles
@@ -12,6 +13,9 @@ const warning = Style { color: :red }
 const muted = Style { dim: true }
 
 pub fn show(app: App) {
+  written = app.editor.writing()
+  if not written.title.is_empty() { ui.label(" {written.title}", style: heading) }
+  if not written.author.is_empty() { ui.label(" by {written.author}", style: muted) }
   if app.fill is some(current) {
     ui.panel("Fill", height: :fill, () => fill_panel.show(current))
   } else {
@@ -35,15 +39,37 @@ fn current_entry(app: App) {
   pattern = slot.pattern(app.editor.grid())
   ui.label(pattern)
   if not pattern.has('.') {
-    ui.text(match app.editor.lexicon().score(pattern) {
-      some(score) => "Its score is {score}."
-      none => "It isn't in your word lists."
-    })
+    complete_entry(app, pattern)
   } else if app.choices is some(choices) {
     suggestion_list(choices, app.survey.word_count(choices.slot))
   } else {
     ui.label("Working…", style: muted)
   }
+}
+
+fn complete_entry(app: App, entry: Text) {
+  words = app.editor.lexicon()
+  match words.score(entry) {
+    some(score) if words.allows(entry) => ui.text("Its score is {score}.")
+    some(score) => ui.text("Its score is {score}, so it isn't allowed.", style: warning)
+    none => ui.text("It isn't in your word lists.", style: warning)
+  }
+
+  shown = app.editor.grid()
+  all = slots.of(shown)
+  if all.count(slot => slot.pattern(shown) == entry) > 1 {
+    ui.text("It's repeated in the grid.", style: warning)
+  }
+
+  ui.separator()
+  match app.editor.writing().clues.get(entry) {
+    some(clue) => ui.text(clue)
+    none => ui.text("Press ' to write its clue.", style: muted)
+  }
+
+  ui.spacer()
+  clued = all.count(slot => app.editor.writing().clue(shown, slot) is not none)
+  ui.label("{clued} of {all.size} entries have clues", style: muted)
 }
 
 fn suggestion_list(choices: Choices, fitting: Int) {

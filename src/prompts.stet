@@ -2,48 +2,80 @@
 import ./app { App }
 import ./lexicon { MinScore }
 import ./word_list
+import ./writing { Line, Writing }
 
-pub table Question | label: Str {
-  word_score       | "Word;score"
-  min_score        | "Lowest score allowed"
-}
+pub type Question = word_score | min_score | clue(entry: Text) | title | author
 
 pub data Prompt { question: Question, answer: Text }
 
+// Why an answer won't do.
+type BadAnswer { advice: Text }
+
+pub fn Question.label(self) -> Text {
+  match self {
+    :word_score => "Word;score"
+    :min_score => "Lowest score allowed"
+    :clue(entry) => "Clue for {entry}"
+    :title => "Title"
+    :author => "Author"
+  }
+}
+
 pub fn ask(edit state: App, question: Question) {
+  written = state.editor.writing()
   answer: Text = match question {
     :word_score => if state.word_at_hand() is some(word) { "{word};" } else { "" }
     :min_score => ""
+    :clue(entry) => written.clues.get(entry) else ""
+    :title => written.title
+    :author => written.author
   }
 
   state.prompt = Prompt { question, answer }
 }
 
-// Acts on the answer. If it won't do, the prompt stays open for it to be corrected.
-pub fn submit(edit state: App, prompt: Prompt) {
-  state.notice.clear()
-  match prompt.question {
-    :word_score => {
-      scored = word_list.parse_line(prompt.answer) else {
-        state.notice = "Type a word, a semicolon and a score from 0 to 100, as in ice cream;60"
-        return
-      }
-
-      state.editor.rescore(scored)
-      ban = if state.editor.lexicon().allows(scored.word) { "" } else { ", so it isn't allowed" }
-      state.notice = "{scored.word} scores {scored.score}{ban}."
-    }
-    :min_score => {
-      score = parse_min_score(prompt.answer) else {
-        state.notice = "Type a score from 1 to 100."
-        return
-      }
-
-      state.editor.set_min_score(score)
-    }
+pub fn ask_for_clue(edit state: App) {
+  match state.editor.entry() {
+    some(entry) => ask(edit state, :clue(entry))
+    none => state.notice = "An entry needs all of its letters before it has a clue."
   }
-
-  state.prompt = none
 }
 
-fn parse_min_score(text: Str) -> MinScore? { MinScore.of(try text.trim().to_int()) }
+// Acts on the answer. If it won't do, the prompt stays open for it to be corrected.
+pub fn submit(edit state: App, prompt: Prompt) {
+  (state.prompt, state.notice) = (none, "")
+  act_on(edit state, prompt) catch bad { (state.prompt, state.notice) = (prompt, bad.advice) }
+}
+
+fn act_on(edit state: App, prompt: Prompt) {
+  line = writing.line_of(prompt.answer)
+  match prompt.question {
+    :word_score => score_word(edit state, line)
+    :min_score => state.editor.set_min_score(parse_min_score(line)
+      else fail BadAnswer { advice: "Type a score from 1 to 100." })
+    :clue(entry) => write_clue(edit state, entry, line)
+    :title => state.editor.set_writing(Writing { ..state.editor.writing(), title: line })
+    :author => state.editor.set_writing(Writing { ..state.editor.writing(), author: line })
+  }
+}
+
+fn score_word(edit state: App, line: Str) {
+  scored = word_list.parse_line(line) else fail BadAnswer {
+    advice: "Type a word, a semicolon and a score from 0 to 100, as in ice cream;60",
+  }
+
+  state.editor.rescore(scored)
+  ban = if state.editor.lexicon().allows(scored.word) { "" } else { ", so it isn't allowed" }
+  state.notice = "{scored.word} scores {scored.score}{ban}."
+}
+
+fn parse_min_score(line: Str) -> MinScore? { MinScore.of(try line.to_int()) }
+
+// After an entry's first clue, this goes straight on to the next entry that needs one.
+fn write_clue(edit state: App, entry: Text, clue: Line) {
+  var written = copy state.editor.writing()
+  is_first = not written.clues.has(entry) and not clue.is_empty()
+  written.set_clue(entry, clue)
+  state.editor.set_writing(written)
+  if is_first and state.editor.skip_to_unclued() { ask_for_clue(edit state) }
+}

@@ -42,8 +42,8 @@ fn prompt_line(edit app: App) {
   edit prompt = app.prompt else return
   var is_submitted = false
   ui.row(gap: 1, () => {
-    ui.label("{prompt.question.label}:", style: Style { bold: true })
-    is_submitted = ui.text_input("prompt", edit prompt.answer)
+    ui.label("{prompt.question.label()}:", style: Style { bold: true })
+    is_submitted = ui.text_input("prompt {prompt.question}", edit prompt.answer)
   })
 
   if is_submitted {

@@ -3,6 +3,7 @@ import ./drawn { grid_of, lexicon_of, picture_of }
 import ./editor { Editor }
 import ./grid { Grid }
 import ./starter
+import ./writing { Writing }
 
 const up = "\x1b[A"
 const down = "\x1b[B"
@@ -19,7 +20,10 @@ const redo = "\x19"
 type Bench { app: App, session: ui.Session }
 
 fn Bench.new(take grid: Grid, words: Str = "", size: (Int, Int) = (100, 30)) -> Bench {
-  Bench { app: App.new(Editor.new(grid, lexicon_of(words)), 5s), session: ui.Session.new(size) }
+  Bench {
+    app: App.new(Editor.new(grid, Writing {}, lexicon_of(words)), 5s),
+    session: ui.Session.new(size),
+  }
 }
 
 fn Bench.frame(edit self) -> tui.Frame {
@@ -276,4 +280,35 @@ test "a fill uses no word below the minimum score" {
   expect bench.press(">0\r").contains("from 1 to 100")
   expect bench.press("{backspace}41\r{fill_key}").contains("Impossible")
   expect bench.press("{undo}{fill_key}").contains("40 CAT")
+}
+
+test "clues are asked for one after another, until every complete entry has one" {
+  var bench = Bench(grid_of("cat/o#./w#."))
+  expect bench.press("'").contains("Clue for CAT:")
+  expect bench.press("It purrs\r").contains("Clue for COW:")
+  screen = bench.press("It moos\r")
+  expect bench.app.prompt is none
+    and screen.contains("It moos")
+    and screen.contains("2 of 3 entries")
+  expect bench.press("\t'").contains("needs all of its letters")
+}
+
+test "a clue stays with its answer, and can be changed, removed and brought back" {
+  var bench = Bench(grid_of("###/cat"))
+  _ = bench.press("{down}'Pet\r")
+  expect not bench.press("b").contains("Pet")
+  expect bench.press("{left}c").contains("Pet")
+  expect bench.press("'s\r").contains("Pets")
+  expect bench.press("'\x15\r").contains("0 of 1 entries") and bench.press(undo).contains("Pets")
+}
+
+test "the title and the author are shown" {
+  var bench = Bench(Grid(3, 3))
+  screen = bench.press("\x14Farmyard\r\x01Ann\r")
+  expect screen.contains("Farmyard") and screen.contains("by Ann")
+}
+
+test "a repeated entry is pointed out" {
+  var bench = Bench(grid_of("cat/a##/t##"), "cat")
+  expect bench.press("").contains("repeated")
 }
