@@ -1,5 +1,6 @@
 // The state of the whole workbench. This module knows nothing about the screen or the keys.
 import ./editor { Editor }
+import ./files { Files }
 import ./fill { Fill, Scope }
 import ./grid { Grid }
 import ./prompts { Prompt }
@@ -14,8 +15,13 @@ const slice_effort = 3_000_000
 // The words for one of the survey's slots, and which of them is selected.
 pub data Choices { slot: Size, words: Frozen<List<Suggestion>>, selected: Size = 0 }
 
+pub type Warning = unsaved_work | changed_on_disk
+
 pub type App {
   pub editor: Editor,
+  pub files: Files,
+  // What the last key refused to do without being pressed again.
+  pub warning: Warning? = none,
   // What the last key did, or why it did nothing.
   pub notice: Text = "",
   pub prompt: Prompt? = none,
@@ -33,12 +39,13 @@ pub type App {
   surveyed: Int,
 }
 
-pub fn App.new(take editor: Editor, time_limit: Duration) -> App {
+pub fn App.new(take editor: Editor, take opened: Files, time_limit: Duration) -> App {
   var app = App {
     survey: Survey.new(editor.document.grid, editor.document.lexicon),
     outlooks: List.filled(editor.grid().squares.size, Outlook {}),
     surveyed: editor.revision,
     editor,
+    files: opened,
     time_limit,
   }
 

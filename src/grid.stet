@@ -88,6 +88,12 @@ pub fn Grid.new(width: Side, height: Side) -> Grid {
   Grid { width, height, squares: List.filled(width * height, Square.empty) }
 }
 
+pub fn Grid.of(width: Side, height: Side, take squares: List<Square>) -> Grid {
+  require squares.size == width * height
+
+  Grid { width, height, squares }
+}
+
 // Returns the square that's this far to the right of `at` and below it, or none past the edge.
 pub fn Grid.offset(self, at: Size, columns: Int, rows: Int) -> Size? {
   (column, row) = (at % @width + columns, at / @width + rows)

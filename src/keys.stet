@@ -1,7 +1,9 @@
 // What each key does.
+import io
 import extra/term_ui as ui
 import extra/tui { Key, Mods }
 import ./app { App }
+import ./files
 import ./grid { Letter }
 import ./prompts
 
@@ -10,7 +12,12 @@ const page_size = 10
 // Returns false if the key means nothing.
 pub fn press(edit app: App, key: Key, mods: Mods) -> Bool {
   app.notice.clear()
-  if (key, mods) is (:char('q'), :ctrl) { ui.quit() }
+  warning = app.warning.take()
+  if (key, mods) is (:char('q'), :ctrl) {
+    quit(edit app, is_sure: warning == :unsaved_work)
+    return true
+  }
+
   if app.prompt is not none {
     if (key, mods) is (:escape, :plain) | (:char('c'), :ctrl) { app.prompt = none }
     return true
@@ -18,10 +25,38 @@ pub fn press(edit app: App, key: Key, mods: Mods) -> Bool {
 
   if move(edit app, key, mods) { return true }
   if app.fill is not none { return steer_fill(edit app, key, mods) }
+  if (key, mods) is (:char('s'), :ctrl) {
+    save(edit app, overwrites: warning == :changed_on_disk)
+    return true
+  }
+
   edit_grid(edit app, key, mods) catch refusal {
     app.notice = refusal.message
     true
   }
+}
+
+fn quit(edit app: App, is_sure: Bool) {
+  if is_sure or app.files.is_saved(app.editor.document) { return ui.quit() }
+  app.warning = :unsaved_work
+  app.notice = "There are unsaved changes. ^S saves them, and ^Q again quits without them."
+}
+
+fn save(edit app: App, overwrites: Bool) {
+  name = app.files.puzzle_path.display()
+  app.files.save(app.editor.document, overwrites) catch e {
+    match e {
+      io.Error(problem) => app.notice = "Not saved: {problem}"
+      files.ChangedOnDisk(_) => {
+        app.warning = :changed_on_disk
+        app.notice = "Not saved: something else has changed {name}. ^S again replaces it."
+      }
+    }
+
+    return
+  }
+
+  app.notice = "Saved {name}."
 }
 
 fn move(edit app: App, key: Key, mods: Mods) -> Bool {

@@ -8,20 +8,60 @@ import terminal
 import extra/term_ui as ui
 import ./app { App }
 import ./editor { Editor }
-import ./grid { Grid }
+import ./files { Files, Problem }
+import ./grid { Grid, Side }
 import ./lexicon { Lexicon }
 import ./starter
 import ./view
-import ./writing { Writing }
 
-// Builds a crossword around your theme entries.
-data Options is cli.Cli {}
+// Builds a crossword around your theme entries. Press ? in it for the keys.
+data Options {
+  puzzle: cli.File?,  // the puzzle to open or create, puzzle.txt if it's left out
+  size: GridSize?,  // columns and rows for a new puzzle, such as 21 or 15x16. The default is 15
+  time_limit: TimeLimit = 20s,  // how long a search runs before it asks whether to go on
+}
+
+Options is cli.Cli { puzzle as "PUZZLE" }
+
+type TimeLimit = Duration where it > 0s, "has to be more than 0s"
+
+data GridSize { width: Side = 15, height: Side = 15 }
+
+GridSize is Shown {
+  fn text(self) -> Text { "{@width}x{@height}" }
+}
+
+GridSize is FromText {
+  misfit = "must be like 15 or 15x16, with sides from 2 to 99"
+
+  fn read(text: Str) -> GridSize? {
+    (columns, rows) = text.cut('x')
+    GridSize {
+      width: try Side.of(try columns.to_int()),
+      height: try Side.of(try (rows else columns).to_int()),
+    }
+  }
+}
 
 // How long the program has to finish after a signal such as SIGTERM.
 const time_to_stop = 5s
 
 // Esc and a quick letter are two keys here, and never Alt.
 const screen_options = ui.Options { uses_mouse: false, uses_alt: false }
+
+fn open(options: Options) -> App {
+  size = options.size else GridSize {}
+  puzzle_path: Path = if options.puzzle is some(file) { file.path() } else { "puzzle.txt" }
+  opened = Files.open(puzzle_path, Grid.new(size.width, size.height))
+  found = GridSize { width: opened.saved.grid.width, height: opened.saved.grid.height }
+  if options.size is not none and found != size {
+    fail Problem { message: "{puzzle_path.display()} already has a grid of another size" }
+  }
+
+  var words = Lexicon.new()
+  words.add(starter.words())
+  App.new(Editor.new(opened.saved.grid, opened.saved.writing, words), opened, options.time_limit)
+}
 
 // Takes over the terminal, runs the view until it ends, and then puts the terminal back.
 fn run_on_screen(edit app: App) -> ui.Ending {
@@ -36,17 +76,29 @@ fn run_on_screen(edit app: App) -> ui.Ending {
   ending
 }
 
+// The setter wasn't asked about their unsaved work, so it's kept, but not over their puzzle.
+fn rescue(app: App) {
+  if app.files.is_saved(app.editor.document) { return }
+  name = files.rescue(app.editor.document) catch e {
+    return Log.line("crossword: your unsaved work is lost: {e}")
+  }
+
+  Log.line("crossword: your unsaved work is in {name}")
+}
+
 fn main() -> u8 {
-  _ = cli.read<Options>("crossword") catch e { return cli.report(e) }
-  var words = Lexicon.new()
-  words.add(starter.words())
-  var app = App.new(Editor.new(Grid.new(15, 15), Writing {}, words), 20s)
+  options = cli.read<Options>("crossword") catch e { return cli.report(e) }
+  var app = open(options) catch problem { return io.report(1, "crossword: {problem.message}") }
   ending = run_on_screen(edit app) catch e {
+    rescue(app)
     return io.report(1, "crossword: can't use the terminal: {e}")
   }
 
   match ending {
     :quit => 0
-    :interrupted => 130  // as a shell reports Ctrl-C
+    :interrupted => {
+      rescue(app)
+      130  // as a shell reports Ctrl-C
+    }
   }
 }

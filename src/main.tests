@@ -1,38 +1,121 @@
-// These tests run the real main on a fake terminal. Time is simulated, so waiting takes no time.
-import sockets { FakeSignals }
-import system { FakeEnv, FakeLog, FakeStdin, FakeStdout }
-import unix { FakeTerminal }
-
-with Env = FakeEnv.new(),
-  Log = FakeLog.new(),
-  Signals = FakeSignals.new(),
-  Stdin = FakeStdin { input: [], stays_open: true },
-  Stdout, Console = FakeStdout.new(),
-  Terminal = FakeTerminal.new()
-
-test "Ctrl-Q quits, and the terminal is put back" {
-  // If the key were lost, the program would rightly keep running.
-  run_as_written()
-  Stdin.after(1s, "z")
-  Stdin.after(2s, "\x11")
-  expect main() == 0 and Terminal.mode is :normal
-  expect Stdout.out.contains("Z")
+// These tests run the real main on a simulated machine, so waiting takes no time.
+import extra/tui
+import server/scenarios {
+  HostProcess, becomes_true, read_file, run_command, start_command, write_file,
 }
 
-test "Ctrl-C isn't a success" {
-  run_as_written()
-  Stdin.after(1s, "\x03")
-  expect main() == 130
+const save_key = "\x13"
+const quit_key = "\x11"
+
+fn screen(program: HostProcess) -> Text {
+  var pane = tui.Pane.new(80, 24, 0)
+  _ = pane.push(program.terminal_output().bytes)
+  pane.frame(0).text()
 }
 
-test "the terminal is put back after SIGTERM" {
-  run_as_written()  // If the signal were lost, the program would rightly keep running.
-  Signals.after(1s, :term)
-  _ = main()
-  expect Terminal.mode is :normal and Signals.exit_signal == :term
+// Types the keys, and waits for the screen to show the text.
+fn press(program: HostProcess, keys: Str, expected: Str) {
+  program.type_text(keys)
+  expect becomes_true(2s, () => screen(program).contains(expected))
 }
 
-test "it says so if there's no terminal" {
-  Terminal.attached = false
-  expect main() == 1 and Log.lines.any(line => line.contains("can't use the terminal"))
+fn start(arguments: Str) -> HostProcess {
+  program = start_command(arguments, has_terminal: true)
+  press(program, "", "quit")
+  program
+}
+
+fn is_terminal_restored(program: HostProcess) -> Bool {
+  program.terminal_output().contains("\x1b[?1049l")
+}
+
+fn quit(program: HostProcess) {
+  program.type_text(quit_key)
+  expect program.wait_for_exit(2s) == 0 and is_terminal_restored(program)
+}
+
+fn text_of(path: Str) -> Text { read_file(path) else panic("{path} is missing") }
+
+test "a puzzle is saved, and opens again with its locks and clues" with scenarios {
+  scenarios.run(main, autostart: false, () => {
+    first = start("farm.txt --size 3x2")
+    press(first, "cat!'It purrs\r", "(unsaved)")
+    press(first, save_key, "Saved")
+    quit(first)
+    expect text_of("farm.txt").contains("Across:\n1. It purrs (3)\n4. (3)\n")
+
+    second = start("farm.txt")
+    press(second, "", "It purrs")
+    press(second, "x", "locked letter")
+    quit(second)
+  })
+}
+
+test "quitting with unsaved work takes two presses in a row" with scenarios {
+  scenarios.run(main, autostart: false, () => {
+    program = start("")
+    press(program, "a{quit_key}", "unsaved changes")
+    press(program, "b{quit_key}", "AB.")
+    quit(program)
+    expect read_file("puzzle.txt") is none and read_file("rescued-puzzle-1.txt") is none
+  })
+}
+
+test "unsaved work is rescued after Ctrl-C or a signal, and replaces nothing" with scenarios {
+  scenarios.run(main, autostart: false, () => {
+    first = start("--size 3")
+    press(first, "ab", "AB.")
+    first.type_text("\x03")
+    expect first.wait_for_exit(2s) == 130
+
+    second = start("--size 3")
+    press(second, "xy", "XY.")
+    second.signal(each(:term, :hup))
+    expect second.wait_for_exit(10s) != 0 and is_terminal_restored(second)
+    expect text_of("rescued-puzzle-1.txt").contains("AB.")
+    expect text_of("rescued-puzzle-2.txt").contains("XY.") and read_file("puzzle.txt") is none
+  })
+}
+
+test "of two sessions that save one puzzle at once, the later is warned" with scenarios {
+  scenarios.run(main, autostart: false, () => {
+    both = [start("--size 3"), start("--size 3")]
+    both[0].type_text("ab{save_key}")
+    both[1].type_text("xy{save_key}")
+    expect becomes_true(2s, () => both.all(program => screen(program).contains("aved")))
+    expect becomes_true(2s, () => both.count(program => screen(program).contains("Not saved")) == 1)
+
+    (later, letters) = if text_of("puzzle.txt").contains("AB.") { (1, "XY.") } else { (0, "AB.") }
+    press(both[later], save_key, "Saved")
+    expect text_of("puzzle.txt").contains(letters)
+  })
+}
+
+test "a save that fails says so, and the work is still unsaved" with scenarios {
+  scenarios.run(main, autostart: false, () => {
+    program = start("nowhere/puzzle.txt")
+    press(program, "a{save_key}", "Not saved")
+    press(program, quit_key, "unsaved changes")
+  })
+}
+
+test "it won't start on a file that isn't a puzzle, or with the wrong size" with scenarios {
+  scenarios.run(main, autostart: false, () => {
+    write_file("diary.txt", "Dear diary")
+    refused = run_command("diary.txt")
+    expect refused.exit_code == 1 and refused.stderr.contains("can't open diary.txt")
+    for size in ["1", "100", "5x", "big"] { expect run_command("--size {size}").exit_code == 2 }
+
+    program = start("--size 3")
+    press(program, save_key, "Saved")
+    quit(program)
+    expect run_command("--size 4").stderr.contains("another size")
+  })
+}
+
+test "it says so if there's no terminal" with scenarios {
+  scenarios.run(main, autostart: false, () => {
+    refused = run_command("")
+    expect refused.exit_code == 1 and refused.stderr.contains("can't use the terminal")
+  })
 }

@@ -14,6 +14,8 @@ const muted = Style { dim: true }
 
 pub fn show(app: App) {
   written = app.editor.writing()
+  unsaved = if app.files.is_saved(app.editor.document) { "" } else { " (unsaved)" }
+  ui.label(" {app.files.puzzle_path.display()}{unsaved}", style: muted)
   if not written.title.is_empty() { ui.label(" {written.title}", style: heading) }
   if not written.author.is_empty() { ui.label(" by {written.author}", style: muted) }
   if app.fill is some(current) {

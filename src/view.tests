@@ -1,6 +1,7 @@
 // These tests press keys in a Session, which runs the view with no terminal.
 import ./drawn { grid_of, lexicon_of, picture_of }
 import ./editor { Editor }
+import ./files { Files }
 import ./grid { Grid }
 import ./starter
 import ./writing { Writing }
@@ -21,7 +22,11 @@ type Bench { app: App, session: ui.Session }
 
 fn Bench.new(take grid: Grid, words: Str = "", size: (Int, Int) = (100, 30)) -> Bench {
   Bench {
-    app: App.new(Editor.new(grid, Writing {}, lexicon_of(words)), 5s),
+    app: App.new(
+      Editor.new(grid, Writing {}, lexicon_of(words)),
+      Files.new("puzzle.txt", grid),
+      5s,
+    ),
     session: ui.Session.new(size),
   }
 }
