@@ -211,6 +211,12 @@ fn Editor.change_lexicon(edit self, take changed: Lexicon) {
   @change(Document { ..@document, lexicon: Frozen.of(changed) })
 }
 
+pub fn Editor.add_words(edit self, take words: List<Scored>) {
+  var changed = copy @lexicon()
+  changed.add(words)
+  @change_lexicon(changed)
+}
+
 pub fn Editor.rescore(edit self, scored: Scored) {
   if @lexicon().own_score(scored.word) == scored.score { return }
   var changed = copy @lexicon()

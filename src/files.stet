@@ -1,8 +1,10 @@
 // Opens and saves the setter's files.
 import io
+import system
 import ./editor { Document }
 import ./grid { Grid }
 import ./sheet { Puzzle }
+import ./word_list { WordList }
 import ./writing { Writing }
 
 pub type Problem { pub message: LogLine }
@@ -71,4 +73,27 @@ pub fn rescue(document: Document) -> Text {
     io.save_new("./{name}", text) catch io.Error { reason: :exists, .. } { continue }
     return name
   }
+}
+
+// Reads a word list. A file with no words in it is taken for a mistake.
+pub fn read_words(path: Path) -> WordList fails Problem {
+  list = word_list.parse(io.read(path) catch e { fail Problem { message: "can't read {e}" } })
+  if list.words.is_empty() {
+    fail Problem { message: "{path.display()} has no lines such as word;50" }
+  }
+
+  list
+}
+
+// Reads a word list whose name the setter has typed.
+pub fn read_words_named(name: Str) -> WordList fails Problem {
+  path = system.any_path(name)
+
+  // A pipe or a device might never end, and would freeze the screen.
+  details = io.stat(path) catch e { fail Problem { message: "can't read {e}" } }
+  if details is some(found) and found.kind is not :file {
+    fail Problem { message: "{path.display()} isn't a file" }
+  }
+
+  read_words(path)
 }

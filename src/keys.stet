@@ -110,6 +110,7 @@ fn edit_grid(edit app: App, key: Key, mods: Mods) -> Bool {
     (:char('\'' | '"'), :plain) => prompts.ask_for_clue(edit app)
     (:char('t'), :ctrl) => prompts.ask(edit app, :title)
     (:char('a'), :ctrl) => prompts.ask(edit app, :author)
+    (:char('o'), :ctrl) => prompts.ask(edit app, :word_list)
     (:backspace, :plain) => app.editor.backspace()
     (:delete, :plain) => app.editor.erase()
     (:char('z'), :ctrl) => app.notice = if app.editor.undo() {

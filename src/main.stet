@@ -10,7 +10,7 @@ import ./app { App }
 import ./editor { Editor }
 import ./files { Files, Problem }
 import ./grid { Grid, Side }
-import ./lexicon { Lexicon }
+import ./lexicon { Lexicon, MinScore }
 import ./starter
 import ./view
 
@@ -18,6 +18,9 @@ import ./view
 data Options {
   puzzle: cli.File?,  // the puzzle to open or create, puzzle.txt if it's left out
   size: GridSize?,  // columns and rows for a new puzzle, such as 21 or 15x16. The default is 15
+  words: List<cli.File>,  // a word list to load, with lines such as ice cream;60. Later lists win
+  no_starter: Bool,  // leave out the word list that's built in
+  min_score: MinScore = 1,  // the lowest score of an allowed word
   time_limit: TimeLimit = 20s,  // how long a search runs before it asks whether to go on
 }
 
@@ -58,9 +61,25 @@ fn open(options: Options) -> App {
     fail Problem { message: "{puzzle_path.display()} already has a grid of another size" }
   }
 
-  var words = Lexicon.new()
-  words.add(starter.words())
-  App.new(Editor.new(opened.saved.grid, opened.saved.writing, words), opened, options.time_limit)
+  (words, reports) = load_words(options)
+  editor = Editor.new(opened.saved.grid, opened.saved.writing, words)
+  var app = App.new(editor, opened, options.time_limit)
+  app.notice = reports.join(" ")
+  app
+}
+
+// Returns the words, and what to tell the setter about each list.
+fn load_words(options: Options) -> (Lexicon, List<Text>) {
+  var words = Lexicon.new(), reports = List<Text>()
+  words.min_score = options.min_score
+  if not options.no_starter { words.add(starter.words()) }
+  for file in options.words {
+    list = files.read_words(file.path())
+    reports.push(list.report(file.text()))
+    words.add(list.words)
+  }
+
+  (words, reports)
 }
 
 // Takes over the terminal, runs the view until it ends, and then puts the terminal back.

@@ -119,3 +119,31 @@ test "it says so if there's no terminal" with scenarios {
     expect refused.exit_code == 1 and refused.stderr.contains("can't use the terminal")
   })
 }
+
+test "lists on the command line are loaded in order, and skipped lines are reported"
+    with scenarios {
+  scenarios.run(main, autostart: false, () => {
+    write_file("a.txt", "cat;90\ndog;80\nR2D2;50\nemu;20\n")
+    write_file("b.txt", "cat;31\n")
+    program = start("--size 3x2 --no-starter --words a.txt --words b.txt --min-score 30")
+    press(program, "", "Skipped 1 line, starting with line 3.")
+    press(program, "", "2 of 2 fit")
+    press(program, "cat", "Its score is 31.")
+
+    expect run_command("--words c.txt").stderr.contains("no such file")
+    write_file("c.txt", "cat,50\n")
+    expect run_command("--words c.txt").stderr.contains("no lines such as")
+  })
+}
+
+test "a list can be loaded while setting, and that can be undone" with scenarios {
+  scenarios.run(main, autostart: false, () => {
+    write_file("pets.txt", "cat;90\ndog;80\n")
+    program = start("--size 3x2 --no-starter")
+    press(program, "\x0f.\r", "isn't a file")
+    press(program, "/pets\r", "no such file")
+    press(program, ".txt\r", "Loaded 2 words from ./pets.txt.")
+    press(program, "", "2 of 2 fit")
+    press(program, "\x1a", "No allowed word matches.")
+  })
+}

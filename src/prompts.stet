@@ -1,10 +1,11 @@
 // The questions that are asked on the bottom line, and what their answers do.
 import ./app { App }
+import ./files
 import ./lexicon { MinScore }
 import ./word_list
 import ./writing { Line, Writing }
 
-pub type Question = word_score | min_score | clue(entry: Text) | title | author
+pub type Question = word_list | word_score | min_score | clue(entry: Text) | title | author
 
 pub data Prompt { question: Question, answer: Text }
 
@@ -13,6 +14,7 @@ type BadAnswer { advice: Text }
 
 pub fn Question.label(self) -> Text {
   match self {
+    :word_list => "Word list to load"
     :word_score => "Word;score"
     :min_score => "Lowest score allowed"
     :clue(entry) => "Clue for {entry}"
@@ -25,7 +27,7 @@ pub fn ask(edit state: App, question: Question) {
   written = state.editor.writing()
   answer: Text = match question {
     :word_score => if state.word_at_hand() is some(word) { "{word};" } else { "" }
-    :min_score => ""
+    :word_list | :min_score => ""
     :clue(entry) => written.clues.get(entry) else ""
     :title => written.title
     :author => written.author
@@ -50,6 +52,7 @@ pub fn submit(edit state: App, prompt: Prompt) {
 fn act_on(edit state: App, prompt: Prompt) {
   line = writing.line_of(prompt.answer)
   match prompt.question {
+    :word_list => load_words(edit state, line)
     :word_score => score_word(edit state, line)
     :min_score => state.editor.set_min_score(parse_min_score(line)
       else fail BadAnswer { advice: "Type a score from 1 to 100." })
@@ -57,6 +60,15 @@ fn act_on(edit state: App, prompt: Prompt) {
     :title => state.editor.set_writing(Writing { ..state.editor.writing(), title: line })
     :author => state.editor.set_writing(Writing { ..state.editor.writing(), author: line })
   }
+}
+
+fn load_words(edit state: App, name: Str) {
+  list = files.read_words_named(name) catch problem {
+    fail BadAnswer { advice: "Not loaded: {problem.message}" }
+  }
+
+  state.notice = list.report(name)
+  state.editor.add_words(list.words)
 }
 
 fn score_word(edit state: App, line: Str) {

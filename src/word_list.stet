@@ -50,3 +50,10 @@ pub fn parse(text: [u8]) -> WordList {
 
   list
 }
+
+// Says what was read, for the setter. `name` is the list's.
+pub fn WordList.report(self, name: Str) -> Text {
+  loaded = "Loaded {@words.size.with_noun("word", "words")} from {name}."
+  first = @skipped.first() else return loaded
+  "{loaded} Skipped {@skipped.size.with_noun("line", "lines")}, starting with line {first}."
+}
