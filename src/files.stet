@@ -3,8 +3,9 @@ import io
 import system
 import ./editor { Document }
 import ./grid { Grid }
+import ./lexicon { Lexicon }
 import ./sheet { Puzzle }
-import ./word_list { WordList }
+import ./word_list { Score, Word, WordList }
 import ./writing { Writing }
 
 pub type Problem { pub message: LogLine }
@@ -18,21 +19,37 @@ pub type Files {
   pub readonly saved: Frozen<Puzzle>,
   // What its file held then, if there was one.
   on_disk: Frozen<List<u8>?>,
+  // The word list that keeps the setter's own scores, and this session's scores that are in it.
+  pub readonly scores_path: Path,
+  saved_scores: Map<Word, Score> = Map(),
 }
 
 // For a puzzle that has no file yet.
-pub fn Files.new(puzzle_path: Path, take blank: Grid) -> Files {
+pub fn Files.new(puzzle_path: Path, scores_path: Path, take blank: Grid) -> Files {
   saved = Puzzle { grid: blank, writing: Writing {} }
-  Files { puzzle_path, saved: Frozen.of(saved), on_disk: Frozen.of(none) }
+  Files { puzzle_path, scores_path, saved: Frozen.of(saved), on_disk: Frozen.of(none) }
 }
 
 // `blank` is the grid to start with if the puzzle doesn't exist yet.
-pub fn Files.open(puzzle_path: Path, take blank: Grid) -> Files fails Problem {
-  bytes = read_if_present(puzzle_path) else return Files.new(puzzle_path, blank)
+pub fn Files.open(puzzle_path: Path, scores_path: Path, take blank: Grid) -> Files fails Problem {
+  check_apart(puzzle_path, scores_path)
+
+  bytes = read_if_present(puzzle_path) else return Files.new(puzzle_path, scores_path, blank)
   name = puzzle_path.display()
   text = bytes.utf8() else fail Problem { message: "can't open {name}: it isn't UTF-8" }
   saved = sheet.parse(text) catch e { fail Problem { message: "can't open {name}: {e}" } }
-  Files { puzzle_path, saved: Frozen.of(saved), on_disk: Frozen.of(bytes) }
+  Files { puzzle_path, scores_path, saved: Frozen.of(saved), on_disk: Frozen.of(bytes) }
+}
+
+// This can only tell once the file exists, so it's asked again before the scores are saved.
+fn check_apart(puzzle_path: Path, scores_path: Path) fails Problem {
+  is_shared = io.is_same_file(puzzle_path, scores_path) catch e {
+    fail Problem { message: "can't read {e}" }
+  }
+
+  if is_shared {
+    fail Problem { message: "the puzzle and the scores need different files" }
+  }
 }
 
 fn read_if_present(path: Path) -> List<u8>? fails Problem {
@@ -47,11 +64,16 @@ fn puzzle_in(document: Document) -> Puzzle {
 }
 
 pub fn Files.is_saved(self, document: Document) -> Bool {
+  @is_puzzle_saved(document) and document.lexicon.new_scores == @saved_scores
+}
+
+pub fn Files.is_puzzle_saved(self, document: Document) -> Bool {
   document.grid.value == @saved.grid and document.writing.value == @saved.writing
 }
 
 // Unless it `overwrites`, this won't replace what another program has written.
-pub fn Files.save(edit self, document: Document, overwrites: Bool) fails io.Error | ChangedOnDisk {
+pub fn Files.save_puzzle(edit self, document: Document, overwrites: Bool)
+    fails io.Error | ChangedOnDisk {
   puzzle = puzzle_in(document)
   bytes = puzzle.text().into_bytes()
   io.update(@puzzle_path, had => {
@@ -60,6 +82,28 @@ pub fn Files.save(edit self, document: Document, overwrites: Bool) fails io.Erro
   })
 
   (@saved, @on_disk) = (Frozen.of(puzzle), Frozen.of(bytes))
+}
+
+pub fn Files.read_scores(self) -> WordList fails Problem {
+  word_list.parse(read_if_present(@scores_path) else [])
+}
+
+// Only the lines for this session's words are touched, so other sessions can share the file.
+pub fn Files.save_scores(edit self, words: Lexicon) {
+  var changes = Map<Word, Score?>()
+  for word in words.new_scores.keys() + @saved_scores.keys() {
+    if words.new_scores.get(word) != @saved_scores.get(word) {
+      changes[word] = words.own_score(word)
+    }
+  }
+
+  if changes.is_empty() { return }
+  check_apart(@puzzle_path, @scores_path)
+  io.update(@scores_path, had => word_list.with_scores(had else [], changes)) catch e {
+    fail Problem { message: "{e}" }
+  }
+
+  @saved_scores = words.new_scores
 }
 
 // Saves the puzzle under a new name in the working folder, for when there's nobody to ask. Returns

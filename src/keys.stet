@@ -44,7 +44,7 @@ fn quit(edit app: App, is_sure: Bool) {
 
 fn save(edit app: App, overwrites: Bool) {
   name = app.files.puzzle_path.display()
-  app.files.save(app.editor.document, overwrites) catch e {
+  app.files.save_puzzle(app.editor.document, overwrites) catch e {
     match e {
       io.Error(problem) => app.notice = "Not saved: {problem}"
       files.ChangedOnDisk(_) => {
@@ -57,6 +57,9 @@ fn save(edit app: App, overwrites: Bool) {
   }
 
   app.notice = "Saved {name}."
+  app.files.save_scores(app.editor.lexicon()) catch e {
+    app.notice = "Saved {name}, but not your scores: {e.message}"
+  }
 }
 
 fn move(edit app: App, key: Key, mods: Mods) -> Bool {

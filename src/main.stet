@@ -13,12 +13,14 @@ import ./grid { Grid, Side }
 import ./lexicon { Lexicon, MinScore }
 import ./starter
 import ./view
+import ./word_list { WordList }
 
 // Builds a crossword around your theme entries. Press ? in it for the keys.
 data Options {
   puzzle: cli.File?,  // the puzzle to open or create, puzzle.txt if it's left out
   size: GridSize?,  // columns and rows for a new puzzle, such as 21 or 15x16. The default is 15
   words: List<cli.File>,  // a word list to load, with lines such as ice cream;60. Later lists win
+  scores: cli.File?,  // the list that keeps the scores you give, my-words.txt if it's left out
   no_starter: Bool,  // leave out the word list that's built in
   min_score: MinScore = 1,  // the lowest score of an allowed word
   time_limit: TimeLimit = 20s,  // how long a search runs before it asks whether to go on
@@ -55,13 +57,14 @@ const screen_options = ui.Options { uses_mouse: false, uses_alt: false }
 fn open(options: Options) -> App {
   size = options.size else GridSize {}
   puzzle_path: Path = if options.puzzle is some(file) { file.path() } else { "puzzle.txt" }
-  opened = Files.open(puzzle_path, Grid.new(size.width, size.height))
+  scores_path: Path = if options.scores is some(file) { file.path() } else { "my-words.txt" }
+  opened = Files.open(puzzle_path, scores_path, Grid.new(size.width, size.height))
   found = GridSize { width: opened.saved.grid.width, height: opened.saved.grid.height }
   if options.size is not none and found != size {
     fail Problem { message: "{puzzle_path.display()} already has a grid of another size" }
   }
 
-  (words, reports) = load_words(options)
+  (words, reports) = load_words(options, opened)
   editor = Editor.new(opened.saved.grid, opened.saved.writing, words)
   var app = App.new(editor, opened, options.time_limit)
   app.notice = reports.join(" ")
@@ -69,7 +72,7 @@ fn open(options: Options) -> App {
 }
 
 // Returns the words, and what to tell the setter about each list.
-fn load_words(options: Options) -> (Lexicon, List<Text>) {
+fn load_words(options: Options, opened: Files) -> (Lexicon, List<Text>) {
   var words = Lexicon.new(), reports = List<Text>()
   words.min_score = options.min_score
   if not options.no_starter { words.add(starter.words()) }
@@ -79,6 +82,9 @@ fn load_words(options: Options) -> (Lexicon, List<Text>) {
     words.add(list.words)
   }
 
+  own = opened.read_scores()
+  if own != WordList {} { reports.push(own.report("{opened.scores_path.display()}")) }
+  words.restore_scores(own.words)
   (words, reports)
 }
 
@@ -96,8 +102,12 @@ fn run_on_screen(edit app: App) -> ui.Ending {
 }
 
 // The setter wasn't asked about their unsaved work, so it's kept, but not over their puzzle.
-fn rescue(app: App) {
-  if app.files.is_saved(app.editor.document) { return }
+fn rescue(edit app: App) {
+  app.files.save_scores(app.editor.lexicon()) catch e {
+    Log.line("crossword: your new scores are lost: {e.message}")
+  }
+
+  if app.files.is_puzzle_saved(app.editor.document) { return }
   name = files.rescue(app.editor.document) catch e {
     return Log.line("crossword: your unsaved work is lost: {e}")
   }
@@ -109,14 +119,14 @@ fn main() -> u8 {
   options = cli.read<Options>("crossword") catch e { return cli.report(e) }
   var app = open(options) catch problem { return io.report(1, "crossword: {problem.message}") }
   ending = run_on_screen(edit app) catch e {
-    rescue(app)
+    rescue(edit app)
     return io.report(1, "crossword: can't use the terminal: {e}")
   }
 
   match ending {
     :quit => 0
     :interrupted => {
-      rescue(app)
+      rescue(edit app)
       130  // as a shell reports Ctrl-C
     }
   }

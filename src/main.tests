@@ -147,3 +147,46 @@ test "a list can be loaded while setting, and that can be undone" with scenarios
     press(program, "\x1a", "No allowed word matches.")
   })
 }
+
+test "scores are saved apart from the lists, and override them next time" with scenarios {
+  scenarios.run(main, autostart: false, () => {
+    write_file("pets.txt", "cat;90\n")
+    first = start("--size 3x2 --words pets.txt")
+    press(first, "cat{save_key}=15\r{quit_key}", "unsaved changes")
+    press(first, save_key, "Saved")
+    quit(first)
+    expect text_of("my-words.txt") == "CAT;15\n" and text_of("pets.txt") == "cat;90\n"
+    press(start("--words pets.txt"), "", "Its score is 15.")
+  })
+}
+
+test "a score that's saved and then undone goes back in the file too" with scenarios {
+  scenarios.run(main, autostart: false, () => {
+    write_file("mine.txt", "cat;15\n")
+    program = start("--scores mine.txt")
+    press(program, "=\x15cat;70\r=\x15qzx;5\r{save_key}", "Saved")
+    expect text_of("mine.txt") == "cat;70\nQZX;5\n"
+    press(program, "\x1a\x1a", "(unsaved)")
+    press(program, save_key, "Saved")
+    expect text_of("mine.txt") == "cat;15\n"
+  })
+}
+
+test "sessions that save scores at once lose none of them" with scenarios {
+  scenarios.run(main, autostart: false, () => {
+    names = ["ant", "bee", "cow"]
+    programs = names.map(name => start("{name}.txt"))
+    for at, program in programs { program.type_text("=\x15{names[at]};7\r{save_key}") }
+    for program in programs { press(program, "", "Saved") }
+    saved = text_of("my-words.txt")
+    expect saved.lines().sorted() == ["ANT;7", "BEE;7", "COW;7"]
+  })
+}
+
+test "the scores can't be kept in the puzzle's file" with scenarios {
+  scenarios.run(main, autostart: false, () => {
+    press(start("my-words.txt"), "=\x15cat;7\r{save_key}", "not your scores")
+    expect not text_of("my-words.txt").contains("CAT;7")
+    expect run_command("my-words.txt").stderr.contains("different files")
+  })
+}

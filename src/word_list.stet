@@ -57,3 +57,32 @@ pub fn WordList.report(self, name: Str) -> Text {
   first = @skipped.first() else return loaded
   "{loaded} Skipped {@skipped.size.with_noun("line", "lines")}, starting with line {first}."
 }
+
+// Returns the list with these scores changed, and with none, these words removed. All else is left
+// as the setter wrote it.
+pub fn with_scores(text: [u8], changes: Map<Word, Score?>) -> List<u8> {
+  var out = List<u8>(), missing = copy changes
+  for line in (text.strip_suffix("\n") else text).split('\n') {
+    if text.is_empty() { break }
+    if parse_line(line) is some(scored) and changes.get(scored.word) is some(change) {
+      _ = missing.swap_remove(scored.word)
+      if change is some(score) { out.append(rescored_line(line, score)) }
+    } else {
+      out.append(concat([line, "\n"]))
+    }
+  }
+
+  for word, change in missing {
+    if change is some(score) { out.extend("{word};{score}\n") }
+  }
+
+  out
+}
+
+fn rescored_line(line: [u8], score: Score) -> List<u8> {
+  (phrase, fields) = line.trim().cut(';')
+  match fields?.cut(';') {
+    some((_, some(comment))) => concat([phrase, ";{score};", comment, "\n"])
+    else => concat([phrase, ";{score}\n"])
+  }
+}

@@ -17,3 +17,14 @@ test "a line that can't be read is skipped, and its number is kept" {
 test "a list that isn't UTF-8 loses only its accented words" {
   expect read_back(['c', 'a', 'f', 0xe9, '\n', 't', 'e', 'a']) == "TEA=50"
 }
+
+fn after_changes(text: Str) -> Text {
+  changes: List<(Word, Score?)> = [("ICECREAM", 70), ("EMU", none)]
+  with_scores(text, Map.of_pairs(changes)).utf8_lossy()
+}
+
+test after_changes {
+  ""           => "ICECREAM;70\n"
+  "cat\nemu;5" => "cat\nICECREAM;70\n"
+  "# mine\n\nice cream;1;yum\nicecream\r\ncat;2\r\n" => "# mine\n\nice cream;70;yum\nicecream;70\ncat;2\r\n"
+}
