@@ -24,6 +24,7 @@ pub type App {
   pub warning: Warning? = none,
   // What the last key did, or why it did nothing.
   pub notice: Text = "",
+  pub shows_help: Bool = false,
   pub prompt: Prompt? = none,
   region: Region = Region.new(),
   // The document can't be edited while there's a fill.

@@ -23,6 +23,11 @@ pub fn press(edit app: App, key: Key, mods: Mods) -> Bool {
     return true
   }
 
+  if (key, mods) is (:char('?') | :function(1), :plain) {
+    app.shows_help = true
+    return true
+  }
+
   if move(edit app, key, mods) { return true }
   if app.fill is not none { return steer_fill(edit app, key, mods) }
   if (key, mods) is (:char('s'), :ctrl) {

@@ -3,13 +3,14 @@ import extra/term_ui as ui
 import extra/tui { Style }
 import ./app { App }
 import ./board
+import ./help
 import ./keys
 import ./panel
 import ./prompts
 import ./tiles
 
 const panel_width = 32
-const hints = ". block  ! lock  Space turn  [ ] Enter word  , mark  ^F fill  ^Z undo  ^Q quit"
+const hints = "? keys  . block  ! lock  [ ] Enter word  , mark  ^F fill  ^S save  ^Q quit"
 
 // This runs again after every key or timer, so the state only changes inside a handler.
 pub fn show(edit app: App) {
@@ -36,6 +37,18 @@ pub fn show(edit app: App) {
   } else {
     ui.label(hints, style: Style { dim: true })
   }
+
+  if app.shows_help { help_dialog(edit app) }
+}
+
+// Any key closes it, apart from those that scroll it on a small terminal.
+fn help_dialog(edit app: App) {
+  ui.intercept_keys(event => {
+    app.shows_help = event is :key(:page_up | :page_down, _)
+    not app.shows_help
+  })
+
+  help.show()
 }
 
 fn prompt_line(edit app: App) {

@@ -317,3 +317,11 @@ test "a repeated entry is pointed out" {
   var bench = Bench(grid_of("cat/a##/t##"), "cat")
   expect bench.press("").contains("repeated")
 }
+
+test "the list of keys fits a small terminal, and the key that closes it does nothing else" {
+  var bench = Bench(Grid(3, 3), size: (80, 24))
+  screen = bench.press("?")
+  expect screen.contains("load a word list") and screen.contains("fits there")
+  expect not screen.contains("…")
+  expect not bench.press("a").contains("load a word list") and bench.rows() == ".../.../..."
+}
