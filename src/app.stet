@@ -158,14 +158,24 @@ fn App.advance_fill(edit self, now: Duration) {
   edit current = @fill else return
   current.work(slice_effort, now, @time_limit)
   if current.status is :ruled_out and current.proposal is none {
-    @notice = match current.scope {
-      :empty_squares =>
-        "Impossible: every way to fill those squares around your letters is ruled out."
-      :unlocked_squares => "Impossible: every way to refill those squares is ruled out."
-    }
-
+    @notice = impossible_notice(current)
     @fill = none
   }
+}
+
+fn impossible_notice(failed: Fill) -> Text {
+  kept = match failed.scope {
+    :empty_squares => "your letters"
+    :unlocked_squares => "the locked and unmarked letters"
+  }
+
+  cause = if failed.search.hopeless is some(slot) {
+    " {slot.name()} runs out of words."
+  } else {
+    ""
+  }
+
+  "Impossible: no allowed words fill that around {kept}.{cause}"
 }
 
 pub fn App.keep_looking(edit self, now: Duration) {

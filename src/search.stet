@@ -8,6 +8,7 @@ import ./grid { Grid, Letter }
 import ./lexicon { Lexicon }
 import ./network { Checkpoint, Conflict, Network }
 import ./shelf { alphabet_size }
+import ./slots { Slot }
 
 pub type Progress =
   | searching
@@ -34,6 +35,8 @@ const worth: List<F64> = List.filled_by(101, score => (F64(score) / points_to_do
 pub type Search {
   pub readonly progress: Progress = :searching,
   pub readonly dead_ends: Int = 0,
+  // A slot that was seen to have no word before any letter was tried.
+  pub readonly hopeless: Slot? = none,
   network: Network,
   open: List<Size>,
   // The other squares of the slots through `open`. They get letters too, to show that those slots
@@ -81,7 +84,11 @@ pub fn Search.work(edit self, effort: Int) {
   end = @network.effort + effort
   while @progress is :searching and @network.effort < end {
     if @needed.pop() is some(slot) {
-      @network.include(slot) catch _ { @progress = :exhausted }
+      @network.include(slot) catch conflict {
+        (@progress, @hopeless) = (:exhausted, @network.slots[conflict.slot])
+      }
+
+      @network.commit()
       @base = @network.checkpoint()
     } else if @neighbors.pop() is some(slot) {
       @network.try_include(slot)

@@ -236,7 +236,9 @@ test "other fills are offered until there are none, and the last can still be ke
 
 test "a corner with no fill is called impossible" {
   var bench = Bench(grid_of("qz./###"), "cat")
-  expect bench.press(fill_key).contains("Impossible") and bench.app.fill is none
+  screen = bench.press(fill_key)
+  expect screen.contains("Impossible") and screen.contains("1 Across runs out of words")
+  expect bench.app.fill is none
 }
 
 // The starter list has no fill for this grid, and takes many slices of work to show it.
