@@ -24,8 +24,10 @@ pub fn of(app: App) -> List<Tile> {
     List.filled_by(shown.squares.size, at => tile_for(shown.squares[at], app.outlooks[at]))
   for slot in slots.of(shown) { tiles[slot.squares[0]].number = slot.number }
   for at in shown.run_through(cursor.at, cursor.direction) {
-    // A warning matters more than the highlight.
-    if tiles[at].style.background == board.plain_style.background {
+    // A warning of a hard corner keeps its color, so only its mark is highlighted.
+    if shown.squares[at] is :empty and app.outlooks[at].pressure is :thin | :tight | :stuck {
+      tiles[at].style = Style { ..tiles[at].style, color: :numbered(21), bold: true }
+    } else {
       tiles[at].style.background = slot_color
     }
   }
