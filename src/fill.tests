@@ -44,25 +44,37 @@ test "running out of time isn't a verdict, and the search can go on from there" 
   expect if words.allows("NO") { fill.status is :found } else { fill.status is :ruled_out }
 }
 
-// These grids are large enough to need restarts, which the search's model never is.
-test "a region that's known to have a fill is never called impossible" (seed: u64) {
-  var rng = random.new(seed), listed = List<Text>()
-  rows = List.filled_by(5, _ => List.filled_by(5, _ => "{Char("ABCDEFGH"[rng.below(8)])}").join(""))
-  solved = grid_of(rows.join("/"))
-  for slot in slots.of(solved) { listed.push_unique(slot.pattern(solved)) }
-  if listed.size < 10 { return }
-
-  // The decoys are just too few to make fills of their own.
-  for _ in 0..600 {
-    listed.push(List.filled_by(5, _ => "{Char("ABCDEFGH"[rng.below(8)])}").join("") + ";90")
+// Hides one fill among words that score higher, and returns the search for it.
+fn planted(seed: u64, columns: Int) -> Fill {
+  var rng = random.new(seed), listed = Set<Text>()
+  while listed.size < 10 {
+    solved = grid_of(List.filled_by(5, _ => random_word(edit rng)).join("/"))
+    listed = Set.of(slots.of(solved).map(slot => slot.pattern(solved)))
   }
 
-  marked = List.filled_by(25, at => Size(at)).filter(at => seed % 2 == 0 or at % 5 < 3)
-  start = grid_of("...../...../...../...../.....")
-  var fill =
-    begin(start, lexicon_of(listed.join(" ")), marked, :empty_squares) else panic("it starts")
+  decoys = List.filled_by(480, _ => "{random_word(edit rng)};90")
+  words = lexicon_of((listed.keys() + decoys).join(" "))
+  marked = List.filled_by(25, at => Size(at)).filter(at => at % 5 < columns)
+  var fill = begin(Grid.new(5, 5), words, marked, :empty_squares) else panic("it starts")
   fill.finish()
-  expect fill.status is :found
+  fill
+}
+
+fn random_word(edit rng: random.Rng) -> Text {
+  List.filled_by(5, _ => "{Char("ABCDEFGHIJKL"[rng.below(12)])}").join("")
+}
+
+test "a region that's known to have a fill is never called impossible" {
+  set_time_limit(120s)
+  fills = List.filled_by(24, seed => planted(u64(seed), columns: 3 + seed % 3))
+  expect fills.all(fill => fill.status is :found)
+
+  // Unlike the small grids that are compared with a model, these need several restarts.
+  expect fills.count(fill => fill.search.dead_ends > 200) >= 8
+}
+
+test "nor is any other that has one planted" (seed: u64) {
+  expect planted(seed, columns: 5).status is :found
 }
 
 // Fills a full-size grid from the starter list, around CROSSWORDS and this second theme entry.

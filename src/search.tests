@@ -123,3 +123,15 @@ test "the starter list fills an open corner" {
   search.finish()
   expect search.progress is :found(_)
 }
+
+test "it gives up on neighbors that are hard to spare, and still finds the answer" {
+  set_time_limit(120s)
+  var words = Lexicon.new()
+  words.add(starter.words())
+
+  // The starter list can't fill all six columns, and it takes a long search to find that out.
+  start = Grid.new(6, 6)
+  var search = Search.new(start, empty_squares(start).filter(at => at % 6 < 3), Frozen.of(words), 1)
+  search.finish()
+  expect search.progress is :found(_) and search.dead_ends > neighbor_patience
+}

@@ -1,8 +1,11 @@
 // These tests press keys in a Session, which runs the view with no terminal.
+import random
 import ./drawn { grid_of, lexicon_of, picture_of }
 import ./editor { Editor }
 import ./files { Files }
 import ./grid { Grid }
+import ./sheet
+import ./slots
 import ./starter
 import ./writing { Writing }
 
@@ -123,11 +126,17 @@ test "undo goes back to where the change was made, and a new change drops what w
 
 const editing_keys = ["a", "b", ".", "!", "%", " ", "\t", up, down, left, right, delete, backspace]
 
+// Each of these makes one change at most: a word, a fill, a score, a minimum score or a title.
+const commands = ["\r", "{refill_key}\r{escape}", "=\x15aba;7\r", ">9\r", "\x14x\r"]
+
+const small_words = "aa ab ba bb aaa aab aba abb baa bab bba bbb"
+
 test "every change can be undone in turn, and then redone" (choices: List<u8>) {
-  var bench = Bench(Grid(3, 3), size: (50, 12))
+  var bench = Bench(Grid(3, 3), small_words, size: (50, 12))
+  steps = editing_keys.map(key => Text(key)) + commands.map(key => Text(key))
   var versions: List<editor.Document> = [bench.app.editor.document]
   for choice in choices.first_items(40) {
-    _ = bench.press(editing_keys[choice % editing_keys.size])
+    _ = bench.press(steps[choice % steps.size])
     if versions.last() != bench.app.editor.document { versions.push(bench.app.editor.document) }
   }
 
@@ -326,4 +335,48 @@ test "the list of keys fits a small terminal, and the key that closes it does no
   expect screen.contains("load a word list") and screen.contains("fits there")
   expect not screen.contains("…")
   expect not bench.press("a").contains("load a word list") and bench.rows() == ".../.../..."
+}
+
+const other_keys = [
+  "\r",
+  escape,
+  fill_key,
+  refill_key,
+  undo,
+  redo,
+  ",",
+  ";",
+  "[",
+  "]",
+  "=",
+  ">",
+  "'",
+  "?",
+  "5",
+]
+
+test "whatever is pressed, a fill on offer keeps the rules and can be saved" (seed: u64) {
+  var rng = random.new(seed), bench = Bench(Grid(4, 3), small_words, size: (50, 12))
+  choices = editing_keys.map(key => Text(key)) + other_keys.map(key => Text(key))
+  for _ in 0..150 {
+    _ = bench.press(choices[rng.below(choices.size)])
+    (before, after) = (bench.app.editor.grid(), bench.app.shown_grid())
+    marked = bench.app.marked()
+    for at, square in before.squares {
+      is_fixed = square is :block or square.is_locked() or not (marked.is_empty() or marked.has(at))
+      if is_fixed { expect after.squares[at] == square }
+    }
+
+    entries = slots.of(after).map(slot => slot.pattern(after))
+    for slot in slots.of(after) {
+      entry = slot.pattern(after)
+      if entry != slot.pattern(before) and not entry.has('.') {
+        expect bench.app.editor.lexicon().allows(entry)
+          and entries.count(each => each == entry) == 1
+      }
+    }
+  }
+
+  puzzle = sheet.Puzzle { grid: bench.app.shown_grid(), writing: bench.app.editor.writing() }
+  expect sheet.parse(puzzle.text()) == puzzle
 }
