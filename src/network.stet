@@ -12,8 +12,16 @@ import ./word_list { Score }
 // This slot has no words left. Roll the network back before using it again.
 pub data Conflict { slot: Size }
 
-// What a square or a slot had before a change.
-type Change = letters(Size, LetterSet) | words(Size, Frozen<Candidates>?)
+// A word's length, and its id on that shelf.
+type WordKey = (Int, Int)
+
+// What a square or a slot had before a change, or a word that was free before it.
+type Change = letters(Size, LetterSet) | words(Size, Frozen<Candidates>?) | owner(WordKey)
+
+// No entry may be repeated, so a word that one slot needs is dropped from the others. But that
+// waits until they have this few words. Before then it tells us little, and in a large grid it
+// would mean copying every slot's words for each word that's decided.
+const short_list = 16
 
 // A point that a network can be rolled back to.
 pub type Checkpoint { changes: Size }
@@ -32,6 +40,8 @@ pub type Network {
   pub readonly letters: List<LetterSet>,
   // The work done so far. Unlike the time, it's the same on every run.
   pub readonly effort: Int = 0,
+  // For each word that's all that some slot has left, that slot.
+  owners: Map<WordKey, Size> = Map(),
   trail: List<Change> = [],
   // The slots that may disagree with their squares.
   pending: List<Size> = [],
@@ -99,6 +109,11 @@ pub fn Network.each_word_at(self, slot: Size, at: Size, visit: fn(Letter, Score)
   @included(slot).each_id(id => visit(words.word(id)[position], words.scores[id]))
 }
 
+// Returns whether a word of this slot's length is all that another slot has left.
+pub fn Network.is_taken(self, slot: Size, id: Int) -> Bool {
+  @owners.get((@slots[slot].squares.size, id)) is some(owner) and owner != slot
+}
+
 pub fn Network.checkpoint(self) -> Checkpoint { Checkpoint { changes: @trail.size } }
 
 pub fn Network.roll_back(edit self, to: Checkpoint) {
@@ -107,6 +122,7 @@ pub fn Network.roll_back(edit self, to: Checkpoint) {
     match change {
       :letters(at, letters) => @letters[at] = letters
       :words(slot, words) => @words[slot] = words
+      :owner(word) => _ = @owners.swap_remove(word)
     }
   }
 }
@@ -117,10 +133,6 @@ pub fn Network.commit(edit self) { @trail.clear() }
 // From now on, this slot needs a word.
 pub fn Network.include(edit self, slot: Size) fails Conflict {
   @set_words(slot, @matching[slot])
-  for other in 0..@slots.size {
-    if @are_rivals(slot, other) and @words[other]?.single() is some(id) { @drop_word(slot, id) }
-  }
-
   @pending.push_unique(slot)
   @settle()
 }
@@ -146,36 +158,46 @@ fn Network.settle(edit self) {
 }
 
 fn Network.revise(edit self, slot: Size) {
-  var fitting = copy @included(slot)
-  @effort += fitting.effort()
-  if fitting.narrowed(@shelf(slot), @slots[slot].squares.map(at => @letters[at])) is some(fewer) {
-    fitting = Frozen.of(fewer)
-    @set_words(slot, fitting)
+  @effort += @included(slot).effort()
+  wanted = @slots[slot].squares.map(at => @letters[at])
+  if @included(slot).narrowed(@shelf(slot), wanted) is some(fewer) {
+    @set_words(slot, Frozen.of(fewer))
   }
 
+  if @included(slot).count <= short_list {
+    var taken = List<Int>()
+    @included(slot).each_id(id => if @is_taken(slot, id) { taken.push(id) })
+    for id in taken { _ = @drop_word(slot, id) }
+  }
+
+  fitting = copy @included(slot)
   if fitting.count == 0 { fail Conflict { slot } }
   for position, letters in fitting.letters {
     @narrow_square(@slots[slot].squares[position], letters, by: slot)
   }
 
-  // No entry may be repeated.
-  id = fitting.single() else return
+  if fitting.single() is some(id) { @take_word(slot, id) }
+}
+
+fn Network.take_word(edit self, slot: Size, id: Int) {
+  length = @slots[slot].squares.size
+  if @owners.has((length, id)) { return }
+  @owners[(length, id)] = slot
+  @trail.push(:owner((length, id)))
+  @effort += @slots.size
   for other in 0..@slots.size {
-    if @are_rivals(slot, other) { @drop_word(other, id) }
+    is_rival = other != slot and @slots[other].squares.size == length
+    if is_rival and @words[other]?.count is some(count) and count <= short_list {
+      if @drop_word(other, id) { @pending.push_unique(other) }
+    }
   }
 }
 
-// Returns whether two slots could want the same word.
-fn Network.are_rivals(self, slot: Size, other: Size) -> Bool {
-  slot != other and @slots[slot].squares.size == @slots[other].squares.size
-}
-
-fn Network.drop_word(edit self, slot: Size, id: Int) {
-  fitting = @words[slot] else return
-  fewer = fitting.without(@shelf(slot), id) else return
-  @effort += fewer.effort()
+// Returns false if the slot didn't have the word.
+fn Network.drop_word(edit self, slot: Size, id: Int) -> Bool {
+  fewer = @included(slot).without(@shelf(slot), id) else return false
   @set_words(slot, Frozen.of(fewer))
-  @pending.push_unique(slot)
+  true
 }
 
 fn Network.set_words(edit self, slot: Size, take fitting: Frozen<Candidates>) {

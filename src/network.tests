@@ -45,3 +45,14 @@ test "rolling back restores every word and letter, even after a conflict" {
   network.roll_back(start)
   expect network.listed() == before.listed() and network.letters == before.letters
 }
+
+test "a slot with many words loses a taken one once it has few" {
+  many = List.filled_by(26, at => "a{Char(u8(at + 'a'))}").join(" ")
+  var network = whole(".z/##/a.", many)
+  expect network.is_taken(1, 25) and not network.is_taken(0, 25)
+  start = network.checkpoint()
+  expect network.restrict(5, candidates.only('Z')) fails Conflict { .. }
+  network.roll_back(start)
+  network.restrict(5, candidates.only('Y') | candidates.only('Z'))
+  expect network.listed() == "AZ | AY"
+}

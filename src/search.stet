@@ -81,7 +81,7 @@ pub fn Search.new(start: Grid, take open: List<Size>, words: Frozen<Lexicon>, se
 
 // Works until it has an answer or knows that there's none, or has spent about this much effort.
 pub fn Search.work(edit self, effort: Int) {
-  end = @network.effort + effort
+  var end = @network.effort + effort
   while @progress is :searching and @network.effort < end {
     if @needed.pop() is some(slot) {
       @network.include(slot) catch conflict {
@@ -94,6 +94,7 @@ pub fn Search.work(edit self, effort: Int) {
       @network.try_include(slot)
     } else {
       @guess()
+      end -= @open.size  // Choosing a square is work too.
     }
   }
 }

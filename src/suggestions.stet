@@ -35,7 +35,7 @@ pub fn ranked(network: Network, shown: Grid, slot: Size) -> List<Suggestion> {
       word: word.utf8_lossy(),
       score,
       room: rooms.min(),
-      is_dead_end: not still_fits[id],
+      is_dead_end: not still_fits[id] or network.is_taken(slot, id),
       merit: F64(score) + points_for_room * doublings(rooms),
     })
   })

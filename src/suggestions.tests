@@ -39,3 +39,8 @@ test "a word that kills a crossing comes last, whatever its score" {
 test "banned words, words in the grid and words that don't match aren't suggested" {
   expect listed("ca./###/cab", "cab cat car;0 cot") == "CAT"
 }
+
+test "a word that another slot needs is a dead end, however long the list" {
+  many = List.filled_by(26, at => "a{Char(u8(at + 'a'))}").join(" ")
+  expect listed("a./##/.a", many).ends_with("AZ AA!")
+}
