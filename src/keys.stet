@@ -11,34 +11,29 @@ const page_size = 10
 
 // Returns false if the key means nothing.
 pub fn press(edit app: App, key: Key, mods: Mods) -> Bool {
-  app.notice.clear()
+  // The screen's library redraws at this key.
+  if (key, mods) is (:char('l'), :ctrl) { return false }
+
+  // Moving about leaves the notice, since a search's verdict can arrive at any moment.
   warning = app.warning.take()
-  if (key, mods) is (:char('q'), :ctrl) {
-    quit(edit app, is_sure: warning == :unsaved_work)
-    return true
+  if warning is not none { app.notice.clear() }
+  if app.prompt is none and move(edit app, key, mods) { return true }
+
+  app.notice.clear()
+  match (key, mods) {
+    (:char('q'), :ctrl) => quit(edit app, is_sure: warning == :unsaved_work)
+    (:escape, :plain) | (:char('c'), :ctrl) if app.prompt is not none => app.prompt = none
+    _ if app.prompt is not none => app.notice = "Press Enter or Esc first."
+    (:char('?') | :function(1), :plain) => app.shows_help = true
+    _ if app.fill is not none => steer_fill(edit app, key, mods)
+    (:char('s'), :ctrl) => save(edit app, overwrites: warning == :changed_on_disk)
+    else => return edit_grid(edit app, key, mods) catch refusal {
+      app.notice = refusal.message
+      true
+    }
   }
 
-  if app.prompt is not none {
-    if (key, mods) is (:escape, :plain) | (:char('c'), :ctrl) { app.prompt = none }
-    return true
-  }
-
-  if (key, mods) is (:char('?') | :function(1), :plain) {
-    app.shows_help = true
-    return true
-  }
-
-  if move(edit app, key, mods) { return true }
-  if app.fill is not none { return steer_fill(edit app, key, mods) }
-  if (key, mods) is (:char('s'), :ctrl) {
-    save(edit app, overwrites: warning == :changed_on_disk)
-    return true
-  }
-
-  edit_grid(edit app, key, mods) catch refusal {
-    app.notice = refusal.message
-    true
-  }
+  true
 }
 
 fn quit(edit app: App, is_sure: Bool) {
@@ -82,15 +77,13 @@ fn move(edit app: App, key: Key, mods: Mods) -> Bool {
   true
 }
 
-fn steer_fill(edit app: App, key: Key, mods: Mods) -> Bool {
+fn steer_fill(edit app: App, key: Key, mods: Mods) {
   match (key, mods) {
     (:enter, :plain) => app.keep_fill()
     (:escape, :plain) | (:char('z' | 'c'), :ctrl) => app.drop_fill()
     (:char('f' | 'r'), :ctrl) => app.keep_looking(ui.elapsed())
     else => app.notice = "Finish with this fill first."
   }
-
-  true
 }
 
 fn edit_grid(edit app: App, key: Key, mods: Mods) -> Bool {

@@ -380,3 +380,14 @@ test "whatever is pressed, a fill on offer keeps the rules and can be saved" (se
   puzzle = sheet.Puzzle { grid: bench.app.shown_grid(), writing: bench.app.editor.writing() }
   expect sheet.parse(puzzle.text()) == puzzle
 }
+
+test "a verdict stays on the screen while the cursor moves" {
+  var bench = Bench(grid_of("qz./###"), "cat")
+  expect bench.press("{fill_key}{right}{right}\t").contains("Impossible")
+  expect not bench.press("a").contains("Impossible")
+}
+
+test "Ctrl-S in a prompt says why it didn't save" {
+  var bench = Bench(Grid(3, 3))
+  expect bench.press("\x14Half a title\x13").contains("Press Enter or Esc first")
+}
