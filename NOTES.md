@@ -7,6 +7,9 @@
   squares, and leaves such an entry so that an allowed word can still complete it.
 - **Does a theme entry have to be in a word list?** No. An entry that a fill writes nothing in is
   the setter's business, though the fill won't repeat it.
+- **Does "any change" include marks and the mirror setting?** It's taken to mean the grid, locks,
+  clues, heading, scores, lowest score and loaded lists. Marks, the mirror and the cursor aren't
+  steps to undo, and the history ends with the session.
 
 ## Rules that must always hold
 1. A fill never changes a letter that I locked, a block, or anything outside what I marked.
@@ -16,3 +19,27 @@
 4. I can stop any search, and stopping it or rejecting its result leaves my grid as it was.
 5. I can undo any change, and get back exactly what I had.
 6. What I save opens again as it was, with each clue under the right number.
+
+## Other rules
+- A grid's sides are from 2 to 99, and can't be changed once it's saved.
+- An entry has two or more squares. The starter list has no two-letter words. A square that's in no
+  entry is never filled.
+- A block replaces a letter that isn't locked, and is refused if it or its twin would cover one that
+  is. A letter stays locked until both of its entries are unlocked.
+- "Impossible" is about the entries through the squares to be filled, at their whole length. Trouble
+  elsewhere doesn't count, though a fill tries for a while to leave the entries next door a word.
+- While a fill is being looked for or is on offer, the cursor moves but nothing can be edited or
+  saved. Ctrl-C and Ctrl-Z act as Esc.
+- Shading follows the crossings but doesn't search, so an unshaded corner can still be impossible.
+  Of entries that can't all be filled, the one with the fewest words is shaded red.
+- A word in a list has 2 to 99 letters from A to Z. Spaces and `-'.,!?` in it are dropped, and so
+  is anything after a second semicolon. Other lines are skipped, and the setter is told how many.
+- A later list's score replaces an earlier one's. Loaded lists are never written to. Which were
+  loaded, and the lowest score, aren't remembered for next time.
+- A clue belongs to its answer, so it needs a complete entry. If the answer leaves the grid, its
+  clue is saved under "Spare clues" in case it comes back.
+- A puzzle file only opens if saving it again would lose nothing but spacing.
+- Saving over a puzzle that something else has changed, or quitting with unsaved work, takes a
+  second press.
+- After Ctrl-C, a signal or a lost terminal, new scores are saved, and an unsaved puzzle goes in
+  rescued-puzzle-N.txt in the working folder.

@@ -1,3 +1,75 @@
 # Crossword Setter's Workbench
 
-A full-screen terminal program for building a crossword around your theme entries.
+A full-screen terminal program for building a crossword around your theme entries. It shades the
+squares where choices are running thin, ranks the words for the current entry, and fills any region
+that you mark.
+
+    stet build -o tmp/crossword
+    tmp/crossword                       # opens puzzle.txt, or starts it at 15 by 15
+    tmp/crossword mini.txt --size 5     # another file, and another size, such as 21 or 15x16
+    tmp/crossword --help                # the other options
+
+For a first try, start the 5 by 5 and type `heart!` to enter and lock a theme entry. Press Ctrl-F
+to fill the rest and Enter to keep it, `'` to write clues, Esc to stop writing them, and Ctrl-S to
+save.
+
+## Keys
+Press `?` in the program for this list.
+
+| Key | What it does |
+|-|-|
+| a to z, Backspace, Delete | Type and erase |
+| Arrows, Space, Tab, Shift-Tab | Move, turn across or down, and go to the next or previous entry |
+| `.` or `#` | Add or remove a block |
+| `%` | Mirror blocks by a half turn, left to right, or not at all |
+| `!` | Lock or unlock the entry |
+| `[` `]`, Page Up, Page Down, Enter | Select a suggestion, and place it |
+| `,` | Mark a box: once at one corner, and again at the opposite one |
+| `;` and Esc | Mark or unmark the entry, and clear all marks |
+| Ctrl-F | Fill the marked empty squares, or the whole grid's if none is marked |
+| Ctrl-R | The same, but also replace letters that aren't locked |
+| Enter, Esc, Ctrl-F during a fill | Keep it, stop or reject it, and find another or search for longer |
+| `=` and `>` | Score or add a word, and set the lowest score that's allowed |
+| Ctrl-O | Load a word list |
+| `'`, Ctrl-T, Ctrl-A | Write the entry's clue, the title and the author |
+| Ctrl-Z, Ctrl-Y | Undo and redo |
+| Ctrl-S, Ctrl-Q | Save and quit |
+
+## The screen
+An empty square is a yellow `-` if an entry through it has 15 words or fewer left, an orange `=` at
+3 or fewer, and a red `!` at none. A gray `:` is a long run that nothing fits, and probably needs a
+block. A small letter is the only one that fits there.
+
+Beside each suggestion are its score and its *room*, which is the number of words that it leaves its
+tightest crossing. Words are ranked by both. One that would leave some entry with nothing is marked
+`dead`, and listed last.
+
+## Word lists
+About 12,000 words are built in, unless you pass `--no-starter`. Load your own with `--words FILE`,
+as many times as you like, or with Ctrl-O. A list has a line such as `ice cream;60` for each word.
+Scores run from 0, which bans a word, to 100, and are 50 if they're left out. The scores that you
+give with `=` are saved in my-words.txt, or the file that `--scores` names, and override every list.
+
+## The saved puzzle
+It's plain text: an empty numbered grid, the clues, and then the solution. The program opens the
+same file to carry on, so you can mend a clue in it by hand.
+
+## What's proved, checked and tested
+Proved:
+- No edit, suggestion or fill changes a locked letter. Only undo and redo can.
+- Every change to the grid, the clues or the words keeps the version before it, and undo brings
+  back exactly that version.
+- Stopping a search or rejecting its fill leaves the puzzle and the undo history as they were.
+- A fill only ends as ruled out when the search reports that it has nothing left to try, and a
+  search that has run out of time hasn't reported that. That the report is true is only tested.
+
+Checked on every fill before it's shown, with a proof that the check can't be skipped:
+- It changes only the squares that it was asked to fill.
+- Each entry that it writes in is an allowed word that's nowhere else in the grid, or can still
+  become one. Finding the grid's entries, which this check relies on, is only tested.
+
+Only tested:
+- That "impossible" is right. The search is compared with trying every word on over a thousand
+  small grids, and has to find fills that are hidden in larger ones.
+- Shading, ranking, mirroring, numbering, marking, the keys, word lists, and saving and opening.
+- That a search can be stopped, and the largest grid filled, with half a million words loaded.
