@@ -44,15 +44,16 @@ test "running out of time isn't a verdict, and the search can go on from there" 
   expect if words.allows("NO") { fill.status is :found } else { fill.status is :ruled_out }
 }
 
-// Hides one fill among words that score higher, and returns the search for it.
-fn planted(seed: u64, columns: Int) -> Fill {
+// Hides one fill among words that score higher, and returns the search for it. There are about as
+// many of those as there can be without their making fills of their own.
+fn planted(seed: u64, columns: Int, alphabet: Str) -> Fill {
   var rng = random.new(seed), listed = Set<Text>()
   while listed.size < 10 {
-    solved = grid_of(List.filled_by(5, _ => random_word(edit rng)).join("/"))
+    solved = grid_of(List.filled_by(5, _ => random_word(edit rng, alphabet)).join("/"))
     listed = Set.of(slots.of(solved).map(slot => slot.pattern(solved)))
   }
 
-  decoys = List.filled_by(480, _ => "{random_word(edit rng)};90")
+  decoys = List.filled_by(alphabet.size.pow(5).isqrt(), _ => "{random_word(edit rng, alphabet)};90")
   words = lexicon_of((listed.keys() + decoys).join(" "))
   marked = List.filled_by(25, at => Size(at)).filter(at => at % 5 < columns)
   var fill = begin(Grid.new(5, 5), words, marked, :empty_squares) else panic("it starts")
@@ -60,13 +61,14 @@ fn planted(seed: u64, columns: Int) -> Fill {
   fill
 }
 
-fn random_word(edit rng: random.Rng) -> Text {
-  List.filled_by(5, _ => "{Char("ABCDEFGHIJKL"[rng.below(12)])}").join("")
+fn random_word(edit rng: random.Rng, alphabet: Str) -> Text {
+  List.filled_by(5, _ => "{Char(alphabet[rng.below(alphabet.size)])}").join("")
 }
 
 test "a region that's known to have a fill is never called impossible" {
   set_time_limit(120s)
-  fills = List.filled_by(24, seed => planted(u64(seed), columns: 3 + seed % 3))
+  fills =
+    List.filled_by(24, seed => planted(u64(seed), columns: 3 + seed % 3, alphabet: "ABCDEFGHIJKL"))
   expect fills.all(fill => fill.status is :found)
 
   // Unlike the small grids that are compared with a model, these need several restarts.
@@ -74,7 +76,7 @@ test "a region that's known to have a fill is never called impossible" {
 }
 
 test "nor is any other that has one planted" (seed: u64) {
-  expect planted(seed, columns: 5).status is :found
+  expect planted(seed, columns: 5, alphabet: "ABCDEFG").status is :found
 }
 
 // Fills a full-size grid from the starter list, around CROSSWORDS and this second theme entry.
