@@ -33,6 +33,11 @@ pub type Editor {
   claim every method except [undo, redo] {
     grid.keeps_locked_letters((old @document).grid.squares, @document.grid.squares)
   }
+  // Nor does any other edit take a lock off, which would leave the next one free to. `change` and
+  // `change_grid` are private, and what they do counts as their caller's.
+  claim every method except [undo, redo, toggle_lock, change, change_grid] {
+    grid.has_same_locked_squares((old @document).grid.squares, @document.grid.squares)
+  }
 
 spec fn is_added(before: [Version], document: Document, after: [Version]) -> Bool {
   after.size == before.size + 1
@@ -63,6 +68,8 @@ pub fn Editor.undo(edit self) -> Bool {
     is_added(@past, @document, old @past) and is_added(old @future, old @document, @future)
   }
 
+  claim if not result { identical(self, old self) }
+
   version = @past.pop() else return false
   @cursor = version.cursor
   @future.push(Version { document: replace(edit @document, version.document), cursor: @cursor })
@@ -74,6 +81,7 @@ pub fn Editor.undo(edit self) -> Bool {
 pub fn Editor.redo(edit self) -> Bool {
   claim result == ((old @future).size > 0)
   claim if result { is_added(@future, @document, old @future) }
+  claim if not result { identical(self, old self) }
 
   version = @future.pop() else return false
   @cursor = version.cursor
@@ -151,6 +159,8 @@ pub fn Editor.toggle_block(edit self) {
 
 // Returns true if the entry is now locked.
 pub fn Editor.toggle_lock(edit self) -> Bool {
+  claim grid.changes_only_locks_of((old self).grid(), @grid(), @cursor.at, @cursor.direction)
+
   var changed = copy @grid()
   is_locked = changed.toggle_lock(@cursor.at, @cursor.direction)
   @change_grid(changed)

@@ -66,8 +66,9 @@ pub type Grid {
   pub readonly height: Side,
   pub readonly squares: List<Square>,
 } where squares.size == width * height
-  // No edit changes a locked letter.
+  // No edit changes a locked letter, and only `toggle_lock` changes its lock.
   claim every method { keeps_locked_letters(old @squares, @squares) }
+  claim every method except [toggle_lock] { has_same_locked_squares(old @squares, @squares) }
 
 pub spec fn keeps_locked_letters(before: [Square], after: [Square]) -> Bool {
   after.size == before.size and every at in 0..before.size {
@@ -77,10 +78,35 @@ pub spec fn keeps_locked_letters(before: [Square], after: [Square]) -> Bool {
   }
 }
 
-// This says more, since the locks stay on too, and so it holds over a series of writes.
+// This says more, since the locks stay on too, and so it holds over a series of edits.
 pub spec fn has_same_locked_squares(before: [Square], after: [Square]) -> Bool {
   after.size == before.size and every at in 0..before.size {
-    if before[at].is_locked() { after[at] == before[at] }
+    if before[at] is :filled(_, lock) and lock != :unlocked { after[at] == before[at] }
+  }
+}
+
+// The squares are the same, except perhaps for whether the entry in this direction locks them.
+pub spec fn differs_only_by_lock(before: Square, after: Square, direction: Direction) -> Bool {
+  match (before, after) {
+    (:filled(letter, lock), :filled(kept, changed)) => kept == letter and match direction {
+      :across => (lock is :down | :both) == (changed is :down | :both)
+      :down => (lock is :across | :both) == (changed is :across | :both)
+    }
+    else => after == before
+  }
+}
+
+// Only the locks that the entry through `at` has on its own letters have changed.
+pub spec fn changes_only_locks_of(
+  before: Grid,
+  after: Grid,
+  at: Size,
+  direction: Direction,
+) -> Bool {
+  after.squares.size == before.squares.size and every each, square in before.squares {
+    after.squares[each] == square
+      or (before.run_through(at, direction).has(each)
+        and differs_only_by_lock(square, after.squares[each], direction))
   }
 }
 
@@ -154,6 +180,15 @@ pub fn Grid.toggle_block(edit self, at: Size, mirror: Mirror) {
 
 // Puts a letter in a square, or with none, empties it.
 pub fn Grid.write(edit self, at: Size, letter: Letter?) {
+  spec was = old @squares[at]
+  claim fails == (was is :block or (was.is_locked() and was.letter() != letter))
+  claim if fails { @squares == old @squares }
+  claim if succeeds {
+    @squares[at] is not :block and @squares[at].letter() == letter
+  }
+
+  claim every other, square in old @squares { other == at or @squares[other] == square }
+
   if @squares[at] is :block { fail Refusal.is_block }
   if @squares[at].letter() == letter { return }
   if @squares[at].is_locked() { fail Refusal.is_locked }
@@ -163,6 +198,13 @@ pub fn Grid.write(edit self, at: Size, letter: Letter?) {
 // Locks the letters of the entry through `at`, or unlocks them if it has locked them all already.
 // Returns true if it locked them.
 pub fn Grid.toggle_lock(edit self, at: Size, direction: Direction) -> Bool {
+  claim changes_only_locks_of(old self, self, at, direction)
+  claim if succeeds {
+    every each in (old self).run_through(at, direction) {
+      if @squares[each] is :filled(_, lock) { lock.holds(direction) == result }
+    }
+  }
+
   run = @run_through(at, direction)
   if run.all(each => @squares[each].letter() is none) { fail Refusal.nothing_to_lock }
   is_locking = run.any(each => @squares[each] is :filled(_, lock) and not lock.holds(direction))

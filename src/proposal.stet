@@ -14,7 +14,7 @@ pub data Request {
 }
 
 pub type Proposal { pub readonly request: Request, pub readonly after: Grid }
-  claim grid.keeps_locked_letters(@request.before.squares, @after.squares)
+  claim grid.has_same_locked_squares(@request.before.squares, @after.squares)
   claim changes_only_open_squares(@request, @after)
   claim has_good_entries(@request, @after)
 

@@ -116,6 +116,13 @@ test "a locked entry can be typed through, but not over" {
   expect bench.rows() == "CAT/.../..."
 }
 
+test "a lock stays on when its letter is typed again, or a word or a fill goes through it" {
+  var bench = Bench(grid_of("c../###"), "cat")
+  _ = bench.press("!")
+  _ = bench.press(each("c{left}", "\r", "{fill_key}\r", "{refill_key}\r"))
+  expect bench.press("x").contains("locked letter is in the way") and bench.rows().starts_with("C")
+}
+
 test "undo goes back to where the change was made, and a new change drops what was undone" {
   var bench = Bench(Grid(3, 2))
   expect bench.press(undo).contains("Nothing to undo")
