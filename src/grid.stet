@@ -110,6 +110,38 @@ pub spec fn changes_only_locks_of(
   }
 }
 
+// Where a grid's blocks are, which is all that its entries and their numbers depend on.
+pub spec data Shape { width: Side, blocks: List<Bool> }
+
+pub spec fn Grid.shape(self) -> Shape {
+  Shape { width: @width, blocks: @squares.map(square => square is :block) }
+}
+
+pub spec fn Shape.is_open(self, at: Int) -> Bool { 0 <= at < @blocks.size and not @blocks[at] }
+
+// How far apart, in reading order, the squares of an entry are.
+pub spec fn Shape.stride(self, direction: Direction) -> Int {
+  if direction == :across { 1 } else { @width }
+}
+
+// This square and the next are in one entry, which can't wrap round the edge.
+pub spec fn Shape.joins_next(self, at: Int, direction: Direction) -> Bool {
+  @is_open(at)
+    and @is_open(at + @stride(direction))
+    and (direction == :down or at % @width < @width - 1)
+}
+
+// These squares go in a line from a block or an edge to the next one.
+pub spec fn Shape.is_run(self, squares: [Size], direction: Direction) -> Bool {
+  squares.size > 0
+    and (every at in squares { @is_open(at) })
+    and not @joins_next(squares[0] - @stride(direction), direction)
+    and not @joins_next(squares[squares.size - 1], direction)
+    and every i in 1..squares.size {
+      @joins_next(squares[i - 1], direction) and squares[i] == squares[i - 1] + @stride(direction)
+    }
+}
+
 pub fn Grid.new(width: Side, height: Side) -> Grid {
   Grid { width, height, squares: List.filled(width * height, Square.empty) }
 }
@@ -128,27 +160,66 @@ pub fn Grid.offset(self, at: Size, columns: Int, rows: Int) -> Size? {
 
 // Returns the next square, unless there's a block or the edge there.
 pub fn Grid.open_after(self, at: Size, direction: Direction) -> Size? {
+  claim if @shape().is_open(at) { (result is not none) == @shape().joins_next(at, direction) }
+  claim if result is some(found) { found == at + @shape().stride(direction) }
+
   next = try @offset(at, direction.columns, direction.rows)
   if @squares[next] is :block { none } else { next }
 }
 
 pub fn Grid.open_before(self, at: Size, direction: Direction) -> Size? {
+  spec before = at - @shape().stride(direction)
+  claim if @shape().is_open(at) {
+    (result is not none) == @shape().joins_next(before, direction)
+  }
+
+  claim if result is some(found) { found == before }
+
   previous = try @offset(at, -direction.columns, -direction.rows)
   if @squares[previous] is :block { none } else { previous }
 }
 
 // Returns the squares from block to block that include `at`. There are none if it's a block itself.
 pub fn Grid.run_through(self, at: Size, direction: Direction) -> List<Size> {
+  spec shape = @shape()
+  spec stride = shape.stride(direction)
+  claim if shape.is_open(at) {
+    shape.is_run(result, direction) and result.has(at)
+  } else {
+    result.is_empty()
+  }
+
+  claim if shape.is_open(at) and not shape.joins_next(at - stride, direction) { result[0] == at }
+
   if @squares[at] is :block { return [] }
   var end = at
-  while @open_before(end, direction) is some(previous) { end = previous }
+  spec var passed: List<Size> = [at]
+  while @open_before(end, direction) is some(previous) {
+    invariant shape.is_open(end) and (end == at or shape.joins_next(at - stride, direction))
+    invariant passed.size > 0 and passed[0] == end and passed[passed.size - 1] == at
+    invariant every i in 1..passed.size {
+      shape.joins_next(passed[i - 1], direction) and passed[i] == passed[i - 1] + stride
+    }
+
+    end = previous
+    spec passed = [end] + passed
+  }
 
   var run: List<Size> = [end]
   while @open_after(end, direction) is some(next) {
+    invariant run.size > 0 and run[0] == passed[0] and run[run.size - 1] == end
+    invariant every each in run { shape.is_open(each) }
+    invariant every i in 1..run.size {
+      shape.joins_next(run[i - 1], direction) and run[i] == run[i - 1] + stride
+    }
+
+    invariant every i in 0..min(run.size, passed.size) { run[i] == passed[i] }
+
     run.push(next)
     end = next
   }
 
+  prove run.size >= passed.size and run[passed.size - 1] == at
   run
 }
 
