@@ -99,6 +99,25 @@ test "a save that fails says so, and the work is still unsaved" with scenarios {
   })
 }
 
+test "whatever fails during a save, the file is the old puzzle or the new, and the new once it's said so"
+    with scenarios {
+  scenarios.run(main, autostart: false, () => {
+    program = start("--size 3x2 --no-starter")
+    press(program, "cat!'It purrs\r{save_key}", "Saved")
+    before = text_of("puzzle.txt")
+    press(program, "\x14Pets\r", "(unsaved)")
+
+    is_saved = simulate(() => {
+      program.type_text(save_key)
+      becomes_true(2s, () => screen(program).contains("Saved"))
+    })
+
+    scenarios.power_loss()
+    after = text_of("puzzle.txt")
+    expect after == before.replace("Title:", "Title: Pets") or (after == before and not is_saved)
+  })
+}
+
 test "it won't start on a file that isn't a puzzle, or with the wrong size" with scenarios {
   scenarios.run(main, autostart: false, () => {
     write_file("diary.txt", "Dear diary")

@@ -1,3 +1,4 @@
+import random
 import ./drawn { grid_of }
 
 const sample = """
@@ -98,6 +99,99 @@ test "any puzzle reads back as it was" (marks: [Mark; 6], title: Phrase, clues: 
 
   puzzle = Puzzle { grid: drawn, writing: written }
   expect parse(puzzle.text()) == puzzle
+}
+
+// Most of its answers have a clue, which names that answer. There are spare clues too.
+fn random_puzzle(edit rng: random.Rng, width: Side, height: Side, phrases: [Phrase]) -> Puzzle {
+  (blocks, gaps, locks) = (rng.float() / 2.0, rng.float().powi(4), rng.float().powi(4))
+  letters = if rng.chance(0.5) { 2 } else { 26 }
+  drawn = Grid.of(width, height, List.filled_by(width * height, _ => {
+    if rng.chance(blocks) { return Square.block }
+    if rng.chance(gaps) { return :empty }
+    lock = if rng.chance(locks) { Lock.all[rng.below(4)] } else { :unlocked }
+    :filled(u8(rng.below(letters)) + 'A', lock)
+  }))
+
+  var written = Writing {}
+  answers = slots.of(drawn).map(slot => slot.pattern(drawn)) + ["AB", "SOLUTION", "Z".repeat(99)]
+  for answer in answers {
+    if answer.has('.') or rng.chance(0.2) { continue }
+    written.set_clue(answer, writing.line_of("{rng.choice(phrases)?.line() else ""} is {answer}"))
+  }
+
+  Puzzle { grid: drawn, writing: written }
+}
+
+fn starts_entry_in(rows: [Str], row: Int, column: Int) -> Bool {
+  is_open(rows, row, column)
+    and ((not is_open(rows, row, column - 1) and is_open(rows, row, column + 1))
+      or (not is_open(rows, row - 1, column) and is_open(rows, row + 1, column)))
+}
+
+fn is_open(rows: [Str], row: Int, column: Int) -> Bool {
+  rows.get(row)?.get(column) is some(byte) and byte != '#'
+}
+
+// Reads the page as a solver would, and so shares nothing with `parse` or with the numbering.
+fn expect_clues_at_their_numbers(text: Str, puzzle: Puzzle) {
+  lines = text.lines()
+  rows = lines[(lines.find("Solution:") else panic("it has one")) + 1..][..puzzle.grid.height]
+  var numbered = List<(Int, Int)>()
+  for row, line in rows {
+    for column in 0..line.size {
+      label = lines[4 + 3 * row][5 * column + 1..][..4].trim()
+      expect (label == "####") == (line[column] == '#')
+      expect (label != "####" and label != "") == starts_entry_in(rows, row, column)
+      if label == "####" or label.is_empty() { continue }
+      numbered.push((row, column))
+      expect label == "{numbered.size}"
+    }
+  }
+
+  for heading in ["Across:", "Down:"] {
+    var expected = List<Text>()
+    for index, (row, column) in numbered {
+      line: List<u8> = if heading == "Across:" {
+        copy rows[row].bytes
+      } else {
+        rows.map(each => each[column])
+      }
+
+      start = if heading == "Across:" { column } else { row }
+      answer = line[start..].cut('#').0.utf8_lossy()
+      if answer.size < 2 or (start > 0 and line[start - 1] != '#') { continue }
+      clue = if puzzle.writing.clues.get(answer) is some(written) { "{written} " } else { "" }
+      expected.push("{index + 1}. {clue}({answer.size})")
+    }
+
+    listed = lines[(lines.find(heading) else panic("it has both")) + 1..]
+    expect listed[..listed.find("") else listed.size].join("\n") == expected.join("\n")
+  }
+}
+
+fn expect_round_trip(puzzle: Puzzle) {
+  text = puzzle.text()
+  expect parse(text) == puzzle
+  expect_clues_at_their_numbers(text, puzzle)
+}
+
+test "a puzzle of any shape reads back, with each clue at its answer's number" (
+  seed: u64,
+  phrases: List<Phrase>,
+) {
+  var rng = random.new(seed)
+  (width, height) = (rng.between(2, 21), rng.between(2, 21))
+  expect_round_trip(random_puzzle(edit rng, width, height, phrases))
+}
+
+test "so does one with the longest or the shortest sides" {
+  set_time_limit(120s)
+  var rng = random.new(each(u64(1), 2, 3))
+  expect_round_trip(random_puzzle(edit rng, each(2, 99), each(2, 99), [
+    :heading,
+    :length,
+    :numbered,
+  ]))
 }
 
 test "the largest grid reads back, with its longest numbers in their squares" {
