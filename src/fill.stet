@@ -79,9 +79,9 @@ pub fn Fill.work(edit self, effort: Int, now: Duration, time_limit: Duration) {
   match @search.progress {
     :searching => if now - started >= time_limit { @status = :out_of_time }
     :exhausted => @status = :ruled_out
-    :found(letters) => {
+    :found(_) => {
       @status = :found
-      @proposal = Proposal.checked(@request, letters)
+      @proposal = Proposal.checked(@request, @search.solution())
       if @proposal is none { panic("the search broke a rule of fills") }
     }
   }

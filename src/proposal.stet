@@ -13,26 +13,78 @@ pub data Request {
   lexicon: Frozen<Lexicon>,
 }
 
-pub type Proposal { pub readonly request: Request, pub readonly after: Grid }
-  claim grid.has_same_locked_squares(@request.before.squares, @after.squares)
-  claim changes_only_open_squares(@request, @after)
-  claim has_good_entries(@request, @after)
+pub spec fn Request.writes_in(self, slot: Slot) -> Bool {
+  slots.is_entry(@before.value.shape(), slot) and any at in slot.squares { @open.has(at) }
+}
 
-// Returns none if the letters, which are for the open squares in order, would break a rule.
+// The setter has completed this entry, and the fill leaves it alone.
+pub spec fn Request.keeps_whole(self, slot: Slot) -> Bool {
+  slots.is_entry(@before.value.shape(), slot)
+    and not @writes_in(slot)
+    and slot.is_complete(@before.value)
+}
+
+// A solution has a letter for each square of the grid. It gives each entry through an open square
+// an allowed word that no other entry has, at its whole length. So those that stick out of the
+// region can all be completed together. Its letters in other empty squares mean nothing.
+pub spec fn Request.is_solved_by(self, letters: [Letter]) -> Bool {
+  letters.size == @before.squares.size
+    and (every at, square in @before.squares {
+      if square is :filled(letter, _) and not @open.has(at) { letters[at] == letter }
+    })
+    and (every slot: Slot {
+      if @writes_in(slot) { @lexicon.value.is_allowed(slot.word_in(letters)) }
+    })
+    and every slot: Slot {
+      every other: Slot {
+        if @writes_in(slot) and other != slot and (@writes_in(other) or @keeps_whole(other)) {
+          slot.word_in(letters) != other.word_in(letters)
+        }
+      }
+    }
+}
+
+pub type Proposal {
+  pub readonly request: Request,
+  pub readonly after: Grid,
+  solution: ProofOnly<List<Letter>>,
+}
+  claim grid.has_same_locked_squares(@request.before.squares, @after.squares)
+  claim @request.is_solved_by(@solution) and writes_only_open_squares(@request, @solution, @after)
+
+spec fn writes_only_open_squares(request: Request, solution: [Letter], after: Grid) -> Bool {
+  after.shape() == request.before.value.shape() and every at, square in after.squares {
+    if request.open.has(at) {
+      square is :filled(letter, _) and solution.get(at) == letter
+    } else {
+      square == request.before.squares[at]
+    }
+  }
+}
+
+// Returns none if the letters, one for each of the grid's squares, would break a rule.
 pub fn Proposal.checked(take request: Request, letters: [Letter]) -> Proposal? {
   claim if result is some(accepted) { identical(accepted.request, old request) }
 
-  if letters.size != request.open.size { return none }
+  if not is_solution(request, letters) { return none }
   var after = copy request.before.value
   for index, at in request.open {
     invariant grid.has_same_locked_squares(request.before.squares, after.squares)
+    invariant after.width == request.before.width
+    invariant every each, square in after.squares {
+      if request.open[..index].has(each) {
+        square is :filled(letter, _)
+          and letters[each] == letter
+          and request.before.squares[each] is not :block
+      } else {
+        square == request.before.squares[each]
+      }
+    }
 
-    after.write(at, letters[index]) catch _ { return none }
+    after.write(at, letters[at]) catch _ { return none }
   }
 
-  if not changes_only_open_squares(request, after) { return none }
-  if not has_good_entries(request, after) { return none }
-  Proposal { request, after }
+  Proposal { request, after, solution: proof_only(letters) }
 }
 
 // Returns the score and the word of each complete entry that the fill wrote in, the lowest first.
@@ -48,42 +100,78 @@ pub fn Proposal.new_entries(self) -> List<(Int, Text)> {
   entries.sorted()
 }
 
-fn changes_only_open_squares(request: Request, after: Grid) -> Bool {
-  before = request.before.squares
-  after.squares.size == before.size and every at, square in after.squares {
-    if request.open.has(at) {
-      square is :filled(_, _) and before[at] is not :block
-    } else {
-      square == before[at]
+fn is_solution(request: Request, letters: [Letter]) -> Bool {
+  claim if result { request.is_solved_by(letters) }
+
+  (before, open) = (request.before.value, Set.of(request.open))
+  if letters.size != before.squares.size { return false }
+  if any at, square in before.squares {
+    square is :filled(letter, _) and not open.has(at) and letters[at] != letter
+  } {
+    return false
+  }
+
+  all = slots.of(before)
+  words = all.map(slot => slot.squares.map(at => u8(letters[at])))
+  is_written = all.map(slot => slot.squares.any(at => open.has(at)))
+  is_complete = all.map(slot => slot.squares.all(at => before.squares[at] is :filled(_, _)))
+  prove every index, slot in all { words[index] == slot.word_in(letters) }
+  prove every index, slot in all { is_written[index] == request.writes_in(slot) }
+  prove every index, slot in all { is_complete[index] == slot.is_complete(before) }
+  for index, word in words {
+    invariant every done in 0..index {
+      if is_written[done] {
+        request.lexicon.value.is_allowed(words[done]) and every other in 0..words.size {
+          other == done
+            or not (is_written[other] or is_complete[other])
+            or words[other] != words[done]
+        }
+      }
+    }
+
+    if not is_written[index] { continue }
+    is_repeated = any other, rival in words {
+      other != index and (is_written[other] or is_complete[other]) and rival == word
+    }
+
+    if is_repeated or not request.lexicon.allows(word) { return false }
+  }
+
+  true
+}
+
+spec fn fits(after: Grid, slot: Slot, word: [u8]) -> Bool {
+  word.size == slot.squares.size and every position, at in slot.squares {
+    after.squares.get(at) is some(square)
+      and (square is :empty or square is :filled(letter, _) and letter == word[position])
+  }
+}
+
+// The harm that all this is to prevent, in terms of the grid that the setter gets. An entry that
+// has changed is an allowed word or can still become one, and no other entry spells that word.
+pub proof fn changed_entries_are_good(accepted: Proposal, slot: Slot) {
+  spec after = accepted.after
+  spec word = slot.word_in(accepted.solution)
+
+  require slots.is_entry(after.shape(), slot)
+  require any at in slot.squares {
+    after.squares.get(at) != accepted.request.before.squares.get(at)
+  }
+
+  claim accepted.request.lexicon.value.is_allowed(word) and fits(after, slot, word)
+  claim every other: Slot {
+    if slots.is_entry(after.shape(), other) and other != slot and other.is_complete(after) {
+      not fits(after, other, word)
     }
   }
-}
 
-// Each entry through an open square is an allowed word, or can still become one, and that word is
-// nowhere else in the grid.
-fn has_good_entries(request: Request, after: Grid) -> Bool {
-  all = slots.of(after)
-  every index, slot in all {
-    not slot.squares.any(at => request.open.has(at))
-      or has_word(request.lexicon.value, after, all, index)
+  prove accepted.request.writes_in(slot)
+  prove every other: Slot {
+    if slots.is_entry(after.shape(), other)
+        and other.is_complete(after)
+        and fits(after, other, word) {
+      other.word_in(accepted.solution) == word
+        and (accepted.request.writes_in(other) or accepted.request.keeps_whole(other))
+    }
   }
-}
-
-fn has_word(lexicon: Lexicon, after: Grid, all: [Slot], index: Int) -> Bool {
-  words = lexicon.shelves[all[index].squares.size].value
-  any id, score in words.scores {
-    score >= lexicon.min_score
-      and fits(after, all[index], words.word(id))
-      and every other, slot in all { other == index or not spells(after, slot, words.word(id)) }
-  }
-}
-
-fn fits(after: Grid, slot: Slot, word: [u8]) -> Bool {
-  word.size == slot.squares.size and every position, at in slot.squares {
-    after.squares[at] is :empty or after.squares[at].letter() == word[position]
-  }
-}
-
-fn spells(after: Grid, slot: Slot, word: [u8]) -> Bool {
-  fits(after, slot, word) and slot.squares.all(at => after.squares[at] is not :empty)
 }

@@ -99,6 +99,14 @@ pub fn Search.work(edit self, effort: Int) {
   }
 }
 
+// After an answer, returns a letter for every square of the grid. Those beyond the open squares
+// show how the slots that stick out can be completed.
+pub fn Search.solution(self) -> List<Letter> {
+  require @progress is :found(_)
+
+  @network.letters.map(letters => candidates.first_letter(letters))
+}
+
 // After an answer, goes on to look for a different one.
 pub fn Search.look_again(edit self) {
   :found(answer) = @progress else return

@@ -19,7 +19,24 @@ pub type Shelf {
 
 pub fn Shelf.new(length: Size) -> Shelf { Shelf { length } }
 
-pub fn Shelf.word(self, id: Int) -> [u8] { @spellings.letters[id * @length..(id + 1) * @length] }
+pub spec fn Shelf.letter_at(self, id: Int, position: Int) -> u8 {
+  opaque
+
+  @spellings.letters.get(id * @length + position) else 0
+}
+
+pub spec fn Shelf.has_at(self, id: Int, word: [u8]) -> Bool {
+  0 <= id < @scores.size
+    and word.size == @length
+    and every position, letter in word { @letter_at(id, position) == letter }
+}
+
+pub fn Shelf.word(self, id: Int) -> [u8] {
+  claim result.size == @length
+  claim every position, letter in result { @letter_at(id, position) == letter }
+
+  @spellings.letters[id * @length..(id + 1) * @length]
+}
 
 // Item `position * alphabet_size + letter` has a bit for each word of the group that has that
 // letter there, where A is 0.
@@ -29,7 +46,9 @@ pub fn Shelf.group_index(self, group: Int) -> [u64] {
 }
 
 pub fn Shelf.find(self, word: [u8]) -> Size? {
-  claim if result is some(id) { id < @scores.size and @word(id) == word }
+  claim if result is some(id) {
+    id < @scores.size and @word(id) == word and @has_at(id, word)
+  }
 
   var low = 0, high = @scores.size
   while low < high {

@@ -1,5 +1,5 @@
 // The places in a grid where entries go, and their numbers.
-import ./grid { Direction, Grid, Shape }
+import ./grid { Direction, Grid, Letter, Shape }
 
 // A run of two or more squares between blocks or edges.
 pub data Slot { number: Int, direction: Direction, squares: List<Size> }
@@ -104,6 +104,15 @@ pub fn find(slots: [Slot], at: Size, direction: Direction) -> Size? {
 pub fn in_clue_order(slots: [Slot]) -> List<Slot> { slots.sorted_by(slot => Int(slot.direction)) }
 
 pub fn Slot.name(self) -> Text { "{@number} {@direction.title}" }
+
+// Returns the word that the slot would have, given a letter for each of the grid's squares.
+pub spec fn Slot.word_in(self, letters: [Letter]) -> [u8] {
+  @squares.map(at => if letters.get(at) is some(letter) { u8(letter) } else { 0 })
+}
+
+pub spec fn Slot.is_complete(self, grid: Grid) -> Bool {
+  every at in @squares { grid.squares.get(at) is some(:filled(_, _)) }
+}
 
 // Returns the slot's letters, with a dot for each empty square.
 pub fn Slot.pattern(self, grid: Grid) -> Text {
