@@ -18,7 +18,7 @@ pub data Choices { slot: Size, words: Frozen<List<Suggestion>>, selected: Size =
 pub type Warning = unsaved_work | changed_on_disk
 
 pub type App {
-  pub editor: Editor,
+  pub readonly editor: Editor,
   pub files: Files,
   // What the last key refused to do without being pressed again.
   pub warning: Warning? = none,
@@ -27,7 +27,7 @@ pub type App {
   pub shows_help: Bool = false,
   pub prompt: Prompt? = none,
   region: Region = Region.new(),
-  // The document can't be edited while there's a fill.
+  // The keys don't edit the document while there's a fill.
   pub readonly fill: Fill? = none,
   pub readonly time_limit: Duration,
   pub readonly survey: Survey,
@@ -39,6 +39,21 @@ pub type App {
   // The editor's revision that `survey` is about.
   surveyed: Int,
 }
+  // A fill is always for the grid, the words and the lowest score that are in force.
+  claim if @fill is some(current) { @editor.document.is_subject_of(current.request) }
+  // Searching changes nothing of the setter's, however it ends, until they keep a fill.
+  claim every method except [change, place_suggestion, keep_fill, move, turn, skip_slots] {
+    identical(@editor, old @editor)
+  }
+  claim every method except [change, place_suggestion, keep_fill] {
+    identical(@editor.document, (old @editor).document)
+  }
+  // A fill stays the one that was asked for.
+  claim every method except [start_fill] {
+    if @fill is some(current) {
+      old @fill is some(earlier) and identical(current.request, earlier.request)
+    }
+  }
 
 pub fn App.new(take editor: Editor, take opened: Files, time_limit: Duration) -> App {
   var app = App {
@@ -53,6 +68,18 @@ pub fn App.new(take editor: Editor, take opened: Files, time_limit: Duration) ->
   app.work(0s)
   app
 }
+
+// Makes an edit. That ends any fill, which was for the document as it was before.
+pub fn App.change<T, E>(edit self, make: fn(edit Editor) -> T fails E) -> T {
+  @fill = none
+  make(edit @editor)
+}
+
+pub fn App.move(edit self, columns: Int, rows: Int) { @editor.move(columns, rows) }
+
+pub fn App.turn(edit self) { @editor.turn() }
+
+pub fn App.skip_slots(edit self, count: Int) { @editor.skip_slots(count) }
 
 // Returns the grid as the setter sees it, with any fill that's on offer.
 pub fn App.shown_grid(self) -> read Grid {
@@ -121,7 +148,7 @@ pub fn App.place_suggestion(edit self) {
     return
   }
 
-  @editor.place(slot, chosen.word)
+  @change((edit editor) => editor.place(slot, chosen.word))
 }
 
 pub fn App.marked(self) -> Set<Size> { @region.squares(@editor.grid().width, @editor.cursor.at) }
@@ -139,6 +166,12 @@ pub fn App.clear_marks(edit self) { @region = Region.new() }
 
 // Starts to fill the marked squares, or the whole grid if none is marked.
 pub fn App.start_fill(edit self, scope: Scope, now: Duration) {
+  claim if @fill is some(started) {
+    every at in started.request.open {
+      (old self).marked().is_empty() or (old self).marked().has(at)
+    }
+  }
+
   if @region.anchor is not none { @mark_corner() }
   var marked = @marked()
   if marked.is_empty() {
@@ -183,6 +216,11 @@ pub fn App.keep_looking(edit self, now: Duration) {
 }
 
 pub fn App.keep_fill(edit self) {
+  claim match (old @fill)?.proposal {
+    some(offered) => @editor.grid() == offered.after
+    none => identical(@editor, old @editor)
+  }
+
   accepted = @fill?.proposal else return
   @editor.keep(accepted)
   (@fill, @region, @notice) = (none, Region.new(), "The fill is kept.")

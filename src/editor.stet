@@ -2,7 +2,7 @@
 // undo.
 import ./grid { Direction, Grid, Letter, Mirror }
 import ./lexicon { Lexicon, MinScore }
-import ./proposal { Proposal }
+import ./proposal { Proposal, Request }
 import ./slots { Slot }
 import ./word_list { Scored, Word }
 import ./writing { Writing }
@@ -192,10 +192,17 @@ pub fn Editor.place(edit self, slot: Slot, word: Word) {
   @change_grid(changed)
 }
 
-// Takes a fill that was made for the grid as it is now, as one change.
+// The request is about this grid, these words and this lowest score.
+pub spec fn Document.is_subject_of(self, request: Request) -> Bool {
+  identical(request.before, @grid) and identical(request.lexicon, @lexicon)
+}
+
+// Takes a fill that was made for the document as it is now, as one change.
 pub fn Editor.keep(edit self, accepted: Proposal) {
   require accepted.request.before.value == @grid()
+  proved require @document.is_subject_of(accepted.request)
   claim @grid() == accepted.after
+  claim identical(@document, Document { ..old @document, grid: @document.grid })
 
   @change_grid(accepted.after)
 }

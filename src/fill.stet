@@ -5,7 +5,7 @@ import ./grid { Grid }
 import ./lexicon { Lexicon }
 import ./proposal { Proposal, Request }
 import ./search { Search }
-import ./slots
+import ./slots { Slot }
 
 // Which of the marked squares get new letters.
 pub type Scope = empty_squares | unlocked_squares
@@ -28,20 +28,52 @@ pub type Fill {
   // run out of time still has some.
   claim (@status is :ruled_out) == (@search.progress is :exhausted)
   claim if @status is :out_of_time { @search.progress is :searching }
+  // What's on offer was checked against what was asked, and that never changes.
+  claim if @proposal is some(offered) { identical(offered.request, @request) }
+  claim every method { identical(@request, old @request) and @scope == old @scope }
+
+// The square is marked, is in an entry, and has nothing that this kind of fill has to keep.
+pub spec fn is_to_be_filled(start: Grid, marked: Set<Size>, scope: Scope, at: Size) -> Bool {
+  marked.has(at)
+    and (any slot: Slot { slots.is_entry(start.shape(), slot) and slot.squares.has(at) })
+    and match start.squares.get(at) {
+      some(:empty) => true
+      some(:filled(_, :unlocked)) => scope == :unlocked_squares
+      else => false
+    }
+}
 
 // Returns the marked squares that a fill is to write in. One that's in no entry is left alone.
 pub fn open_squares(start: Grid, marked: Set<Size>, scope: Scope) -> List<Size> {
-  claim every at in result { marked.has(at) }
+  claim every at: Size { result.has(at) == is_to_be_filled(start, marked, scope, at) }
 
-  in_entries = Set.of(slots.of(start).flat_map(slot => slot.squares))
-  marked.keys()
-    .sorted()
-    .filter(
-      at => in_entries.has(at) and match scope {
-        :empty_squares => start.squares[at] is :empty
-        :unlocked_squares => not start.squares[at].is_locked()
-      }
-    )
+  all = slots.of(start)
+  var in_entries = Set<Size>()
+  for index, slot in all {
+    invariant every at: Size {
+      in_entries.has(at) == any done in 0..index { all[done].squares.has(at) }
+    }
+
+    in_entries.extend(slot.squares)
+  }
+
+  prove every at: Size {
+    in_entries.has(at)
+      == any slot: Slot { slots.is_entry(start.shape(), slot) and slot.squares.has(at) }
+  }
+
+  prove every at: Size {
+    if in_entries.has(at) { at < start.squares.size and start.squares[at] is not :block }
+  }
+
+  in_order = marked.keys().sorted()
+  prove every at: Size { in_order.has(at) == marked.has(at) }
+  in_order.filter(
+    at => in_entries.has(at) and match scope {
+      :empty_squares => start.squares[at] is :empty
+      :unlocked_squares => not start.squares[at].is_locked()
+    }
+  )
 }
 
 // Returns none if there's nothing to fill.
@@ -52,8 +84,15 @@ pub fn Fill.start(
   scope: Scope,
   now: Duration,
 ) -> Fill? {
+  claim every at: Size {
+    (result is some(started) and started.request.open.has(at))
+      == is_to_be_filled(before.value, marked, scope, at)
+  }
+
   claim if result is some(started) {
-    every at in started.request.open { marked.has(at) }
+    identical(started.request.before, before)
+      and identical(started.request.lexicon, lexicon)
+      and started.scope == scope
   }
 
   open = open_squares(before.value, marked, scope)

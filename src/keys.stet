@@ -64,13 +64,13 @@ fn save(edit app: App, overwrites: Bool) {
 
 fn move(edit app: App, key: Key, mods: Mods) -> Bool {
   match (key, mods) {
-    (:left, :plain) => app.editor.move(-1, 0)
-    (:right, :plain) => app.editor.move(1, 0)
-    (:up, :plain) => app.editor.move(0, -1)
-    (:down, :plain) => app.editor.move(0, 1)
-    (:char(' '), :plain) => app.editor.turn()
-    (:tab, :plain) => app.editor.skip_slots(1)
-    (:tab, :shift) => app.editor.skip_slots(-1)
+    (:left, :plain) => app.move(-1, 0)
+    (:right, :plain) => app.move(1, 0)
+    (:up, :plain) => app.move(0, -1)
+    (:down, :plain) => app.move(0, 1)
+    (:char(' '), :plain) => app.turn()
+    (:tab, :plain) => app.skip_slots(1)
+    (:tab, :shift) => app.skip_slots(-1)
     else => return false
   }
 
@@ -88,10 +88,11 @@ fn steer_fill(edit app: App, key: Key, mods: Mods) {
 
 fn edit_grid(edit app: App, key: Key, mods: Mods) -> Bool {
   match (key, mods) {
-    (:char(char), :plain) if letter_of(char) is some(letter) => app.editor.type_letter(letter)
-    (:char('.' | '#'), :plain) => app.editor.toggle_block()
-    (:char('%'), :plain) => app.editor.change_mirror()
-    (:char('!'), :plain) => app.notice = if app.editor.toggle_lock() {
+    (:char(char), :plain) if letter_of(char) is some(letter) =>
+      app.change((edit editor) => editor.type_letter(letter))
+    (:char('.' | '#'), :plain) => app.change((edit editor) => editor.toggle_block())
+    (:char('%'), :plain) => app.change((edit editor) => editor.change_mirror())
+    (:char('!'), :plain) => app.notice = if app.change((edit editor) => editor.toggle_lock()) {
       "Locked."
     } else {
       "Unlocked."
@@ -112,14 +113,14 @@ fn edit_grid(edit app: App, key: Key, mods: Mods) -> Bool {
     (:char('t'), :ctrl) => prompts.ask(edit app, :title)
     (:char('a'), :ctrl) => prompts.ask(edit app, :author)
     (:char('o'), :ctrl) => prompts.ask(edit app, :word_list)
-    (:backspace, :plain) => app.editor.backspace()
-    (:delete, :plain) => app.editor.erase()
-    (:char('z'), :ctrl) => app.notice = if app.editor.undo() {
+    (:backspace, :plain) => app.change((edit editor) => editor.backspace())
+    (:delete, :plain) => app.change((edit editor) => editor.erase())
+    (:char('z'), :ctrl) => app.notice = if app.change((edit editor) => editor.undo()) {
       "Undone."
     } else {
       "Nothing to undo."
     }
-    (:char('y'), :ctrl) => app.notice = if app.editor.redo() {
+    (:char('y'), :ctrl) => app.notice = if app.change((edit editor) => editor.redo()) {
       "Redone."
     } else {
       "Nothing to redo."

@@ -54,12 +54,18 @@ fn act_on(edit state: App, prompt: Prompt) {
   match prompt.question {
     :word_list => load_words(edit state, line)
     :word_score => score_word(edit state, line)
-    :min_score => state.editor.set_min_score(parse_min_score(line)
-      else fail BadAnswer { advice: "Type a score from 1 to 100." })
+    :min_score => {
+      score = parse_min_score(line) else fail BadAnswer { advice: "Type a score from 1 to 100." }
+      state.change((edit editor) => editor.set_min_score(score))
+    }
     :clue(entry) => write_clue(edit state, entry, line)
-    :title => state.editor.set_writing(Writing { ..state.editor.writing(), title: line })
-    :author => state.editor.set_writing(Writing { ..state.editor.writing(), author: line })
+    :title => set_writing(edit state, Writing { ..state.editor.writing(), title: line })
+    :author => set_writing(edit state, Writing { ..state.editor.writing(), author: line })
   }
+}
+
+fn set_writing(edit state: App, take written: Writing) {
+  state.change((edit editor) => editor.set_writing(written))
 }
 
 fn load_words(edit state: App, name: Str) {
@@ -68,7 +74,7 @@ fn load_words(edit state: App, name: Str) {
   }
 
   state.notice = list.report(name)
-  state.editor.add_words(list.words)
+  state.change((edit editor) => editor.add_words(list.words))
 }
 
 fn score_word(edit state: App, line: Str) {
@@ -76,7 +82,7 @@ fn score_word(edit state: App, line: Str) {
     advice: "Type a word, a semicolon and a score from 0 to 100, as in ice cream;60",
   }
 
-  state.editor.rescore(scored)
+  state.change((edit editor) => editor.rescore(scored))
   ban = if state.editor.lexicon().allows(scored.word) { "" } else { ", so it isn't allowed" }
   state.notice = "{scored.word} scores {scored.score}{ban}."
 }
@@ -88,6 +94,8 @@ fn write_clue(edit state: App, entry: Text, clue: Line) {
   var written = copy state.editor.writing()
   is_first = not written.clues.has(entry) and not clue.is_empty()
   written.set_clue(entry, clue)
-  state.editor.set_writing(written)
-  if is_first and state.editor.skip_to_unclued() { ask_for_clue(edit state) }
+  set_writing(edit state, written)
+  if is_first and state.change((edit editor) => editor.skip_to_unclued()) {
+    ask_for_clue(edit state)
+  }
 }

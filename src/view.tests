@@ -232,6 +232,17 @@ test "a fill is shown first, and is one change once it's kept" {
   expect bench.rows() == "C..#/##.#/##.#"
 }
 
+test "neither the grid nor the words can be changed under a fill that's on offer" {
+  var bench = Bench(grid_of("ca./###"), "cat;40")
+  _ = bench.press(fill_key)
+  before = copy bench.app.editor.document
+  key = each("x", ".", "!", delete, backspace, redo, "=", ">", "\x0f", "'", ",", ";")
+  expect bench.press(key).contains("Finish with this fill") and bench.app.prompt is none
+  expect bench.app.editor.document == before
+  _ = bench.press("\r")
+  expect bench.rows() == "CAT/###"
+}
+
 test "a rejected fill leaves the grid as it was, and nothing to undo" {
   var bench = Bench(grid_of("dog#/####"), "cat")
   expect bench.press(fill_key).contains("no empty squares")
