@@ -4,6 +4,7 @@ import ./drawn { grid_of, lexicon_of, picture_of }
 import ./editor { Editor }
 import ./files { Files }
 import ./grid { Grid }
+import ./plain_setter { Paper }
 import ./sheet
 import ./slots
 import ./starter
@@ -408,4 +409,139 @@ test "a verdict stays on the screen while the cursor moves" {
 test "Ctrl-S in a prompt says why it didn't save" {
   var bench = Bench(Grid(3, 3))
   expect bench.press("\x14Half a title\x13").contains("Press Enter or Esc first")
+}
+
+fn Bench.go_to(edit self, at: Int, is_down: Bool = false) {
+  (width, cursor) = (@app.editor.grid().width, @app.editor.cursor)
+  (columns, rows) = (at % width - cursor.at % width, at / width - cursor.at / width)
+  across_keys = if columns > 0 { right.repeat(columns) } else { left.repeat(-columns) }
+  down_keys = if rows > 0 { down.repeat(rows) } else { up.repeat(-rows) }
+  turn_key = if is_down == (cursor.direction == :down) { "" } else { " " }
+  _ = @press(across_keys + down_keys + turn_key)
+}
+
+// Locks a few entries, and returns the squares that are then locked.
+fn Bench.lock_some(edit self, edit rng: random.Rng, paper: Paper) -> Set<Int> {
+  var locked = Set<Int>()
+  for entry in paper.entries() {
+    if not rng.chance(0.15) { continue }
+    @go_to(entry[0], is_down: entry[1] > entry[0] + 1)
+    _ = @press("!")
+    locked.extend(entry.filter(at => paper.squares[at] != '.'))
+  }
+
+  locked
+}
+
+// Marks an entry, a box, both or neither, and returns the squares that a fill is then asked for.
+fn Bench.mark_some(edit self, edit rng: random.Rng, paper: Paper) -> List<Int> {
+  (width, size, entries) = (paper.width, paper.squares.size, paper.entries())
+  var marked = List<Int>()
+  if rng.chance(0.4) and rng.choice(entries) is some(entry) {
+    @go_to(entry[0], is_down: entry[1] > entry[0] + 1)
+    _ = @press(";")
+    marked.extend(entry)
+  }
+
+  all = List.filled_by(size, at => Int(at))
+  if rng.chance(0.6) {
+    (one, other) = (rng.below(size), rng.below(size))
+    @go_to(one)
+    _ = @press(",")
+    @go_to(other)
+
+    // A fill finishes a box that's still being marked.
+    if rng.chance(0.5) { _ = @press(",") }
+    marked.extend(all.filter(at => {
+      (at / width - one / width) * (at / width - other / width) <= 0
+        and (at % width - one % width) * (at % width - other % width) <= 0
+    }))
+  }
+
+  if marked.is_empty() { all } else { marked }
+}
+
+type Verdict = nothing_to_fill | impossible | filled
+
+// Asks for a fill of a random puzzle by the keys, and checks what the screen says against the plain
+// setter. The lists are long enough to span several of a shelf's groups.
+fn compare_with_plain_setter(seed: u64) -> Verdict {
+  var rng = random.new(seed), scores = Map<Text, Int>()
+  (width, height) = (rng.between(3, 7), rng.between(2, 6))
+  alphabet = "AZBYMCXDWEVF"[..rng.between(4, 12)]
+  symbols = "{".".repeat(rng.between(10, 100))}{"#".repeat(rng.between(2, 16))}{alphabet}"
+  paper = Paper {
+    width,
+    squares: List.filled_by(width * height, _ => symbols[rng.below(symbols.size)]),
+  }
+
+  for _ in 0..rng.between(30, 900) {
+    word =
+      List.filled_by(rng.between(2, max(width, height)), _ => alphabet[rng.below(alphabet.size)])
+    scores[word.utf8_lossy()] = rng.below(30)
+  }
+
+  picture = paper.squares.chunks(width).map(row => row.utf8_lossy()).join("/")
+  listed = scores.map((word, score) => "{word};{score}").join(" ")
+  var bench = Bench(grid_of(picture), listed, size: (90, 16))
+  locked = bench.lock_some(edit rng, paper)
+
+  // The words that count are those in force when the fill is asked for.
+  (min_score, rescored) = (rng.between(1, 12), scores.keys()[0])
+  scores[rescored] = rng.below(30)
+  _ = bench.press(">{min_score}\r=\x15{rescored};{scores[rescored]}\r>100\r{undo}")
+  allowed = scores.keys().filter(word => scores[word] >= min_score)
+
+  marked = bench.mark_some(edit rng, paper)
+  replaces = rng.chance(0.5)
+  open = Set.of(paper.entries().flat_map(entry => entry)).keys().filter(at => {
+    marked.has(at) and (paper.squares[at] == '.' or (replaces and not locked.has(at)))
+  })
+
+  before = copy bench.app.editor.document
+  var screen = bench.press(if replaces { refill_key } else { fill_key })
+  while screen.contains("Searching") {
+    bench.session.advance(1ms)
+    screen = bench.press("")
+  }
+
+  verdict: Verdict = if open.is_empty() {
+    :nothing_to_fill
+  } else if paper.has_fill(open, allowed) {
+    :filled
+  } else {
+    :impossible
+  }
+
+  expect screen.contains("squares there to fill") == (verdict == :nothing_to_fill)
+  expect screen.contains("Impossible") == (verdict == :impossible)
+  expect screen.contains("Here's a fill") == (verdict == :filled)
+  expect bench.app.editor.document == before
+  if verdict != :filled { return verdict }
+
+  _ = bench.press("\r")
+  kept = Paper { width, squares: bench.rows().replace("/", "").into_bytes() }
+  for at, byte in kept.squares {
+    expect if open.has(at) { byte.is_letter() } else { byte == paper.squares[at] }
+    expect bench.app.editor.grid().squares[at].is_locked() == locked.has(at)
+  }
+
+  whole = kept.entries().filter(entry => not kept.pattern(entry).has('.'))
+  for entry in whole.filter(entry => entry.any(at => open.has(at))) {
+    word = kept.pattern(entry)
+    expect allowed.has(word) and whole.count(other => kept.pattern(other) == word) == 1
+  }
+
+  verdict
+}
+
+test "the verdict on the screen is the one that trying every word gives" (seed: u64) {
+  _ = compare_with_plain_setter(seed)
+}
+
+test "those comparisons meet each verdict many times" {
+  set_time_limit(120s)
+  verdicts = List.filled_by(300, seed => compare_with_plain_setter(u64(seed)))
+  expect verdicts.count(verdict => verdict == :impossible) > 60
+  expect verdicts.count(verdict => verdict == :filled) > 80 and verdicts.has(:nothing_to_fill)
 }

@@ -1,0 +1,54 @@
+// Works out from the rules alone whether a region has a fill, by trying whole words. It shares no
+// code with the program, not even the finding of entries.
+
+// A grid in reading order, with # for a block and a dot for an empty square.
+pub data Paper { width: Int, squares: List<u8> }
+
+// Returns the squares of each entry.
+pub fn Paper.entries(self) -> List<List<Int>> {
+  height = @squares.size / @width
+  lines = List.filled_by(
+    height,
+    row => List.filled_by(@width, column => Int(row * @width + column)),
+  ) + List.filled_by(@width, column => List.filled_by(height, row => Int(row * @width + column)))
+  lines
+    .flat_map(line => line.split_where(at => @squares[at] == '#').map(run => copy run))
+    .filter(run => run.size > 1)
+}
+
+pub fn Paper.pattern(self, entry: [Int]) -> Text { entry.map(at => @squares[at]).utf8_lossy() }
+
+// Returns whether the entries through `open` can all be given different words, which the setter
+// hasn't used elsewhere. Letters in the other squares have to stay.
+pub fn Paper.has_fill(self, open: [Int], allowed: [Text]) -> Bool {
+  var cleared = copy self
+  for at in open { cleared.squares[at] = '.' }
+  used = @entries().map(entry => cleared.pattern(entry))
+  waiting = @entries().filter(entry => entry.any(at => open.has(at)))
+  unused = allowed.filter(word => not used.has(word))
+  cleared.can_place(waiting.map(entry => Gap {
+    entry,
+    words: unused.filter(word => cleared.fits(entry, word)),
+  }))
+}
+
+// An entry that needs a word, and those that match it.
+data Gap { entry: List<Int>, words: List<Text> }
+
+fn Paper.fits(self, entry: [Int], word: Str) -> Bool {
+  word.size == entry.size
+    and every position, at in entry { @squares[at] == '.' or @squares[at] == word[position] }
+}
+
+fn Paper.can_place(self, take gaps: List<Gap>) -> Bool {
+  tightest = gaps.find_min_by(gap => gap.words.size) else return true
+  next = gaps.remove(tightest)
+  next.words.any(word => {
+    var written = copy self
+    for position, at in next.entry { written.squares[at] = word[position] }
+    written.can_place(gaps.map(gap => Gap {
+      entry: gap.entry,
+      words: gap.words.filter(other => other != word and written.fits(gap.entry, other)),
+    }))
+  })
+}
