@@ -1,5 +1,6 @@
 // The words of one length in alphabetical order, indexed by the letter in each position. A word's
 // id is its place in that order.
+import ./grid { Letter }
 import ./word_list { Score, Scored }
 
 pub const alphabet_size = 26
@@ -16,13 +17,43 @@ pub type Shelf {
   pub readonly scores: List<Score> = [],
   spellings: Frozen<Spellings> = Frozen.of(Spellings {}),
 }
+  claim is_index_of(@spellings.index, @spellings.letters, @length, @scores.size)
+
+spec fn letter_in(letters: [u8], length: Int, id: Int, position: Int) -> u8 {
+  opaque
+
+  letters.get(id * length + position) else 0
+}
+
+spec fn row_of(length: Int, group: Int, position: Int) -> Int {
+  opaque
+
+  group * length + position
+}
+
+// The index says that this word has this letter, where A is 0, at this position.
+spec fn is_marked(index: [u64], length: Int, id: Int, position: Int, letter: Int) -> Bool {
+  row = row_of(length, id / group_size, position)
+  has_bit(index.get(row * alphabet_size + letter) else 0, id % group_size)
+}
+
+spec fn is_index_of(index: [u64], letters: [u8], length: Int, count: Int) -> Bool {
+  opaque
+
+  every id in 0..count {
+    every position in 0..length {
+      every letter in 0..alphabet_size {
+        is_marked(index, length, id, position, letter)
+          == (letter_in(letters, length, id, position) == 'A' + letter)
+      }
+    }
+  }
+}
 
 pub fn Shelf.new(length: Size) -> Shelf { Shelf { length } }
 
 pub spec fn Shelf.letter_at(self, id: Int, position: Int) -> u8 {
-  opaque
-
-  @spellings.letters.get(id * @length + position) else 0
+  letter_in(@spellings.letters, @length, id, position)
 }
 
 pub spec fn Shelf.has_at(self, id: Int, word: [u8]) -> Bool {
@@ -41,8 +72,31 @@ pub fn Shelf.word(self, id: Int) -> [u8] {
 // Item `position * alphabet_size + letter` has a bit for each word of the group that has that
 // letter there, where A is 0.
 pub fn Shelf.group_index(self, group: Int) -> [u64] {
+  claim @is_group_index(result, group)
+
   size = @length * alphabet_size
-  @spellings.index[group * size..(group + 1) * size]
+  rows = @spellings.index[group * size..(group + 1) * size]
+  prove every position in 0..@length {
+    every letter in 0..alphabet_size {
+      @spellings.index.get(row_of(@length, group, position) * alphabet_size + letter)
+        == rows[position * alphabet_size + letter]
+    }
+  }
+
+  rows
+}
+
+pub spec fn Shelf.is_group_index(self, rows: [u64], group: Int) -> Bool {
+  rows.size == @length * alphabet_size and every id in 0..@scores.size {
+    every position in 0..@length {
+      every letter in 0..alphabet_size {
+        if id / group_size == group {
+          has_bit(rows[position * alphabet_size + letter], id % group_size)
+            == (@letter_at(id, position) == 'A' + letter)
+        }
+      }
+    }
+  }
 }
 
 pub fn Shelf.find(self, word: [u8]) -> Size? {
@@ -91,20 +145,76 @@ fn Shelf.merged_with(self, added: [Scored]) -> Shelf {
     }
   }
 
-  index = index_of(letters, @length)
+  index = index_of(letters, @length, scores.size)
   Shelf { length: @length, scores, spellings: Frozen.of(Spellings { letters, index }) }
 }
 
-fn index_of(letters: [u8], length: Size) -> List<u64> {
-  count = letters.size / length
+fn index_of(letters: [u8], length: Size, count: Size) -> List<u64> {
+  require letters.size == count * length
+  claim is_index_of(result, letters, length, count)
+
   var index = List.filled(count.ceil_div(group_size) * length * alphabet_size, u64(0))
   for id in 0..count {
+    invariant is_indexed_up_to(index, letters, length, id, 0)
+
     for position in 0..length {
+      invariant is_indexed_up_to(index, letters, length, id, position)
+
       row = id / group_size * length + position
-      index[row * alphabet_size + letters[id * length + position] - 'A'] |= u64(1)
-        << (id % group_size)
+      letter = Letter(letters[id * length + position]) - 'A'
+      spec earlier = index
+      index[row * alphabet_size + letter] |= u64(1) << (id % group_size)
+      prove row == row_of(length, id / group_size, position)
+      prove letter_in(letters, length, id, position) == 'A' + letter
+      proof marks_one_letter(earlier, index, length, id, position, letter)
     }
   }
 
   index
+}
+
+spec fn is_indexed_up_to(index: [u64], letters: [u8], length: Int, end: Int, last: Int) -> Bool {
+  every id: Size {
+    every position in 0..length {
+      every letter in 0..alphabet_size {
+        is_marked(index, length, id, position, letter)
+          == ((id < end or (id == end and position < last))
+            and letter_in(letters, length, id, position) == 'A' + letter)
+      }
+    }
+  }
+}
+
+proof fn marks_one_letter(
+  before: [u64],
+  after: [u64],
+  length: Int,
+  id: Int,
+  position: Int,
+  letter: Int,
+) {
+  spec at = row_of(length, id / group_size, position) * alphabet_size + letter
+
+  require id >= 0, 0 <= position < length, 0 <= letter < alphabet_size, 0 <= at < before.size
+  require after == before.with_item_at(at, before[at] | (u64(1) <<% (id % group_size)))
+
+  claim every other: Size {
+    every place in 0..length {
+      every each in 0..alphabet_size {
+        is_marked(after, length, other, place, each)
+          == (is_marked(before, length, other, place, each)
+            or (other == id and place == position and each == letter))
+      }
+    }
+  } by {
+    rows_differ(length, id / group_size, position, other / group_size, place)
+  }
+
+  set_bit_if(before[at], id % group_size, true)
+}
+
+proof fn rows_differ(length: Int, group: Int, position: Int, other: Int, place: Int) {
+  require 0 <= position < length, 0 <= place < length
+  claim (row_of(length, group, position) == row_of(length, other, place))
+    == (group == other and position == place)
 }
