@@ -30,7 +30,7 @@ fn expect_members(set: Candidates, words: Shelf, model: [Int]) {
 test "a set agrees with a plain list of ids as it's narrowed" (seed: u64) {
   var rng = random.new(seed)
   words = random_shelf(edit rng)
-  var set = Candidates.of(words, id => words.scores[id] > 0)
+  var set = Candidates.of(words, words.scores.map(score => score > 0))
   var model = List.filled_by(words.scores.size, id => Int(id)).filter(id => words.scores[id] > 0)
   while not model.is_empty() {
     expect_members(set, words, model)

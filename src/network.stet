@@ -89,7 +89,7 @@ fn unused_words(words: Shelf, min_score: Int, used: [Text]) -> Candidates {
     if words.find(word) is some(id) { is_usable[id] = false }
   }
 
-  Candidates.of(words, id => is_usable[id])
+  Candidates.of(words, is_usable)
 }
 
 pub fn Network.shelf(self, slot: Size) -> read Shelf {

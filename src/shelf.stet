@@ -56,6 +56,10 @@ pub spec fn Shelf.letter_at(self, id: Int, position: Int) -> u8 {
   letter_in(@spellings.letters, @length, id, position)
 }
 
+pub spec fn Shelf.is_spelled(self, id: Int) -> Bool {
+  0 <= id < @scores.size and every position in 0..@length { 'A' <= @letter_at(id, position) <= 'Z' }
+}
+
 pub spec fn Shelf.has_at(self, id: Int, word: [u8]) -> Bool {
   0 <= id < @scores.size
     and word.size == @length
