@@ -1,8 +1,11 @@
 // What can still go in each slot and each square, given what can go in those that cross it.
 //
 // Only the slots that have been included count. A word or a letter is dropped only if there's no
-// way to use it and still give all of those slots different allowed words.
-import ./candidates { Candidates, LetterSet }
+// way to use it and still give all of those slots different allowed words. The claims say that in
+// the terms of plans.stet.
+part plans
+
+import ./candidates { Candidates, LetterSet, has_letter }
 import ./grid { Grid, Letter }
 import ./lexicon { Lexicon }
 import ./shelf { Shelf }
@@ -24,7 +27,7 @@ type Change = letters(Size, LetterSet) | words(Size, Frozen<Candidates>?) | owne
 const short_list = 16
 
 // A point that a network can be rolled back to.
-pub type Checkpoint { changes: Size }
+pub type Checkpoint { pub readonly changes: Size }
 
 pub type Network {
   pub readonly lexicon: Frozen<Lexicon>,
@@ -114,11 +117,21 @@ pub fn Network.is_taken(self, slot: Size, id: Int) -> Bool {
   @owners.get((@slots[slot].squares.size, id)) is some(owner) and owner != slot
 }
 
-pub fn Network.checkpoint(self) -> Checkpoint { Checkpoint { changes: @trail.size } }
+pub fn Network.checkpoint(self) -> Checkpoint {
+  claim result.changes == @changes()
+
+  Checkpoint { changes: @trail.size }
+}
 
 pub fn Network.roll_back(edit self, to: Checkpoint) {
+  claim @changes() == min(to.changes, (old self).changes())
+  claim @shares_history(old self, @changes())
+
   @pending.clear()
   while @trail.size > to.changes and @trail.pop() is some(change) {
+    invariant min(to.changes, (old self).changes()) <= @changes() <= (old self).changes()
+    invariant @shares_history(old self, @changes())
+
     match change {
       :letters(at, letters) => @letters[at] = letters
       :words(slot, words) => @words[slot] = words
@@ -128,10 +141,22 @@ pub fn Network.roll_back(edit self, to: Checkpoint) {
 }
 
 // Makes the changes so far permanent, which frees their memory. Earlier checkpoints are spoiled.
-pub fn Network.commit(edit self) { @trail.clear() }
+pub fn Network.commit(edit self) {
+  claim @changes() == 0 and @has_setting_of(old self)
+  claim every plan: Plan { @allows(plan) == (old self).allows(plan) }
+
+  @trail.clear()
+}
 
 // From now on, this slot needs a word.
 pub fn Network.include(edit self, slot: Size) fails Conflict {
+  claim @follows(old self)
+  claim every plan: Plan {
+    if (old self).allows(plan) and plan.id(slot) is not none { @allows(plan) }
+  }
+
+  claim if fails { @allows_nothing() }
+
   @set_words(slot, @matching[slot])
   @pending.push_unique(slot)
   @settle()
@@ -139,12 +164,21 @@ pub fn Network.include(edit self, slot: Size) fails Conflict {
 
 // Includes a slot unless that leads to a conflict, in which case nothing changes.
 pub fn Network.try_include(edit self, slot: Size) {
+  claim @follows(old self)
+
   before = @checkpoint()
   @include(slot) catch _ { @roll_back(before) }
 }
 
 // From now on, this square needs one of these letters.
 pub fn Network.restrict(edit self, at: Size, letters: LetterSet) fails Conflict {
+  claim @follows(old self)
+  claim every plan: Plan {
+    if (old self).allows(plan) and plan.has_one_of(at, letters) { @allows(plan) }
+  }
+
+  claim if fails { @allows_nothing() }
+
   @narrow_square(at, letters, by: none)
   @settle()
 }
@@ -152,42 +186,115 @@ pub fn Network.restrict(edit self, at: Size, letters: LetterSet) fails Conflict 
 // Revises slots until all agree. Those with the fewest words go first, since they're the quickest
 // and say the most.
 fn Network.settle(edit self) {
+  claim @follows(old self) and @allows_all_of(old self)
+  claim if fails { @allows_nothing() }
+
   while @pending.find_min_by(slot => @included(slot).count) is some(next) {
+    invariant @follows(old self) and @allows_all_of(old self)
+
     @revise(@pending.swap_remove(next))
   }
 }
 
 fn Network.revise(edit self, slot: Size) {
-  @effort += @included(slot).effort()
-  wanted = @slots[slot].squares.map(at => @letters[at])
-  if @included(slot).narrowed(@shelf(slot), wanted) is some(fewer) {
-    @set_words(slot, Frozen.of(fewer))
-  }
+  claim @follows(old self) and @allows_all_of(old self)
+  claim if fails { @allows_nothing() }
 
-  if @included(slot).count <= short_list {
-    var taken = List<Int>()
-    @included(slot).each_id(id => if @is_taken(slot, id) { taken.push(id) })
-    for id in taken { _ = @drop_word(slot, id) }
-  }
+  @effort += @included(slot).effort()
+  @match_squares(slot)
+  if @included(slot).count <= short_list { @drop_taken_words(slot) }
 
   fitting = copy @included(slot)
+  prove every plan: Plan {
+    if @allows(plan) {
+      @has_word_in(plan, slot, fitting.value) and fitting.count > 0
+    }
+  } by {
+    candidates.member_is_counted(fitting.value, @shelf(slot), plan.id(slot) else 0)
+  }
+
   if fitting.count == 0 { fail Conflict { slot } }
+  spec narrowed = self
   for position, letters in fitting.letters {
+    invariant @follows(narrowed) and @allows_all_of(narrowed)
+
+    prove every plan: Plan {
+      if narrowed.allows(plan) and position < @slots[slot].squares.size {
+        plan.has_one_of(@slots[slot].squares[position], letters)
+      }
+    }
+
     @narrow_square(@slots[slot].squares[position], letters, by: slot)
   }
 
   if fitting.single() is some(id) { @take_word(slot, id) }
 }
 
+// Drops the slot's words that need a letter which one of its squares has lost.
+fn Network.match_squares(edit self, slot: Size) {
+  claim @follows(old self) and @allows_all_of(old self)
+
+  wanted = @slots[slot].squares.map(at => @letters[at])
+  spec square_letters = wanted
+  fewer = @included(slot).narrowed(@shelf(slot), wanted) else return
+  prove every plan: Plan {
+    if @allows(plan) {
+      plan.id(slot) is some(id)
+        and candidates.fits(@shelf(slot), id, square_letters)
+        and @has_word_in(plan, slot, fewer)
+    }
+  }
+
+  @set_words(slot, Frozen.of(fewer))
+}
+
+fn Network.drop_taken_words(edit self, slot: Size) {
+  claim @follows(old self) and @allows_all_of(old self)
+
+  var taken = List<Int>()
+  @included(slot).each_id(id => {
+    invariant every each in taken { @is_taken(slot, each) }
+
+    if @is_taken(slot, id) { taken.push(id) }
+  })
+
+  prove every plan: Plan {
+    every id in taken {
+      if @allows(plan) { plan.id(slot) != id }
+    }
+  }
+
+  for id in taken {
+    invariant @follows(old self) and @allows_all_of(old self)
+
+    _ = @drop_word(slot, id)
+  }
+}
+
 fn Network.take_word(edit self, slot: Size, id: Int) {
+  claim @follows(old self)
+  claim every plan: Plan {
+    if (old self).allows(plan) and plan.id(slot) == id { @allows(plan) }
+  }
+
   length = @slots[slot].squares.size
   if @owners.has((length, id)) { return }
   @owners[(length, id)] = slot
   @trail.push(:owner((length, id)))
   @effort += @slots.size
+  proof one_change_follows(old self, self)
   for other in 0..@slots.size {
+    invariant @follows(old self)
+    invariant every plan: Plan {
+      if (old self).allows(plan) and plan.id(slot) == id { @allows(plan) }
+    }
+
     is_rival = other != slot and @slots[other].squares.size == length
     if is_rival and @words[other]?.count is some(count) and count <= short_list {
+      prove every plan: Plan {
+        if @allows(plan) and plan.id(slot) == id { plan.id(other) != id }
+      }
+
       if @drop_word(other, id) { @pending.push_unique(other) }
     }
   }
@@ -195,20 +302,41 @@ fn Network.take_word(edit self, slot: Size, id: Int) {
 
 // Returns false if the slot didn't have the word.
 fn Network.drop_word(edit self, slot: Size, id: Int) -> Bool {
+  claim @follows(old self)
+  claim every plan: Plan {
+    if (old self).allows(plan) and plan.id(slot) != id { @allows(plan) }
+  }
+
   fewer = @included(slot).without(@shelf(slot), id) else return false
+  prove every plan: Plan {
+    if @allows(plan) and plan.id(slot) != id { @has_word_in(plan, slot, fewer) }
+  }
+
   @set_words(slot, Frozen.of(fewer))
   true
 }
 
 fn Network.set_words(edit self, slot: Size, take fitting: Frozen<Candidates>) {
+  claim @follows(old self)
+  claim every plan: Plan {
+    if (old self).allows(plan) and @has_word_in(plan, slot, (old fitting).value) { @allows(plan) }
+  }
+
   @trail.push(:words(slot, replace(edit @words[slot], fitting)))
+  proof one_change_follows(old self, self)
 }
 
 // `by` is the slot that asks for this, which needn't be revised again.
 fn Network.narrow_square(edit self, at: Size, letters: LetterSet, by: Size?) {
+  claim @follows(old self)
+  claim every plan: Plan {
+    if (old self).allows(plan) and plan.has_one_of(at, letters) { @allows(plan) }
+  }
+
   if (@letters[at] & ~letters) == 0 { return }
   @trail.push(:letters(at, @letters[at]))
   @letters[at] &= letters
+  proof one_change_follows(old self, self)
   for slot in @slots_at[at] {
     if slot != by and @words[slot] is not none { @pending.push_unique(slot) }
   }
