@@ -56,10 +56,15 @@ pub fn Lexicon.score(self, word: [u8]) -> Score? {
   same_length.scores[try same_length.find(word)]
 }
 
-// The word is listed, with at least the lowest score that's allowed.
-pub spec fn Lexicon.is_allowed(self, word: [u8]) -> Bool {
+// The word has this id on its shelf, and at least the lowest score that's allowed.
+pub spec fn Lexicon.allows_at(self, id: Int, word: [u8]) -> Bool {
   @shelves.get(word.size) is some(words)
-    and any id, score in words.scores { score >= @min_score and words.value.has_at(id, word) }
+    and words.value.has_at(id, word)
+    and words.scores[id] >= @min_score
+}
+
+pub spec fn Lexicon.is_allowed(self, word: [u8]) -> Bool {
+  any id: Int { @allows_at(id, word) }
 }
 
 pub fn Lexicon.allows(self, word: [u8]) -> Bool {

@@ -52,43 +52,128 @@ pub type Network {
 
 // No slot is included at first.
 pub fn Network.new(start: Grid, words: Frozen<Lexicon>) -> Network {
-  var open = List<Slot>(), used = List<Text>()
-  for slot in slots.of(start) {
-    pattern = slot.pattern(start)
-    if pattern.has('.') { open.push(slot) } else { used.push(pattern) }
+  claim identical(result.lexicon, words) and result.changes() == 0
+  claim are_entries(start, result.slots.value)
+    and are_through(result.slots_at.value, result.slots.value)
+  claim every plan: Plan {
+    if plan.completes(start, words.value, result.slots.value) { result.allows(plan) }
   }
 
+  (open, used) = split_entries(start)
   letters = start.squares.map(square => match square.letter() {
     some(letter) => candidates.only(letter)
     none => candidates.any_letter
   })
 
-  var slots_at = List.filled(letters.size, List<Size>())
-  var by_length = Map<Int, Frozen<Candidates>>(), matching = List<Frozen<Candidates>>()
-  for index, slot in open {
-    for at in slot.squares { slots_at[at].push(index) }
-    same_length = words.shelves[slot.squares.size].value
-    all = by_length.get_or_insert_by(same_length.length, () => {
-      Frozen.of(unused_words(same_length, words.min_score, used))
-    })
+  prove every bit in 0..26 { has_bit32(candidates.any_letter, bit) }
+  prove every plan: Plan {
+    if plan.completes(start, words.value, open) {
+      every at, each in letters { plan.has_one_of(at, each) }
+    }
+  }
 
-    narrowed = all.narrowed(same_length, slot.squares.map(at => letters[at]))
-    matching.push(narrowed.map(fewer => Frozen.of(fewer)) else all)
+  matching = matching_words(words.value, open, used, letters)
+  prove every plan: Plan {
+    every index, slot in open {
+      if plan.completes(start, words.value, open) and plan.id(index) is some(id) {
+        matching[index].value.has(words.shelves[slot.squares.size].value, id)
+      }
+    }
+  } by {
+    planned_word_matches(plan, start, words.value, open, used, letters, index)
   }
 
   Network {
     lexicon: words,
     words: List.filled(open.size, none),
+    slots_at: Frozen.of(slots_by_square(open, letters.size)),
     slots: Frozen.of(open),
-    slots_at: Frozen.of(slots_at),
     matching,
     letters,
   }
 }
 
+// Returns the slots that have an empty square, and the words in the others.
+fn split_entries(start: Grid) -> (List<Slot>, List<Text>) {
+  claim are_entries(start, result.0) and are_in_grid(start, result.1)
+
+  var open = List<Slot>(), used = List<Text>()
+  all = slots.of(start)
+  for index, slot in all {
+    invariant are_entries(start, open) and are_in_grid(start, used)
+    invariant every later in index..all.size { not open.has(all[later]) }
+
+    pattern = slot.pattern(start)
+    if pattern.has('.') { open.push(slot) } else { used.push(pattern) }
+  }
+
+  (open, used)
+}
+
+fn slots_by_square(open: [Slot], square_count: Size) -> List<List<Size>> {
+  claim are_through(result, open)
+
+  var slots_at = List.filled(square_count, List<Size>())
+  for index, slot in open {
+    invariant are_through(slots_at, open)
+
+    for at in slot.squares {
+      invariant are_through(slots_at, open)
+
+      slots_at[at].push(index)
+    }
+  }
+
+  slots_at
+}
+
+// For each slot, returns the allowed words that fit its squares' letters and aren't `used`.
+fn matching_words(
+  words: Lexicon,
+  open: [Slot],
+  used: [Text],
+  letters: [LetterSet],
+) -> List<Frozen<Candidates>> {
+  claim result.size == open.size and every index, slot in open {
+    has_all_matches(result[index].value, words, slot, used, letters)
+  }
+
+  var by_length = Map<Int, Frozen<Candidates>>(), matching = List<Frozen<Candidates>>()
+  for index, slot in open {
+    invariant matching.size == index and every done in 0..index {
+      has_all_matches(matching[done].value, words, open[done], used, letters)
+    }
+
+    invariant every length, all in by_length {
+      words.shelves.get(length) is some(listed)
+        and has_all_unused(all.value, listed.value, words.min_score, used)
+    }
+
+    same_length = words.shelves[slot.squares.size].value
+    all = by_length.get_or_insert_by(slot.squares.size, () => {
+      Frozen.of(unused_words(same_length, words.min_score, used))
+    })
+
+    prove has_all_unused(all.value, same_length, words.min_score, used)
+    wanted = slot.squares.map(at => letters[at])
+    prove wanted == letters_of(slot, letters)
+    narrowed = all.narrowed(same_length, wanted)
+    matching.push(narrowed.map(fewer => Frozen.of(fewer)) else all)
+  }
+
+  matching
+}
+
 fn unused_words(words: Shelf, min_score: Int, used: [Text]) -> Candidates {
+  claim has_all_unused(result, words, min_score, used)
+
   var is_usable = words.scores.map(score => score >= min_score)
   for word in used {
+    invariant is_usable.size == words.scores.size
+    invariant every id, flag in is_usable {
+      if is_unused(words, min_score, used, id) { flag }
+    }
+
     if words.find(word) is some(id) { is_usable[id] = false }
   }
 

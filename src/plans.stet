@@ -11,6 +11,124 @@ pub spec fn Plan.has_one_of(self, at: Int, letters: LetterSet) -> Bool {
   @letters.get(at) is some(letter) and has_letter(letters, letter)
 }
 
+// The plan keeps the grid's letters, and gives some of the `open` slots allowed words that differ
+// from each other and from the grid's complete entries.
+pub spec fn Plan.completes(self, start: Grid, words: Lexicon, open: [Slot]) -> Bool {
+  @letters.size == start.squares.size
+    and (every at, square in start.squares {
+      if square is :filled(letter, _) { @letters[at] == letter }
+    })
+    and @ids.size == open.size
+    and every index, slot in open {
+      if @id(index) is some(id) {
+        words.allows_at(id, slot.word_in(@letters))
+          and (every other: Slot {
+            if slots.is_entry(start.shape(), other) and other.is_complete(start) {
+              other.word_in(@letters) != slot.word_in(@letters)
+            }
+          })
+          and every other, rival in open {
+            other == index or rival.squares.size != slot.squares.size or @id(other) != id
+          }
+      }
+    }
+}
+
+// Each of these is one of the grid's entries, and none is here twice.
+pub spec fn are_entries(start: Grid, open: [Slot]) -> Bool {
+  every index, slot in open {
+    slots.is_entry(start.shape(), slot) and every other in 0..index { open[other] != slot }
+  }
+}
+
+pub spec fn are_through(slots_at: [List<Size>], open: [Slot]) -> Bool {
+  every at, through in slots_at {
+    every index in through { index < open.size and open[index].squares.has(at) }
+  }
+}
+
+spec fn are_in_grid(start: Grid, used: [Text]) -> Bool {
+  every word in used {
+    any slot: Slot {
+      slots.is_entry(start.shape(), slot)
+        and word.size == slot.squares.size
+        and every position, at in slot.squares {
+          start.squares.get(at) is some(:filled(letter, _)) and letter == word.bytes[position]
+        }
+    }
+  }
+}
+
+spec fn is_unused(words: Shelf, min_score: Int, used: [Text], id: Int) -> Bool {
+  words.is_spelled(id)
+    and words.scores[id] >= min_score
+    and every word in used { not words.has_at(id, word.bytes) }
+}
+
+spec fn has_all_unused(set: Candidates, words: Shelf, min_score: Int, used: [Text]) -> Bool {
+  every id: Int {
+    if is_unused(words, min_score, used, id) { set.has(words, id) }
+  }
+}
+
+spec fn letters_of(slot: Slot, letters: [LetterSet]) -> [LetterSet] {
+  slot.squares.map(at => letters.get(at) else 0)
+}
+
+spec fn is_match(words: Lexicon, slot: Slot, used: [Text], letters: [LetterSet], id: Int) -> Bool {
+  words.shelves.get(slot.squares.size) is some(listed)
+    and is_unused(listed.value, words.min_score, used, id)
+    and candidates.fits(listed.value, id, letters_of(slot, letters))
+}
+
+spec fn has_all_matches(
+  set: Candidates,
+  words: Lexicon,
+  slot: Slot,
+  used: [Text],
+  letters: [LetterSet],
+) -> Bool {
+  every id: Int {
+    if is_match(words, slot, used, letters, id) {
+      set.has(words.shelves[slot.squares.size].value, id)
+    }
+  }
+}
+
+proof fn planned_word_matches(
+  plan: Plan,
+  start: Grid,
+  words: Lexicon,
+  open: [Slot],
+  used: [Text],
+  letters: [LetterSet],
+  index: Int,
+) {
+  require plan.completes(start, words, open), are_entries(start, open), are_in_grid(start, used)
+  require letters.size == start.squares.size,
+    every at, each in letters { plan.has_one_of(at, each) }
+  require 0 <= index < open.size, plan.id(index) is not none
+  claim is_match(words, open[index], used, letters, plan.id(index) else 0)
+
+  spec slot = open[index]
+  spec id = plan.id(index) else 0
+  spec listed = words.shelves[slot.squares.size].value
+  prove every at in slot.squares { at < letters.size }
+  prove listed.is_spelled(id)
+  prove every word in used { word.bytes != slot.word_in(plan.letters) } by {
+    prove every other: Slot {
+      if word.size == other.squares.size
+          and (every position, at in other.squares {
+            start.squares.get(at) is some(:filled(letter, _)) and letter == word.bytes[position]
+          }) {
+        other.is_complete(start) and other.word_in(plan.letters) == word.bytes
+      }
+    }
+  }
+
+  prove every word in used { not listed.has_at(id, word.bytes) }
+}
+
 // The parts of a network that never change.
 spec data Setting {
   lexicon: Frozen<Lexicon>,

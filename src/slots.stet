@@ -116,6 +116,8 @@ pub spec fn Slot.is_complete(self, grid: Grid) -> Bool {
 
 // Returns the slot's letters, with a dot for each empty square.
 pub fn Slot.pattern(self, grid: Grid) -> Text {
+  claim result.bytes == @squares.map(at => grid.squares.get(at)?.letter() else '.')
+
   var pattern = ""
   for at in @squares { pattern.push(grid.squares[at].letter() else '.') }
   pattern
