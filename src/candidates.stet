@@ -19,7 +19,13 @@ pub fn only(letter: Letter) -> LetterSet {
 }
 
 // Returns the first letter of a set that isn't empty.
-pub fn first_letter(letters: LetterSet) -> Letter { u8(letters.trailing_zeros()) + 'A' }
+pub fn first_letter(letters: LetterSet) -> Letter {
+  claim every letter: u8 {
+    if letters.count_ones() == 1 and has_letter(letters, letter) { result == letter }
+  }
+
+  u8(letters.trailing_zeros()) + 'A'
+}
 
 // Gives the position of each bit that's set.
 data Bits { left: u64 }

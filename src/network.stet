@@ -259,7 +259,7 @@ pub fn Network.try_include(edit self, slot: Size) {
 pub fn Network.restrict(edit self, at: Size, letters: LetterSet) fails Conflict {
   claim @follows(old self)
   claim every plan: Plan {
-    if (old self).allows(plan) and plan.has_one_of(at, letters) { @allows(plan) }
+    if (old self).allows(plan) and not plan.lacks(at, letters) { @allows(plan) }
   }
 
   claim if fails { @allows_nothing() }
@@ -415,7 +415,7 @@ fn Network.set_words(edit self, slot: Size, take fitting: Frozen<Candidates>) {
 fn Network.narrow_square(edit self, at: Size, letters: LetterSet, by: Size?) {
   claim @follows(old self)
   claim every plan: Plan {
-    if (old self).allows(plan) and plan.has_one_of(at, letters) { @allows(plan) }
+    if (old self).allows(plan) and not plan.lacks(at, letters) { @allows(plan) }
   }
 
   if (@letters[at] & ~letters) == 0 { return }

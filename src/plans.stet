@@ -11,6 +11,10 @@ pub spec fn Plan.has_one_of(self, at: Int, letters: LetterSet) -> Bool {
   @letters.get(at) is some(letter) and has_letter(letters, letter)
 }
 
+pub spec fn Plan.lacks(self, at: Int, letters: LetterSet) -> Bool {
+  @letters.get(at) is some(letter) and not has_letter(letters, letter)
+}
+
 // The plan keeps the grid's letters, and gives some of the `open` slots allowed words that differ
 // from each other and from the grid's complete entries.
 pub spec fn Plan.completes(self, start: Grid, words: Lexicon, open: [Slot]) -> Bool {

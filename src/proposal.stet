@@ -44,6 +44,16 @@ pub spec fn Request.is_solved_by(self, letters: [Letter]) -> Bool {
     }
 }
 
+// `cleared` is the request's grid with its open squares emptied, and the rest is the same.
+pub spec fn Request.is_posed_by(self, cleared: Grid, open: [Size], words: Frozen<Lexicon>) -> Bool {
+  @open == open
+    and identical(@lexicon, words)
+    and cleared.shape() == @before.value.shape()
+    and every at, square in cleared.squares {
+      if open.has(at) { square is :empty } else { square == @before.squares[at] }
+    }
+}
+
 pub type Proposal {
   pub readonly request: Request,
   pub readonly after: Grid,

@@ -1,12 +1,16 @@
 // Looks for letters for some empty squares, a little at a time so that it can be stopped.
 //
 // It tries a letter in a square, and if that leads nowhere, rules the letter out and goes on. So it
-// only runs out of things to try when there's no answer.
+// only runs out of things to try when there's no answer. The claims say that in the terms of
+// coverage.stet.
+part coverage
+
 import random
 import ./candidates
 import ./grid { Grid, Letter }
 import ./lexicon { Lexicon }
-import ./network { Checkpoint, Conflict, Network }
+import ./network { Checkpoint, Conflict, Network, Plan }
+import ./proposal { Request }
 import ./shelf { alphabet_size }
 import ./slots { Slot }
 
@@ -58,14 +62,47 @@ pub type Search {
   earlier_answers: List<List<Letter>> = [],
   rng: random.Rng,
 }
+  claim @has_ordered_checkpoints()
+  // Slots are included before any guess is made.
+  claim @needed.is_empty() or (@guesses.is_empty() and @base.changes == @network.changes())
+  claim @neighbors.is_empty() or (@guesses.is_empty() and @spares_neighbors)
+  claim every method {
+    @network.has_setting_of((old self).network) and @open == old @open
+  }
 
 // Each of the `open` squares has to be empty, and in a slot.
 pub fn Search.new(start: Grid, take open: List<Size>, words: Frozen<Lexicon>, seed: u64) -> Search {
+  claim result.progress is :searching and result.is_first()
+  claim every request: Request {
+    every letters: List<Letter> {
+      if request.is_posed_by(start, old open, words) and request.is_solved_by(letters) {
+        result.could_find(letters)
+      }
+    }
+  }
+
   network = Network.new(start, words)
-  needed = Set.of(open.flat_map(at => network.slots_at[at]))
+  needed = slots_through(network, open)
   squares = Set.of(needed.keys().flat_map(slot => network.slots[slot].squares))
   beyond = squares.difference(Set.of(open)).keys().filter(at => start.squares[at] is :empty)
-  neighbors = Set.of(beyond.flat_map(at => network.slots_at[at])).difference(needed)
+  neighbors = slots_through(network, beyond).difference(needed)
+  prove every request: Request {
+    every letters: List<Letter> {
+      if request.is_posed_by(start, open, words) and request.is_solved_by(letters) {
+        plan_of(letters, words.value, network.slots.value, open)
+          .completes(start, words.value, network.slots.value)
+      }
+    }
+  } by {
+    solution_is_a_plan(request, letters, start, network.slots.value)
+  }
+
+  prove every letters: List<Letter> {
+    every slot in needed.keys() {
+      plan_of(letters, words.value, network.slots.value, open).id(slot) is not none
+    }
+  }
+
   Search {
     open,
     beyond,
@@ -79,24 +116,68 @@ pub fn Search.new(start: Grid, take open: List<Size>, words: Frozen<Lexicon>, se
   }
 }
 
+fn slots_through(network: Network, squares: [Size]) -> Set<Size> {
+  claim every slot in result {
+    any at in squares {
+      network.slots_at.value.get(at) is some(through) and through.has(slot)
+    }
+  }
+
+  var found = Set<Size>()
+  for at in squares {
+    invariant every slot in found {
+      any each in squares {
+        network.slots_at.value.get(each) is some(through) and through.has(slot)
+      }
+    }
+
+    found.extend(network.slots_at[at])
+  }
+
+  found
+}
+
 // Works until it has an answer or knows that there's none, or has spent about this much effort.
 pub fn Search.work(edit self, effort: Int) {
+  claim @is_first() == (old self).is_first()
+  claim every letters: List<Letter> {
+    if (old self).could_find(letters) { @could_find(letters) }
+  }
+
   var end = @network.effort + effort
   while @progress is :searching and @network.effort < end {
-    if @needed.pop() is some(slot) {
-      @network.include(slot) catch conflict {
-        (@progress, @hopeless) = (:exhausted, @network.slots[conflict.slot])
-      }
+    invariant @keeps_plans_of(old self)
+      and @network.has_setting_of((old self).network)
+      and @open == old @open
 
-      @network.commit()
-      @base = @network.checkpoint()
-    } else if @neighbors.pop() is some(slot) {
-      @network.try_include(slot)
+    if not @needed.is_empty() {
+      @include_needed()
+    } else if not @neighbors.is_empty() {
+      @include_neighbor()
     } else {
       @guess()
       end -= @open.size  // Choosing a square is work too.
     }
   }
+}
+
+fn Search.include_needed(edit self) {
+  claim @keeps_plans_of(old self)
+
+  slot = @needed.pop() else return
+  @network.include(slot) catch conflict {
+    (@progress, @hopeless) = (:exhausted, @network.slots[conflict.slot])
+  }
+
+  @network.commit()
+  @base = @network.checkpoint()
+}
+
+fn Search.include_neighbor(edit self) {
+  proved require @needed.is_empty()
+  claim @keeps_plans_of(old self)
+
+  if @neighbors.pop() is some(slot) { @network.try_include(slot) }
 }
 
 // After an answer, returns a letter for every square of the grid. Those beyond the open squares
@@ -109,6 +190,15 @@ pub fn Search.solution(self) -> List<Letter> {
 
 // After an answer, goes on to look for a different one.
 pub fn Search.look_again(edit self) {
+  claim if old @progress is not :found(_) { identical(self, old self) }
+  claim every letters: List<Letter> {
+    if (old self).could_find(letters) and not @has_given(letters) { @could_find(letters) }
+  }
+
+  claim every letters: List<Letter> {
+    if (old self).has_given(letters) { @has_given(letters) }
+  }
+
   :found(answer) = @progress else return
   @earlier_answers.push(answer)
   @progress = :searching
@@ -116,9 +206,20 @@ pub fn Search.look_again(edit self) {
 }
 
 fn Search.guess(edit self) {
+  proved require @needed.is_empty() and @neighbors.is_empty()
+  claim @keeps_plans_of(old self)
+
   var square = @hardest_of(@open)
   if square is none {
     answer = @open.map(at => candidates.first_letter(@network.letters[at]))
+    prove every plan: Plan {
+      if @network.allows(plan) { answer_in(plan.letters, @open) == answer }
+    } by {
+      prove every at in @open {
+        at < @network.letters.size and plan.has_one_of(at, @network.letters[at])
+      }
+    }
+
     if @earlier_answers.has(answer) { return @backtrack() }
     square = @hardest_of(@beyond)
     if square is none { @progress = :found(answer) }
@@ -126,19 +227,33 @@ fn Search.guess(edit self) {
 
   at = square else return
   letter = @best_letter(at)
-  @guesses.push(Guess { at, letter, before: @network.checkpoint() })
-  @network.restrict(at, candidates.only(letter)) catch conflict {
+  @try_letter(at, letter) catch conflict {
     @conflicts[conflict.slot] += 1
     @backtrack()
   }
 }
 
+fn Search.try_letter(edit self, at: Size, letter: Letter) fails Conflict {
+  proved require @needed.is_empty() and @neighbors.is_empty()
+  claim @keeps_plans_of(old self)
+  claim if fails { @network.allows_nothing() }
+
+  @guesses.push(Guess { at, letter, before: @network.checkpoint() })
+  @network.restrict(at, candidates.only(letter))
+}
+
 // Rules out the last guess, and the one before it if that leaves nothing, and so on.
 fn Search.backtrack(edit self) {
+  proved require @needed.is_empty() and @neighbors.is_empty()
+  proved require @is_at_dead_end()
+  claim @keeps_plans_of(old self)
+
   @dead_ends += 1
-  while @guesses.pop() is some(wrong) {
-    @network.roll_back(wrong.before)
-    @network.restrict(wrong.at, ~candidates.only(wrong.letter)) catch conflict {
+  while not @guesses.is_empty() {
+    invariant @keeps_plans_of(old self) and @is_at_dead_end()
+    invariant @network.has_setting_of((old self).network) and @open == old @open
+
+    @rule_out_last_guess() catch conflict {
       @conflicts[conflict.slot] += 1
       continue
     }
@@ -156,7 +271,31 @@ fn Search.backtrack(edit self) {
   if @spares_neighbors { @forget_neighbors() } else { @progress = :exhausted }
 }
 
+fn Search.rule_out_last_guess(edit self) fails Conflict {
+  proved require @is_at_dead_end()
+  claim @keeps_plans_of(old self)
+  claim if fails { @network.allows_nothing() }
+
+  wrong = @guesses.pop() else panic("there's a guess")
+  @network.roll_back(wrong.before)
+  prove every plan: Plan {
+    if (old self).leads_to(plan) and not @spares_neighbors and @network.allows(plan) {
+      plan.letters.get(wrong.at) != wrong.letter
+    }
+  }
+
+  prove @keeps_plans_of(old self)
+  others = ~candidates.only(wrong.letter)
+  prove every letter: Letter {
+    letter == wrong.letter or candidates.has_letter(others, letter)
+  }
+
+  @network.restrict(wrong.at, others)
+}
+
 fn Search.restart(edit self) {
+  claim @keeps_plans_of(old self)
+
   if @guesses.first() is some(first) { @network.roll_back(first.before) }
   @guesses.clear()
   @restart_at = @dead_ends + @run_length
@@ -164,6 +303,9 @@ fn Search.restart(edit self) {
 
 // This also forgets each letter that was ruled out, since a neighbor may have been the reason.
 fn Search.forget_neighbors(edit self) {
+  proved require @spares_neighbors and @neighbors.is_empty()
+  claim @keeps_plans_of(old self)
+
   @network.roll_back(@base)
   @guesses.clear()
   @spares_neighbors = false
@@ -172,6 +314,12 @@ fn Search.forget_neighbors(edit self) {
 // Returns the undecided square that has the least choice, for the trouble that its slots have
 // given.
 fn Search.hardest_of(self, squares: [Size]) -> Size? {
+  claim if result is none {
+    every at in squares {
+      at < @network.letters.size and @network.letters[at].count_ones() == 1
+    }
+  }
+
   var hardest: Size? = none, least = F64.infinity()
   for at in squares {
     letters = @network.letters[at].count_ones()
@@ -184,7 +332,7 @@ fn Search.hardest_of(self, squares: [Size]) -> Size? {
     }
 
     choice = F64(letters) * F64(fewest).sqrt() / F64(conflicts)
-    if choice < least { (hardest, least) = (at, choice) }
+    if hardest is none or choice < least { (hardest, least) = (at, choice) }
   }
 
   hardest
