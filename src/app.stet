@@ -2,7 +2,7 @@
 import ./editor { Editor }
 import ./files { Files }
 import ./fill { Fill, Scope }
-import ./grid { Grid }
+import ./grid { Grid, Letter }
 import ./prompts { Prompt }
 import ./region { Region }
 import ./slots
@@ -197,6 +197,9 @@ fn App.advance_fill(edit self, now: Duration) {
 }
 
 fn impossible_notice(failed: Fill) -> Text {
+  // The setter is only told this if no letters at all would do.
+  proved require every letters: List<Letter> { not failed.request.is_solved_by(letters) }
+
   kept = match failed.scope {
     :empty_squares => "your letters"
     :unlocked_squares => "the locked and unmarked letters"

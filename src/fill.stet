@@ -1,7 +1,7 @@
 // One attempt to fill a region: a search with a time limit, and the last answer that it gave.
 //
 // Times are counted from the start of the session.
-import ./grid { Grid }
+import ./grid { Grid, Letter }
 import ./lexicon { Lexicon }
 import ./proposal { Proposal, Request }
 import ./search { Search }
@@ -28,6 +28,11 @@ pub type Fill {
   // run out of time still has some.
   claim (@status is :ruled_out) == (@search.progress is :exhausted)
   claim if @status is :out_of_time { @search.progress is :searching }
+  // The search has ruled out no solution, apart from the answers that it has already given.
+  claim every letters: List<Letter> {
+    if @request.is_solved_by(letters) { @search.has_given(letters) or @search.could_find(letters) }
+  }
+  claim if @proposal is none { @search.is_first() and @search.progress is not :found(_) }
   // What's on offer was checked against what was asked, and that never changes.
   claim if @proposal is some(offered) { identical(offered.request, @request) }
   claim every method { identical(@request, old @request) and @scope == old @scope }
@@ -98,10 +103,20 @@ pub fn Fill.start(
   open = open_squares(before.value, marked, scope)
   if open.is_empty() { return none }
   var cleared = copy before.value
-  for at in open {
+  for index, at in open {
+    invariant cleared.width == before.width and cleared.squares.size == before.squares.size
+    invariant every each, square in cleared.squares {
+      if open[..index].has(each) {
+        square is :empty and before.squares[each] is not :block
+      } else {
+        square == before.squares[each]
+      }
+    }
+
     cleared.write(at, none) catch _ { panic("an open square is neither a block nor locked") }
   }
 
+  prove Request { before, open, lexicon }.is_posed_by(cleared, open, lexicon)
   Fill {
     status: :searching(now),
     scope,
@@ -113,6 +128,11 @@ pub fn Fill.start(
 
 // Searches for about this much effort, if it's searching.
 pub fn Fill.work(edit self, effort: Int, now: Duration, time_limit: Duration) {
+  // It doesn't go on past its time, and doesn't give up before then.
+  claim if old @status is :searching(started) and @search.progress is :searching {
+    @status == if now - started >= time_limit { :out_of_time } else { old @status }
+  }
+
   :searching(started) = @status else return
   @search.work(effort)
   match @search.progress {

@@ -140,6 +140,7 @@ fn slots_through(network: Network, squares: [Size]) -> Set<Size> {
 // Works until it has an answer or knows that there's none, or has spent about this much effort.
 pub fn Search.work(edit self, effort: Int) {
   claim @is_first() == (old self).is_first()
+  claim every letters: List<Letter> { @has_given(letters) == (old self).has_given(letters) }
   claim every letters: List<Letter> {
     if (old self).could_find(letters) { @could_find(letters) }
   }
