@@ -166,10 +166,10 @@ pub fn App.clear_marks(edit self) { @region = Region.new() }
 
 // Starts to fill the marked squares, or the whole grid if none is marked.
 pub fn App.start_fill(edit self, scope: Scope, now: Duration) {
-  claim if @fill is some(started) {
-    every at in started.request.open {
-      (old self).marked().is_empty() or (old self).marked().has(at)
-    }
+  spec asked = (old self).marked()
+  claim every at: Size {
+    (@fill is some(started) and started.request.open.has(at))
+      == ((asked.is_empty() or asked.has(at)) and fill.is_fillable(@editor.grid(), scope, at))
   }
 
   if @region.anchor is not none { @mark_corner() }

@@ -37,10 +37,9 @@ pub type Fill {
   claim if @proposal is some(offered) { identical(offered.request, @request) }
   claim every method { identical(@request, old @request) and @scope == old @scope }
 
-// The square is marked, is in an entry, and has nothing that this kind of fill has to keep.
-pub spec fn is_to_be_filled(start: Grid, marked: Set<Size>, scope: Scope, at: Size) -> Bool {
-  marked.has(at)
-    and (any slot: Slot { slots.is_entry(start.shape(), slot) and slot.squares.has(at) })
+// The square is in an entry, and has nothing that this kind of fill has to keep.
+pub spec fn is_fillable(start: Grid, scope: Scope, at: Size) -> Bool {
+  (any slot: Slot { slots.is_entry(start.shape(), slot) and slot.squares.has(at) })
     and match start.squares.get(at) {
       some(:empty) => true
       some(:filled(_, :unlocked)) => scope == :unlocked_squares
@@ -50,7 +49,9 @@ pub spec fn is_to_be_filled(start: Grid, marked: Set<Size>, scope: Scope, at: Si
 
 // Returns the marked squares that a fill is to write in. One that's in no entry is left alone.
 pub fn open_squares(start: Grid, marked: Set<Size>, scope: Scope) -> List<Size> {
-  claim every at: Size { result.has(at) == is_to_be_filled(start, marked, scope, at) }
+  claim every at: Size {
+    result.has(at) == (marked.has(at) and is_fillable(start, scope, at))
+  }
 
   all = slots.of(start)
   var in_entries = Set<Size>()
@@ -91,7 +92,7 @@ pub fn Fill.start(
 ) -> Fill? {
   claim every at: Size {
     (result is some(started) and started.request.open.has(at))
-      == is_to_be_filled(before.value, marked, scope, at)
+      == (marked.has(at) and is_fillable(before.value, scope, at))
   }
 
   claim if result is some(started) {

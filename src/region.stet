@@ -9,12 +9,44 @@ pub type Region {
 
 pub fn Region.new() -> Region { Region {} }
 
+spec fn is_in_box(at: Int, corner: Int, opposite: Int, width: Side) -> Bool {
+  is_between(at / width, corner / width, opposite / width)
+    and is_between(at % width, corner % width, opposite % width)
+}
+
+spec fn is_between(line: Int, one: Int, other: Int) -> Bool {
+  one <= line <= other or other <= line <= one
+}
+
 // Returns the marked squares, including those of a box that isn't finished.
 pub fn Region.squares(self, width: Side, cursor: Size) -> Set<Size> {
+  claim every at: Size {
+    result.has(at)
+      == (@marked.has(at) or (@anchor is some(corner) and is_in_box(at, corner, cursor, width)))
+  }
+
   var squares = copy @marked
   corner = @anchor else return squares
-  for row in min(corner, cursor) / width..=max(corner, cursor) / width {
-    for column in min(corner % width, cursor % width)..=max(corner % width, cursor % width) {
+  (top, bottom) = (min(corner, cursor) / width, max(corner, cursor) / width)
+  (left, right) = (min(corner % width, cursor % width), max(corner % width, cursor % width))
+  for row in top..bottom + 1 {
+    invariant every at: Size {
+      squares.has(at)
+        == (@marked.has(at) or (top <= at / width < row and left <= at % width <= right))
+    }
+
+    for column in left..right + 1 {
+      invariant every at: Size {
+        squares.has(at)
+          == (@marked.has(at)
+            or (top <= at / width < row and left <= at % width <= right)
+            or (at / width == row and left <= at % width < column))
+      }
+
+      prove every at: Size {
+        (at == row * width + column) == (at / width == row and at % width == column)
+      }
+
       squares.add(row * width + column)
     }
   }
