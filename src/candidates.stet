@@ -97,7 +97,6 @@ pub fn Candidates.of(words: Shelf, is_member: [Bool]) -> Candidates {
 
   var groups = List<Group>()
   for index in 0..words.scores.size.ceil_div(group_size) {
-    invariant every group in groups { group.bits != 0 }
     invariant every id, flag in is_member {
       if flag and id < words.scores.size and id / group_size < index { is_in(groups, id) }
     }
@@ -109,14 +108,12 @@ pub fn Candidates.of(words: Shelf, is_member: [Bool]) -> Candidates {
         if flag and first <= done < id { has_bit(bits, done % group_size) }
       }
 
-      proof set_bit_if(bits, id - first, true)
       if is_member[id] { bits |= u64(1) << (id - first) }
     }
 
     if bits != 0 { groups.push(Group { index, bits }) }
   }
 
-  prove every bit in 0..alphabet_size { has_bit32(any_letter, bit) }
   summarize(words, groups, List.filled(words.length, any_letter))
 }
 
@@ -130,7 +127,6 @@ fn summarize(words: Shelf, take groups: List<Group>, take possible: List<LetterS
 
   var unseen = copy possible, count = 0
   for at, group in groups {
-    invariant count == size_of(groups[..at]) and unseen.size == possible.size
     invariant every id: Int {
       if is_in(groups[..at], id) and fits(words, id, possible) { is_seen(words, id, unseen) }
     }
@@ -145,7 +141,6 @@ fn summarize(words: Shelf, take groups: List<Group>, take possible: List<LetterS
   }
 
   for position, letters in unseen {
-    invariant possible.size == unseen.size
     invariant every each in possible { each <= any_letter }
     invariant every id: Int {
       if is_in(groups, id) and fits(words, id, old possible) { fits(words, id, possible) }
@@ -180,16 +175,12 @@ fn read_letters(words: Shelf, group: Group, edit unseen: [LetterSet]) {
   claim has_shrunk(old unseen, unseen) and has_seen_group(words, group, unseen)
 
   for bit in bits_of(group.bits) {
-    invariant has_shrunk(old unseen, unseen)
     invariant has_seen_group(words, Group { ..group, bits: group.bits & ~_rest.left }, unseen)
 
     spec earlier = unseen
     word = words.word(group.index * group_size + bit)
     for position, letter in word {
       invariant has_shrunk(earlier, unseen)
-      invariant every done in 0..position {
-        done < unseen.size and not has_letter(unseen[done], word[done])
-      }
 
       unseen[position] &= ~only(letter)
     }
@@ -202,13 +193,6 @@ fn look_up_letters(words: Shelf, group: Group, edit unseen: [LetterSet]) {
 
   index = words.group_index(group.index)
   for position in 0..unseen.size {
-    invariant has_shrunk(old unseen, unseen)
-    invariant every id in 0..words.scores.size {
-      every done in 0..min(position, words.length) {
-        if group.has(id) { not has_letter(unseen[done], words.letter_at(id, done)) }
-      }
-    }
-
     unseen[position] = absent_letters(index, position, group.bits, unseen[position])
   }
 }
@@ -225,12 +209,6 @@ fn absent_letters(index: [u64], position: Size, members: u64, letters: LetterSet
   for letter in bits_of(letters) {
     invariant every each in 0..64 {
       if has_bit(_rest.left, each) { has_bit32(letters, each) }
-    }
-
-    invariant every each in 0..32 {
-      if has_bit32(absent, each) {
-        has_bit32(letters, each) and (row(index, position, each) & members) == 0
-      }
     }
 
     is_absent = (index[position * alphabet_size + letter] & members) == 0
@@ -327,8 +305,6 @@ pub fn Candidates.narrowed(self, words: Shelf, take wanted: List<LetterSet>) -> 
 
   var filters = List<Filter>()
   for position, present in @letters {
-    invariant wanted.size == @letters.size
-    invariant every done in 0..position { wanted[done] <= any_letter }
     invariant every id: Int {
       if @has(words, id) and fits(words, id, old wanted) {
         fits(words, id, wanted) and passes_all(filters, words, id)
@@ -345,7 +321,6 @@ pub fn Candidates.narrowed(self, words: Shelf, take wanted: List<LetterSet>) -> 
   if filters.is_empty() { return none }
   var groups = List<Group>()
   for at, group in @groups {
-    invariant every each in groups { each.bits != 0 }
     invariant every id: Int {
       if is_in(@groups[..at], id) and passes_all(filters, words, id) { is_in(groups, id) }
     }
@@ -374,10 +349,6 @@ pub fn Candidates.without(self, words: Shelf, id: Int) -> Candidates? {
   groups[at].bits &= ~bit
   prove every other: Int {
     if other != id and found.has(other) { groups[at].has(other) }
-  }
-
-  prove every other: Int {
-    if other != id and is_in(@groups, other) { is_in(groups, other) }
   }
 
   if groups[at].bits == 0 { groups.remove(at) }

@@ -99,12 +99,6 @@ proof fn solution_is_a_plan(request: Request, letters: [Letter], start: Grid, al
     }
   }
 
-  prove every other: Slot {
-    if slots.is_entry(start.shape(), other) and other.is_complete(start) {
-      request.keeps_whole(other)
-    }
-  }
-
   prove every index, slot in all {
     every other, rival in all {
       if other != index

@@ -64,11 +64,6 @@ pub fn open_squares(start: Grid, marked: Set<Size>, scope: Scope) -> List<Size> 
   }
 
   prove every at: Size {
-    in_entries.has(at)
-      == any slot: Slot { slots.is_entry(start.shape(), slot) and slot.squares.has(at) }
-  }
-
-  prove every at: Size {
     if in_entries.has(at) { at < start.squares.size and start.squares[at] is not :block }
   }
 
@@ -105,7 +100,6 @@ pub fn Fill.start(
   if open.is_empty() { return none }
   var cleared = copy before.value
   for index, at in open {
-    invariant cleared.width == before.width and cleared.squares.size == before.squares.size
     invariant every each, square in cleared.squares {
       if open[..index].has(each) {
         square is :empty and before.squares[each] is not :block
@@ -117,6 +111,7 @@ pub fn Fill.start(
     cleared.write(at, none) catch _ { panic("an open square is neither a block nor locked") }
   }
 
+  // So whatever would solve the request is among the answers that the search is to look for.
   prove Request { before, open, lexicon }.is_posed_by(cleared, open, lexicon)
   Fill {
     status: :searching(now),

@@ -195,7 +195,6 @@ pub fn Grid.run_through(self, at: Size, direction: Direction) -> List<Size> {
   var end = at
   spec var passed: List<Size> = [at]
   while @open_before(end, direction) is some(previous) {
-    invariant shape.is_open(end) and (end == at or shape.joins_next(at - stride, direction))
     invariant passed.size > 0 and passed[0] == end and passed[passed.size - 1] == at
     invariant every i in 1..passed.size {
       shape.joins_next(passed[i - 1], direction) and passed[i] == passed[i - 1] + stride
@@ -208,7 +207,6 @@ pub fn Grid.run_through(self, at: Size, direction: Direction) -> List<Size> {
   var run: List<Size> = [end]
   while @open_after(end, direction) is some(next) {
     invariant run.size > 0 and run[0] == passed[0] and run[run.size - 1] == end
-    invariant every each in run { shape.is_open(each) }
     invariant every i in 1..run.size {
       shape.joins_next(run[i - 1], direction) and run[i] == run[i - 1] + stride
     }
@@ -219,6 +217,7 @@ pub fn Grid.run_through(self, at: Size, direction: Direction) -> List<Size> {
     end = next
   }
 
+  // Going forward retraces the squares that were passed on the way back.
   prove run.size >= passed.size and run[passed.size - 1] == at
   run
 }

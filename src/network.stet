@@ -65,13 +65,6 @@ pub fn Network.new(start: Grid, words: Frozen<Lexicon>) -> Network {
     none => candidates.any_letter
   })
 
-  prove every bit in 0..26 { has_bit32(candidates.any_letter, bit) }
-  prove every plan: Plan {
-    if plan.completes(start, words.value, open) {
-      every at, each in letters { plan.has_one_of(at, each) }
-    }
-  }
-
   matching = matching_words(words.value, open, used, letters)
   prove every plan: Plan {
     every index, slot in open {
@@ -100,7 +93,6 @@ fn split_entries(start: Grid) -> (List<Slot>, List<Text>) {
   var open = List<Slot>(), used = List<Text>()
   all = slots.of(start)
   for index, slot in all {
-    invariant are_entries(start, open) and are_in_grid(start, used)
     invariant every later in index..all.size { not open.has(all[later]) }
 
     pattern = slot.pattern(start)
@@ -115,13 +107,7 @@ fn slots_by_square(open: [Slot], square_count: Size) -> List<List<Size>> {
 
   var slots_at = List.filled(square_count, List<Size>())
   for index, slot in open {
-    invariant are_through(slots_at, open)
-
-    for at in slot.squares {
-      invariant are_through(slots_at, open)
-
-      slots_at[at].push(index)
-    }
+    for at in slot.squares { slots_at[at].push(index) }
   }
 
   slots_at
@@ -154,9 +140,7 @@ fn matching_words(
       Frozen.of(unused_words(same_length, words.min_score, used))
     })
 
-    prove has_all_unused(all.value, same_length, words.min_score, used)
     wanted = slot.squares.map(at => letters[at])
-    prove wanted == letters_of(slot, letters)
     narrowed = all.narrowed(same_length, wanted)
     matching.push(narrowed.map(fewer => Frozen.of(fewer)) else all)
   }
@@ -169,7 +153,6 @@ fn unused_words(words: Shelf, min_score: Int, used: [Text]) -> Candidates {
 
   var is_usable = words.scores.map(score => score >= min_score)
   for word in used {
-    invariant is_usable.size == words.scores.size
     invariant every id, flag in is_usable {
       if is_unused(words, min_score, used, id) { flag }
     }
@@ -301,8 +284,6 @@ fn Network.revise(edit self, slot: Size) {
   if fitting.count == 0 { fail Conflict { slot } }
   spec narrowed = self
   for position, letters in fitting.letters {
-    invariant @follows(narrowed) and @allows_all_of(narrowed)
-
     prove every plan: Plan {
       if narrowed.allows(plan) and position < @slots[slot].squares.size {
         plan.has_one_of(@slots[slot].squares[position], letters)
@@ -408,7 +389,6 @@ fn Network.set_words(edit self, slot: Size, take fitting: Frozen<Candidates>) {
   }
 
   @trail.push(:words(slot, replace(edit @words[slot], fitting)))
-  proof one_change_follows(old self, self)
 }
 
 // `by` is the slot that asks for this, which needn't be revised again.

@@ -119,18 +119,7 @@ proof fn planned_word_matches(
   spec listed = words.shelves[slot.squares.size].value
   prove every at in slot.squares { at < letters.size }
   prove listed.is_spelled(id)
-  prove every word in used { word.bytes != slot.word_in(plan.letters) } by {
-    prove every other: Slot {
-      if word.size == other.squares.size
-          and (every position, at in other.squares {
-            start.squares.get(at) is some(:filled(letter, _)) and letter == word.bytes[position]
-          }) {
-        other.is_complete(start) and other.word_in(plan.letters) == word.bytes
-      }
-    }
-  }
-
-  prove every word in used { not listed.has_at(id, word.bytes) }
+  prove every word in used { word.bytes != slot.word_in(plan.letters) }
 }
 
 // The parts of a network that never change.

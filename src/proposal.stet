@@ -79,8 +79,6 @@ pub fn Proposal.checked(take request: Request, letters: [Letter]) -> Proposal? {
   if not is_solution(request, letters) { return none }
   var after = copy request.before.value
   for index, at in request.open {
-    invariant grid.has_same_locked_squares(request.before.squares, after.squares)
-    invariant after.width == request.before.width
     invariant every each, square in after.squares {
       if request.open[..index].has(each) {
         square is :filled(letter, _)
@@ -125,9 +123,7 @@ fn is_solution(request: Request, letters: [Letter]) -> Bool {
   words = all.map(slot => slot.squares.map(at => u8(letters[at])))
   is_written = all.map(slot => slot.squares.any(at => open.has(at)))
   is_complete = all.map(slot => slot.squares.all(at => before.squares[at] is :filled(_, _)))
-  prove every index, slot in all { words[index] == slot.word_in(letters) }
   prove every index, slot in all { is_written[index] == request.writes_in(slot) }
-  prove every index, slot in all { is_complete[index] == slot.is_complete(before) }
   for index, word in words {
     invariant every done in 0..index {
       if is_written[done] {

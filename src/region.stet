@@ -43,10 +43,6 @@ pub fn Region.squares(self, width: Side, cursor: Size) -> Set<Size> {
             or (at / width == row and left <= at % width < column))
       }
 
-      prove every at: Size {
-        (at == row * width + column) == (at / width == row and at % width == column)
-      }
-
       squares.add(row * width + column)
     }
   }

@@ -124,15 +124,7 @@ fn slots_through(network: Network, squares: [Size]) -> Set<Size> {
   }
 
   var found = Set<Size>()
-  for at in squares {
-    invariant every slot in found {
-      any each in squares {
-        network.slots_at.value.get(each) is some(through) and through.has(slot)
-      }
-    }
-
-    found.extend(network.slots_at[at])
-  }
+  for at in squares { found.extend(network.slots_at[at]) }
 
   found
 }
@@ -147,10 +139,6 @@ pub fn Search.work(edit self, effort: Int) {
 
   var end = @network.effort + effort
   while @progress is :searching and @network.effort < end {
-    invariant @keeps_plans_of(old self)
-      and @network.has_setting_of((old self).network)
-      and @open == old @open
-
     if not @needed.is_empty() {
       @include_needed()
     } else if not @neighbors.is_empty() {

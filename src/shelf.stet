@@ -80,12 +80,6 @@ pub fn Shelf.group_index(self, group: Int) -> [u64] {
 
   size = @length * alphabet_size
   rows = @spellings.index[group * size..(group + 1) * size]
-  prove every position in 0..@length {
-    every letter in 0..alphabet_size {
-      @spellings.index.get(row_of(@length, group, position) * alphabet_size + letter)
-        == rows[position * alphabet_size + letter]
-    }
-  }
 
   rows
 }
@@ -159,8 +153,6 @@ fn index_of(letters: [u8], length: Size, count: Size) -> List<u64> {
 
   var index = List.filled(count.ceil_div(group_size) * length * alphabet_size, u64(0))
   for id in 0..count {
-    invariant is_indexed_up_to(index, letters, length, id, 0)
-
     for position in 0..length {
       invariant is_indexed_up_to(index, letters, length, id, position)
 
@@ -168,7 +160,6 @@ fn index_of(letters: [u8], length: Size, count: Size) -> List<u64> {
       letter = Letter(letters[id * length + position]) - 'A'
       spec earlier = index
       index[row * alphabet_size + letter] |= u64(1) << (id % group_size)
-      prove row == row_of(length, id / group_size, position)
       prove letter_in(letters, length, id, position) == 'A' + letter
       proof marks_one_letter(earlier, index, length, id, position, letter)
     }
@@ -210,15 +201,5 @@ proof fn marks_one_letter(
             or (other == id and place == position and each == letter))
       }
     }
-  } by {
-    rows_differ(length, id / group_size, position, other / group_size, place)
   }
-
-  set_bit_if(before[at], id % group_size, true)
-}
-
-proof fn rows_differ(length: Int, group: Int, position: Int, other: Int, place: Int) {
-  require 0 <= position < length, 0 <= place < length
-  claim (row_of(length, group, position) == row_of(length, other, place))
-    == (group == other and position == place)
 }

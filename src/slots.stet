@@ -49,17 +49,8 @@ pub fn of(grid: Grid) -> List<Slot> {
         == ((index > 0 and starts_entry(shape, at, :across))
           or (index > 1 and starts_entry(shape, at, :down)))
 
-      prove every slot: Slot {
-        if is_entry(shape, slot) and rank(slot) == 2 * at + index {
-          slot.squares[0] == at
-            and slot.direction == direction
-            and starts_entry(shape, at, direction)
-        }
-      }
-
       if grid.open_before(at, direction) is not none { continue }
       squares = grid.run_through(at, direction)
-      prove (squares.size > 1) == starts_entry(shape, at, direction)
       prove every slot: Slot {
         if is_entry(shape, slot) and rank(slot) == 2 * at + index {
           slot == Slot { number, direction, squares }
@@ -68,7 +59,6 @@ pub fn of(grid: Grid) -> List<Slot> {
         runs_agree(shape, slot.squares, squares, direction)
       }
 
-      prove if squares.size > 1 { is_entry(shape, Slot { number, direction, squares }) }
       if squares.size > 1 { slots.push(Slot { number, direction, squares }) }
     }
 
@@ -91,8 +81,6 @@ spec fn has_entries_below(shape: Shape, slots: [Slot], end: Int) -> Bool {
 proof fn runs_agree(shape: Shape, one: [Size], other: [Size], direction: Direction) {
   require shape.is_run(one, direction), shape.is_run(other, direction), one[0] == other[0]
   claim one == other
-
-  prove every i in 0..min(one.size, other.size) { one[i] == other[i] }
 }
 
 // Returns the position in `slots` of the one that passes through this square in this direction.
