@@ -4,7 +4,7 @@
 - **What may a fill replace?** The spec protects only locked letters. There are two keys: one fills
   just the empty squares, and the other also replaces the marked letters that aren't locked.
 - **What about an entry that sticks out of the marked region?** A fill writes only the marked
-  squares, and leaves such an entry so that an allowed word can still complete it.
+  squares, and leaves all such entries so that allowed words can still complete them together.
 - **Does a theme entry have to be in a word list?** No. An entry that a fill writes nothing in is
   the setter's business, though the fill won't repeat it.
 - **Does "any change" include marks and the mirror setting?** It's taken to mean the grid, locks,
@@ -12,9 +12,9 @@
   steps to undo, and the history ends with the session.
 
 ## Rules that must always hold
-1. A fill never changes a letter that I locked, a block, or anything outside what I marked.
+1. A fill never changes a letter that I locked, its lock, a block, or anything outside what I marked.
 2. A fill never repeats an entry, and every entry that it writes in is an allowed word, or can still
-   become one.
+   become one along with the others. That goes by the words and the lowest score when I keep it.
 3. If I'm told that a corner is impossible, it really is. If time ran out, I'm told that instead.
 4. I can stop any search, and stopping it or rejecting its result leaves my grid as it was.
 5. I can undo any change, and get back exactly what I had.
@@ -26,6 +26,8 @@
   entry is never filled.
 - A block replaces a letter that isn't locked, and is refused if it or its twin would cover one that
   is. A letter stays locked until both of its entries are unlocked.
+- A box that covers only blocks counts as a mark, though it isn't shown, so a fill then has nothing
+  to do until Esc clears it.
 - "Impossible" is about the entries through the squares to be filled, at their whole length. Trouble
   elsewhere doesn't count, though a fill tries for a while to leave the entries next door a word.
 - While a fill is being looked for or is on offer, the cursor moves but nothing can be edited or

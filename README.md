@@ -55,21 +55,40 @@ It's plain text: an empty numbered grid, the clues, and then the solution. The p
 same file to carry on, so you can mend a clue in it by hand.
 
 ## What's proved, checked and tested
-Proved:
-- No edit, suggestion or fill changes a locked letter. Only undo and redo can.
-- Every change to the grid, the clues or the words keeps the version before it, and undo brings
-  back exactly that version.
-- Stopping a search or rejecting its fill leaves the puzzle and the undo history as they were.
-- A fill only ends as ruled out when the search reports that it has nothing left to try, and a
-  search that has run out of time hasn't reported that. That the report is true is only tested.
+Proved, for every grid and every list of words:
+- **Locks.** No edit, suggestion or fill changes a locked letter or takes its lock off. Locking or
+  unlocking an entry changes no letter, and no other entry's locks. Undo and redo can do either.
+- **Undo.** Every change to the grid, the clues or the words keeps the version before it, and undo
+  brings back exactly that version.
+- **Numbering.** The entries are exactly the runs of two or more squares between blocks or edges,
+  numbered in reading order. Printing the numbers is only tested.
+- **Where a fill writes.** It writes in the marked squares that are in an entry and are empty, or
+  with Ctrl-R aren't locked, and nowhere else. With no marks, that goes for the whole grid. A box
+  covers just the squares between its corners. Keeping track of the marks is only tested.
+- **Keeping a fill.** It was checked against the grid, the words and the lowest score that are in
+  force when it's kept. Until then, searching, stopping and rejecting leave the puzzle and the undo
+  history as they were.
+- **"Impossible".** It's only said if there's no way to give the entries through those squares
+  allowed words that differ from each other and from the other complete entries. A search that has
+  run out of time is never taken for that. The proof goes from the squares that were asked for down
+  to the index of the loaded words. It doesn't cover which entry the message blames, and doesn't say
+  that a search ever finishes.
 
-Checked on every fill before it's shown, with a proof that the check can't be skipped:
-- It changes only the squares that it was asked to fill.
-- Each entry that it writes in is an allowed word that's nowhere else in the grid, or can still
-  become one. Finding the grid's entries, which this check relies on, is only tested.
+Checked on every fill before it's shown, with a proof that the check can't be skipped and that a
+fill which passes it keeps these rules:
+- Each entry that it completes is an allowed word that's nowhere else in the grid.
+- Those that it leaves unfinished can all be completed together, with different allowed words.
 
-Only tested:
-- That "impossible" is right. The search is compared with trying every word on over a thousand
-  small grids, and has to find fills that are hidden in larger ones.
-- Shading, ranking, mirroring, numbering, marking, the keys, word lists, and saving and opening.
+That the search's fills pass the check is only tested. One that didn't would be a panic, and
+wouldn't be shown.
+
+The proofs stop at the keys, the screen and the files, and say nothing about a call that panics. So
+these are only tested:
+- Which key does what, and what the screen says. Random puzzles of up to 7 by 6 are locked, marked
+  and filled by the keys, and the verdict on the screen is compared with trying every word.
+- That reading a list or scoring a word leaves the right words and scores loaded.
+- That "no other fill" comes only after each one was offered, on over a thousand small grids.
+- Saving and opening, on grids with sides from 2 to 99, with each clue at its answer's number. A
+  crash, a power cut or a failing disk during a save leaves the old puzzle or the new one.
+- Shading, ranking, and which square mirrors which.
 - That a search can be stopped, and the largest grid filled, with half a million words loaded.
