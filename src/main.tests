@@ -1,7 +1,8 @@
 // These tests run the real main on a simulated machine, so waiting takes no time.
+import file_details
 import extra/tui
 import server/scenarios {
-  HostProcess, becomes_true, read_file, run_command, start_command, write_file,
+  HostProcess, becomes_true, main_host, read_file, run_command, start_command, write_file,
 }
 
 const save_key = "\x13"
@@ -207,5 +208,21 @@ test "the scores can't be kept in the puzzle's file" with scenarios {
     press(start("my-words.txt"), "=\x15cat;7\r{save_key}", "not your scores")
     expect not text_of("my-words.txt").contains("CAT;7")
     expect run_command("my-words.txt").stderr.contains("different files")
+  })
+}
+
+// The target is outside the working folder.
+fn link(name: Path, target: Path) {
+  main_host().edit_disk(disk => with Fs, Disk, FileInfo, FileControl = edit disk {
+    file_details.make_symlink(target, name) catch e { panic("{e}") }
+  })
+}
+
+test "scores are saved through a link to the setter's usual list" with scenarios {
+  scenarios.run(main, autostart: false, () => {
+    write_file("/home/ann/mine.txt", "cat;15\n")
+    link("my-words.txt", "/home/ann/mine.txt")
+    press(start("--no-starter"), "=cat;70\r{save_key}", "Saved puzzle.txt")
+    expect text_of("/home/ann/mine.txt") == "cat;70\n"
   })
 }
