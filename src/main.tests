@@ -5,6 +5,9 @@ import server/scenarios {
   HostProcess, becomes_true, main_host, read_file, run_command, start_command, write_file,
 }
 
+import ./sheet
+import ./writing { Writing }
+
 const save_key = "\x13"
 const quit_key = "\x11"
 
@@ -224,5 +227,38 @@ test "scores are saved through a link to the setter's usual list" with scenarios
     link("my-words.txt", "/home/ann/mine.txt")
     press(start("--no-starter"), "=cat;70\r{save_key}", "Saved puzzle.txt")
     expect text_of("/home/ann/mine.txt") == "cat;70\n"
+  })
+}
+
+// The names in the working folder are links to the files, or to the folder that they're in.
+table Route     | arguments: Str                           | has_files: Bool {
+  default_names | ""                                       | true
+  given_names   | "farm.txt --scores mine.txt"             | true
+  new_files     | "farm.txt --scores mine.txt"             | false
+  folder        | "ann/farm.txt --scores ann/mine.txt"     | true
+  whole_paths   | "/here/farm.txt --scores /here/mine.txt" | true
+}
+
+test "whatever links lead to the puzzle and the scores, both are saved there" with scenarios {
+  route = each(Route.all)
+  scenarios.run(main, autostart: false, () => {
+    write_file("/home/ann/diary.txt", "Dear diary")
+    if route.has_files {
+      write_file(
+        "/home/ann/farm.txt",
+        sheet.Puzzle { grid: Grid(3, 2), writing: Writing {} }.text(),
+      )
+      write_file("/home/ann/mine.txt", "cat;15\n")
+    }
+
+    link("ann", "/home/ann")
+    for name in ["puzzle.txt", "farm.txt"] { link("./{name}", "/home/ann/farm.txt") }
+    for name in ["my-words.txt", "mine.txt"] { link("./{name}", "/home/ann/mine.txt") }
+
+    program = start("{route.arguments} --size 3x2 --no-starter".trim())
+    press(program, "cat=70\r{save_key}", "Saved")
+    quit(program)
+    expect text_of("/home/ann/farm.txt").contains("Solution:\nCAT\n")
+    expect text_of("/home/ann/mine.txt").upper_ascii() == "CAT;70\n"
   })
 }
