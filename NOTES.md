@@ -40,6 +40,7 @@
   loaded, and the lowest score, aren't remembered for next time.
 - A clue belongs to its answer, so it needs a complete entry. If the answer leaves the grid, its
   clue is saved under "Spare clues" in case it comes back.
+- The puzzle and the scores are saved through any link that leads to them, and the link stays.
 - A puzzle file only opens if saving it again would lose nothing but spacing.
 - Saving over a puzzle that something else has changed, or quitting with unsaved work, takes a
   second press.

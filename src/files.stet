@@ -108,14 +108,14 @@ pub fn Files.save_scores(edit self, words: Lexicon) {
 
 // Saves the puzzle under a new name in the working folder, for when there's nobody to ask. Returns
 // that name.
-pub fn rescue(document: Document) -> Text {
+pub fn rescue(document: Document) -> Path {
   text = puzzle_in(document).text()
   var number = 0
   loop {
     number += 1
-    name = "rescued-puzzle-{number}.txt"
-    io.save_new("./{name}", text) catch io.Error { reason: :exists, .. } { continue }
-    return name
+    path: Path = "rescued-puzzle-{number}.txt"
+    io.save_new(path, text) catch io.Error { reason: :exists, .. } { continue }
+    return path
   }
 }
 

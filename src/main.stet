@@ -108,11 +108,11 @@ fn rescue(edit app: App) {
   }
 
   if app.files.is_puzzle_saved(app.editor.document) { return }
-  name = files.rescue(app.editor.document) catch e {
+  path = files.rescue(app.editor.document) catch e {
     return Log.line("crossword: your unsaved work is lost: {e}")
   }
 
-  Log.line("crossword: your unsaved work is in {name}")
+  Log.line("crossword: your unsaved work is in {path.display()}")
 }
 
 fn main() -> u8 {
