@@ -262,3 +262,22 @@ test "whatever links lead to the puzzle and the scores, both are saved there" wi
     expect text_of("/home/ann/mine.txt").upper_ascii() == "CAT;70\n"
   })
 }
+
+test "Ctrl-Q doesn't quit on a clue that's still being typed" with scenarios {
+  scenarios.run(main, autostart: false, () => {
+    program = start("--size 3x2 --no-starter")
+    press(program, "cat{save_key}", "Saved")
+    press(program, "'It purrs{quit_key}", "Press Enter or Esc first")
+    press(program, "\r{save_key}", "Saved")
+    expect text_of("puzzle.txt").contains("1. It purrs (3)")
+  })
+}
+
+// That's also what a Mac's terminal sends for Option-Left.
+test "Alt-B goes back a word in a clue, and doesn't type in the grid" with scenarios {
+  scenarios.run(main, autostart: false, () => {
+    program = start("--size 3x2 --no-starter")
+    press(program, "cat'It purrs\x1bboften \r{save_key}", "Saved")
+    expect text_of("puzzle.txt").contains("1. It often purrs (3)")
+  })
+}
