@@ -281,3 +281,42 @@ test "Alt-B goes back a word in a clue, and doesn't type in the grid" with scena
     expect text_of("puzzle.txt").contains("1. It often purrs (3)")
   })
 }
+
+// Returns what a terminal sends for each key with Ctrl or Alt, and for the special keys with any
+// of Shift, Alt and Ctrl. It leaves out Enter, Esc and Ctrl-C, which are meant to close a prompt.
+fn stray_keys() -> List<Text> {
+  var keys: List<Text> = ["\x7f", "\x1b\x7f", "\x1b[Z"]
+  for letter in "abcdefghijklmnopqrstuvwxyz".bytes {
+    keys.push("\x1b{Char(letter)}")
+    if letter is not ('c' | 'm') { keys.push("{Char(letter - 'a' + 1)}") }
+  }
+
+  for mods in 1..=8 {
+    for last in "ABCDFHP".chars { keys.push("\x1b[1;{mods}{last}") }
+    for number in [2, 3, 5, 6] { keys.push("\x1b[{number};{mods}~") }
+  }
+
+  keys
+}
+
+test "no stray key leaves a prompt, or reaches the grid behind it" with scenarios {
+  (opener, label) = each(
+    ("'", "Clue for CAT"),
+    ("\x14", "Title"),
+    ("\x01", "Author"),
+    ("=", "Word;score"),
+    (">", "Lowest score allowed"),
+    ("\x0f", "Word list to load"),
+  )
+
+  scenarios.run(main, autostart: false, () => {
+    program = start("--size 3x2 --no-starter")
+    press(program, "cat{save_key}{opener}", "{label}:")
+
+    // Replacing the answer with a number shows that the prompt still has the keys.
+    for number, key in stray_keys() {
+      press(program, "{key}\x05\x15{number}.", "{label}: {number}.")
+      expect not screen(program).contains("(unsaved)")
+    }
+  })
+}
