@@ -32,6 +32,8 @@
   elsewhere doesn't count, though a fill tries for a while to leave the entries next door a word.
 - While a fill is being looked for or is on offer, the cursor moves but nothing can be edited or
   saved. Ctrl-C and Ctrl-Z act as Esc.
+- Only Enter, Esc and Ctrl-C end a prompt, and it has to be ended before saving or quitting. A
+  signal loses the line that was being typed. In the grid, a paste or a key with Alt does nothing.
 - Shading follows the crossings but doesn't search, so an unshaded corner can still be impossible.
   Of entries that can't all be filled, the one with the fewest words is shaded red.
 - A word in a list has 2 to 99 letters from A to Z. Spaces and `-'.,!?` in it are dropped, and so

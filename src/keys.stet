@@ -21,9 +21,9 @@ pub fn press(edit app: App, key: Key, mods: Mods) -> Bool {
 
   app.notice.clear()
   match (key, mods) {
-    (:char('q'), :ctrl) => quit(edit app, is_sure: warning == :unsaved_work)
     (:escape, :plain) | (:char('c'), :ctrl) if app.prompt is not none => app.prompt = none
     _ if app.prompt is not none => app.notice = "Press Enter or Esc first."
+    (:char('q'), :ctrl) => quit(edit app, is_sure: warning == :unsaved_work)
     (:char('?') | :function(1), :plain) => app.shows_help = true
     _ if app.fill is not none => steer_fill(edit app, key, mods)
     (:char('s'), :ctrl) => save(edit app, overwrites: warning == :changed_on_disk)

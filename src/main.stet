@@ -51,8 +51,7 @@ GridSize is FromText {
 // How long the program has to finish after a signal such as SIGTERM.
 const time_to_stop = 5s
 
-// Esc and a quick letter are two keys here, and never Alt.
-const screen_options = ui.Options { uses_mouse: false, uses_alt: false }
+const screen_options = ui.Options { uses_mouse: false }
 
 fn open(options: Options) -> App {
   size = options.size else GridSize {}

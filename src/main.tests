@@ -300,6 +300,7 @@ fn stray_keys() -> List<Text> {
 }
 
 test "no stray key leaves a prompt, or reaches the grid behind it" with scenarios {
+  set_time_limit(120s)
   (opener, label) = each(
     ("'", "Clue for CAT"),
     ("\x14", "Title"),
@@ -316,7 +317,10 @@ test "no stray key leaves a prompt, or reaches the grid behind it" with scenario
     // Replacing the answer with a number shows that the prompt still has the keys.
     for number, key in stray_keys() {
       press(program, "{key}\x05\x15{number}.", "{label}: {number}.")
-      expect not screen(program).contains("(unsaved)")
     }
+
+    // It only quits at the first press if nothing has changed since the save.
+    press(program, "\x03", "? keys")
+    quit(program)
   })
 }

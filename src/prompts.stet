@@ -45,7 +45,7 @@ pub fn ask_for_clue(edit state: App) {
 
 // Acts on the answer. If it won't do, the prompt stays open for it to be corrected.
 pub fn submit(edit state: App, prompt: Prompt) {
-  (state.prompt, state.notice, state.warning) = (none, "", none)
+  (state.prompt, state.notice) = (none, "")
   act_on(edit state, prompt) catch bad { (state.prompt, state.notice) = (prompt, bad.advice) }
 }
 

@@ -41,7 +41,7 @@ fn Bench.frame(edit self) -> tui.Frame {
 
 // Types the keys, and returns the text on the screen.
 fn Bench.press(edit self, typed: Str) -> Text {
-  @session.send_keys(typed, uses_alt: false)
+  @session.send_keys(typed)
   @frame().text()
 }
 
@@ -281,6 +281,13 @@ test "Esc or Ctrl-C stops a search, and not the program" {
   expect bench.press(each(escape, "\x03")).contains("Stopped, with nothing decided")
   expect not bench.app.has_work() and not bench.session.has_quit()
   expect bench.app.editor.grid() == Grid(6, 6)
+}
+
+// Two presses can arrive together while the search is busy, and then look like Alt-Esc.
+test "Esc stops a search when it's pressed twice in a hurry" {
+  var bench = hard_search()
+  _ = bench.press(escape + escape)
+  expect bench.app.fill is none
 }
 
 test "a search that runs out of time says so, and can be given more" {
