@@ -44,3 +44,7 @@ test "a word that another slot needs is a dead end, however long the list" {
   many = List.filled_by(26, at => "a{Char(u8(at + 'a'))}").join(" ")
   expect listed("a./##/.a", many).ends_with("AZ AA!")
 }
+
+test "a word is a dead end if it's the only one that would fit its crossing too" {
+  expect listed(".../.##/.##", "zoo;90 cat cow") == "CAT:1 COW:1 ZOO!"
+}

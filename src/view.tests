@@ -199,6 +199,13 @@ test "Enter places the selected suggestion, as one change" {
   expect bench.rows() == "...#/####"
 }
 
+test "the best suggestion doesn't leave another entry with nothing" {
+  words = starter.words().map(scored => "{scored.word};{scored.score}").join(" ")
+  var bench = Bench(Grid(5, 5), words)
+  expect bench.press("heart\t\t\r").contains("7 Across") and bench.app.editor.entry() is not none
+  expect not bench.app.has_work() and bench.app.outlooks.all(each => each.pressure != :stuck)
+}
+
 test "the suggestions follow the cursor and the letters" {
   var bench = Bench(grid_of(".../.##"), "cat dog do ca")
   expect bench.press(left).contains("DOG")
