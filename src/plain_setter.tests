@@ -18,24 +18,29 @@ pub fn Paper.entries(self) -> List<List<Int>> {
 
 pub fn Paper.pattern(self, entry: [Int]) -> Text { entry.map(at => @squares[at]).utf8_lossy() }
 
+// Returns its rows, with slashes between them.
+pub fn Paper.picture(self) -> Text { @squares.chunks(@width).map(row => row.utf8_lossy()).join("/") }
+
 // Returns whether the entries through `open` can all be given different words, which the setter
 // hasn't used elsewhere. Letters in the other squares have to stay.
 pub fn Paper.has_fill(self, open: [Int], allowed: [Text]) -> Bool {
   var cleared = copy self
   for at in open { cleared.squares[at] = '.' }
-  used = @entries().map(entry => cleared.pattern(entry))
-  waiting = @entries().filter(entry => entry.any(at => open.has(at)))
+  cleared.can_complete(@entries().filter(entry => entry.any(at => open.has(at))), allowed)
+}
+
+// Returns whether these entries can all be given different words that fit their letters, and that
+// aren't in any other entry.
+pub fn Paper.can_complete(self, waiting: [List<Int>], allowed: [Text]) -> Bool {
+  used = @entries().filter(entry => not waiting.has(entry)).map(entry => @pattern(entry))
   unused = allowed.filter(word => not used.has(word))
-  cleared.can_place(waiting.map(entry => Gap {
-    entry,
-    words: unused.filter(word => cleared.fits(entry, word)),
-  }))
+  @can_place(waiting.map(entry => Gap { entry, words: unused.filter(word => @fits(entry, word)) }))
 }
 
 // An entry that needs a word, and those that match it.
 data Gap { entry: List<Int>, words: List<Text> }
 
-fn Paper.fits(self, entry: [Int], word: Str) -> Bool {
+pub fn Paper.fits(self, entry: [Int], word: Str) -> Bool {
   word.size == entry.size
     and every position, at in entry { @squares[at] == '.' or @squares[at] == word[position] }
 }

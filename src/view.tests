@@ -495,9 +495,8 @@ fn compare_with_plain_setter(seed: u64) -> Verdict {
     scores[word.utf8_lossy()] = rng.below(30)
   }
 
-  picture = paper.squares.chunks(width).map(row => row.utf8_lossy()).join("/")
   listed = scores.map((word, score) => "{word};{score}").join(" ")
-  var bench = Bench(grid_of(picture), listed, size: (90, 16))
+  var bench = Bench(grid_of(paper.picture()), listed, size: (90, 16))
   locked = bench.lock_some(edit rng, paper)
 
   // The words that count are those in force when the fill is asked for.
