@@ -41,8 +41,9 @@ An empty square is a yellow `-` if an entry through it has 15 words or fewer lef
 block. A small letter is the only one that fits there.
 
 Beside each suggestion are its score and its *room*, which is the number of words that it leaves its
-tightest crossing. Words are ranked by both. One that would leave some entry with nothing is marked
-`dead`, and listed last.
+tightest crossing. Words are ranked by both. One that's seen to leave some entry with nothing is
+marked `dead`, and listed last. The best words are tried out in the grid to find those, but a long
+list isn't tried to its end.
 
 ## Word lists
 About 12,000 words are built in, unless you pass `--no-starter`. Load your own with `--words FILE`,

@@ -238,6 +238,19 @@ pub fn Network.try_include(edit self, slot: Size) {
   @include(slot) catch _ { @roll_back(before) }
 }
 
+// Returns false if giving a slot this word leads to a conflict. Either way, the word is taken back.
+pub fn Network.has_room_for(edit self, slot: Size, word: [u8]) -> Bool {
+  before = @checkpoint()
+  for position, at in copy @slots[slot].squares {
+    @narrow_square(at, candidates.only(word[position]), by: none)
+  }
+
+  var has_room = true
+  @settle() catch _ { has_room = false }
+  @roll_back(before)
+  has_room
+}
+
 // From now on, this square needs one of these letters.
 pub fn Network.restrict(edit self, at: Size, letters: LetterSet) fails Conflict {
   claim @follows(old self)

@@ -43,7 +43,7 @@ fn current_entry(app: App) {
   if not pattern.has('.') {
     complete_entry(app, pattern)
   } else if app.choices is some(choices) {
-    suggestion_list(choices, app.survey.word_count(choices.slot))
+    suggestion_list(choices)
   } else {
     ui.label("Working…", style: muted)
   }
@@ -74,9 +74,10 @@ fn complete_entry(app: App, entry: Text) {
   ui.label("{clued} of {all.size} entries have clues", style: muted)
 }
 
-fn suggestion_list(choices: Choices, fitting: Int) {
+fn suggestion_list(choices: Choices) {
   words = choices.words.value
   if words.is_empty() { return ui.text("No allowed word matches.", style: warning) }
+  fitting = words.count(each => not each.is_dead_end)
   if fitting == 0 { ui.text("No word fits the crossings.", style: warning) }
   suggestion_row(
     "{fitting.with_commas()} of {words.size.with_commas()} fit",

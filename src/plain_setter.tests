@@ -19,7 +19,9 @@ pub fn Paper.entries(self) -> List<List<Int>> {
 pub fn Paper.pattern(self, entry: [Int]) -> Text { entry.map(at => @squares[at]).utf8_lossy() }
 
 // Returns its rows, with slashes between them.
-pub fn Paper.picture(self) -> Text { @squares.chunks(@width).map(row => row.utf8_lossy()).join("/") }
+pub fn Paper.picture(self) -> Text {
+  @squares.chunks(@width).map(row => row.utf8_lossy()).join("/")
+}
 
 // Returns whether the entries through `open` can all be given different words, which the setter
 // hasn't used elsewhere. Letters in the other squares have to stay.

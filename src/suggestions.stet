@@ -9,7 +9,7 @@ pub data Suggestion {
   score: Score,
   // The number of words that it leaves its tightest crossing, or none if it has no open crossing.
   room: Int?,
-  // It matches the slot's letters, but would leave some other slot with no word.
+  // It matches the slot's letters, but is known to leave some other slot with no word.
   is_dead_end: Bool,
   merit: F64,
 }
@@ -17,8 +17,20 @@ pub data Suggestion {
 // Doubling the words that every crossing is left is worth this many points of score.
 const points_for_room = 6.0
 
-// For each letter that could go at `position`, the number of words that the crossing there has.
-data Crossing { position: Int, counts: [Int; alphabet_size] }
+// How much work goes into trying the best words out. It takes about a hundredth of a second.
+const trial_effort = 1_000_000
+
+data Crossing {
+  position: Int,
+  // For each letter that could go at `position`, the number of words that the crossing there has.
+  counts: [Int; alphabet_size],
+  // The ids of the slot's words that would count themselves, since they fit the crossing as well.
+  in_both: Set<Int>,
+}
+
+fn Crossing.room(self, id: Int, word: [u8]) -> Int {
+  @counts[word[@position] - 'A'] - Int(@in_both.has(id))
+}
 
 // Returns every allowed word that matches the slot, the best first and the dead ends last.
 pub fn ranked(network: Network, shown: Grid, slot: Size) -> List<Suggestion> {
@@ -30,18 +42,30 @@ pub fn ranked(network: Network, shown: Grid, slot: Size) -> List<Suggestion> {
   var found = List<Suggestion>()
   network.matching[slot].each_id(id => {
     (word, score) = (words.word(id), words.scores[id])
-    rooms = open.map(crossing => crossing.counts[word[crossing.position] - 'A'])
+    rooms = open.map(crossing => crossing.room(id, word))
     found.push(Suggestion {
       word: word.utf8_lossy(),
       score,
       room: rooms.min(),
-      is_dead_end: not still_fits[id] or network.is_taken(slot, id),
+      is_dead_end: not still_fits[id] or network.is_taken(slot, id) or rooms.has(0),
       merit: F64(score) + points_for_room * doublings(rooms),
     })
   })
 
-  found.sort_by(each => (each.is_dead_end, -each.merit))
+  found.sort_by(each => -each.merit)
+  try_out(network, slot, edit found)
+  found.sort_by(each => each.is_dead_end)
   found
+}
+
+// A word can leave each crossing some words that don't go together, which only shows once it's in
+// the slot. That takes too long to try with all of a long list.
+fn try_out(take network: Network, slot: Size, edit best_first: [Suggestion]) {
+  end = network.effort + trial_effort
+  for edit each in best_first {
+    if network.effort >= end { break }
+    if not each.is_dead_end { each.is_dead_end = not network.has_room_for(slot, each.word) }
+  }
 }
 
 // Averages the crossings on a log scale. The tightest counts as much as all of them together, since
@@ -60,11 +84,26 @@ fn crossings(network: Network, shown: Grid, slot: Size) -> List<Crossing> {
     if shown.squares[at] is not :empty { continue }
     for other in network.slots_at[at] {
       if other == slot or network.words[other] is none { continue }
-      var counts = [0; alphabet_size]
-      network.each_word_at(other, at, (letter, _) => counts[letter - 'A'] += 1)
-      found.push(Crossing { position, counts })
+      found.push(crossing_of(network, slot, position, other))
     }
   }
 
   found
+}
+
+fn crossing_of(network: Network, slot: Size, position: Size, other: Size) -> Crossing {
+  (ours, theirs) = (network.slots[slot].squares, network.slots[other].squares)
+  their_position = theirs.find(ours[position]) else panic("the slots cross")
+  words = network.shelf(other)
+  var crossing = Crossing { position, counts: [0; alphabet_size], in_both: Set() }
+  network.included(other).each_id(id => {
+    if network.is_taken(other, id) { return }
+    word = words.word(id)
+    crossing.counts[word[their_position] - 'A'] += 1
+    if word.size == ours.size and word[position] == word[their_position] {
+      crossing.in_both.add(id)
+    }
+  })
+
+  crossing
 }

@@ -48,7 +48,7 @@ pub fn Survey.work(edit self, effort: Int) {
 }
 
 // Returns the number of words that still fit a slot, once the survey has finished.
-pub fn Survey.word_count(self, slot: Size) -> Int { @network.words[slot]?.count else 0 }
+fn Survey.word_count(self, slot: Size) -> Int { @network.words[slot]?.count else 0 }
 
 // Returns an outlook for each square. It means nothing for a square that isn't empty.
 pub fn Survey.outlooks(self) -> List<Outlook> {

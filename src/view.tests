@@ -206,6 +206,11 @@ test "the best suggestion doesn't leave another entry with nothing" {
   expect not bench.app.has_work() and bench.app.outlooks.all(each => each.pressure != :stuck)
 }
 
+test "a dead end isn't counted among the words that fit" {
+  var bench = Bench(grid_of(".../.##/.##"), "zoo cat cow")
+  expect bench.press("").contains("2 of 3 fit")
+}
+
 test "the suggestions follow the cursor and the letters" {
   var bench = Bench(grid_of(".../.##"), "cat dog do ca")
   expect bench.press(left).contains("DOG")
