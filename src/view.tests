@@ -234,6 +234,12 @@ test "marks are shown until Esc clears them" {
   expect bench.press("").contains("▌") and not bench.press(escape).contains("▌")
 }
 
+test "a mark that's only on a block is shown too" {
+  var bench = Bench(grid_of("#../..."))
+  screen = bench.press(",,{fill_key}")
+  expect screen.contains("no empty squares there") and screen.contains("▌")
+}
+
 test "a fill is shown first, and is one change once it's kept" {
   var bench = Bench(grid_of("c..#/##.#/##.#"), "cat;70 top;20")
   screen = bench.press(",{right}{right}{fill_key}")
