@@ -240,6 +240,17 @@ test "a mark that's only on a block is shown too" {
   expect screen.contains("no empty squares there") and screen.contains("▌")
 }
 
+test "whatever is marked or blocked, the screen shows each mark that a fill goes by" (seed: u64) {
+  var rng = random.new(seed), bench = Bench(Grid(3, 2), size: (50, 14))
+  choices = [",", ";", ".", ".", " ", up, down, left, right, escape, undo]
+  for _ in 0..40 {
+    screen = bench.press(choices[rng.below(choices.size)])
+    marked = bench.app.marked()
+    expect screen.contains(" marked") == not marked.is_empty()
+    for at, tile in tiles.of(bench.app) { expect tile.is_marked == marked.has(at) }
+  }
+}
+
 test "a fill is shown first, and is one change once it's kept" {
   var bench = Bench(grid_of("c..#/##.#/##.#"), "cat;70 top;20")
   screen = bench.press(",{right}{right}{fill_key}")
