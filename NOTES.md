@@ -26,8 +26,8 @@
   entry is never filled.
 - A block replaces a letter that isn't locked, and is refused if it or its twin would cover one that
   is. A letter stays locked until both of its entries are unlocked.
-- A box that covers only blocks counts as a mark, though it isn't shown, so a fill then has nothing
-  to do until Esc clears it.
+- A marked block is shown as marked, but isn't counted. If only blocks are marked, a fill has
+  nothing to do.
 - "Impossible" is about the entries through the squares to be filled, at their whole length. Trouble
   elsewhere doesn't count, though a fill tries for a while to leave the entries next door a word.
 - While a fill is being looked for or is on offer, the cursor moves but nothing can be edited or

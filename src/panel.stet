@@ -27,9 +27,10 @@ pub fn show(app: App) {
   legend()
   words = app.editor.lexicon()
   ui.label(" {words.size().with_commas()} words, min score {words.min_score}", style: muted)
-  marked = app.marked().count(at => app.editor.grid().squares[at] is not :block)
-  if marked > 0 {
-    ui.label(" {marked.with_noun("square", "squares")} marked", style: muted)
+  marked = app.marked()
+  if not marked.is_empty() {
+    white = marked.count(at => app.editor.grid().squares[at] is not :block)
+    ui.label(" {white.with_noun("square", "squares")} marked", style: muted)
   }
 
   ui.label(" Mirror: {app.editor.mirror.title}", style: muted)

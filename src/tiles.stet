@@ -36,7 +36,7 @@ pub fn of(app: App) -> List<Tile> {
     for at in offered.request.open { tiles[at].style = offered_style }
   }
 
-  for at in app.marked() { tiles[at].is_marked = shown.squares[at] is not :block }
+  for at in app.marked() { tiles[at].is_marked = true }
   tiles[cursor.at].style.background = cursor_color
   tiles
 }
