@@ -10,6 +10,13 @@
 - **Does "any change" include marks and the mirror setting?** It's taken to mean the grid, locks,
   clues, heading, scores, lowest score and loaded lists. Marks, the mirror and the cursor aren't
   steps to undo, and the history ends with the session.
+- **Should a puzzle remember its word lists and lowest score?** It doesn't. If it's opened again
+  without them, "impossible" is about the starter list, and a fill may use words that were barred.
+- **Should there be a "save as"?** There's none. If the puzzle's folder is missing or read-only, the
+  setter learns that at the first save, and has to mend the folder or leave by Ctrl-C for a rescue.
+- **Should every dead end be marked?** Only the best suggestions are tried out in the grid, so one
+  far down a long list can still turn it red. Trying them all would mean reordering the list in the
+  background, under the setter's selection.
 
 ## Rules that must always hold
 1. A fill never changes a letter that I locked, its lock, a block, or anything outside what I marked.
@@ -34,12 +41,13 @@
   saved. Ctrl-C and Ctrl-Z act as Esc.
 - Only Enter, Esc and Ctrl-C end a prompt, and it has to be ended before saving or quitting. A
   signal loses the line that was being typed. In the grid, a paste or a key with Alt does nothing.
+  A key that comes within 50 ms of Esc counts as that key with Alt.
 - Shading follows the crossings but doesn't search, so an unshaded corner can still be impossible.
   Of entries that can't all be filled, the one with the fewest words is shaded red.
 - A word in a list has 2 to 99 letters from A to Z. Spaces and `-'.,!?` in it are dropped, and so
   is anything after a second semicolon. Other lines are skipped, and the setter is told how many.
-- A later list's score replaces an earlier one's. Loaded lists are never written to. Which were
-  loaded, and the lowest score, aren't remembered for next time.
+- A later list's score replaces an earlier one's. The only list that's written to is the one that
+  keeps the setter's scores, even if it's also loaded as a list or has other things in it.
 - A clue belongs to its answer, so it needs a complete entry. If the answer leaves the grid, its
   clue is saved under "Spare clues" in case it comes back.
 - The puzzle and the scores are saved through any link that leads to them, and the link stays.

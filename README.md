@@ -91,5 +91,5 @@ these are only tested:
 - That "no other fill" comes only after each one was offered, on over a thousand small grids.
 - Saving and opening, on grids with sides from 2 to 99, with each clue at its answer's number. A
   crash, a power cut or a failing disk during a save leaves the old puzzle or the new one.
-- Shading, ranking, and which square mirrors which.
+- Shading, ranking, which words are marked `dead`, and which square mirrors which.
 - That a search can be stopped, and the largest grid filled, with half a million words loaded.
