@@ -1,22 +1,7 @@
 # Notes
 
 ## Open questions
-- **What may a fill replace?** The spec protects only locked letters. There are two keys: one fills
-  just the empty squares, and the other also replaces the marked letters that aren't locked.
-- **What about an entry that sticks out of the marked region?** A fill writes only the marked
-  squares, and leaves all such entries so that allowed words can still complete them together.
-- **Does a theme entry have to be in a word list?** No. An entry that a fill writes nothing in is
-  the setter's business, though the fill won't repeat it.
-- **Does "any change" include marks and the mirror setting?** It's taken to mean the grid, locks,
-  clues, heading, scores, lowest score and loaded lists. Marks, the mirror and the cursor aren't
-  steps to undo, and the history ends with the session.
-- **Should a puzzle remember its word lists and lowest score?** It doesn't. If it's opened again
-  without them, "impossible" is about the starter list, and a fill may use words that were barred.
-- **Should there be a "save as"?** There's none. If the puzzle's folder is missing or read-only, the
-  setter learns that at the first save, and has to mend the folder or leave by Ctrl-C for a rescue.
-- **Should every dead end be marked?** Only the best suggestions are tried out in the grid, so one
-  far down a long list can still turn it red. Trying them all would mean reordering the list in the
-  background, under the setter's selection.
+None.
 
 ## Rules that must always hold
 1. A fill never changes a letter that I locked, its lock, a block, or anything outside what I marked.
@@ -35,6 +20,14 @@
   is. A letter stays locked until both of its entries are unlocked.
 - A marked block is shown as marked, but isn't counted. If only blocks are marked, a fill has
   nothing to do.
+- There are two fill keys: one fills just the empty squares, and the other also replaces the marked
+  letters that aren't locked.
+- A fill writes only the marked squares. It leaves the entries that stick out of them so that
+  allowed words can still complete them together.
+- A theme entry needn't be in a word list. An entry that a fill writes nothing in is the setter's
+  business, though the fill won't repeat it.
+- Undo covers the grid, locks, clues, heading, scores, lowest score and loaded lists. Marks, the
+  mirror and the cursor aren't steps to undo, and the history ends with the session.
 - "Impossible" is about the entries through the squares to be filled, at their whole length. Trouble
   elsewhere doesn't count, though a fill tries for a while to leave the entries next door a word.
 - While a fill is being looked for or is on offer, the cursor moves but nothing can be edited or
@@ -44,12 +37,14 @@
   A key that comes within 50 ms of Esc counts as that key with Alt.
 - Shading follows the crossings but doesn't search, so an unshaded corner can still be impossible.
   Of entries that can't all be filled, the one with the fewest words is shaded red.
+- Not every dead end has to be marked, so a suggestion far down a long list can turn the grid red.
 - A word in a list has 2 to 99 letters from A to Z. Spaces and `-'.,!?` in it are dropped, and so
   is anything after a second semicolon. Other lines are skipped, and the setter is told how many.
 - A later list's score replaces an earlier one's. The only list that's written to is the one that
   keeps the setter's scores, even if it's also loaded as a list or has other things in it.
 - A clue belongs to its answer, so it needs a complete entry. If the answer leaves the grid, its
-  clue is saved under "Spare clues" in case it comes back.
+  clue is saved under "Spare clues" in case it comes back. Repeated entries share a clue.
+- There's no "save as".
 - The puzzle and the scores are saved through any link that leads to them, and the link stays.
 - A puzzle file only opens if saving it again would lose nothing but spacing.
 - Saving over a puzzle that something else has changed, or quitting with unsaved work, takes a
