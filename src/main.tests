@@ -38,6 +38,11 @@ fn quit(program: HostProcess) {
   expect program.wait_for_exit(2s) == 0 and is_terminal_restored(program)
 }
 
+fn expect_refusal(arguments: Str, naming: Str) {
+  program = start_command(arguments, has_terminal: true)
+  expect program.wait_for_exit(2s) == 1 and program.terminal_output().contains(naming)
+}
+
 fn text_of(path: Str) -> Text { read_file(path) else panic("{path} is missing") }
 
 test "a puzzle is saved, and opens again with its locks and clues" with scenarios {
@@ -322,5 +327,16 @@ test "no stray key leaves a prompt, or reaches the grid behind it" with scenario
     // It only quits at the first press if nothing has changed since the save.
     press(program, "\x03", "? keys")
     quit(program)
+  })
+}
+
+test "another puzzle is refused as the scores, and left as it was" with scenarios {
+  scenarios.run(main, autostart: false, () => {
+    first = start("old.txt --size 5 --no-starter")
+    press(first, "heart{save_key}", "Saved")
+    quit(first)
+    before = text_of("old.txt")
+    expect_refusal("new.txt --scores old.txt", naming: "old.txt")
+    expect text_of("old.txt") == before
   })
 }
