@@ -11,6 +11,7 @@ None.
 4. I can stop any search, and stopping it or rejecting its result leaves my grid as it was.
 5. I can undo any change, and get back exactly what I had.
 6. What I save opens again as it was, with each clue under the right number.
+7. Saving my scores never changes a saved puzzle.
 
 ## Other rules
 - A grid's sides are from 2 to 99, and can't be changed once it's saved.
@@ -41,7 +42,7 @@ None.
 - A word in a list has 2 to 99 letters from A to Z. Spaces and `-'.,!?` in it are dropped, and so
   is anything after a second semicolon. Other lines are skipped, and the setter is told how many.
 - A later list's score replaces an earlier one's. The only list that's written to is the one that
-  keeps the setter's scores, even if it's also loaded as a list or has other things in it.
+  keeps the setter's scores, even if it's also loaded as a list or has a few other things in it.
 - A clue belongs to its answer, so it needs a complete entry. If the answer leaves the grid, its
   clue is saved under "Spare clues" in case it comes back. Repeated entries share a clue.
 - There's no "save as".

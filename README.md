@@ -50,6 +50,9 @@ About 12,000 words are built in, unless you pass `--no-starter`. Load your own w
 as many times as you like, or with Ctrl-O. A list has a line such as `ice cream;60` for each word.
 Scores run from 0, which bans a word, to 100, and are 50 if they're left out. The scores that you
 give with `=` are saved in my-words.txt, or the file that `--scores` names, and override every list.
+That file is refused if ten or more of its lines are neither blank nor words, and those outnumber
+its words, as they do in any saved puzzle. The program then won't start. If the file has become so
+by the time of a save, it's left alone, and you're told that the scores weren't saved.
 
 ## The saved puzzle
 It's plain text: an empty numbered grid, the clues, and then the solution. The program opens the
@@ -91,5 +94,6 @@ these are only tested:
 - That "no other fill" comes only after each one was offered, on over a thousand small grids.
 - Saving and opening, on grids with sides from 2 to 99, with each clue at its answer's number. A
   crash, a power cut or a failing disk during a save leaves the old puzzle or the new one.
+- That saving scores never changes a saved puzzle.
 - Shading, ranking, which words are marked `dead`, and which square mirrors which.
 - That a search can be stopped, and the largest grid filled, with half a million words loaded.

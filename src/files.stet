@@ -85,7 +85,17 @@ pub fn Files.save_puzzle(edit self, document: Document, overwrites: Bool)
 }
 
 pub fn Files.read_scores(self) -> WordList fails Problem {
-  word_list.parse(read_if_present(@scores_path) else [])
+  parse_scores(read_if_present(@scores_path) else [], @scores_path)
+}
+
+// The scores are written back, so a file that's something else, such as a puzzle, is refused.
+fn parse_scores(text: [u8], path: Path) -> WordList fails Problem {
+  list = word_list.parse(text)
+  if list.is_mostly_not_words() {
+    fail Problem { message: "most of {path.display()} isn't words, so it can't keep scores" }
+  }
+
+  list
 }
 
 // Only the lines for this session's words are touched, so other sessions can share the file.
@@ -99,7 +109,10 @@ pub fn Files.save_scores(edit self, words: Lexicon) {
 
   if changes.is_empty() { return }
   check_apart(@puzzle_path, @scores_path)
-  io.update(@scores_path, had => word_list.with_scores(had else [], changes)) catch e {
+  io.update(@scores_path, had => {
+    _ = parse_scores(had else [], @scores_path)
+    word_list.with_scores(had else [], changes)
+  }) catch io.Error(e) {
     fail Problem { message: "{e}" }
   }
 

@@ -340,3 +340,34 @@ test "another puzzle is refused as the scores, and left as it was" with scenario
     expect text_of("old.txt") == before
   })
 }
+
+test "scores are added to a file with nine notes, or with as many words as notes" with scenarios {
+  (notes, words) = each((9, 0), (10, 10))
+  scenarios.run(main, autostart: false, () => {
+    before = "# note\n\n".repeat(notes) + "cat;5\n".repeat(words)
+    write_file("s.txt", before)
+    press(start("new.txt --scores s.txt --no-starter"), "=emu;70\r{save_key}", "Saved new.txt.")
+    expect text_of("s.txt") == "{before}EMU;70\n"
+  })
+}
+
+test "ten notes or more are refused as the scores, if they outnumber the words" with scenarios {
+  (notes, words) = each((10, 0), (10, 9), (11, 10))
+  scenarios.run(main, autostart: false, () => {
+    write_file("s.txt", "# note\n".repeat(notes) + "cat;5\n".repeat(words))
+    expect_refusal("new.txt --scores s.txt", naming: "s.txt")
+  })
+}
+
+test "a puzzle that another session saves in the scores' place is left alone" with scenarios {
+  scenarios.run(main, autostart: false, () => {
+    scorer = start("new.txt --scores old.txt --no-starter")
+    press(start("old.txt --size 5 --no-starter"), "heart{save_key}", "Saved")
+    before = text_of("old.txt")
+    press(scorer, "=heart;70\r{save_key}", "Saved new.txt, but not your scores: most of old.txt")
+    press(scorer, quit_key, "unsaved changes")
+    scorer.type_text("\x03")
+    expect scorer.wait_for_exit(2s) == 130 and scorer.terminal_output().contains("scores are lost")
+    expect text_of("old.txt") == before
+  })
+}

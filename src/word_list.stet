@@ -51,6 +51,11 @@ pub fn parse(text: [u8]) -> WordList {
   list
 }
 
+// A saved puzzle always is: its numbered grid alone has three lines for each row of the solution.
+pub fn WordList.is_mostly_not_words(self) -> Bool {
+  @skipped.size >= 10 and @skipped.size > @words.size
+}
+
 // Says what was read, for the setter. `name` is the list's.
 pub fn WordList.report(self, name: Str) -> Text {
   loaded = "Loaded {@words.size.with_noun("word", "words")} from {name}."
