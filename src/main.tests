@@ -371,3 +371,10 @@ test "a puzzle that another session saves in the scores' place is left alone" wi
     expect text_of("old.txt") == before
   })
 }
+
+test "it won't start if the folder for the puzzle or the scores is missing" with scenarios {
+  scenarios.run(main, autostart: false, () => {
+    expect_refusal(each("puzles/mon.txt", "mon.txt --scores puzles/s.txt"), naming: "puzles")
+    for name in ["puzles/mon.txt", "mon.txt", "puzles/s.txt"] { expect read_file(name) is none }
+  })
+}
