@@ -378,3 +378,44 @@ test "it won't start if the folder for the puzzle or the scores is missing" with
     for name in ["puzles/mon.txt", "mon.txt", "puzles/s.txt"] { expect read_file(name) is none }
   })
 }
+
+// In the test below, a/ is a folder, diary is a file, and the rest are links.
+table Place      | path: Str          | missing_folder: Str? {
+  here           | "x.txt"            | none
+  below          | "a/x.txt"          | none
+  back_up        | "a/../x.txt"       | none
+  top            | "/x.txt"           | none
+  linked_folder  | "to-a/x.txt"       | none
+  linked_file    | "to-x.txt"         | none
+  mistyped       | "b/x.txt"          | "b"
+  deeper         | "a/b/c/x.txt"      | "a/b/c"
+  whole_path     | "/gone/x.txt"      | "/gone"
+  through_gone   | "b/../x.txt"       | "b/.."
+  under_a_file   | "diary/x.txt"      | "diary"
+  link_to_gone   | "to-gone/x.txt"    | "to-gone"
+  link_into_gone | "to-gone-x.txt"    | "/gone"
+  two_links      | "to-to-gone-x.txt" | "/gone"
+}
+
+test "wherever a new file is to go, it can be saved or its folder is named at the start"
+    with scenarios {
+  (place, option) = (each(Place.all), each("", "--scores "))
+  scenarios.run(main, autostart: false, () => {
+    for name in ["diary", "a/diary"] { write_file(name, "Dear diary") }
+    link("to-a", "/here/a")
+    link("to-x.txt", "a/x.txt")
+    link("to-gone", "/gone")
+    link("to-gone-x.txt", "/gone/x.txt")
+    link("to-to-gone-x.txt", "to-gone-x.txt")
+
+    arguments = "--size 2 --no-starter {option}{place.path}"
+    match place.missing_folder {
+      some(folder) => expect_refusal(arguments, naming: "no folder {folder}")
+      none => {
+        program = start(arguments)
+        press(program, "=emu;70\r{save_key}", "Saved")
+        quit(program)
+      }
+    }
+  })
+}
