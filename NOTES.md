@@ -45,7 +45,8 @@ None.
   keeps the setter's scores, even if it's also loaded as a list or has a few other things in it.
 - A clue belongs to its answer, so it needs a complete entry. If the answer leaves the grid, its
   clue is saved under "Spare clues" in case it comes back. Repeated entries share a clue.
-- There's no "save as".
+- There's no "save as". If the folder for the puzzle or the scores doesn't exist, the program names
+  it and won't start. For a link, that's the folder that it leads into.
 - The puzzle and the scores are saved through any link that leads to them, and the link stays.
 - A puzzle file only opens if saving it again would lose nothing but spacing.
 - Saving over a puzzle that something else has changed, or quitting with unsaved work, takes a

@@ -1,4 +1,5 @@
 // Opens and saves the setter's files.
+import file_details
 import io
 import system
 import ./editor { Document }
@@ -32,6 +33,8 @@ pub fn Files.new(puzzle_path: Path, scores_path: Path, take blank: Grid) -> File
 
 // `blank` is the grid to start with if the puzzle doesn't exist yet.
 pub fn Files.open(puzzle_path: Path, scores_path: Path, take blank: Grid) -> Files fails Problem {
+  _ = folder_of(puzzle_path)
+  _ = folder_of(scores_path)
   check_apart(puzzle_path, scores_path)
 
   bytes = read_if_present(puzzle_path) else return Files.new(puzzle_path, scores_path, blank)
@@ -39,6 +42,39 @@ pub fn Files.open(puzzle_path: Path, scores_path: Path, take blank: Grid) -> Fil
   text = bytes.utf8() else fail Problem { message: "can't open {name}: it isn't UTF-8" }
   saved = sheet.parse(text) catch e { fail Problem { message: "can't open {name}: {e}" } }
   Files { puzzle_path, scores_path, saved: Frozen.of(saved), on_disk: Frozen.of(bytes) }
+}
+
+// Returns the full path of the folder that a save would write in, which has to exist.
+fn folder_of(path: Path) -> Text fails Problem {
+  folder = system.any_path(parent_of(target_of(path)))
+  details = io.stat(folder) catch e { fail Problem { message: "can't read {e}" } }
+  if details?.kind != :folder {
+    fail Problem { message: "there's no folder {folder.display()}" }
+  }
+
+  io.real_path(folder) catch e { fail Problem { message: "can't read {e}" } }
+}
+
+// Follows links, even to a file that doesn't exist yet. Whatever stops it is reported by the read.
+fn target_of(path: Path) -> Text {
+  io.real_path(path) catch e {
+    if e.reason is not :missing { return path.display() }
+    link = file_details.link_target(path) catch _ { return path.display() }
+    target_of(system.any_path(path_from(parent_of(path.display()), system.decode_file_name(link))))
+  }
+}
+
+// Returns the path that `name` stands for, to someone who's in `folder`.
+fn path_from(folder: Str, name: Str) -> Text {
+  if name.starts_with("/") { name } else { "{folder.trim_suffix("/")}/{name}" }
+}
+
+fn parent_of(path: Str) -> Str {
+  match path.cut_last('/') {
+    (_, none) => "."
+    ("", _) => "/"
+    (parent, _) => parent
+  }
 }
 
 // This can only tell once the file exists, so it's asked again before the scores are saved.

@@ -45,6 +45,10 @@ fn expect_refusal(arguments: Str, naming: Str) {
 
 fn text_of(path: Str) -> Text { read_file(path) else panic("{path} is missing") }
 
+fn rename(from: Path, to: Path) {
+  main_host().run_function(() => io.rename(from, to) catch e { panic("{e}") })
+}
+
 test "a puzzle is saved, and opens again with its locks and clues" with scenarios {
   scenarios.run(main, autostart: false, () => {
     first = start("farm.txt --size 3x2")
@@ -102,7 +106,9 @@ test "of two sessions that save one puzzle at once, the later is warned" with sc
 
 test "a save that fails says so, and the work is still unsaved" with scenarios {
   scenarios.run(main, autostart: false, () => {
-    program = start("nowhere/puzzle.txt")
+    write_file("gone/diary.txt", "Dear diary")
+    program = start("gone/puzzle.txt")
+    rename("gone", "moved")
     press(program, "a{save_key}", "Not saved")
     press(program, quit_key, "unsaved changes")
   })
