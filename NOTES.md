@@ -52,4 +52,6 @@ None.
 - Saving over a puzzle that something else has changed, or quitting with unsaved work, takes a
   second press.
 - After Ctrl-C, a signal or a lost terminal, new scores are saved, and an unsaved puzzle goes in
-  rescued-puzzle-N.txt in the working folder.
+  rescued-puzzle-N.txt in the working folder. If that can't be written, the puzzle is printed.
+- A save that fails says that Ctrl-C quits and leaves a rescued copy. Until a save succeeds, it
+  leaves one even if nothing has changed.

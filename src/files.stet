@@ -20,6 +20,7 @@ pub type Files {
   pub readonly saved: Frozen<Puzzle>,
   // What its file held then, if there was one.
   on_disk: Frozen<List<u8>?>,
+  has_failed_save: Bool = false,
   // The word list that keeps the setter's own scores, and this session's scores that are in it.
   pub readonly scores_path: Path,
   saved_scores: Map<Word, Score> = Map(),
@@ -103,7 +104,12 @@ pub fn Files.is_saved(self, document: Document) -> Bool {
   @is_puzzle_saved(document) and document.lexicon.new_scores == @saved_scores
 }
 
-pub fn Files.is_puzzle_saved(self, document: Document) -> Bool {
+// A save that fails promises a rescued copy, even if there was nothing new to save.
+pub fn Files.needs_rescue(self, document: Document) -> Bool {
+  @has_failed_save or not @is_puzzle_saved(document)
+}
+
+fn Files.is_puzzle_saved(self, document: Document) -> Bool {
   document.grid.value == @saved.grid and document.writing.value == @saved.writing
 }
 
@@ -115,9 +121,12 @@ pub fn Files.save_puzzle(edit self, document: Document, overwrites: Bool)
   io.update(@puzzle_path, had => {
     if not overwrites and had is some(found) and @on_disk.value != found { fail ChangedOnDisk {} }
     bytes
-  })
+  }) catch e {
+    @has_failed_save = true
+    fail e
+  }
 
-  (@saved, @on_disk) = (Frozen.of(puzzle), Frozen.of(bytes))
+  (@saved, @on_disk, @has_failed_save) = (Frozen.of(puzzle), Frozen.of(bytes), false)
 }
 
 pub fn Files.read_scores(self) -> WordList fails Problem {
@@ -155,10 +164,11 @@ pub fn Files.save_scores(edit self, words: Lexicon) {
   @saved_scores = words.new_scores
 }
 
-// Saves the puzzle under a new name in the working folder, for when there's nobody to ask. Returns
+pub fn rescued_text(document: Document) -> Text { puzzle_in(document).text() }
+
+// Saves a puzzle under a new name in the working folder, for when there's nobody to ask. Returns
 // that name.
-pub fn rescue(document: Document) -> Path {
-  text = puzzle_in(document).text()
+pub fn rescue(text: Str) -> Path {
   var number = 0
   loop {
     number += 1

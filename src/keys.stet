@@ -53,6 +53,7 @@ fn save(edit app: App, overwrites: Bool) {
       }
     }
 
+    app.notice.add("\nCtrl-C quits and leaves a rescued copy.")
     return
   }
 

@@ -106,9 +106,12 @@ fn rescue(edit app: App) {
     Log.line("crossword: your new scores are lost: {e.message}")
   }
 
-  if app.files.is_puzzle_saved(app.editor.document) { return }
-  path = files.rescue(app.editor.document) catch e {
-    return Log.line("crossword: your unsaved work is lost: {e}")
+  if not app.files.needs_rescue(app.editor.document) { return }
+  text = files.rescued_text(app.editor.document)
+  path = files.rescue(text) catch e {
+    // Whatever stopped the save, such as a full disk, may stop this too.
+    io.print_error(text)
+    return Log.line("crossword: your unsaved work is only printed above, so copy it: {e}")
   }
 
   Log.line("crossword: your unsaved work is in {path.display()}")

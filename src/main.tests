@@ -38,6 +38,11 @@ fn quit(program: HostProcess) {
   expect program.wait_for_exit(2s) == 0 and is_terminal_restored(program)
 }
 
+fn interrupt(program: HostProcess) {
+  program.type_text("\x03")
+  expect program.wait_for_exit(2s) == 130
+}
+
 fn expect_refusal(arguments: Str, naming: Str) {
   program = start_command(arguments, has_terminal: true)
   expect program.wait_for_exit(2s) == 1 and program.terminal_output().contains(naming)
@@ -47,6 +52,10 @@ fn text_of(path: Str) -> Text { read_file(path) else panic("{path} is missing") 
 
 fn rename(from: Path, to: Path) {
   main_host().run_function(() => io.rename(from, to) catch e { panic("{e}") })
+}
+
+fn make_read_only(folder: Path) {
+  main_host().run_function(() => file_details.chmod(folder, 0o555) catch e { panic("{e}") })
 }
 
 test "a puzzle is saved, and opens again with its locks and clues" with scenarios {
@@ -372,8 +381,8 @@ test "a puzzle that another session saves in the scores' place is left alone" wi
     before = text_of("old.txt")
     press(scorer, "=heart;70\r{save_key}", "Saved new.txt, but not your scores: most of old.txt")
     press(scorer, quit_key, "unsaved changes")
-    scorer.type_text("\x03")
-    expect scorer.wait_for_exit(2s) == 130 and scorer.terminal_output().contains("scores are lost")
+    interrupt(scorer)
+    expect scorer.terminal_output().contains("scores are lost")
     expect text_of("old.txt") == before
   })
 }
@@ -423,5 +432,46 @@ test "wherever a new file is to go, it can be saved or its folder is named at th
         quit(program)
       }
     }
+  })
+}
+
+type Obstacle = lost_folder | read_only_folder | changed_file
+
+test "a save that fails offers Ctrl-C, which leaves a copy even if nothing was typed"
+    with scenarios {
+  (obstacle, (typed, top_row)) = (each(Obstacle.all), each(("", ".."), ("ab", "AB")))
+  scenarios.run(main, autostart: false, () => {
+    write_file("a/diary.txt", "Dear diary")
+    program = start("a/mon.txt --size 2 --no-starter")
+    match obstacle {
+      :lost_folder => rename("a", "b")
+      :read_only_folder => make_read_only("a")
+      :changed_file => write_file("a/mon.txt", "Dear diary")
+    }
+
+    press(program, "{typed}{save_key}", "Ctrl-C quits and leaves a rescued copy.")
+    interrupt(program)
+    expect text_of("rescued-puzzle-1.txt").contains("Solution:\n{top_row}\n")
+  })
+}
+
+test "once a save has succeeded, Ctrl-C has nothing to rescue" with scenarios {
+  scenarios.run(main, autostart: false, () => {
+    program = start("--size 2 --no-starter")
+    write_file("puzzle.txt", "Dear diary")
+    press(program, "ab{save_key}", "Not saved")
+    press(program, save_key, "Saved")
+    interrupt(program)
+    expect read_file("rescued-puzzle-1.txt") is none
+  })
+}
+
+test "if the rescued copy can't be written either, the puzzle is printed" with scenarios {
+  scenarios.run(main, autostart: false, () => {
+    program = start("--size 2 --no-starter")
+    make_read_only(".")
+    press(program, "ab{save_key}", "Not saved")
+    interrupt(program)
+    expect program.terminal_output().contains("Solution:\r\nAB\r\n")
   })
 }
