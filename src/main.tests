@@ -475,3 +475,29 @@ test "if the rescued copy can't be written either, the puzzle is printed" with s
     expect program.terminal_output().contains("Solution:\r\nAB\r\n")
   })
 }
+
+const fill_key = "\x06"
+const undo_key = "\x1a"
+const six_words = "qz;60\nqx;60\nzj;60\nxj;60\nzk;40\nxk;40\n"
+
+// Saves a 2 by 2 with QZ on top. Its list fills it with XJ, or below its lowest score with XK.
+fn save_two(folder: Str) {
+  write_file("{folder}/w.txt", six_words)
+  program = start("{folder}/two.txt --size 2 --no-starter --words {folder}/w.txt --min-score 55")
+  press(program, "qz!{save_key}", "Saved")
+  quit(program)
+}
+
+fn expect_only_xj(program: HostProcess) {
+  press(program, fill_key, "60 XJ")
+  press(program, fill_key, "There's no other fill.")
+}
+
+test "a puzzle opens again with its list and its lowest score" with scenarios {
+  scenarios.run(main, autostart: false, () => {
+    save_two(".")
+    program = start("two.txt")
+    press(program, "", "6 words, min score 55")
+    expect_only_xj(program)
+  })
+}
