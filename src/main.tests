@@ -1,5 +1,7 @@
 // These tests run the real main on a simulated machine, so waiting takes no time.
 import file_details
+import random
+import shlex
 import extra/tui
 import server/scenarios {
   HostProcess, becomes_true, main_host, read_file, run_command, start_command, write_file,
@@ -499,5 +501,87 @@ test "a puzzle opens again with its list and its lowest score" with scenarios {
     program = start("two.txt")
     press(program, "", "6 words, min score 55")
     expect_only_xj(program)
+  })
+}
+
+// Each list has a word of its own and one in common with each other list, all with the list's own
+// score. So the suggestions show which lists are loaded, and in what order. The starter list has no
+// words of two letters, and shows in the count.
+const telling_lists = [
+  ("a/one.txt", "aa ab ac ad"),
+  ("a/sub/Word list: two.txt", "bb ab bc bd"),
+  ("/lists/three.txt", "cc ac bc cd"),
+  ("a-four.txt", "dd ad bd cd"),
+]
+
+data Words { suggested: List<Text>, count: Text, min_score: Text }
+
+fn words_on_screen(program: HostProcess) -> Words {
+  shown = screen(program)
+  words = shown.words().list().map(word => Text(word.trim_prefix("│")))
+  suggested = List
+    .filled_by(words.size - 1, at => "{words[at]};{words[at + 1]}")
+    .filter(pair => pair.size == 5 and pair[2] == ';' and pair[3] == '8')
+  at = words.find("words,") else panic("the panel has a count")
+  Words { suggested: suggested.sorted(), count: words[at - 1], min_score: words[at + 3] }
+}
+
+// `folder` is what a/ is now called.
+fn some_list(edit rng: random.Rng, folder: Str) -> Text {
+  path = telling_lists[rng.below(telling_lists.size)].0.replace("a/", "{folder}/")
+  if path.starts_with("/") { return path }
+  ["", "./", "/here/", "{folder}/sub/../../"][rng.below(4)] + path
+}
+
+test "whatever chose the words, a saved or rescued puzzle opens with the same ones" (seed: u64)
+    with scenarios {
+  set_time_limit(120s)
+  scenarios.run(main, autostart: false, () => {
+    for at, (path, words) in telling_lists {
+      write_file(path, words.words().map(word => "{word};8{at}\n").join(""))
+    }
+
+    var rng = random.new(seed), folder = "a", puzzle = "a/p.txt", kept: Words? = none
+    for round in 1..=4 {
+      var lists = List<Text>()
+      if round == 1 or rng.chance(0.2) {
+        if rng.chance(0.9) { lists.push("--no-starter") }
+        for _ in 0..rng.below(4) { lists.extend(["--words", some_list(edit rng, folder)]) }
+      }
+
+      score: Text? = if rng.chance(0.3) { "{rng.between(1, 3)}" } else { none }
+      option = if score is some(given) { "--min-score {given}" } else { "" }
+      program = start("{puzzle} --size 2 {shlex.join(lists)} {option}")
+      if kept is some(before) {
+        after = words_on_screen(program)
+        expect after.min_score == (score else before.min_score)
+        if lists.is_empty() {
+          expect after == Words { ..before, min_score: after.min_score }
+        }
+      }
+
+      for _ in 0..rng.below(5) {
+        program.type_text(match rng.below(4) {
+          0 => ">{rng.between(1, 3)}\r"
+          1 => undo_key
+          else => "\x0f{some_list(edit rng, folder)}\r"
+        })
+      }
+
+      press(program, "\x01\x15{round}\r", "by {round}")
+      kept = words_on_screen(program)
+      if rng.chance(0.2) {
+        interrupt(program)
+        puzzle = program.terminal_output().words().list().last() else panic("it names the copy")
+        continue
+      }
+
+      press(program, save_key, "Saved")
+      quit(program)
+      if puzzle == "a/p.txt" and rng.chance(0.5) {
+        rename("a", "b")
+        (folder, puzzle) = ("b", "b/p.txt")
+      }
+    }
   })
 }
