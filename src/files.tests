@@ -2,6 +2,7 @@ import random
 import system { FakeDisk }
 import ./drawn { grid_of }
 import ./word_list { Scored }
+import ./word_settings { WordSettings }
 
 with Fs, Disk, FileInfo, FileControl = FakeDisk.new()
 
@@ -16,7 +17,8 @@ fn full_puzzle(edit rng: random.Rng, width: Int, height: Int) -> Puzzle {
     if rng.chance(0.5) { written.set_clue(row, "A clue") }
   }
 
-  Puzzle { grid: grid_of(rows.join("/")), writing: written }
+  words = WordSettings { lists: List.filled(rng.below(2) * 500, "words;50") }
+  Puzzle { grid: grid_of(rows.join("/")), writing: written, words }
 }
 
 test "saving scores never changes a saved puzzle, whenever it took their file's place" (seed: u64) {

@@ -3,9 +3,10 @@
 import ./grid { Direction, Grid, Letter, Lock, Side, Square }
 import ./slots { Slot }
 import ./word_list
+import ./word_settings { Setting, WordSettings }
 import ./writing { Writing }
 
-pub data Puzzle { grid: Grid, writing: Writing }
+pub data Puzzle { grid: Grid, writing: Writing, words: WordSettings = WordSettings {} }
 
 pub type Unreadable = no_solution | unexpected_line(Int) | ends_early
 
@@ -40,6 +41,8 @@ pub fn Puzzle.text(self) -> Text {
 
   text.add("\nSolution:\n{@grid.rows().join("\n")}\n")
   if @grid.squares.any(square => square.is_locked()) { text.add("\nLocks:\n{lock_rows(@grid)}") }
+
+  if @words != WordSettings {} { text.add("\n{@words.text()}") }
 
   // These answers have left the grid, but may come back.
   entries = Set.of(all.map(slot => slot.pattern(@grid)))
@@ -78,10 +81,11 @@ fn lock_rows(shown: Grid) -> Text {
   text
 }
 
-// Reads a puzzle, which may have been edited by hand. Apart from spacing, it has to be what `text`
-// would write, so that saving it again can't drop anything that wasn't understood.
+// Reads a puzzle, which may have been edited by hand. Apart from spacing and its word settings, it
+// has to be what `text` would write, so that saving it again can't drop what wasn't understood.
 pub fn parse(text: Str) -> Puzzle fails Unreadable {
-  given = numbered_lines(text.trim_prefix("\u{feff}"))
+  all = numbered_lines(text.trim_prefix("\u{feff}"))
+  given = all.filter(((_, line)) => word_settings.setting_of(line) is none)
   lines = given.map(((_, line)) => line)
   solution = read_grid(section(lines, "Solution:"), section(lines, "Locks:"))
     else fail Unreadable.no_solution
@@ -94,7 +98,19 @@ pub fn parse(text: Str) -> Puzzle fails Unreadable {
   }
 
   if given.size < expected.size { fail Unreadable.ends_early }
-  puzzle
+  Puzzle { ..puzzle, words: read_word_settings(all) }
+}
+
+fn read_word_settings(lines: [(Int, Str)]) -> WordSettings fails Unreadable {
+  var words = WordSettings {}, seen = Set<Setting>()
+  for (number, line) in lines {
+    setting = word_settings.setting_of(line) else continue
+    is_repeated = setting != :list and seen.has(setting)
+    if is_repeated or not words.read(setting, line) { fail Unreadable.unexpected_line(number) }
+    seen.add(setting)
+  }
+
+  words
 }
 
 // Returns the lines that aren't blank, with their numbers.

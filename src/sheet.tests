@@ -71,6 +71,41 @@ test "whatever a save would lose is refused, with its line" {
   ) fails :ends_early
 }
 
+const settings = "Lowest score: 55\nStarter list: off\nWord list: w.txt\nWord list: /my lists/b\n"
+
+test "word settings are written after the solution, unless they're the usual ones" {
+  words = WordSettings { min_score: 55, has_starter: false, lists: ["w.txt", "/my lists/b"] }
+  puzzle = Puzzle { ..farmyard(), words }
+  expect puzzle.text() == sample.replace("Spare clues:", "{settings}\nSpare clues:")
+  expect parse(puzzle.text()) == puzzle and parse(sample).words == WordSettings {}
+}
+
+test "word settings can be added, moved, left out or made the usual ones by hand" {
+  expect parse("Word list:b \r\n{sample}Lowest score:  7\nWord list: \"a\"").words
+    == WordSettings { min_score: 7, lists: ["b", "a"] }
+  expect parse("{sample}Starter list: on\nLowest score: 1\n") == farmyard()
+}
+
+test "a word setting that's not understood, or is given twice, is refused with its line" {
+  line =
+    each("Lowest score: 0", "Lowest score: x", "Starter list: no", "Word list:", `Word list: "a`)
+  expect parse(sample + line) fails :unexpected_line(34)
+  expect parse(
+    sample + settings + each("Lowest score: 9", "Starter list: on")
+  ) fails :unexpected_line(38)
+}
+
+test "any word settings read back as they were" (words: WordSettings) {
+  puzzle = Puzzle { ..farmyard(), words }
+  expect parse(puzzle.text()) == puzzle
+}
+
+test "so does a list whose name could pass for something else" {
+  name: Text = each(" a", "a\t", "a\nSolution:", "a\r", `"a"`, `a\b`, "Across:", "\u{85}", "é")
+  puzzle = Puzzle { ..farmyard(), words: WordSettings { lists: [name] } }
+  expect parse(puzzle.text()) == puzzle
+}
+
 type Mark = block | empty | a | b | locked(Lock)
 type Phrase = heading | length | numbered | spaced | other(Text)
 
