@@ -1,7 +1,8 @@
 # Notes
 
 ## Open questions
-None.
+- **Does saving drop a remembered name that now leads to a pipe or a device?** One of those is never
+  remembered, but a list that can't be loaded keeps its name. The name is kept, and is never opened.
 
 ## Rules that must always hold
 1. A fill never changes a letter that I locked, its lock, a block, or anything outside what I marked.
@@ -12,6 +13,8 @@ None.
 5. I can undo any change, and get back exactly what I had.
 6. What I save opens again as it was, with each clue under the right number.
 7. Saving my scores never changes a saved puzzle.
+8. What I save opens again with the same lists, in the same order, and the same lowest score, unless
+   my options say otherwise or I'm told what's missing.
 
 ## Other rules
 - A grid's sides are from 2 to 99, and can't be changed once it's saved.
@@ -43,12 +46,19 @@ None.
   is anything after a second semicolon. Other lines are skipped, and the setter is told how many.
 - A later list's score replaces an earlier one's. The only list that's written to is the one that
   keeps the setter's scores, even if it's also loaded as a list or has a few other things in it.
+- Loading a list, even the same one again, or changing the lowest score is unsaved work until it's
+  saved or undone. Options aren't, but the next save keeps them.
+- Lists are named from the folder that the puzzle is really in, if it's reached by a link. Links to
+  a list are followed too, but one that leads out of the puzzle's folder keeps its own name. A list
+  that's loaded twice, by any names, is named once, in its later place.
+- A rescued puzzle names its lists from the working folder, where it's put.
 - A clue belongs to its answer, so it needs a complete entry. If the answer leaves the grid, its
   clue is saved under "Spare clues" in case it comes back. Repeated entries share a clue.
 - There's no "save as". If the folder for the puzzle or the scores doesn't exist, the program names
   it and won't start. For a link, that's the folder that it leads into.
 - The puzzle and the scores are saved through any link that leads to them, and the link stays.
-- A puzzle file only opens if saving it again would lose nothing but spacing.
+- A puzzle file only opens if saving it again would lose nothing but spacing, and how its word
+  settings are laid out.
 - Saving over a puzzle that something else has changed, or quitting with unsaved work, takes a
   second press.
 - After Ctrl-C, a signal or a lost terminal, new scores are saved, and an unsaved puzzle goes in

@@ -58,6 +58,22 @@ by the time of a save, it's left alone, and you're told that the scores weren't 
 It's plain text: an empty numbered grid, the clues, and then the solution. The program opens the
 same file to carry on, so you can mend a clue in it by hand.
 
+It also remembers its words, in lines that you can edit. They're left out for the starter list
+alone with a lowest score of 1.
+
+    Lowest score: 55
+    Starter list: off
+    Word list: lists/animals.txt
+    Word list: /usr/share/dict/words
+
+Opening the puzzle loads those lists afresh, in that order. `--min-score` overrides its score, and
+with `--words` or `--no-starter` the command line alone chooses the lists.
+
+A list in or below the puzzle's folder is named from there, so you can move the folder whole. Any
+other has its full path. A name that wouldn't survive as a line is quoted as in JSON. A pipe or a
+device is never remembered, nor opened because a puzzle names it. If a list can't be loaded, the
+puzzle opens and says which, and saving keeps its name.
+
 ## What's proved, checked and tested
 Proved, for every grid and every list of words:
 - **Locks.** No edit, suggestion or fill changes a locked letter or takes its lock off. Locking or
@@ -94,6 +110,7 @@ these are only tested:
 - That "no other fill" comes only after each one was offered, on over a thousand small grids.
 - Saving and opening, on grids with sides from 2 to 99, with each clue at its answer's number. A
   crash, a power cut or a failing disk during a save leaves the old puzzle or the new one.
+- That a saved or rescued puzzle opens with the same lists, in order, and the same lowest score.
 - That saving scores never changes a saved puzzle.
 - Shading, ranking, which words are marked `dead`, and which square mirrors which.
 - That a search can be stopped, and the largest grid filled, with half a million words loaded.

@@ -4,6 +4,7 @@ import ./grid { Direction, Grid, Letter, Mirror }
 import ./lexicon { Lexicon, MinScore }
 import ./proposal { Proposal, Request }
 import ./slots { Slot }
+import ./sources { Source }
 import ./word_list { Scored, Word }
 import ./writing { Writing }
 
@@ -228,9 +229,9 @@ fn Editor.change_lexicon(edit self, take changed: Lexicon) {
   @change(Document { ..@document, lexicon: Frozen.of(changed) })
 }
 
-pub fn Editor.add_words(edit self, take words: List<Scored>) {
+pub fn Editor.add_words(edit self, take words: List<Scored>, take source: Source?) {
   var changed = copy @lexicon()
-  changed.add(words)
+  changed.load(words, source)
   @change_lexicon(changed)
 }
 

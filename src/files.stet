@@ -4,9 +4,11 @@ import io
 import system
 import ./editor { Document }
 import ./grid { Grid }
-import ./lexicon { Lexicon }
+import ./lexicon { Lexicon, MinScore }
 import ./sheet { Puzzle }
+import ./sources { Source, Sources }
 import ./word_list { Score, Word, WordList }
+import ./word_settings { ListName, WordSettings }
 import ./writing { Writing }
 
 pub type Problem { pub message: LogLine }
@@ -16,10 +18,14 @@ pub type ChangedOnDisk {}
 
 pub type Files {
   pub readonly puzzle_path: Path,
+  // The full path of the folder that it's really in, which its lists are named from.
+  folder: Text,
   // The puzzle as it was opened or last saved.
   pub readonly saved: Frozen<Puzzle>,
   // What its file held then, if there was one.
   on_disk: Frozen<List<u8>?>,
+  // The words that were chosen then. At the start, that includes what the options chose.
+  saved_choice: (MinScore, Sources) = (1, Sources {}),
   has_failed_save: Bool = false,
   // The word list that keeps the setter's own scores, and this session's scores that are in it.
   pub readonly scores_path: Path,
@@ -27,22 +33,23 @@ pub type Files {
 }
 
 // For a puzzle that has no file yet.
-pub fn Files.new(puzzle_path: Path, scores_path: Path, take blank: Grid) -> Files {
+pub fn Files.new(puzzle_path: Path, folder: Str, scores_path: Path, take blank: Grid) -> Files {
   saved = Puzzle { grid: blank, writing: Writing {} }
-  Files { puzzle_path, scores_path, saved: Frozen.of(saved), on_disk: Frozen.of(none) }
+  Files { puzzle_path, folder, scores_path, saved: Frozen.of(saved), on_disk: Frozen.of(none) }
 }
 
 // `blank` is the grid to start with if the puzzle doesn't exist yet.
 pub fn Files.open(puzzle_path: Path, scores_path: Path, take blank: Grid) -> Files fails Problem {
-  _ = folder_of(puzzle_path)
+  folder = folder_of(puzzle_path)
   _ = folder_of(scores_path)
   check_apart(puzzle_path, scores_path)
 
-  bytes = read_if_present(puzzle_path) else return Files.new(puzzle_path, scores_path, blank)
+  bytes =
+    read_if_present(puzzle_path) else return Files.new(puzzle_path, folder, scores_path, blank)
   name = puzzle_path.display()
   text = bytes.utf8() else fail Problem { message: "can't open {name}: it isn't UTF-8" }
   saved = sheet.parse(text) catch e { fail Problem { message: "can't open {name}: {e}" } }
-  Files { puzzle_path, scores_path, saved: Frozen.of(saved), on_disk: Frozen.of(bytes) }
+  Files { puzzle_path, folder, scores_path, saved: Frozen.of(saved), on_disk: Frozen.of(bytes) }
 }
 
 // Returns the full path of the folder that a save would write in, which has to exist.
@@ -53,12 +60,15 @@ fn folder_of(path: Path) -> Text fails Problem {
     fail Problem { message: "there's no folder {folder.display()}" }
   }
 
-  io.real_path(folder) catch e { fail Problem { message: "can't read {e}" } }
+  full_path(folder) catch e { fail Problem { message: "can't read {e}" } }
 }
+
+// `io.real_path` can leave a /./ in its answer, which would end up in a list's name.
+fn full_path(path: Path) -> Text { io.real_path(path).replace("/./", "/") }
 
 // Follows links, even to a file that doesn't exist yet. Whatever stops it is reported by the read.
 fn target_of(path: Path) -> Text {
-  io.real_path(path) catch e {
+  full_path(path) catch e {
     if e.reason is not :missing { return path.display() }
     link = file_details.link_target(path) catch _ { return path.display() }
     target_of(system.any_path(path_from(parent_of(path.display()), system.decode_file_name(link))))
@@ -78,6 +88,8 @@ fn parent_of(path: Str) -> Str {
   }
 }
 
+fn last_name(path: Str) -> Str { path.cut_last('/').1 else path }
+
 // This can only tell once the file exists, so it's asked again before the scores are saved.
 fn check_apart(puzzle_path: Path, scores_path: Path) fails Problem {
   is_shared = io.is_same_file(puzzle_path, scores_path) catch e {
@@ -96,9 +108,20 @@ fn read_if_present(path: Path) -> List<u8>? fails Problem {
   }
 }
 
-fn puzzle_in(document: Document) -> Puzzle {
-  Puzzle { grid: document.grid.value, writing: document.writing.value }
+fn puzzle_in(document: Document, name_of: fn(Source) -> ListName) -> Puzzle {
+  words = WordSettings {
+    min_score: document.lexicon.min_score,
+    has_starter: document.lexicon.sources.has_starter,
+    lists: document.lexicon.sources.lists().map(source => name_of(source)),
+  }
+
+  Puzzle { grid: document.grid.value, writing: document.writing.value, words }
 }
+
+fn choice_in(words: Lexicon) -> (MinScore, Sources) { (words.min_score, words.sources) }
+
+// From now on, this choice of lists and lowest score isn't unsaved work.
+pub fn Files.settle_choice(edit self, words: Lexicon) { @saved_choice = choice_in(words) }
 
 pub fn Files.is_saved(self, document: Document) -> Bool {
   @is_puzzle_saved(document) and document.lexicon.new_scores == @saved_scores
@@ -110,13 +133,15 @@ pub fn Files.needs_rescue(self, document: Document) -> Bool {
 }
 
 fn Files.is_puzzle_saved(self, document: Document) -> Bool {
-  document.grid.value == @saved.grid and document.writing.value == @saved.writing
+  document.grid.value == @saved.grid
+    and document.writing.value == @saved.writing
+    and choice_in(document.lexicon.value) == @saved_choice
 }
 
 // Unless it `overwrites`, this won't replace what another program has written.
 pub fn Files.save_puzzle(edit self, document: Document, overwrites: Bool)
     fails io.Error | ChangedOnDisk {
-  puzzle = puzzle_in(document)
+  puzzle = puzzle_in(document, source => source.name)
   bytes = puzzle.text().into_bytes()
   io.update(@puzzle_path, had => {
     if not overwrites and had is some(found) and @on_disk.value != found { fail ChangedOnDisk {} }
@@ -127,6 +152,7 @@ pub fn Files.save_puzzle(edit self, document: Document, overwrites: Bool)
   }
 
   (@saved, @on_disk, @has_failed_save) = (Frozen.of(puzzle), Frozen.of(bytes), false)
+  @settle_choice(document.lexicon.value)
 }
 
 pub fn Files.read_scores(self) -> WordList fails Problem {
@@ -164,7 +190,11 @@ pub fn Files.save_scores(edit self, words: Lexicon) {
   @saved_scores = words.new_scores
 }
 
-pub fn rescued_text(document: Document) -> Text { puzzle_in(document).text() }
+// A rescued copy goes in the working folder, so its lists are named from there.
+pub fn rescued_text(document: Document) -> Text {
+  here = target_of(".")
+  puzzle_in(document, source => name_below(here, source.path) else source.path).text()
+}
 
 // Saves a puzzle under a new name in the working folder, for when there's nobody to ask. Returns
 // that name.
@@ -178,18 +208,46 @@ pub fn rescue(text: Str) -> Path {
   }
 }
 
+// A word list that has been read. A pipe or a device has no source, and so is never remembered.
+pub data Loaded { list: WordList, source: Source? }
+
+pub fn Loaded.report(self, name: Str) -> Text {
+  caveat = if @source is none { " It isn't a file, so the puzzle won't remember it." } else { "" }
+  @list.report(name) + caveat
+}
+
 // Reads a word list. A file with no words in it is taken for a mistake.
-pub fn read_words(path: Path) -> WordList fails Problem {
+pub fn Files.load(self, path: Path) -> Loaded fails Problem {
   list = word_list.parse(io.read(path) catch e { fail Problem { message: "can't read {e}" } })
   if list.words.is_empty() {
     fail Problem { message: "{path.display()} has no lines such as word;50" }
   }
 
-  list
+  Loaded { list, source: @source_of(path) }
+}
+
+fn Files.source_of(self, path: Path) -> Source? {
+  if (io.stat(path) catch _ { none })?.kind != :file { return none }
+  full = full_path(path) catch _ { return none }
+  Source { name: name_below(@folder, path.display()) else full, path: full }
 }
 
 // Reads a word list whose name the setter has typed.
-pub fn read_words_named(name: Str) -> WordList fails Problem {
+pub fn Files.load_typed(self, name: Str) -> Loaded fails Problem { @load_file(name) }
+
+// Reads a word list that the puzzle names.
+pub fn Files.load_remembered(self, name: ListName) -> Loaded fails Problem {
+  @load_file(path_from(@folder, name))
+}
+
+// Stands for a list that the puzzle names, but that couldn't be loaded.
+pub fn Files.missing_source(self, name: ListName) -> Source {
+  path = path_from(@folder, name)
+  folder = target_of(system.any_path(parent_of(path)))
+  Source { name, path: path_from(folder, last_name(path)), is_missing: true }
+}
+
+fn Files.load_file(self, name: Str) -> Loaded fails Problem {
   path = system.any_path(name)
 
   // A pipe or a device might never end, and would freeze the screen.
@@ -198,5 +256,18 @@ pub fn read_words_named(name: Str) -> WordList fails Problem {
     fail Problem { message: "{path.display()} isn't a file" }
   }
 
-  read_words(path)
+  @load(path)
+}
+
+// Names `path` from `folder`, if it's below that, or is reached by a link that is.
+fn name_below(folder: Str, path: Str) -> ListName? {
+  inside = path_from(folder, "")
+  if target_of(system.any_path(path)).strip_prefix(inside) is some(name) {
+    return ListName.of(name)
+  }
+
+  (parent, last) = (parent_of(path), last_name(path))
+  if last is "" | "." | ".." { return none }
+  if target_of(system.any_path(parent)) == folder { return last }
+  "{try name_below(folder, parent)}/{last}"
 }

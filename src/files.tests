@@ -2,7 +2,6 @@ import random
 import system { FakeDisk }
 import ./drawn { grid_of }
 import ./word_list { Scored }
-import ./word_settings { WordSettings }
 
 with Fs, Disk, FileInfo, FileControl = FakeDisk.new()
 

@@ -1,6 +1,7 @@
 // All the words that the setter has loaded, and which of them are allowed.
 import ./grid { max_side }
 import ./shelf { Shelf }
+import ./sources { Source, Sources }
 import ./word_list { Score, Scored, Word }
 
 // A score of 0 always bans a word.
@@ -10,6 +11,7 @@ pub type Lexicon {
   // There's one for each length, from 0 up.
   pub readonly shelves: List<Frozen<Shelf>>,
   pub min_score: MinScore = 1,
+  pub sources: Sources = Sources {},
   // The scores that the setter has given in this session, and in earlier ones. No list overrides
   // them.
   pub readonly new_scores: Map<Word, Score> = Map(),
@@ -24,6 +26,12 @@ pub fn Lexicon.new() -> Lexicon {
 pub fn Lexicon.add(edit self, take words: List<Scored>) {
   words.retain(scored => @own_score(scored.word) is none)
   @put(words)
+}
+
+// Adds a list's words. It has no source if it can't be loaded again.
+pub fn Lexicon.load(edit self, take words: List<Scored>, take source: Source?) {
+  @add(words)
+  if source is some(known) { @sources.loads.push(known) }
 }
 
 // Scores a word, and adds it if it's new.

@@ -16,13 +16,14 @@ import ./view
 import ./word_list { WordList }
 
 // Builds a crossword around your theme entries. Press ? in it for the keys.
+// A saved puzzle loads its own lists, unless you give --words or --no-starter.
 data Options {
   puzzle: cli.File?,  // the puzzle to open or create, puzzle.txt if it's left out
   size: GridSize?,  // columns and rows for a new puzzle, such as 21 or 15x16. The default is 15
   words: List<cli.File>,  // a word list to load, with lines such as ice cream;60. Later lists win
   scores: cli.File?,  // the list that keeps the scores you give, my-words.txt if it's left out
   no_starter: Bool,  // leave out the word list that's built in
-  min_score: MinScore = 1,  // the lowest score of an allowed word
+  min_score: MinScore?,  // the lowest score of an allowed word, or else the puzzle's own, or 1
   time_limit: TimeLimit = 20s,  // how long a search runs before it asks whether to go on
 }
 
@@ -57,13 +58,14 @@ fn open(options: Options) -> App {
   size = options.size else GridSize {}
   puzzle_path: Path = if options.puzzle is some(file) { file.path() } else { "puzzle.txt" }
   scores_path: Path = if options.scores is some(file) { file.path() } else { "my-words.txt" }
-  opened = Files.open(puzzle_path, scores_path, Grid.new(size.width, size.height))
+  var opened = Files.open(puzzle_path, scores_path, Grid.new(size.width, size.height))
   found = GridSize { width: opened.saved.grid.width, height: opened.saved.grid.height }
   if options.size is not none and found != size {
     fail Problem { message: "{puzzle_path.display()} already has a grid of another size" }
   }
 
   (words, reports) = load_words(options, opened)
+  opened.settle_choice(words)
   editor = Editor.new(opened.saved.grid, opened.saved.writing, words)
   var app = App.new(editor, opened, options.time_limit)
   app.notice = reports.join(" ")
@@ -73,18 +75,44 @@ fn open(options: Options) -> App {
 // Returns the words, and what to tell the setter about each list.
 fn load_words(options: Options, opened: Files) -> (Lexicon, List<Text>) {
   var words = Lexicon.new(), reports = List<Text>()
-  words.min_score = options.min_score
-  if not options.no_starter { words.add(starter.words()) }
+  saved = opened.saved.words
+  uses_saved_lists = options.words.is_empty() and not options.no_starter
+  words.min_score = options.min_score else saved.min_score
+  words.sources.has_starter = if uses_saved_lists {
+    saved.has_starter
+  } else {
+    not options.no_starter
+  }
+
+  if words.sources.has_starter { words.add(starter.words()) }
+  if uses_saved_lists { reports = load_remembered(edit words, opened) }
   for file in options.words {
-    list = files.read_words(file.path())
-    reports.push(list.report(file.text()))
-    words.add(list.words)
+    loaded = opened.load(file.path())
+    reports.push(loaded.report(file.text()))
+    words.load(loaded.list.words, loaded.source)
   }
 
   own = opened.read_scores()
   if own != WordList {} { reports.push(own.report("{opened.scores_path.display()}")) }
   words.restore_scores(own.words)
   (words, reports)
+}
+
+// Returns what to tell the setter, starting with what's missing.
+fn load_remembered(edit words: Lexicon, opened: Files) -> List<Text> {
+  var problems = List<Text>(), reports = List<Text>()
+  for name in opened.saved.words.lists {
+    loaded = opened.load_remembered(name) catch problem {
+      problems.push("{name} couldn't be loaded: {problem.message}.")
+      words.load([], opened.missing_source(name))
+      continue
+    }
+
+    reports.push(loaded.report(name))
+    words.load(loaded.list.words, loaded.source)
+  }
+
+  problems + reports
 }
 
 // Takes over the terminal, runs the view until it ends, and then puts the terminal back.

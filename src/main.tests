@@ -585,3 +585,112 @@ test "whatever chose the words, a saved or rescued puzzle opens with the same on
     }
   })
 }
+
+test "a puzzle's folder can be moved whole, and --min-score overrides its lowest score"
+    with scenarios {
+  scenarios.run(main, autostart: false, () => {
+    save_two("a")
+    rename("a", "b")
+    expect_only_xj(start("b/two.txt"))
+
+    program = start("b/two.txt --min-score 1")
+    press(program, fill_key, "60 XJ")
+    press(program, fill_key, "40 XK")
+    press(program, fill_key, "There's no other fill.")
+    press(program, "\x03", "rejected")
+    quit(program)
+  })
+}
+
+test "options aren't unsaved work, but the next save keeps them" with scenarios {
+  (options, settings) = each(
+    ("--min-score 9", "Lowest score: 9\nStarter list: off\nWord list: w.txt\n"),
+    ("--words v.txt", "Lowest score: 55\nStarter list: on\nWord list: v.txt\n"),
+    ("--no-starter", "Lowest score: 55\nStarter list: off\n"),
+    ("--no-starter --min-score 1", "Lowest score: 1\nStarter list: off\n"),
+  )
+
+  scenarios.run(main, autostart: false, () => {
+    save_two(".")
+    write_file("v.txt", "emu\n")
+    quit(start("two.txt {options}"))
+    press(start("two.txt {options}"), save_key, "Saved")
+    expect text_of("two.txt").ends_with("\n\n{settings}")
+  })
+}
+
+test "a new lowest score or list is unsaved work, until it's undone or saved" with scenarios {
+  change = each(">30\r", "\x0fv.txt\r", "\x0fw.txt\r")
+  scenarios.run(main, autostart: false, () => {
+    save_two(".")
+    write_file("v.txt", "emu\n")
+    undone = start("two.txt")
+    press(undone, "{change}{quit_key}", "unsaved changes")
+    press(undone, undo_key, "Undone")
+    press(undone, "", "6 words, min score 55")
+    quit(undone)
+
+    saved = start("two.txt")
+    press(saved, "{change}{save_key}", "Saved")
+    press(saved, undo_key, "(unsaved)")
+    press(saved, "\x19", "Redone")
+    quit(saved)
+  })
+}
+
+fn lists_in(puzzle: Str) -> Text {
+  text_of(puzzle).lines().filter_map(line => line.strip_prefix("Word list: ")).join(" ")
+}
+
+test "a list is named from the puzzle's folder or by its full path, and only once" with scenarios {
+  (lists, names) = each(
+    ("a/w.txt /here/a/sub/w.txt", "w.txt sub/w.txt"),
+    ("ab/w.txt a/../w.txt", "/here/ab/w.txt /here/w.txt"),
+    ("a/w.txt w.txt ./a/sub/../w.txt", "/here/w.txt w.txt"),
+    ("to-a/w.txt", "w.txt"),
+    ("a/to-w.txt a/to-ab/w.txt", "to-w.txt to-ab/w.txt"),
+    ("w.txt a/w.txt a/to-w.txt", "w.txt to-w.txt"),
+  )
+
+  puzzle = each("a/p.txt", "to-p.txt")
+  scenarios.run(main, autostart: false, () => {
+    for folder in [".", "a", "a/sub", "ab"] { write_file("{folder}/w.txt", six_words) }
+    link("to-a", "a")
+    link("to-p.txt", "a/p.txt")
+    link("a/to-w.txt", "../w.txt")
+    link("a/to-ab", "/here/ab")
+    options = lists.words().map(list => "--words {list}").join(" ")
+    press(start("{puzzle} --size 2 --no-starter {options}"), save_key, "Saved")
+    expect lists_in("a/p.txt") == names
+  })
+}
+
+test "a device is loaded from the command line, but isn't remembered" with scenarios {
+  scenarios.run(main, autostart: false, () => {
+    write_file("/dev/words", six_words)
+    program = start("--size 2 --no-starter --words /dev/words")
+    press(
+      program,
+      "",
+      "Loaded 6 words from /dev/words. It isn't a file, so the puzzle won't remember",
+    )
+    press(program, save_key, "Saved")
+    expect lists_in("puzzle.txt") == ""
+  })
+}
+
+test "a list that can't be loaded is reported, and saving keeps its name and its place"
+    with scenarios {
+  name = each("gone.txt", "gone/w.txt", "empty.txt", "/dev/words", "/dev")
+  scenarios.run(main, autostart: false, () => {
+    save_two(".")
+    write_file("empty.txt", "")
+    write_file("/dev/words", "emu\n")
+    write_file("two.txt", "Word list: {name}\n{text_of("two.txt")}")
+    program = start("two.txt")
+    press(program, "", "{name} couldn't be loaded")
+    press(program, "", "6 words, min score 55")
+    press(program, save_key, "Saved")
+    expect lists_in("two.txt") == "{name} w.txt"
+  })
+}

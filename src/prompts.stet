@@ -1,6 +1,5 @@
 // The questions that are asked on the bottom line, and what their answers do.
 import ./app { App }
-import ./files
 import ./lexicon { MinScore }
 import ./word_list
 import ./writing { Line, Writing }
@@ -69,12 +68,12 @@ fn set_writing(edit state: App, take written: Writing) {
 }
 
 fn load_words(edit state: App, name: Str) {
-  list = files.read_words_named(name) catch problem {
+  loaded = state.files.load_typed(name) catch problem {
     fail BadAnswer { advice: "Not loaded: {problem.message}" }
   }
 
-  state.notice = list.report(name)
-  state.change((edit editor) => editor.add_words(list.words))
+  state.notice = loaded.report(name)
+  state.change((edit editor) => editor.add_words(loaded.list.words, loaded.source))
 }
 
 fn score_word(edit state: App, line: Str) {

@@ -5,7 +5,7 @@ import ./writing { Writing }
 
 fn styles(picture: Str) -> List<Style> {
   start = grid_of(picture)
-  opened = Files.new("puzzle.txt", "my-words.txt", start)
+  opened = Files.new("puzzle.txt", "/here", "my-words.txt", start)
   of(App.new(Editor.new(start, Writing {}, lexicon_of("")), opened, 1s)).map(tile => tile.style)
 }
 

@@ -28,7 +28,7 @@ fn Bench.new(take grid: Grid, words: Str = "", size: (Int, Int) = (100, 30)) -> 
   Bench {
     app: App.new(
       Editor.new(grid, Writing {}, lexicon_of(words)),
-      Files.new("puzzle.txt", "my-words.txt", grid),
+      Files.new("puzzle.txt", "/here", "my-words.txt", grid),
       5s,
     ),
     session: ui.Session.new(size),

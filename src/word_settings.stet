@@ -14,9 +14,9 @@ pub data WordSettings {
 }
 
 pub table Setting | label: Str {
-  min_score | "Lowest score:"
-  starter   | "Starter list:"
-  list      | "Word list:"
+  min_score       | "Lowest score:"
+  starter         | "Starter list:"
+  list            | "Word list:"
 }
 
 pub fn setting_of(line: Str) -> Setting? {

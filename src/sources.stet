@@ -1,0 +1,23 @@
+// Where the loaded words came from, so that a saved puzzle can load them again.
+import ./word_settings { ListName }
+
+// `name` is what the puzzle's file calls the list, and `path` is its full path with links followed.
+pub data Source { name: ListName, path: ListName, is_missing: Bool = false }
+
+pub data Sources {
+  has_starter: Bool = true,
+  // One for each time that a list was loaded, or was found to be missing.
+  loads: List<Source> = [],
+}
+
+// Returns each list once, in the last place that it was loaded, since that's the one that counts.
+pub fn Sources.lists(self) -> List<Source> {
+  var names = Set<Text>(), paths = Set<Text>(), latest = List<Source>()
+  for source in reverse @loads {
+    if not names.has(source.name) and not paths.has(source.path) { latest.push(source) }
+    names.add(source.name)
+    paths.add(source.path)
+  }
+
+  latest.reversed()
+}
