@@ -72,7 +72,8 @@ with `--words` or `--no-starter` the command line alone chooses the lists.
 A list in or below the puzzle's folder is named from there, so you can move the folder whole. Any
 other has its full path. A name that wouldn't survive as a line is quoted as in JSON. A pipe or a
 device is never remembered, nor opened because a puzzle names it. If a list can't be loaded, the
-puzzle opens and says which, and saving keeps its name.
+puzzle opens and says which, and saving keeps its name. Until it's loaded, "Impossible" says that
+it was judged without that list.
 
 ## What's proved, checked and tested
 Proved, for every grid and every list of words:

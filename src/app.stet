@@ -211,7 +211,14 @@ fn impossible_notice(failed: Fill) -> Text {
     ""
   }
 
-  "Impossible: no allowed words fill that around {kept}.{cause}"
+  missing = failed.request.lexicon.sources.lists().filter(list => list.is_missing)
+  caveat = if missing.is_empty() {
+    ""
+  } else {
+    " without {missing.map(list => list.name).join(" and ")}, which couldn't be loaded"
+  }
+
+  "Impossible{caveat}: no allowed words fill that around {kept}.{cause}"
 }
 
 pub fn App.keep_looking(edit self, now: Duration) {

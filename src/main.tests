@@ -694,3 +694,45 @@ test "a list that can't be loaded is reported, and saving keeps its name and its
     expect lists_in("two.txt") == "{name} w.txt"
   })
 }
+
+test "while a list is missing, a fill is only called impossible without it" with scenarios {
+  scenarios.run(main, autostart: false, () => {
+    save_two(".")
+    rename("w.txt", "away.txt")
+    program = start("two.txt")
+    press(program, "", "w.txt couldn't be loaded")
+    press(program, "x", "locked letter")
+    press(program, fill_key, "Impossible without w.txt")
+    press(program, "\x14Two\r{save_key}", "Saved")
+    quit(program)
+
+    rename("away.txt", "w.txt")
+    expect_only_xj(start("two.txt"))
+  })
+}
+
+test "a missing list stops being missing once it's loaded, until that's undone" with scenarios {
+  scenarios.run(main, autostart: false, () => {
+    save_two("a")
+    spelling = each("w.txt", "./w.txt", "../a/w.txt", "/here/a/w.txt")
+    write_file("a/two.txt", text_of("a/two.txt").replace("w.txt", spelling))
+    rename("a/w.txt", "away.txt")
+    program = start("a/two.txt")
+    rename("away.txt", "a/w.txt")
+    press(program, "\x0fa/w.txt\r>61\r{fill_key}", "Impossible: no allowed words")
+    press(program, save_key, "Saved")
+    expect lists_in("a/two.txt") == "w.txt"
+    press(program, "{undo_key}{undo_key}{fill_key}", "Impossible without {spelling},")
+  })
+}
+
+test "a rescued puzzle still names a missing list, from its own folder" with scenarios {
+  scenarios.run(main, autostart: false, () => {
+    save_two("a")
+    rename("a/w.txt", "away.txt")
+    program = start("a/two.txt")
+    press(program, ">50\r", "min score 50")
+    interrupt(program)
+    expect lists_in("rescued-puzzle-1.txt") == "a/w.txt"
+  })
+}
