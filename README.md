@@ -30,7 +30,7 @@ Press `?` in the program for this list.
 | Ctrl-R | The same, but also replace letters that aren't locked |
 | Enter, Esc, Ctrl-F during a fill | Keep it, stop or reject it, and find another or search for longer |
 | `=` and `>` | Score or add a word, and set the lowest score that's allowed |
-| Ctrl-O | Load a word list |
+| Ctrl-O | Load a word list. A leading `~/` is your home folder |
 | `'`, Ctrl-T, Ctrl-A | Write the entry's clue, the title and the author |
 | Ctrl-Z, Ctrl-Y | Undo and redo |
 | Ctrl-S, Ctrl-Q | Save and quit |

@@ -232,8 +232,16 @@ fn Files.source_of(self, path: Path) -> Source? {
   Source { name: name_below(@folder, path.display()) else full, path: full }
 }
 
-// Reads a word list whose name the setter has typed.
-pub fn Files.load_typed(self, name: Str) -> Loaded fails Problem { @load_file(name) }
+// Reads a word list whose name the setter has typed. No shell has seen it, to expand a ~/.
+pub fn Files.load_typed(self, name: Str) -> Loaded fails Problem {
+  below_home = name.strip_prefix("~/") else return @load_file(name)
+  home = Env.get("HOME") else ""
+  if home.is_empty() {
+    fail Problem { message: "HOME isn't set, so ~ has no meaning" }
+  }
+
+  @load_file("{home}/{below_home}")
+}
 
 // Reads a word list that the puzzle names.
 pub fn Files.load_remembered(self, name: ListName) -> Loaded fails Problem {

@@ -736,3 +736,14 @@ test "a rescued puzzle still names a missing list, from its own folder" with sce
     expect lists_in("rescued-puzzle-1.txt") == "a/w.txt"
   })
 }
+
+test "in Ctrl-O, a leading ~/ is the home folder" with scenarios {
+  scenarios.run(main, autostart: false, () => {
+    write_file("/home/ann/w.txt", six_words)
+    program = start("HOME=/home/ann --size 5")
+    press(program, "\x0f~/w.txt\r", "Loaded 6 words from ~/w.txt.")
+    press(program, save_key, "Saved")
+    expect lists_in("puzzle.txt") == "/home/ann/w.txt"
+    press(start("HOME= --size 5"), "\x0f~/w.txt\r", "HOME isn't set")
+  })
+}
