@@ -18,7 +18,7 @@ Press `?` in the program for this list.
 
 | Key | What it does |
 |-|-|
-| a to z, Backspace, Delete | Type and erase |
+| a to z, Backspace, Delete | Type and erase. Ctrl-H is Backspace too |
 | Arrows, Space, Tab, Shift-Tab | Move, turn across or down, and go to the next or previous entry |
 | `.` or `#` | Add or remove a block |
 | `%` | Mirror blocks by a half turn, left to right, or not at all |

@@ -114,7 +114,8 @@ fn edit_grid(edit app: App, key: Key, mods: Mods) -> Bool {
     (:char('t'), :ctrl) => prompts.ask(edit app, :title)
     (:char('a'), :ctrl) => prompts.ask(edit app, :author)
     (:char('o'), :ctrl) => prompts.ask(edit app, :word_list)
-    (:backspace, :plain) => app.change((edit editor) => editor.backspace())
+    // Some terminals send Ctrl-H for Backspace.
+    (:backspace, :plain) | (:char('h'), :ctrl) => app.change((edit editor) => editor.backspace())
     (:delete, :plain) => app.change((edit editor) => editor.erase())
     (:char('z'), :ctrl) => app.notice = if app.change((edit editor) => editor.undo()) {
       "Undone."

@@ -67,6 +67,12 @@ test "Backspace takes back what was typed, and Delete stays where it is" {
   expect bench.rows() == "O../..."
 }
 
+test "Ctrl-H erases as Backspace does" {
+  var bench = Bench(Grid(5, 5))
+  _ = bench.press("ab\x08")
+  expect bench.rows() == "A..../...../...../...../....."
+}
+
 test "the grid grows to fill the terminal" {
   var bench = Bench(Grid(3, 3), size: (100, 30))
   lines = bench.press("").lines().map(line => Text(line))
