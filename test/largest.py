@@ -6,6 +6,7 @@ import pty
 import random
 import re
 import select
+import shutil
 import signal
 import termios
 import time
@@ -44,13 +45,13 @@ class Screen:
 
 
 @contextlib.contextmanager
-def workbench(*arguments):
+def workbench(*arguments, lists=("--words", "words.txt")):
     """Starts the program on a terminal, and gives a function that types into it."""
     program = os.environ["PROGRAM"]
     pid, terminal = pty.fork()
     if pid == 0:
         termios.tcsetwinsize(0, (ROWS, COLUMNS))
-        os.execv(program, [program, "--words", "words.txt", *arguments])
+        os.execv(program, [program, *lists, *arguments])
 
     screen = Screen()
 
@@ -128,6 +129,23 @@ def test_largest_grid(words):
     assert all(entry in words for entry in entries)
 
 
+def test_reopening():
+    """The largest grid loads its list again, and doesn't wait on a pipe that nobody writes to."""
+    os.mkfifo("pipe")
+    with open("rooms.txt", "a") as file:
+        file.write("Word list: pipe\n")
+    shutil.copy("words.txt", "scores.txt")
+    with workbench("rooms.txt", "--scores", "scores.txt", lists=()) as press:
+        press("", "pipe couldn't be loaded")
+        press("", "Loaded 500,000 words from words.txt")
+        press("=\x15emu;7\r", "EMU scores 7")
+        press(SAVE, "Saved rooms.txt.")
+
+    with open("rooms.txt") as file:
+        assert file.read().endswith("Starter list: off\nWord list: words.txt\nWord list: pipe\n")
+
+
 words = write_words()
 test_stopping()
 test_largest_grid(words)
+test_reopening()
