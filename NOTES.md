@@ -3,6 +3,8 @@
 ## Open questions
 - **Does saving drop a remembered name that now leads to a pipe or a device?** One of those is never
   remembered, but a list that can't be loaded keeps its name. The name is kept, and is never opened.
+- **Should a puzzle remember its scores file too?** It doesn't. Opened from another folder, or
+  without its `--scores`, it takes the my-words.txt there, so a word scored 0 can be allowed again.
 
 ## Rules that must always hold
 1. A fill never changes a letter that I locked, its lock, a block, or anything outside what I marked.
