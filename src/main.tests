@@ -553,6 +553,9 @@ test "whatever chose the words, a saved or rescued puzzle opens with the same on
       option = if score is some(given) { "--min-score {given}" } else { "" }
       program = start("{puzzle} --size 2 {shlex.join(lists)} {option}")
       if kept is some(before) {
+        // A long notice leaves no room for the last suggestion, so a key clears it first.
+        program.type_text("[")
+        expect becomes_true(2s, () => not screen(program).contains("Loaded"))
         after = words_on_screen(program)
         expect after.min_score == (score else before.min_score)
         if lists.is_empty() {
