@@ -1,10 +1,8 @@
 # Notes
 
 ## Open questions
-- **Does saving drop a remembered name that now leads to a pipe or a device?** One of those is never
-  remembered, but a list that can't be loaded keeps its name. The name is kept, and is never opened.
-- **Should a puzzle remember its scores file too?** It doesn't. Opened from another folder, or
-  without its `--scores`, it takes the my-words.txt there, so a word scored 0 can be allowed again.
+- **What's the starting fill, if nothing is on offer and the squares don't hold a fill?** The panel
+  gives the figures of the first one that polishing finds.
 
 ## Rules that must always hold
 1. A fill never changes a letter that I locked, its lock, a block, or anything outside what I marked.
@@ -17,6 +15,9 @@
 7. Saving my scores never changes a saved puzzle.
 8. What I save opens again with the same lists, in the same order, and the same lowest score, unless
    my options say otherwise or I'm told what's missing.
+9. Polishing never offers me something worse than I had. If I'm told that a fill is the best,
+   there's no better one.
+10. Every rule of fills holds for a polished one.
 
 ## Other rules
 - A grid's sides are from 2 to 99, and can't be changed once it's saved.
@@ -27,7 +28,7 @@
 - A marked block is shown as marked, but isn't counted. If only blocks are marked, a fill has
   nothing to do.
 - There are two fill keys: one fills just the empty squares, and the other also replaces the marked
-  letters that aren't locked.
+  letters that aren't locked. Polishing takes the second one's squares, or during a fill, that fill's.
 - A fill writes only the marked squares. It leaves the entries that stick out of them so that
   allowed words can still complete them together.
 - A theme entry needn't be in a word list. An entry that a fill writes nothing in is the setter's
@@ -36,6 +37,17 @@
   mirror and the cursor aren't steps to undo, and the history ends with the session.
 - "Impossible" is about the entries through the squares to be filled, at their whole length. Trouble
   elsewhere doesn't count, though a fill tries for a while to leave the entries next door a word.
+- Of two fills, the better has fewer near repeats, and then the higher scores from the weakest up.
+  Only the entries that a fill writes in and completes are its own. An entry that the setter has
+  twice makes two near repeats.
+- Polishing starts from the better of the fill on offer and the setter's letters, which win a tie.
+  Each later offer is strictly better. If a fill that was passed over is better, it's offered at once.
+- The setter's letters are only a fill if the entries that stick out can be completed. If they might
+  be the one to beat, nothing is on offer until that's known.
+- Polishing gives no thought to the entries next door, so it can leave one of them without a word.
+- If the setter's letters are the best, the fill ends by itself, and the marks stay.
+- Once a fill is being polished, Ctrl-F and Ctrl-R only search for longer, and don't find another.
+- While a remembered list is missing, "Impossible", "the best" and "no other fill" all name it.
 - While a fill is being looked for or is on offer, the cursor moves but nothing can be edited or
   saved. Ctrl-C and Ctrl-Z act as Esc.
 - Only Enter, Esc and Ctrl-C end a prompt, and it has to be ended before saving or quitting. A
@@ -53,6 +65,8 @@
 - Lists are named from the folder that the puzzle is really in, if it's reached by a link. Links to
   a list are followed too, but one that leads out of the puzzle's folder keeps its own name. A list
   that's loaded twice, by any names, is named once, in its later place.
+- A remembered name that now leads to a pipe or a device is kept, and never opened.
+- The scores file is the setter's and not the puzzle's, so it isn't remembered.
 - A rescued puzzle names its lists from the working folder, where it's put.
 - A clue belongs to its answer, so it needs a complete entry. If the answer leaves the grid, its
   clue is saved under "Spare clues" in case it comes back. Repeated entries share a clue.
