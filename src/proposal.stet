@@ -4,6 +4,7 @@
 // The checks are plain on purpose, and share neither the search's index nor its reasoning.
 import ./grid { Grid, Letter }
 import ./lexicon { Lexicon }
+import ./quality { Entries, Quality }
 import ./slots { Slot }
 
 pub data Request {
@@ -57,6 +58,7 @@ pub spec fn Request.is_posed_by(self, cleared: Grid, open: [Size], words: Frozen
 pub type Proposal {
   pub readonly request: Request,
   pub readonly after: Grid,
+  pub readonly quality: Quality,
   solution: ProofOnly<List<Letter>>,
 }
   claim grid.has_same_locked_squares(@request.before.squares, @after.squares)
@@ -92,7 +94,9 @@ pub fn Proposal.checked(take request: Request, letters: [Letter]) -> Proposal? {
     after.write(at, letters[at]) catch _ { return none }
   }
 
-  Proposal { request, after, solution: proof_only(letters) }
+  entries = Entries.of(request.before.value, request.open)
+  rating = try Quality.of(after, entries, request.lexicon.value)
+  Proposal { request, after, quality: rating, solution: proof_only(letters) }
 }
 
 // Returns the score and the word of each complete entry that the fill wrote in, the lowest first.

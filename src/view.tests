@@ -297,6 +297,17 @@ test "other fills are offered until there are none, and the last can still be ke
   expect bench.rows() == "CAB/###"
 }
 
+test "the panel names a fill's near repeats, and gives its weakest score" {
+  var bench = Bench(grid_of("rats/####/...#"), "rat;90", size: (80, 24))
+  screen = bench.press(fill_key)
+  expect screen.contains("1 near repeat: RAT/RATS") and screen.contains("Weakest: 90 (1 entry)")
+
+  bench = Bench(grid_of("qz/.."), "ef;50 qe;50 zf;70", size: (80, 24))
+  screen_without = bench.press(fill_key)
+  expect screen_without.contains("No near repeats")
+    and screen_without.contains("Weakest: 50 (2 entries)")
+}
+
 test "a corner with no fill is called impossible" {
   var bench = Bench(grid_of("qz./###"), "cat")
   screen = bench.press(fill_key)
