@@ -211,14 +211,7 @@ fn impossible_notice(failed: Fill) -> Text {
     ""
   }
 
-  missing = failed.request.lexicon.sources.lists().filter(list => list.is_missing)
-  caveat = if missing.is_empty() {
-    ""
-  } else {
-    " without {missing.map(list => list.name).join(" and ")}, which couldn't be loaded"
-  }
-
-  "Impossible{caveat}: no allowed words fill that around {kept}.{cause}"
+  "Impossible{failed.caveat()}: no allowed words fill that around {kept}.{cause}"
 }
 
 pub fn App.keep_looking(edit self, now: Duration) {

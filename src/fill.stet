@@ -148,3 +148,10 @@ pub fn Fill.keep_looking(edit self, now: Duration) {
   @search.look_again()
   @status = :searching(now)
 }
+
+// Returns the words that follow a verdict if it was reached while a remembered list was missing.
+pub fn Fill.caveat(self) -> Text {
+  missing = @request.lexicon.sources.lists().filter(list => list.is_missing)
+  if missing.is_empty() { return "" }
+  " without {missing.map(list => list.name).join(" and ")}, which couldn't be loaded"
+}

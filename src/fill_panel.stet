@@ -33,7 +33,7 @@ fn status(current: Fill) {
       ui.label("{current.search.dead_ends.with_commas()} dead ends so far", style: muted)
     }
     :found => ui.text("Here's a fill.", style: heading)
-    :ruled_out => ui.text("There's no other fill.", style: heading)
+    :ruled_out => ui.text("There's no other fill{current.caveat()}.", style: heading)
     :out_of_time => {
       ui.text("Ran out of time.", style: heading)
       ui.text(

@@ -750,3 +750,33 @@ test "in Ctrl-O, a leading ~/ is the home folder" with scenarios {
     press(start("HOME= --size 5"), "\x0f~/w.txt\r", "HOME isn't set")
   })
 }
+
+const nine_words = "ab;40\nqa;90\nzb;90\ncd;50\nqc;50\nzd;50\nef;50\nqe;50\nzf;70\n"
+
+// Saves a 2 by 2 with QZ locked on top, and types these keys at its bottom left first.
+fn save_qz(words: Str, keys: Str = "") {
+  write_file("w.txt", words)
+  program = start("qz.txt --size 2 --no-starter --words w.txt")
+  press(program, "qz!\x1b[B\x1b[D{keys}{save_key}", "Saved")
+  quit(program)
+}
+
+test "while a list is missing, there's only no other fill without it" with scenarios {
+  scenarios.run(main, autostart: false, () => {
+    save_qz(nine_words)
+    write_file("qz.txt", "Word list: gone.txt\n{text_of("qz.txt")}")
+    program = start("qz.txt")
+    var offered = Set<Text>()
+    for _ in 0..3 {
+      program.type_text(fill_key)
+      expect becomes_true(2s, () => {
+        ["40 AB", "50 CD", "50 EF"].any(
+          entry => screen(program).contains(entry) and offered.add(entry)
+        )
+      })
+    }
+
+    press(program, fill_key, "There's no other fill without")
+    press(program, "", "gone.txt, which couldn't be")
+  })
+}
