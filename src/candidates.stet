@@ -355,6 +355,21 @@ pub fn Candidates.without(self, words: Shelf, id: Int) -> Candidates? {
   summarize(words, groups, @letters)
 }
 
+// Returns the members that have at least this score.
+pub fn Candidates.scoring(self, words: Shelf, floor: Int) -> Candidates {
+  var groups = List<Group>()
+  for group in @groups {
+    var bits = group.bits
+    for bit in bits_of(group.bits) {
+      if words.scores[group.index * group_size + bit] < floor { bits &= ~(u64(1) << bit) }
+    }
+
+    if bits != 0 { groups.push(Group { index: group.index, bits }) }
+  }
+
+  summarize(words, groups, @letters)
+}
+
 proof fn groups_are_counted(groups: [Group]) {
   require every group in groups { group.bits != 0 }
   claim size_of(groups) >= groups.size

@@ -49,7 +49,7 @@ fn figures(rating: Quality, repeat_rows: Size) {
     none => "It completes no entry"
   })
 
-  pairs = rating.near_repeats.map(pair => "{pair.shorter}/{pair.longer}")
+  pairs = rating.near_repeats.map(pair => "{pair.shorter.utf8_lossy()}/{pair.longer.utf8_lossy()}")
   if pairs.is_empty() { return ui.label("No near repeats") }
   ui.column(height: :at_most(repeat_rows), () => {
     ui.text("{pairs.size.with_noun("near repeat", "near repeats")}: {pairs.join(", ")}")

@@ -264,6 +264,14 @@ pub fn Network.restrict(edit self, at: Size, letters: LetterSet) fails Conflict 
   @settle()
 }
 
+// From now on, this slot needs a word with at least this score. It has to be included.
+pub fn Network.require_score(edit self, slot: Size, floor: Score) fails Conflict {
+  @effort += @included(slot).count
+  @set_words(slot, Frozen.of(@included(slot).scoring(@shelf(slot), floor)))
+  @pending.push_unique(slot)
+  @settle()
+}
+
 // Revises slots until all agree. Those with the fewest words go first, since they're the quickest
 // and say the most.
 fn Network.settle(edit self) {

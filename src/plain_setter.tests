@@ -39,6 +39,56 @@ pub fn Paper.can_complete(self, waiting: [List<Int>], allowed: [Text]) -> Bool {
   @can_place(waiting.map(entry => Gap { entry, words: unused.filter(word => @fits(entry, word)) }))
 }
 
+// The number of near repeats, and the scores of a fill's own entries from the weakest up.
+pub data Merit { repeats: Int, scores: List<Int> }
+
+pub fn Merit.beats(self, other: Merit) -> Bool {
+  if @repeats != other.repeats { @repeats < other.repeats } else { @scores > other.scores }
+}
+
+// Judges a grid whose `open` squares have been filled with listed words.
+pub fn Paper.merit(self, open: [Int], scores: Map<Text, Int>) -> Merit {
+  whole = @entries().filter(entry => not @pattern(entry).has('.'))
+  own = whole.filter(entry => entry.any(at => open.has(at)))
+  var repeats = 0
+  for shorter in whole {
+    stem = @pattern(shorter)
+    if stem.size < 3 { continue }
+    var forms: List<Text> = ["{stem}S", "{stem}ES", "{stem}ED", "{stem}ING"]
+    if stem.ends_with("E") { forms.push("{stem}D") }
+    repeats += whole.count(
+      longer => forms.has(@pattern(longer)) and (own.has(shorter) or own.has(longer))
+    )
+  }
+
+  Merit { repeats, scores: own.map(entry => scores[@pattern(entry)]).sorted() }
+}
+
+// Returns the merit of the best fill of `open`, by trying them all, or none if there's no fill.
+pub fn Paper.best_merit(self, open: [Int], scores: Map<Text, Int>) -> Merit? {
+  var cleared = copy self, best: Merit? = none
+  for at in open { cleared.squares[at] = '.' }
+  waiting = @entries().filter(entry => entry.any(at => open.has(at)))
+  used = @entries().filter(entry => not waiting.has(entry)).map(entry => @pattern(entry))
+  for solved in cleared.completions(waiting, scores.keys().filter(word => not used.has(word))) {
+    var filled = copy self
+    for at in open { filled.squares[at] = solved.squares[at] }
+    merit = filled.merit(open, scores)
+    if not (best is some(leader) and leader.beats(merit)) { best = merit }
+  }
+
+  best
+}
+
+fn Paper.completions(self, waiting: [List<Int>], unused: [Text]) -> List<Paper> {
+  entry = waiting.first() else return [self]
+  unused.filter(word => @fits(entry, word)).flat_map(word => {
+    var written = copy self
+    for position, at in entry { written.squares[at] = word[position] }
+    written.completions(waiting[1..], unused.filter(other => other != word))
+  })
+}
+
 // An entry that needs a word, and those that match it.
 data Gap { entry: List<Int>, words: List<Text> }
 

@@ -24,7 +24,7 @@ pub fn Entries.of(before: Grid, open: [Size]) -> Entries {
   Entries { own, others }
 }
 
-pub data NearRepeat { shorter: Text, longer: Text }
+pub data NearRepeat { shorter: List<u8>, longer: List<u8> }
 
 pub data Quality {
   near_repeats: List<NearRepeat>,
@@ -34,7 +34,7 @@ pub data Quality {
 
 // Returns none unless each of the fill's own entries is an allowed word.
 pub fn Quality.of(after: Grid, entries: Entries, words: Lexicon) -> Quality? {
-  own = entries.own.map(slot => slot.pattern(after))
+  own = entries.own.map(slot => slot.pattern(after).into_bytes())
   var scores = List<Score>()
   for word in own {
     score = try words.score(word)
@@ -43,16 +43,20 @@ pub fn Quality.of(after: Grid, entries: Entries, words: Lexicon) -> Quality? {
   }
 
   Quality {
-    near_repeats: near_repeats(own + entries.others.map(slot => slot.pattern(after)), own.size),
+    near_repeats: near_repeats(own, entries.others.map(slot => slot.pattern(after).into_bytes())),
     at_most: List.filled_by(max_score + 1, level => scores.count(score => score <= level)),
   }
 }
 
-// Returns the pairs that have at least one of the first `own` words.
-fn near_repeats(words: [Text], own: Size) -> List<NearRepeat> {
+// Returns the pairs that have at least one of the `own` words.
+pub fn near_repeats(own: [List<u8>], others: [List<u8>]) -> List<NearRepeat> {
   var pairs = List<NearRepeat>()
-  for index, word in words[..own] {
-    for other in words[index + 1..] {
+  for word in own {
+    for other in own {
+      if has_ending(other, word) { pairs.push(NearRepeat { shorter: word, longer: other }) }
+    }
+
+    for other in others {
       if has_ending(other, word) { pairs.push(NearRepeat { shorter: word, longer: other }) }
       if has_ending(word, other) { pairs.push(NearRepeat { shorter: other, longer: word }) }
     }

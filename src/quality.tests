@@ -8,7 +8,7 @@ fn quality_of(picture: Str, open: [Size], words: Str) -> Quality? {
 // The fill writes in the top row.
 fn pairs_in(picture: Str, words: Str) -> List<Text> {
   found = quality_of(picture, [0], words) else panic("its entries are allowed")
-  found.near_repeats.map(pair => "{pair.shorter} {pair.longer}")
+  found.near_repeats.map(pair => "{pair.shorter.utf8_lossy()} {pair.longer.utf8_lossy()}")
 }
 
 test has_ending {
@@ -50,7 +50,7 @@ test "only the entries that a fill writes in and completes have their scores cou
 
 fn rated(repeats: Size, scores: [Score]) -> Quality {
   Quality {
-    near_repeats: List.filled(repeats, NearRepeat { shorter: "RAT", longer: "RATS" }),
+    near_repeats: List.filled(repeats, NearRepeat { shorter: [], longer: [] }),
     at_most: List.filled_by(101, level => scores.count(score => score <= level)),
   }
 }

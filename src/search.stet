@@ -6,11 +6,13 @@
 part coverage
 
 import random
+import ./bar { Bar }
 import ./candidates
 import ./grid { Grid, Letter }
 import ./lexicon { Lexicon }
 import ./network { Checkpoint, Conflict, Network, Plan }
 import ./proposal { Request }
+import ./quality { Entries, Quality }
 import ./shelf { alphabet_size }
 import ./slots { Slot }
 
@@ -18,7 +20,8 @@ pub type Progress =
   | searching
   // A letter for each of the open squares, in their order.
   | found(List<Letter>)
-  // Everything has been ruled out, apart from the answers that were already found.
+  // Everything has been ruled out, apart from the answers that were already found, and any that
+  // wouldn't beat the bar.
   | exhausted
 
 // A letter that's being tried, and how to take it back.
@@ -60,6 +63,8 @@ pub type Search {
   run_length: Int = first_run,
   restart_at: Int = first_run,
   earlier_answers: List<List<Letter>> = [],
+  // Only a search that polishes has this.
+  bar: Bar?,
   rng: random.Rng,
 }
   claim @has_ordered_checkpoints()
@@ -70,8 +75,15 @@ pub type Search {
     @network.has_setting_of((old self).network) and @open == old @open
   }
 
-// Each of the `open` squares has to be empty, and in a slot.
-pub fn Search.new(start: Grid, take open: List<Size>, words: Frozen<Lexicon>, seed: u64) -> Search {
+// Each of the `open` squares has to be empty, and in a slot. A search that's given entries to judge
+// is one that polishes. It can be told to beat a fill, and it doesn't spare the neighbors.
+pub fn Search.new(
+  start: Grid,
+  take open: List<Size>,
+  words: Frozen<Lexicon>,
+  seed: u64,
+  judged: Entries? = none,
+) -> Search {
   claim result.progress is :searching and result.is_first()
   claim every request: Request {
     every letters: List<Letter> {
@@ -85,7 +97,12 @@ pub fn Search.new(start: Grid, take open: List<Size>, words: Frozen<Lexicon>, se
   needed = slots_through(network, open)
   squares = Set.of(needed.keys().flat_map(slot => network.slots[slot].squares))
   beyond = squares.difference(Set.of(open)).keys().filter(at => start.squares[at] is :empty)
-  neighbors = slots_through(network, beyond).difference(needed)
+  neighbors = if judged is none {
+    slots_through(network, beyond).difference(needed)
+  } else {
+    Set<Size>()
+  }
+
   prove every request: Request {
     every letters: List<Letter> {
       if request.is_posed_by(start, open, words) and request.is_solved_by(letters) {
@@ -111,6 +128,7 @@ pub fn Search.new(start: Grid, take open: List<Size>, words: Frozen<Lexicon>, se
     spares_neighbors: not neighbors.is_empty(),
     base: network.checkpoint(),
     conflicts: List.filled(network.slots.size, 1),
+    bar: judged.map(entries => Bar.new(entries, start, network)),
     rng: random.new(seed),
     network,
   }
@@ -137,18 +155,21 @@ pub fn Search.work(edit self, effort: Int) {
     if (old self).could_find(letters) { @could_find(letters) }
   }
 
-  var end = @network.effort + effort
-  while @progress is :searching and @network.effort < end {
+  var end = @effort() + effort
+  while @progress is :searching and @effort() < end {
     if not @needed.is_empty() {
       @include_needed()
     } else if not @neighbors.is_empty() {
       @include_neighbor()
-    } else {
+    } else if @meets_bar() {
       @guess()
       end -= @open.size  // Choosing a square is work too.
     }
   }
 }
+
+// The work done so far.
+pub fn Search.effort(self) -> Int { @network.effort + (@bar?.effort else 0) }
 
 fn Search.include_needed(edit self) {
   claim @keeps_plans_of(old self)
@@ -192,6 +213,28 @@ pub fn Search.look_again(edit self) {
   @earlier_answers.push(answer)
   @progress = :searching
   @restart()
+}
+
+// From now on, an answer has to be better than this. It mustn't be worse than the last one to beat.
+pub fn Search.raise_bar(edit self, take to_beat: Quality) {
+  edit bar = @bar else panic("the search is one that polishes")
+  bar.to_beat = to_beat
+  if @progress is :found(_) { @progress = :searching }
+}
+
+// Returns true if the bar has no objection to what still fits. Otherwise it rules something out.
+fn Search.meets_bar(edit self) -> Bool {
+  edit bar = @bar else return true
+  match bar.judge(@network) {
+    :no_objection => return true
+    :out_of_reach => @backtrack()
+    :needs_score(slot, floor) => @network.require_score(slot, floor) catch conflict {
+      @conflicts[conflict.slot] += 1
+      @backtrack()
+    }
+  }
+
+  false
 }
 
 fn Search.guess(edit self) {

@@ -1,5 +1,7 @@
 import ./drawn { grid_of, lexicon_of }
+import ./plain_setter { Merit }
 import ./slots { Slot }
+import ./small_puzzles { small_puzzle }
 import ./starter
 
 fn Search.finish(edit self) {
@@ -134,4 +136,42 @@ test "it gives up on neighbors that are hard to spare, and still finds the answe
   var search = Search.new(start, empty_squares(start).filter(at => at % 6 < 3), Frozen.of(words), 1)
   search.finish()
   expect search.progress is :found(_) and search.dead_ends > neighbor_patience
+}
+
+// Raises the bar to each answer in turn, and checks that each is better than the last, and that no
+// answer at all is better than the final one. Returns what the plain setter makes of them.
+fn climb(seed: u64) -> List<Merit> {
+  var rng = random.new(seed)
+  puzzle = small_puzzle(edit rng)
+  (paper, scores) = (puzzle.paper, puzzle.scores)
+  start = grid_of(paper.picture())
+  open = empty_squares(start).filter(_ => rng.chance(0.9))
+  words = lexicon_of(puzzle.words())
+  entries = Entries.of(start, open)
+  var search = Search.new(start, open, Frozen.of(words), seed, entries), merits = List<Merit>()
+  loop {
+    search.finish()
+    :found(letters) = search.progress else break
+    var filled = copy paper
+    for index, at in open { filled.squares[at] = letters[index] }
+    merit = filled.merit(open.map(at => Int(at)), scores)
+    expect merits.all(earlier => merit.beats(earlier))
+    merits.push(merit)
+    search.raise_bar(
+      Quality.of(grid_of(filled.picture()), entries, words) else panic("it's allowed")
+    )
+  }
+
+  expect merits.last() == paper.best_merit(open.map(at => Int(at)), scores)
+  merits
+}
+
+test "raising the bar to each answer ends at the best of them all" (seed: u64) { _ = climb(seed) }
+
+test "those climbs gain by losing near repeats and by scores, and some can't lose them all" {
+  set_time_limit(120s)
+  climbs = List.filled_by(600, seed => climb(u64(seed))).filter(merits => not merits.is_empty())
+  expect climbs.count(merits => merits.size > 2) > 20
+  expect climbs.count(merits => merits[0].repeats > merits[merits.size - 1].repeats) > 10
+  expect climbs.count(merits => merits[merits.size - 1].repeats > 0) > 5
 }
