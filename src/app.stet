@@ -218,6 +218,10 @@ pub fn App.keep_looking(edit self, now: Duration) {
   if edit @fill is some(current) { current.keep_looking(now) }
 }
 
+pub fn App.polish_fill(edit self, now: Duration) {
+  if edit @fill is some(current) { current.start_polishing(now) }
+}
+
 pub fn App.keep_fill(edit self) {
   claim match (old @fill)?.proposal {
     some(offered) => @editor.grid() == offered.after

@@ -1,9 +1,11 @@
-// One attempt to fill a region: a search with a time limit, and the last answer that it gave.
+// One attempt to fill a region: a search with a time limit, and the last answer that it gave. Once
+// it's being polished, the search only gives answers that are better than the last.
 //
 // Times are counted from the start of the session.
 import ./grid { Grid, Letter }
 import ./lexicon { Lexicon }
 import ./proposal { Proposal, Request }
+import ./quality { Entries, Quality }
 import ./search { Search }
 import ./slots { Slot }
 
@@ -14,8 +16,13 @@ pub type Status =
   | searching(started: Duration)
   | found
   | out_of_time
-  // There's no fill, or none but those that were already proposed.
+  // There's no fill, or none but those that were already proposed, or in polishing, none better.
   | ruled_out
+
+pub data Polish {
+  // How good the first fill to beat was.
+  start: Quality? = none,
+}
 
 pub type Fill {
   pub readonly status: Status,
@@ -23,6 +30,9 @@ pub type Fill {
   pub readonly request: Request,
   pub readonly proposal: Proposal? = none,
   pub readonly search: Search,
+  pub readonly polish: Polish? = none,
+  // The best fill that was passed over for another.
+  passed_over: Proposal? = none,
 }
   // Nothing is called impossible until the search has run out of things to try. A search that has
   // run out of time still has some.
@@ -98,6 +108,17 @@ pub fn Fill.start(
 
   open = open_squares(before.value, marked, scope)
   if open.is_empty() { return none }
+  request = Request { before, open, lexicon }
+  Fill { status: :searching(now), scope, search: search_for(request, now, none), request }
+}
+
+fn search_for(request: Request, now: Duration, judged: Entries?) -> Search {
+  claim result.progress is :searching and result.is_first()
+  claim every letters: List<Letter> {
+    if request.is_solved_by(letters) { result.could_find(letters) }
+  }
+
+  (before, open) = (request.before, request.open)
   var cleared = copy before.value
   for index, at in open {
     invariant every each, square in cleared.squares {
@@ -112,14 +133,10 @@ pub fn Fill.start(
   }
 
   // So whatever would solve the request is among the answers that the search is to look for.
-  prove Request { before, open, lexicon }.is_posed_by(cleared, open, lexicon)
-  Fill {
-    status: :searching(now),
-    scope,
-    // The time is the seed, so that asking again gives another fill.
-    search: Search.new(cleared, open, lexicon, u64.wrap(now.micros())),
-    request: Request { before, open, lexicon },
-  }
+  prove request.is_posed_by(cleared, open, request.lexicon)
+
+  // The time is the seed, so that asking again gives another fill.
+  Search.new(cleared, open, request.lexicon, u64.wrap(now.micros()), judged)
 }
 
 // Searches for about this much effort, if it's searching.
@@ -132,14 +149,48 @@ pub fn Fill.work(edit self, effort: Int, now: Duration, time_limit: Duration) {
   :searching(started) = @status else return
   @search.work(effort)
   match @search.progress {
-    :searching => if now - started >= time_limit { @status = :out_of_time }
+    :searching => {}
     :exhausted => @status = :ruled_out
-    :found(_) => {
+    :found(_) if @polish is none => {
       @status = :found
-      @proposal = Proposal.checked(@request, @search.solution())
-      if @proposal is none { panic("the search broke a rule of fills") }
+      @pass_over()
+      @proposal = @checked(@search.solution())
+    }
+    :found(_) => if not @offer_if_better(@checked(@search.solution())) {
+      panic("the search's fill didn't beat the bar")
     }
   }
+
+  if @status is :searching(_) and now - started >= time_limit { @status = :out_of_time }
+}
+
+fn Fill.checked(self, letters: [Letter]) -> Proposal {
+  Proposal.checked(@request, letters) else panic("the search broke a rule of fills")
+}
+
+fn Fill.pass_over(edit self) {
+  if @proposal is some(offered) and offered.beats(@passed_over) { @passed_over = offered }
+}
+
+// Starts to look for the best fill of the same squares, or carries on from where the time ran out.
+pub fn Fill.start_polishing(edit self, now: Duration) {
+  if @polish is not none { return @keep_looking(now) }
+
+  // The old search has ruled out the fills that it gave, and one of those may be the best.
+  @search = search_for(@request, now, Entries.of(@request.before.value, @request.open))
+  (@status, @polish) = (:searching(now), Polish {})
+  for rival in [@proposal.take(), @passed_over.take()] {
+    if rival is some(earlier) { _ = @offer_if_better(earlier) }
+  }
+}
+
+// Returns false if what's on offer is as good.
+fn Fill.offer_if_better(edit self, take rival: Proposal) -> Bool {
+  if not rival.beats(@proposal) { return false }
+  if edit @polish is some(polish) and polish.start is none { polish.start = rival.quality }
+  @search.raise_bar(rival.quality)
+  @proposal = rival
+  true
 }
 
 // Looks for another fill, or carries on from where the time ran out.

@@ -7,14 +7,18 @@ import ./quality { Quality }
 const heading = Style { bold: true }
 const muted = Style { dim: true }
 
-// The rows that everything but the names of the near repeats can need.
-const reserved_rows = 9
+// The panel has this many rows on an 80 by 24 terminal, when the puzzle has a title, an author and
+// marks. Whatever can grow is cut short, so that the figures fit in them.
+const fewest_rows = 12
 
 pub fn show(current: Fill) {
   ui.with_size((_, rows) => {
-    status(current)
-    if current.proposal is some(offered) {
-      figures(offered.quality, repeat_rows: max(rows - reserved_rows, 1))
+    spare = max(rows - fewest_rows, 0) / 3
+    ui.column(height: :at_most(5 + spare), () => status(current))
+    if current.proposal is some(offered) { figures(offered.quality, 3 + spare, Style {}) }
+    if current.polish?.start is some(start) {
+      ui.label("It started from", style: muted)
+      figures(start, 1 + spare, muted)
     }
 
     keys(current)
@@ -27,38 +31,54 @@ pub fn show(current: Fill) {
 }
 
 fn status(current: Fill) {
+  is_polishing = current.polish is not none
   match current.status {
     :searching(started) => {
-      ui.spinner(title: "Searching, {(ui.elapsed() - started).seconds()}s")
+      activity = if is_polishing { "Polishing" } else { "Searching" }
+      ui.spinner(title: "{activity}, {(ui.elapsed() - started).seconds()}s")
       ui.label("{current.search.dead_ends.with_commas()} dead ends so far", style: muted)
     }
     :found => ui.text("Here's a fill.", style: heading)
+    :ruled_out if is_polishing =>
+      ui.text("This is the best fill{current.caveat()}.", style: heading)
     :ruled_out => ui.text("There's no other fill{current.caveat()}.", style: heading)
     :out_of_time => {
       ui.text("Ran out of time.", style: heading)
-      ui.text(
-        if current.proposal is none { "A fill may still exist." } else { "There may be more." }
-      )
+      ui.text(match current.proposal {
+        none => "A fill may still exist."
+        some(_) if is_polishing => "A better fill may exist."
+        some(_) => "There may be more."
+      })
     }
   }
 }
 
-fn figures(rating: Quality, repeat_rows: Size) {
-  ui.label(match rating.weakest() {
+fn figures(rating: Quality, repeat_rows: Size, style: Style) {
+  weakest = match rating.weakest() {
     some((score, count)) => "Weakest: {score} ({count.with_noun("entry", "entries")})"
     none => "It completes no entry"
-  })
+  }
 
+  ui.label(weakest, style: style)
   pairs = rating.near_repeats.map(pair => "{pair.shorter.utf8_lossy()}/{pair.longer.utf8_lossy()}")
-  if pairs.is_empty() { return ui.label("No near repeats") }
+  if pairs.is_empty() { return ui.label("No near repeats", style: style) }
   ui.column(height: :at_most(repeat_rows), () => {
-    ui.text("{pairs.size.with_noun("near repeat", "near repeats")}: {pairs.join(", ")}")
+    ui.text(
+      "{pairs.size.with_noun("near repeat", "near repeats")}: {pairs.join(", ")}",
+      style: style,
+    )
   })
 }
 
 fn keys(current: Fill) {
   if current.proposal is not none { ui.label("Enter  keep it") }
   if current.status is :found { ui.label("^F     find another") }
-  if current.status is :out_of_time { ui.label("^F     search for longer") }
+  if current.status is :out_of_time {
+    ui.label(
+      if current.polish is none { "^F     search for longer" } else { "^P ^F  search for longer" }
+    )
+  }
+
+  if current.polish is none { ui.label("^P     polish") }
   ui.label(if current.proposal is none { "Esc    stop" } else { "Esc    reject it" })
 }

@@ -40,6 +40,7 @@ const right_topics = [
       ("Esc", "clear marks, or stop"),
       ("^F", "fill marked empty squares"),
       ("^R", "also replace unlocked ones"),
+      ("^P", "polish: find the best fill"),
       ("", "With no marks, the whole grid"),
     ],
   },

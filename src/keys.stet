@@ -83,6 +83,7 @@ fn steer_fill(edit app: App, key: Key, mods: Mods) {
     (:enter, :plain) => app.keep_fill()
     (:escape, :plain) | (:char('z' | 'c'), :ctrl) => app.drop_fill()
     (:char('f' | 'r'), :ctrl) => app.keep_looking(ui.elapsed())
+    (:char('p'), :ctrl) => app.polish_fill(ui.elapsed())
     else => app.notice = "Finish with this fill first."
   }
 }
@@ -108,6 +109,10 @@ fn edit_grid(edit app: App, key: Key, mods: Mods) -> Bool {
     (:escape, :plain) => app.clear_marks()
     (:char('f'), :ctrl) => app.start_fill(:empty_squares, ui.elapsed())
     (:char('r'), :ctrl) => app.start_fill(:unlocked_squares, ui.elapsed())
+    (:char('p'), :ctrl) => {
+      app.start_fill(:unlocked_squares, ui.elapsed())
+      app.polish_fill(ui.elapsed())
+    }
     (:char('='), :plain) => prompts.ask(edit app, :word_score)
     (:char('>'), :plain) => prompts.ask(edit app, :min_score)
     (:char('\'' | '"'), :plain) => prompts.ask_for_clue(edit app)

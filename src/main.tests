@@ -751,6 +751,7 @@ test "in Ctrl-O, a leading ~/ is the home folder" with scenarios {
   })
 }
 
+const polish_key = "\x10"
 const nine_words = "ab;40\nqa;90\nzb;90\ncd;50\nqc;50\nzd;50\nef;50\nqe;50\nzf;70\n"
 
 // Saves a 2 by 2 with QZ locked on top, and types these keys at its bottom left first.
@@ -761,11 +762,16 @@ fn save_qz(words: Str, keys: Str = "") {
   quit(program)
 }
 
-test "while a list is missing, there's only no other fill without it" with scenarios {
+test "while a list is missing, a fill is only the best, or the last, without it" with scenarios {
   scenarios.run(main, autostart: false, () => {
     save_qz(nine_words)
     write_file("qz.txt", "Word list: gone.txt\n{text_of("qz.txt")}")
     program = start("qz.txt")
+    press(program, polish_key, "This is the best fill without")
+    press(program, "", "gone.txt, which couldn't be")
+    press(program, "", "50 EF")
+    press(program, "\x1b", "rejected")
+
     var offered = Set<Text>()
     for _ in 0..3 {
       program.type_text(fill_key)

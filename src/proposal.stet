@@ -99,6 +99,11 @@ pub fn Proposal.checked(take request: Request, letters: [Letter]) -> Proposal? {
   Proposal { request, after, quality: rating, solution: proof_only(letters) }
 }
 
+// Any fill is better than none.
+pub fn Proposal.beats(self, other: Proposal?) -> Bool {
+  if other is some(rival) { @quality.is_better_than(rival.quality) } else { true }
+}
+
 // Returns the score and the word of each complete entry that the fill wrote in, the lowest first.
 pub fn Proposal.new_entries(self) -> List<(Int, Text)> {
   open = Set.of(@request.open)

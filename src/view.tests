@@ -597,3 +597,87 @@ test "those comparisons meet each verdict many times" {
   expect verdicts.count(verdict => verdict == :impossible) > 60
   expect verdicts.count(verdict => verdict == :filled) > 80 and verdicts.has(:nothing_to_fill)
 }
+
+const polish_key = "\x10"
+const nine_words = "ab;40 qa;90 zb;90 cd;50 qc;50 zd;50 ef;50 qe;50 zf;70"
+
+// Types the keys, and returns the screen once the search has ended.
+fn Bench.settle(edit self, typed: Str) -> Text {
+  var screen = @press(typed)
+  while @app.has_work() {
+    @session.advance(1ms)
+    screen = @press("")
+  }
+
+  screen
+}
+
+// Locks the top row.
+fn themed(picture: Str, words: Str) -> Bench {
+  var start = grid_of(picture)
+  _ = start.toggle_lock(0, :across) catch _ { panic("the top row has letters") }
+  Bench(start, words, size: (80, 24))
+}
+
+fn Bench.shown_rows(self) -> Text { picture_of(@app.shown_grid()) }
+
+test "polishing ends on the best fill, even one that was passed over" {
+  var bench = themed("qz/..", nine_words)
+  for _ in 0..each(0..=3) { expect bench.press(fill_key).contains("^P     polish") }
+  if each(false, true) { _ = bench.press(fill_key) }
+  screen = bench.settle(polish_key)
+  expect bench.shown_rows() == "QZ/EF" and screen.contains("This is the best fill.")
+  expect screen.contains("Weakest: 50 (2 entries)")
+}
+
+test "polishing a corner with no fill calls it impossible" {
+  var bench = themed("qz/..", nine_words)
+  expect bench.settle(">80\r{polish_key}").contains("Impossible") and bench.app.fill is none
+}
+
+test "a polished fill can be rejected, or kept as one change" {
+  var bench = themed("qz/cd", nine_words)
+  _ = bench.settle(polish_key)
+  expect bench.shown_rows() == "QZ/EF"
+  expect bench.press(escape).contains("rejected") and bench.shown_rows() == "QZ/CD"
+  _ = bench.settle(polish_key)
+  expect bench.press("\r").contains("kept") and bench.rows() == "QZ/EF"
+  _ = bench.press(undo)
+  expect bench.rows() == "QZ/CD"
+}
+
+test "during a fill, polishing keeps to that fill's squares" {
+  var bench = themed("qz/c.", nine_words)
+  expect bench.press(fill_key).contains("Here's a fill") and bench.shown_rows() == "QZ/CD"
+  expect bench.settle(polish_key).contains("the best fill") and bench.shown_rows() == "QZ/CD"
+  _ = bench.press(escape)
+  expect bench.settle(polish_key).contains("the best fill") and bench.shown_rows() == "QZ/EF"
+}
+
+test "a near repeat is worse than a weak entry, but is still allowed" {
+  var avoidable = themed("rats/####/...#", "rat;90 emu;30")
+  expect avoidable.settle(polish_key).contains("30 EMU")
+
+  var forced = themed("rats/####/...#", "rat;90")
+  expect forced.press(fill_key).contains("RAT/RATS")
+  expect forced.settle(polish_key).contains("the best fill")
+    and forced.shown_rows() == "RATS/####/RAT#"
+
+  var unrelated = themed("band/####/...#", "ban;90 emu;30")
+  screen = unrelated.settle(polish_key)
+  expect screen.contains("90 BAN") and screen.contains("No near repeats")
+}
+
+test "entries that stick out have to be completable, but their scores don't count" {
+  var bench = Bench(grid_of(".../.#."), "cat;90 emu;70 dog;50 do;60 go;60 eh;10 up;10")
+  expect bench.settle(";{polish_key}").contains("the best fill")
+  _ = bench.press("\r")
+  expect bench.rows() == "EMU/.#."
+}
+
+test "nor does trouble next door" {
+  // The bottom row needs an O, which only HAT leads to.
+  var bench = Bench(grid_of(".../.##/..#"), "cat;90 hat;10 cub hoo ox")
+  expect bench.press(";{fill_key}").contains("10 HAT")
+  expect bench.settle(polish_key).contains("the best fill") and bench.shown_rows() == "CAT/.##/..#"
+}
