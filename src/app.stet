@@ -193,6 +193,9 @@ fn App.advance_fill(edit self, now: Duration) {
   if current.status is :ruled_out and current.proposal is none {
     @notice = impossible_notice(current)
     @fill = none
+  } else if current.are_own_letters_best() {
+    @notice = "Your letters are the best fill{current.caveat()}. Nothing has changed."
+    @fill = none
   }
 }
 

@@ -22,6 +22,11 @@ pub type Status =
 pub data Polish {
   // How good the first fill to beat was.
   start: Quality? = none,
+  // The setter's letters are only a fill if the entries that stick out can be completed. Until this
+  // search has settled that, nothing is offered, since it might be worse than they are.
+  trial: Search?,
+  // The fills from before polishing began, which are held back during the trial.
+  waiting: List<Proposal>,
 }
 
 pub type Fill {
@@ -147,6 +152,11 @@ pub fn Fill.work(edit self, effort: Int, now: Duration, time_limit: Duration) {
   }
 
   :searching(started) = @status else return
+  if @is_trying_own_letters() { @try_own_letters(effort) } else { @advance_search(effort) }
+  if @status is :searching(_) and now - started >= time_limit { @status = :out_of_time }
+}
+
+fn Fill.advance_search(edit self, effort: Int) {
   @search.work(effort)
   match @search.progress {
     :searching => {}
@@ -160,8 +170,6 @@ pub fn Fill.work(edit self, effort: Int, now: Duration, time_limit: Duration) {
       panic("the search's fill didn't beat the bar")
     }
   }
-
-  if @status is :searching(_) and now - started >= time_limit { @status = :out_of_time }
 }
 
 fn Fill.checked(self, letters: [Letter]) -> Proposal {
@@ -176,12 +184,55 @@ fn Fill.pass_over(edit self) {
 pub fn Fill.start_polishing(edit self, now: Duration) {
   if @polish is not none { return @keep_looking(now) }
 
-  // The old search has ruled out the fills that it gave, and one of those may be the best.
-  @search = search_for(@request, now, Entries.of(@request.before.value, @request.open))
-  (@status, @polish) = (:searching(now), Polish {})
-  for rival in [@proposal.take(), @passed_over.take()] {
-    if rival is some(earlier) { _ = @offer_if_better(earlier) }
+  entries = Entries.of(@request.before.value, @request.open)
+  trial = @own_letters_trial(entries)
+  @polish = Polish {
+    trial,
+    waiting: [@proposal.take(), @passed_over.take()].filter_map(each => each),
   }
+
+  // The old search has ruled out the fills that it gave, and one of those may be the best.
+  @search = search_for(@request, now, entries)
+  @status = :searching(now)
+  if not @is_trying_own_letters() { @offer_waiting() }
+}
+
+// Returns none if the letters that are in the squares can't be the fill to beat.
+fn Fill.own_letters_trial(self, entries: Entries) -> Search? {
+  before = @request.before.value
+  if @request.open.any(at => before.squares[at] is :empty) { return none }
+  own = try Quality.of(before, entries, @request.lexicon.value)
+  if @proposal is some(offered) and offered.quality.is_better_than(own) { return none }
+  Search.new(before, @request.open, @request.lexicon, 0, Entries { own: [], others: [] })
+}
+
+pub fn Fill.is_trying_own_letters(self) -> Bool {
+  @polish is some(polish) and polish.trial is not none
+}
+
+fn Fill.try_own_letters(edit self, effort: Int) {
+  edit polish = @polish else return
+  edit trial = polish.trial else return
+  trial.work(effort)
+  if trial.progress is :searching { return }
+
+  // They go first, so that they win a tie.
+  if trial.progress is :found(_) and Proposal.checked(@request, trial.solution()) is some(own) {
+    polish.waiting.insert(0, own)
+  }
+
+  polish.trial = none
+  @offer_waiting()
+}
+
+fn Fill.offer_waiting(edit self) {
+  edit polish = @polish else return
+  for rival in take replace(edit polish.waiting, []) { _ = @offer_if_better(rival) }
+}
+
+// Returns whether polishing has ruled out every fill that's better than the setter's own letters.
+pub fn Fill.are_own_letters_best(self) -> Bool {
+  @polish is not none and @status is :ruled_out and @proposal?.after == @request.before.value
 }
 
 // Returns false if what's on offer is as good.

@@ -108,3 +108,29 @@ test "the starter list fills a full-size grid around a theme entry that it doesn
 test "it rules out theme entries that the starter list can't surround" {
   expect themed(each("wordsmiths", "pentameter")).status is :ruled_out
 }
+
+// Gives the fill the least work that it can do at a time, and returns each grid that it offers.
+fn Fill.offers(edit self) -> List<Text> {
+  var seen = List<Text>()
+  loop {
+    if @proposal is some(offered) { seen.push(picture_of(offered.after)) }
+    if @status is not :searching(_) { break }
+    @work(1, 0s, 1s)
+  }
+
+  seen.dedup()
+  seen
+}
+
+test "a worse fill isn't on offer while the setter's letters are still being checked" {
+  words = lexicon_of("cat;50 dog;10 emu;90 cow cub toe tea dry gnu eel urn")
+  var fill =
+    begin(grid_of("cat/.#./.#."), words, [0, 1, 2], :unlocked_squares) else panic("it starts")
+  while fill.offers().last() != "DOG/.#./.#." { fill.keep_looking(0s) }
+  fill.start_polishing(0s)
+  fill.work(1, 1s, 1s)
+  expect fill.status is :out_of_time and fill.proposal is none
+
+  fill.start_polishing(0s)
+  expect fill.offers() == ["EMU/.#./.#."] and fill.polish?.start?.weakest() == (50, 1)
+}

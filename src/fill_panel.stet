@@ -45,6 +45,8 @@ fn status(current: Fill) {
     :out_of_time => {
       ui.text("Ran out of time.", style: heading)
       ui.text(match current.proposal {
+        none if current.is_trying_own_letters() =>
+          "A better fill may exist. Your letters are still being checked."
         none => "A fill may still exist."
         some(_) if is_polishing => "A better fill may exist."
         some(_) => "There may be more."

@@ -786,3 +786,14 @@ test "while a list is missing, a fill is only the best, or the last, without it"
     press(program, "", "gone.txt, which couldn't be")
   })
 }
+
+test "if a saved puzzle's letters are the best, polishing leaves nothing to save" with scenarios {
+  letters = each("EF", "GH")
+  scenarios.run(main, autostart: false, () => {
+    save_qz("{nine_words}gh;50\nqg;70\nzh;50\n", keys: letters)
+    program = start("qz.txt")
+    press(program, polish_key, "Your letters are the best")
+    press(program, "\t\t\t\t\t", "│{letters} ")
+    quit(program)
+  })
+}

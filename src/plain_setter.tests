@@ -31,6 +31,12 @@ pub fn Paper.has_fill(self, open: [Int], allowed: [Text]) -> Bool {
   cleared.can_complete(@entries().filter(entry => entry.any(at => open.has(at))), allowed)
 }
 
+// Returns whether the letters that are in `open` already make a fill.
+pub fn Paper.is_fill(self, open: [Int], allowed: [Text]) -> Bool {
+  open.all(at => @squares[at] != '.')
+    and @can_complete(@entries().filter(entry => entry.any(at => open.has(at))), allowed)
+}
+
 // Returns whether these entries can all be given different words that fit their letters, and that
 // aren't in any other entry.
 pub fn Paper.can_complete(self, waiting: [List<Int>], allowed: [Text]) -> Bool {

@@ -75,8 +75,9 @@ pub type Search {
     @network.has_setting_of((old self).network) and @open == old @open
   }
 
-// Each of the `open` squares has to be empty, and in a slot. A search that's given entries to judge
-// is one that polishes. It can be told to beat a fill, and it doesn't spare the neighbors.
+// Each of the `open` squares has to be in a slot, and one that isn't empty keeps its letter. A
+// search that's given entries to judge is one that polishes. It can be told to beat a fill, and it
+// doesn't spare the neighbors.
 pub fn Search.new(
   start: Grid,
   take open: List<Size>,

@@ -4,9 +4,10 @@ import ./drawn { grid_of, lexicon_of, picture_of }
 import ./editor { Editor }
 import ./files { Files }
 import ./grid { Grid }
-import ./plain_setter { Paper }
+import ./plain_setter { Merit, Paper }
 import ./sheet
 import ./slots
+import ./small_puzzles { small_puzzle }
 import ./starter
 import ./writing { Writing }
 
@@ -680,4 +681,114 @@ test "nor does trouble next door" {
   var bench = Bench(grid_of(".../.##/..#"), "cat;90 hat;10 cub hoo ox")
   expect bench.press(";{fill_key}").contains("10 HAT")
   expect bench.settle(polish_key).contains("the best fill") and bench.shown_rows() == "CAT/.##/..#"
+}
+
+const twelve_words = "{nine_words} gh;50 qg;70 zh;50"
+
+test "the setter's letters win a tie, even with a fill that's on offer" {
+  letters = each("EF", "GH")
+  var bench = themed("qz/{letters}", twelve_words)
+  for _ in 0..each(0..=5) { _ = bench.press(refill_key) }
+  expect bench.settle(polish_key).contains("Your letters are the best fill.")
+  expect bench.app.fill is none and bench.rows() == "QZ/{letters}"
+  expect bench.press(undo).contains("Nothing to undo")
+}
+
+test "the panel gives the figures of the better of the setter's letters and the fill on offer" {
+  var bench = themed("qz/ab", nine_words)
+  screen = bench.settle(polish_key)
+  expect screen.cut_text("It started from") is (now, some(before))
+    and now.contains("Weakest: 50 (2 entries)")
+    and before.contains("Weakest: 40 (1 entry)")
+
+  var refilled = themed("qz/cd", nine_words)
+  while refilled.shown_rows() != "QZ/AB" { _ = refilled.press(refill_key) }
+  expect refilled.settle(polish_key).contains("Weakest: 50 (3 entries)")
+}
+
+test "letters that aren't an allowed fill aren't the one to beat" {
+  // They're unlisted or banned, or repeat an entry, or leave 1 Down with no word.
+  picture = each("qzx/.##/###/dog", "cow/.##/###/dog", "dog/.##/###/dog", "cat/.##/###/dog")
+  var bench = Bench(grid_of(picture), "cat;90 cow;0 dog;90 emu;10 do eh qi")
+  expect bench.settle(";{polish_key}").contains("This is the best fill.")
+  expect bench.shown_rows() == "EMU/.##/###/DOG"
+}
+
+// Polishes a random puzzle by the keys, and checks each offer and the verdict against the plain
+// setter. Returns the words of that verdict.
+fn compare_polish_with_plain_setter(seed: u64) -> Text {
+  var rng = random.new(seed)
+  puzzle = small_puzzle(edit rng)
+  var bench = Bench(grid_of(puzzle.paper.picture()), puzzle.words(), size: (90, 16))
+  locked = bench.lock_some(edit rng, puzzle.paper)
+  if rng.chance(0.5) and bench.settle(fill_key).contains("Here's a fill") { _ = bench.press("\r") }
+
+  paper = paper_of(bench.app.editor.grid())
+  marked = bench.mark_some(edit rng, paper)
+  first_key = [fill_key, refill_key, ""][rng.below(3)]
+  for _ in 0..rng.between(1, 4) { _ = bench.settle(first_key) }
+  replaces = first_key != fill_key or bench.app.fill is none
+  open = Set.of(paper.entries().flat_map(entry => entry)).keys().filter(at => {
+    marked.has(at) and (paper.squares[at] == '.' or (replaces and not locked.has(at)))
+  })
+
+  best = paper.best_merit(open, puzzle.scores)
+  own = if paper.is_fill(open, puzzle.scores.keys()) {
+    some(paper.merit(open, puzzle.scores))
+  } else {
+    none
+  }
+
+  var had = List<Merit>(), shown: Paper? = none
+  if own is some(merit) { had.push(merit) }
+  if bench.app.fill?.proposal is some(offered) {
+    shown = paper_of(offered.after)
+    had.push(paper_of(offered.after).merit(open, puzzle.scores))
+  }
+
+  before = copy bench.app.editor.document
+  var screen = bench.press(polish_key)
+  loop {
+    if bench.app.fill?.proposal is some(offered) {
+      filled = paper_of(offered.after)
+      merit = filled.merit(open, puzzle.scores)
+      expect filled.is_fill(open, puzzle.scores.keys())
+      expect every at, byte in filled.squares { open.has(at) or byte == paper.squares[at] }
+      expect had.all(earlier => not earlier.beats(merit))
+      expect filled == shown or filled == paper or had.all(earlier => merit.beats(earlier))
+      shown = filled
+      had.push(merit)
+    }
+
+    if not screen.contains("Polishing") { break }
+    bench.session.advance(1ms)
+    screen = bench.press("")
+  }
+
+  expect bench.app.editor.document == before
+  verdict = match best {
+    _ if open.is_empty() => "no unlocked squares"
+    none => "Impossible"
+    some(_) if own == best => "Your letters are the best"
+    some(_) => "This is the best fill"
+  }
+
+  expect screen.contains(verdict) and (open.is_empty() or had.last() == best)
+  verdict
+}
+
+fn paper_of(drawn: Grid) -> Paper {
+  Paper { width: drawn.width, squares: drawn.rows().join("").into_bytes() }
+}
+
+test "polishing only gets better, and ends where trying every fill does" (seed: u64) {
+  _ = compare_polish_with_plain_setter(seed)
+}
+
+test "those polishes meet each verdict many times" {
+  set_time_limit(120s)
+  verdicts = List.filled_by(300, seed => compare_polish_with_plain_setter(u64(seed)))
+  for verdict in ["Impossible", "Your letters are the best", "This is the best fill"] {
+    expect verdicts.count(each => each == verdict) > 20
+  }
 }
