@@ -1,6 +1,7 @@
 // Lets tests write a grid or a word list as text.
 import ./grid { Grid, Letter }
 import ./lexicon { Lexicon }
+import ./plain_setter { Paper }
 import ./word_list
 
 // Reads rows such as "ca.#/....", where # is a block and a dot is an empty square.
@@ -16,6 +17,10 @@ pub fn grid_of(picture: Str) -> Grid {
 }
 
 pub fn picture_of(drawn: Grid) -> Text { drawn.rows().join("/") }
+
+pub fn paper_of(drawn: Grid) -> Paper {
+  Paper { width: drawn.width, squares: drawn.rows().join("").into_bytes() }
+}
 
 // Reads words such as "cat dog;60".
 pub fn lexicon_of(words: Str) -> Lexicon {

@@ -4,6 +4,7 @@
 // Times are counted from the start of the session.
 import ./grid { Grid, Letter }
 import ./lexicon { Lexicon }
+import ./patcher { Patcher }
 import ./proposal { Proposal, Request }
 import ./quality { Entries, Quality }
 import ./search { Search }
@@ -27,6 +28,7 @@ pub data Polish {
   trial: Search?,
   // The fills from before polishing began, which are held back during the trial.
   waiting: List<Proposal>,
+  patcher: Patcher,
 }
 
 pub type Fill {
@@ -152,7 +154,16 @@ pub fn Fill.work(edit self, effort: Int, now: Duration, time_limit: Duration) {
   }
 
   :searching(started) = @status else return
-  if @is_trying_own_letters() { @try_own_letters(effort) } else { @advance_search(effort) }
+  if @is_trying_own_letters() {
+    @try_own_letters(effort)
+  } else if @polish is not none and @proposal is not none {
+    // The patcher makes most of the gains in a large region, but only the search can end.
+    @advance_search(effort.ceil_div(3))
+    if @status is :searching(_) { @advance_patcher(effort * 2 / 3) }
+  } else {
+    @advance_search(effort)
+  }
+
   if @status is :searching(_) and now - started >= time_limit { @status = :out_of_time }
 }
 
@@ -166,10 +177,18 @@ fn Fill.advance_search(edit self, effort: Int) {
       @pass_over()
       @proposal = @checked(@search.solution())
     }
-    :found(_) => if not @offer_if_better(@checked(@search.solution())) {
-      panic("the search's fill didn't beat the bar")
-    }
+    :found(_) => @offer_improvement(@search.solution())
   }
+}
+
+fn Fill.advance_patcher(edit self, effort: Int) {
+  edit polish = @polish else return
+  best = @proposal else return
+  if polish.patcher.improve(best, effort) is some(letters) { @offer_improvement(letters) }
+}
+
+fn Fill.offer_improvement(edit self, letters: [Letter]) {
+  if not @offer_if_better(@checked(letters)) { panic("a polished fill is no better than the last") }
 }
 
 fn Fill.checked(self, letters: [Letter]) -> Proposal {
@@ -189,6 +208,7 @@ pub fn Fill.start_polishing(edit self, now: Duration) {
   @polish = Polish {
     trial,
     waiting: [@proposal.take(), @passed_over.take()].filter_map(each => each),
+    patcher: Patcher.new(@request.before.value, u64.wrap(now.micros())),
   }
 
   // The old search has ruled out the fills that it gave, and one of those may be the best.

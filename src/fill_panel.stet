@@ -2,6 +2,7 @@
 import extra/term_ui as ui
 import extra/tui { Style }
 import ./fill { Fill }
+import ./proposal { Proposal }
 import ./quality { Quality }
 
 const heading = Style { bold: true }
@@ -23,11 +24,15 @@ pub fn show(current: Fill) {
 
     keys(current)
 
-    offered = current.proposal else return
-    ui.separator()
-    ui.label("New entries, the weakest first", style: muted)
-    for (score, word) in offered.new_entries() { ui.label("{"{score}".pad_start(3)} {word}") }
+    // This only gets the rows that are left, or a long list would squeeze what's above it.
+    if current.proposal is some(offered) { ui.column(height: :fill, () => new_entries(offered)) }
   })
+}
+
+fn new_entries(offered: Proposal) {
+  ui.separator()
+  ui.label("New entries, the weakest first", style: muted)
+  for (score, word) in offered.new_entries() { ui.label("{"{score}".pad_start(3)} {word}") }
 }
 
 fn status(current: Fill) {

@@ -1,6 +1,6 @@
 // These tests press keys in a Session, which runs the view with no terminal.
 import random
-import ./drawn { grid_of, lexicon_of, picture_of }
+import ./drawn { grid_of, lexicon_of, paper_of, picture_of }
 import ./editor { Editor }
 import ./files { Files }
 import ./grid { Grid }
@@ -8,6 +8,7 @@ import ./plain_setter { Merit, Paper }
 import ./sheet
 import ./slots
 import ./small_puzzles { small_puzzle }
+import ./sources
 import ./starter
 import ./writing { Writing }
 
@@ -777,10 +778,6 @@ fn compare_polish_with_plain_setter(seed: u64) -> Text {
   verdict
 }
 
-fn paper_of(drawn: Grid) -> Paper {
-  Paper { width: drawn.width, squares: drawn.rows().join("").into_bytes() }
-}
-
 test "polishing only gets better, and ends where trying every fill does" (seed: u64) {
   _ = compare_polish_with_plain_setter(seed)
 }
@@ -791,4 +788,57 @@ test "those polishes meet each verdict many times" {
   for verdict in ["Impossible", "Your letters are the best", "This is the best fill"] {
     expect verdicts.count(each => each == verdict) > 20
   }
+}
+
+test "polishing that runs out of time keeps its offer, and can be given more" {
+  var bench =
+    Bench(Grid(5, 5), starter.words().map(scored => "{scored.word};{scored.score}").join(" "))
+  var screen = bench.press(polish_key)
+  while not screen.contains("keep it") {
+    bench.session.advance(1ms)
+    screen = bench.press("")
+  }
+
+  expect screen.contains("Polishing") and not screen.contains("best")
+  bench.session.advance(5s)
+  screen = bench.press("")
+  expect screen.contains("A better fill may exist") and not screen.contains("best")
+  expect screen.contains("^P ^F  search for longer")
+  had = bench.app.fill?.proposal else panic("it's still on offer")
+  dead_ends = bench.app.fill?.search.dead_ends else 0
+
+  expect bench.press(each(polish_key, fill_key)).contains("Polishing, 0s")
+  expect bench.app.fill is some(resumed)
+    and resumed.search.dead_ends > dead_ends
+    and not had.beats(resumed.proposal)
+  _ = bench.press("\r")
+  expect not bench.rows().has('.')
+    and bench.press(undo).contains("Undone")
+    and bench.app.editor.grid() == Grid(5, 5)
+}
+
+test "the figures stay in view on 80 by 24, however much else there is to show" {
+  // Each of the six stems makes a near repeat with the setter's entry below it.
+  stems = List.filled_by(6, at => "stem{Char(u8(at + 'a'))}")
+  rows = stems.map(stem => ".....#/######/{stem}s").join("/######/")
+  var words = lexicon_of(stems.join(" ") + " other;7")
+  for at in 0..each(0, 1, 9) {
+    words.load([], sources.Source { name: "lists/gone-{at}.txt", path: "/{at}", is_missing: true })
+  }
+
+  var bench = Bench(grid_of(rows), size: (80, 24))
+  bench.app = App.new(Editor.new(grid_of(rows), Writing {}, words), bench.app.files, 5s)
+  _ = bench.press("\x14Title\r\x01Author\r,{right.repeat(5)}{down.repeat(22)},")
+  first = bench.settle(fill_key)
+  expect first.contains(" near repeats: STEM")
+    and first.contains("Weakest: ")
+    and first.contains("Esc    reject")
+
+  screen = bench.settle(polish_key)
+  expect screen.contains("This is the best fill") and screen.contains("by Author")
+  expect screen.cut_text("It started from") is (now, some(before))
+    and now.contains("Weakest: 7 (1 entry)")
+    and now.contains("5 near repeats: STEM")
+    and before.contains("Weakest: ")
+    and before.contains(" near repeats:")
 }
