@@ -2,76 +2,19 @@
 """Runs the built program with half a million words, on a hard grid and on the largest."""
 import contextlib
 import os
-import pty
 import random
-import re
-import select
 import shutil
-import signal
-import termios
-import time
+import sys
 
-# The longest that a key may wait, even on a slow and busy machine.
-KEY_SECONDS = 5
-WORK_SECONDS = 50
-ROWS, COLUMNS = 40, 120
-FILL, SAVE, ESCAPE = "\x06", "\x13", "\x1b"
-
-
-class Screen:
-    """Enough of a terminal to follow the program, which only sends what has changed."""
-
-    END_OF_FRAME = b"\x1b[?2026l"
-
-    def __init__(self):
-        self.rows = [[" "] * COLUMNS for _ in range(ROWS)]
-        self.row, self.column, self.pending = 0, 0, b""
-
-    def push(self, output):
-        frames, _, self.pending = (self.pending + output).rpartition(self.END_OF_FRAME)
-        for codes, command, char in re.findall(r"\x1b\[([0-9;?]*)(.)|(.)", frames.decode()):
-            line = self.rows[self.row]
-            if command == "H":
-                self.row, self.column = (int(code) - 1 for code in (codes or "1;1").split(";"))
-            elif command == "K":
-                start = 0 if codes == "2" else self.column
-                line[start:] = " " * (COLUMNS - start)
-            elif char:
-                line[self.column : self.column + 1] = char
-                self.column += 1
-
-    def text(self):
-        return "\n".join("".join(line) for line in self.rows)
+sys.dont_write_bytecode = True
+from driver import ESCAPE, FILL, KEY_SECONDS, POLISH, SAVE, WORK_SECONDS, running
 
 
 @contextlib.contextmanager
 def workbench(*arguments, lists=("--words", "words.txt")):
-    """Starts the program on a terminal, and gives a function that types into it."""
-    program = os.environ["PROGRAM"]
-    pid, terminal = pty.fork()
-    if pid == 0:
-        termios.tcsetwinsize(0, (ROWS, COLUMNS))
-        os.execv(program, [program, *lists, *arguments])
-
-    screen = Screen()
-
-    def press(keys, expected, seconds=KEY_SECONDS):
-        start = time.monotonic()
-        os.write(terminal, keys.encode())
-        while expected not in screen.text():
-            left = start + seconds - time.monotonic()
-            assert left > 0, f"it didn't show {expected!r}, but:\n{screen.text()}"
-            if select.select([terminal], [], [], left)[0]:
-                screen.push(os.read(terminal, 1 << 16))
-        print(f"{time.monotonic() - start:6.2f} s  {expected}")
-
-    try:
+    with running(*lists, *arguments) as press:
         press("", "Loaded 500", WORK_SECONDS)
         yield press
-    finally:
-        os.kill(pid, signal.SIGKILL)
-        os.waitpid(pid, 0)
-        os.close(terminal)
 
 
 def write_words():
@@ -109,6 +52,8 @@ def test_stopping():
         press(FILL, "Searching")
         press(ESCAPE, "Stopped")
         press(FILL, "Ran out of time", 2 + KEY_SECONDS)
+        press(POLISH, "Polishing")
+        press(ESCAPE, "Stopped")
 
 
 def test_largest_grid(words):
@@ -120,13 +65,24 @@ def test_largest_grid(words):
         press(FILL, "keep it", WORK_SECONDS)
         press("\r", "kept")
         press(SAVE, "Saved")
+        first = saved_scores(words)
 
+        press(POLISH, "It started from")
+        press("", "Polishing, 5s", 5 + KEY_SECONDS)
+        press("\r", "kept")
+        press(SAVE, "Saved")
+        assert saved_scores(words) > first
+
+
+def saved_scores(words):
+    """Checks the saved fill, and returns its scores from the weakest up."""
     with open("rooms.txt") as file:
         rows = file.read().split("Solution:")[1].split()[:99]
     lines = rows + ["".join(column) for column in zip(*rows)]
     entries = [entry for line in lines for entry in line.split("#") if entry]
     assert rows[0][0] == "E" and len(set(entries)) == len(entries) == 3200
     assert all(entry in words for entry in entries)
+    return sorted(words[entry] for entry in entries)
 
 
 def test_reopening():

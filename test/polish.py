@@ -1,0 +1,98 @@
+#!/usr/bin/env python3
+"""Polishes two 15 by 15 grids with the starter list, within the usual time limit."""
+import re
+import sys
+from pathlib import Path
+
+sys.dont_write_bytecode = True
+from driver import KEY_SECONDS, POLISH, SAVE, running
+
+TIME_LIMIT = 20
+LEFT, DOWN, RIGHT = "\x1b[D", "\x1b[B", "\x1b[C"
+
+# The other rows are these turned round. The second grid has no fill without entries of score 25.
+EASY = """
+...#...##......
+.......#.......
+.......#.......
+......#....#...
+.....##...##...
+...##...#......
+#.......##.....
+###....#....###
+"""
+HARD = """
+.....#....#....
+..........#....
+..........#....
+...##...#.....#
+...#.......#...
+......##.......
+###......#.....
+....##...##....
+"""
+
+
+def draw(press, top_half):
+    """Types the blocks up to the middle square, and leaves the rest to the mirror."""
+    squares = "".join(top_half.split())[:113]
+    keys = ""
+    for at, square in enumerate(squares):
+        keys += "#" * (square == "#") + (DOWN + LEFT * 14 if at % 15 == 14 else RIGHT)
+    press(keys + SAVE, "Saved", TIME_LIMIT)
+
+
+def figures(screen):
+    """Returns whether the fill on offer has a near repeat, its weakest score and how many have it."""
+    offer = screen.split("It started from")[0]
+    score, count = re.search(r"Weakest: (\d+) \((\d+) entr", offer).groups()
+    return "No near repeats" not in offer, int(score), int(count)
+
+
+def kept_entries(press, name):
+    press("\r", "kept")
+    press(SAVE, "Saved")
+    with open(name) as file:
+        rows = file.read().split("Solution:")[1].split()[:15]
+    lines = rows + ["".join(column) for column in zip(*rows)]
+    entries = [entry for line in lines for entry in line.split("#") if entry]
+    assert all(entry.isalpha() for entry in entries) and len(set(entries)) == len(entries)
+    for entry in entries:
+        endings = ["S", "ES", "ED", "ING"] + ["D"] * entry.endswith("E")
+        assert not any(entry + ending in entries for ending in endings), entry
+    return entries
+
+
+def weak_words(below):
+    """Returns the words of the starter list that score less than this."""
+    weak, score = set(), None
+    for line in (Path(__file__).parent.parent / "src" / "starter.txt").read_text().splitlines():
+        if ":" in line:
+            score = int(line.split(":")[0])
+        elif score < below:
+            weak.update(line.upper().replace("-", "").split())
+    return weak
+
+
+def test_no_weak_entries():
+    with running("easy.txt") as press:
+        draw(press, EASY)
+        screen = press(POLISH, "It started from", TIME_LIMIT)
+        while figures(screen)[0] or figures(screen)[1] < 40:
+            assert "Ran out of time" not in screen, screen
+            screen = press("", "Weakest", unlike=screen)
+        assert not weak_words(40) & set(kept_entries(press, "easy.txt"))
+
+
+def test_few_weak_entries():
+    with running("hard.txt") as press:
+        draw(press, HARD)
+        screen = press(POLISH, "A better fill may exist", TIME_LIMIT + KEY_SECONDS)
+        has_repeat, score, count = figures(screen)
+        assert not has_repeat and score == 25 and count <= 10, screen
+        press(POLISH, "Polishing")
+        assert len(weak_words(40) & set(kept_entries(press, "hard.txt"))) <= count
+
+
+test_no_weak_entries()
+test_few_weak_entries()
