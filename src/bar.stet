@@ -3,7 +3,6 @@
 // It supposes that each entry will get the best word that it has left, and that no more near
 // repeats will turn up. If even that wouldn't be better, nothing would.
 import ./candidates { Candidates }
-import ./grid { Grid }
 import ./network { Network }
 import ./quality { Entries, Quality, max_score }
 import ./shelf { Shelf }
@@ -31,17 +30,20 @@ pub type Bar {
   ranges: List<Range?>,
 }
 
-// `start` is the network's grid, where each of the fill's own entries has an empty square.
-pub fn Bar.new(entries: Entries, start: Grid, network: Network) -> Bar {
+// Each of the fill's own entries has to have an empty square in the network's grid.
+pub fn Bar.new(entries: Entries, network: Network) -> Bar {
   Bar {
     own: entries.own.map(slot => network.slots.find(slot) else panic("it has an empty square")),
-    others: entries.others.map(slot => slot.pattern(start).into_bytes()),
+    others: entries.others,
     ranges: List.filled(entries.own.size, none),
   }
 }
 
 // Each of the fill's own entries has to be included in the network.
 pub fn Bar.judge(edit self, network: Network) -> Ruling {
+  claim @to_beat == old @to_beat
+  claim if @to_beat is none { result is :no_objection }
+
   if @to_beat is none { return :no_objection }
   repeats = @count_repeats(network)
   ranges = @update_ranges(network)

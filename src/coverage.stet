@@ -15,6 +15,13 @@ pub spec fn Search.has_given(self, letters: [Letter]) -> Bool {
 // It's still looking for its first answer, or is at it.
 pub spec fn Search.is_first(self) -> Bool { @earlier_answers.is_empty() }
 
+// It's not allowed to rule out these letters for their quality.
+pub spec fn Search.wants(self, _letters: [Letter]) -> Bool { @to_beat() is none }
+
+pub spec fn Search.to_beat(self) -> Quality? {
+  if @bar is some(bar) { bar.to_beat } else { none }
+}
+
 spec fn answer_in(letters: [Letter], open: [Size]) -> List<Letter> {
   open.map(at => letters.get(at) else 'A')
 }
@@ -51,14 +58,18 @@ spec fn Search.leads_to(self, plan: Plan) -> Bool {
 }
 
 spec fn Search.keeps_plans_of(self, earlier: Search) -> Bool {
-  @earlier_answers == earlier.earlier_answers and every plan: Plan {
-    if earlier.leads_to(plan) { @leads_to(plan) }
-  }
+  @earlier_answers == earlier.earlier_answers
+    and @to_beat() == earlier.to_beat()
+    and every plan: Plan {
+      if earlier.leads_to(plan) and earlier.wants(plan.letters) { @leads_to(plan) }
+    }
 }
 
-// No new answer agrees with all of the guesses.
+// No new answer that it wants agrees with all of the guesses.
 spec fn Search.is_at_dead_end(self) -> Bool {
-  every plan: Plan { not @network.allows(plan) or @has_given(plan.letters) }
+  every plan: Plan {
+    not @network.allows(plan) or @has_given(plan.letters) or not @wants(plan.letters)
+  }
 }
 
 // Gives each slot through an open square the id of the word that the letters spell there.

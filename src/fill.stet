@@ -45,14 +45,30 @@ pub type Fill {
   // run out of time still has some.
   claim (@status is :ruled_out) == (@search.progress is :exhausted)
   claim if @status is :out_of_time { @search.progress is :searching }
-  // The search has ruled out no solution, apart from the answers that it has already given.
+  // The search has ruled out no solution, apart from the answers that it has already given, and in
+  // polishing, those that are no better than what's on offer.
+  claim @search.to_beat() == if @polish is none { none } else { @proposal?.quality }
   claim every letters: List<Letter> {
-    if @request.is_solved_by(letters) { @search.has_given(letters) or @search.could_find(letters) }
+    if @request.is_solved_by(letters) and @search.wants(letters) {
+      @search.has_given(letters) or @search.could_find(letters)
+    }
   }
-  claim if @proposal is none { @search.is_first() and @search.progress is not :found(_) }
+  claim if @proposal is none or @polish is not none {
+    @search.is_first() and @search.progress is not :found(_)
+  }
   // What's on offer was checked against what was asked, and that never changes.
   claim if @proposal is some(offered) { identical(offered.request, @request) }
+  claim if @passed_over is some(earlier) { identical(earlier.request, @request) }
+  claim if @polish is some(polish) {
+    every earlier in polish.waiting { identical(earlier.request, @request) }
+  }
   claim every method { identical(@request, old @request) and @scope == old @scope }
+
+spec fn Fill.has_progress_of(self, earlier: Fill) -> Bool {
+  @status == earlier.status
+    and @search.progress == earlier.search.progress
+    and (@polish is none) == (earlier.polish is none)
+}
 
 // The square is in an entry, and has nothing that this kind of fill has to keep.
 pub spec fn is_fillable(start: Grid, scope: Scope, at: Size) -> Bool {
@@ -120,7 +136,7 @@ pub fn Fill.start(
 }
 
 fn search_for(request: Request, now: Duration, judged: Entries?) -> Search {
-  claim result.progress is :searching and result.is_first()
+  claim result.progress is :searching and result.is_first() and result.to_beat() is none
   claim every letters: List<Letter> {
     if request.is_solved_by(letters) { result.could_find(letters) }
   }
@@ -168,35 +184,46 @@ pub fn Fill.work(edit self, effort: Int, now: Duration, time_limit: Duration) {
 }
 
 fn Fill.advance_search(edit self, effort: Int) {
+  proved require @status is :searching(_)
+  claim if @search.progress is :searching { @status == old @status }
+  claim if @status is :searching(_) { @search.progress is :searching }
+
   @search.work(effort)
   match @search.progress {
     :searching => {}
     :exhausted => @status = :ruled_out
     :found(_) if @polish is none => {
       @status = :found
-      @pass_over()
-      @proposal = @checked(@search.solution())
+      if @proposal is some(offered) and offered.beats(@passed_over) { @passed_over = offered }
+      @proposal = checked(@request, @search.solution())
     }
-    :found(_) => @offer_improvement(@search.solution())
+    :found(_) => {
+      letters = @search.solution()
+      @search.resume()
+      @offer_improvement(letters)
+    }
   }
 }
 
 fn Fill.advance_patcher(edit self, effort: Int) {
+  claim @has_progress_of(old self)
+
   edit polish = @polish else return
   best = @proposal else return
   if polish.patcher.improve(best, effort) is some(letters) { @offer_improvement(letters) }
 }
 
 fn Fill.offer_improvement(edit self, letters: [Letter]) {
-  if not @offer_if_better(@checked(letters)) { panic("a polished fill is no better than the last") }
+  proved require @polish is not none
+  claim @has_progress_of(old self)
+
+  if not @offer_if_better(checked(@request, letters)) {
+    panic("a polished fill is no better than the last")
+  }
 }
 
-fn Fill.checked(self, letters: [Letter]) -> Proposal {
-  Proposal.checked(@request, letters) else panic("the search broke a rule of fills")
-}
-
-fn Fill.pass_over(edit self) {
-  if @proposal is some(offered) and offered.beats(@passed_over) { @passed_over = offered }
+fn checked(request: Request, letters: [Letter]) -> Proposal {
+  Proposal.checked(request, letters) else panic("the search broke a rule of fills")
 }
 
 // Starts to look for the best fill of the same squares, or carries on from where the time ran out.
@@ -231,6 +258,8 @@ pub fn Fill.is_trying_own_letters(self) -> Bool {
 }
 
 fn Fill.try_own_letters(edit self, effort: Int) {
+  claim @has_progress_of(old self)
+
   edit polish = @polish else return
   edit trial = polish.trial else return
   trial.work(effort)
@@ -246,6 +275,8 @@ fn Fill.try_own_letters(edit self, effort: Int) {
 }
 
 fn Fill.offer_waiting(edit self) {
+  claim @has_progress_of(old self)
+
   edit polish = @polish else return
   for rival in take replace(edit polish.waiting, []) { _ = @offer_if_better(rival) }
 }
@@ -257,6 +288,9 @@ pub fn Fill.are_own_letters_best(self) -> Bool {
 
 // Returns false if what's on offer is as good.
 fn Fill.offer_if_better(edit self, take rival: Proposal) -> Bool {
+  proved require @polish is not none and identical(rival.request, @request)
+  claim @has_progress_of(old self)
+
   if not rival.beats(@proposal) { return false }
   if edit @polish is some(polish) and polish.start is none { polish.start = rival.quality }
   @search.raise_bar(rival.quality)

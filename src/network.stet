@@ -266,6 +266,9 @@ pub fn Network.restrict(edit self, at: Size, letters: LetterSet) fails Conflict 
 
 // From now on, this slot needs a word with at least this score. It has to be included.
 pub fn Network.require_score(edit self, slot: Size, floor: Score) fails Conflict {
+  claim @follows(old self)
+  claim if fails { @allows_nothing() }
+
   @effort += @included(slot).count
   @set_words(slot, Frozen.of(@included(slot).scoring(@shelf(slot), floor)))
   @pending.push_unique(slot)

@@ -10,15 +10,20 @@ pub const max_score = 100
 pub data Entries {
   // Those that the fill writes in.
   own: List<Slot>,
-  others: List<Slot>,
+  // The words in the rest.
+  others: List<List<u8>>,
 }
 
 pub fn Entries.of(before: Grid, open: [Size]) -> Entries {
   written = Set.of(open)
-  var own = List<Slot>(), others = List<Slot>()
+  var own = List<Slot>(), others = List<List<u8>>()
   for slot in slots.of(before) {
     if slot.squares.any(at => before.squares[at] is :empty and not written.has(at)) { continue }
-    if slot.squares.any(at => written.has(at)) { own.push(slot) } else { others.push(slot) }
+    if slot.squares.any(at => written.has(at)) {
+      own.push(slot)
+    } else {
+      others.push(slot.pattern(before).into_bytes())
+    }
   }
 
   Entries { own, others }
@@ -43,7 +48,7 @@ pub fn Quality.of(after: Grid, entries: Entries, words: Lexicon) -> Quality? {
   }
 
   Quality {
-    near_repeats: near_repeats(own, entries.others.map(slot => slot.pattern(after).into_bytes())),
+    near_repeats: near_repeats(own, entries.others),
     at_most: List.filled_by(max_score + 1, level => scores.count(score => score <= level)),
   }
 }

@@ -85,7 +85,7 @@ pub fn Search.new(
   seed: u64,
   judged: Entries? = none,
 ) -> Search {
-  claim result.progress is :searching and result.is_first()
+  claim result.progress is :searching and result.is_first() and result.to_beat() is none
   claim every request: Request {
     every letters: List<Letter> {
       if request.is_posed_by(start, old open, words) and request.is_solved_by(letters) {
@@ -129,7 +129,7 @@ pub fn Search.new(
     spares_neighbors: not neighbors.is_empty(),
     base: network.checkpoint(),
     conflicts: List.filled(network.slots.size, 1),
-    bar: judged.map(entries => Bar.new(entries, start, network)),
+    bar: judged.map(entries => Bar.new(entries, network)),
     rng: random.new(seed),
     network,
   }
@@ -150,10 +150,10 @@ fn slots_through(network: Network, squares: [Size]) -> Set<Size> {
 
 // Works until it has an answer or knows that there's none, or has spent about this much effort.
 pub fn Search.work(edit self, effort: Int) {
-  claim @is_first() == (old self).is_first()
+  claim @is_first() == (old self).is_first() and @to_beat() == (old self).to_beat()
   claim every letters: List<Letter> { @has_given(letters) == (old self).has_given(letters) }
   claim every letters: List<Letter> {
-    if (old self).could_find(letters) { @could_find(letters) }
+    if (old self).could_find(letters) and (old self).wants(letters) { @could_find(letters) }
   }
 
   var end = @effort() + effort
@@ -202,8 +202,11 @@ pub fn Search.solution(self) -> List<Letter> {
 // After an answer, goes on to look for a different one.
 pub fn Search.look_again(edit self) {
   claim if old @progress is not :found(_) { identical(self, old self) }
+  claim @to_beat() == (old self).to_beat()
   claim every letters: List<Letter> {
-    if (old self).could_find(letters) and not @has_given(letters) { @could_find(letters) }
+    if (old self).could_find(letters) and @wants(letters) and not @has_given(letters) {
+      @could_find(letters)
+    }
   }
 
   claim every letters: List<Letter> {
@@ -220,11 +223,21 @@ pub fn Search.look_again(edit self) {
 pub fn Search.raise_bar(edit self, take to_beat: Quality) {
   edit bar = @bar else panic("the search is one that polishes")
   bar.to_beat = to_beat
+  @resume()
+}
+
+// After an answer, goes back to searching from there. It finds the same one unless the bar is
+// raised.
+pub fn Search.resume(edit self) {
   if @progress is :found(_) { @progress = :searching }
 }
 
 // Returns true if the bar has no objection to what still fits. Otherwise it rules something out.
 fn Search.meets_bar(edit self) -> Bool {
+  proved require @needed.is_empty() and @neighbors.is_empty()
+  claim @keeps_plans_of(old self)
+  claim if result { @needed.is_empty() and @neighbors.is_empty() }
+
   edit bar = @bar else return true
   match bar.judge(@network) {
     :no_objection => return true
@@ -312,7 +325,10 @@ fn Search.rule_out_last_guess(edit self) fails Conflict {
   wrong = @guesses.pop() else panic("there's a guess")
   @network.roll_back(wrong.before)
   prove every plan: Plan {
-    if (old self).leads_to(plan) and not @spares_neighbors and @network.allows(plan) {
+    if (old self).leads_to(plan)
+        and @wants(plan.letters)
+        and not @spares_neighbors
+        and @network.allows(plan) {
       plan.letters.get(wrong.at) != wrong.letter
     }
   }
