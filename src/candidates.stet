@@ -2,6 +2,7 @@
 // they're kept as bits, and tested 64 at a time against the shelf's index.
 import ./grid { Letter }
 import ./shelf { Shelf, alphabet_size, group_size }
+import ./word_list { Score }
 
 // Bit 0 is A, and bit 25 is Z.
 pub type LetterSet = u32
@@ -357,17 +358,70 @@ pub fn Candidates.without(self, words: Shelf, id: Int) -> Candidates? {
 
 // Returns the members that have at least this score.
 pub fn Candidates.scoring(self, words: Shelf, floor: Int) -> Candidates {
+  claim every id: Int {
+    if @has(words, id) and words.scores[id] >= floor { result.has(words, id) }
+  }
+
   var groups = List<Group>()
-  for group in @groups {
-    var bits = group.bits
-    for bit in bits_of(group.bits) {
-      if words.scores[group.index * group_size + bit] < floor { bits &= ~(u64(1) << bit) }
+  for at, group in @groups {
+    invariant every id in 0..words.scores.size {
+      if is_in(@groups[..at], id) and words.scores[id] >= floor { is_in(groups, id) }
     }
 
+    bits = bits_scoring(words, group, floor)
     if bits != 0 { groups.push(Group { index: group.index, bits }) }
   }
 
   summarize(words, groups, @letters)
+}
+
+fn bits_scoring(words: Shelf, group: Group, floor: Int) -> u64 {
+  claim every id in 0..words.scores.size {
+    if group.has(id) and words.scores[id] >= floor { has_bit(result, id % group_size) }
+  }
+
+  var bits = group.bits
+  for bit in bits_of(group.bits) {
+    invariant every id in 0..words.scores.size {
+      if group.has(id) and words.scores[id] >= floor { has_bit(bits, id % group_size) }
+    }
+
+    if words.scores[group.index * group_size + bit] < floor { bits &= ~(u64(1) << bit) }
+  }
+
+  bits
+}
+
+pub spec fn Candidates.has_none_above(self, words: Shelf, score: Int) -> Bool {
+  every id in 0..words.scores.size {
+    if is_in(@groups, id) { words.scores[id] <= score }
+  }
+}
+
+// Returns the lowest and the highest score in a set that isn't empty.
+pub fn Candidates.score_range(self, words: Shelf) -> (Score, Score) {
+  claim @has_none_above(words, result.1)
+
+  var lowest: Score = 100, highest: Score = 0
+  for at, group in @groups {
+    invariant every id in 0..words.scores.size {
+      if is_in(@groups[..at], id) { words.scores[id] <= highest }
+    }
+
+    spec earlier = highest
+    for bit in bits_of(group.bits) {
+      invariant highest >= earlier and every id in 0..words.scores.size {
+        if group.has(id) and not has_bit(_rest.left, id % group_size) {
+          words.scores[id] <= highest
+        }
+      }
+
+      score = words.scores[group.index * group_size + bit]
+      (lowest, highest) = (min(lowest, score), max(highest, score))
+    }
+  }
+
+  (lowest, highest)
 }
 
 proof fn groups_are_counted(groups: [Group]) {

@@ -16,11 +16,11 @@ pub spec fn Search.has_given(self, letters: [Letter]) -> Bool {
 pub spec fn Search.is_first(self) -> Bool { @earlier_answers.is_empty() }
 
 // It's not allowed to rule out these letters for their quality.
-pub spec fn Search.wants(self, _letters: [Letter]) -> Bool { @to_beat() is none }
-
-pub spec fn Search.to_beat(self) -> Quality? {
-  if @bar is some(bar) { bar.to_beat } else { none }
+pub spec fn Search.wants(self, letters: [Letter]) -> Bool {
+  if @goal() is some(goal) { goal.is_met_by(letters) } else { true }
 }
+
+pub spec fn Search.goal(self) -> Goal? { @bar?.goal }
 
 spec fn answer_in(letters: [Letter], open: [Size]) -> List<Letter> {
   open.map(at => letters.get(at) else 'A')
@@ -59,7 +59,7 @@ spec fn Search.leads_to(self, plan: Plan) -> Bool {
 
 spec fn Search.keeps_plans_of(self, earlier: Search) -> Bool {
   @earlier_answers == earlier.earlier_answers
-    and @to_beat() == earlier.to_beat()
+    and identical(@goal(), earlier.goal())
     and every plan: Plan {
       if earlier.leads_to(plan) and earlier.wants(plan.letters) { @leads_to(plan) }
     }

@@ -2,6 +2,7 @@
 // it's being polished, the search only gives answers that are better than the last.
 //
 // Times are counted from the start of the session.
+import ./bar { Goal }
 import ./grid { Grid, Letter }
 import ./lexicon { Lexicon }
 import ./patcher { Patcher }
@@ -47,7 +48,14 @@ pub type Fill {
   claim if @status is :out_of_time { @search.progress is :searching }
   // The search has ruled out no solution, apart from the answers that it has already given, and in
   // polishing, those that are no better than what's on offer.
-  claim @search.to_beat() == if @polish is none { none } else { @proposal?.quality }
+  claim identical(
+    @search.goal(),
+    @polish.map(_ => Goal {
+      entries: @request.entries(),
+      lexicon: @request.lexicon,
+      to_beat: @proposal?.quality,
+    }),
+  )
   claim every letters: List<Letter> {
     if @request.is_solved_by(letters) and @search.wants(letters) {
       @search.has_given(letters) or @search.could_find(letters)
@@ -62,7 +70,19 @@ pub type Fill {
   claim if @polish is some(polish) {
     every earlier in polish.waiting { identical(earlier.request, @request) }
   }
+  // Once polishing has a fill on offer, that only ever gives way to a better one.
+  claim every method { @is_no_worse_than(old self) }
   claim every method { identical(@request, old @request) and @scope == old @scope }
+
+spec fn Fill.is_no_worse_than(self, earlier: Fill) -> Bool {
+  if earlier.polish is not none and earlier.proposal is some(was) {
+    @polish is not none
+      and @proposal is some(offered)
+      and (identical(offered, was) or offered.quality.outranks(was.quality))
+  } else {
+    true
+  }
+}
 
 spec fn Fill.has_progress_of(self, earlier: Fill) -> Bool {
   @status == earlier.status
@@ -136,7 +156,8 @@ pub fn Fill.start(
 }
 
 fn search_for(request: Request, now: Duration, judged: Entries?) -> Search {
-  claim result.progress is :searching and result.is_first() and result.to_beat() is none
+  claim result.progress is :searching and result.is_first()
+  claim identical(result.goal(), judged.map(entries => Goal { entries, lexicon: request.lexicon }))
   claim every letters: List<Letter> {
     if request.is_solved_by(letters) { result.could_find(letters) }
   }
@@ -230,7 +251,7 @@ fn checked(request: Request, letters: [Letter]) -> Proposal {
 pub fn Fill.start_polishing(edit self, now: Duration) {
   if @polish is not none { return @keep_looking(now) }
 
-  entries = Entries.of(@request.before.value, @request.open)
+  entries = @request.entries()
   trial = @own_letters_trial(entries)
   @polish = Polish {
     trial,
@@ -281,9 +302,20 @@ fn Fill.offer_waiting(edit self) {
   for rival in take replace(edit polish.waiting, []) { _ = @offer_if_better(rival) }
 }
 
-// Returns whether polishing has ruled out every fill that's better than the setter's own letters.
+// The setter is only told that a fill is the best if this is true.
+pub fn Fill.has_best(self) -> Bool {
+  claim if result {
+    @proposal is some(best) and every letters: List<Letter> {
+      not (@request.is_solved_by(letters)
+        and best.quality.is_beaten_by(letters, @request.entries(), @request.lexicon.value))
+    }
+  }
+
+  @polish is not none and @status is :ruled_out and @proposal is not none
+}
+
 pub fn Fill.are_own_letters_best(self) -> Bool {
-  @polish is not none and @status is :ruled_out and @proposal?.after == @request.before.value
+  @has_best() and @proposal?.after == @request.before.value
 }
 
 // Returns false if what's on offer is as good.
@@ -293,6 +325,21 @@ fn Fill.offer_if_better(edit self, take rival: Proposal) -> Bool {
 
   if not rival.beats(@proposal) { return false }
   if edit @polish is some(polish) and polish.start is none { polish.start = rival.quality }
+  prove every letters: List<Letter> {
+    if @proposal is some(offered)
+        and rival.quality.is_beaten_by(letters, @request.entries(), @request.lexicon.value) {
+      offered.quality.is_beaten_by(letters, @request.entries(), @request.lexicon.value)
+    }
+  } by {
+    quality.beats_worse(
+      rival.quality,
+      @proposal?.quality else rival.quality,
+      letters,
+      @request.entries(),
+      @request.lexicon.value,
+    )
+  }
+
   @search.raise_bar(rival.quality)
   @proposal = rival
   true

@@ -75,6 +75,32 @@ pub spec fn Lexicon.is_allowed(self, word: [u8]) -> Bool {
   any id: Int { @allows_at(id, word) }
 }
 
+// The score that claims go by. It doesn't rely on a shelf having each word only once.
+pub spec fn Lexicon.score_of(self, word: [u8]) -> Int {
+  opaque
+
+  claim result >= 0
+  claim every id: Int {
+    if @shelves.get(word.size) is some(words) and words.value.has_at(id, word) {
+      result <= words.scores[id]
+    }
+  }
+
+  words = @shelves.get(word.size) else return 0
+  lowest_score(words.value, word, words.scores.size)
+}
+
+// Returns the word's lowest score among the shelf's first `count`, or 100 if it isn't one of them.
+spec fn lowest_score(words: Shelf, word: [u8], count: Int) -> Int {
+  claim result >= 0 and every id in 0..count {
+    if words.has_at(id, word) { result <= words.scores[id] }
+  }
+
+  if count <= 0 { return 100 }
+  earlier = lowest_score(words, word, count - 1)
+  if words.has_at(count - 1, word) { min(earlier, words.scores[count - 1]) } else { earlier }
+}
+
 pub fn Lexicon.allows(self, word: [u8]) -> Bool {
   claim if result { @is_allowed(word) }
 

@@ -172,6 +172,27 @@ pub fn Network.included(self, slot: Size) -> read Frozen<Candidates> {
   @words[slot] else panic("the slot is included")
 }
 
+// Returns the one word that still fits a slot, which has to be included, or no letters if more do.
+pub fn Network.only_word(self, slot: Size) -> List<u8> {
+  claim every plan: Plan {
+    if @allows(plan) {
+      result.is_empty() or result == @slots.value.get(slot)?.word_in(plan.letters)
+    }
+  }
+
+  id = @included(slot).single() else return []
+  word = @shelf(slot).word(id)
+  prove every plan: Plan {
+    if @allows(plan) {
+      plan.id(slot) == id and word == @slots[slot].word_in(plan.letters)
+    }
+  } by {
+    planned_word_fits(self, plan, slot)
+  }
+
+  copy word
+}
+
 // For each word that still fits a slot, calls `visit` with its letter in square `at`, and its
 // score.
 pub fn Network.each_word_at(self, slot: Size, at: Size, visit: fn(Letter, Score)) {
@@ -267,10 +288,21 @@ pub fn Network.restrict(edit self, at: Size, letters: LetterSet) fails Conflict 
 // From now on, this slot needs a word with at least this score. It has to be included.
 pub fn Network.require_score(edit self, slot: Size, floor: Score) fails Conflict {
   claim @follows(old self)
+  claim every plan: Plan {
+    if (old self).allows(plan) and (old self).has_score(plan, slot, floor) { @allows(plan) }
+  }
+
   claim if fails { @allows_nothing() }
 
+  fewer = @included(slot).scoring(@shelf(slot), floor)
+  prove every plan: Plan {
+    if @allows(plan) and @has_score(plan, slot, floor) { @has_word_in(plan, slot, fewer) }
+  } by {
+    planned_word_fits(self, plan, slot)
+  }
+
   @effort += @included(slot).count
-  @set_words(slot, Frozen.of(@included(slot).scoring(@shelf(slot), floor)))
+  @set_words(slot, Frozen.of(fewer))
   @pending.push_unique(slot)
   @settle()
 }

@@ -67,7 +67,7 @@ pub fn Patcher.improve(edit self, best: Proposal, effort: Int) -> List<Letter>? 
 // Returns the fill's own entries: those in a near repeat, and then the rest by their scores.
 fn Patcher.poorest_first(edit self, best: Proposal) -> List<Slot> {
   repeated = Set.of(best.quality.near_repeats.flat_map(pair => [pair.shorter, pair.longer]))
-  var rated = Entries.of(best.after, best.request.open).own.map(slot => {
+  var rated = best.request.entries().own.map(slot => {
     word = slot.pattern(best.after)
     score = best.request.lexicon.score(word) else panic("a fill's entries are allowed")
     (if repeated.has(word.bytes) { 0 } else { score }, slot)

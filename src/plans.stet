@@ -230,6 +230,28 @@ spec fn Network.has_word_in(self, plan: Plan, slot: Int, fitting: Candidates) ->
   @setting().has_word_in(plan, slot, fitting)
 }
 
+// The plan gives the slot one of these words, and its letters spell that word.
+pub spec fn Network.gives_word(self, plan: Plan, slot: Int, fitting: Candidates) -> Bool {
+  @slots.value.get(slot) is some(place)
+    and plan.id(slot) is some(id)
+    and @lexicon.shelves.get(place.squares.size) is some(words)
+    and fitting.has(words.value, id)
+    and words.value.has_at(id, place.word_in(plan.letters))
+}
+
+pub proof fn planned_word_fits(network: Network, plan: Plan, slot: Size) {
+  require network.allows(plan), slot < network.slots.size
+  claim if network.words.get(slot) is some(some(fitting)) {
+    network.gives_word(plan, slot, fitting.value)
+  }
+}
+
+// The word that the plan's letters spell in the slot has at least this score.
+pub spec fn Network.has_score(self, plan: Plan, slot: Int, floor: Int) -> Bool {
+  @slots.value.get(slot) is some(place)
+    and @lexicon.value.score_of(place.word_in(plan.letters)) >= floor
+}
+
 pub spec fn Network.has_setting_of(self, other: Network) -> Bool {
   identical(@setting(), other.setting())
 }

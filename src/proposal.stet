@@ -14,6 +14,8 @@ pub data Request {
   lexicon: Frozen<Lexicon>,
 }
 
+pub fn Request.entries(self) -> Entries { Entries.of(@before.value, @open) }
+
 pub spec fn Request.writes_in(self, slot: Slot) -> Bool {
   slots.is_entry(@before.value.shape(), slot) and any at in slot.squares { @open.has(at) }
 }
@@ -94,8 +96,7 @@ pub fn Proposal.checked(take request: Request, letters: [Letter]) -> Proposal? {
     after.write(at, letters[at]) catch _ { return none }
   }
 
-  entries = Entries.of(request.before.value, request.open)
-  rating = try Quality.of(after, entries, request.lexicon.value)
+  rating = try Quality.of(after, request.entries(), request.lexicon.value)
   Proposal { request, after, quality: rating, solution: proof_only(letters) }
 }
 

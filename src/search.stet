@@ -6,7 +6,7 @@
 part coverage
 
 import random
-import ./bar { Bar }
+import ./bar { Bar, Goal }
 import ./candidates
 import ./grid { Grid, Letter }
 import ./lexicon { Lexicon }
@@ -68,6 +68,7 @@ pub type Search {
   rng: random.Rng,
 }
   claim @has_ordered_checkpoints()
+  claim if @bar is some(bar) { bar.is_for(@network) }
   // Slots are included before any guess is made.
   claim @needed.is_empty() or (@guesses.is_empty() and @base.changes == @network.changes())
   claim @neighbors.is_empty() or (@guesses.is_empty() and @spares_neighbors)
@@ -85,7 +86,8 @@ pub fn Search.new(
   seed: u64,
   judged: Entries? = none,
 ) -> Search {
-  claim result.progress is :searching and result.is_first() and result.to_beat() is none
+  claim result.progress is :searching and result.is_first()
+  claim identical(result.goal(), judged.map(entries => Goal { entries, lexicon: words }))
   claim every request: Request {
     every letters: List<Letter> {
       if request.is_posed_by(start, old open, words) and request.is_solved_by(letters) {
@@ -150,7 +152,7 @@ fn slots_through(network: Network, squares: [Size]) -> Set<Size> {
 
 // Works until it has an answer or knows that there's none, or has spent about this much effort.
 pub fn Search.work(edit self, effort: Int) {
-  claim @is_first() == (old self).is_first() and @to_beat() == (old self).to_beat()
+  claim @is_first() == (old self).is_first() and identical(@goal(), (old self).goal())
   claim every letters: List<Letter> { @has_given(letters) == (old self).has_given(letters) }
   claim every letters: List<Letter> {
     if (old self).could_find(letters) and (old self).wants(letters) { @could_find(letters) }
@@ -202,7 +204,7 @@ pub fn Search.solution(self) -> List<Letter> {
 // After an answer, goes on to look for a different one.
 pub fn Search.look_again(edit self) {
   claim if old @progress is not :found(_) { identical(self, old self) }
-  claim @to_beat() == (old self).to_beat()
+  claim identical(@goal(), (old self).goal())
   claim every letters: List<Letter> {
     if (old self).could_find(letters) and @wants(letters) and not @has_given(letters) {
       @could_find(letters)
@@ -222,7 +224,7 @@ pub fn Search.look_again(edit self) {
 // From now on, an answer has to be better than this. It mustn't be worse than the last one to beat.
 pub fn Search.raise_bar(edit self, take to_beat: Quality) {
   edit bar = @bar else panic("the search is one that polishes")
-  bar.to_beat = to_beat
+  bar.raise(to_beat)
   @resume()
 }
 
