@@ -5,7 +5,7 @@
 import ./candidates { Candidates }
 import ./grid { Letter }
 import ./lexicon { Lexicon }
-import ./network { Network, Plan, planned_word_fits }
+import ./network { Network, Plan }
 import ./quality { Entries, Quality }
 import ./word_list { Score }
 
@@ -151,7 +151,6 @@ fn Bar.update_ranges(edit self, network: Network) -> (List<Int>, List<Int>) {
 
   var bottoms = List<Int>(), tops = List<Int>()
   for index in 0..@own.size {
-    invariant identical(@goal, old @goal) and @own == old @own
     invariant tops.size == index and every plan: Plan {
       every done, top in tops {
         if network.allows(plan) {
@@ -180,8 +179,6 @@ fn Bar.range_of(edit self, index: Size, network: Network) -> (Score, Score) {
   words = network.included(slot)
   prove every plan: Plan {
     if network.allows(plan) { network.gives_word(plan, slot, words.value) }
-  } by {
-    planned_word_fits(network, plan, slot)
   }
 
   if @ranges[index] is some(known) and known.words == words { return (known.lowest, known.highest) }

@@ -382,10 +382,6 @@ fn bits_scoring(words: Shelf, group: Group, floor: Int) -> u64 {
 
   var bits = group.bits
   for bit in bits_of(group.bits) {
-    invariant every id in 0..words.scores.size {
-      if group.has(id) and words.scores[id] >= floor { has_bit(bits, id % group_size) }
-    }
-
     if words.scores[group.index * group_size + bit] < floor { bits &= ~(u64(1) << bit) }
   }
 
@@ -403,11 +399,7 @@ pub fn Candidates.score_range(self, words: Shelf) -> (Score, Score) {
   claim @has_none_above(words, result.1)
 
   var lowest: Score = 100, highest: Score = 0
-  for at, group in @groups {
-    invariant every id in 0..words.scores.size {
-      if is_in(@groups[..at], id) { words.scores[id] <= highest }
-    }
-
+  for group in @groups {
     spec earlier = highest
     for bit in bits_of(group.bits) {
       invariant highest >= earlier and every id in 0..words.scores.size {

@@ -86,7 +86,6 @@ proof fn first_repeats_stay(known: [List<u8>], final: [List<u8>], others: [List<
   if count > 0 {
     first_repeats_stay(known, final, others, count - 1)
     longer_words_stay(known, final, known[count - 1])
-    prove repeats_of(known[count - 1], known, others) <= repeats_of(final[count - 1], final, others)
   }
 }
 
@@ -124,16 +123,6 @@ proof fn ties_leave_no_room(scores: [Int], tops: [Int], at_most: [Int], level: I
   require every lower in 0..level { count_at_most(tops, lower) == at_most[lower] }
   claim level < at_most.size and count_at_most(tops, level) <= at_most[level]
   claim every index, score in scores { score >= min(tops[index], level) }
-
-  prove every each in 0..at_most.size {
-    count_at_most(scores, each) >= count_at_most(tops, each)
-  } by {
-    lower_scores_count(scores, tops, each)
-  }
-
-  prove every lower in 0..=level {
-    lower < at_most.size and count_at_most(scores, lower) <= at_most[lower]
-  }
 
   prove every index, score in scores { score >= min(tops[index], level) } by {
     lower_scores_count(scores, tops, score)

@@ -181,16 +181,7 @@ pub fn Network.only_word(self, slot: Size) -> List<u8> {
   }
 
   id = @included(slot).single() else return []
-  word = @shelf(slot).word(id)
-  prove every plan: Plan {
-    if @allows(plan) {
-      plan.id(slot) == id and word == @slots[slot].word_in(plan.letters)
-    }
-  } by {
-    planned_word_fits(self, plan, slot)
-  }
-
-  copy word
+  copy @shelf(slot).word(id)
 }
 
 // For each word that still fits a slot, calls `visit` with its letter in square `at`, and its
@@ -297,8 +288,6 @@ pub fn Network.require_score(edit self, slot: Size, floor: Score) fails Conflict
   fewer = @included(slot).scoring(@shelf(slot), floor)
   prove every plan: Plan {
     if @allows(plan) and @has_score(plan, slot, floor) { @has_word_in(plan, slot, fewer) }
-  } by {
-    planned_word_fits(self, plan, slot)
   }
 
   @effort += @included(slot).count

@@ -239,13 +239,6 @@ pub spec fn Network.gives_word(self, plan: Plan, slot: Int, fitting: Candidates)
     and words.value.has_at(id, place.word_in(plan.letters))
 }
 
-pub proof fn planned_word_fits(network: Network, plan: Plan, slot: Size) {
-  require network.allows(plan), slot < network.slots.size
-  claim if network.words.get(slot) is some(some(fitting)) {
-    network.gives_word(plan, slot, fitting.value)
-  }
-}
-
 // The word that the plan's letters spell in the slot has at least this score.
 pub spec fn Network.has_score(self, plan: Plan, slot: Int, floor: Int) -> Bool {
   @slots.value.get(slot) is some(place)

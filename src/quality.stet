@@ -138,6 +138,7 @@ pub fn Quality.first_room(self, tops: [Int]) -> Int? {
 
   var level = 0
   while level <= max_score and tops.count(top => top <= level) == @at_most[level] {
+    // So far, the highest scores only tie with this fill.
     invariant 0 <= level <= max_score + 1
       and every lower in 0..level { count_at_most(tops, lower) == @at_most[lower] }
 
