@@ -134,3 +134,11 @@ test "a worse fill isn't on offer while the setter's letters are still being che
   fill.start_polishing(0s)
   expect fill.offers() == ["EMU/.#./.#."] and fill.polish?.start?.weakest() == (50, 1)
 }
+
+test "a better fill that was passed over is offered as soon as polishing starts" {
+  words = lexicon_of("cat;90 cab;50 can;10")
+  var fill = begin(grid_of("ca./###"), words, [2], :empty_squares) else panic("it starts")
+  while fill.offers().last() != "CAN/###" { fill.keep_looking(0s) }
+  fill.start_polishing(0s)
+  expect fill.offers() == ["CAT/###"] and fill.polish?.start?.weakest() == (10, 1)
+}
