@@ -28,7 +28,9 @@ Press `?` in the program for this list.
 | `;` and Esc | Mark or unmark the entry, and clear all marks |
 | Ctrl-F | Fill the marked empty squares, or the whole grid's if none is marked |
 | Ctrl-R | The same, but also replace letters that aren't locked |
+| Ctrl-P | Polish: look for the best fill of the squares that Ctrl-R would refill |
 | Enter, Esc, Ctrl-F during a fill | Keep it, stop or reject it, and find another or search for longer |
+| Ctrl-P during a fill | Polish it in the same squares, or polish for longer |
 | `=` and `>` | Score or add a word, and set the lowest score that's allowed |
 | Ctrl-O | Load a word list. A leading `~/` is your home folder |
 | `'`, Ctrl-T, Ctrl-A | Write the entry's clue, the title and the author |
@@ -44,6 +46,24 @@ Beside each suggestion are its score and its *room*, which is the number of word
 tightest crossing. Words are ranked by both. One that's seen to leave some entry with nothing is
 marked `dead`, and listed last. The best words are tried out in the grid to find those, but a long
 list isn't tried to its end.
+
+## Polishing
+Ctrl-F offers the first fill that it finds, and Ctrl-P looks for the best. A fill's own entries are
+those that it writes in and completes. Of two fills, the better is:
+1. The one with fewer *near repeats*. Those are pairs of complete entries anywhere in the grid, at
+   least one of them the fill's own. The shorter has three letters or more, and the longer is the
+   same with S, ES, ED or ING added, or with D after a final E. That goes by spelling alone, so NEW
+   and NEWS count, while RUN and RUNNING, or BAKE and BAKING, don't.
+2. Then, with the scores of its own entries listed from the weakest up, the one that's higher at
+   the first difference. So 50, 50, 50 beats 40, 90, 90.
+
+Polishing starts from the better of the fill on offer and your own letters, if they're an allowed
+fill. Yours win a tie. The grid shows the best so far, which Enter keeps and Esc rejects. It only
+says that a fill is the best once it has ruled out every better one, which it can often do for a
+corner and seldom for a whole grid. If time runs out first, Ctrl-P or Ctrl-F carries on.
+
+For any fill on offer, the panel names the near repeats, and gives the weakest score and how many
+entries have it. While polishing, it also gives those for the fill that it started from.
 
 ## Word lists
 About 12,000 words are built in, unless you pass `--no-starter`. Load your own with `--words FILE`,
@@ -72,8 +92,11 @@ with `--words` or `--no-starter` the command line alone chooses the lists.
 A list in or below the puzzle's folder is named from there, so you can move the folder whole. Any
 other has its full path. A name that wouldn't survive as a line is quoted as in JSON. A pipe or a
 device is never remembered, nor opened because a puzzle names it. If a list can't be loaded, the
-puzzle opens and says which, and saving keeps its name. Until it's loaded, "Impossible" says that
-it was judged without that list.
+puzzle opens and says which, and saving keeps its name. Until it's loaded, "Impossible", "the best"
+and "no other fill" all say that they were judged without that list.
+
+The scores file is yours and not the puzzle's, so it isn't remembered. If you open a puzzle from
+another folder, pass `--scores` to use the same one.
 
 ## What's proved, checked and tested
 Proved, for every grid and every list of words:
@@ -94,9 +117,14 @@ Proved, for every grid and every list of words:
   run out of time is never taken for that. The proof goes from the squares that were asked for down
   to the index of the loaded words. It doesn't cover which entry the message blames, and doesn't say
   that a search ever finishes.
+- **"The best".** It's only said, of a fill or of your letters, if no allowed fill of those squares
+  would beat that one's near repeats and scores. Working out that one's own figures, and listing the
+  entries that it's judged by, are only tested.
+- **Better offers.** Once polishing has a fill on offer, that only gives way to one with better
+  figures. That it starts from the better of your letters and the earlier offer is only tested.
 
-Checked on every fill before it's shown, with a proof that the check can't be skipped and that a
-fill which passes it keeps these rules:
+Checked on every fill before it's shown, polished or not, with a proof that the check can't be
+skipped and that a fill which passes it keeps these rules:
 - Each entry that it completes is an allowed word that's nowhere else in the grid.
 - Those that it leaves unfinished can all be completed together, with different allowed words.
 
@@ -107,6 +135,9 @@ The proofs stop at the keys, the screen and the files, and say nothing about a c
 these are only tested:
 - Which key does what, and what the screen says. Random puzzles of up to 7 by 6 are locked, marked
   and filled by the keys, and the verdict on the screen is compared with trying every word.
+- Polishing by the keys. On random puzzles of up to 5 by 5, each offer and the verdict are compared
+  with trying every fill. Two 15 by 15 grids lose their near repeats, and all or many of their
+  weakest entries, within the usual 20 seconds.
 - That reading a list or scoring a word leaves the right words and scores loaded.
 - That "no other fill" comes only after each one was offered, on over a thousand small grids.
 - Saving and opening, on grids with sides from 2 to 99, with each clue at its answer's number. A
@@ -114,4 +145,5 @@ these are only tested:
 - That a saved or rescued puzzle opens with the same lists, in order, and the same lowest score.
 - That saving scores never changes a saved puzzle.
 - Shading, ranking, which words are marked `dead`, and which square mirrors which.
-- That a search can be stopped, and the largest grid filled, with half a million words loaded.
+- That a search can be stopped, and the largest grid filled and polished, with half a million words
+  loaded.
