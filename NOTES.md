@@ -1,8 +1,7 @@
 # Notes
 
 ## Open questions
-- **What's the starting fill, if nothing is on offer and the squares don't hold a fill?** The panel
-  gives the figures of the first one that polishing finds.
+None.
 
 ## Rules that must always hold
 1. A fill never changes a letter that I locked, its lock, a block, or anything outside what I marked.
@@ -18,6 +17,8 @@
 9. Polishing never offers me something worse than I had. If I'm told that a fill is the best,
    there's no better one.
 10. Every rule of fills holds for a polished one.
+11. A score that I give during a fill stays, whether I keep the fill, reject it or stop the search.
+12. Giving a score never writes in my grid. Only keeping a fill does.
 
 ## Other rules
 - A grid's sides are from 2 to 99, and can't be changed once it's saved.
@@ -42,14 +43,30 @@
   twice makes two near repeats.
 - Polishing starts from the better of the fill on offer and the setter's letters, which win a tie.
   Each later offer is strictly better. If a fill that was passed over is better, it's offered at once.
+- With nothing on offer and no fill in the squares, the starting fill is the first that polishing
+  finds.
 - The setter's letters are only a fill if the entries that stick out can be completed. If they might
   be the one to beat, nothing is on offer until that's known.
 - Polishing gives no thought to the entries next door, so it can leave one of them without a word.
 - If the setter's letters are the best, the fill ends by itself, and the marks stay.
 - Once a fill is being polished, Ctrl-F and Ctrl-R only search for longer, and don't find another.
 - While a remembered list is missing, "Impossible", "the best" and "no other fill" all name it.
-- While a fill is being looked for or is on offer, the cursor moves but nothing can be edited or
-  saved. Ctrl-C and Ctrl-Z act as Esc.
+- While a fill is being looked for or is on offer, the cursor moves and words can be scored, but
+  nothing else can be edited or saved. Ctrl-C and Ctrl-Z act as Esc.
+- During a fill, `=` starts with the entry at the cursor as the grid shows it, or empty if that isn't
+  complete. The score is a step of its own to undo, before that of keeping the fill.
+- The search goes on while that prompt is open, and never closes it or changes its text. A fill that
+  would end by itself waits for the prompt, since the score may change its verdict.
+- After a score, the fill carries on in the same squares, with the marks and the cursor as they were.
+  What's on offer stays if it's still allowed, and the panel's figures go by the new score, even for
+  a starting fill that's no longer allowed.
+- A score that rules out the fill on offer withdraws it, and the search looks for one like it, with
+  a new time limit. Meanwhile the last fill that was passed over, and is still allowed, is on offer.
+  If an entry that sticks out has to be checked again, nothing is on offer until that's done.
+- In polishing, a score ranks the setter's letters and every fill that was offered afresh, and the
+  best of them goes on offer. The setter's letters win a tie, and then the fill that was showing.
+- A score starts the search's ruling out again. So "the best" has to be shown anew, and "no other
+  fill" goes back to "Here's a fill". Fills that were passed over still aren't found again.
 - Only Enter, Esc and Ctrl-C end a prompt, and it has to be ended before saving or quitting. A
   signal loses the line that was being typed. In the grid, a paste or a key with Alt does nothing.
   A key that comes within 50 ms of Esc counts as that key with Alt.
