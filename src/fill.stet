@@ -3,6 +3,7 @@
 //
 // Times are counted from the start of the session.
 import ./bar { Goal }
+import ./drafts { Draft, Drafts }
 import ./grid { Grid, Letter }
 import ./lexicon { Lexicon }
 import ./patcher { Patcher }
@@ -22,13 +23,8 @@ pub type Status =
   | ruled_out
 
 pub data Polish {
-  // How good the first fill to beat was.
-  start: Quality? = none,
-  // The setter's letters are only a fill if the entries that stick out can be completed. Until this
-  // search has settled that, nothing is offered, since it might be worse than they are.
-  trial: Search?,
-  // The fills from before polishing began, which are held back during the trial.
-  waiting: List<Proposal>,
+  // The first fill to beat.
+  start: Draft? = none,
   patcher: Patcher,
 }
 
@@ -39,8 +35,8 @@ pub type Fill {
   pub readonly proposal: Proposal? = none,
   pub readonly search: Search,
   pub readonly polish: Polish? = none,
-  // The best fill that was passed over for another.
-  passed_over: Proposal? = none,
+  // Every fill that has been on offer, and in polishing, the setter's letters too.
+  drafts: Drafts = Drafts.new(),
 }
   // Nothing is called impossible until the search has run out of things to try. A search that has
   // run out of time still has some.
@@ -66,10 +62,6 @@ pub type Fill {
   }
   // What's on offer was checked against what was asked, and that never changes.
   claim if @proposal is some(offered) { identical(offered.request, @request) }
-  claim if @passed_over is some(earlier) { identical(earlier.request, @request) }
-  claim if @polish is some(polish) {
-    every earlier in polish.waiting { identical(earlier.request, @request) }
-  }
   // Once polishing has a fill on offer, that only ever gives way to a better one.
   claim every method { @is_no_worse_than(old self) }
   claim every method { identical(@request, old @request) and @scope == old @scope }
@@ -191,8 +183,8 @@ pub fn Fill.work(edit self, effort: Int, now: Duration, time_limit: Duration) {
   }
 
   :searching(started) = @status else return
-  if @is_trying_own_letters() {
-    @try_own_letters(effort)
+  if @is_checking_drafts() {
+    @check_drafts(effort)
   } else if @polish is not none and @proposal is not none {
     // The patcher makes most of the gains in a large region, but only the search can end.
     @advance_search(effort.ceil_div(3))
@@ -215,8 +207,7 @@ fn Fill.advance_search(edit self, effort: Int) {
     :exhausted => @status = :ruled_out
     :found(_) if @polish is none => {
       @status = :found
-      if @proposal is some(offered) and offered.beats(@passed_over) { @passed_over = offered }
-      @proposal = checked(@request, @search.solution())
+      @proposal = record(edit @drafts, @request, @search.solution())
     }
     :found(_) => {
       letters = @search.solution()
@@ -238,13 +229,18 @@ fn Fill.offer_improvement(edit self, letters: [Letter]) {
   proved require @polish is not none
   claim @has_progress_of(old self)
 
-  if not @offer_if_better(checked(@request, letters)) {
+  if not @offer_if_better(record(edit @drafts, @request, letters)) {
     panic("a polished fill is no better than the last")
   }
+
+  if edit @polish is some(polish) and polish.start is none { polish.start = @drafts.stack.last() }
 }
 
-fn checked(request: Request, letters: [Letter]) -> Proposal {
-  Proposal.checked(request, letters) else panic("the search broke a rule of fills")
+// Checks a new fill, and adds it to the drafts.
+fn record(edit had: Drafts, request: Request, letters: [Letter]) -> Proposal {
+  found = Proposal.checked(request, letters) else panic("the search broke a rule of fills")
+  had.push(Draft { letters: Frozen.of(copy letters), quality: found.quality })
+  found
 }
 
 // Starts to look for the best fill of the same squares, or carries on from where the time ran out.
@@ -252,54 +248,46 @@ pub fn Fill.start_polishing(edit self, now: Duration) {
   if @polish is not none { return @keep_looking(now) }
 
   entries = @request.entries()
-  trial = @own_letters_trial(entries)
-  @polish = Polish {
-    trial,
-    waiting: [@proposal.take(), @passed_over.take()].filter_map(each => each),
-    patcher: Patcher.new(@request.before.value, u64.wrap(now.micros())),
+  offered = @proposal.take()
+  if drafts.own_letters(@request, entries) is some(own)
+      and not (offered is some(rival) and rival.quality.is_better_than(own.quality)) {
+    @drafts.push(own)
   }
+
+  @polish = Polish { patcher: Patcher.new(@request.before.value, u64.wrap(now.micros())) }
 
   // The old search has ruled out the fills that it gave, and one of those may be the best.
   @search = search_for(@request, now, entries)
   @status = :searching(now)
-  if not @is_trying_own_letters() { @offer_waiting() }
+  @check_drafts(0)
 }
 
-// Returns none if the letters that are in the squares can't be the fill to beat.
-fn Fill.own_letters_trial(self, entries: Entries) -> Search? {
-  before = @request.before.value
-  if @request.open.any(at => before.squares[at] is :empty) { return none }
-  own = try Quality.of(before, entries, @request.lexicon.value)
-  if @proposal is some(offered) and offered.quality.is_better_than(own) { return none }
-  Search.new(before, @request.open, @request.lexicon, 0, Entries { own: [], others: [] })
-}
+// A draft is only a fill if the entries that stick out can be completed. Until that's settled,
+// nothing is offered, since it might be worse than the draft.
+fn Fill.is_checking_drafts(self) -> Bool { @proposal is none and not @drafts.stack.is_empty() }
 
 pub fn Fill.is_trying_own_letters(self) -> Bool {
-  @polish is some(polish) and polish.trial is not none
+  @polish is not none
+    and @proposal is none
+    and @drafts.stack.last() is some(top)
+    and @request.open.all(at => @request.before.squares[at].letter() == top.letters.value[at])
 }
 
-fn Fill.try_own_letters(edit self, effort: Int) {
+// Works towards offering the highest draft that's an allowed fill.
+fn Fill.check_drafts(edit self, effort: Int) {
+  proved require @polish is not none
   claim @has_progress_of(old self)
 
-  edit polish = @polish else return
-  edit trial = polish.trial else return
-  trial.work(effort)
-  if trial.progress is :searching { return }
+  var allowed = @drafts.check(@request, effort)
 
-  // They go first, so that they win a tie.
-  if trial.progress is :found(_) and Proposal.checked(@request, trial.solution()) is some(own) {
-    polish.waiting.insert(0, own)
+  // The starting fill is settled first, though one that was passed over may be better.
+  if allowed is not none and edit @polish is some(polish) and polish.start is none {
+    polish.start = @drafts.stack.last()
+    @drafts.rank()
+    allowed = @drafts.check(@request, 0)
   }
 
-  polish.trial = none
-  @offer_waiting()
-}
-
-fn Fill.offer_waiting(edit self) {
-  claim @has_progress_of(old self)
-
-  edit polish = @polish else return
-  for rival in take replace(edit polish.waiting, []) { _ = @offer_if_better(rival) }
+  if allowed is some(best) { _ = @offer_if_better(best) }
 }
 
 // The setter is only told that a fill is the best if this is true.
@@ -324,7 +312,6 @@ fn Fill.offer_if_better(edit self, take rival: Proposal) -> Bool {
   claim @has_progress_of(old self)
 
   if not rival.beats(@proposal) { return false }
-  if edit @polish is some(polish) and polish.start is none { polish.start = rival.quality }
   prove every letters: List<Letter> {
     if @proposal is some(offered)
         and rival.quality.is_beaten_by(letters, @request.entries(), @request.lexicon.value) {

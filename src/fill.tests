@@ -132,7 +132,7 @@ test "a worse fill isn't on offer while the setter's letters are still being che
   expect fill.status is :out_of_time and fill.proposal is none
 
   fill.start_polishing(0s)
-  expect fill.offers() == ["EMU/.#./.#."] and fill.polish?.start?.weakest() == (50, 1)
+  expect fill.offers() == ["EMU/.#./.#."] and fill.polish?.start?.quality.weakest() == (50, 1)
 }
 
 test "a better fill that was passed over is offered as soon as polishing starts" {
@@ -140,5 +140,5 @@ test "a better fill that was passed over is offered as soon as polishing starts"
   var fill = begin(grid_of("ca./###"), words, [2], :empty_squares) else panic("it starts")
   while fill.offers().last() != "CAN/###" { fill.keep_looking(0s) }
   fill.start_polishing(0s)
-  expect fill.offers() == ["CAT/###"] and fill.polish?.start?.weakest() == (10, 1)
+  expect fill.offers() == ["CAT/###"] and fill.polish?.start?.quality.weakest() == (10, 1)
 }

@@ -19,7 +19,7 @@ pub fn show(current: Fill) {
     if current.proposal is some(offered) { figures(offered.quality, 3 + spare, Style {}) }
     if current.polish?.start is some(start) {
       ui.label("It started from", style: muted)
-      figures(start, 1 + spare, muted)
+      figures(start.quality, 1 + spare, muted)
     }
 
     keys(current)

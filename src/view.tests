@@ -774,7 +774,7 @@ fn compare_polish_with_plain_setter(seed: u64) -> Text {
     some(_) => "This is the best fill"
   }
 
-  expect screen.contains(verdict) and (open.is_empty() or had.last() == best)
+  expect screen.contains(verdict) and (open.is_empty() or own == best or had.last() == best)
   verdict
 }
 

@@ -1,0 +1,79 @@
+// The fills that the setter has had, any of which may go back on offer.
+//
+// A draft is only letters. It has to pass the check again to be offered, since the words may have
+// changed.
+import ./grid { Letter }
+import ./proposal { Proposal, Request }
+import ./quality { Entries, Quality }
+import ./search { Search }
+
+// There's a letter for every square. Those in the grid's other empty squares are a guess at how
+// the entries that stick out can be completed.
+pub data Draft { letters: Frozen<List<Letter>>, quality: Quality }
+
+// Returns none unless the open squares have letters that make allowed words.
+pub fn own_letters(request: Request, entries: Entries) -> Draft? {
+  before = request.before.value
+  if request.open.any(at => before.squares[at] is :empty) { return none }
+  Draft {
+    letters: Frozen.of(before.squares.map(square => square.letter() else 'A')),
+    quality: try Quality.of(before, entries, request.lexicon.value),
+  }
+}
+
+pub type Drafts {
+  // The top one is on offer, or is the next to be checked.
+  pub readonly stack: List<Draft> = [],
+  // A search for another way to complete the entries that stick out of the top one.
+  trial: Search? = none,
+}
+
+pub fn Drafts.new() -> Drafts { Drafts {} }
+
+pub fn Drafts.push(edit self, take draft: Draft) {
+  @stack.push(draft)
+  @trial = none
+}
+
+// Puts the best on top. Of equal ones, the higher stays higher.
+pub fn Drafts.rank(edit self) {
+  @stack.sort_with((lower, higher) => higher.quality.is_better_than(lower.quality))
+  @trial = none
+}
+
+// Drops drafts until the top one is an allowed fill, and returns that. Returns none if there are
+// none left, or if it needs more than about this much effort.
+pub fn Drafts.check(edit self, request: Request, effort: Int) -> Proposal? {
+  claim if result is some(allowed) { identical(allowed.request, request) }
+
+  if edit @trial is some(trial) {
+    trial.work(effort)
+    if trial.progress is :searching { return none }
+    top = @stack.pop() else panic("a trial is of the top draft")
+    if trial.progress is :found(_) {
+      letters = trial.solution()
+      if Proposal.checked(request, letters) is some(allowed) {
+        @push(Draft { ..top, letters: Frozen.of(letters) })
+        return allowed
+      }
+    }
+
+    @trial = none
+  }
+
+  next = try @stack.last()
+  allowed = Proposal.checked(request, next.letters.value)
+  if allowed is none { @trial = trial_of(next, request) }
+  allowed
+}
+
+fn trial_of(draft: Draft, request: Request) -> Search {
+  var filled = copy request.before.value
+  for at in request.open {
+    filled.write(at, draft.letters.value[at]) catch _ {
+      panic("an open square is neither a block nor locked")
+    }
+  }
+
+  Search.new(filled, request.open, request.lexicon, 0, Entries { own: [], others: [] })
+}
