@@ -3,6 +3,7 @@
 // A draft is only letters. It has to pass the check again to be offered, since the words may have
 // changed.
 import ./grid { Letter }
+import ./lexicon { Lexicon }
 import ./proposal { Proposal, Request }
 import ./quality { Entries, Quality }
 import ./search { Search }
@@ -10,6 +11,15 @@ import ./search { Search }
 // There's a letter for every square. Those in the grid's other empty squares are a guess at how
 // the entries that stick out can be completed.
 pub data Draft { letters: Frozen<List<Letter>>, quality: Quality }
+
+// Returns its letters in the open squares.
+pub fn Draft.answer(self, request: Request) -> List<Letter> {
+  request.open.map(at => @letters.value[at])
+}
+
+pub fn Draft.rescore(edit self, entries: Entries, words: Lexicon) {
+  @quality.rescore(@letters.value, entries, words)
+}
 
 // Returns none unless the open squares have letters that make allowed words.
 pub fn own_letters(request: Request, entries: Entries) -> Draft? {
@@ -32,6 +42,20 @@ pub fn Drafts.new() -> Drafts { Drafts {} }
 
 pub fn Drafts.push(edit self, take draft: Draft) {
   @stack.push(draft)
+  @trial = none
+}
+
+// Puts the draft on top, or if it's here already, moves it there.
+pub fn Drafts.raise(edit self, take draft: Draft, request: Request) {
+  answer = draft.answer(request)
+  known = @stack.find_last_where(each => each.answer(request) == answer)
+  @push(if known is some(at) { @stack.remove(at) } else { draft })
+}
+
+// Judges the drafts by new scores, and drops those with an entry that's no longer allowed.
+pub fn Drafts.rescore(edit self, entries: Entries, words: Lexicon) {
+  for edit draft in @stack { draft.rescore(entries, words) }
+  @stack.retain(draft => draft.quality.at_most[words.min_score - 1] == 0)
   @trial = none
 }
 

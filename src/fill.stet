@@ -28,6 +28,9 @@ pub data Polish {
   patcher: Patcher,
 }
 
+// What was on offer when a score was given, and what the fill was doing.
+data Place { shown: Grid, status: Status }
+
 pub type Fill {
   pub readonly status: Status,
   pub readonly scope: Scope,
@@ -37,6 +40,8 @@ pub type Fill {
   pub readonly polish: Polish? = none,
   // Every fill that has been on offer, and in polishing, the setter's letters too.
   drafts: Drafts = Drafts.new(),
+  // This is only kept while the drafts are being checked against the new score.
+  place: Place? = none,
 }
   // Nothing is called impossible until the search has run out of things to try. A search that has
   // run out of time still has some.
@@ -254,11 +259,35 @@ pub fn Fill.start_polishing(edit self, now: Duration) {
     @drafts.push(own)
   }
 
-  @polish = Polish { patcher: Patcher.new(@request.before.value, u64.wrap(now.micros())) }
+  (@polish, @place) = (Polish { patcher: patcher_for(@request, now) }, none)
 
   // The old search has ruled out the fills that it gave, and one of those may be the best.
   @search = search_for(@request, now, entries)
   @status = :searching(now)
+  @check_drafts(0)
+}
+
+fn patcher_for(request: Request, now: Duration) -> Patcher {
+  Patcher.new(request.before.value, u64.wrap(now.micros()))
+}
+
+// Carries on in the same squares, with words that differ by a score. Nothing that was ruled out
+// still counts, since the score may have let it in.
+pub fn Fill.rescore(edit self, lexicon: Frozen<Lexicon>, now: Duration) {
+  if @proposal.take() is some(offered) { @place = Place { shown: offered.after, status: @status } }
+  if @place is not none or @status is :ruled_out { @status = :searching(now) }
+  @request.lexicon = lexicon
+
+  entries = @request.entries()
+  @drafts.rescore(entries, lexicon.value)
+  if edit @polish is some(polish) {
+    polish.patcher = patcher_for(@request, now)
+    if edit polish.start is some(start) { start.rescore(entries, lexicon.value) }
+    if drafts.own_letters(@request, entries) is some(own) { @drafts.raise(own, @request) }
+    @drafts.rank()
+  }
+
+  @search = search_for(@request, now, @polish.map(_ => entries))
   @check_drafts(0)
 }
 
@@ -275,9 +304,6 @@ pub fn Fill.is_trying_own_letters(self) -> Bool {
 
 // Works towards offering the highest draft that's an allowed fill.
 fn Fill.check_drafts(edit self, effort: Int) {
-  proved require @polish is not none
-  claim @has_progress_of(old self)
-
   var allowed = @drafts.check(@request, effort)
 
   // The starting fill is settled first, though one that was passed over may be better.
@@ -287,7 +313,24 @@ fn Fill.check_drafts(edit self, effort: Int) {
     allowed = @drafts.check(@request, 0)
   }
 
-  if allowed is some(best) { _ = @offer_if_better(best) }
+  if allowed is some(best) and @polish is not none {
+    _ = @offer_if_better(best)
+  } else if allowed is some(latest) {
+    @search.skip(@drafts.stack.map(draft => draft.answer(@request)))
+    @proposal = latest
+  }
+
+  if not @is_checking_drafts() { @return_to_place() }
+}
+
+// If a score has left the same fill on offer, it doesn't set off a search for another.
+fn Fill.return_to_place(edit self) {
+  place = @place.take() else return
+  if @proposal?.after != place.shown { return }
+  match place.status {
+    :searching(_) | :out_of_time => @status = place.status
+    :found | :ruled_out => if @polish is none { @status = :found }
+  }
 }
 
 // The setter is only told that a fill is the best if this is true.

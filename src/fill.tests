@@ -1,6 +1,7 @@
 import random
 import ./drawn { grid_of, lexicon_of, picture_of }
 import ./starter
+import ./word_list
 
 fn begin(start: Grid, words: Lexicon, marked: [Size], scope: Scope) -> Fill? {
   Fill.start(Frozen.of(start), Frozen.of(words), Set.of(marked), scope, 0s)
@@ -141,4 +142,92 @@ test "a better fill that was passed over is offered as soon as polishing starts"
   while fill.offers().last() != "CAN/###" { fill.keep_looking(0s) }
   fill.start_polishing(0s)
   expect fill.offers() == ["CAT/###"] and fill.polish?.start?.quality.weakest() == (10, 1)
+}
+
+fn Fill.score(edit self, line: Str, now: Duration = 0s) {
+  var words = copy @request.lexicon.value
+  words.rescore(word_list.parse_line(line) else panic("it's a word and a score"))
+  @rescore(Frozen.of(words), now)
+}
+
+// Starts to fill the top row, and passes over other fills until it's this one.
+fn showing(picture: Str, words: Str, wanted: Str) -> Fill {
+  var fill =
+    begin(grid_of(picture), lexicon_of(words), [0, 1, 2], :unlocked_squares) else panic("it starts")
+  while not (fill.offers().last() else "").starts_with(wanted) { fill.keep_looking(0s) }
+  fill
+}
+
+test "after a score, the same fill is on offer, and only new ones are found" {
+  var fill = showing(".../###", "cat;90 cab;10", "CAB")
+  fill.keep_looking(0s)
+  fill.finish()
+  expect fill.status is :ruled_out
+
+  fill.score("cab;20")
+  expect fill.status is :found and fill.proposal?.quality.weakest() == (20, 1)
+  fill.score("can;5")
+  fill.keep_looking(0s)
+  expect fill.offers() == ["CAB/###", "CAN/###"]
+  fill.keep_looking(0s)
+  expect fill.offers() == ["CAN/###"] and fill.status is :ruled_out
+}
+
+test "a fill that a score rules out gives way to the one before, and then to a new one" {
+  var fill = showing(".../###", "cat;90 cab;50 can;10", "CAB")
+  fill.score("cab;0")
+  expect fill.offers() == ["CAT/###", "CAN/###"] and fill.status is :found
+  fill.score("can;0")
+  expect fill.offers() == ["CAT/###"] and fill.status is :ruled_out
+  fill.score("cat;0")
+  expect fill.offers().is_empty() and fill.status is :ruled_out
+  fill.score("cab;1")
+  expect fill.offers() == ["CAB/###"]
+}
+
+test "a fill stays on offer until an entry that sticks out has no word left" {
+  var fill = showing(".../.##", "emu;90 cat;10 eh ex co", "EMU")
+  (first, last) = each(("eh", "ex"), ("ex", "eh"))
+  fill.score("{first};0")
+  expect fill.offers() == ["EMU/.##"] and fill.status is :found
+  fill.score("{last};0")
+  expect fill.offers() == ["CAT/.##"] and fill.status is :found
+}
+
+test "a score adds no time, unless it changes the offer" {
+  var fill = showing(".../###", "cat;90 cab;50 can;10", "CAB")
+  fill.keep_looking(1s)
+  fill.score("cab;60", 2s)
+  expect fill.status == :searching(1s)
+  fill.work(1, 3s, 1s)
+  fill.score("cab;70", 4s)
+  expect fill.status is :out_of_time and fill.proposal?.quality.weakest() == (70, 1)
+  fill.score("cab;0", 5s)
+  expect fill.status == :searching(5s)
+}
+
+test "every fill that was passed over counts in polishing, by its latest score" {
+  var fill = showing(".../###", "cat;90 cab;50 can;10", "CAN")
+  polishes_first = each(false, true)
+  if polishes_first { fill.start_polishing(0s) }
+  fill.score("cat;5")
+  fill.start_polishing(0s)
+  expect fill.offers() == ["CAB/###"] and fill.has_best()
+}
+
+test "a score that makes the setter's letters as good puts them back on offer" {
+  var fill = showing("dog/.##", "cat;90 dog;{each(0, 10)} co do", "CAT")
+  fill.start_polishing(0s)
+  expect fill.offers().last() == "CAT/.##" and fill.has_best()
+  fill.score("dog;{each(90, 91)}")
+  expect not fill.has_best() and fill.offers() == ["DOG/.##"] and fill.are_own_letters_best()
+}
+
+test "the starting fill's figures go by a new score, even one that bans it" {
+  var fill = showing("dog/###", "cat;90 dog;10", "DOG")
+  fill.start_polishing(0s)
+  fill.finish()
+  score = each(0, 20)
+  fill.score("dog;{score}")
+  expect fill.offers() == ["CAT/###"] and fill.polish?.start?.quality.weakest() == (score, 1)
 }

@@ -62,10 +62,20 @@ pub fn Quality.of(after: Grid, entries: Entries, words: Lexicon) -> Quality? {
     scores.push(score)
   }
 
-  Quality {
-    near_repeats: near_repeats(own, entries.others),
-    at_most: List.filled_by(max_score + 1, level => scores.count(score => score <= level)),
-  }
+  Quality { near_repeats: near_repeats(own, entries.others), at_most: tally(scores) }
+}
+
+// Judges the same fill by other scores, even if they don't allow it.
+pub fn Quality.rescore(edit self, letters: [Letter], entries: Entries, words: Lexicon) {
+  scores = entries.own.map(slot => {
+    words.score(slot.squares.map(at => u8(letters[at]))) else panic("a score removes no word")
+  })
+
+  @at_most = tally(scores)
+}
+
+fn tally(scores: [Score]) -> List<Int> {
+  List.filled_by(max_score + 1, level => scores.count(score => score <= level))
 }
 
 // Returns the pairs that have at least one of the `own` words.

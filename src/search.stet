@@ -221,6 +221,18 @@ pub fn Search.look_again(edit self) {
   @restart()
 }
 
+// It won't give these answers, which an earlier search gave.
+pub fn Search.skip(edit self, take answers: List<List<Letter>>) {
+  claim @progress == old @progress and identical(@goal(), (old self).goal())
+  claim every letters: List<Letter> {
+    if (old self).could_find(letters) or (old self).has_given(letters) {
+      @could_find(letters) or @has_given(letters)
+    }
+  }
+
+  @earlier_answers.append(answers)
+}
+
 // From now on, an answer has to be better than this. It mustn't be worse than the last one to beat.
 pub fn Search.raise_bar(edit self, take to_beat: Quality) {
   edit bar = @bar else panic("the search is one that polishes")
