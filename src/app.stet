@@ -8,6 +8,7 @@ import ./region { Region }
 import ./slots
 import ./suggestions { Suggestion }
 import ./survey { Outlook, Survey }
+import ./word_list { Scored }
 
 // How much work is done between looks at the keyboard. It takes a few hundredths of a second.
 const slice_effort = 3_000_000
@@ -27,7 +28,7 @@ pub type App {
   pub shows_help: Bool = false,
   pub prompt: Prompt? = none,
   region: Region = Region.new(),
-  // The keys don't edit the document while there's a fill.
+  // While there's a fill, the keys change nothing in the document but scores.
   pub readonly fill: Fill? = none,
   pub readonly time_limit: Duration,
   pub readonly survey: Survey,
@@ -42,16 +43,18 @@ pub type App {
   // A fill is always for the grid, the words and the lowest score that are in force.
   claim if @fill is some(current) { @editor.document.is_subject_of(current.request) }
   // Searching changes nothing of the setter's, however it ends, until they keep a fill.
-  claim every method except [change, place_suggestion, keep_fill, move, turn, skip_slots] {
+  claim every method except [change, rescore, place_suggestion, keep_fill, move, turn, skip_slots] {
     identical(@editor, old @editor)
   }
-  claim every method except [change, place_suggestion, keep_fill] {
+  claim every method except [change, rescore, place_suggestion, keep_fill] {
     identical(@editor.document, (old @editor).document)
   }
   // A fill stays the one that was asked for.
   claim every method except [start_fill] {
     if @fill is some(current) {
-      old @fill is some(earlier) and identical(current.request, earlier.request)
+      old @fill is some(earlier)
+        and identical(current.request.before, earlier.request.before)
+        and current.request.open == earlier.request.open
     }
   }
 
@@ -73,6 +76,12 @@ pub fn App.new(take editor: Editor, take opened: Files, time_limit: Duration) ->
 pub fn App.change<T, E>(edit self, make: fn(edit Editor) -> T fails E) -> T {
   @fill = none
   make(edit @editor)
+}
+
+// Scores a word, as a step of its own to undo. Any fill carries on by the new score.
+pub fn App.rescore(edit self, scored: Scored, now: Duration) {
+  if not @editor.rescore(scored) { return }
+  if edit @fill is some(current) { current.rescore(@editor.document.lexicon, now) }
 }
 
 pub fn App.move(edit self, columns: Int, rows: Int) { @editor.move(columns, rows) }
@@ -130,9 +139,12 @@ pub fn App.selected_suggestion(self) -> Suggestion? {
   try choices.words.value.get(choices.selected)
 }
 
-// Returns the selected suggestion, or else the entry at the cursor if it's complete.
+// Returns the selected suggestion unless there's a fill, or else the entry that's shown at the
+// cursor if it's complete.
 pub fn App.word_at_hand(self) -> Text? {
-  if @selected_suggestion() is some(selected) { selected.word } else { @editor.entry() }
+  if @fill is none and @selected_suggestion() is some(selected) { return selected.word }
+  pattern = (try @editor.slot()).pattern(@shown_grid())
+  if pattern.has('.') { none } else { pattern }
 }
 
 // Moves the selection down the list, stopping at either end.

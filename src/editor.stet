@@ -235,11 +235,13 @@ pub fn Editor.add_words(edit self, take words: List<Scored>, take source: Source
   @change_lexicon(changed)
 }
 
-pub fn Editor.rescore(edit self, scored: Scored) {
-  if @lexicon().own_score(scored.word) == scored.score { return }
+// Returns false if the setter had given it that score already.
+pub fn Editor.rescore(edit self, scored: Scored) -> Bool {
+  if @lexicon().own_score(scored.word) == scored.score { return false }
   var changed = copy @lexicon()
   changed.rescore(scored)
   @change_lexicon(changed)
+  true
 }
 
 pub fn Editor.set_min_score(edit self, score: MinScore) {

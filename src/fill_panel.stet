@@ -87,5 +87,8 @@ fn keys(current: Fill) {
   }
 
   if current.polish is none { ui.label("^P     polish") }
-  ui.label(if current.proposal is none { "Esc    stop" } else { "Esc    reject it" })
+
+  // These share a row, since on 80 by 24 another would push a figure or an entry out of view.
+  ending = if current.proposal is none { "stop" } else { "reject it" }
+  ui.label("Esc    {ending.pad_end(12)}=  score")
 }

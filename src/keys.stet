@@ -25,6 +25,7 @@ pub fn press(edit app: App, key: Key, mods: Mods) -> Bool {
     _ if app.prompt is not none => app.notice = "Press Enter or Esc first."
     (:char('q'), :ctrl) => quit(edit app, is_sure: warning == :unsaved_work)
     (:char('?') | :function(1), :plain) => app.shows_help = true
+    (:char('='), :plain) => prompts.ask(edit app, :word_score)
     _ if app.fill is not none => steer_fill(edit app, key, mods)
     (:char('s'), :ctrl) => save(edit app, overwrites: warning == :changed_on_disk)
     else => return edit_grid(edit app, key, mods) catch refusal {
@@ -113,7 +114,6 @@ fn edit_grid(edit app: App, key: Key, mods: Mods) -> Bool {
       app.start_fill(:unlocked_squares, ui.elapsed())
       app.polish_fill(ui.elapsed())
     }
-    (:char('='), :plain) => prompts.ask(edit app, :word_score)
     (:char('>'), :plain) => prompts.ask(edit app, :min_score)
     (:char('\'' | '"'), :plain) => prompts.ask_for_clue(edit app)
     (:char('t'), :ctrl) => prompts.ask(edit app, :title)

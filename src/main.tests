@@ -205,6 +205,20 @@ test "scores are saved apart from the lists, and override them next time" with s
   })
 }
 
+test "a score that's given during a fill is saved like any other" with scenarios {
+  scenarios.run(main, autostart: false, () => {
+    write_file("list.txt", "ab;40\nqa;90\nzb;90\n")
+    program = start("--size 2 --no-starter --words list.txt")
+    press(program, "qz!{save_key}", "Saved")
+    press(program, "\x06\x1b[B=60\r", "60 AB")
+    press(program, "\x1b", "rejected")
+    press(program, quit_key, "unsaved changes")
+    press(program, save_key, "Saved")
+    quit(program)
+    expect text_of("my-words.txt") == "AB;60\n" and text_of("puzzle.txt").contains("QZ\n..\n")
+  })
+}
+
 test "a score that's saved and then undone goes back in the file too" with scenarios {
   scenarios.run(main, autostart: false, () => {
     write_file("mine.txt", "cat;15\n")

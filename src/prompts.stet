@@ -43,16 +43,16 @@ pub fn ask_for_clue(edit state: App) {
 }
 
 // Acts on the answer. If it won't do, the prompt stays open for it to be corrected.
-pub fn submit(edit state: App, prompt: Prompt) {
+pub fn submit(edit state: App, prompt: Prompt, now: Duration) {
   (state.prompt, state.notice) = (none, "")
-  act_on(edit state, prompt) catch bad { (state.prompt, state.notice) = (prompt, bad.advice) }
+  act_on(edit state, prompt, now) catch bad { (state.prompt, state.notice) = (prompt, bad.advice) }
 }
 
-fn act_on(edit state: App, prompt: Prompt) {
+fn act_on(edit state: App, prompt: Prompt, now: Duration) {
   line = writing.line_of(prompt.answer)
   match prompt.question {
     :word_list => load_words(edit state, line)
-    :word_score => score_word(edit state, line)
+    :word_score => score_word(edit state, line, now)
     :min_score => {
       score = parse_min_score(line) else fail BadAnswer { advice: "Type a score from 1 to 100." }
       state.change((edit editor) => editor.set_min_score(score))
@@ -76,12 +76,12 @@ fn load_words(edit state: App, name: Str) {
   state.change((edit editor) => editor.add_words(loaded.list.words, loaded.source))
 }
 
-fn score_word(edit state: App, line: Str) {
+fn score_word(edit state: App, line: Str, now: Duration) {
   scored = word_list.parse_line(line) else fail BadAnswer {
     advice: "Type a word, a semicolon and a score from 0 to 100, as in ice cream;60",
   }
 
-  state.change((edit editor) => editor.rescore(scored))
+  state.rescore(scored, now)
   ban = if state.editor.lexicon().allows(scored.word) { "" } else { ", so it isn't allowed" }
   state.notice = "{scored.word} scores {scored.score}{ban}."
 }

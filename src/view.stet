@@ -60,7 +60,7 @@ fn prompt_line(edit app: App) {
   })
 
   if is_submitted {
-    prompts.submit(edit app, copy prompt)
+    prompts.submit(edit app, copy prompt, ui.elapsed())
     app.work(ui.elapsed())
   }
 }

@@ -270,11 +270,11 @@ test "a fill is shown first, and is one change once it's kept" {
   expect bench.rows() == "C..#/##.#/##.#"
 }
 
-test "neither the grid nor the words can be changed under a fill that's on offer" {
+test "nothing but a score can be changed under a fill that's on offer" {
   var bench = Bench(grid_of("ca./###"), "cat;40")
   _ = bench.press(fill_key)
   before = copy bench.app.editor.document
-  key = each("x", ".", "!", delete, backspace, redo, "=", ">", "\x0f", "'", ",", ";")
+  key = each("x", ".", "!", delete, backspace, redo, ">", "\x0f", "'", ",", ";")
   expect bench.press(key).contains("Finish with this fill") and bench.app.prompt is none
   expect bench.app.editor.document == before
   _ = bench.press("\r")
@@ -841,4 +841,86 @@ test "the figures stay in view on 80 by 24, however much else there is to show" 
     and now.contains("5 near repeats: STEM")
     and before.contains("Weakest: ")
     and before.contains(" near repeats:")
+}
+
+const clear_line = "\x15"
+
+// AB is on offer, and the cursor is in it.
+fn offering_ab() -> Bench {
+  var bench = themed("qz/..", "ab;40 qa;90 zb;90")
+  expect bench.press("{fill_key}{down}").contains("40 AB")
+  bench
+}
+
+fn Bench.answer(self) -> Text? { @app.prompt?.answer }
+
+fn Bench.suggested_score(self) -> Int? { (try @app.selected_suggestion()).score }
+
+test "a score that's given during a fill shows at once, and is undone after the fill" {
+  var bench = offering_ab()
+  expect bench.press("").contains("=  score") and bench.press("=").contains("Word;score: AB;")
+  screen = bench.press("60\r")
+  expect screen.contains("60 AB") and screen.contains("Weakest: 60 (1 entry)")
+  expect screen.contains("Here's a fill") and bench.rows() == "QZ/.."
+  expect bench.press("\r").contains("kept") and bench.rows() == "QZ/AB"
+  _ = bench.press(undo)
+  expect bench.rows() == "QZ/.." and bench.suggested_score() == 60
+  _ = bench.press(undo)
+  expect bench.suggested_score() == 40
+  expect bench.press(redo + redo).contains("Its score is 60.") and bench.rows() == "QZ/AB"
+}
+
+test "the score stays if the fill is rejected" {
+  var bench = offering_ab()
+  _ = bench.press("=60\r")
+  expect bench.press(each(escape, undo, "\x03")).contains("rejected")
+  expect bench.rows() == "QZ/.." and bench.suggested_score() == 60
+}
+
+test "Esc, Ctrl-C and a bad answer act on the prompt, and not on the fill behind it" {
+  var bench = offering_ab()
+  if each(false, true) {
+    expect bench.press("=101\r").contains("from 0 to 100") and bench.answer() == "AB;101"
+  } else {
+    _ = bench.press("=")
+  }
+
+  screen = bench.press(each(escape, "\x03"))
+  expect bench.app.prompt is none and screen.contains("40 AB") and bench.rows() == "QZ/.."
+}
+
+test "the prompt starts with the entry as it's shown, and other keys are still refused" {
+  var bench = offering_ab()
+  expect bench.press(" =").contains("Word;score: QA;")
+  _ = bench.press(escape)
+  screen = bench.press(each(">", "\x0f", "\x13", "x"))
+  expect screen.contains("Finish with this fill first.") and bench.app.prompt is none
+  expect screen.contains("40 AB") and bench.rows() == "QZ/.."
+}
+
+test "it starts empty at an entry that sticks out, and the marks and the cursor stay" {
+  var bench = Bench(grid_of(".../.#."), "emu;70 eh;10 up;10")
+  expect bench.press(";{fill_key} =").contains("70 EMU") and bench.answer() == ""
+  screen = bench.press("emu;75\r")
+  expect screen.contains("75 EMU") and screen.contains("3 squares marked")
+  expect bench.app.editor.cursor == editor.Cursor { at: 0, direction: :down }
+  _ = bench.press("\r")
+  expect bench.rows() == "EMU/.#."
+}
+
+test "a search can be scored in before it has found anything, and stopping it keeps the score" {
+  var bench = hard_search()
+  expected = each("Searching", "Ran out of time")
+  _ = bench.press("=zzz;")
+  if expected != "Searching" { bench.session.advance(5s) }
+  expect bench.press("").contains(expected) and bench.answer() == "zzz;"
+  expect bench.press("7\r").contains(expected)
+  expect bench.press(escape).contains("Stopped") and bench.app.editor.lexicon().score("ZZZ") == 7
+}
+
+test "a fill is only the best by the latest scores" {
+  var bench = themed("qz/..", nine_words)
+  expect bench.settle("{polish_key}{down}").contains("the best") and bench.shown_rows() == "QZ/EF"
+  expect bench.settle("={clear_line}ab;51\r").contains("the best") and bench.shown_rows() == "QZ/AB"
+  expect bench.settle("=0\r").contains("the best") and bench.shown_rows() == "QZ/EF"
 }
