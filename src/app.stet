@@ -25,6 +25,8 @@ pub type App {
   pub warning: Warning? = none,
   // What the last key did, or why it did nothing.
   pub notice: Text = "",
+  // What the last score did. A verdict may follow from that, so it's added and doesn't replace it.
+  score_notice: Text = "",
   pub shows_help: Bool = false,
   pub prompt: Prompt? = none,
   region: Region = Region.new(),
@@ -80,8 +82,13 @@ pub fn App.change<T, E>(edit self, make: fn(edit Editor) -> T fails E) -> T {
 
 // Scores a word, as a step of its own to undo. Any fill carries on by the new score.
 pub fn App.rescore(edit self, scored: Scored, now: Duration) {
-  if not @editor.rescore(scored) { return }
-  if edit @fill is some(current) { current.rescore(@editor.document.lexicon, now) }
+  if @editor.rescore(scored) and edit @fill is some(current) {
+    current.rescore(@editor.document.lexicon, now)
+  }
+
+  ban = if @editor.lexicon().allows(scored.word) { "" } else { ", so it isn't allowed" }
+  @score_notice = "{scored.word} scores {scored.score}{ban}."
+  @notice = @score_notice
 }
 
 pub fn App.move(edit self, columns: Int, rows: Int) { @editor.move(columns, rows) }
@@ -202,13 +209,20 @@ pub fn App.start_fill(edit self, scope: Scope, now: Duration) {
 fn App.advance_fill(edit self, now: Duration) {
   edit current = @fill else return
   current.work(slice_effort, now, @time_limit)
-  if current.status is :ruled_out and current.proposal is none {
-    @notice = impossible_notice(current)
-    @fill = none
+
+  // A score that's being typed may change the verdict. Until then, the panel gives it.
+  if @prompt is not none { return }
+  verdict = if current.is_impossible() {
+    impossible_notice(current)
   } else if current.are_own_letters_best() {
-    @notice = "Your letters are the best fill{current.caveat()}. Nothing has changed."
-    @fill = none
+    "Your letters are the best fill{current.caveat()}. Nothing has changed."
+  } else {
+    return
   }
+
+  follows_score = not @notice.is_empty() and @notice == @score_notice
+  @notice = if follows_score { "{@notice}\n{verdict}" } else { verdict }
+  @fill = none
 }
 
 fn impossible_notice(failed: Fill) -> Text {

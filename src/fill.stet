@@ -333,6 +333,15 @@ fn Fill.return_to_place(edit self) {
   }
 }
 
+// The setter is only told that there's no fill if this is true.
+pub fn Fill.is_impossible(self) -> Bool {
+  claim if result {
+    every letters: List<Letter> { not @request.is_solved_by(letters) }
+  }
+
+  @status is :ruled_out and @proposal is none
+}
+
 // The setter is only told that a fill is the best if this is true.
 pub fn Fill.has_best(self) -> Bool {
   claim if result {

@@ -44,6 +44,8 @@ fn status(current: Fill) {
       ui.label("{current.search.dead_ends.with_commas()} dead ends so far", style: muted)
     }
     :found => ui.text("Here's a fill.", style: heading)
+    :ruled_out if current.is_impossible() =>
+      ui.text("Impossible{current.caveat()}.", style: heading)
     :ruled_out if current.has_best() =>
       ui.text("This is the best fill{current.caveat()}.", style: heading)
     :ruled_out => ui.text("There's no other fill{current.caveat()}.", style: heading)

@@ -82,8 +82,6 @@ fn score_word(edit state: App, line: Str, now: Duration) {
   }
 
   state.rescore(scored, now)
-  ban = if state.editor.lexicon().allows(scored.word) { "" } else { ", so it isn't allowed" }
-  state.notice = "{scored.word} scores {scored.score}{ban}."
 }
 
 fn parse_min_score(line: Str) -> MinScore? { MinScore.of(try line.to_int()) }

@@ -924,3 +924,40 @@ test "a fill is only the best by the latest scores" {
   expect bench.settle("={clear_line}ab;51\r").contains("the best") and bench.shown_rows() == "QZ/AB"
   expect bench.settle("=0\r").contains("the best") and bench.shown_rows() == "QZ/EF"
 }
+
+test "banning the only fill says both that and the verdict" {
+  var bench = offering_ab()
+  screen = bench.settle("=0\r")
+  expect screen.contains("AB scores 0, so it isn't allowed.") and screen.contains("Impossible: ")
+  expect bench.app.fill is none and bench.rows() == "QZ/.."
+}
+
+// Opens the prompt before the search has done any work, and then lets the search end.
+fn Bench.end_behind_prompt(edit self, polishes: Bool) -> Text {
+  @app.start_fill(:unlocked_squares, 0s)
+  if polishes { @app.polish_fill(0s) }
+  screen = @settle("={clear_line}ab;")
+  expect @answer() == "ab;"
+  screen
+}
+
+test "a corner that's found impossible behind the prompt waits for the score" {
+  var bench = themed("qz/..", "qa zb")
+  screen = bench.end_behind_prompt(polishes: each(false, true))
+  expect screen.contains("Impossible") and not screen.contains("no other")
+  if each(false, true) {
+    expect bench.settle("60\r").contains("60 AB") and bench.rows() == "QZ/.."
+  } else {
+    expect bench.press(escape).contains("Impossible: ") and bench.app.fill is none
+  }
+}
+
+test "so does the verdict that the setter's letters are the best" {
+  var bench = themed("qz/ef", nine_words)
+  expect bench.end_behind_prompt(polishes: true).contains("the best fill")
+  if each(false, true) {
+    expect bench.settle("60\r").contains("60 AB") and bench.rows() == "QZ/EF"
+  } else {
+    expect bench.press(escape).contains("Your letters are the best") and bench.app.fill is none
+  }
+}
