@@ -323,10 +323,12 @@ fn Fill.check_drafts(edit self, effort: Int) {
   if not @is_checking_drafts() { @return_to_place() }
 }
 
-// If a score has left the same fill on offer, it doesn't set off a search for another.
+// If a score has left the same fill on offer, it doesn't set off a search for another. Otherwise
+// the search looks for one like it, so that most of the setter's reading and of the polishing isn't
+// lost.
 fn Fill.return_to_place(edit self) {
   place = @place.take() else return
-  if @proposal?.after != place.shown { return }
+  if @proposal?.after != place.shown { return @search.follow(place.shown) }
   match place.status {
     :searching(_) | :out_of_time => @status = place.status
     :found | :ruled_out => if @polish is none { @status = :found }

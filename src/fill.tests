@@ -231,3 +231,19 @@ test "the starting fill's figures go by a new score, even one that bans it" {
   fill.score("dog;{score}")
   expect fill.offers() == ["CAT/###"] and fill.polish?.start?.quality.weakest() == (score, 1)
 }
+
+test "banning a word in a full-size fill usually leaves most of its entries" {
+  first = themed("letterhead")
+  shown = first.proposal?.after else panic("it has a fill")
+  var changes = List<Int>()
+  for slot in slots.of(shown).filter(slot => slot.squares.size < 6) {
+    var fill = copy first
+    fill.score("{slot.pattern(shown)};0")
+    fill.finish()
+    after = fill.proposal?.after else continue
+    changes.push(slots.of(shown).count(each => each.pattern(after) != each.pattern(shown)))
+  }
+
+  // Of its 78 entries, a fresh search usually changes more than half.
+  expect changes.size > 60 and changes.sorted()[changes.size / 2] <= 10
+}

@@ -34,6 +34,10 @@ const first_run = 50
 // After this many dead ends, it stops trying to spare the neighbors.
 const neighbor_patience = 2_000
 
+// After this many dead ends, it stops trying for an answer like the one that it was asked to
+// follow.
+const model_patience = 2_000
+
 // A word counts twice as much as one whose score is this much lower.
 const points_to_double = 6.0
 
@@ -63,6 +67,8 @@ pub type Search {
   run_length: Int = first_run,
   restart_at: Int = first_run,
   earlier_answers: List<List<Letter>> = [],
+  // Until the next answer, this grid's letters are tried first.
+  model: Grid? = none,
   // Only a search that polishes has this.
   bar: Bar?,
   rng: random.Rng,
@@ -233,6 +239,9 @@ pub fn Search.skip(edit self, take answers: List<List<Letter>>) {
   @earlier_answers.append(answers)
 }
 
+// Tries to make the next answer like this grid. That rules nothing out.
+pub fn Search.follow(edit self, take model: Grid) { @model = model }
+
 // From now on, an answer has to be better than this. It mustn't be worse than the last one to beat.
 pub fn Search.raise_bar(edit self, take to_beat: Quality) {
   edit bar = @bar else panic("the search is one that polishes")
@@ -282,11 +291,11 @@ fn Search.guess(edit self) {
 
     if @earlier_answers.has(answer) { return @backtrack() }
     square = @hardest_of(@beyond)
-    if square is none { @progress = :found(answer) }
+    if square is none { (@progress, @model) = (:found(answer), none) }
   }
 
   at = square else return
-  letter = @best_letter(at)
+  letter = @model_letter(at) else @best_letter(at)
   @try_letter(at, letter) catch conflict {
     @conflicts[conflict.slot] += 1
     @backtrack()
@@ -399,6 +408,12 @@ fn Search.hardest_of(self, squares: [Size]) -> Size? {
   }
 
   hardest
+}
+
+fn Search.model_letter(self, at: Size) -> Letter? {
+  letter = try (try @model).squares[at].letter()
+  fits = (@network.letters[at] & candidates.only(letter)) != 0
+  if fits and @dead_ends <= model_patience { letter } else { none }
 }
 
 // Returns a letter that leaves many good words both ways. Chance makes each run different.
