@@ -70,15 +70,23 @@ pub fn Paper.merit(self, open: [Int], scores: Map<Text, Int>) -> Merit {
   Merit { repeats, scores: own.map(entry => scores[@pattern(entry)]).sorted() }
 }
 
-// Returns the merit of the best fill of `open`, by trying them all, or none if there's no fill.
-pub fn Paper.best_merit(self, open: [Int], scores: Map<Text, Int>) -> Merit? {
-  var cleared = copy self, best: Merit? = none
+// Returns the grid with each fill of `open`, once for every way to complete what sticks out.
+pub fn Paper.fills(self, open: [Int], allowed: [Text]) -> List<Paper> {
+  var cleared = copy self
   for at in open { cleared.squares[at] = '.' }
   waiting = @entries().filter(entry => entry.any(at => open.has(at)))
   used = @entries().filter(entry => not waiting.has(entry)).map(entry => @pattern(entry))
-  for solved in cleared.completions(waiting, scores.keys().filter(word => not used.has(word))) {
+  cleared.completions(waiting, allowed.filter(word => not used.has(word))).map(solved => {
     var filled = copy self
     for at in open { filled.squares[at] = solved.squares[at] }
+    filled
+  })
+}
+
+// Returns the merit of the best fill of `open`, by trying them all, or none if there's no fill.
+pub fn Paper.best_merit(self, open: [Int], scores: Map<Text, Int>) -> Merit? {
+  var best: Merit? = none
+  for filled in @fills(open, scores.keys()) {
     merit = filled.merit(open, scores)
     if not (best is some(leader) and leader.beats(merit)) { best = merit }
   }
