@@ -12,7 +12,8 @@ import time
 KEY_SECONDS = 5
 WORK_SECONDS = 50
 ROWS, COLUMNS = 40, 120
-FILL, POLISH, SAVE, ESCAPE = "\x06", "\x10", "\x13", "\x1b"
+FILL, REFILL, POLISH, SAVE = "\x06", "\x12", "\x10", "\x13"
+ESCAPE, CLEAR_LINE = "\x1b", "\x15"
 
 
 class Screen:

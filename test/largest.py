@@ -3,11 +3,12 @@
 import contextlib
 import os
 import random
+import re
 import shutil
 import sys
 
 sys.dont_write_bytecode = True
-from driver import ESCAPE, FILL, KEY_SECONDS, POLISH, SAVE, WORK_SECONDS, running
+from driver import CLEAR_LINE, ESCAPE, FILL, KEY_SECONDS, POLISH, REFILL, SAVE, WORK_SECONDS, running
 
 
 @contextlib.contextmanager
@@ -74,6 +75,28 @@ def test_largest_grid(words):
         assert saved_scores(words) > first
 
 
+def test_scoring(words):
+    """Bans the weakest entry of the largest fill, and then again while it's being polished."""
+    with workbench("rooms.txt", "--no-starter", "--time-limit", f"{WORK_SECONDS}s") as press:
+
+        def ban_weakest():
+            word = re.search(r"weakest first.*\n.*│ *\d+ ([A-Z]+)", press("=", "Word;score"))[1]
+            press(f"{CLEAR_LINE}{word};0\r", f"{word} scores 0")
+            press("", "keep it", WORK_SECONDS)
+            del words[word]
+
+        press(REFILL, "keep it", WORK_SECONDS)
+        ban_weakest()
+        press(POLISH, "It started from", WORK_SECONDS)
+        press("", "Polishing, 5s", 5 + KEY_SECONDS)
+        assert "keep it" in press(f"={CLEAR_LINE}zzzz;60\r", "ZZZZ scores 60")
+        words["ZZZZ"] = 60
+        ban_weakest()
+        press("\r", "kept")
+        press(SAVE, "Saved")
+        saved_scores(words)
+
+
 def saved_scores(words):
     """Checks the saved fill, and returns its scores from the weakest up."""
     with open("rooms.txt") as file:
@@ -104,4 +127,5 @@ def test_reopening():
 words = write_words()
 test_stopping()
 test_largest_grid(words)
+test_scoring(words)
 test_reopening()

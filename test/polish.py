@@ -5,7 +5,7 @@ import sys
 from pathlib import Path
 
 sys.dont_write_bytecode = True
-from driver import KEY_SECONDS, POLISH, SAVE, running
+from driver import CLEAR_LINE, KEY_SECONDS, POLISH, SAVE, running
 
 TIME_LIMIT = 20
 LEFT, DOWN, RIGHT = "\x1b[D", "\x1b[B", "\x1b[C"
@@ -94,5 +94,22 @@ def test_few_weak_entries():
         assert len(weak_words(40) & set(kept_entries(press, "hard.txt"))) <= count
 
 
+def test_scoring():
+    with running("scored.txt") as press:
+        draw(press, HARD)
+        screen = press(POLISH, "It started from", TIME_LIMIT)
+
+        # Once there's no near repeat, the scores alone say which fill is better.
+        while figures(screen)[0]:
+            screen = press("", "Polishing", unlike=screen)
+        _, score, count = figures(press("=", "Word;score"))
+        screen = press(CLEAR_LINE + "counterrevolutionary;60\r", "COUNTERREVOLUTIONARY scores 60.")
+        assert "Polishing" in screen, screen
+        entries = set(kept_entries(press, "scored.txt"))
+        assert not weak_words(score) & entries and len(weak_words(score + 1) & entries) <= count
+        assert Path("my-words.txt").read_text() == "COUNTERREVOLUTIONARY;60\n"
+
+
 test_no_weak_entries()
 test_few_weak_entries()
+test_scoring()
