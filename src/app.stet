@@ -1,5 +1,5 @@
 // The state of the whole workbench. This module knows nothing about the screen or the keys.
-import ./editor { Editor }
+import ./editor { Document, Editor }
 import ./files { Files }
 import ./fill { Fill, Scope }
 import ./grid { Grid, Letter }
@@ -82,6 +82,17 @@ pub fn App.change<T, E>(edit self, make: fn(edit Editor) -> T fails E) -> T {
 
 // Scores a word, as a step of its own to undo. Any fill carries on by the new score.
 pub fn App.rescore(edit self, scored: Scored, now: Duration) {
+  claim @editor.lexicon().own_score(scored.word) == scored.score
+
+  // It writes nothing in the grid, and the setter keeps their place.
+  claim identical(@editor.document, Document {
+    ..(old @editor).document,
+    lexicon: @editor.document.lexicon,
+  })
+
+  claim @editor.cursor == (old @editor).cursor and identical(@region, old @region)
+  claim (@fill is none) == (old @fill is none)
+
   if @editor.rescore(scored) and edit @fill is some(current) {
     current.rescore(@editor.document.lexicon, now)
   }
@@ -252,6 +263,8 @@ pub fn App.polish_fill(edit self, now: Duration) {
 }
 
 pub fn App.keep_fill(edit self) {
+  // Any score that was given during the fill stays.
+  claim identical(@editor.document.lexicon, (old @editor).document.lexicon)
   claim match (old @fill)?.proposal {
     some(offered) => @editor.grid() == offered.after
     none => identical(@editor, old @editor)

@@ -65,11 +65,14 @@ pub type Fill {
   claim if @proposal is none or @polish is not none {
     @search.is_first() and @search.progress is not :found(_)
   }
-  // What's on offer was checked against what was asked, and that never changes.
+  // What's on offer was checked against what was asked, with the latest scores.
   claim if @proposal is some(offered) { identical(offered.request, @request) }
-  // Once polishing has a fill on offer, that only ever gives way to a better one.
-  claim every method { @is_no_worse_than(old self) }
-  claim every method { identical(@request, old @request) and @scope == old @scope }
+  // Once polishing has a fill on offer, that only gives way to a better one, until a score changes.
+  claim every method except [rescore] { @is_no_worse_than(old self) }
+  claim every method except [rescore] { identical(@request, old @request) }
+  claim every method {
+    @scope == old @scope and (old @polish is none or @polish is not none)
+  }
 
 spec fn Fill.is_no_worse_than(self, earlier: Fill) -> Bool {
   if earlier.polish is not none and earlier.proposal is some(was) {
@@ -182,9 +185,11 @@ fn search_for(request: Request, now: Duration, judged: Entries?) -> Search {
 
 // Searches for about this much effort, if it's searching.
 pub fn Fill.work(edit self, effort: Int, now: Duration, time_limit: Duration) {
-  // It doesn't go on past its time, and doesn't give up before then.
+  // It doesn't go on past its time, and doesn't give up before then. But once a score has been
+  // checked, it may go back to what it was doing before.
   claim if old @status is :searching(started) and @search.progress is :searching {
-    @status == if now - started >= time_limit { :out_of_time } else { old @status }
+    @status == (if now - started >= time_limit { :out_of_time } else { old @status })
+      or (old @place is not none and @place is none and @proposal is not none)
   }
 
   :searching(started) = @status else return
@@ -274,8 +279,10 @@ fn patcher_for(request: Request, now: Duration) -> Patcher {
 // Carries on in the same squares, with words that differ by a score. Nothing that was ruled out
 // still counts, since the score may have let it in.
 pub fn Fill.rescore(edit self, lexicon: Frozen<Lexicon>, now: Duration) {
+  claim identical(@request, Request { ..old @request, lexicon })
+
   if @proposal.take() is some(offered) { @place = Place { shown: offered.after, status: @status } }
-  if @place is not none or @status is :ruled_out { @status = :searching(now) }
+  if @place is not none or @status is :found | :ruled_out { @status = :searching(now) }
   @request.lexicon = lexicon
 
   entries = @request.entries()
@@ -304,6 +311,11 @@ pub fn Fill.is_trying_own_letters(self) -> Bool {
 
 // Works towards offering the highest draft that's an allowed fill.
 fn Fill.check_drafts(edit self, effort: Int) {
+  proved require @proposal is none and @search.progress is :searching
+  claim @search.progress == old @search.progress
+  claim @status == old @status
+    or (old @place is not none and @place is none and @proposal is not none)
+
   var allowed = @drafts.check(@request, effort)
 
   // The starting fill is settled first, though one that was passed over may be better.
@@ -327,6 +339,8 @@ fn Fill.check_drafts(edit self, effort: Int) {
 // the search looks for one like it, so that most of the setter's reading and of the polishing isn't
 // lost.
 fn Fill.return_to_place(edit self) {
+  proved require @search.progress is :searching
+
   place = @place.take() else return
   if @proposal?.after != place.shown { return @search.follow(place.shown) }
   match place.status {
