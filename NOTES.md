@@ -60,11 +60,13 @@ None.
 - After a score, the fill carries on in the same squares, with the marks and the cursor as they were.
   What's on offer stays if it's still allowed, and the panel's figures go by the new score, even for
   a starting fill that's no longer allowed.
-- A score that rules out the fill on offer withdraws it, and the search looks for one like it, with
-  a new time limit. Meanwhile the last fill that was passed over, and is still allowed, is on offer.
-  If an entry that sticks out has to be checked again, nothing is on offer until that's done.
+- A score that rules out the fill on offer withdraws it, and the search looks for one like it.
+  Meanwhile the last fill that was passed over, and is still allowed, is on offer. If an entry that
+  sticks out has to be checked again, nothing is on offer until that's done.
 - In polishing, a score ranks the setter's letters and every fill that was offered afresh, and the
   best of them goes on offer. The setter's letters win a tie, and then the fill that was showing.
+- A fill that a score has ruled out is forgotten, so a later score doesn't bring it straight back.
+- A score only gives the search a new time limit if it changes the offer or reopens a verdict.
 - A score starts the search's ruling out again. So "the best" has to be shown anew, and "no other
   fill" goes back to "Here's a fill". Fills that were passed over still aren't found again.
 - Only Enter, Esc and Ctrl-C end a prompt, and it has to be ended before saving or quitting. A

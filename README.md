@@ -31,6 +31,7 @@ Press `?` in the program for this list.
 | Ctrl-P | Polish: look for the best fill of the squares that Ctrl-R would refill |
 | Enter, Esc, Ctrl-F during a fill | Keep it, stop or reject it, and find another or search for longer |
 | Ctrl-P during a fill | Polish it in the same squares, or polish for longer |
+| `=` during a fill | Score or add a word, and carry on with the fill |
 | `=` and `>` | Score or add a word, and set the lowest score that's allowed |
 | Ctrl-O | Load a word list. A leading `~/` is your home folder |
 | `'`, Ctrl-T, Ctrl-A | Write the entry's clue, the title and the author |
@@ -64,6 +65,14 @@ corner and seldom for a whole grid. If time runs out first, Ctrl-P or Ctrl-F car
 
 For any fill on offer, the panel names the near repeats, and gives the weakest score and how many
 entries have it. While polishing, it also gives those for the fill that it started from.
+
+## Scoring during a fill
+`=` works at any point of a fill, and starts with the entry at the cursor as it's shown. The fill
+carries on by the new score, which stays whether you keep the fill or not. It's a step of its own to
+undo, once the fill is over.
+
+The fill on offer stays unless the score rules it out, or in polishing, makes your letters or an
+earlier offer the one to beat. The search then looks for a fill like the one you were reading.
 
 ## Word lists
 About 12,000 words are built in, unless you pass `--no-starter`. Load your own with `--words FILE`,
@@ -112,6 +121,9 @@ Proved, for every grid and every list of words:
 - **Keeping a fill.** It was checked against the grid, the words and the lowest score that are in
   force when it's kept. Until then, searching, stopping and rejecting leave the puzzle and the undo
   history as they were.
+- **Scoring during a fill.** It records your score, and leaves the grid, the clues, the marks and the
+  cursor as they were. The fill goes on in the same squares, and its offers and verdicts go by the
+  words as they then are. Searching, stopping, rejecting and keeping leave the scores alone.
 - **"Impossible".** It's only said if there's no way to give the entries through those squares
   allowed words that differ from each other and from the other complete entries. A search that has
   run out of time is never taken for that. The proof goes from the squares that were asked for down
@@ -121,7 +133,8 @@ Proved, for every grid and every list of words:
   would beat that one's near repeats and scores. Working out that one's own figures, and listing the
   entries that it's judged by, are only tested.
 - **Better offers.** Once polishing has a fill on offer, that only gives way to one with better
-  figures. That it starts from the better of your letters and the earlier offer is only tested.
+  figures, until you give a score. That it starts from the better of your letters and the earlier
+  offer, and goes on from the best that you've had after a score, is only tested.
 
 Checked on every fill before it's shown, polished or not, with a proof that the check can't be
 skipped and that a fill which passes it keeps these rules:
@@ -138,6 +151,8 @@ these are only tested:
 - Polishing by the keys. On random puzzles of up to 5 by 5, each offer and the verdict are compared
   with trying every fill. Two 15 by 15 grids lose their near repeats, and all or many of their
   weakest entries, within the usual 20 seconds.
+- Which fill is on offer after a score, and its figures. Words are scored, banned and added during
+  random fills of up to 5 by 5, and each offer and the verdict are compared with trying every fill.
 - That reading a list or scoring a word leaves the right words and scores loaded.
 - That "no other fill" comes only after each one was offered, on over a thousand small grids.
 - Saving and opening, on grids with sides from 2 to 99, with each clue at its answer's number. A
