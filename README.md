@@ -110,49 +110,52 @@ another folder, pass `--scores` to use the same one.
 ## What's proved, checked and tested
 Proved, for every grid and every list of words:
 - **Locks.** No edit, suggestion or fill changes a locked letter or takes its lock off. Locking or
-  unlocking an entry changes no letter, and no other entry's locks. Undo and redo can do either.
+  unlocking an entry changes no letter, and no other entry's locks. Locks don't hold back undo or
+  redo.
 - **Undo.** Every change to the grid, the clues or the words keeps the version before it, and undo
   brings back exactly that version.
 - **Numbering.** The entries are exactly the runs of two or more squares between blocks or edges,
   numbered in reading order. Printing the numbers is only tested.
-- **Where a fill writes.** It writes in the marked squares that are in an entry and are empty, or
-  with Ctrl-R aren't locked, and nowhere else. With no marks, that goes for the whole grid. A box
-  covers just the squares between its corners. Keeping track of the marks is only tested.
-- **Keeping a fill.** It was checked against the grid, the words and the lowest score that are in
-  force when it's kept. Until then, searching, stopping and rejecting leave the puzzle and the undo
-  history as they were.
-- **Scoring during a fill.** It records your score, and leaves the grid, the clues, the marks and the
-  cursor as they were. The fill goes on in the same squares, and its offers and verdicts go by the
-  words as they then are. Searching, stopping, rejecting and keeping leave the scores alone.
+- **Where a fill writes.** It writes in the marked squares that are empty, or with Ctrl-R in those
+  that aren't locked, and nowhere else. It skips a square that's in no entry. With no marks, the
+  whole grid counts as marked. A box covers just the squares between its corners. Keeping track of
+  the marks is only tested.
+- **Keeping a fill.** A fill that you keep was checked against the grid, the words and the lowest
+  score that you have at that moment. Searching, stopping and rejecting leave the puzzle and the
+  undo history as they were.
+- **Scoring during a fill.** It leaves the grid, the clues, the marks and the cursor as they were,
+  and the fill goes on in the same squares. Your score stays whether you keep the fill, reject it
+  or stop the search. That the fill then uses that score, and that it's saved, are only tested.
 - **"Impossible".** It's only said if there's no way to give the entries through those squares
-  allowed words that differ from each other and from the other complete entries. A search that has
-  run out of time is never taken for that. The proof goes from the squares that were asked for down
-  to the index of the loaded words. It doesn't cover which entry the message blames, and doesn't say
+  allowed words that differ from each other and from the other complete entries. It's never said
+  just because time ran out. The proof doesn't cover which entry the message blames, and doesn't say
   that a search ever finishes.
-- **"The best".** It's only said, of a fill or of your letters, if no allowed fill of those squares
-  would beat that one's near repeats and scores. Working out that one's own figures, and listing the
-  entries that it's judged by, are only tested.
-- **Better offers.** Once polishing has a fill on offer, that only gives way to one with better
-  figures, until you give a score. That it starts from the better of your letters and the earlier
-  offer, and goes on from the best that you've had after a score, is only tested.
+- **"The best".** A fill is only called the best if no allowed fill of those squares would beat its
+  *figures*, which are its near repeats and its scores. The verdict "Your letters are the best"
+  is only tested.
+- **Better offers.** Until you give a score, each fill that polishing offers has better figures than
+  the last. It's only tested that polishing starts from the better of your letters and the fill on
+  offer.
 
-Checked on every fill before it's shown, polished or not, with a proof that the check can't be
-skipped and that a fill which passes it keeps these rules:
+Every fill, polished or not, is checked before it's shown. It's proved that the check can't be
+skipped, and that a fill which passes it keeps these rules:
 - Each entry that it completes is an allowed word that's nowhere else in the grid.
-- Those that it leaves unfinished can all be completed together, with different allowed words.
+- The entries that it writes in but leaves unfinished can all be completed together, with different
+  allowed words.
 
-That the search's fills pass the check is only tested. One that didn't would be a panic, and
-wouldn't be shown.
+That the search's fills pass the check is only tested. One that didn't would cause an internal error
+(a panic), and wouldn't be shown.
 
-The proofs stop at the keys, the screen and the files, and say nothing about a call that panics. So
-these are only tested:
+The proofs take the loaded words and an offer's figures as given. They don't cover the keys, the
+screen, the files or anything that panics. So these are only tested:
 - Which key does what, and what the screen says. Random puzzles of up to 7 by 6 are locked, marked
   and filled by the keys, and the verdict on the screen is compared with trying every word.
 - Polishing by the keys. On random puzzles of up to 5 by 5, each offer and the verdict are compared
   with trying every fill. Two 15 by 15 grids lose their near repeats, and all or many of their
   weakest entries, within the usual 20 seconds.
-- Which fill is on offer after a score, and its figures. Words are scored, banned and added during
-  random fills of up to 5 by 5, and each offer and the verdict are compared with trying every fill.
+- Working out an offer's figures, and finding the other entries that count towards its near repeats.
+- Which fill is on offer after a score. Words are scored, banned and added during random fills of up
+  to 5 by 5, and each offer and the verdict are compared with trying every fill.
 - That reading a list or scoring a word leaves the right words and scores loaded.
 - That "no other fill" comes only after each one was offered, on over a thousand small grids.
 - Saving and opening, on grids with sides from 2 to 99, with each clue at its answer's number. A
