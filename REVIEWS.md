@@ -5,9 +5,9 @@ Two narrow bugs. No fill broke a rule, no verdict was wrong, and nothing panicke
 
 ### What I tried
 All of it was by keys, in the built program on a terminal.
-- 2,000 random puzzles of up to 5 by 5, with locks, marks, entries that stick out and near repeats.
-  Each was filled, polished and scored in, and its offers, figures and verdicts were compared with
-  a separate search of every fill. One was too large for that. The saved files were checked too.
+- 1,647 random puzzles of up to 5 by 5, with locks, marks, entries that stick out and near repeats.
+  Each got a random mix of filling, polishing and scoring, and its offers, figures and verdicts were
+  compared with a separate search of every fill. The saved files were checked too.
 - 160 fills of 15 by 15 grids, whole and in boxes, with ten scores each and a short time limit.
 - Grids of 21 by 21 and 99 by 99 with a list of 600,000 lines. No key took over 0.6 s.
 - Stray keys and a paste in the score prompt, four signals during a fill, and a lost terminal.
