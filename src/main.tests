@@ -811,3 +811,50 @@ test "if a saved puzzle's letters are the best, polishing leaves nothing to save
     quit(program)
   })
 }
+
+const redo_key = "\x19"
+
+// Starts two sessions that share a scores file.
+fn start_two() -> (HostProcess, HostProcess) {
+  (start("a.txt --size 2 --no-starter"), start("b.txt --size 2 --no-starter"))
+}
+
+// Returns the keys that give a score, such as cat;70.
+fn give(line: Str) -> Text { "=\x15{line}\r" }
+
+// Types the keys and saves. It first clears the notice, which may be that of an earlier save.
+fn save_after(program: HostProcess, keys: Str) {
+  program.type_text("{keys}[")
+  expect becomes_true(2s, () => not screen(program).contains("Saved"))
+  press(program, save_key, "Saved")
+}
+
+test "a score is unsaved work and is written, even if the word had it at the start" with scenarios {
+  is_interrupted = each(false, true)
+  scenarios.run(main, autostart: false, () => {
+    write_file("my-words.txt", "CAT;60\n")
+    (a, b) = start_two()
+    save_after(b, give("cat;0"))
+    press(a, give("cat;60"), "CAT scores 60.")
+    if is_interrupted {
+      interrupt(a)
+    } else {
+      press(a, quit_key, "unsaved changes")
+      press(a, save_key, "Saved")
+    }
+
+    expect text_of("my-words.txt") == "CAT;60\n"
+  })
+}
+
+test "a saved score is only written again if it's given again" with scenarios {
+  scenarios.run(main, autostart: false, () => {
+    (a, b) = start_two()
+    save_after(a, give("cat;70"))
+    save_after(b, give("cat;0"))
+    save_after(a, give("emu;70"))
+    expect text_of("my-words.txt") == "CAT;0\nEMU;70\n"
+    save_after(a, give("cat;70"))
+    expect text_of("my-words.txt") == "CAT;70\nEMU;70\n"
+  })
+}
