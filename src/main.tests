@@ -858,3 +858,96 @@ test "a saved score is only written again if it's given again" with scenarios {
     expect text_of("my-words.txt") == "CAT;70\nEMU;70\n"
   })
 }
+
+const shared_words = ["CAT", "EMU"]
+
+// `number` tells it from the same score given at another time.
+data Given { word: Text, score: Int, number: Int }
+
+// What the rules say about one session's scores.
+type Scorer {
+  program: HostProcess,
+  done: List<Given> = [],
+  undone: List<Given> = [],
+  // What was done at the last save, and what has been given since.
+  saved: List<Given> = [],
+  recent: List<Given> = [],
+}
+
+fn latest(steps: [Given], word: Str) -> Given? { try steps.last_where(step => step.word == word) }
+
+fn lines_for(word: Str) -> List<Text> {
+  text = read_file("my-words.txt") else ""
+  text.lines().filter(line => line.upper_ascii().starts_with(word)).map(line => Text(line))
+}
+
+fn score_in_file(word: Str) -> Int? {
+  try (try (try lines_for(word).last()).split(';').get(1)).to_int()
+}
+
+fn Scorer.give(edit self, given: Given) {
+  @program.type_text(give("{given.word};{given.score}"))
+  @done.push(given)
+  @recent.push(given)
+  @undone.clear()
+}
+
+fn Scorer.undo(edit self) {
+  @program.type_text(undo_key)
+  if @done.pop() is some(step) { @undone.push(step) }
+}
+
+fn Scorer.redo(edit self) {
+  @program.type_text(redo_key)
+  if @undone.pop() is some(step) { @done.push(step) }
+}
+
+// Saves, and checks what that does to each word's lines.
+fn Scorer.save(edit self) {
+  is_unsaved = shared_words.any(word => latest(@done, word) != latest(@saved, word))
+  press(@program, "=", "Word;score")
+  expect screen(@program).contains("(unsaved)") == is_unsaved
+  press(@program, "\x03", "? keys")
+
+  before = shared_words.map(word => lines_for(word))
+  save_after(@program, "")
+  expect not screen(@program).contains("(unsaved)")
+  for at, word in shared_words {
+    in_force = latest(@done, word)
+    if in_force is some(given) and @recent.has(given) {
+      expect score_in_file(word) == given.score
+    } else if in_force == latest(@saved, word) {
+      expect lines_for(word) == before[at]
+    }
+  }
+
+  (@saved, @recent) = (@done, [])
+}
+
+fn edit_by_hand(word: Str, line: Str) {
+  others = shared_words.filter(other => other != word).flat_map(other => lines_for(other))
+  write_file("my-words.txt", "{others.join("\n")}\n{line}")
+}
+
+test "whatever two sessions and an editor do to one scores file, no score is lost" (seed: u64)
+    with scenarios {
+  set_time_limit(120s)
+  scenarios.run(main, autostart: false, () => {
+    var rng = random.new(seed)
+    if rng.chance(0.5) { write_file("my-words.txt", "CAT;60\n") }
+    (a, b) = start_two()
+    var scorers = [Scorer { program: a }, Scorer { program: b }]
+    for number in 0..40 {
+      edit scorer = scorers[rng.below(2)]
+      (word, score) = (shared_words[rng.below(3) / 2], [0, 60, 70][rng.below(3)])
+      match rng.below(8) {
+        0..=2 => scorer.give(Given { word, score, number })
+        3..=5 => scorer.undo()
+        6 => scorer.redo()
+        else => edit_by_hand(word, ["", "{word};{score}", "{word};{score};overused"][rng.below(3)])
+      }
+
+      if rng.chance(0.6) { scorer.save() }
+    }
+  })
+}
