@@ -19,6 +19,7 @@ None.
 10. Every rule of fills holds for a polished one.
 11. A score that I give during a fill stays, whether I keep the fill, reject it or stop the search.
 12. Giving a score never writes in my grid. Only keeping a fill does.
+13. A score that I give and save is in the scores file.
 
 ## Other rules
 - A grid's sides are from 2 to 99, and can't be changed once it's saved.
@@ -79,6 +80,8 @@ None.
   is anything after a second semicolon. Other lines are skipped, and the setter is told how many.
 - A later list's score replaces an earlier one's. The only list that's written to is the one that
   keeps the setter's scores, even if it's also loaded as a list or has a few other things in it.
+- Giving a word the score that I'd already given it is unsaved work, and a step to undo. It doesn't
+  disturb a fill.
 - Loading a list, even the same one again, or changing the lowest score is unsaved work until it's
   saved or undone. Options aren't, but the next save keeps them.
 - Lists are named from the folder that the puzzle is really in, if it's reached by a link. Links to

@@ -88,6 +88,7 @@ pub fn App.rescore(edit self, scored: Scored, now: Duration) {
   claim identical(@editor.document, Document {
     ..(old @editor).document,
     lexicon: @editor.document.lexicon,
+    scored_at: @editor.document.scored_at,
   })
 
   claim @editor.cursor == (old @editor).cursor and identical(@region, old @region)
@@ -265,6 +266,7 @@ pub fn App.polish_fill(edit self, now: Duration) {
 pub fn App.keep_fill(edit self) {
   // Any score that was given during the fill stays.
   claim identical(@editor.document.lexicon, (old @editor).document.lexicon)
+  claim identical(@editor.document.scored_at, (old @editor).document.scored_at)
   claim match (old @fill)?.proposal {
     some(offered) => @editor.grid() == offered.after
     none => identical(@editor, old @editor)

@@ -11,7 +11,14 @@ import ./writing { Writing }
 pub data Cursor { at: Size = 0, direction: Direction = :across }
 
 // All that undo puts back. Versions share the parts that they have in common.
-pub data Document { grid: Frozen<Grid>, writing: Frozen<Writing>, lexicon: Frozen<Lexicon> }
+pub data Document {
+  grid: Frozen<Grid>,
+  writing: Frozen<Writing>,
+  lexicon: Frozen<Lexicon>,
+  // For each word that's been scored in this session, the editor's revision at the time. That tells
+  // a score from the same one given again, which has to be saved again.
+  scored_at: Frozen<Map<Word, Int>> = Frozen.of(Map()),
+}
 
 // The document on the other side of a change, and where that change was made.
 data Version { document: Document, cursor: Cursor }
@@ -235,13 +242,15 @@ pub fn Editor.add_words(edit self, take words: List<Scored>, take source: Source
   @change_lexicon(changed)
 }
 
-// Returns false if the setter had given it that score already.
+// Returns false if the setter had given it that score already. The words then stay as they are, but
+// it's still a step to undo.
 pub fn Editor.rescore(edit self, scored: Scored) -> Bool {
-  if @lexicon().own_score(scored.word) == scored.score { return false }
-  var changed = copy @lexicon()
-  changed.rescore(scored)
-  @change_lexicon(changed)
-  true
+  is_different = @lexicon().own_score(scored.word) != scored.score
+  var changed = copy @document
+  changed.scored_at.edit_value(revisions => revisions[scored.word] = @revision)
+  if is_different { changed.lexicon.edit_value(words => words.rescore(scored)) }
+  @change(changed)
+  is_different
 }
 
 pub fn Editor.set_min_score(edit self, score: MinScore) {

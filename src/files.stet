@@ -27,9 +27,10 @@ pub type Files {
   // The words that were chosen then. At the start, that includes what the options chose.
   saved_choice: (MinScore, Sources) = (1, Sources {}),
   has_failed_save: Bool = false,
-  // The word list that keeps the setter's own scores, and this session's scores that are in it.
+  // The word list that keeps the setter's own scores, and the document's `scored_at` when they were
+  // last saved.
   pub readonly scores_path: Path,
-  saved_scores: Map<Word, Score> = Map(),
+  saved_scored_at: Map<Word, Int> = Map(),
 }
 
 // For a puzzle that has no file yet.
@@ -124,7 +125,7 @@ fn choice_in(words: Lexicon) -> (MinScore, Sources) { (words.min_score, words.so
 pub fn Files.settle_choice(edit self, words: Lexicon) { @saved_choice = choice_in(words) }
 
 pub fn Files.is_saved(self, document: Document) -> Bool {
-  @is_puzzle_saved(document) and document.lexicon.new_scores == @saved_scores
+  @is_puzzle_saved(document) and document.scored_at.value == @saved_scored_at
 }
 
 // A save that fails promises a rescued copy, even if there was nothing new to save.
@@ -170,11 +171,11 @@ fn parse_scores(text: [u8], path: Path) -> WordList fails Problem {
 }
 
 // Only the lines for this session's words are touched, so other sessions can share the file.
-pub fn Files.save_scores(edit self, words: Lexicon) {
+pub fn Files.save_scores(edit self, document: Document) {
   var changes = Map<Word, Score?>()
-  for word in words.new_scores.keys() + @saved_scores.keys() {
-    if words.new_scores.get(word) != @saved_scores.get(word) {
-      changes[word] = words.own_score(word)
+  for word in document.scored_at.keys() + @saved_scored_at.keys() {
+    if document.scored_at.value.get(word) != @saved_scored_at.get(word) {
+      changes[word] = document.lexicon.own_score(word)
     }
   }
 
@@ -187,7 +188,7 @@ pub fn Files.save_scores(edit self, words: Lexicon) {
     fail Problem { message: "{e}" }
   }
 
-  @saved_scores = words.new_scores
+  @saved_scored_at = document.scored_at.value
 }
 
 // A rescued copy goes in the working folder, so its lists are named from there.

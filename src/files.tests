@@ -1,6 +1,7 @@
 import random
 import system { FakeDisk }
 import ./drawn { grid_of }
+import ./editor { Editor }
 import ./word_list { Scored }
 
 with Fs, Disk, FileInfo, FileControl = FakeDisk.new()
@@ -26,11 +27,12 @@ test "saving scores never changes a saved puzzle, whenever it took their file's 
   other = full_puzzle(edit rng, sides[rng.below(5)], sides[rng.below(6)])
   is_there_at_start = rng.chance(0.5)
   if is_there_at_start { io.save("old.txt", other.text()) }
-  var opened = Files.open("new.txt", "old.txt", Grid(2, 2)), words = Lexicon.new()
+  var opened = Files.open("new.txt", "old.txt", Grid(2, 2))
   if not is_there_at_start { io.save("old.txt", other.text()) }
 
   word: Text = if rng.chance(0.5) { other.grid.rows()[0] } else { "EMU" }
-  words.rescore(Scored { word, score: 70 })
-  expect opened.save_scores(words) fails Problem { .. }
+  var edited = Editor.new(Grid(2, 2), Writing {}, Lexicon.new())
+  _ = edited.rescore(Scored { word, score: 70 })
+  expect opened.save_scores(edited.document) fails Problem { .. }
   expect io.read_text("old.txt") == other.text()
 }

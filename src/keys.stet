@@ -59,7 +59,7 @@ fn save(edit app: App, overwrites: Bool) {
   }
 
   app.notice = "Saved {name}."
-  app.files.save_scores(app.editor.lexicon()) catch e {
+  app.files.save_scores(app.editor.document) catch e {
     app.notice = "Saved {name}, but not your scores: {e.message}"
   }
 }

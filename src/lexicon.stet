@@ -14,7 +14,7 @@ pub type Lexicon {
   pub sources: Sources = Sources {},
   // The scores that the setter has given in this session, and in earlier ones. No list overrides
   // them.
-  pub readonly new_scores: Map<Word, Score> = Map(),
+  new_scores: Map<Word, Score> = Map(),
   earlier_scores: Frozen<Map<Word, Score>> = Frozen.of(Map()),
 }
 

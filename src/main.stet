@@ -130,7 +130,7 @@ fn run_on_screen(edit app: App) -> ui.Ending {
 
 // The setter wasn't asked about their unsaved work, so it's kept, but not over their puzzle.
 fn rescue(edit app: App) {
-  app.files.save_scores(app.editor.lexicon()) catch e {
+  app.files.save_scores(app.editor.document) catch e {
     Log.line("crossword: your new scores are lost: {e.message}")
   }
 

@@ -927,6 +927,15 @@ test "a fill is only the best by the latest scores" {
   expect bench.settle("=0\r").contains("the best") and bench.shown_rows() == "QZ/EF"
 }
 
+test "giving the same score again is a step to undo, and doesn't reopen a verdict" {
+  var bench = offering_ab()
+  expect bench.settle("=60\r{fill_key}").contains("no other fill")
+  expect bench.press("=60\r").contains("no other fill")
+  _ = bench.press(escape)
+  expect bench.press(undo).contains("Undone") and bench.suggested_score() == 60
+  expect bench.press(undo).contains("Undone") and bench.suggested_score() == 40
+}
+
 test "banning the only fill says both that and the verdict" {
   var bench = offering_ab()
   screen = bench.settle("=0\r")
