@@ -859,6 +859,59 @@ test "a saved score is only written again if it's given again" with scenarios {
   })
 }
 
+test "undo and redo leave a score that another session has saved since, and say so" with scenarios {
+  scenarios.run(main, autostart: false, () => {
+    (a, b) = start_two()
+    save_after(a, give("cat;70"))
+    save_after(b, give("cat;0"))
+    for key in [undo_key, redo_key] {
+      save_after(a, key)
+      expect text_of("my-words.txt") == "CAT;0\n" and screen(a).contains("CAT")
+    }
+
+    quit(a)
+  })
+}
+
+test "undo and redo change a saved line, unless it has been changed by hand" with scenarios {
+  by_hand = each("cat;0;overused\n", "cat;0;overused", "CAT;70;a favorite\n", "")
+  scenarios.run(main, autostart: false, () => {
+    program = start("--size 2 --no-starter")
+    save_after(program, give("cat;70"))
+    save_after(program, undo_key)
+    expect text_of("my-words.txt") == ""
+    save_after(program, redo_key)
+    expect text_of("my-words.txt") == "CAT;70\n" and not screen(program).contains("CAT")
+
+    write_file("my-words.txt", by_hand)
+    for key in [undo_key, redo_key] {
+      save_after(program, key)
+      expect text_of("my-words.txt") == by_hand
+    }
+  })
+}
+
+test "nor does Ctrl-C after an undo erase a later score" with scenarios {
+  scenarios.run(main, autostart: false, () => {
+    (a, b) = start_two()
+    save_after(a, give("cat;70"))
+    save_after(b, give("cat;0"))
+    press(a, undo_key, "Undone")
+    interrupt(a)
+    expect text_of("my-words.txt") == "CAT;0\n" and a.terminal_output().contains("line for CAT")
+  })
+}
+
+test "undoing a score that replaced another session's puts that one back" with scenarios {
+  scenarios.run(main, autostart: false, () => {
+    (a, b) = start_two()
+    save_after(b, give("cat;0"))
+    save_after(a, give("cat;70"))
+    save_after(a, undo_key)
+    expect text_of("my-words.txt") == "CAT;0\n"
+  })
+}
+
 const shared_words = ["CAT", "EMU"]
 
 // `number` tells it from the same score given at another time.
