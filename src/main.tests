@@ -925,6 +925,12 @@ type Scorer {
   // What was done at the last save, and what has been given since.
   saved: List<Given> = [],
   recent: List<Given> = [],
+  // For each word that it has saved, the lines that it wrote and the other score that they
+  // replaced.
+  wrote: Map<Text, List<Text>> = Map(),
+  replaced: Map<Text, Int?> = Map(),
+  // The words whose lines it has since found changed.
+  overtaken: Set<Text> = Set(),
 }
 
 fn latest(steps: [Given], word: Str) -> Given? { try steps.last_where(step => step.word == word) }
@@ -962,16 +968,27 @@ fn Scorer.save(edit self) {
   expect screen(@program).contains("(unsaved)") == is_unsaved
   press(@program, "\x03", "? keys")
 
-  before = shared_words.map(word => lines_for(word))
+  before = shared_words.map(word => (lines_for(word), score_in_file(word)))
   save_after(@program, "")
   expect not screen(@program).contains("(unsaved)")
   for at, word in shared_words {
+    (lines, score) = before[at]
+    if is_unsaved and @wrote.has(word) and @wrote[word] != lines { @overtaken.add(word) }
+
     in_force = latest(@done, word)
-    if in_force is some(given) and @recent.has(given) {
-      expect score_in_file(word) == given.score
-    } else if in_force == latest(@saved, word) {
-      expect lines_for(word) == before[at]
+    is_changed = in_force != latest(@saved, word)
+    is_new = in_force is some(given) and @recent.has(given)
+    is_left = is_changed and not is_new and @overtaken.has(word)
+    expect screen(@program).cut_text("Saved").1?.contains(word) == is_left
+    if is_left or not is_changed {
+      expect lines_for(word) == lines
+      continue
     }
+
+    if @overtaken.has(word) or not @wrote.has(word) { @replaced[word] = score }
+    expect score_in_file(word) == (in_force?.score else @replaced[word])
+    @wrote[word] = lines_for(word)
+    _ = @overtaken.swap_remove(word)
   }
 
   (@saved, @recent) = (@done, [])
