@@ -1,7 +1,10 @@
 # Notes
 
 ## Open questions
-None.
+- Should undo spare a line that was saved again elsewhere with the very same score? If two sessions
+  each save `CAT;0` and the first then undoes its own, the line goes, against rule 13. The file
+  reads the same either way, so telling would take a mark on the line or a second file. For now, a
+  line only counts as changed if a save finds that its text has.
 
 ## Rules that must always hold
 1. A fill never changes a letter that I locked, its lock, a block, or anything outside what I marked.
@@ -19,7 +22,8 @@ None.
 10. Every rule of fills holds for a polished one.
 11. A score that I give during a fill stays, whether I keep the fill, reject it or stop the search.
 12. Giving a score never writes in my grid. Only keeping a fill does.
-13. A score that I give and save is in the scores file.
+13. A score that I give and save is in the scores file, and undoing my own never erases one that was
+    saved later elsewhere.
 
 ## Other rules
 - A grid's sides are from 2 to 99, and can't be changed once it's saved.
@@ -82,6 +86,10 @@ None.
   keeps the setter's scores, even if it's also loaded as a list or has a few other things in it.
 - Giving a word the score that I'd already given it is unsaved work, and a step to undo. It doesn't
   disturb a fill.
+- Saving after a score is undone puts back this session's earlier score for the word. If it gave
+  none, the file gets back the score that it last had from elsewhere, or loses the line.
+- A line that's been deleted, or has a new comment, has changed too. Once a save has found a line
+  changed, undo and redo leave it alone until the word is scored again. They still act in the session.
 - Loading a list, even the same one again, or changing the lowest score is unsaved work until it's
   saved or undone. Options aren't, but the next save keeps them.
 - Lists are named from the folder that the puzzle is really in, if it's reached by a link. Links to

@@ -83,6 +83,12 @@ That file is refused if ten or more of its lines are neither blank nor words, an
 its words, as they do in any saved puzzle. The program then won't start. If the file has become so
 by the time of a save, it's left alone, and you're told that the scores weren't saved.
 
+Several sessions can share that file, and you can edit it by hand. A score that you give is written
+at the next save, even if the word already had it, and other words' lines stay as they are. Undo and
+redo reach the file at the next save too. But if the word's line has changed elsewhere since this
+session saved it, they leave it alone, and the save names the word. The very same score, saved
+elsewhere, doesn't change the line, so it goes if you undo yours.
+
 ## The saved puzzle
 It's plain text: an empty numbered grid, the clues, and then the solution. The program opens the
 same file to carry on, so you can mend a clue in it by hand.
@@ -162,6 +168,8 @@ screen, the files or anything that panics. So these are only tested:
   crash, a power cut or a failing disk during a save leaves the old puzzle or the new one.
 - That a saved or rescued puzzle opens with the same lists, in order, and the same lowest score.
 - That saving scores never changes a saved puzzle.
+- What a save does to the scores file, as two sessions and an editor give, undo and redo scores at
+  random.
 - Shading, ranking, which words are marked `dead`, and which square mirrors which.
 - That a search can be stopped, and the largest grid filled and polished, with half a million words
   loaded.

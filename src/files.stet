@@ -2,12 +2,13 @@
 import file_details
 import io
 import system
-import ./editor { Document }
+import ./editor { Document, Editor }
 import ./grid { Grid }
 import ./lexicon { Lexicon, MinScore }
+import ./saved_scores { SavedScores }
 import ./sheet { Puzzle }
 import ./sources { Source, Sources }
-import ./word_list { Score, Word, WordList }
+import ./word_list { Word, WordList }
 import ./word_settings { ListName, WordSettings }
 import ./writing { Writing }
 
@@ -27,10 +28,9 @@ pub type Files {
   // The words that were chosen then. At the start, that includes what the options chose.
   saved_choice: (MinScore, Sources) = (1, Sources {}),
   has_failed_save: Bool = false,
-  // The word list that keeps the setter's own scores, and the document's `scored_at` when they were
-  // last saved.
+  // The word list that keeps the setter's own scores, and this session's scores that are in it.
   pub readonly scores_path: Path,
-  saved_scored_at: Map<Word, Int> = Map(),
+  saved_scores: SavedScores = SavedScores.new(),
 }
 
 // For a puzzle that has no file yet.
@@ -125,7 +125,7 @@ fn choice_in(words: Lexicon) -> (MinScore, Sources) { (words.min_score, words.so
 pub fn Files.settle_choice(edit self, words: Lexicon) { @saved_choice = choice_in(words) }
 
 pub fn Files.is_saved(self, document: Document) -> Bool {
-  @is_puzzle_saved(document) and document.scored_at.value == @saved_scored_at
+  @is_puzzle_saved(document) and @saved_scores.are_current(document)
 }
 
 // A save that fails promises a rescued copy, even if there was nothing new to save.
@@ -171,24 +171,31 @@ fn parse_scores(text: [u8], path: Path) -> WordList fails Problem {
 }
 
 // Only the lines for this session's words are touched, so other sessions can share the file.
-pub fn Files.save_scores(edit self, document: Document) {
-  var changes = Map<Word, Score?>()
-  for word in document.scored_at.keys() + @saved_scored_at.keys() {
-    if document.scored_at.value.get(word) != @saved_scored_at.get(word) {
-      changes[word] = document.lexicon.own_score(word)
-    }
+// Returns what to tell the setter if an undo or a redo has left any alone.
+pub fn Files.save_scores(edit self, edited: Editor) -> Text? {
+  if @saved_scores.are_current(edited.document) {
+    @saved_scores.settle(edited)
+    return none
   }
 
-  if changes.is_empty() { return }
   check_apart(@puzzle_path, @scores_path)
+  var saved = SavedScores.new(), left = List<Word>()
   io.update(@scores_path, had => {
     _ = parse_scores(had else [], @scores_path)
-    word_list.with_scores(had else [], changes)
+
+    // This runs again if the file changes meanwhile, and the write may yet fail.
+    var attempt = copy @saved_scores
+    (text, untouched) = attempt.save(edited, had else [])
+    (saved, left) = (attempt, untouched)
+    text
   }) catch io.Error(e) {
     fail Problem { message: "{e}" }
   }
 
-  @saved_scored_at = document.scored_at.value
+  @saved_scores = saved
+  if left.is_empty() { return none }
+  lines = if left.size == 1 { "line" } else { "lines" }
+  "Left the {lines} for {left.join(", ")}, which had changed elsewhere."
 }
 
 // A rescued copy goes in the working folder, so its lists are named from there.

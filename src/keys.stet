@@ -58,10 +58,13 @@ fn save(edit app: App, overwrites: Bool) {
     return
   }
 
-  app.notice = "Saved {name}."
-  app.files.save_scores(app.editor.document) catch e {
+  caveat = app.files.save_scores(app.editor) catch e {
     app.notice = "Saved {name}, but not your scores: {e.message}"
+    return
   }
+
+  app.notice = "Saved {name}."
+  if caveat is some(text) { app.notice.add(" {text}") }
 }
 
 fn move(edit app: App, key: Key, mods: Mods) -> Bool {

@@ -130,10 +130,12 @@ fn run_on_screen(edit app: App) -> ui.Ending {
 
 // The setter wasn't asked about their unsaved work, so it's kept, but not over their puzzle.
 fn rescue(edit app: App) {
-  app.files.save_scores(app.editor.document) catch e {
+  caveat = app.files.save_scores(app.editor) catch e {
     Log.line("crossword: your new scores are lost: {e.message}")
+    none
   }
 
+  if caveat is some(text) { io.print_error("crossword: {text}") }
   if not app.files.needs_rescue(app.editor.document) { return }
   text = files.rescued_text(app.editor.document)
   path = files.rescue(text) catch e {

@@ -912,6 +912,16 @@ test "undoing a score that replaced another session's puts that one back" with s
   })
 }
 
+test "a line is still the session's own after an editor changes its ending" with scenarios {
+  scenarios.run(main, autostart: false, () => {
+    program = start("--size 2 --no-starter")
+    save_after(program, give("cat;70"))
+    write_file("my-words.txt", "emu;5\r\nCAT;70\r\n")
+    save_after(program, undo_key)
+    expect text_of("my-words.txt") == "emu;5\r\n"
+  })
+}
+
 const shared_words = ["CAT", "EMU"]
 
 // `number` tells it from the same score given at another time.

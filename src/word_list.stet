@@ -63,6 +63,18 @@ pub fn WordList.report(self, name: Str) -> Text {
   "{loaded} Skipped {@skipped.size.with_noun("line", "lines")}, starting with line {first}."
 }
 
+// Returns the lines that each of these words has in the list, without the space around them.
+pub fn lines_by_word(text: [u8], words: Set<Word>) -> Map<Word, List<u8>> {
+  var found = Map.of(words.keys(), word => (word, List<u8>()))
+  for line in text.split('\n') {
+    if parse_line(line) is some(scored) and edit found.get(scored.word) is some(lines) {
+      lines.append(concat([line.trim(), "\n"]))
+    }
+  }
+
+  found
+}
+
 // Returns the list with these scores changed, and with none, these words removed. All else is left
 // as the setter wrote it.
 pub fn with_scores(text: [u8], changes: Map<Word, Score?>) -> List<u8> {
