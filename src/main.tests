@@ -7,6 +7,7 @@ import server/scenarios {
   HostProcess, becomes_true, main_host, read_file, run_command, start_command, write_file,
 }
 
+import ./drawn { grid_of }
 import ./sheet
 import ./writing { Writing }
 
@@ -1029,5 +1030,75 @@ test "whatever two sessions and an editor do to one scores file, no score is los
 
       if rng.chance(0.6) { scorer.save() }
     }
+  })
+}
+
+// Returns the keys that load a list.
+fn load(name: Str) -> Text { "\x0f{name}\r" }
+
+// Waits for the suggestions to be just these, such as "CAT 90 DOG 10".
+fn expect_suggestions(program: HostProcess, expected: Str) {
+  expect becomes_true(2s, () => {
+    rows = screen(program).lines().filter_map(line => {
+      [word, score, ..] =
+        line.trim_suffix("│").split_text("│").last()?.words().list() else return none
+      if word == word.upper_ascii() and score.to_int() is not none {
+        "{word} {score}"
+      } else {
+        none
+      }
+    })
+
+    rows.sorted().join(" ") == expected
+  })
+}
+
+// Starts a puzzle whose only entry has three letters, and then deletes CAT from l.txt.
+fn start_and_delete_cat(options: Str) -> HostProcess {
+  write_file("l.txt", "cat;90\ndog;10\n")
+  write_file("m.txt", "cat;30\n")
+  write_file("puzzle.txt", sheet.Puzzle { grid: grid_of(".../###"), writing: Writing {} }.text())
+  program = start("--no-starter {options}")
+  write_file("l.txt", "dog;10\n")
+  program
+}
+
+test "a word that has left a list goes when that's loaded again, as one step to undo"
+    with scenarios {
+  scenarios.run(main, autostart: false, () => {
+    program = start_and_delete_cat("--words l.txt")
+    press(program, load("./l.txt"), "Loaded 1 word")
+    expect_suggestions(program, "DOG 10")
+    press(program, fill_key, "10 DOG")
+    press(program, "\x1b", "rejected")
+    program.type_text(undo_key)
+    expect_suggestions(program, "CAT 90 DOG 10")
+    program.type_text(redo_key)
+    expect_suggestions(program, "DOG 10")
+  })
+}
+
+test "it takes the score that another list or the setter gave it" with scenarios {
+  (keys, expected) = each(("", "CAT 30 DOG 10"), (give("cat;80"), "CAT 80 DOG 10"))
+  scenarios.run(main, autostart: false, () => {
+    program = start_and_delete_cat("--words m.txt --words l.txt")
+    press(program, keys + load("./l.txt"), "Loaded 1 word")
+    expect_suggestions(program, expected)
+    press(program, save_key, "Saved")
+    quit(program)
+    expect_suggestions(start(""), expected)
+  })
+}
+
+test "a hard link is another name for the same list" with scenarios {
+  scenarios.run(main, autostart: false, () => {
+    program = start_and_delete_cat("--words l.txt")
+    main_host()
+      .run_function(() => file_details.make_hard_link("l.txt", "h.txt") catch e { panic("{e}") })
+
+    press(program, load("h.txt"), "Loaded 1 word")
+    expect_suggestions(program, "DOG 10")
+    press(program, save_key, "Saved")
+    expect lists_in("puzzle.txt") == "h.txt"
   })
 }
