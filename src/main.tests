@@ -1102,3 +1102,75 @@ test "a hard link is another name for the same list" with scenarios {
     expect lists_in("puzzle.txt") == "h.txt"
   })
 }
+
+const list_words = ["ANT", "BEE", "CAT", "DOG", "EMU", "FOX", "OX", "WOLF"]
+
+// The lists that count, each as it was when it was last loaded, and then the setter's own scores.
+data Library { lists: List<(Text, Map<Text, Int>)> = [], own: Map<Text, Int> }
+
+fn Library.scores(self) -> Map<Text, Int> {
+  layers = @lists.map(((_, words)) => words) + [@own]
+  Map.of_pairs(layers.flat_map(words => words.map((word, score) => (word, score))))
+}
+
+// Writes a list of a few words, or none, and returns their scores.
+fn write_some_words(edit rng: random.Rng, name: Str) -> Map<Text, Int> {
+  lines = List.filled_by(
+    rng.below(5),
+    _ => (Text(list_words[rng.below(list_words.size)]), Int(rng.below(4) * 30)),
+  )
+  write_file(name, lines.map(((word, score)) => "{word};{score}\n").join(""))
+  Map.of_pairs(lines)
+}
+
+test "however lists are edited and loaded, each counts only as it was last loaded" (seed: u64)
+    with scenarios {
+  set_time_limit(120s)
+  scenarios.run(main, autostart: false, () => {
+    var rng = random.new(seed)
+    names = ["l.txt", "m.txt", "my-words.txt"]
+    write_file("puzzle.txt", sheet.Puzzle { grid: grid_of(".../###"), writing: Writing {} }.text())
+    link("to-l.txt", "l.txt")
+    link("to-m.txt", "m.txt")
+    link("to-my-words.txt", "my-words.txt")
+    var versions: List<Library> = [Library { own: write_some_words(edit rng, "my-words.txt") }]
+    program = start("--no-starter")
+    for _ in 0..25 {
+      var library = copy versions[versions.size - 1]
+      name = names[rng.below(3)]
+      match rng.below(8) {
+        0 => {
+          (word, score) = (list_words[rng.below(list_words.size)], rng.below(100))
+          press(program, give("{word};{score}"), "{word} scores")
+          library.own[word] = score
+          versions.push(library)
+        }
+        1 if versions.size > 1 => {
+          press(program, undo_key, "Undone")
+          _ = versions.pop()
+        }
+        2 => _ = write_some_words(edit rng, name)
+        else => {
+          words = write_some_words(edit rng, name)
+          keys = load(["", "./", "/here/", "to-"][rng.below(4)] + name)
+          if words.is_empty() {
+            press(program, keys, "Not loaded")
+            press(program, "\x03", "? keys")
+          } else {
+            press(program, keys, "Loaded")
+            library.lists.retain(((each, _)) => each != name)
+            library.lists.push((name, words))
+            versions.push(library)
+          }
+        }
+      }
+
+      press(program, "=", "Word;score")
+      scores = versions[versions.size - 1].scores()
+      fitting = scores.filter((word, score) => word.size == 3 and score > 0)
+      expect_suggestions(program, fitting.map((word, score) => "{word} {score}").sorted().join(" "))
+      expect screen(program).contains(" {scores.size} words, min")
+      press(program, "\x03", "? keys")
+    }
+  })
+}
