@@ -24,6 +24,7 @@
 12. Giving a score never writes in my grid. Only keeping a fill does.
 13. A score that I give and save is in the scores file, and undoing my own never erases one that was
     saved later elsewhere.
+14. A list that I load again counts only as it is now.
 
 ## Other rules
 - A grid's sides are from 2 to 99, and can't be changed once it's saved.
@@ -94,7 +95,8 @@
   saved or undone. Options aren't, but the next save keeps them.
 - Lists are named from the folder that the puzzle is really in, if it's reached by a link. Links to
   a list are followed too, but one that leads out of the puzzle's folder keeps its own name. A list
-  that's loaded twice, by any names, is named once, in its later place.
+  that's loaded twice, by any names, is named once, and its scores count, in its later place.
+- A list that has lost all of its words fails to load, so what it gave before stays.
 - A remembered name that now leads to a pipe or a device is kept, and never opened.
 - The scores file is the setter's and not the puzzle's, so it isn't remembered.
 - A rescued puzzle names its lists from the working folder, where it's put.

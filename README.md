@@ -83,7 +83,12 @@ That file is refused if ten or more of its lines are neither blank nor words, an
 its words, as they do in any saved puzzle. The program then won't start. If the file has become so
 by the time of a save, it's left alone, and you're told that the scores weren't saved.
 
-Several sessions can share that file, and you can edit it by hand. A score that you give is written
+Loading a list again, by any of its names, replaces all that it gave before. A word that has left it
+takes the score that the other lists give it, or goes if none has it. The other lists aren't read
+again. It's one step to undo, and a load that fails changes nothing. Your own scores are only read
+at the start, and still override every list, even their own file if you load that with Ctrl-O.
+
+Several sessions can share the scores file, and you can edit it by hand. A score that you give is written
 at the next save, even if the word already had it, and other words' lines stay as they are. Undo and
 redo reach the file at the next save too. But if the word's line has changed elsewhere since this
 session saved it, they leave it alone, and the save names the word. The very same score, saved
@@ -162,7 +167,8 @@ screen, the files or anything that panics. So these are only tested:
 - Working out an offer's figures, and finding the other entries that count towards its near repeats.
 - Which fill is on offer after a score. Words are scored, banned and added during random fills of up
   to 5 by 5, and each offer and the verdict are compared with trying every fill.
-- That reading a list or scoring a word leaves the right words and scores loaded.
+- That reading a list or scoring a word leaves the right words and scores loaded, as lists are
+  edited and loaded again at random.
 - That "no other fill" comes only after each one was offered, on over a thousand small grids.
 - Saving and opening, on grids with sides from 2 to 99, with each clue at its answer's number. A
   crash, a power cut or a failing disk during a save leaves the old puzzle or the new one.

@@ -224,6 +224,18 @@ pub fn Loaded.report(self, name: Str) -> Text {
   @list.report(name) + caveat
 }
 
+// A hard link has a full path of its own. So a file that's already loaded keeps the path that it
+// had, which shows that it's the same list.
+pub fn Loaded.source_among(self, known: Sources) -> Source? {
+  source = try @source
+  path = system.any_path(source.path)
+  twin = known.lists().first_where(list => {
+    io.is_same_file(path, system.any_path(list.path)) catch _ { false }
+  })
+
+  Source { ..source, path: twin?.path else source.path }
+}
+
 // Reads a word list. A file with no words in it is taken for a mistake.
 pub fn Files.load(self, path: Path) -> Loaded fails Problem {
   list = word_list.parse(io.read(path) catch e { fail Problem { message: "can't read {e}" } })

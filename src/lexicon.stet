@@ -7,11 +7,16 @@ import ./word_list { Score, Scored, Word }
 // A score of 0 always bans a word.
 pub type MinScore = Int where 1 <= it <= 100
 
+// The words that one list gave, for each length from 0 up.
+data Listing { source: Source?, by_length: Frozen<List<List<Scored>>> }
+
 pub type Lexicon {
   // There's one for each length, from 0 up.
   pub readonly shelves: List<Frozen<Shelf>>,
   pub min_score: MinScore = 1,
   pub sources: Sources = Sources {},
+  // These are kept so that a word which leaves one list can go back to its score in another.
+  listings: List<Listing> = [],
   // The scores that the setter has given in this session, and in earlier ones. No list overrides
   // them.
   new_scores: Map<Word, Score> = Map(),
@@ -22,40 +27,78 @@ pub fn Lexicon.new() -> Lexicon {
   Lexicon { shelves: List.filled_by(max_side + 1, length => Frozen.of(Shelf.new(length))) }
 }
 
-// A word that's already here takes its new score, unless the setter has scored it.
-pub fn Lexicon.add(edit self, take words: List<Scored>) {
+// Adds a list that can't be loaded again.
+pub fn Lexicon.add(edit self, take words: List<Scored>) { @load(words, none) }
+
+// Adds a list's words, in place of any that it gave before. A word that's already here takes its
+// new score, unless the setter has scored it.
+pub fn Lexicon.load(edit self, take words: List<Scored>, take source: Source?) {
   words.retain(scored => @own_score(scored.word) is none)
-  @put(words)
+  latest = Listing { source, by_length: Frozen.of(split_by_length(words)) }
+  replaced = @listings.filter(earlier => latest.replaces(earlier))
+  @listings.retain(earlier => not latest.replaces(earlier))
+  @listings.push(latest)
+  if source is some(known) { @sources.loads.push(known) }
+
+  for length, added in latest.by_length.value {
+    if replaced.all(earlier => has_all(added, earlier.by_length.value[length])) {
+      @put(length, added)
+    } else {
+      @restock(length)
+    }
+  }
 }
 
-// Adds a list's words. It has no source if it can't be loaded again.
-pub fn Lexicon.load(edit self, take words: List<Scored>, take source: Source?) {
-  @add(words)
-  if source is some(known) { @sources.loads.push(known) }
+fn Listing.replaces(self, earlier: Listing) -> Bool {
+  @source is some(ours) and earlier.source is some(theirs) and ours.is_same_list(theirs)
+}
+
+fn has_all(words: [Scored], wanted: [Scored]) -> Bool {
+  present = Set.of(words.map(scored => scored.word))
+  wanted.all(scored => present.has(scored.word))
+}
+
+// Builds a shelf afresh, from the lists in their order and then the setter's scores.
+fn Lexicon.restock(edit self, length: Size) {
+  var words = List<Scored>()
+  for listing in @listings { words.extend(listing.by_length.value[length]) }
+  words.append(of_length(@earlier_scores.value, length) + of_length(@new_scores, length))
+  @shelves[length] = Frozen.of(Shelf.new(length))
+  @put(length, words)
+}
+
+fn of_length(scores: Map<Word, Score>, length: Size) -> List<Scored> {
+  scores.filter_map((word, score) => if word.size == length {
+    Scored { word, score }
+  } else {
+    none
+  })
 }
 
 // Scores a word, and adds it if it's new.
 pub fn Lexicon.rescore(edit self, scored: Scored) {
   @new_scores[scored.word] = scored.score
-  @put([scored])
+  @put(scored.word.size, [scored])
 }
 
 // Brings in the scores that were saved by earlier sessions.
 pub fn Lexicon.restore_scores(edit self, take words: List<Scored>) {
   @earlier_scores = Frozen.of(Map.of(words, scored => (scored.word, scored.score)))
-  @put(words)
+  for length, added in split_by_length(words) { @put(length, added) }
 }
 
 pub fn Lexicon.own_score(self, word: Word) -> Score? {
   @new_scores.get(word) else @earlier_scores.value.get(word)
 }
 
-fn Lexicon.put(edit self, take words: List<Scored>) {
-  var by_length = List.filled(@shelves.size, List<Scored>())
+fn split_by_length(take words: List<Scored>) -> List<List<Scored>> {
+  var by_length = List.filled(max_side + 1, List<Scored>())
   for scored in take words { by_length[scored.word.size].push(scored) }
-  for length, added in by_length {
-    if not added.is_empty() { @shelves[length].edit_value(each => each.add(added)) }
-  }
+  by_length
+}
+
+fn Lexicon.put(edit self, length: Size, words: [Scored]) {
+  if not words.is_empty() { @shelves[length].edit_value(each => each.add(words)) }
 }
 
 // Returns none for a word that isn't in any list.

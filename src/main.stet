@@ -89,7 +89,7 @@ fn load_words(options: Options, opened: Files) -> (Lexicon, List<Text>) {
   for file in options.words {
     loaded = opened.load(file.path())
     reports.push(loaded.report(file.text()))
-    words.load(loaded.list.words, loaded.source)
+    words.load(loaded.list.words, loaded.source_among(words.sources))
   }
 
   own = opened.read_scores()
@@ -109,7 +109,7 @@ fn load_remembered(edit words: Lexicon, opened: Files) -> List<Text> {
     }
 
     reports.push(loaded.report(name))
-    words.load(loaded.list.words, loaded.source)
+    words.load(loaded.list.words, loaded.source_among(words.sources))
   }
 
   problems + reports

@@ -4,6 +4,10 @@ import ./word_settings { ListName }
 // `name` is what the puzzle's file calls the list, and `path` is its full path with links followed.
 pub data Source { name: ListName, path: ListName, is_missing: Bool = false }
 
+pub fn Source.is_same_list(self, other: Source) -> Bool {
+  @name == other.name or @path == other.path
+}
+
 pub data Sources {
   has_starter: Bool = true,
   // One for each time that a list was loaded, or was found to be missing.
@@ -12,12 +16,11 @@ pub data Sources {
 
 // Returns each list once, in the last place that it was loaded, since that's the one that counts.
 pub fn Sources.lists(self) -> List<Source> {
-  var names = Set<Text>(), paths = Set<Text>(), latest = List<Source>()
-  for source in reverse @loads {
-    if not names.has(source.name) and not paths.has(source.path) { latest.push(source) }
-    names.add(source.name)
-    paths.add(source.path)
+  var latest = List<Source>()
+  for source in @loads {
+    latest.retain(earlier => not source.is_same_list(earlier))
+    latest.push(source)
   }
 
-  latest.reversed()
+  latest
 }

@@ -13,7 +13,7 @@ KEY_SECONDS = 5
 WORK_SECONDS = 50
 ROWS, COLUMNS = 40, 120
 FILL, REFILL, POLISH, SAVE = "\x06", "\x12", "\x10", "\x13"
-ESCAPE, CLEAR_LINE = "\x1b", "\x15"
+ESCAPE, CLEAR_LINE, LOAD, UNDO = "\x1b", "\x15", "\x0f", "\x1a"
 
 
 class Screen:

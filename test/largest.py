@@ -8,7 +8,8 @@ import shutil
 import sys
 
 sys.dont_write_bytecode = True
-from driver import CLEAR_LINE, ESCAPE, FILL, KEY_SECONDS, POLISH, REFILL, SAVE, WORK_SECONDS, running
+from driver import CLEAR_LINE, ESCAPE, FILL, LOAD, POLISH, REFILL, SAVE, UNDO
+from driver import KEY_SECONDS, WORK_SECONDS, running
 
 
 @contextlib.contextmanager
@@ -108,6 +109,21 @@ def saved_scores(words):
     return sorted(words[entry] for entry in entries)
 
 
+def test_reloading(words):
+    """Cuts most of the words from a list, and loads it again beside one that has become a pipe."""
+    shutil.copy("words.txt", "cut.txt")
+    with open("few.txt", "w") as file:
+        file.write("ab\n")
+    lists = ("--words", "cut.txt", "--words", "few.txt")
+    with workbench("--no-starter", "--scores", "none.txt", lists=lists) as press:
+        os.remove("few.txt")
+        os.mkfifo("few.txt")
+        with open("cut.txt", "w") as file:
+            file.writelines(f"{word}\n" for word in list(words)[:200_000])
+        press(f"{LOAD}./cut.txt\r", "200,001 words, min")
+        press(UNDO, "500,001 words, min")
+
+
 def test_reopening():
     """The largest grid loads its list again, and doesn't wait on a pipe that nobody writes to."""
     os.mkfifo("pipe")
@@ -119,6 +135,9 @@ def test_reopening():
         press("", "Loaded 500,000 words from words.txt")
         press("=\x15emu;7\r", "EMU scores 7")
         press(SAVE, "Saved rooms.txt.")
+        with open("scores.txt", "a") as file:
+            file.write("emu;0\n")
+        press(UNDO + SAVE, "Left the line for EMU")
 
     with open("rooms.txt") as file:
         assert file.read().endswith("Starter list: off\nWord list: words.txt\nWord list: pipe\n")
@@ -128,4 +147,5 @@ words = write_words()
 test_stopping()
 test_largest_grid(words)
 test_scoring(words)
+test_reloading(words)
 test_reopening()
