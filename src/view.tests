@@ -1128,3 +1128,38 @@ test "those fills meet each verdict many times" {
     expect verdicts.count(each => each == verdict) > 10
   }
 }
+
+fn with_starter(take start: Grid) -> Bench {
+  words = starter.words().map(scored => "{scored.word};{scored.score}").join(" ")
+  Bench(start, words, size: (80, 24))
+}
+
+// Returns what the panel says, as one line.
+fn Bench.panel_text(edit self) -> Text {
+  screen = @frame().text()
+  rows = screen.lines().filter_map(line => line.strip_suffix("│")?.split_text("│").last())
+  rows.join(" ").words().list().join(" ")
+}
+
+test "a red crossing is named beside the suggestions, and again once one completes it" {
+  var bench = with_starter(grid_of(".../q#./z.."))
+  _ = bench.settle("")
+  expect bench.panel_text().contains("1 Down has no word. The figures leave it out.")
+  expect bench.panel_text().contains("752 of 767 fit score room ACT 60 23 ")
+  expect bench.settle("\r").contains("1 Down is now AQZ, which isn't an allowed word.")
+  expect bench.rows() == "ACT/Q#./Z.."
+}
+
+test "of several such crossings, the first is named and the rest are counted" {
+  var bench = Bench(grid_of("..../qxzj"), "cats cq ax;0", size: (80, 24))
+  expect bench.panel_text().contains("2 Down and 2 more have no word. The figures leave them out.")
+  expect bench.press("\r")
+    .contains("2 Down is now AX, which isn't an allowed word. Nor are 2 more crossings.")
+}
+
+test "a gray crossing isn't named" {
+  var bench = with_starter(Grid(15, 15))
+  _ = bench.settle("")
+  expect bench.app.outlooks.any(each => each.pressure is :needs_block)
+  expect bench.panel_text().contains("1 Across") and not bench.panel_text().contains("Down")
+}
