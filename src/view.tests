@@ -1163,3 +1163,68 @@ test "a gray crossing isn't named" {
   expect bench.app.outlooks.any(each => each.pressure is :needs_block)
   expect bench.panel_text().contains("1 Across") and not bench.panel_text().contains("Down")
 }
+
+// Places a suggestion in a random grid, and checks what's said of the crossings before and after.
+// Returns how many were red, and how many became words that aren't allowed.
+fn compare_crossings(seed: u64) -> (Int, Int) {
+  var rng = random.new(seed), scores = Map<Text, Int>()
+  (width, height) = (rng.between(2, 4), [2, 2, 3, 3, 10][rng.below(5)])
+  paper = Paper { width, squares: List.filled_by(width * height, _ => ".....ABQ#"[rng.below(9)]) }
+  for _ in 0..20 {
+    scores[List.filled_by(rng.between(2, 4), _ => "AB"[rng.below(2)]).utf8_lossy()] = rng.below(5)
+  }
+
+  listed = scores.map((word, score) => "{word};{score}").join(" ")
+  var bench = Bench(grid_of(paper.picture()), listed, size: (100, 24))
+  all = slots.of(bench.app.editor.grid())
+  slot = rng.choice(all) else return (0, 0)
+  _ = bench.press(">2\r")
+  bench.go_to(slot.squares[0], is_down: slot.direction == :down)
+  crossings = slot.squares
+    .filter(at => paper.squares[at] == '.')
+    .flat_map(at => { all.filter(other => other != slot and other.squares.has(at)) })
+
+  network = copy bench.app.survey.network
+  red = crossings.filter(other => {
+    network.slots.find(other) is some(index)
+      and network.words[index] is none
+      and other.squares.count(at => paper.squares[at] == '.') < 8
+  })
+
+  expect bench.panel_text().contains(match red {
+    [] => ""
+    [only] => " {only.name()} has no word"
+    [first, ..] => " {first.name()} and {red.size - 1} more have no word"
+  })
+
+  expect bench.panel_text().contains("The figures leave") == not red.is_empty()
+
+  chosen = bench.app.selected_suggestion() else return (red.size, 0)
+  _ = bench.press("\r")
+  after = bench.app.editor.grid()
+  made = crossings.filter(other => {
+    not other.pattern(after).has('.') and (scores.get(other.pattern(after)) else 0) < 2
+  })
+
+  expect slot.pattern(after) == chosen.word and bench.app.notice.is_empty() == made.is_empty()
+  if made.first() is some(first) {
+    expect bench.app.notice.starts_with("{first.name()} is now {first.pattern(after)},")
+    expect bench.app.notice.contains(" {made.size - 1} more") == (made.size > 1)
+  }
+
+  (red.size, made.size)
+}
+
+test "whatever the grid, the setter is told of each crossing that's red or becomes a non-word" (
+  seed: u64,
+) {
+  _ = compare_crossings(seed)
+}
+
+test "those grids often have none, one and several of each" {
+  counts = List.filled_by(300, seed => compare_crossings(u64(seed)))
+  for wanted in 0..=2 {
+    expect counts.count(((red, _)) => red == wanted) > 5
+    expect counts.count(((_, made)) => made == wanted) > 5
+  }
+}
