@@ -81,6 +81,8 @@
 - Shading follows the crossings but doesn't search, so an unshaded corner can still be impossible.
   Of entries that can't all be filled, the one with the fewest words is shaded red.
 - Not every dead end has to be marked, so a suggestion far down a long list can turn the grid red.
+- Of several crossings that are red, or that a suggestion completes as non-words, the first along the
+  entry is named and the rest are counted.
 - A word in a list has 2 to 99 letters from A to Z. Spaces and `-'.,!?` in it are dropped, and so
   is anything after a second semicolon. Other lines are skipped, and the setter is told how many.
 - A later list's score replaces an earlier one's. The only list that's written to is the one that

@@ -48,6 +48,10 @@ tightest crossing. Words are ranked by both. One that's seen to leave some entry
 marked `dead`, and listed last. The best words are tried out in the grid to find those, but a long
 list isn't tried to its end.
 
+Room, the `dead` marks and the count of words that fit all leave out a crossing that already has no
+word, whether it's red or gray. The panel names a red one. If placing a suggestion completes a
+crossing that isn't an allowed word, it's still placed, and you're told which.
+
 ## Polishing
 Ctrl-F offers the first fill that it finds, and Ctrl-P looks for the best. A fill's own entries are
 those that it writes in and completes. Of two fills, the better is:
@@ -177,5 +181,6 @@ screen, the files or anything that panics. So these are only tested:
 - What a save does to the scores file, as two sessions and an editor give, undo and redo scores at
   random.
 - Shading, ranking, which words are marked `dead`, and which square mirrors which.
+- That red crossings are named, and so are those that a suggestion completes as non-words.
 - That a search can be stopped, and the largest grid filled and polished, with half a million words
   loaded.

@@ -5,7 +5,7 @@ import ./fill { Fill, Scope }
 import ./grid { Grid, Letter }
 import ./prompts { Prompt }
 import ./region { Region }
-import ./slots
+import ./slots { Slot }
 import ./suggestions { Suggestion }
 import ./survey { Outlook, Survey }
 import ./word_list { Scored }
@@ -14,7 +14,13 @@ import ./word_list { Scored }
 const slice_effort = 3_000_000
 
 // The words for one of the survey's slots, and which of them is selected.
-pub data Choices { slot: Size, words: Frozen<List<Suggestion>>, selected: Size = 0 }
+pub data Choices {
+  slot: Size,
+  words: Frozen<List<Suggestion>>,
+  // The crossings that are shaded red, which the words' figures leave out.
+  stuck: List<Slot>,
+  selected: Size = 0,
+}
 
 pub type Warning = unsaved_work | changed_on_disk
 
@@ -150,6 +156,7 @@ fn App.update_choices(edit self) {
   @choices = slot.map(current => Choices {
     slot: current,
     words: Frozen.of(suggestions.ranked(@survey.network, @shown_grid(), current)),
+    stuck: @survey.stuck_crossings(current),
   })
 }
 
@@ -179,7 +186,29 @@ pub fn App.place_suggestion(edit self) {
     return
   }
 
+  gaps = slot.squares.filter(at => @editor.grid().squares[at] is :empty)
   @change((edit editor) => editor.place(slot, chosen.word))
+  @notice = non_word_notice(@editor.document, slot, gaps)
+}
+
+// Says which of the entries that cross `placed` at these squares are complete and aren't allowed.
+// Nothing else would, since only empty squares are shaded.
+fn non_word_notice(document: Document, placed: Slot, squares: [Size]) -> Text {
+  all = slots.of(document.grid.value)
+  non_words = squares.filter_map(at => {
+    crossing = all[try slots.find(all, at, placed.direction.turned())]
+    word = crossing.pattern(document.grid.value)
+    if word.has('.') or document.lexicon.allows(word) { none } else { (crossing.name(), word) }
+  })
+
+  (name, word) = non_words.first() else return ""
+  rest = match non_words.size - 1 {
+    0 => ""
+    1 => " Nor is 1 more crossing."
+    else => " Nor are {non_words.size - 1} more crossings."
+  }
+
+  "{name} is now {word}, which isn't an allowed word.{rest}"
 }
 
 pub fn App.marked(self) -> Set<Size> { @region.squares(@editor.grid().width, @editor.cursor.at) }

@@ -3,7 +3,7 @@ import extra/term_ui as ui
 import extra/tui { Style }
 import ./app { App, Choices }
 import ./fill_panel
-import ./slots
+import ./slots { Slot }
 import ./suggestions { Suggestion }
 import ./survey
 import ./tiles
@@ -44,6 +44,7 @@ fn current_entry(app: App) {
   if not pattern.has('.') {
     complete_entry(app, pattern)
   } else if app.choices is some(choices) {
+    stuck_crossings(choices.stuck)
     suggestion_list(choices)
   } else {
     ui.label("Working…", style: muted)
@@ -73,6 +74,18 @@ fn complete_entry(app: App, entry: Text) {
   ui.spacer()
   clued = all.count(slot => app.editor.writing().clue(shown, slot) is not none)
   ui.label("{clued} of {all.size} entries have clues", style: muted)
+}
+
+fn stuck_crossings(stuck: [Slot]) {
+  first = stuck.first() else return
+  ui.text(
+    if stuck.size == 1 {
+      "{first.name()} has no word.\nThe figures leave it out."
+    } else {
+      "{first.name()} and {stuck.size - 1} more have no word. The figures leave them out."
+    },
+    style: warning,
+  )
 }
 
 fn suggestion_list(choices: Choices) {

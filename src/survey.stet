@@ -4,6 +4,7 @@ import ./candidates
 import ./grid { Grid, Letter }
 import ./lexicon { Lexicon }
 import ./network { Network }
+import ./slots { Slot }
 
 // How much choice there is in an empty square. A square has the worse of its two entries'
 // pressures.
@@ -61,6 +62,17 @@ pub fn Survey.outlooks(self) -> List<Outlook> {
     is_forced = letters.count_ones() == 1 and through.all(slot => @word_count(slot) > 0)
     Outlook { pressure, forced: if is_forced { candidates.first_letter(letters) } else { none } }
   })
+}
+
+// Returns the crossings that are stuck at a slot's empty squares, in order along it.
+pub fn Survey.stuck_crossings(self, slot: Size) -> List<Slot> {
+  require @is_finished()
+
+  @network.slots[slot].squares
+    .filter(at => @start.squares[at] is :empty)
+    .flat_map(at => @network.slots_at[at])
+    .filter(other => other != slot and @pressure(other) is :stuck)
+    .map(other => @network.slots[other])
 }
 
 fn Survey.pressure(self, slot: Size) -> Pressure {

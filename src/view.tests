@@ -1169,7 +1169,17 @@ test "a gray crossing isn't named" {
 fn compare_crossings(seed: u64) -> (Int, Int) {
   var rng = random.new(seed), scores = Map<Text, Int>()
   (width, height) = (rng.between(2, 4), [2, 2, 3, 3, 10][rng.below(5)])
-  paper = Paper { width, squares: List.filled_by(width * height, _ => ".....ABQ#"[rng.below(9)]) }
+
+  // The top row is emptier, so that a word there can complete several crossings.
+  below = ["........AB#", "...ABQ#", "ABQ"][rng.below(3)]
+  paper = Paper {
+    width,
+    squares: List.filled_by(width * height, at => {
+      symbols = if at < width { "......A#" } else { below }
+      symbols[rng.below(symbols.size)]
+    }),
+  }
+
   for _ in 0..20 {
     scores[List.filled_by(rng.between(2, 4), _ => "AB"[rng.below(2)]).utf8_lossy()] = rng.below(5)
   }
@@ -1177,7 +1187,7 @@ fn compare_crossings(seed: u64) -> (Int, Int) {
   listed = scores.map((word, score) => "{word};{score}").join(" ")
   var bench = Bench(grid_of(paper.picture()), listed, size: (100, 24))
   all = slots.of(bench.app.editor.grid())
-  slot = rng.choice(all) else return (0, 0)
+  slot = rng.choice(if rng.chance(0.5) { all.first_items(1) } else { all[..] }) else return (0, 0)
   _ = bench.press(">2\r")
   bench.go_to(slot.squares[0], is_down: slot.direction == :down)
   crossings = slot.squares
