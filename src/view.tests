@@ -1238,3 +1238,26 @@ test "those grids often have none, one and several of each" {
     expect counts.count(((_, made)) => made == wanted) > 5
   }
 }
+
+test "scoring a word that fits no entry leaves the best fill on offer" {
+  // Nine entries start with A and have eight words between them, which is slow to rule out.
+  words = "ababababababababa;90 cbdbebfbgbhbibjbk ac ad ae af ag ah ai aj"
+  var bench =
+    Bench(grid_of("ababababababababa/.#.#.#.#.#.#.#.#."), "{words} co do eo fo go ho io jo ko")
+
+  expect bench.settle(";{polish_key}").contains("This is the best fill")
+
+  // The last three have the right length, but can't give the setter's letters another chance.
+  for line in ["zebra;60", "zz;60", "ac;70", "al;0"] {
+    expect bench.press("={clear_line}{line}\r").contains("keep it")
+  }
+
+  expect bench.press("\r").contains("kept") and bench.rows().starts_with("CBDBEBFBGBHBIBJBK/")
+}
+
+test "Enter says so if nothing is on offer, and the search goes on" {
+  var bench = hard_search()
+  screen = bench.press("\r")
+  expect screen.contains("Nothing was kept, since no fill was on offer.")
+  expect screen.contains("Searching") and bench.app.editor.grid() == Grid(6, 6)
+}

@@ -1,14 +1,14 @@
 #!/usr/bin/env python3
-"""Polishes two 15 by 15 grids with the starter list, within the usual time limit."""
+"""Polishes two 15 by 15 grids with the starter list, within the usual time limit, and a row."""
 import re
 import sys
 from pathlib import Path
 
 sys.dont_write_bytecode = True
-from driver import CLEAR_LINE, KEY_SECONDS, POLISH, SAVE, running
+from driver import CLEAR_LINE, KEY_SECONDS, POLISH, SAVE, WORK_SECONDS, running
 
 TIME_LIMIT = 20
-LEFT, DOWN, RIGHT = "\x1b[D", "\x1b[B", "\x1b[C"
+LEFT, DOWN, RIGHT, UP = "\x1b[D", "\x1b[B", "\x1b[C", "\x1b[A"
 
 # The other rows are these turned round. The second grid has no fill without entries of score 25.
 EASY = """
@@ -110,6 +110,21 @@ def test_scoring():
         assert Path("my-words.txt").read_text() == "COUNTERREVOLUTIONARY;60\n"
 
 
+def test_unrelated_score():
+    """The typed row needs ten words that start with A, and it's slow to find that there are nine."""
+    typed, best = "AB" * 9 + "A", "B".join("CDEFGHIJKL")
+    shorts = [f"A{letter}" for letter in "CDEFGHIJK"] + [f"{letter}O" for letter in "CDEFGHIJKL"]
+    Path("row-words.txt").write_text("\n".join([f"{typed};90", best, *shorts]))
+    options = "--size 19x2 --no-starter --words row-words.txt --scores row-scores.txt"
+    with running("row.txt", *options.split(), "--time-limit", f"{WORK_SECONDS}s") as press:
+        press("%%" + typed + DOWN + (LEFT + "#" + LEFT) * 9 + UP + ";", "19 squares marked")
+        press(POLISH, "This is the best fill", WORK_SECONDS)
+        press(f"={CLEAR_LINE}zebra;60\r\r", "The fill is kept")
+        press(SAVE, "Saved")
+    assert f"Solution:\n{best}\n{'.#' * 9}.\n" in Path("row.txt").read_text()
+
+
 test_no_weak_entries()
 test_few_weak_entries()
 test_scoring()
+test_unrelated_score()
