@@ -1,5 +1,6 @@
 import random
-import ./drawn { grid_of, lexicon_of, picture_of }
+import ./drawn { grid_of, lexicon_of, paper_of, picture_of }
+import ./plain_setter { Paper }
 import ./starter
 import ./word_list
 
@@ -246,4 +247,64 @@ test "banning a word in a full-size fill usually leaves most of its entries" {
 
   // Of its 78 entries, a fresh search usually changes more than half.
   expect changes.size > 60 and changes.sorted()[changes.size / 2] <= 10
+}
+
+fn short_word(edit rng: random.Rng, length: Int) -> Text {
+  List.filled_by(length, _ => "ABC"[rng.below(3)]).utf8_lossy()
+}
+
+// The word fits an entry through the top row, and the setter doesn't have it in another.
+fn can_go_in_top_row(paper: Paper, word: Str) -> Bool {
+  cleared = Paper { ..paper, squares: concat(["...", paper.squares[3..]]) }
+  paper.entries().any(entry => entry[0] < 3 and cleared.fits(entry, word))
+    and paper.entries().all(entry => entry[0] < 3 or paper.pattern(entry) != word)
+}
+
+// Unlike the keys, this looks before any work is done. The top row is a listed word, and the
+// entries that stick out of it often can't be completed.
+test "a score that can't affect a fill never takes it off offer, and any other still counts" (
+  seed: u64,
+) {
+  for round in 0..20 {
+    var rng = random.new(seed +% u64(round)), scores = Map<Text, Int>()
+    typed = short_word(edit rng, 3)
+    scores[typed] = rng.between(2, 3)
+    for _ in 0..12 {
+      scores[short_word(edit rng, rng.between(2, 3))] = rng.between(1, 3)
+    }
+
+    below = [".#.", ".#./###/ab#", ".#./a#.", ".##/###/abc", ".#b"][rng.below(5)]
+    start = grid_of("{typed}/{below}")
+    words = lexicon_of(scores.map((word, score) => "{word};{score}").join(" "))
+    var fill = begin(start, words, [0, 1, 2], :unlocked_squares) else panic("it starts")
+    paper = paper_of(start)
+
+    for _ in 0..30 {
+      match rng.below(8) {
+        0 => fill.keep_looking(0s)
+        1 => fill.start_polishing(0s)
+        2 => fill.work(1, 0s, 1s)
+        3 | 4 => fill.finish()
+        else => {
+          (word, score) = (short_word(edit rng, rng.between(2, 4)), rng.below(4))
+          shown = fill.proposal?.after
+          fill.score("{word};{score}")
+          if score > 0 { scores[word] = score } else { _ = scores.swap_remove(word) }
+          if shown is not none and not can_go_in_top_row(paper, word) {
+            expect fill.proposal?.after == shown
+          }
+        }
+      }
+
+      // In polishing, an offer is the setter's letters if they're a fill, or else beats them.
+      if fill.polish is not none
+          and fill.proposal is some(offered)
+          and offered.after != start
+          and paper.is_fill([0, 1, 2], scores.keys()) {
+        expect paper_of(offered.after)
+          .merit([0, 1, 2], scores)
+          .beats(paper.merit([0, 1, 2], scores))
+      }
+    }
+  }
 }
