@@ -71,6 +71,8 @@
   sticks out has to be checked again, nothing is on offer until that's done.
 - In polishing, a score ranks the setter's letters and every fill that was offered afresh, and the
   best of them goes on offer. The setter's letters win a tie, and then the fill that was showing.
+- A word "can't go in" an entry if it has the wrong length, clashes with a letter that the fill has
+  to keep, or is already an entry that the fill leaves alone.
 - A fill that a score has ruled out is forgotten, so a later score doesn't bring it straight back.
 - A score only gives the search a new time limit if it changes the offer or reopens a verdict.
 - A score starts the search's ruling out again. So "the best" has to be shown anew, and "no other

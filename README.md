@@ -78,6 +78,18 @@ undo, once the fill is over.
 The fill on offer stays unless the score rules it out, or in polishing, makes your letters or an
 earlier offer the one to beat. The search then looks for a fill like the one you were reading.
 
+A score for a word that fits none of the fill's entries, counting those that stick out, never takes
+the offer away. Other scores can leave nothing on offer for a while, and Enter then says that
+nothing was kept. There's a wait:
+- If the score rules out the fill on offer, until an earlier one has been checked or a new one found.
+- If it bans a word that was to complete an entry that sticks out, until another way is found.
+- In polishing, if your letters or an earlier offer may now be the one to beat, until it's known
+  whether the entries that stick out of them can be completed. If your letters had been ruled out,
+  that only happens when you allow a word that matches them.
+
+Those checks are usually instant, but can take as long as any search. A new score can also turn
+"This is the best fill" back to "Polishing" until that's shown again, and Enter still keeps the fill.
+
 ## Word lists
 About 12,000 words are built in, unless you pass `--no-starter`. Load your own with `--words FILE`,
 as many times as you like, or with Ctrl-O. A list has a line such as `ice cream;60` for each word.
@@ -171,6 +183,7 @@ screen, the files or anything that panics. So these are only tested:
 - Working out an offer's figures, and finding the other entries that count towards its near repeats.
 - Which fill is on offer after a score. Words are scored, banned and added during random fills of up
   to 5 by 5, and each offer and the verdict are compared with trying every fill.
+- That scoring a word which fits no entry never takes the fill off offer.
 - That reading a list or scoring a word leaves the right words and scores loaded, as lists are
   edited and loaded again at random.
 - That "no other fill" comes only after each one was offered, on over a thousand small grids.

@@ -101,7 +101,7 @@ pub fn App.rescore(edit self, scored: Scored, now: Duration) {
   claim (@fill is none) == (old @fill is none)
 
   if @editor.rescore(scored) and edit @fill is some(current) {
-    current.rescore(@editor.document.lexicon, now)
+    current.rescore(@editor.document.lexicon, scored.word, now)
   }
 
   ban = if @editor.lexicon().allows(scored.word) { "" } else { ", so it isn't allowed" }
@@ -301,7 +301,11 @@ pub fn App.keep_fill(edit self) {
     none => identical(@editor, old @editor)
   }
 
-  accepted = @fill?.proposal else return
+  accepted = @fill?.proposal else {
+    @notice = "Nothing was kept, since no fill was on offer."
+    return
+  }
+
   @editor.keep(accepted)
   (@fill, @region, @notice) = (none, Region.new(), "The fill is kept.")
 }

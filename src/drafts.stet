@@ -7,6 +7,8 @@ import ./lexicon { Lexicon }
 import ./proposal { Proposal, Request }
 import ./quality { Entries, Quality }
 import ./search { Search }
+import ./slots
+import ./word_list { Word }
 
 // There's a letter for every square. Those in the grid's other empty squares are a guess at how
 // the entries that stick out can be completed.
@@ -21,14 +23,30 @@ pub fn Draft.rescore(edit self, entries: Entries, words: Lexicon) {
   @quality.rescore(@letters.value, entries, words)
 }
 
-// Returns none unless the open squares have letters that make allowed words.
+// Returns none unless the open squares have letters that make allowed words, which the setter
+// doesn't have in other entries.
 pub fn own_letters(request: Request, entries: Entries) -> Draft? {
   before = request.before.value
   if request.open.any(at => before.squares[at] is :empty) { return none }
+  used = Set.of(entries.others)
+  if entries.own.any(slot => used.has(slot.pattern(before).bytes)) { return none }
   Draft {
     letters: Frozen.of(before.squares.map(square => square.letter() else 'A')),
     quality: try Quality.of(before, entries, request.lexicon.value),
   }
+}
+
+// Returns whether the word is free, and matches the setter's letters in an entry through the open
+// squares.
+pub fn could_use(request: Request, entries: Entries, word: Word) -> Bool {
+  (before, open) = (request.before.value, Set.of(request.open))
+  not entries.others.has(word.bytes) and slots.of(before).any(slot => {
+    slot.squares.size == word.size
+      and slot.squares.any(at => open.has(at))
+      and every position, letter in slot.pattern(before).bytes {
+        letter == '.' or letter == word[position]
+      }
+  })
 }
 
 pub type Drafts {
@@ -45,10 +63,18 @@ pub fn Drafts.push(edit self, take draft: Draft) {
   @trial = none
 }
 
+fn Drafts.find(self, draft: Draft, request: Request) -> Size? {
+  answer = draft.answer(request)
+  @stack.find_last_where(each => each.answer(request) == answer)
+}
+
+pub fn Drafts.has(self, draft: Draft, request: Request) -> Bool {
+  @find(draft, request) is not none
+}
+
 // Puts the draft on top, or if it's here already, moves it there.
 pub fn Drafts.raise(edit self, take draft: Draft, request: Request) {
-  answer = draft.answer(request)
-  known = @stack.find_last_where(each => each.answer(request) == answer)
+  known = @find(draft, request)
   @push(if known is some(at) { @stack.remove(at) } else { draft })
 }
 

@@ -11,6 +11,7 @@ import ./proposal { Proposal, Request }
 import ./quality { Entries, Quality }
 import ./search { Search }
 import ./slots { Slot }
+import ./word_list { Word }
 
 // Which of the marked squares get new letters.
 pub type Scope = empty_squares | unlocked_squares
@@ -38,7 +39,8 @@ pub type Fill {
   pub readonly proposal: Proposal? = none,
   pub readonly search: Search,
   pub readonly polish: Polish? = none,
-  // Every fill that has been on offer, and in polishing, the setter's letters too.
+  // Every fill that has been on offer, and in polishing, the setter's letters too, until they're
+  // ruled out.
   drafts: Drafts = Drafts.new(),
   // This is only kept while the drafts are being checked against the new score.
   place: Place? = none,
@@ -259,9 +261,12 @@ pub fn Fill.start_polishing(edit self, now: Duration) {
 
   entries = @request.entries()
   offered = @proposal.take()
-  if drafts.own_letters(@request, entries) is some(own)
-      and not (offered is some(rival) and rival.quality.is_better_than(own.quality)) {
-    @drafts.push(own)
+  if drafts.own_letters(@request, entries) is some(own) {
+    shown = copy @drafts.stack.last()
+    @drafts.raise(own, @request)
+    if offered is not none and shown is some(rival) and rival.quality.is_better_than(own.quality) {
+      @drafts.raise(rival, @request)
+    }
   }
 
   (@polish, @place) = (Polish { patcher: patcher_for(@request, now) }, none)
@@ -276,13 +281,14 @@ fn patcher_for(request: Request, now: Duration) -> Patcher {
   Patcher.new(request.before.value, u64.wrap(now.micros()))
 }
 
-// Carries on in the same squares, with words that differ by a score. Nothing that was ruled out
-// still counts, since the score may have let it in.
-pub fn Fill.rescore(edit self, lexicon: Frozen<Lexicon>, now: Duration) {
+// Carries on in the same squares, with words that differ by this one's score. Nothing that the
+// search ruled out still counts, since the score may have let it in.
+pub fn Fill.rescore(edit self, lexicon: Frozen<Lexicon>, word: Word, now: Duration) {
   claim identical(@request, Request { ..old @request, lexicon })
 
   if @proposal.take() is some(offered) { @place = Place { shown: offered.after, status: @status } }
   if @place is not none or @status is :found | :ruled_out { @status = :searching(now) }
+  is_let_in = lexicon.allows(word) and not @request.lexicon.allows(word)
   @request.lexicon = lexicon
 
   entries = @request.entries()
@@ -290,7 +296,15 @@ pub fn Fill.rescore(edit self, lexicon: Frozen<Lexicon>, now: Duration) {
   if edit @polish is some(polish) {
     polish.patcher = patcher_for(@request, now)
     if edit polish.start is some(start) { start.rescore(entries, lexicon.value) }
-    if drafts.own_letters(@request, entries) is some(own) { @drafts.raise(own, @request) }
+
+    // Checking the setter's letters takes the fill off offer. So once they've been ruled out, they
+    // only get another chance from a word that they could use.
+    if drafts.own_letters(@request, entries) is some(own)
+        and (@drafts.has(own, @request)
+          or (is_let_in and drafts.could_use(@request, entries, word))) {
+      @drafts.raise(own, @request)
+    }
+
     @drafts.rank()
   }
 

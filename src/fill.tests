@@ -125,16 +125,25 @@ fn Fill.offers(edit self) -> List<Text> {
 }
 
 test "a worse fill isn't on offer while the setter's letters are still being checked" {
-  words = lexicon_of("cat;50 dog;10 emu;90 cow cub toe tea dry gnu eel urn")
+  words = lexicon_of("cat;0 dog;10 emu;90 cow cub toe tea dry gnu eel urn")
   var fill =
     begin(grid_of("cat/.#./.#."), words, [0, 1, 2], :unlocked_squares) else panic("it starts")
   while fill.offers().last() != "DOG/.#./.#." { fill.keep_looking(0s) }
+
+  // If CAT had been on offer, it would need no checking.
+  fill.score("cat;50")
   fill.start_polishing(0s)
   fill.work(1, 1s, 1s)
   expect fill.status is :out_of_time and fill.proposal is none
 
   fill.start_polishing(0s)
   expect fill.offers() == ["EMU/.#./.#."] and fill.polish?.start?.quality.weakest() == (50, 1)
+}
+
+test "the setter's letters need no second check if they've been on offer" {
+  var fill = showing("cat/.##", "cat;90 dog;10 co do", "DOG")
+  fill.start_polishing(0s)
+  expect fill.proposal?.after == grid_of("cat/.##")
 }
 
 test "a better fill that was passed over is offered as soon as polishing starts" {
@@ -147,8 +156,9 @@ test "a better fill that was passed over is offered as soon as polishing starts"
 
 fn Fill.score(edit self, line: Str, now: Duration = 0s) {
   var words = copy @request.lexicon.value
-  words.rescore(word_list.parse_line(line) else panic("it's a word and a score"))
-  @rescore(Frozen.of(words), now)
+  scored = word_list.parse_line(line) else panic("it's a word and a score")
+  words.rescore(scored)
+  @rescore(Frozen.of(words), scored.word, now)
 }
 
 // Starts to fill the top row, and passes over other fills until it's this one.
