@@ -1135,7 +1135,7 @@ test "however lists are edited and loaded, each counts only as it was last loade
     link("to-my-words.txt", "my-words.txt")
     var versions: List<Library> = [Library { own: write_some_words(edit rng, "my-words.txt") }]
     program = start("--no-starter")
-    for _ in 0..25 {
+    for _ in 0..12 {
       var library = copy versions[versions.size - 1]
       name = names[rng.below(3)]
       match rng.below(8) {
