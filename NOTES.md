@@ -83,18 +83,19 @@
 - Shading follows the crossings but doesn't search, so an unshaded corner can still be impossible.
   Of entries that can't all be filled, the one with the fewest words is shaded red.
 - Not every dead end has to be marked, so a suggestion far down a long list can turn the grid red.
-- Of several crossings that are red, or that a suggestion completes as non-words, the first along the
-  entry is named and the rest are counted.
+- Of several crossings that are red, or that a suggestion completes as non-words, the first along
+  the entry is named and the rest are counted.
 - A word in a list has 2 to 99 letters from A to Z. Spaces and `-'.,!?` in it are dropped, and so
   is anything after a second semicolon. Other lines are skipped, and the setter is told how many.
 - A later list's score replaces an earlier one's. The only list that's written to is the one that
   keeps the setter's scores, even if it's also loaded as a list or has a few other things in it.
-- Giving a word the score that I'd already given it is unsaved work, and a step to undo. It doesn't
+- Giving a word the score that the setter had already given it is a step to undo, but doesn't
   disturb a fill.
 - Saving after a score is undone puts back this session's earlier score for the word. If it gave
   none, the file gets back the score that it last had from elsewhere, or loses the line.
 - A line that's been deleted, or has a new comment, has changed too. Once a save has found a line
-  changed, undo and redo leave it alone until the word is scored again. They still act in the session.
+  changed, undo and redo leave it alone until the word is scored again. They still change its score
+  in this session.
 - Loading a list, even the same one again, or changing the lowest score is unsaved work until it's
   saved or undone. Options aren't, but the next save keeps them.
 - Lists are named from the folder that the puzzle is really in, if it's reached by a link. Links to

@@ -48,9 +48,10 @@ tightest crossing. Words are ranked by both. One that's seen to leave some entry
 marked `dead`, and listed last. The best words are tried out in the grid to find those, but a long
 list isn't tried to its end.
 
-Room, the `dead` marks and the count of words that fit all leave out a crossing that already has no
-word, whether it's red or gray. The panel names a red one. If placing a suggestion completes a
-crossing that isn't an allowed word, it's still placed, and you're told which.
+Room only counts the crossings at the entry's empty squares. It leaves out one that already has no
+word, whether that's red or gray, and so do the `dead` marks and the count of words that fit. The
+panel names a red one. If placing a suggestion completes a crossing that isn't an allowed word, it's
+still placed, and you're told which.
 
 ## Polishing
 Ctrl-F offers the first fill that it finds, and Ctrl-P looks for the best. A fill's own entries are
@@ -81,14 +82,14 @@ earlier offer the one to beat. The search then looks for a fill like the one you
 A score for a word that fits none of the fill's entries, counting those that stick out, never takes
 the offer away. Other scores can leave nothing on offer for a while, and Enter then says that
 nothing was kept. There's a wait:
-- If the score rules out the fill on offer, until an earlier one has been checked or a new one found.
+- If the score rules out the fill on offer, until an earlier one is checked or a new one is found.
 - If it bans a word that was to complete an entry that sticks out, until another way is found.
 - In polishing, if your letters or an earlier offer may now be the one to beat, until it's known
-  whether the entries that stick out of them can be completed. If your letters had been ruled out,
-  that only happens when you allow a word that matches them.
+  whether the entries that stick out of them can be completed. Once your letters have been ruled
+  out, they're only checked again if you allow a word that matches them.
 
 Those checks are usually instant, but can take as long as any search. A new score can also turn
-"This is the best fill" back to "Polishing" until that's shown again, and Enter still keeps the fill.
+"This is the best fill" back to "Polishing" for a while, but Enter still keeps the fill on offer.
 
 ## Word lists
 About 12,000 words are built in, unless you pass `--no-starter`. Load your own with `--words FILE`,
@@ -104,11 +105,11 @@ takes the score that the other lists give it, or goes if none has it. The other 
 again. It's one step to undo, and a load that fails changes nothing. Your own scores are only read
 at the start, and still override every list, even their own file if you load that with Ctrl-O.
 
-Several sessions can share the scores file, and you can edit it by hand. A score that you give is written
-at the next save, even if the word already had it, and other words' lines stay as they are. Undo and
-redo reach the file at the next save too. But if the word's line has changed elsewhere since this
-session saved it, they leave it alone, and the save names the word. The very same score, saved
-elsewhere, doesn't change the line, so it goes if you undo yours.
+Several sessions can share the scores file, and you can edit it by hand. A score that you give is
+written at the next save, even if the word already had it, and other words' lines stay as they are.
+Undo and redo reach the file at the next save too. But if the word's line has changed elsewhere
+since this session saved it, they leave it alone, and the save names the word. The very same score,
+saved elsewhere, doesn't change the line, so it goes if you undo yours.
 
 ## The saved puzzle
 It's plain text: an empty numbered grid, the clues, and then the solution. The program opens the

@@ -111,7 +111,7 @@ def test_scoring():
 
 
 def test_unrelated_score():
-    """The typed row needs ten words that start with A, and it's slow to find that there are nine."""
+    """The typed row is slow to rule out: it needs ten words that start with A, and has nine."""
     typed, best = "AB" * 9 + "A", "B".join("CDEFGHIJKL")
     shorts = [f"A{letter}" for letter in "CDEFGHIJK"] + [f"{letter}O" for letter in "CDEFGHIJKL"]
     Path("row-words.txt").write_text("\n".join([f"{typed};90", best, *shorts]))
