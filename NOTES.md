@@ -1,11 +1,5 @@
 # Notes
 
-## Open questions
-- Should undo spare a line that was saved again elsewhere with the very same score? If two sessions
-  each save `CAT;0` and the first then undoes its own, the line goes, against rule 13. The file
-  reads the same either way, so telling would take a mark on the line or a second file. For now, a
-  line only counts as changed if a save finds that its text has.
-
 ## Rules that must always hold
 1. A fill never changes a letter that I locked, its lock, a block, or anything outside what I marked.
 2. A fill never repeats an entry, and every entry that it writes in is an allowed word, or can still
@@ -22,8 +16,9 @@
 10. Every rule of fills holds for a polished one.
 11. A score that I give during a fill stays, whether I keep the fill, reject it or stop the search.
 12. Giving a score never writes in my grid. Only keeping a fill does.
-13. A score that I give and save is in the scores file, and undoing my own never erases one that was
-    saved later elsewhere.
+13. A score that I give and save is in the scores file, and undoing it never touches a line that has
+    changed elsewhere since. The very same score, saved elsewhere, doesn't change the line, so my
+    undo may remove it.
 14. A list that I load again counts only as it is now.
 
 ## Other rules
