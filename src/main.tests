@@ -8,11 +8,12 @@ import server/scenarios {
 }
 
 import ./drawn { grid_of }
+import ./keyboard {
+  alt, author_key, clear_line, ctrl_c, down, end_of_line, escape, fill_key, give, left, load,
+  load_key, polish_key, quit_key, redo_key, save_key, stray_keys, title_key, undo_key,
+}
 import ./sheet
 import ./writing { Writing }
-
-const save_key = "\x13"
-const quit_key = "\x11"
 
 fn screen(program: HostProcess) -> Text {
   var pane = tui.Pane.new(80, 24, 0)
@@ -42,7 +43,7 @@ fn quit(program: HostProcess) {
 }
 
 fn interrupt(program: HostProcess) {
-  program.type_text("\x03")
+  program.type_text(ctrl_c)
   expect program.wait_for_exit(2s) == 130
 }
 
@@ -90,7 +91,7 @@ test "unsaved work is rescued after Ctrl-C or a signal, and replaces nothing" wi
   scenarios.run(main, autostart: false, () => {
     first = start("--size 3")
     press(first, "ab", "AB.")
-    first.type_text("\x03")
+    first.type_text(ctrl_c)
     expect first.wait_for_exit(2s) == 130
 
     second = start("--size 3")
@@ -132,7 +133,7 @@ test "whatever fails during a save, the file is the old puzzle or the new, and t
     program = start("--size 3x2 --no-starter")
     press(program, "cat!'It purrs\r{save_key}", "Saved")
     before = text_of("puzzle.txt")
-    press(program, "\x14Pets\r", "(unsaved)")
+    press(program, "{title_key}Pets\r", "(unsaved)")
 
     is_saved = simulate(() => {
       program.type_text(save_key)
@@ -186,11 +187,11 @@ test "a list can be loaded while setting, and that can be undone" with scenarios
   scenarios.run(main, autostart: false, () => {
     write_file("pets.txt", "cat;90\ndog;80\n")
     program = start("--size 3x2 --no-starter")
-    press(program, "\x0f.\r", "isn't a file")
+    press(program, load("."), "isn't a file")
     press(program, "/pets\r", "no such file")
     press(program, ".txt\r", "Loaded 2 words from ./pets.txt.")
     press(program, "", "2 of 2 fit")
-    press(program, "\x1a", "No allowed word matches.")
+    press(program, undo_key, "No allowed word matches.")
   })
 }
 
@@ -211,8 +212,8 @@ test "a score that's given during a fill is saved like any other" with scenarios
     write_file("list.txt", "ab;40\nqa;90\nzb;90\n")
     program = start("--size 2 --no-starter --words list.txt")
     press(program, "qz!{save_key}", "Saved")
-    press(program, "\x06\x1b[B=60\r", "60 AB")
-    press(program, "\x1b", "rejected")
+    press(program, "{fill_key}{down}=60\r", "60 AB")
+    press(program, escape, "rejected")
     press(program, quit_key, "unsaved changes")
     press(program, save_key, "Saved")
     quit(program)
@@ -224,9 +225,9 @@ test "a score that's saved and then undone goes back in the file too" with scena
   scenarios.run(main, autostart: false, () => {
     write_file("mine.txt", "cat;15\n")
     program = start("--scores mine.txt")
-    press(program, "=\x15cat;70\r=\x15qzx;5\r{save_key}", "Saved")
+    press(program, give("cat;70") + give("qzx;5") + save_key, "Saved")
     expect text_of("mine.txt") == "cat;70\nQZX;5\n"
-    press(program, "\x1a\x1a", "(unsaved)")
+    press(program, "{undo_key}{undo_key}", "(unsaved)")
     press(program, save_key, "Saved")
     expect text_of("mine.txt") == "cat;15\n"
   })
@@ -236,7 +237,7 @@ test "sessions that save scores at once lose none of them" with scenarios {
   scenarios.run(main, autostart: false, () => {
     names = ["ant", "bee", "cow"]
     programs = names.map(name => start("{name}.txt"))
-    for at, program in programs { program.type_text("=\x15{names[at]};7\r{save_key}") }
+    for at, program in programs { program.type_text(give("{names[at]};7") + save_key) }
     for program in programs { press(program, "", "Saved") }
     saved = text_of("my-words.txt")
     expect saved.lines().sorted() == ["ANT;7", "BEE;7", "COW;7"]
@@ -245,7 +246,7 @@ test "sessions that save scores at once lose none of them" with scenarios {
 
 test "the scores can't be kept in the puzzle's file" with scenarios {
   scenarios.run(main, autostart: false, () => {
-    press(start("my-words.txt"), "=\x15cat;7\r{save_key}", "not your scores")
+    press(start("my-words.txt"), give("cat;7") + save_key, "not your scores")
     expect not text_of("my-words.txt").contains("CAT;7")
     expect run_command("my-words.txt").stderr.contains("different files")
   })
@@ -314,37 +315,20 @@ test "Ctrl-Q doesn't quit on a clue that's still being typed" with scenarios {
 test "Alt-B goes back a word in a clue, and doesn't type in the grid" with scenarios {
   scenarios.run(main, autostart: false, () => {
     program = start("--size 3x2 --no-starter")
-    press(program, "cat'It purrs\x1bboften \r{save_key}", "Saved")
+    press(program, "cat'It purrs{alt('b')}often \r{save_key}", "Saved")
     expect text_of("puzzle.txt").contains("1. It often purrs (3)")
   })
-}
-
-// Returns what a terminal sends for each key with Ctrl or Alt, and for the special keys with any
-// of Shift, Alt and Ctrl. It leaves out Enter, Esc and Ctrl-C, which are meant to close a prompt.
-fn stray_keys() -> List<Text> {
-  var keys: List<Text> = ["\x7f", "\x1b\x7f", "\x1b[Z"]
-  for letter in "abcdefghijklmnopqrstuvwxyz".bytes {
-    keys.push("\x1b{Char(letter)}")
-    if letter is not ('c' | 'm') { keys.push("{Char(letter - 'a' + 1)}") }
-  }
-
-  for mods in 1..=8 {
-    for last in "ABCDFHP".chars { keys.push("\x1b[1;{mods}{last}") }
-    for number in [2, 3, 5, 6] { keys.push("\x1b[{number};{mods}~") }
-  }
-
-  keys
 }
 
 test "no stray key leaves a prompt, or reaches the grid behind it" with scenarios {
   set_time_limit(120s)
   (opener, label) = each(
     ("'", "Clue for CAT"),
-    ("\x14", "Title"),
-    ("\x01", "Author"),
+    (title_key, "Title"),
+    (author_key, "Author"),
     ("=", "Word;score"),
     (">", "Lowest score allowed"),
-    ("\x0f", "Word list to load"),
+    (load_key, "Word list to load"),
   )
 
   scenarios.run(main, autostart: false, () => {
@@ -353,11 +337,11 @@ test "no stray key leaves a prompt, or reaches the grid behind it" with scenario
 
     // Replacing the answer with a number shows that the prompt still has the keys.
     for number, key in stray_keys() {
-      press(program, "{key}\x05\x15{number}.", "{label}: {number}.")
+      press(program, "{key}{end_of_line}{clear_line}{number}.", "{label}: {number}.")
     }
 
     // It only quits at the first press if nothing has changed since the save.
-    press(program, "\x03", "? keys")
+    press(program, ctrl_c, "? keys")
     quit(program)
   })
 }
@@ -493,8 +477,6 @@ test "if the rescued copy can't be written either, the puzzle is printed" with s
   })
 }
 
-const fill_key = "\x06"
-const undo_key = "\x1a"
 const six_words = "qz;60\nqx;60\nzj;60\nxj;60\nzk;40\nxk;40\n"
 
 // Saves a 2 by 2 with QZ on top. Its list fills it with XJ, or below its lowest score with XK.
@@ -582,11 +564,11 @@ test "whatever chose the words, a saved or rescued puzzle opens with the same on
         program.type_text(match rng.below(4) {
           0 => ">{rng.between(1, 3)}\r"
           1 => undo_key
-          else => "\x0f{some_list(edit rng, folder)}\r"
+          else => load(some_list(edit rng, folder))
         })
       }
 
-      press(program, "\x01\x15{round}\r", "by {round}")
+      press(program, "{author_key}{clear_line}{round}\r", "by {round}")
       kept = words_on_screen(program)
       if rng.chance(0.2) {
         interrupt(program)
@@ -615,7 +597,7 @@ test "a puzzle's folder can be moved whole, and --min-score overrides its lowest
     press(program, fill_key, "60 XJ")
     press(program, fill_key, "40 XK")
     press(program, fill_key, "There's no other fill.")
-    press(program, "\x03", "rejected")
+    press(program, ctrl_c, "rejected")
     quit(program)
   })
 }
@@ -638,7 +620,7 @@ test "options aren't unsaved work, but the next save keeps them" with scenarios 
 }
 
 test "a new lowest score or list is unsaved work, until it's undone or saved" with scenarios {
-  change = each(">30\r", "\x0fv.txt\r", "\x0fw.txt\r")
+  change = each(">30\r", load("v.txt"), load("w.txt"))
   scenarios.run(main, autostart: false, () => {
     save_two(".")
     write_file("v.txt", "emu\n")
@@ -651,7 +633,7 @@ test "a new lowest score or list is unsaved work, until it's undone or saved" wi
     saved = start("two.txt")
     press(saved, "{change}{save_key}", "Saved")
     press(saved, undo_key, "(unsaved)")
-    press(saved, "\x19", "Redone")
+    press(saved, redo_key, "Redone")
     quit(saved)
   })
 }
@@ -721,7 +703,7 @@ test "while a list is missing, a fill is only called impossible without it" with
     press(program, "", "w.txt couldn't be loaded")
     press(program, "x", "locked letter")
     press(program, fill_key, "Impossible without w.txt")
-    press(program, "\x14Two\r{save_key}", "Saved")
+    press(program, "{title_key}Two\r{save_key}", "Saved")
     quit(program)
 
     rename("away.txt", "w.txt")
@@ -737,7 +719,7 @@ test "a missing list stops being missing once it's loaded, until that's undone" 
     rename("a/w.txt", "away.txt")
     program = start("a/two.txt")
     rename("away.txt", "a/w.txt")
-    press(program, "\x0fa/w.txt\r>61\r{fill_key}", "Impossible: no allowed words")
+    press(program, load("a/w.txt") + ">61\r{fill_key}", "Impossible: no allowed words")
     press(program, save_key, "Saved")
     expect lists_in("a/two.txt") == "w.txt"
     press(program, "{undo_key}{undo_key}{fill_key}", "Impossible without {spelling},")
@@ -759,21 +741,20 @@ test "in Ctrl-O, a leading ~/ is the home folder" with scenarios {
   scenarios.run(main, autostart: false, () => {
     write_file("/home/ann/w.txt", six_words)
     program = start("HOME=/home/ann --size 5")
-    press(program, "\x0f~/w.txt\r", "Loaded 6 words from ~/w.txt.")
+    press(program, load("~/w.txt"), "Loaded 6 words from ~/w.txt.")
     press(program, save_key, "Saved")
     expect lists_in("puzzle.txt") == "/home/ann/w.txt"
-    press(start("HOME= --size 5"), "\x0f~/w.txt\r", "HOME isn't set")
+    press(start("HOME= --size 5"), load("~/w.txt"), "HOME isn't set")
   })
 }
 
-const polish_key = "\x10"
 const nine_words = "ab;40\nqa;90\nzb;90\ncd;50\nqc;50\nzd;50\nef;50\nqe;50\nzf;70\n"
 
 // Saves a 2 by 2 with QZ locked on top, and types these keys at its bottom left first.
 fn save_qz(words: Str, keys: Str = "") {
   write_file("w.txt", words)
   program = start("qz.txt --size 2 --no-starter --words w.txt")
-  press(program, "qz!\x1b[B\x1b[D{keys}{save_key}", "Saved")
+  press(program, "qz!{down}{left}{keys}{save_key}", "Saved")
   quit(program)
 }
 
@@ -785,7 +766,7 @@ test "while a list is missing, a fill is only the best, or the last, without it"
     press(program, polish_key, "This is the best fill without")
     press(program, "", "gone.txt, which couldn't be")
     press(program, "", "50 EF")
-    press(program, "\x1b", "rejected")
+    press(program, escape, "rejected")
 
     var offered = Set<Text>()
     for _ in 0..3 {
@@ -813,15 +794,10 @@ test "if a saved puzzle's letters are the best, polishing leaves nothing to save
   })
 }
 
-const redo_key = "\x19"
-
 // Starts two sessions that share a scores file.
 fn start_two() -> (HostProcess, HostProcess) {
   (start("a.txt --size 2 --no-starter"), start("b.txt --size 2 --no-starter"))
 }
-
-// Returns the keys that give a score, such as cat;70.
-fn give(line: Str) -> Text { "=\x15{line}\r" }
 
 // Types the keys and saves. It first clears the notice, which may be that of an earlier save.
 fn save_after(program: HostProcess, keys: Str) {
@@ -977,7 +953,7 @@ fn Scorer.save(edit self) {
   is_unsaved = shared_words.any(word => latest(@done, word) != latest(@saved, word))
   press(@program, "=", "Word;score")
   expect screen(@program).contains("(unsaved)") == is_unsaved
-  press(@program, "\x03", "? keys")
+  press(@program, ctrl_c, "? keys")
 
   before = shared_words.map(word => (lines_for(word), score_in_file(word)))
   save_after(@program, "")
@@ -1033,9 +1009,6 @@ test "whatever two sessions and an editor do to one scores file, no score is los
   })
 }
 
-// Returns the keys that load a list.
-fn load(name: Str) -> Text { "\x0f{name}\r" }
-
 // Waits for the suggestions to be just these, such as "CAT 90 DOG 10".
 fn expect_suggestions(program: HostProcess, expected: Str) {
   expect becomes_true(2s, () => {
@@ -1070,7 +1043,7 @@ test "a word that has left a list goes when that's loaded again, as one step to 
     press(program, load("./l.txt"), "Loaded 1 word")
     expect_suggestions(program, "DOG 10")
     press(program, fill_key, "10 DOG")
-    press(program, "\x1b", "rejected")
+    press(program, escape, "rejected")
     program.type_text(undo_key)
     expect_suggestions(program, "CAT 90 DOG 10")
     program.type_text(redo_key)
@@ -1155,7 +1128,7 @@ test "however lists are edited and loaded, each counts only as it was last loade
           keys = load(["", "./", "/here/", "to-"][rng.below(4)] + name)
           if words.is_empty() {
             press(program, keys, "Not loaded")
-            press(program, "\x03", "? keys")
+            press(program, ctrl_c, "? keys")
           } else {
             press(program, keys, "Loaded")
             library.lists.retain(((each, _)) => each != name)
@@ -1170,7 +1143,7 @@ test "however lists are edited and loaded, each counts only as it was last loade
       fitting = scores.filter((word, score) => word.size == 3 and score > 0)
       expect_suggestions(program, fitting.map((word, score) => "{word} {score}").sorted().join(" "))
       expect screen(program).contains(" {scores.size} words, min")
-      press(program, "\x03", "? keys")
+      press(program, ctrl_c, "? keys")
     }
   })
 }

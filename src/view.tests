@@ -4,6 +4,11 @@ import ./drawn { grid_of, lexicon_of, paper_of, picture_of }
 import ./editor { Editor }
 import ./files { Files }
 import ./grid { Grid }
+import ./keyboard {
+  author_key, backspace, clear_line, ctrl_c, ctrl_h, delete, down, escape, fill_key, give, left,
+  load_key, page_down, polish_key, redo_key, refill_key, right, save_key, shift_tab, title_key,
+  undo_key, up,
+}
 import ./plain_setter { Merit, Paper }
 import ./sheet
 import ./slots
@@ -11,18 +16,6 @@ import ./small_puzzles { small_puzzle }
 import ./sources
 import ./starter
 import ./writing { Writing }
-
-const up = "\x1b[A"
-const down = "\x1b[B"
-const right = "\x1b[C"
-const left = "\x1b[D"
-const delete = "\x1b[3~"
-const backspace = "\x7f"
-const escape = "\x1b"
-const fill_key = "\x06"
-const refill_key = "\x12"
-const undo = "\x1a"
-const redo = "\x19"
 
 type Bench { app: App, session: ui.Session }
 
@@ -71,7 +64,7 @@ test "Backspace takes back what was typed, and Delete stays where it is" {
 
 test "Ctrl-H erases as Backspace does" {
   var bench = Bench(Grid(5, 5))
-  _ = bench.press("ab\x08")
+  _ = bench.press("ab{ctrl_h}")
   expect bench.rows() == "A..../...../...../...../....."
 }
 
@@ -111,7 +104,7 @@ test "Tab and Shift-Tab go through the entries in the order of their clues" {
     expect bench.press("\t").contains(name)
   }
 
-  expect bench.press("\x1b[Z").contains("2 Down")
+  expect bench.press(shift_tab).contains("2 Down")
 }
 
 test "a locked entry can be typed through, but not over" {
@@ -134,16 +127,16 @@ test "a lock stays on when its letter is typed again, or a word or a fill goes t
 
 test "undo goes back to where the change was made, and a new change drops what was undone" {
   var bench = Bench(Grid(3, 2))
-  expect bench.press(undo).contains("Nothing to undo")
-  _ = bench.press("ab{down}{undo}")
+  expect bench.press(undo_key).contains("Nothing to undo")
+  _ = bench.press("ab{down}{undo_key}")
   expect bench.rows() == "A../..."
-  expect bench.press("x{redo}").contains("Nothing to redo") and bench.rows() == "AX./..."
+  expect bench.press("x{redo_key}").contains("Nothing to redo") and bench.rows() == "AX./..."
 }
 
 const editing_keys = ["a", "b", ".", "!", "%", " ", "\t", up, down, left, right, delete, backspace]
 
 // Each of these makes one change at most: a word, a fill, a score, a minimum score or a title.
-const commands = ["\r", "{refill_key}\r{escape}", "=\x15aba;7\r", ">9\r", "\x14x\r"]
+const commands = ["\r", "{refill_key}\r{escape}", give("aba;7"), ">9\r", "{title_key}x\r"]
 
 const small_words = "aa ab ba bb aaa aab aba abb baa bab bba bbb"
 
@@ -158,12 +151,12 @@ test "every change can be undone in turn, and then redone" (choices: List<u8>) {
 
   for version in reverse versions {
     expect bench.app.editor.document == version
-    _ = bench.press(undo)
+    _ = bench.press(undo_key)
   }
 
   for version in versions {
     expect bench.app.editor.document == version
-    _ = bench.press(redo)
+    _ = bench.press(redo_key)
   }
 }
 
@@ -193,7 +186,7 @@ test "the shading follows each change, and its undo" {
   expect bench.top_row() == "CAt#"
   _ = bench.press("{left}x")
   expect bench.top_row() == "CX!#"
-  _ = bench.press(undo)
+  _ = bench.press(undo_key)
   expect bench.top_row() == "CAt#"
 }
 
@@ -203,7 +196,7 @@ test "Enter places the selected suggestion, as one change" {
   _ = bench.press("]]]][\r")
   expect bench.rows() == "COW#/####"
   expect bench.press("\r").contains("no suggestion")
-  _ = bench.press(undo)
+  _ = bench.press(undo_key)
   expect bench.rows() == "...#/####"
 }
 
@@ -231,7 +224,7 @@ test "a long list of suggestions scrolls to the selection" {
   words = List.filled_by(26, at => "a{Char(u8(at + 'a'))}").join(" ")
   var bench = Bench(grid_of("a./##"), words, size: (80, 14))
   expect not bench.press(left).contains("AZ")
-  _ = bench.press("\x1b[6~".repeat(3))
+  _ = bench.press(page_down.repeat(3))
   expect ui.highlighted_text(bench.frame()).contains("AZ")
 }
 
@@ -250,7 +243,7 @@ test "a mark that's only on a block is shown too" {
 
 test "whatever is marked or blocked, the screen shows each mark that a fill goes by" (seed: u64) {
   var rng = random.new(seed), bench = Bench(Grid(3, 2), size: (50, 14))
-  choices = [",", ";", ".", ".", " ", up, down, left, right, escape, undo]
+  choices = [",", ";", ".", ".", " ", up, down, left, right, escape, undo_key]
   for _ in 0..40 {
     screen = bench.press(choices[rng.below(choices.size)])
     marked = bench.app.marked()
@@ -266,7 +259,7 @@ test "a fill is shown first, and is one change once it's kept" {
   expect bench.top_row() == "CAT#" and bench.rows() == "C..#/##.#/##.#"
   expect bench.press("x").contains("Finish with this fill")
   expect not bench.press("\r").contains("marked") and bench.rows() == "CAT#/##.#/##.#"
-  _ = bench.press(undo)
+  _ = bench.press(undo_key)
   expect bench.rows() == "C..#/##.#/##.#"
 }
 
@@ -274,7 +267,7 @@ test "nothing but a score can be changed under a fill that's on offer" {
   var bench = Bench(grid_of("ca./###"), "cat;40")
   _ = bench.press(fill_key)
   before = copy bench.app.editor.document
-  key = each("x", ".", "!", delete, backspace, redo, ">", "\x0f", "'", ",", ";")
+  key = each("x", ".", "!", delete, backspace, redo_key, ">", load_key, "'", ",", ";")
   expect bench.press(key).contains("Finish with this fill") and bench.app.prompt is none
   expect bench.app.editor.document == before
   _ = bench.press("\r")
@@ -287,7 +280,7 @@ test "a rejected fill leaves the grid as it was, and nothing to undo" {
   _ = bench.press(refill_key)
   expect bench.top_row() == "CAT#"
   expect bench.press(escape).contains("rejected") and bench.top_row() == "DOG#"
-  expect bench.press(undo).contains("Nothing to undo")
+  expect bench.press(undo_key).contains("Nothing to undo")
 }
 
 test "other fills are offered until there are none, and the last can still be kept" {
@@ -326,7 +319,7 @@ fn hard_search() -> Bench {
 
 test "Esc or Ctrl-C stops a search, and not the program" {
   var bench = hard_search()
-  expect bench.press(each(escape, "\x03")).contains("Stopped, with nothing decided")
+  expect bench.press(each(escape, ctrl_c)).contains("Stopped, with nothing decided")
   expect not bench.app.has_work() and not bench.session.has_quit()
   expect bench.app.editor.grid() == Grid(6, 6)
 }
@@ -352,8 +345,8 @@ test "scoring a suggestion ranks it again, 0 bans it, and both can be undone" {
   expect bench.press("]=").contains("Word;score: CAB;")
   expect bench.press("90\r").contains("CAB scores 90.") and bench.app.word_at_hand() == "CAB"
   expect bench.press("=0\r").contains("isn't allowed") and bench.top_row() == "CAt#"
-  expect bench.press(undo).contains("2 of 2 fit") and bench.app.word_at_hand() == "CAB"
-  _ = bench.press(undo)
+  expect bench.press(undo_key).contains("2 of 2 fit") and bench.app.word_at_hand() == "CAB"
+  _ = bench.press(undo_key)
   expect bench.app.word_at_hand() == "CAT"
 }
 
@@ -369,7 +362,7 @@ test "a fill uses no word below the minimum score" {
   var bench = Bench(grid_of("ca./###"), "cat;40")
   expect bench.press(">0\r").contains("from 1 to 100")
   expect bench.press("{backspace}41\r{fill_key}").contains("Impossible")
-  expect bench.press("{undo}{fill_key}").contains("40 CAT")
+  expect bench.press("{undo_key}{fill_key}").contains("40 CAT")
 }
 
 test "clues are asked for one after another, until every complete entry has one" {
@@ -389,12 +382,13 @@ test "a clue stays with its answer, and can be changed, removed and brought back
   expect not bench.press("b").contains("Pet")
   expect bench.press("{left}c").contains("Pet")
   expect bench.press("'s\r").contains("Pets")
-  expect bench.press("'\x15\r").contains("0 of 1 entries") and bench.press(undo).contains("Pets")
+  expect bench.press("'{clear_line}\r").contains("0 of 1 entries")
+    and bench.press(undo_key).contains("Pets")
 }
 
 test "the title and the author are shown" {
   var bench = Bench(Grid(3, 3))
-  screen = bench.press("\x14Farmyard\r\x01Ann\r")
+  screen = bench.press("{title_key}Farmyard\r{author_key}Ann\r")
   expect screen.contains("Farmyard") and screen.contains("by Ann")
 }
 
@@ -416,8 +410,8 @@ const other_keys = [
   escape,
   fill_key,
   refill_key,
-  undo,
-  redo,
+  undo_key,
+  redo_key,
   ",",
   ";",
   "[",
@@ -463,7 +457,7 @@ test "a verdict stays on the screen while the cursor moves" {
 
 test "Ctrl-S in a prompt says why it didn't save" {
   var bench = Bench(Grid(3, 3))
-  expect bench.press("\x14Half a title\x13").contains("Press Enter or Esc first")
+  expect bench.press("{title_key}Half a title{save_key}").contains("Press Enter or Esc first")
 }
 
 fn Bench.go_to(edit self, at: Int, is_down: Bool = false) {
@@ -543,7 +537,7 @@ fn compare_with_plain_setter(seed: u64) -> Verdict {
   // The words that count are those in force when the fill is asked for.
   (min_score, rescored) = (rng.between(1, 12), scores.keys()[0])
   scores[rescored] = rng.below(30)
-  _ = bench.press(">{min_score}\r=\x15{rescored};{scores[rescored]}\r>100\r{undo}")
+  _ = bench.press(">{min_score}\r" + give("{rescored};{scores[rescored]}") + ">100\r{undo_key}")
   allowed = scores.keys().filter(word => scores[word] >= min_score)
 
   marked = bench.mark_some(edit rng, paper)
@@ -600,7 +594,6 @@ test "those comparisons meet each verdict many times" {
   expect verdicts.count(verdict => verdict == :filled) > 80 and verdicts.has(:nothing_to_fill)
 }
 
-const polish_key = "\x10"
 const nine_words = "ab;40 qa;90 zb;90 cd;50 qc;50 zd;50 ef;50 qe;50 zf;70"
 
 // Types the keys, and returns the screen once the search has ended.
@@ -644,7 +637,7 @@ test "a polished fill can be rejected, or kept as one change" {
   expect bench.press(escape).contains("rejected") and bench.shown_rows() == "QZ/CD"
   _ = bench.settle(polish_key)
   expect bench.press("\r").contains("kept") and bench.rows() == "QZ/EF"
-  _ = bench.press(undo)
+  _ = bench.press(undo_key)
   expect bench.rows() == "QZ/CD"
 }
 
@@ -692,7 +685,7 @@ test "the setter's letters win a tie, even with a fill that's on offer" {
   for _ in 0..each(0..=5) { _ = bench.press(refill_key) }
   expect bench.settle(polish_key).contains("Your letters are the best fill.")
   expect bench.app.fill is none and bench.rows() == "QZ/{letters}"
-  expect bench.press(undo).contains("Nothing to undo")
+  expect bench.press(undo_key).contains("Nothing to undo")
 }
 
 test "the panel gives the figures of the better of the setter's letters and the fill on offer" {
@@ -813,7 +806,7 @@ test "polishing that runs out of time keeps its offer, and can be given more" {
     and not had.beats(resumed.proposal)
   _ = bench.press("\r")
   expect not bench.rows().has('.')
-    and bench.press(undo).contains("Undone")
+    and bench.press(undo_key).contains("Undone")
     and bench.app.editor.grid() == Grid(5, 5)
 }
 
@@ -828,13 +821,13 @@ test "the figures stay in view on 80 by 24, however much else there is to show" 
 
   var bench = Bench(grid_of(rows), size: (80, 24))
   bench.app = App.new(Editor.new(grid_of(rows), Writing {}, words), bench.app.files, 5s)
-  _ = bench.press("\x14Title\r\x01Author\r,{right.repeat(5)}{down.repeat(22)},")
+  _ = bench.press("{title_key}Title\r{author_key}Author\r,{right.repeat(5)}{down.repeat(22)},")
   first = bench.settle(fill_key)
   expect first.contains(" near repeats: STEM")
     and first.contains("Weakest: ")
     and first.contains("Esc    reject")
 
-  for typed in [polish_key, "=\x15new;101\r", "{backspace}\r"] {
+  for typed in [polish_key, give("new;101"), "{backspace}\r"] {
     screen = bench.settle(typed)
     expect screen.contains("This is the best fill") and screen.contains("by Author")
     expect screen.cut_text("It started from") is (now, some(before))
@@ -844,8 +837,6 @@ test "the figures stay in view on 80 by 24, however much else there is to show" 
       and before.contains(" near repeats:")
   }
 }
-
-const clear_line = "\x15"
 
 // AB is on offer, and the cursor is in it.
 fn offering_ab() -> Bench {
@@ -865,17 +856,17 @@ test "a score that's given during a fill shows at once, and is undone after the 
   expect screen.contains("60 AB") and screen.contains("Weakest: 60 (1 entry)")
   expect screen.contains("Here's a fill") and bench.rows() == "QZ/.."
   expect bench.press("\r").contains("kept") and bench.rows() == "QZ/AB"
-  _ = bench.press(undo)
+  _ = bench.press(undo_key)
   expect bench.rows() == "QZ/.." and bench.suggested_score() == 60
-  _ = bench.press(undo)
+  _ = bench.press(undo_key)
   expect bench.suggested_score() == 40
-  expect bench.press(redo + redo).contains("Its score is 60.") and bench.rows() == "QZ/AB"
+  expect bench.press(redo_key + redo_key).contains("Its score is 60.") and bench.rows() == "QZ/AB"
 }
 
 test "the score stays if the fill is rejected" {
   var bench = offering_ab()
   _ = bench.press("=60\r")
-  expect bench.press(each(escape, undo, "\x03")).contains("rejected")
+  expect bench.press(each(escape, undo_key, ctrl_c)).contains("rejected")
   expect bench.rows() == "QZ/.." and bench.suggested_score() == 60
 }
 
@@ -887,7 +878,7 @@ test "Esc, Ctrl-C and a bad answer act on the prompt, and not on the fill behind
     _ = bench.press("=")
   }
 
-  screen = bench.press(each(escape, "\x03"))
+  screen = bench.press(each(escape, ctrl_c))
   expect bench.app.prompt is none and screen.contains("40 AB") and bench.rows() == "QZ/.."
 }
 
@@ -895,7 +886,7 @@ test "the prompt starts with the entry as it's shown, and other keys are still r
   var bench = offering_ab()
   expect bench.press(" =").contains("Word;score: QA;")
   _ = bench.press(escape)
-  screen = bench.press(each(">", "\x0f", "\x13", "x"))
+  screen = bench.press(each(">", load_key, save_key, "x"))
   expect screen.contains("Finish with this fill first.") and bench.app.prompt is none
   expect screen.contains("40 AB") and bench.rows() == "QZ/.."
 }
@@ -923,7 +914,7 @@ test "a search can be scored in before it has found anything, and stopping it ke
 test "a fill is only the best by the latest scores" {
   var bench = themed("qz/..", nine_words)
   expect bench.settle("{polish_key}{down}").contains("the best") and bench.shown_rows() == "QZ/EF"
-  expect bench.settle("={clear_line}ab;51\r").contains("the best") and bench.shown_rows() == "QZ/AB"
+  expect bench.settle(give("ab;51")).contains("the best") and bench.shown_rows() == "QZ/AB"
   expect bench.settle("=0\r").contains("the best") and bench.shown_rows() == "QZ/EF"
 }
 
@@ -932,8 +923,8 @@ test "giving the same score again is a step to undo, and doesn't reopen a verdic
   expect bench.settle("=60\r{fill_key}").contains("no other fill")
   expect bench.press("=60\r").contains("no other fill")
   _ = bench.press(escape)
-  expect bench.press(undo).contains("Undone") and bench.suggested_score() == 60
-  expect bench.press(undo).contains("Undone") and bench.suggested_score() == 40
+  expect bench.press(undo_key).contains("Undone") and bench.suggested_score() == 60
+  expect bench.press(undo_key).contains("Undone") and bench.suggested_score() == 40
 }
 
 test "banning the only fill says both that and the verdict" {
@@ -1036,7 +1027,7 @@ fn Reading.score(edit self, edit bench: Bench, edit rng: random.Rng, listed: [Te
   @had = @had.filter(earlier => @allows(earlier))
 
   place = (bench.app.editor.cursor, bench.app.marked())
-  expect bench.press("={clear_line}{scored};{score}\r").contains("{scored} scores {score}")
+  expect bench.press(give("{scored};{score}")).contains("{scored} scores {score}")
   expect (bench.app.editor.cursor, bench.app.marked()) == place
   _ = @watch(edit bench)
   expect bench.app.editor.lexicon().score(scored) == score
@@ -1249,7 +1240,7 @@ test "scoring a word that fits no entry leaves the best fill on offer" {
 
   // The last three have the right length, but can't give the setter's letters another chance.
   for line in ["zebra;60", "zz;60", "ac;70", "al;0"] {
-    expect bench.press("={clear_line}{line}\r").contains("keep it")
+    expect bench.press(give(line)).contains("keep it")
   }
 
   expect bench.press("\r").contains("kept") and bench.rows().starts_with("CBDBEBFBGBHBIBJBK/")
