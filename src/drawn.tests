@@ -2,6 +2,7 @@
 import ./grid { Grid, Letter }
 import ./lexicon { Lexicon }
 import ./plain_setter { Paper }
+import ./starter
 import ./word_list
 
 // Reads rows such as "ca.#/....", where # is a block and a dot is an empty square.
@@ -26,5 +27,16 @@ pub fn paper_of(drawn: Grid) -> Paper {
 pub fn lexicon_of(words: Str) -> Lexicon {
   var listed = Lexicon.new()
   listed.add(word_list.parse(words.replace(" ", "\n")).words)
+  listed
+}
+
+// Returns the scores as `lexicon_of` reads them.
+pub fn words_of(scores: Map<Text, Int>) -> Text {
+  scores.map((word, score) => "{word};{score}").join(" ")
+}
+
+pub fn starter_lexicon() -> Lexicon {
+  var listed = Lexicon.new()
+  listed.add(starter.words())
   listed
 }

@@ -1,7 +1,6 @@
 import random
-import ./drawn { grid_of, lexicon_of, paper_of, picture_of }
+import ./drawn { grid_of, lexicon_of, paper_of, picture_of, starter_lexicon, words_of }
 import ./plain_setter { Paper }
-import ./starter
 import ./word_list
 
 fn begin(start: Grid, words: Lexicon, marked: [Size], scope: Scope) -> Fill? {
@@ -82,9 +81,7 @@ test "nor is any other that has one planted" (seed: u64) {
 }
 
 // Fills a full-size grid from the starter list, around CROSSWORDS and this second theme entry.
-fn themed(entry: Str) -> Fill {
-  var words = Lexicon.new()
-  words.add(starter.words())
+fn full_size_fill(entry: Str) -> Fill {
   var start = grid_of(
     "....#.....#..../....#.....#..../crosswords#..../...#....#....../###....#....###/"
       + "......#......../.....#....#..../....#.....#..../....#....#...../........#....../"
@@ -93,13 +90,13 @@ fn themed(entry: Str) -> Fill {
   for at in [30, 194] { _ = start.toggle_lock(at, :across) }
 
   all = List.filled_by(225, at => Size(at))
-  var fill = begin(start, words, all, :unlocked_squares) else panic("it starts")
+  var fill = begin(start, starter_lexicon(), all, :unlocked_squares) else panic("it starts")
   fill.finish()
   fill
 }
 
 test "the starter list fills a full-size grid around a theme entry that it doesn't have" {
-  fill = themed("letterhead")
+  fill = full_size_fill("letterhead")
   after = fill.proposal?.after else panic("it has a fill")
   entries = slots.of(after).map(slot => slot.pattern(after))
   expect Set.of(entries).size == entries.size
@@ -108,7 +105,7 @@ test "the starter list fills a full-size grid around a theme entry that it doesn
 
 // A separate solver, which tries whole words, gave the same verdict on both.
 test "it rules out theme entries that the starter list can't surround" {
-  expect themed(each("wordsmiths", "pentameter")).status is :ruled_out
+  expect full_size_fill(each("wordsmiths", "pentameter")).status is :ruled_out
 }
 
 // Gives the fill the least work that it can do at a time, and returns each grid that it offers.
@@ -244,7 +241,7 @@ test "the starting fill's figures go by a new score, even one that bans it" {
 }
 
 test "banning a word in a full-size fill usually leaves most of its entries" {
-  first = themed("letterhead")
+  first = full_size_fill("letterhead")
   shown = first.proposal?.after else panic("it has a fill")
   var changes = List<Int>()
   for slot in slots.of(shown).filter(slot => slot.squares.size < 6) {
@@ -285,7 +282,7 @@ test "a score that can't affect a fill never takes it off offer, and any other s
 
     below = [".#.", ".#./###/ab#", ".#./a#.", ".##/###/abc", ".#b"][rng.below(5)]
     start = grid_of("{typed}/{below}")
-    words = lexicon_of(scores.map((word, score) => "{word};{score}").join(" "))
+    words = lexicon_of(words_of(scores))
     var fill = begin(start, words, [0, 1, 2], :unlocked_squares) else panic("it starts")
     paper = paper_of(start)
 

@@ -23,6 +23,14 @@ pub fn Paper.picture(self) -> Text {
   @squares.chunks(@width).map(row => row.utf8_lossy()).join("/")
 }
 
+// Returns the marked squares that a fill writes in. If it `replaces`, that includes those with a
+// letter that isn't locked.
+pub fn Paper.open_squares(self, marked: [Int], replaces: Bool, locked: Set<Int>) -> List<Int> {
+  Set.of(@entries().flat_map(entry => entry)).keys().filter(at => {
+    marked.has(at) and (@squares[at] == '.' or (replaces and not locked.has(at)))
+  })
+}
+
 // Returns whether the entries through `open` can all be given different words, which the setter
 // hasn't used elsewhere. Letters in the other squares have to stay.
 pub fn Paper.has_fill(self, open: [Int], allowed: [Text]) -> Bool {

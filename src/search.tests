@@ -1,8 +1,7 @@
-import ./drawn { grid_of, lexicon_of }
+import ./drawn { grid_of, lexicon_of, starter_lexicon }
 import ./plain_setter { Merit }
 import ./slots { Slot }
 import ./small_puzzles { small_puzzle }
-import ./starter
 
 fn Search.finish(edit self) {
   while @progress is :searching { @work(1_000) }
@@ -118,8 +117,7 @@ test "those comparisons meet grids with no answer, with one and with many" {
 }
 
 test "the starter list fills an open corner" {
-  var words = Lexicon.new()
-  words.add(starter.words())
+  words = starter_lexicon()
   start = grid_of("#..../...../...../...../....#")
   var search = Search.new(start, empty_squares(start), Frozen.of(words), 1)
   search.finish()
@@ -128,8 +126,7 @@ test "the starter list fills an open corner" {
 
 test "it gives up on neighbors that are hard to spare, and still finds the answer" {
   set_time_limit(120s)
-  var words = Lexicon.new()
-  words.add(starter.words())
+  words = starter_lexicon()
 
   // The starter list can't fill all six columns, and it takes a long search to find that out.
   start = Grid.new(6, 6)

@@ -1,6 +1,6 @@
 // These tests press keys in a Session, which runs the view with no terminal.
 import random
-import ./drawn { grid_of, lexicon_of, paper_of, picture_of }
+import ./drawn { grid_of, lexicon_of, paper_of, picture_of, starter_lexicon, words_of }
 import ./editor { Editor }
 import ./files { Files }
 import ./grid { Grid }
@@ -9,20 +9,30 @@ import ./keyboard {
   load_key, page_down, polish_key, redo_key, refill_key, right, save_key, shift_tab, title_key,
   undo_key, up,
 }
+import ./lexicon { Lexicon }
 import ./plain_setter { Merit, Paper }
 import ./sheet
 import ./slots
 import ./small_puzzles { small_puzzle }
 import ./sources
-import ./starter
 import ./writing { Writing }
 
 type Bench { app: App, session: ui.Session }
 
-fn Bench.new(take grid: Grid, words: Str = "", size: (Int, Int) = (100, 30)) -> Bench {
+const roomy = (100, 30)
+
+fn Bench.new(take grid: Grid, words: Str = "", size: (Int, Int) = roomy) -> Bench {
+  Bench.of(grid, lexicon_of(words), size)
+}
+
+fn Bench.with_starter(take grid: Grid, size: (Int, Int) = roomy) -> Bench {
+  Bench.of(grid, starter_lexicon(), size)
+}
+
+fn Bench.of(take grid: Grid, take words: Lexicon, size: (Int, Int)) -> Bench {
   Bench {
     app: App.new(
-      Editor.new(grid, Writing {}, lexicon_of(words)),
+      Editor.new(grid, Writing {}, words),
       Files.new("puzzle.txt", "/here", "my-words.txt", grid),
       5s,
     ),
@@ -38,6 +48,12 @@ fn Bench.frame(edit self) -> tui.Frame {
 fn Bench.press(edit self, typed: Str) -> Text {
   @session.send_keys(typed)
   @frame().text()
+}
+
+// Lets the program do its next slice of work, and returns the text on the screen.
+fn Bench.tick(edit self) -> Text {
+  @session.advance(1ms)
+  @press("")
 }
 
 fn Bench.rows(self) -> Text { picture_of(@app.editor.grid()) }
@@ -201,8 +217,7 @@ test "Enter places the selected suggestion, as one change" {
 }
 
 test "the best suggestion doesn't leave another entry with nothing" {
-  words = starter.words().map(scored => "{scored.word};{scored.score}").join(" ")
-  var bench = Bench(Grid(5, 5), words)
+  var bench = Bench.with_starter(Grid(5, 5))
   expect bench.press("heart\t\t\r").contains("7 Across") and bench.app.editor.entry() is not none
   expect not bench.app.has_work() and bench.app.outlooks.all(each => each.pressure != :stuck)
 }
@@ -312,7 +327,7 @@ test "a corner with no fill is called impossible" {
 
 // The starter list has no fill for this grid, and takes many slices of work to show it.
 fn hard_search() -> Bench {
-  var bench = Bench(Grid(6, 6), starter.words().map(scored => scored.word).join(" "))
+  var bench = Bench.with_starter(Grid(6, 6))
   expect bench.press(fill_key).contains("Searching")
   bench
 }
@@ -530,8 +545,7 @@ fn compare_with_plain_setter(seed: u64) -> Verdict {
     scores[word.utf8_lossy()] = rng.below(30)
   }
 
-  listed = scores.map((word, score) => "{word};{score}").join(" ")
-  var bench = Bench(grid_of(paper.picture()), listed, size: (90, 16))
+  var bench = Bench(grid_of(paper.picture()), words_of(scores), size: (90, 16))
   locked = bench.lock_some(edit rng, paper)
 
   // The words that count are those in force when the fill is asked for.
@@ -542,17 +556,11 @@ fn compare_with_plain_setter(seed: u64) -> Verdict {
 
   marked = bench.mark_some(edit rng, paper)
   replaces = rng.chance(0.5)
-  open = Set.of(paper.entries().flat_map(entry => entry)).keys().filter(at => {
-    marked.has(at) and (paper.squares[at] == '.' or (replaces and not locked.has(at)))
-  })
+  open = paper.open_squares(marked, replaces, locked)
 
   before = copy bench.app.editor.document
   var screen = bench.press(if replaces { refill_key } else { fill_key })
-  while screen.contains("Searching") {
-    bench.session.advance(1ms)
-    screen = bench.press("")
-  }
-
+  while screen.contains("Searching") { screen = bench.tick() }
   verdict: Verdict = if open.is_empty() {
     :nothing_to_fill
   } else if paper.has_fill(open, allowed) {
@@ -599,16 +607,11 @@ const nine_words = "ab;40 qa;90 zb;90 cd;50 qc;50 zd;50 ef;50 qe;50 zf;70"
 // Types the keys, and returns the screen once the search has ended.
 fn Bench.settle(edit self, typed: Str) -> Text {
   var screen = @press(typed)
-  while @app.has_work() {
-    @session.advance(1ms)
-    screen = @press("")
-  }
-
+  while @app.has_work() { screen = @tick() }
   screen
 }
 
-// Locks the top row.
-fn themed(picture: Str, words: Str) -> Bench {
+fn Bench.with_top_row_locked(picture: Str, words: Str) -> Bench {
   var start = grid_of(picture)
   _ = start.toggle_lock(0, :across) catch _ { panic("the top row has letters") }
   Bench(start, words, size: (80, 24))
@@ -617,7 +620,7 @@ fn themed(picture: Str, words: Str) -> Bench {
 fn Bench.shown_rows(self) -> Text { picture_of(@app.shown_grid()) }
 
 test "polishing ends on the best fill, even one that was passed over" {
-  var bench = themed("qz/..", nine_words)
+  var bench = Bench.with_top_row_locked("qz/..", nine_words)
   for _ in 0..each(0..=3) { expect bench.press(fill_key).contains("^P     polish") }
   if each(false, true) { _ = bench.press(fill_key) }
   screen = bench.settle(polish_key)
@@ -626,12 +629,12 @@ test "polishing ends on the best fill, even one that was passed over" {
 }
 
 test "polishing a corner with no fill calls it impossible" {
-  var bench = themed("qz/..", nine_words)
+  var bench = Bench.with_top_row_locked("qz/..", nine_words)
   expect bench.settle(">80\r{polish_key}").contains("Impossible") and bench.app.fill is none
 }
 
 test "a polished fill can be rejected, or kept as one change" {
-  var bench = themed("qz/cd", nine_words)
+  var bench = Bench.with_top_row_locked("qz/cd", nine_words)
   _ = bench.settle(polish_key)
   expect bench.shown_rows() == "QZ/EF"
   expect bench.press(escape).contains("rejected") and bench.shown_rows() == "QZ/CD"
@@ -642,7 +645,7 @@ test "a polished fill can be rejected, or kept as one change" {
 }
 
 test "during a fill, polishing keeps to that fill's squares" {
-  var bench = themed("qz/c.", nine_words)
+  var bench = Bench.with_top_row_locked("qz/c.", nine_words)
   expect bench.press(fill_key).contains("Here's a fill") and bench.shown_rows() == "QZ/CD"
   expect bench.settle(polish_key).contains("the best fill") and bench.shown_rows() == "QZ/CD"
   _ = bench.press(escape)
@@ -650,15 +653,15 @@ test "during a fill, polishing keeps to that fill's squares" {
 }
 
 test "a near repeat is worse than a weak entry, but is still allowed" {
-  var avoidable = themed("rats/####/...#", "rat;90 emu;30")
+  var avoidable = Bench.with_top_row_locked("rats/####/...#", "rat;90 emu;30")
   expect avoidable.settle(polish_key).contains("30 EMU")
 
-  var forced = themed("rats/####/...#", "rat;90")
+  var forced = Bench.with_top_row_locked("rats/####/...#", "rat;90")
   expect forced.press(fill_key).contains("RAT/RATS")
   expect forced.settle(polish_key).contains("the best fill")
     and forced.shown_rows() == "RATS/####/RAT#"
 
-  var unrelated = themed("band/####/...#", "ban;90 emu;30")
+  var unrelated = Bench.with_top_row_locked("band/####/...#", "ban;90 emu;30")
   screen = unrelated.settle(polish_key)
   expect screen.contains("90 BAN") and screen.contains("No near repeats")
 }
@@ -681,7 +684,7 @@ const twelve_words = "{nine_words} gh;50 qg;70 zh;50"
 
 test "the setter's letters win a tie, even with a fill that's on offer" {
   letters = each("EF", "GH")
-  var bench = themed("qz/{letters}", twelve_words)
+  var bench = Bench.with_top_row_locked("qz/{letters}", twelve_words)
   for _ in 0..each(0..=5) { _ = bench.press(refill_key) }
   expect bench.settle(polish_key).contains("Your letters are the best fill.")
   expect bench.app.fill is none and bench.rows() == "QZ/{letters}"
@@ -689,13 +692,13 @@ test "the setter's letters win a tie, even with a fill that's on offer" {
 }
 
 test "the panel gives the figures of the better of the setter's letters and the fill on offer" {
-  var bench = themed("qz/ab", nine_words)
+  var bench = Bench.with_top_row_locked("qz/ab", nine_words)
   screen = bench.settle(polish_key)
   expect screen.cut_text("It started from") is (now, some(before))
     and now.contains("Weakest: 50 (2 entries)")
     and before.contains("Weakest: 40 (1 entry)")
 
-  var refilled = themed("qz/cd", nine_words)
+  var refilled = Bench.with_top_row_locked("qz/cd", nine_words)
   while refilled.shown_rows() != "QZ/AB" { _ = refilled.press(refill_key) }
   expect refilled.settle(polish_key).contains("Weakest: 50 (3 entries)")
 }
@@ -722,9 +725,7 @@ fn compare_polish_with_plain_setter(seed: u64) -> Text {
   first_key = [fill_key, refill_key, ""][rng.below(3)]
   for _ in 0..rng.between(1, 4) { _ = bench.settle(first_key) }
   replaces = first_key != fill_key or bench.app.fill is none
-  open = Set.of(paper.entries().flat_map(entry => entry)).keys().filter(at => {
-    marked.has(at) and (paper.squares[at] == '.' or (replaces and not locked.has(at)))
-  })
+  open = paper.open_squares(marked, replaces, locked)
 
   best = paper.best_merit(open, puzzle.scores)
   own = if paper.is_fill(open, puzzle.scores.keys()) {
@@ -755,8 +756,7 @@ fn compare_polish_with_plain_setter(seed: u64) -> Text {
     }
 
     if not screen.contains("Polishing") { break }
-    bench.session.advance(1ms)
-    screen = bench.press("")
+    screen = bench.tick()
   }
 
   expect bench.app.editor.document == before
@@ -784,14 +784,9 @@ test "those polishes meet each verdict many times" {
 }
 
 test "polishing that runs out of time keeps its offer, and can be given more" {
-  var bench =
-    Bench(Grid(5, 5), starter.words().map(scored => "{scored.word};{scored.score}").join(" "))
+  var bench = Bench.with_starter(Grid(5, 5))
   var screen = bench.press(polish_key)
-  while not screen.contains("keep it") {
-    bench.session.advance(1ms)
-    screen = bench.press("")
-  }
-
+  while not screen.contains("keep it") { screen = bench.tick() }
   expect screen.contains("Polishing") and not screen.contains("best")
   bench.session.advance(5s)
   screen = bench.press("")
@@ -819,8 +814,7 @@ test "the figures stay in view on 80 by 24, however much else there is to show" 
     words.load([], sources.Source { name: "lists/gone-{at}.txt", path: "/{at}", is_missing: true })
   }
 
-  var bench = Bench(grid_of(rows), size: (80, 24))
-  bench.app = App.new(Editor.new(grid_of(rows), Writing {}, words), bench.app.files, 5s)
+  var bench = Bench.of(grid_of(rows), words, size: (80, 24))
   _ = bench.press("{title_key}Title\r{author_key}Author\r,{right.repeat(5)}{down.repeat(22)},")
   first = bench.settle(fill_key)
   expect first.contains(" near repeats: STEM")
@@ -840,7 +834,7 @@ test "the figures stay in view on 80 by 24, however much else there is to show" 
 
 // AB is on offer, and the cursor is in it.
 fn offering_ab() -> Bench {
-  var bench = themed("qz/..", "ab;40 qa;90 zb;90")
+  var bench = Bench.with_top_row_locked("qz/..", "ab;40 qa;90 zb;90")
   expect bench.press("{fill_key}{down}").contains("40 AB")
   bench
 }
@@ -912,7 +906,7 @@ test "a search can be scored in before it has found anything, and stopping it ke
 }
 
 test "a fill is only the best by the latest scores" {
-  var bench = themed("qz/..", nine_words)
+  var bench = Bench.with_top_row_locked("qz/..", nine_words)
   expect bench.settle("{polish_key}{down}").contains("the best") and bench.shown_rows() == "QZ/EF"
   expect bench.settle(give("ab;51")).contains("the best") and bench.shown_rows() == "QZ/AB"
   expect bench.settle("=0\r").contains("the best") and bench.shown_rows() == "QZ/EF"
@@ -944,7 +938,7 @@ fn Bench.end_behind_prompt(edit self, polishes: Bool) -> Text {
 }
 
 test "a corner that's found impossible behind the prompt waits for the score" {
-  var bench = themed("qz/..", "qa zb")
+  var bench = Bench.with_top_row_locked("qz/..", "qa zb")
   screen = bench.end_behind_prompt(polishes: each(false, true))
   expect screen.contains("Impossible") and not screen.contains("no other")
   if each(false, true) {
@@ -955,7 +949,7 @@ test "a corner that's found impossible behind the prompt waits for the score" {
 }
 
 test "so does the verdict that the setter's letters are the best" {
-  var bench = themed("qz/ef", nine_words)
+  var bench = Bench.with_top_row_locked("qz/ef", nine_words)
   expect bench.end_behind_prompt(polishes: true).contains("the best fill")
   if each(false, true) {
     expect bench.settle("60\r").contains("60 AB") and bench.rows() == "QZ/EF"
@@ -1005,8 +999,7 @@ fn Reading.watch(edit self, edit bench: Bench) -> Text {
   loop {
     @look(edit bench)
     if not bench.app.has_work() { return bench.press("") }
-    bench.session.advance(1ms)
-    _ = bench.press("")
+    _ = bench.tick()
   }
 }
 
@@ -1051,7 +1044,7 @@ fn compare_scoring_with_plain_setter(seed: u64) -> Text {
   if not bench.settle(refill_key).contains("Here's a fill") { return "" }
   var reading = Reading {
     paper,
-    open: Set.of(paper.entries().flat_map(entry => entry)).keys().filter(at => marked.has(at)),
+    open: paper.open_squares(marked, replaces: true, locked: Set()),
     scores: Map.of_pairs(puzzle.scores.filter_map((word, score) => {
       if score >= lowest { some((word, score)) } else { none }
     })),
@@ -1120,11 +1113,6 @@ test "those fills meet each verdict many times" {
   }
 }
 
-fn with_starter(take start: Grid) -> Bench {
-  words = starter.words().map(scored => "{scored.word};{scored.score}").join(" ")
-  Bench(start, words, size: (80, 24))
-}
-
 // Returns what the panel says, as one line.
 fn Bench.panel_text(edit self) -> Text {
   screen = @frame().text()
@@ -1133,7 +1121,7 @@ fn Bench.panel_text(edit self) -> Text {
 }
 
 test "a red crossing is named beside the suggestions, and again once one completes it" {
-  var bench = with_starter(grid_of(".../q#./z.."))
+  var bench = Bench.with_starter(grid_of(".../q#./z.."), size: (80, 24))
   _ = bench.settle("")
   expect bench.panel_text().contains("1 Down has no word. The figures leave it out.")
   expect bench.panel_text().contains("752 of 767 fit score room ACT 60 23 ")
@@ -1149,7 +1137,7 @@ test "of several such crossings, the first is named and the rest are counted" {
 }
 
 test "a gray crossing isn't named" {
-  var bench = with_starter(Grid(15, 15))
+  var bench = Bench.with_starter(Grid(15, 15), size: (80, 24))
   _ = bench.settle("")
   expect bench.app.outlooks.any(each => each.pressure is :needs_block)
   expect bench.panel_text().contains("1 Across") and not bench.panel_text().contains("Down")
@@ -1175,8 +1163,7 @@ fn compare_crossings(seed: u64) -> (Int, Int) {
     scores[List.filled_by(rng.between(2, 4), _ => "AB"[rng.below(2)]).utf8_lossy()] = rng.below(5)
   }
 
-  listed = scores.map((word, score) => "{word};{score}").join(" ")
-  var bench = Bench(grid_of(paper.picture()), listed, size: (100, 24))
+  var bench = Bench(grid_of(paper.picture()), words_of(scores), size: (100, 24))
   all = slots.of(bench.app.editor.grid())
   slot = rng.choice(if rng.chance(0.5) { all.first_items(1) } else { all[..] }) else return (0, 0)
   _ = bench.press(">2\r")
