@@ -1,62 +1,19 @@
 // These tests press keys in a Session, which runs the view with no terminal.
 import random
-import ./drawn { grid_of, lexicon_of, paper_of, picture_of, starter_lexicon, words_of }
-import ./editor { Editor }
-import ./files { Files }
+import ./drawn { grid_of, lexicon_of, paper_of, words_of }
+import ./editor
 import ./grid { Grid }
 import ./keyboard {
   author_key, backspace, clear_line, ctrl_c, ctrl_h, delete, down, escape, fill_key, give, left,
   load_key, page_down, polish_key, redo_key, refill_key, right, save_key, shift_tab, title_key,
   undo_key, up,
 }
-import ./lexicon { Lexicon }
 import ./plain_setter { Merit, Paper }
 import ./sheet
 import ./slots
 import ./small_puzzles { small_puzzle }
 import ./sources
-import ./writing { Writing }
-
-type Bench { app: App, session: ui.Session }
-
-const roomy = (100, 30)
-
-fn Bench.new(take grid: Grid, words: Str = "", size: (Int, Int) = roomy) -> Bench {
-  Bench.of(grid, lexicon_of(words), size)
-}
-
-fn Bench.with_starter(take grid: Grid, size: (Int, Int) = roomy) -> Bench {
-  Bench.of(grid, starter_lexicon(), size)
-}
-
-fn Bench.of(take grid: Grid, take words: Lexicon, size: (Int, Int)) -> Bench {
-  Bench {
-    app: App.new(
-      Editor.new(grid, Writing {}, words),
-      Files.new("puzzle.txt", "/here", "my-words.txt", grid),
-      5s,
-    ),
-    session: ui.Session.new(size),
-  }
-}
-
-fn Bench.frame(edit self) -> tui.Frame {
-  @session.render((edit provider) => with ui.View = edit provider { show(edit @app) })
-}
-
-// Types the keys, and returns the text on the screen.
-fn Bench.press(edit self, typed: Str) -> Text {
-  @session.send_keys(typed)
-  @frame().text()
-}
-
-// Lets the program do its next slice of work, and returns the text on the screen.
-fn Bench.tick(edit self) -> Text {
-  @session.advance(1ms)
-  @press("")
-}
-
-fn Bench.rows(self) -> Text { picture_of(@app.editor.grid()) }
+import ./view_tests/bench { Bench, hard_search, nine_words }
 
 test "letters go across, and down after Space" {
   var bench = Bench(Grid(3, 3))
@@ -154,6 +111,7 @@ const editing_keys = ["a", "b", ".", "!", "%", " ", "\t", up, down, left, right,
 // Each of these makes one change at most: a word, a fill, a score, a minimum score or a title.
 const commands = ["\r", "{refill_key}\r{escape}", give("aba;7"), ">9\r", "{title_key}x\r"]
 
+// Every word of two or three As and Bs.
 const small_words = "aa ab ba bb aaa aab aba abb baa bab bba bbb"
 
 test "every change can be undone in turn, and then redone" (choices: List<u8>) {
@@ -180,16 +138,6 @@ test "a complete entry shows its score" {
   var bench = Bench(Grid(3, 3), "cat;60")
   expect bench.press("cat").contains("Its score is 60.")
   expect bench.press("x").contains("isn't in your word lists")
-}
-
-// Returns what's drawn in the squares of the top row, which has to have a block.
-fn Bench.top_row(edit self) -> Text {
-  screen = @frame().text()
-  row = screen.lines().first_where(line => line.contains("#")) else panic("there's no block")
-  row.split_text("│")
-    .list()[1..=@app.editor.grid().width]
-    .map(square => square.replace("▌", "").replace("▐", "").replace(" ", ""))
-    .join("")
 }
 
 test "the shading follows each change, and its undo" {
@@ -323,13 +271,6 @@ test "a corner with no fill is called impossible" {
   screen = bench.press(fill_key)
   expect screen.contains("Impossible") and screen.contains("1 Across runs out of words")
   expect bench.app.fill is none
-}
-
-// The starter list has no fill for this grid, and takes many slices of work to show it.
-fn hard_search() -> Bench {
-  var bench = Bench.with_starter(Grid(6, 6))
-  expect bench.press(fill_key).contains("Searching")
-  bench
 }
 
 test "Esc or Ctrl-C stops a search, and not the program" {
@@ -475,56 +416,6 @@ test "Ctrl-S in a prompt says why it didn't save" {
   expect bench.press("{title_key}Half a title{save_key}").contains("Press Enter or Esc first")
 }
 
-fn Bench.go_to(edit self, at: Int, is_down: Bool = false) {
-  (width, cursor) = (@app.editor.grid().width, @app.editor.cursor)
-  (columns, rows) = (at % width - cursor.at % width, at / width - cursor.at / width)
-  across_keys = if columns > 0 { right.repeat(columns) } else { left.repeat(-columns) }
-  down_keys = if rows > 0 { down.repeat(rows) } else { up.repeat(-rows) }
-  turn_key = if is_down == (cursor.direction == :down) { "" } else { " " }
-  _ = @press(across_keys + down_keys + turn_key)
-}
-
-// Locks a few entries, and returns the squares that are then locked.
-fn Bench.lock_some(edit self, edit rng: random.Rng, paper: Paper) -> Set<Int> {
-  var locked = Set<Int>()
-  for entry in paper.entries() {
-    if not rng.chance(0.15) { continue }
-    @go_to(entry[0], is_down: entry[1] > entry[0] + 1)
-    _ = @press("!")
-    locked.extend(entry.filter(at => paper.squares[at] != '.'))
-  }
-
-  locked
-}
-
-// Marks an entry, a box, both or neither, and returns the squares that a fill is then asked for.
-fn Bench.mark_some(edit self, edit rng: random.Rng, paper: Paper) -> List<Int> {
-  (width, size, entries) = (paper.width, paper.squares.size, paper.entries())
-  var marked = List<Int>()
-  if rng.chance(0.4) and rng.choice(entries) is some(entry) {
-    @go_to(entry[0], is_down: entry[1] > entry[0] + 1)
-    _ = @press(";")
-    marked.extend(entry)
-  }
-
-  all = List.filled_by(size, at => Int(at))
-  if rng.chance(0.6) {
-    (one, other) = (rng.below(size), rng.below(size))
-    @go_to(one)
-    _ = @press(",")
-    @go_to(other)
-
-    // A fill finishes a box that's still being marked.
-    if rng.chance(0.5) { _ = @press(",") }
-    marked.extend(all.filter(at => {
-      (at / width - one / width) * (at / width - other / width) <= 0
-        and (at % width - one % width) * (at % width - other % width) <= 0
-    }))
-  }
-
-  if marked.is_empty() { all } else { marked }
-}
-
 type Verdict = nothing_to_fill | impossible | filled
 
 // Asks for a fill of a random puzzle by the keys, and checks what the screen says against the plain
@@ -601,23 +492,6 @@ test "those comparisons meet each verdict many times" {
   expect verdicts.count(verdict => verdict == :impossible) > 60
   expect verdicts.count(verdict => verdict == :filled) > 80 and verdicts.has(:nothing_to_fill)
 }
-
-const nine_words = "ab;40 qa;90 zb;90 cd;50 qc;50 zd;50 ef;50 qe;50 zf;70"
-
-// Types the keys, and returns the screen once the search has ended.
-fn Bench.settle(edit self, typed: Str) -> Text {
-  var screen = @press(typed)
-  while @app.has_work() { screen = @tick() }
-  screen
-}
-
-fn Bench.with_top_row_locked(picture: Str, words: Str) -> Bench {
-  var start = grid_of(picture)
-  _ = start.toggle_lock(0, :across) catch _ { panic("the top row has letters") }
-  Bench(start, words, size: (80, 24))
-}
-
-fn Bench.shown_rows(self) -> Text { picture_of(@app.shown_grid()) }
 
 test "polishing ends on the best fill, even one that was passed over" {
   var bench = Bench.with_top_row_locked("qz/..", nine_words)
@@ -1111,13 +985,6 @@ test "those fills meet each verdict many times" {
   ] {
     expect verdicts.count(each => each == verdict) > 10
   }
-}
-
-// Returns what the panel says, as one line.
-fn Bench.panel_text(edit self) -> Text {
-  screen = @frame().text()
-  rows = screen.lines().filter_map(line => line.strip_suffix("│")?.split_text("│").last())
-  rows.join(" ").words().list().join(" ")
 }
 
 test "a red crossing is named beside the suggestions, and again once one completes it" {
