@@ -76,7 +76,7 @@ test "a region that's known to have a fill is never called impossible" {
   expect fills.count(fill => fill.search.dead_ends > 200) >= 8
 }
 
-test "nor is any other that has one planted" (seed: u64) {
+test "a random grid with a fill planted in it is never called impossible" (seed: u64) {
   expect planted(seed, columns: 5, alphabet: "ABCDEFG").status is :found
 }
 
@@ -104,7 +104,7 @@ test "the starter list fills a full-size grid around a theme entry that it doesn
 }
 
 // A separate solver, which tries whole words, gave the same verdict on both.
-test "it rules out theme entries that the starter list can't surround" {
+test "a fill rules out theme entries that the starter list can't surround" {
   expect full_size_fill(each("wordsmiths", "pentameter")).status is :ruled_out
 }
 

@@ -146,7 +146,8 @@ test "whatever fails during a save, the file is the old puzzle or the new, and t
   })
 }
 
-test "it won't start on a file that isn't a puzzle, or with the wrong size" with scenarios {
+test "the program won't start on a file that isn't a puzzle, or with the wrong size"
+    with scenarios {
   scenarios.run(main, autostart: false, () => {
     write_file("diary.txt", "Dear diary")
     refused = run_command("diary.txt")
@@ -160,7 +161,7 @@ test "it won't start on a file that isn't a puzzle, or with the wrong size" with
   })
 }
 
-test "it says so if there's no terminal" with scenarios {
+test "the program says so if there's no terminal" with scenarios {
   scenarios.run(main, autostart: false, () => {
     refused = run_command("")
     expect refused.exit_code == 1 and refused.stderr.contains("can't use the terminal")
@@ -346,7 +347,7 @@ test "no stray key leaves a prompt, or reaches the grid behind it" with scenario
   })
 }
 
-test "another puzzle is refused as the scores, and left as it was" with scenarios {
+test "a saved puzzle is refused as the scores file, and left as it was" with scenarios {
   scenarios.run(main, autostart: false, () => {
     first = start("old.txt --size 5 --no-starter")
     press(first, "heart{save_key}", "Saved")
@@ -388,7 +389,8 @@ test "a puzzle that another session saves in the scores' place is left alone" wi
   })
 }
 
-test "it won't start if the folder for the puzzle or the scores is missing" with scenarios {
+test "the program won't start if the folder for the puzzle or the scores is missing"
+    with scenarios {
   scenarios.run(main, autostart: false, () => {
     expect_refusal(each("puzles/mon.txt", "mon.txt --scores puzles/s.txt"), naming: "puzles")
     for name in ["puzles/mon.txt", "mon.txt", "puzles/s.txt"] { expect read_file(name) is none }
@@ -467,7 +469,7 @@ test "once a save has succeeded, Ctrl-C has nothing to rescue" with scenarios {
   })
 }
 
-test "if the rescued copy can't be written either, the puzzle is printed" with scenarios {
+test "if neither a save nor a rescued copy can be written, the puzzle is printed" with scenarios {
   scenarios.run(main, autostart: false, () => {
     program = start("--size 2 --no-starter")
     make_read_only(".")
@@ -868,7 +870,7 @@ test "undo and redo change a saved line, unless it has been changed by hand" wit
   })
 }
 
-test "nor does Ctrl-C after an undo erase a later score" with scenarios {
+test "Ctrl-C after an undo leaves a score that another session has saved since" with scenarios {
   scenarios.run(main, autostart: false, () => {
     (a, b) = start_two()
     save_after(a, give("cat;70"))
@@ -1051,7 +1053,8 @@ test "a word that has left a list goes when that's loaded again, as one step to 
   })
 }
 
-test "it takes the score that another list or the setter gave it" with scenarios {
+test "a word that has left a list takes the score that another list or the setter gave it"
+    with scenarios {
   (keys, expected) = each(("", "CAT 30 DOG 10"), (give("cat;80"), "CAT 80 DOG 10"))
   scenarios.run(main, autostart: false, () => {
     program = start_and_delete_cat("--words m.txt --words l.txt")

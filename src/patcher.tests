@@ -35,13 +35,15 @@ fn patch_up(seed: u64) -> Int {
   gains
 }
 
-test "whatever it finds keeps the rules of fills, and is better" (seed: u64) { _ = patch_up(seed) }
+test "whatever the patcher finds keeps the rules of fills, and is better" (seed: u64) {
+  _ = patch_up(seed)
+}
 
-test "it makes gains in many of those puzzles" {
+test "the patcher makes gains in many random puzzles" {
   expect List.filled_by(400, seed => patch_up(u64(seed))).count(gains => gains > 0) > 50
 }
 
-test "it makes gains elsewhere when the weakest entry can't be avoided" {
+test "the patcher makes gains elsewhere when the weakest entry can't be avoided" {
   words = "qzx;1 cat;40 dog;41 emu;42 owl;43 yak;44 hen;45"
   start = grid_of("qzx/###/cat/###/dog")
   request = Request {

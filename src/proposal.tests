@@ -58,7 +58,7 @@ test "entries that stick out of the region can't count on the same word" {
   expect is_accepted(start, [0, 6], "CC", "cat cab")
 }
 
-test "nor on different letters where they cross outside it" {
+test "entries that stick out can't count on different letters where they cross outside the region" {
   start = grid_of("##./##u/.a.")
   expect not is_accepted(start, [2, 6], "BC", "cat bus")
   expect is_accepted(start, [2, 6], "BC", "cat but")

@@ -105,11 +105,11 @@ fn compare_with_model(seed: u64) -> Int {
   expected.size
 }
 
-test "it finds exactly the answers that trying every word finds" (seed: u64) {
+test "the search finds exactly the answers that trying every word finds" (seed: u64) {
   _ = compare_with_model(seed)
 }
 
-test "those comparisons meet grids with no answer, with one and with many" {
+test "the random searches meet grids with no answer, with one and with many" {
   set_time_limit(120s)
   counts = List.filled_by(1000, seed => compare_with_model(u64(seed)))
   expect counts.count(count => count == 0) > 100 and counts.count(count => count == 1) > 30
@@ -124,7 +124,7 @@ test "the starter list fills an open corner" {
   expect search.progress is :found(_)
 }
 
-test "it gives up on neighbors that are hard to spare, and still finds the answer" {
+test "the search gives up on neighbors that are hard to spare, and still finds the answer" {
   set_time_limit(120s)
   words = starter_lexicon()
 
@@ -165,7 +165,7 @@ fn climb(seed: u64) -> List<Merit> {
 
 test "raising the bar to each answer ends at the best of them all" (seed: u64) { _ = climb(seed) }
 
-test "those climbs gain by losing near repeats and by scores, and some can't lose them all" {
+test "the random climbs gain by losing near repeats and by scores, and some can't lose them all" {
   set_time_limit(120s)
   climbs = List.filled_by(600, seed => climb(u64(seed))).filter(merits => not merits.is_empty())
   expect climbs.count(merits => merits.size > 2) > 20

@@ -100,7 +100,7 @@ test "any word settings read back as they were" (words: WordSettings) {
   expect parse(puzzle.text()) == puzzle
 }
 
-test "so does a list whose name could pass for something else" {
+test "a list whose name could pass for something else reads back as it was" {
   name: Text = each(" a", "a\t", "a\nSolution:", "a\r", `"a"`, `a\b`, "Across:", "\u{85}", "é")
   puzzle = Puzzle { ..farmyard(), words: WordSettings { lists: [name] } }
   expect parse(puzzle.text()) == puzzle
@@ -219,7 +219,7 @@ test "a puzzle of any shape reads back, with each clue at its answer's number" (
   expect_round_trip(random_puzzle(edit rng, width, height, phrases))
 }
 
-test "so does one with the longest or the shortest sides" {
+test "a puzzle with the longest or the shortest sides reads back" {
   set_time_limit(120s)
   var rng = random.new(each(u64(1), 2, 3))
   expect_round_trip(random_puzzle(edit rng, each(2, 99), each(2, 99), [

@@ -112,7 +112,7 @@ test "a dead end is in no fill, and any other word leaves its room and nothing r
   _ = place_each_suggestion(seed)
 }
 
-test "those puzzles have many words of both kinds" {
+test "the random puzzles have many dead ends, and many words that fit" {
   set_time_limit(120s)
   counts = List.filled_by(300, seed => place_each_suggestion(u64(seed)))
   expect counts.sum(each => each.0) > 300 and counts.sum(each => each.1) > 300

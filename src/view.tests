@@ -482,11 +482,11 @@ fn compare_with_plain_setter(seed: u64) -> Verdict {
   verdict
 }
 
-test "the verdict on the screen is the one that trying every word gives" (seed: u64) {
+test "a fill's verdict on the screen is the one that trying every word gives" (seed: u64) {
   _ = compare_with_plain_setter(seed)
 }
 
-test "those comparisons meet each verdict many times" {
+test "the random fills meet each verdict many times" {
   set_time_limit(120s)
   verdicts = List.filled_by(300, seed => compare_with_plain_setter(u64(seed)))
   expect verdicts.count(verdict => verdict == :impossible) > 60
@@ -540,14 +540,14 @@ test "a near repeat is worse than a weak entry, but is still allowed" {
   expect screen.contains("90 BAN") and screen.contains("No near repeats")
 }
 
-test "entries that stick out have to be completable, but their scores don't count" {
+test "in polishing, entries that stick out have to be completable, but their scores don't count" {
   var bench = Bench(grid_of(".../.#."), "cat;90 emu;70 dog;50 do;60 go;60 eh;10 up;10")
   expect bench.settle(";{polish_key}").contains("the best fill")
   _ = bench.press("\r")
   expect bench.rows() == "EMU/.#."
 }
 
-test "nor does trouble next door" {
+test "polishing takes the best fill, even if that leaves an entry next door with no word" {
   // The bottom row needs an O, which only HAT leads to.
   var bench = Bench(grid_of(".../.##/..#"), "cat;90 hat;10 cub hoo ox")
   expect bench.press(";{fill_key}").contains("10 HAT")
@@ -649,7 +649,7 @@ test "polishing only gets better, and ends where trying every fill does" (seed: 
   _ = compare_polish_with_plain_setter(seed)
 }
 
-test "those polishes meet each verdict many times" {
+test "the random polishes meet each verdict many times" {
   set_time_limit(120s)
   verdicts = List.filled_by(300, seed => compare_polish_with_plain_setter(u64(seed)))
   for verdict in ["Impossible", "Your letters are the best", "This is the best fill"] {
@@ -731,7 +731,7 @@ test "a score that's given during a fill shows at once, and is undone after the 
   expect bench.press(redo_key + redo_key).contains("Its score is 60.") and bench.rows() == "QZ/AB"
 }
 
-test "the score stays if the fill is rejected" {
+test "a score that's given during a fill stays if the fill is rejected" {
   var bench = offering_ab()
   _ = bench.press("=60\r")
   expect bench.press(each(escape, undo_key, ctrl_c)).contains("rejected")
@@ -750,7 +750,7 @@ test "Esc, Ctrl-C and a bad answer act on the prompt, and not on the fill behind
   expect bench.app.prompt is none and screen.contains("40 AB") and bench.rows() == "QZ/.."
 }
 
-test "the prompt starts with the entry as it's shown, and other keys are still refused" {
+test "during a fill, the score prompt starts with the entry as it's shown, and other keys are refused" {
   var bench = offering_ab()
   expect bench.press(" =").contains("Word;score: QA;")
   _ = bench.press(escape)
@@ -759,7 +759,7 @@ test "the prompt starts with the entry as it's shown, and other keys are still r
   expect screen.contains("40 AB") and bench.rows() == "QZ/.."
 }
 
-test "it starts empty at an entry that sticks out, and the marks and the cursor stay" {
+test "the score prompt starts empty at an entry that sticks out, and the marks and the cursor stay" {
   var bench = Bench(grid_of(".../.#."), "emu;70 eh;10 up;10")
   expect bench.press(";{fill_key} =").contains("70 EMU") and bench.answer() == ""
   screen = bench.press("emu;75\r")
@@ -822,7 +822,7 @@ test "a corner that's found impossible behind the prompt waits for the score" {
   }
 }
 
-test "so does the verdict that the setter's letters are the best" {
+test "letters that are found to be the best behind the prompt wait for the score" {
   var bench = Bench.with_top_row_locked("qz/ef", nine_words)
   expect bench.end_behind_prompt(polishes: true).contains("the best fill")
   if each(false, true) {
@@ -974,7 +974,7 @@ test "whatever is scored during a fill, its offers and its verdict go by the new
   _ = compare_scoring_with_plain_setter(seed)
 }
 
-test "those fills meet each verdict many times" {
+test "the random fills with scores meet each verdict many times" {
   set_time_limit(120s)
   verdicts = List.filled_by(300, seed => compare_scoring_with_plain_setter(u64(seed)))
   for verdict in [
@@ -996,7 +996,7 @@ test "a red crossing is named beside the suggestions, and again once one complet
   expect bench.rows() == "ACT/Q#./Z.."
 }
 
-test "of several such crossings, the first is named and the rest are counted" {
+test "of several crossings that are red or become non-words, the first is named and the rest counted" {
   var bench = Bench(grid_of("..../qxzj"), "cats cq ax;0", size: (80, 24))
   expect bench.panel_text().contains("2 Down and 2 more have no word. The figures leave them out.")
   expect bench.press("\r")
@@ -1076,7 +1076,7 @@ test "whatever the grid, the setter is told of each crossing that's red or becom
   _ = compare_crossings(seed)
 }
 
-test "those grids often have none, one and several of each" {
+test "the random grids often have none, one and several crossings that are red or become non-words" {
   counts = List.filled_by(300, seed => compare_crossings(u64(seed)))
   for wanted in 0..=2 {
     expect counts.count(((red, _)) => red == wanted) > 5
