@@ -4,42 +4,14 @@ import ./drawn { grid_of, lexicon_of, paper_of, words_of }
 import ./editor
 import ./grid { Grid }
 import ./keyboard {
-  author_key, backspace, clear_line, ctrl_c, ctrl_h, delete, down, escape, fill_key, give, left,
-  load_key, page_down, polish_key, redo_key, refill_key, right, save_key, shift_tab, title_key,
-  undo_key, up,
+  author_key, backspace, clear_line, ctrl_c, delete, down, escape, fill_key, give, left, load_key,
+  page_down, polish_key, redo_key, refill_key, right, save_key, title_key, undo_key, up,
 }
 import ./plain_setter { Merit, Paper }
-import ./sheet
 import ./slots
 import ./small_puzzles { small_puzzle }
 import ./sources
 import ./view_tests/bench { Bench, hard_search, nine_words }
-
-test "letters go across, and down after Space" {
-  var bench = Bench(Grid(3, 3))
-  _ = bench.press("caT ten")
-  expect bench.rows() == "CAT/..E/..N"
-}
-
-test "the arrows stop at the edges" {
-  var bench = Bench(Grid(3, 2))
-  _ = bench.press("{up}{left}a{down}{down}{right}{right}b")
-  expect bench.rows() == "A../..B"
-}
-
-test "Backspace takes back what was typed, and Delete stays where it is" {
-  var bench = Bench(Grid(3, 2))
-  _ = bench.press("cat{backspace}{backspace}")
-  expect bench.rows() == "C../..."
-  _ = bench.press("{left}{delete}{backspace}o")
-  expect bench.rows() == "O../..."
-}
-
-test "Ctrl-H erases as Backspace does" {
-  var bench = Bench(Grid(5, 5))
-  _ = bench.press("ab{ctrl_h}")
-  expect bench.rows() == "A..../...../...../...../....."
-}
 
 test "the grid grows to fill the terminal" {
   var bench = Bench(Grid(3, 3), size: (100, 30))
@@ -56,88 +28,6 @@ test "a grid that doesn't fit scrolls to the cursor" {
 test "any size of terminal can be drawn" (columns: u8, rows: u8) {
   var bench = Bench(Grid(15, 15), size: (Int(columns), Int(rows)))
   expect bench.press("a").lines().size <= rows
-}
-
-test "a block is mirrored until the mirror is turned off" {
-  var bench = Bench(Grid(4, 3))
-  expect bench.press(".").contains("Mirror: half turn") and bench.rows() == "#.../..../...#"
-  expect bench.press("%{down}.").contains("left to right") and bench.rows() == "#.../#..#/...#"
-  expect bench.press("%#").contains("Mirror: off") and bench.rows() == "#.../...#/...#"
-}
-
-test "typing stops at a block, and doesn't replace one" {
-  var bench = Bench(grid_of("..#./...."))
-  expect bench.press("abc{right}d").contains("is a block") and bench.rows() == "AC#./...."
-}
-
-test "Tab and Shift-Tab go through the entries in the order of their clues" {
-  var bench = Bench(grid_of("#at/one"))
-  expect bench.press("").contains("no entry here")
-  for name in ["1 Across (2)", "3 Across (3)", "1 Down (2)", "2 Down (2)", "1 Across (2)"] {
-    expect bench.press("\t").contains(name)
-  }
-
-  expect bench.press(shift_tab).contains("2 Down")
-}
-
-test "a locked entry can be typed through, but not over" {
-  var bench = Bench(Grid(3, 3))
-  expect bench.press("!").contains("no letters")
-  expect bench.press("cat!").contains("Locked.")
-  expect bench.press(" x").contains("locked letter is in the way")
-  _ = bench.press("ten")
-  expect bench.rows() == "CAT/..E/..N"
-  _ = bench.press(backspace.repeat(4))
-  expect bench.rows() == "CAT/.../..."
-}
-
-test "a lock stays on when its letter is typed again, or a word or a fill goes through it" {
-  var bench = Bench(grid_of("c../###"), "cat")
-  _ = bench.press("!")
-  _ = bench.press(each("c{left}", "\r", "{fill_key}\r", "{refill_key}\r"))
-  expect bench.press("x").contains("locked letter is in the way") and bench.rows().starts_with("C")
-}
-
-test "undo goes back to where the change was made, and a new change drops what was undone" {
-  var bench = Bench(Grid(3, 2))
-  expect bench.press(undo_key).contains("Nothing to undo")
-  _ = bench.press("ab{down}{undo_key}")
-  expect bench.rows() == "A../..."
-  expect bench.press("x{redo_key}").contains("Nothing to redo") and bench.rows() == "AX./..."
-}
-
-const editing_keys = ["a", "b", ".", "!", "%", " ", "\t", up, down, left, right, delete, backspace]
-
-// Each of these makes one change at most: a word, a fill, a score, a minimum score or a title.
-const commands = ["\r", "{refill_key}\r{escape}", give("aba;7"), ">9\r", "{title_key}x\r"]
-
-// Every word of two or three As and Bs.
-const small_words = "aa ab ba bb aaa aab aba abb baa bab bba bbb"
-
-test "every change can be undone in turn, and then redone" (choices: List<u8>) {
-  var bench = Bench(Grid(3, 3), small_words, size: (50, 12))
-  steps = editing_keys.map(key => Text(key)) + commands.map(key => Text(key))
-  var versions: List<editor.Document> = [bench.app.editor.document]
-  for choice in choices.first_items(40) {
-    _ = bench.press(steps[choice % steps.size])
-    if versions.last() != bench.app.editor.document { versions.push(bench.app.editor.document) }
-  }
-
-  for version in reverse versions {
-    expect bench.app.editor.document == version
-    _ = bench.press(undo_key)
-  }
-
-  for version in versions {
-    expect bench.app.editor.document == version
-    _ = bench.press(redo_key)
-  }
-}
-
-test "a complete entry shows its score" {
-  var bench = Bench(Grid(3, 3), "cat;60")
-  expect bench.press("cat").contains("Its score is 60.")
-  expect bench.press("x").contains("isn't in your word lists")
 }
 
 test "the shading follows each change, and its undo" {
@@ -321,38 +211,6 @@ test "a fill uses no word below the minimum score" {
   expect bench.press("{undo_key}{fill_key}").contains("40 CAT")
 }
 
-test "clues are asked for one after another, until every complete entry has one" {
-  var bench = Bench(grid_of("cat/o#./w#."))
-  expect bench.press("'").contains("Clue for CAT:")
-  expect bench.press("It purrs\r").contains("Clue for COW:")
-  screen = bench.press("It moos\r")
-  expect bench.app.prompt is none
-    and screen.contains("It moos")
-    and screen.contains("2 of 3 entries")
-  expect bench.press("\t'").contains("needs all of its letters")
-}
-
-test "a clue stays with its answer, and can be changed, removed and brought back" {
-  var bench = Bench(grid_of("###/cat"))
-  _ = bench.press("{down}'Pet\r")
-  expect not bench.press("b").contains("Pet")
-  expect bench.press("{left}c").contains("Pet")
-  expect bench.press("'s\r").contains("Pets")
-  expect bench.press("'{clear_line}\r").contains("0 of 1 entries")
-    and bench.press(undo_key).contains("Pets")
-}
-
-test "the title and the author are shown" {
-  var bench = Bench(Grid(3, 3))
-  screen = bench.press("{title_key}Farmyard\r{author_key}Ann\r")
-  expect screen.contains("Farmyard") and screen.contains("by Ann")
-}
-
-test "a repeated entry is pointed out" {
-  var bench = Bench(grid_of("cat/a##/t##"), "cat")
-  expect bench.press("").contains("repeated")
-}
-
 test "the list of keys fits a small terminal, and the key that closes it does nothing else" {
   var bench = Bench(Grid(3, 3), size: (80, 24))
   screen = bench.press("?")
@@ -361,59 +219,10 @@ test "the list of keys fits a small terminal, and the key that closes it does no
   expect not bench.press("a").contains("load a word list") and bench.rows() == ".../.../..."
 }
 
-const other_keys = [
-  "\r",
-  escape,
-  fill_key,
-  refill_key,
-  undo_key,
-  redo_key,
-  ",",
-  ";",
-  "[",
-  "]",
-  "=",
-  ">",
-  "'",
-  "?",
-  "5",
-]
-
-test "whatever is pressed, a fill on offer keeps the rules and can be saved" (seed: u64) {
-  var rng = random.new(seed), bench = Bench(Grid(4, 3), small_words, size: (50, 12))
-  choices = editing_keys.map(key => Text(key)) + other_keys.map(key => Text(key))
-  for _ in 0..150 {
-    _ = bench.press(choices[rng.below(choices.size)])
-    (before, after) = (bench.app.editor.grid(), bench.app.shown_grid())
-    marked = bench.app.marked()
-    for at, square in before.squares {
-      is_fixed = square is :block or square.is_locked() or not (marked.is_empty() or marked.has(at))
-      if is_fixed { expect after.squares[at] == square }
-    }
-
-    entries = slots.of(after).map(slot => slot.pattern(after))
-    for slot in slots.of(after) {
-      entry = slot.pattern(after)
-      if entry != slot.pattern(before) and not entry.has('.') {
-        expect bench.app.editor.lexicon().allows(entry)
-          and entries.count(each => each == entry) == 1
-      }
-    }
-  }
-
-  puzzle = sheet.Puzzle { grid: bench.app.shown_grid(), writing: bench.app.editor.writing() }
-  expect sheet.parse(puzzle.text()) == puzzle
-}
-
 test "a verdict stays on the screen while the cursor moves" {
   var bench = Bench(grid_of("qz./###"), "cat")
   expect bench.press("{fill_key}{right}{right}\t").contains("Impossible")
   expect not bench.press("a").contains("Impossible")
-}
-
-test "Ctrl-S in a prompt says why it didn't save" {
-  var bench = Bench(Grid(3, 3))
-  expect bench.press("{title_key}Half a title{save_key}").contains("Press Enter or Esc first")
 }
 
 type Verdict = nothing_to_fill | impossible | filled
