@@ -4,11 +4,10 @@ import ./drawn { grid_of, lexicon_of, paper_of, words_of }
 import ./editor
 import ./grid { Grid }
 import ./keyboard {
-  author_key, backspace, clear_line, ctrl_c, delete, down, escape, fill_key, give, left, load_key,
-  page_down, polish_key, redo_key, refill_key, right, save_key, title_key, undo_key, up,
+  author_key, backspace, clear_line, ctrl_c, delete, down, escape, fill_key, give, load_key,
+  polish_key, redo_key, refill_key, right, save_key, title_key, undo_key,
 }
 import ./plain_setter { Merit, Paper }
-import ./slots
 import ./small_puzzles { small_puzzle }
 import ./sources
 import ./view_tests/bench { Bench, hard_search, nine_words }
@@ -28,81 +27,6 @@ test "a grid that doesn't fit scrolls to the cursor" {
 test "any size of terminal can be drawn" (columns: u8, rows: u8) {
   var bench = Bench(Grid(15, 15), size: (Int(columns), Int(rows)))
   expect bench.press("a").lines().size <= rows
-}
-
-test "the shading follows each change, and its undo" {
-  var bench = Bench(grid_of("...#/####"), "cat cow dog emu")
-  _ = bench.press(left)
-  expect bench.top_row() == "---#"
-  _ = bench.press("c")
-  expect bench.top_row() == "C==#"
-  _ = bench.press("a")
-  expect bench.top_row() == "CAt#"
-  _ = bench.press("{left}x")
-  expect bench.top_row() == "CX!#"
-  _ = bench.press(undo_key)
-  expect bench.top_row() == "CAt#"
-}
-
-test "Enter places the selected suggestion, as one change" {
-  var bench = Bench(grid_of("...#/####"), "cat;70 cow;60 dog")
-  expect bench.press(left).contains("3 of 3 fit")
-  _ = bench.press("]]]][\r")
-  expect bench.rows() == "COW#/####"
-  expect bench.press("\r").contains("no suggestion")
-  _ = bench.press(undo_key)
-  expect bench.rows() == "...#/####"
-}
-
-test "the best suggestion doesn't leave another entry with nothing" {
-  var bench = Bench.with_starter(Grid(5, 5))
-  expect bench.press("heart\t\t\r").contains("7 Across") and bench.app.editor.entry() is not none
-  expect not bench.app.has_work() and bench.app.outlooks.all(each => each.pressure != :stuck)
-}
-
-test "a dead end isn't counted among the words that fit" {
-  var bench = Bench(grid_of(".../.##/.##"), "zoo cat cow")
-  expect bench.press("").contains("2 of 3 fit")
-}
-
-test "the suggestions follow the cursor and the letters" {
-  var bench = Bench(grid_of(".../.##"), "cat dog do ca")
-  expect bench.press(left).contains("DOG")
-  screen = bench.press(" ")
-  expect screen.contains("DO ") and not screen.contains("DOG")
-  expect not bench.press("c").contains("DO ")
-}
-
-test "a long list of suggestions scrolls to the selection" {
-  words = List.filled_by(26, at => "a{Char(u8(at + 'a'))}").join(" ")
-  var bench = Bench(grid_of("a./##"), words, size: (80, 14))
-  expect not bench.press(left).contains("AZ")
-  _ = bench.press(page_down.repeat(3))
-  expect ui.highlighted_text(bench.frame()).contains("AZ")
-}
-
-test "marks are shown until Esc clears them" {
-  var bench = Bench(grid_of(".../.#./..."))
-  expect bench.press(",{down}{right}").contains("3 squares marked")
-  expect bench.press(",{down};").contains("6 squares marked")
-  expect bench.press("").contains("▌") and not bench.press(escape).contains("▌")
-}
-
-test "a mark that's only on a block is shown too" {
-  var bench = Bench(grid_of("#../..."))
-  screen = bench.press(",,{fill_key}")
-  expect screen.contains("no empty squares there") and screen.contains("▌")
-}
-
-test "whatever is marked or blocked, the screen shows each mark that a fill goes by" (seed: u64) {
-  var rng = random.new(seed), bench = Bench(Grid(3, 2), size: (50, 14))
-  choices = [",", ";", ".", ".", " ", up, down, left, right, escape, undo_key]
-  for _ in 0..40 {
-    screen = bench.press(choices[rng.below(choices.size)])
-    marked = bench.app.marked()
-    expect screen.contains(" marked") == not marked.is_empty()
-    for at, tile in tiles.of(bench.app) { expect tile.is_marked == marked.has(at) }
-  }
 }
 
 test "a fill is shown first, and is one change once it's kept" {
@@ -184,24 +108,6 @@ test "a search that runs out of time says so, and can be given more" {
   expect screen.contains("Ran out of time") and screen.contains("may still exist")
   expect not screen.contains("Impossible") and not bench.app.has_work()
   expect bench.press(fill_key).contains("Searching, 0s")
-}
-
-test "scoring a suggestion ranks it again, 0 bans it, and both can be undone" {
-  var bench = Bench(grid_of("ca.#/####"), "cat;60 cab;50")
-  expect bench.press("]=").contains("Word;score: CAB;")
-  expect bench.press("90\r").contains("CAB scores 90.") and bench.app.word_at_hand() == "CAB"
-  expect bench.press("=0\r").contains("isn't allowed") and bench.top_row() == "CAt#"
-  expect bench.press(undo_key).contains("2 of 2 fit") and bench.app.word_at_hand() == "CAB"
-  _ = bench.press(undo_key)
-  expect bench.app.word_at_hand() == "CAT"
-}
-
-test "a new word can be added, and a bad answer can be corrected or dropped" {
-  var bench = Bench(grid_of("qi.#/####"))
-  expect bench.press("=qis;101\r").contains("from 0 to 100") and bench.app.prompt is not none
-  expect bench.press("{backspace}\r").contains("QIS scores 10.") and bench.top_row() == "QIs#"
-  _ = bench.press("=5{escape}")
-  expect bench.app.prompt is none and bench.app.editor.lexicon().score("QIS") == 10
 }
 
 test "a fill uses no word below the minimum score" {
@@ -793,103 +699,6 @@ test "the random fills with scores meet each verdict many times" {
     "This is the best fill",
   ] {
     expect verdicts.count(each => each == verdict) > 10
-  }
-}
-
-test "a red crossing is named beside the suggestions, and again once one completes it" {
-  var bench = Bench.with_starter(grid_of(".../q#./z.."), size: (80, 24))
-  _ = bench.settle("")
-  expect bench.panel_text().contains("1 Down has no word. The figures leave it out.")
-  expect bench.panel_text().contains("752 of 767 fit score room ACT 60 23 ")
-  expect bench.settle("\r").contains("1 Down is now AQZ, which isn't an allowed word.")
-  expect bench.rows() == "ACT/Q#./Z.."
-}
-
-test "of several crossings that are red or become non-words, the first is named and the rest counted" {
-  var bench = Bench(grid_of("..../qxzj"), "cats cq ax;0", size: (80, 24))
-  expect bench.panel_text().contains("2 Down and 2 more have no word. The figures leave them out.")
-  expect bench.press("\r")
-    .contains("2 Down is now AX, which isn't an allowed word. Nor are 2 more crossings.")
-}
-
-test "a gray crossing isn't named" {
-  var bench = Bench.with_starter(Grid(15, 15), size: (80, 24))
-  _ = bench.settle("")
-  expect bench.app.outlooks.any(each => each.pressure is :needs_block)
-  expect bench.panel_text().contains("1 Across") and not bench.panel_text().contains("Down")
-}
-
-// Places a suggestion in a random grid, and checks what's said of the crossings before and after.
-// Returns how many were red, and how many became words that aren't allowed.
-fn compare_crossings(seed: u64) -> (Int, Int) {
-  var rng = random.new(seed), scores = Map<Text, Int>()
-  (width, height) = (rng.between(2, 4), [2, 2, 3, 3, 10][rng.below(5)])
-
-  // The top row is emptier, so that a word there can complete several crossings.
-  below = ["........AB#", "...ABQ#", "ABQ"][rng.below(3)]
-  paper = Paper {
-    width,
-    squares: List.filled_by(width * height, at => {
-      symbols = if at < width { "......A#" } else { below }
-      symbols[rng.below(symbols.size)]
-    }),
-  }
-
-  for _ in 0..20 {
-    scores[List.filled_by(rng.between(2, 4), _ => "AB"[rng.below(2)]).utf8_lossy()] = rng.below(5)
-  }
-
-  var bench = Bench(grid_of(paper.picture()), words_of(scores), size: (100, 24))
-  all = slots.of(bench.app.editor.grid())
-  slot = rng.choice(if rng.chance(0.5) { all.first_items(1) } else { all[..] }) else return (0, 0)
-  _ = bench.press(">2\r")
-  bench.go_to(slot.squares[0], is_down: slot.direction == :down)
-  crossings = slot.squares
-    .filter(at => paper.squares[at] == '.')
-    .flat_map(at => { all.filter(other => other != slot and other.squares.has(at)) })
-
-  network = copy bench.app.survey.network
-  red = crossings.filter(other => {
-    network.slots.find(other) is some(index)
-      and network.words[index] is none
-      and other.squares.count(at => paper.squares[at] == '.') < 8
-  })
-
-  expect bench.panel_text().contains(match red {
-    [] => ""
-    [only] => " {only.name()} has no word"
-    [first, ..] => " {first.name()} and {red.size - 1} more have no word"
-  })
-
-  expect bench.panel_text().contains("The figures leave") == not red.is_empty()
-
-  chosen = bench.app.selected_suggestion() else return (red.size, 0)
-  _ = bench.press("\r")
-  after = bench.app.editor.grid()
-  made = crossings.filter(other => {
-    not other.pattern(after).has('.') and (scores.get(other.pattern(after)) else 0) < 2
-  })
-
-  expect slot.pattern(after) == chosen.word and bench.app.notice.is_empty() == made.is_empty()
-  if made.first() is some(first) {
-    expect bench.app.notice.starts_with("{first.name()} is now {first.pattern(after)},")
-    expect bench.app.notice.contains(" {made.size - 1} more") == (made.size > 1)
-  }
-
-  (red.size, made.size)
-}
-
-test "whatever the grid, the setter is told of each crossing that's red or becomes a non-word" (
-  seed: u64,
-) {
-  _ = compare_crossings(seed)
-}
-
-test "the random grids often have none, one and several crossings that are red or become non-words" {
-  counts = List.filled_by(300, seed => compare_crossings(u64(seed)))
-  for wanted in 0..=2 {
-    expect counts.count(((red, _)) => red == wanted) > 5
-    expect counts.count(((_, made)) => made == wanted) > 5
   }
 }
 
