@@ -2,68 +2,22 @@
 import file_details
 import random
 import shlex
-import extra/tui
-import server/scenarios {
-  HostProcess, becomes_true, main_host, read_file, run_command, start_command, write_file,
-}
-
-import ./drawn { grid_of }
+import server/scenarios { HostProcess, becomes_true, main_host, read_file, run_command, write_file }
 import ./keyboard {
-  alt, author_key, clear_line, ctrl_c, down, end_of_line, escape, fill_key, give, left, load,
-  load_key, polish_key, quit_key, redo_key, save_key, stray_keys, title_key, undo_key,
+  alt, author_key, clear_line, ctrl_c, down, end_of_line, escape, fill_key, give, load, load_key,
+  polish_key, quit_key, redo_key, save_key, stray_keys, title_key, undo_key,
 }
-import ./sheet
-import ./writing { Writing }
-
-fn screen(program: HostProcess) -> Text {
-  var pane = tui.Pane.new(80, 24, 0)
-  _ = pane.push(program.terminal_output().bytes)
-  pane.frame(0).text()
+import ./main_tests/program {
+  expect_refusal, expect_suggestions, interrupt, is_terminal_restored, link, lists_in,
+  make_read_only, press, quit, rename, save_after, screen, start, text_of, write_puzzle,
 }
+import ./main_tests/samples { expect_only_xj, nine_words, save_qz, save_two, six_words }
 
-// Types the keys, and waits for the screen to show the text.
-fn press(program: HostProcess, keys: Str, expected: Str) {
-  program.type_text(keys)
-  expect becomes_true(2s, () => screen(program).contains(expected))
-}
-
-fn start(arguments: Str) -> HostProcess {
-  program = start_command(arguments, has_terminal: true)
-  press(program, "", "quit")
-  program
-}
-
-fn is_terminal_restored(program: HostProcess) -> Bool {
-  program.terminal_output().contains("\x1b[?1049l")
-}
-
-fn quit(program: HostProcess) {
-  program.type_text(quit_key)
-  expect program.wait_for_exit(2s) == 0 and is_terminal_restored(program)
-}
-
-fn interrupt(program: HostProcess) {
-  program.type_text(ctrl_c)
-  expect program.wait_for_exit(2s) == 130
-}
-
-fn expect_refusal(arguments: Str, naming: Str) {
-  program = start_command(arguments, has_terminal: true)
-  expect program.wait_for_exit(2s) == 1 and program.terminal_output().contains(naming)
-}
-
-fn text_of(path: Str) -> Text { read_file(path) else panic("{path} is missing") }
-
-fn rename(from: Path, to: Path) {
-  main_host().run_function(() => io.rename(from, to) catch e { panic("{e}") })
-}
-
-fn make_read_only(folder: Path) {
-  main_host().run_function(() => file_details.chmod(folder, 0o555) catch e { panic("{e}") })
-}
+// Runs a scene in which `start` and `run_command` run the program.
+pub fn play(scene: fn()) { scenarios.run(main, autostart: false, scene) }
 
 test "a puzzle is saved, and opens again with its locks and clues" with scenarios {
-  scenarios.run(main, autostart: false, () => {
+  play(() => {
     first = start("farm.txt --size 3x2")
     press(first, "cat!'It purrs\r", "(unsaved)")
     press(first, save_key, "Saved")
@@ -78,7 +32,7 @@ test "a puzzle is saved, and opens again with its locks and clues" with scenario
 }
 
 test "quitting with unsaved work takes two presses in a row" with scenarios {
-  scenarios.run(main, autostart: false, () => {
+  play(() => {
     program = start("")
     press(program, "a{quit_key}", "unsaved changes")
     press(program, "b{quit_key}", "AB.")
@@ -88,7 +42,7 @@ test "quitting with unsaved work takes two presses in a row" with scenarios {
 }
 
 test "unsaved work is rescued after Ctrl-C or a signal, and replaces nothing" with scenarios {
-  scenarios.run(main, autostart: false, () => {
+  play(() => {
     first = start("--size 3")
     press(first, "ab", "AB.")
     first.type_text(ctrl_c)
@@ -104,7 +58,7 @@ test "unsaved work is rescued after Ctrl-C or a signal, and replaces nothing" wi
 }
 
 test "of two sessions that save one puzzle at once, the later is warned" with scenarios {
-  scenarios.run(main, autostart: false, () => {
+  play(() => {
     both = [start("--size 3"), start("--size 3")]
     both[0].type_text("ab{save_key}")
     both[1].type_text("xy{save_key}")
@@ -118,7 +72,7 @@ test "of two sessions that save one puzzle at once, the later is warned" with sc
 }
 
 test "a save that fails says so, and the work is still unsaved" with scenarios {
-  scenarios.run(main, autostart: false, () => {
+  play(() => {
     write_file("gone/diary.txt", "Dear diary")
     program = start("gone/puzzle.txt")
     rename("gone", "moved")
@@ -129,7 +83,7 @@ test "a save that fails says so, and the work is still unsaved" with scenarios {
 
 test "whatever fails during a save, the file is the old puzzle or the new, and the new once it's said so"
     with scenarios {
-  scenarios.run(main, autostart: false, () => {
+  play(() => {
     program = start("--size 3x2 --no-starter")
     press(program, "cat!'It purrs\r{save_key}", "Saved")
     before = text_of("puzzle.txt")
@@ -148,7 +102,7 @@ test "whatever fails during a save, the file is the old puzzle or the new, and t
 
 test "the program won't start on a file that isn't a puzzle, or with the wrong size"
     with scenarios {
-  scenarios.run(main, autostart: false, () => {
+  play(() => {
     write_file("diary.txt", "Dear diary")
     refused = run_command("diary.txt")
     expect refused.exit_code == 1 and refused.stderr.contains("can't open diary.txt")
@@ -162,7 +116,7 @@ test "the program won't start on a file that isn't a puzzle, or with the wrong s
 }
 
 test "the program says so if there's no terminal" with scenarios {
-  scenarios.run(main, autostart: false, () => {
+  play(() => {
     refused = run_command("")
     expect refused.exit_code == 1 and refused.stderr.contains("can't use the terminal")
   })
@@ -170,7 +124,7 @@ test "the program says so if there's no terminal" with scenarios {
 
 test "lists on the command line are loaded in order, and skipped lines are reported"
     with scenarios {
-  scenarios.run(main, autostart: false, () => {
+  play(() => {
     write_file("a.txt", "cat;90\ndog;80\nR2D2;50\nemu;20\n")
     write_file("b.txt", "cat;31\n")
     program = start("--size 3x2 --no-starter --words a.txt --words b.txt --min-score 30")
@@ -185,7 +139,7 @@ test "lists on the command line are loaded in order, and skipped lines are repor
 }
 
 test "a list can be loaded while setting, and that can be undone" with scenarios {
-  scenarios.run(main, autostart: false, () => {
+  play(() => {
     write_file("pets.txt", "cat;90\ndog;80\n")
     program = start("--size 3x2 --no-starter")
     press(program, load("."), "isn't a file")
@@ -197,7 +151,7 @@ test "a list can be loaded while setting, and that can be undone" with scenarios
 }
 
 test "scores are saved apart from the lists, and override them next time" with scenarios {
-  scenarios.run(main, autostart: false, () => {
+  play(() => {
     write_file("pets.txt", "cat;90\n")
     first = start("--size 3x2 --words pets.txt")
     press(first, "cat{save_key}=15\r{quit_key}", "unsaved changes")
@@ -209,7 +163,7 @@ test "scores are saved apart from the lists, and override them next time" with s
 }
 
 test "a score that's given during a fill is saved like any other" with scenarios {
-  scenarios.run(main, autostart: false, () => {
+  play(() => {
     write_file("list.txt", "ab;40\nqa;90\nzb;90\n")
     program = start("--size 2 --no-starter --words list.txt")
     press(program, "qz!{save_key}", "Saved")
@@ -223,7 +177,7 @@ test "a score that's given during a fill is saved like any other" with scenarios
 }
 
 test "a score that's saved and then undone goes back in the file too" with scenarios {
-  scenarios.run(main, autostart: false, () => {
+  play(() => {
     write_file("mine.txt", "cat;15\n")
     program = start("--scores mine.txt")
     press(program, give("cat;70") + give("qzx;5") + save_key, "Saved")
@@ -235,7 +189,7 @@ test "a score that's saved and then undone goes back in the file too" with scena
 }
 
 test "sessions that save scores at once lose none of them" with scenarios {
-  scenarios.run(main, autostart: false, () => {
+  play(() => {
     names = ["ant", "bee", "cow"]
     programs = names.map(name => start("{name}.txt"))
     for at, program in programs { program.type_text(give("{names[at]};7") + save_key) }
@@ -246,22 +200,15 @@ test "sessions that save scores at once lose none of them" with scenarios {
 }
 
 test "the scores can't be kept in the puzzle's file" with scenarios {
-  scenarios.run(main, autostart: false, () => {
+  play(() => {
     press(start("my-words.txt"), give("cat;7") + save_key, "not your scores")
     expect not text_of("my-words.txt").contains("CAT;7")
     expect run_command("my-words.txt").stderr.contains("different files")
   })
 }
 
-// The target is outside the working folder.
-fn link(name: Path, target: Path) {
-  main_host().edit_disk(disk => with Fs, Disk, FileInfo, FileControl = edit disk {
-    file_details.make_symlink(target, name) catch e { panic("{e}") }
-  })
-}
-
 test "scores are saved through a link to the setter's usual list" with scenarios {
-  scenarios.run(main, autostart: false, () => {
+  play(() => {
     write_file("/home/ann/mine.txt", "cat;15\n")
     link("my-words.txt", "/home/ann/mine.txt")
     press(start("--no-starter"), "=cat;70\r{save_key}", "Saved puzzle.txt")
@@ -280,13 +227,10 @@ table Route     | arguments: Str                           | has_files: Bool {
 
 test "whatever links lead to the puzzle and the scores, both are saved there" with scenarios {
   route = each(Route.all)
-  scenarios.run(main, autostart: false, () => {
+  play(() => {
     write_file("/home/ann/diary.txt", "Dear diary")
     if route.has_files {
-      write_file(
-        "/home/ann/farm.txt",
-        sheet.Puzzle { grid: Grid(3, 2), writing: Writing {} }.text(),
-      )
+      write_puzzle("/home/ann/farm.txt", ".../...")
       write_file("/home/ann/mine.txt", "cat;15\n")
     }
 
@@ -303,7 +247,7 @@ test "whatever links lead to the puzzle and the scores, both are saved there" wi
 }
 
 test "Ctrl-Q doesn't quit on a clue that's still being typed" with scenarios {
-  scenarios.run(main, autostart: false, () => {
+  play(() => {
     program = start("--size 3x2 --no-starter")
     press(program, "cat{save_key}", "Saved")
     press(program, "'It purrs{quit_key}", "Press Enter or Esc first")
@@ -314,7 +258,7 @@ test "Ctrl-Q doesn't quit on a clue that's still being typed" with scenarios {
 
 // That's also what a Mac's terminal sends for Option-Left.
 test "Alt-B goes back a word in a clue, and doesn't type in the grid" with scenarios {
-  scenarios.run(main, autostart: false, () => {
+  play(() => {
     program = start("--size 3x2 --no-starter")
     press(program, "cat'It purrs{alt('b')}often \r{save_key}", "Saved")
     expect text_of("puzzle.txt").contains("1. It often purrs (3)")
@@ -332,7 +276,7 @@ test "no stray key leaves a prompt, or reaches the grid behind it" with scenario
     (load_key, "Word list to load"),
   )
 
-  scenarios.run(main, autostart: false, () => {
+  play(() => {
     program = start("--size 3x2 --no-starter")
     press(program, "cat{save_key}{opener}", "{label}:")
 
@@ -348,7 +292,7 @@ test "no stray key leaves a prompt, or reaches the grid behind it" with scenario
 }
 
 test "a saved puzzle is refused as the scores file, and left as it was" with scenarios {
-  scenarios.run(main, autostart: false, () => {
+  play(() => {
     first = start("old.txt --size 5 --no-starter")
     press(first, "heart{save_key}", "Saved")
     quit(first)
@@ -360,7 +304,7 @@ test "a saved puzzle is refused as the scores file, and left as it was" with sce
 
 test "scores are added to a file with nine notes, or with as many words as notes" with scenarios {
   (notes, words) = each((9, 0), (10, 10))
-  scenarios.run(main, autostart: false, () => {
+  play(() => {
     before = "# note\n\n".repeat(notes) + "cat;5\n".repeat(words)
     write_file("s.txt", before)
     press(start("new.txt --scores s.txt --no-starter"), "=emu;70\r{save_key}", "Saved new.txt.")
@@ -370,14 +314,14 @@ test "scores are added to a file with nine notes, or with as many words as notes
 
 test "ten notes or more are refused as the scores, if they outnumber the words" with scenarios {
   (notes, words) = each((10, 0), (10, 9), (11, 10))
-  scenarios.run(main, autostart: false, () => {
+  play(() => {
     write_file("s.txt", "# note\n".repeat(notes) + "cat;5\n".repeat(words))
     expect_refusal("new.txt --scores s.txt", naming: "s.txt")
   })
 }
 
 test "a puzzle that another session saves in the scores' place is left alone" with scenarios {
-  scenarios.run(main, autostart: false, () => {
+  play(() => {
     scorer = start("new.txt --scores old.txt --no-starter")
     press(start("old.txt --size 5 --no-starter"), "heart{save_key}", "Saved")
     before = text_of("old.txt")
@@ -391,7 +335,7 @@ test "a puzzle that another session saves in the scores' place is left alone" wi
 
 test "the program won't start if the folder for the puzzle or the scores is missing"
     with scenarios {
-  scenarios.run(main, autostart: false, () => {
+  play(() => {
     expect_refusal(each("puzles/mon.txt", "mon.txt --scores puzles/s.txt"), naming: "puzles")
     for name in ["puzles/mon.txt", "mon.txt", "puzles/s.txt"] { expect read_file(name) is none }
   })
@@ -418,7 +362,7 @@ table Place      | path: Str          | missing_folder: Str? {
 test "wherever a new file is to go, it can be saved or its folder is named at the start"
     with scenarios {
   (place, option) = (each(Place.all), each("", "--scores "))
-  scenarios.run(main, autostart: false, () => {
+  play(() => {
     for name in ["diary", "a/diary"] { write_file(name, "Dear diary") }
     link("to-a", "/here/a")
     link("to-x.txt", "a/x.txt")
@@ -443,7 +387,7 @@ type Obstacle = lost_folder | read_only_folder | changed_file
 test "a save that fails offers Ctrl-C, which leaves a copy even if nothing was typed"
     with scenarios {
   (obstacle, (typed, top_row)) = (each(Obstacle.all), each(("", ".."), ("ab", "AB")))
-  scenarios.run(main, autostart: false, () => {
+  play(() => {
     write_file("a/diary.txt", "Dear diary")
     program = start("a/mon.txt --size 2 --no-starter")
     match obstacle {
@@ -459,7 +403,7 @@ test "a save that fails offers Ctrl-C, which leaves a copy even if nothing was t
 }
 
 test "once a save has succeeded, Ctrl-C has nothing to rescue" with scenarios {
-  scenarios.run(main, autostart: false, () => {
+  play(() => {
     program = start("--size 2 --no-starter")
     write_file("puzzle.txt", "Dear diary")
     press(program, "ab{save_key}", "Not saved")
@@ -470,7 +414,7 @@ test "once a save has succeeded, Ctrl-C has nothing to rescue" with scenarios {
 }
 
 test "if neither a save nor a rescued copy can be written, the puzzle is printed" with scenarios {
-  scenarios.run(main, autostart: false, () => {
+  play(() => {
     program = start("--size 2 --no-starter")
     make_read_only(".")
     press(program, "ab{save_key}", "Not saved")
@@ -479,23 +423,8 @@ test "if neither a save nor a rescued copy can be written, the puzzle is printed
   })
 }
 
-const six_words = "qz;60\nqx;60\nzj;60\nxj;60\nzk;40\nxk;40\n"
-
-// Saves a 2 by 2 with QZ on top. Its list fills it with XJ, or below its lowest score with XK.
-fn save_two(folder: Str) {
-  write_file("{folder}/w.txt", six_words)
-  program = start("{folder}/two.txt --size 2 --no-starter --words {folder}/w.txt --min-score 55")
-  press(program, "qz!{save_key}", "Saved")
-  quit(program)
-}
-
-fn expect_only_xj(program: HostProcess) {
-  press(program, fill_key, "60 XJ")
-  press(program, fill_key, "There's no other fill.")
-}
-
 test "a puzzle opens again with its list and its lowest score" with scenarios {
-  scenarios.run(main, autostart: false, () => {
+  play(() => {
     save_two(".")
     program = start("two.txt")
     press(program, "", "6 words, min score 55")
@@ -535,7 +464,7 @@ fn some_list(edit rng: random.Rng, folder: Str) -> Text {
 test "whatever chose the words, a saved or rescued puzzle opens with the same ones" (seed: u64)
     with scenarios {
   set_time_limit(120s)
-  scenarios.run(main, autostart: false, () => {
+  play(() => {
     for at, (path, words) in telling_lists {
       write_file(path, words.words().map(word => "{word};8{at}\n").join(""))
     }
@@ -590,7 +519,7 @@ test "whatever chose the words, a saved or rescued puzzle opens with the same on
 
 test "a puzzle's folder can be moved whole, and --min-score overrides its lowest score"
     with scenarios {
-  scenarios.run(main, autostart: false, () => {
+  play(() => {
     save_two("a")
     rename("a", "b")
     expect_only_xj(start("b/two.txt"))
@@ -612,7 +541,7 @@ test "options aren't unsaved work, but the next save keeps them" with scenarios 
     ("--no-starter --min-score 1", "Lowest score: 1\nStarter list: off\n"),
   )
 
-  scenarios.run(main, autostart: false, () => {
+  play(() => {
     save_two(".")
     write_file("v.txt", "emu\n")
     quit(start("two.txt {options}"))
@@ -623,7 +552,7 @@ test "options aren't unsaved work, but the next save keeps them" with scenarios 
 
 test "a new lowest score or list is unsaved work, until it's undone or saved" with scenarios {
   change = each(">30\r", load("v.txt"), load("w.txt"))
-  scenarios.run(main, autostart: false, () => {
+  play(() => {
     save_two(".")
     write_file("v.txt", "emu\n")
     undone = start("two.txt")
@@ -640,10 +569,6 @@ test "a new lowest score or list is unsaved work, until it's undone or saved" wi
   })
 }
 
-fn lists_in(puzzle: Str) -> Text {
-  text_of(puzzle).lines().filter_map(line => line.strip_prefix("Word list: ")).join(" ")
-}
-
 test "a list is named from the puzzle's folder or by its full path, and only once" with scenarios {
   (lists, names) = each(
     ("a/w.txt /here/a/sub/w.txt", "w.txt sub/w.txt"),
@@ -655,7 +580,7 @@ test "a list is named from the puzzle's folder or by its full path, and only onc
   )
 
   puzzle = each("a/p.txt", "to-p.txt")
-  scenarios.run(main, autostart: false, () => {
+  play(() => {
     for folder in [".", "a", "a/sub", "ab"] { write_file("{folder}/w.txt", six_words) }
     link("to-a", "a")
     link("to-p.txt", "a/p.txt")
@@ -668,7 +593,7 @@ test "a list is named from the puzzle's folder or by its full path, and only onc
 }
 
 test "a device is loaded from the command line, but isn't remembered" with scenarios {
-  scenarios.run(main, autostart: false, () => {
+  play(() => {
     write_file("/dev/words", six_words)
     program = start("--size 2 --no-starter --words /dev/words")
     press(
@@ -684,7 +609,7 @@ test "a device is loaded from the command line, but isn't remembered" with scena
 test "a list that can't be loaded is reported, and saving keeps its name and its place"
     with scenarios {
   name = each("gone.txt", "gone/w.txt", "empty.txt", "/dev/words", "/dev")
-  scenarios.run(main, autostart: false, () => {
+  play(() => {
     save_two(".")
     write_file("empty.txt", "")
     write_file("/dev/words", "emu\n")
@@ -698,7 +623,7 @@ test "a list that can't be loaded is reported, and saving keeps its name and its
 }
 
 test "while a list is missing, a fill is only called impossible without it" with scenarios {
-  scenarios.run(main, autostart: false, () => {
+  play(() => {
     save_two(".")
     rename("w.txt", "away.txt")
     program = start("two.txt")
@@ -714,7 +639,7 @@ test "while a list is missing, a fill is only called impossible without it" with
 }
 
 test "a missing list stops being missing once it's loaded, until that's undone" with scenarios {
-  scenarios.run(main, autostart: false, () => {
+  play(() => {
     save_two("a")
     spelling = each("w.txt", "./w.txt", "../a/w.txt", "/here/a/w.txt")
     write_file("a/two.txt", text_of("a/two.txt").replace("w.txt", spelling))
@@ -729,7 +654,7 @@ test "a missing list stops being missing once it's loaded, until that's undone" 
 }
 
 test "a rescued puzzle still names a missing list, from its own folder" with scenarios {
-  scenarios.run(main, autostart: false, () => {
+  play(() => {
     save_two("a")
     rename("a/w.txt", "away.txt")
     program = start("a/two.txt")
@@ -740,7 +665,7 @@ test "a rescued puzzle still names a missing list, from its own folder" with sce
 }
 
 test "in Ctrl-O, a leading ~/ is the home folder" with scenarios {
-  scenarios.run(main, autostart: false, () => {
+  play(() => {
     write_file("/home/ann/w.txt", six_words)
     program = start("HOME=/home/ann --size 5")
     press(program, load("~/w.txt"), "Loaded 6 words from ~/w.txt.")
@@ -750,18 +675,8 @@ test "in Ctrl-O, a leading ~/ is the home folder" with scenarios {
   })
 }
 
-const nine_words = "ab;40\nqa;90\nzb;90\ncd;50\nqc;50\nzd;50\nef;50\nqe;50\nzf;70\n"
-
-// Saves a 2 by 2 with QZ locked on top, and types these keys at its bottom left first.
-fn save_qz(words: Str, keys: Str = "") {
-  write_file("w.txt", words)
-  program = start("qz.txt --size 2 --no-starter --words w.txt")
-  press(program, "qz!{down}{left}{keys}{save_key}", "Saved")
-  quit(program)
-}
-
 test "while a list is missing, a fill is only the best, or the last, without it" with scenarios {
-  scenarios.run(main, autostart: false, () => {
+  play(() => {
     save_qz(nine_words)
     write_file("qz.txt", "Word list: gone.txt\n{text_of("qz.txt")}")
     program = start("qz.txt")
@@ -787,7 +702,7 @@ test "while a list is missing, a fill is only the best, or the last, without it"
 
 test "if a saved puzzle's letters are the best, polishing leaves nothing to save" with scenarios {
   letters = each("EF", "GH")
-  scenarios.run(main, autostart: false, () => {
+  play(() => {
     save_qz("{nine_words}gh;50\nqg;70\nzh;50\n", keys: letters)
     program = start("qz.txt")
     press(program, polish_key, "Your letters are the best")
@@ -801,16 +716,9 @@ fn start_two() -> (HostProcess, HostProcess) {
   (start("a.txt --size 2 --no-starter"), start("b.txt --size 2 --no-starter"))
 }
 
-// Types the keys and saves. It first clears the notice, which may be that of an earlier save.
-fn save_after(program: HostProcess, keys: Str) {
-  program.type_text("{keys}[")
-  expect becomes_true(2s, () => not screen(program).contains("Saved"))
-  press(program, save_key, "Saved")
-}
-
 test "a score is unsaved work and is written, even if the word had it at the start" with scenarios {
   is_interrupted = each(false, true)
-  scenarios.run(main, autostart: false, () => {
+  play(() => {
     write_file("my-words.txt", "CAT;60\n")
     (a, b) = start_two()
     save_after(b, give("cat;0"))
@@ -827,7 +735,7 @@ test "a score is unsaved work and is written, even if the word had it at the sta
 }
 
 test "a saved score is only written again if it's given again" with scenarios {
-  scenarios.run(main, autostart: false, () => {
+  play(() => {
     (a, b) = start_two()
     save_after(a, give("cat;70"))
     save_after(b, give("cat;0"))
@@ -839,7 +747,7 @@ test "a saved score is only written again if it's given again" with scenarios {
 }
 
 test "undo and redo leave a score that another session has saved since, and say so" with scenarios {
-  scenarios.run(main, autostart: false, () => {
+  play(() => {
     (a, b) = start_two()
     save_after(a, give("cat;70"))
     save_after(b, give("cat;0"))
@@ -854,7 +762,7 @@ test "undo and redo leave a score that another session has saved since, and say 
 
 test "undo and redo change a saved line, unless it has been changed by hand" with scenarios {
   by_hand = each("cat;0;overused\n", "cat;0;overused", "CAT;70;a favorite\n", "")
-  scenarios.run(main, autostart: false, () => {
+  play(() => {
     program = start("--size 2 --no-starter")
     save_after(program, give("cat;70"))
     save_after(program, undo_key)
@@ -871,7 +779,7 @@ test "undo and redo change a saved line, unless it has been changed by hand" wit
 }
 
 test "Ctrl-C after an undo leaves a score that another session has saved since" with scenarios {
-  scenarios.run(main, autostart: false, () => {
+  play(() => {
     (a, b) = start_two()
     save_after(a, give("cat;70"))
     save_after(b, give("cat;0"))
@@ -882,7 +790,7 @@ test "Ctrl-C after an undo leaves a score that another session has saved since" 
 }
 
 test "undoing a score that replaced another session's puts that one back" with scenarios {
-  scenarios.run(main, autostart: false, () => {
+  play(() => {
     (a, b) = start_two()
     save_after(b, give("cat;0"))
     save_after(a, give("cat;70"))
@@ -892,7 +800,7 @@ test "undoing a score that replaced another session's puts that one back" with s
 }
 
 test "a line is still the session's own after an editor changes its ending" with scenarios {
-  scenarios.run(main, autostart: false, () => {
+  play(() => {
     program = start("--size 2 --no-starter")
     save_after(program, give("cat;70"))
     write_file("my-words.txt", "emu;5\r\nCAT;70\r\n")
@@ -991,7 +899,7 @@ fn edit_by_hand(word: Str, line: Str) {
 test "whatever two sessions and an editor do to one scores file, no score is lost" (seed: u64)
     with scenarios {
   set_time_limit(120s)
-  scenarios.run(main, autostart: false, () => {
+  play(() => {
     var rng = random.new(seed)
     if rng.chance(0.5) { write_file("my-words.txt", "CAT;60\n") }
     (a, b) = start_two()
@@ -1011,28 +919,11 @@ test "whatever two sessions and an editor do to one scores file, no score is los
   })
 }
 
-// Waits for the suggestions to be just these, such as "CAT 90 DOG 10".
-fn expect_suggestions(program: HostProcess, expected: Str) {
-  expect becomes_true(2s, () => {
-    rows = screen(program).lines().filter_map(line => {
-      [word, score, ..] =
-        line.trim_suffix("│").split_text("│").last()?.words().list() else return none
-      if word == word.upper_ascii() and score.to_int() is not none {
-        "{word} {score}"
-      } else {
-        none
-      }
-    })
-
-    rows.sorted().join(" ") == expected
-  })
-}
-
 // Starts a puzzle whose only entry has three letters, and then deletes CAT from l.txt.
 fn start_and_delete_cat(options: Str) -> HostProcess {
   write_file("l.txt", "cat;90\ndog;10\n")
   write_file("m.txt", "cat;30\n")
-  write_file("puzzle.txt", sheet.Puzzle { grid: grid_of(".../###"), writing: Writing {} }.text())
+  write_puzzle("puzzle.txt", ".../###")
   program = start("--no-starter {options}")
   write_file("l.txt", "dog;10\n")
   program
@@ -1040,7 +931,7 @@ fn start_and_delete_cat(options: Str) -> HostProcess {
 
 test "a word that has left a list goes when that's loaded again, as one step to undo"
     with scenarios {
-  scenarios.run(main, autostart: false, () => {
+  play(() => {
     program = start_and_delete_cat("--words l.txt")
     press(program, load("./l.txt"), "Loaded 1 word")
     expect_suggestions(program, "DOG 10")
@@ -1056,7 +947,7 @@ test "a word that has left a list goes when that's loaded again, as one step to 
 test "a word that has left a list takes the score that another list or the setter gave it"
     with scenarios {
   (keys, expected) = each(("", "CAT 30 DOG 10"), (give("cat;80"), "CAT 80 DOG 10"))
-  scenarios.run(main, autostart: false, () => {
+  play(() => {
     program = start_and_delete_cat("--words m.txt --words l.txt")
     press(program, keys + load("./l.txt"), "Loaded 1 word")
     expect_suggestions(program, expected)
@@ -1067,7 +958,7 @@ test "a word that has left a list takes the score that another list or the sette
 }
 
 test "a hard link is another name for the same list" with scenarios {
-  scenarios.run(main, autostart: false, () => {
+  play(() => {
     program = start_and_delete_cat("--words l.txt")
     main_host()
       .run_function(() => file_details.make_hard_link("l.txt", "h.txt") catch e { panic("{e}") })
@@ -1102,10 +993,10 @@ fn write_some_words(edit rng: random.Rng, name: Str) -> Map<Text, Int> {
 test "however lists are edited and loaded, each counts only as it was last loaded" (seed: u64)
     with scenarios {
   set_time_limit(120s)
-  scenarios.run(main, autostart: false, () => {
+  play(() => {
     var rng = random.new(seed)
     names = ["l.txt", "m.txt", "my-words.txt"]
-    write_file("puzzle.txt", sheet.Puzzle { grid: grid_of(".../###"), writing: Writing {} }.text())
+    write_puzzle("puzzle.txt", ".../###")
     link("to-l.txt", "l.txt")
     link("to-m.txt", "m.txt")
     link("to-my-words.txt", "my-words.txt")
