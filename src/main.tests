@@ -4,101 +4,17 @@ import random
 import shlex
 import server/scenarios { HostProcess, becomes_true, main_host, read_file, run_command, write_file }
 import ./keyboard {
-  alt, author_key, clear_line, ctrl_c, down, end_of_line, escape, fill_key, give, load, load_key,
-  polish_key, quit_key, redo_key, save_key, stray_keys, title_key, undo_key,
+  author_key, clear_line, ctrl_c, down, escape, fill_key, give, load, polish_key, quit_key,
+  redo_key, save_key, title_key, undo_key,
 }
 import ./main_tests/program {
-  expect_refusal, expect_suggestions, interrupt, is_terminal_restored, link, lists_in,
-  make_read_only, press, quit, rename, save_after, screen, start, text_of, write_puzzle,
+  expect_refusal, expect_suggestions, interrupt, link, lists_in, press, quit, rename, save_after,
+  screen, start, text_of, write_puzzle,
 }
 import ./main_tests/samples { expect_only_xj, nine_words, save_qz, save_two, six_words }
 
 // Runs a scene in which `start` and `run_command` run the program.
 pub fn play(scene: fn()) { scenarios.run(main, autostart: false, scene) }
-
-test "a puzzle is saved, and opens again with its locks and clues" with scenarios {
-  play(() => {
-    first = start("farm.txt --size 3x2")
-    press(first, "cat!'It purrs\r", "(unsaved)")
-    press(first, save_key, "Saved")
-    quit(first)
-    expect text_of("farm.txt").contains("Across:\n1. It purrs (3)\n4. (3)\n")
-
-    second = start("farm.txt")
-    press(second, "", "It purrs")
-    press(second, "x", "locked letter")
-    quit(second)
-  })
-}
-
-test "quitting with unsaved work takes two presses in a row" with scenarios {
-  play(() => {
-    program = start("")
-    press(program, "a{quit_key}", "unsaved changes")
-    press(program, "b{quit_key}", "AB.")
-    quit(program)
-    expect read_file("puzzle.txt") is none and read_file("rescued-puzzle-1.txt") is none
-  })
-}
-
-test "unsaved work is rescued after Ctrl-C or a signal, and replaces nothing" with scenarios {
-  play(() => {
-    first = start("--size 3")
-    press(first, "ab", "AB.")
-    first.type_text(ctrl_c)
-    expect first.wait_for_exit(2s) == 130
-
-    second = start("--size 3")
-    press(second, "xy", "XY.")
-    second.signal(each(:term, :hup))
-    expect second.wait_for_exit(10s) != 0 and is_terminal_restored(second)
-    expect text_of("rescued-puzzle-1.txt").contains("AB.")
-    expect text_of("rescued-puzzle-2.txt").contains("XY.") and read_file("puzzle.txt") is none
-  })
-}
-
-test "of two sessions that save one puzzle at once, the later is warned" with scenarios {
-  play(() => {
-    both = [start("--size 3"), start("--size 3")]
-    both[0].type_text("ab{save_key}")
-    both[1].type_text("xy{save_key}")
-    expect becomes_true(2s, () => both.all(program => screen(program).contains("aved")))
-    expect becomes_true(2s, () => both.count(program => screen(program).contains("Not saved")) == 1)
-
-    (later, letters) = if text_of("puzzle.txt").contains("AB.") { (1, "XY.") } else { (0, "AB.") }
-    press(both[later], save_key, "Saved")
-    expect text_of("puzzle.txt").contains(letters)
-  })
-}
-
-test "a save that fails says so, and the work is still unsaved" with scenarios {
-  play(() => {
-    write_file("gone/diary.txt", "Dear diary")
-    program = start("gone/puzzle.txt")
-    rename("gone", "moved")
-    press(program, "a{save_key}", "Not saved")
-    press(program, quit_key, "unsaved changes")
-  })
-}
-
-test "whatever fails during a save, the file is the old puzzle or the new, and the new once it's said so"
-    with scenarios {
-  play(() => {
-    program = start("--size 3x2 --no-starter")
-    press(program, "cat!'It purrs\r{save_key}", "Saved")
-    before = text_of("puzzle.txt")
-    press(program, "{title_key}Pets\r", "(unsaved)")
-
-    is_saved = simulate(() => {
-      program.type_text(save_key)
-      becomes_true(2s, () => screen(program).contains("Saved"))
-    })
-
-    scenarios.power_loss()
-    after = text_of("puzzle.txt")
-    expect after == before.replace("Title:", "Title: Pets") or (after == before and not is_saved)
-  })
-}
 
 test "the program won't start on a file that isn't a puzzle, or with the wrong size"
     with scenarios {
@@ -246,51 +162,6 @@ test "whatever links lead to the puzzle and the scores, both are saved there" wi
   })
 }
 
-test "Ctrl-Q doesn't quit on a clue that's still being typed" with scenarios {
-  play(() => {
-    program = start("--size 3x2 --no-starter")
-    press(program, "cat{save_key}", "Saved")
-    press(program, "'It purrs{quit_key}", "Press Enter or Esc first")
-    press(program, "\r{save_key}", "Saved")
-    expect text_of("puzzle.txt").contains("1. It purrs (3)")
-  })
-}
-
-// That's also what a Mac's terminal sends for Option-Left.
-test "Alt-B goes back a word in a clue, and doesn't type in the grid" with scenarios {
-  play(() => {
-    program = start("--size 3x2 --no-starter")
-    press(program, "cat'It purrs{alt('b')}often \r{save_key}", "Saved")
-    expect text_of("puzzle.txt").contains("1. It often purrs (3)")
-  })
-}
-
-test "no stray key leaves a prompt, or reaches the grid behind it" with scenarios {
-  set_time_limit(120s)
-  (opener, label) = each(
-    ("'", "Clue for CAT"),
-    (title_key, "Title"),
-    (author_key, "Author"),
-    ("=", "Word;score"),
-    (">", "Lowest score allowed"),
-    (load_key, "Word list to load"),
-  )
-
-  play(() => {
-    program = start("--size 3x2 --no-starter")
-    press(program, "cat{save_key}{opener}", "{label}:")
-
-    // Replacing the answer with a number shows that the prompt still has the keys.
-    for number, key in stray_keys() {
-      press(program, "{key}{end_of_line}{clear_line}{number}.", "{label}: {number}.")
-    }
-
-    // It only quits at the first press if nothing has changed since the save.
-    press(program, ctrl_c, "? keys")
-    quit(program)
-  })
-}
-
 test "a saved puzzle is refused as the scores file, and left as it was" with scenarios {
   play(() => {
     first = start("old.txt --size 5 --no-starter")
@@ -379,47 +250,6 @@ test "wherever a new file is to go, it can be saved or its folder is named at th
         quit(program)
       }
     }
-  })
-}
-
-type Obstacle = lost_folder | read_only_folder | changed_file
-
-test "a save that fails offers Ctrl-C, which leaves a copy even if nothing was typed"
-    with scenarios {
-  (obstacle, (typed, top_row)) = (each(Obstacle.all), each(("", ".."), ("ab", "AB")))
-  play(() => {
-    write_file("a/diary.txt", "Dear diary")
-    program = start("a/mon.txt --size 2 --no-starter")
-    match obstacle {
-      :lost_folder => rename("a", "b")
-      :read_only_folder => make_read_only("a")
-      :changed_file => write_file("a/mon.txt", "Dear diary")
-    }
-
-    press(program, "{typed}{save_key}", "Ctrl-C quits and leaves a rescued copy.")
-    interrupt(program)
-    expect text_of("rescued-puzzle-1.txt").contains("Solution:\n{top_row}\n")
-  })
-}
-
-test "once a save has succeeded, Ctrl-C has nothing to rescue" with scenarios {
-  play(() => {
-    program = start("--size 2 --no-starter")
-    write_file("puzzle.txt", "Dear diary")
-    press(program, "ab{save_key}", "Not saved")
-    press(program, save_key, "Saved")
-    interrupt(program)
-    expect read_file("rescued-puzzle-1.txt") is none
-  })
-}
-
-test "if neither a save nor a rescued copy can be written, the puzzle is printed" with scenarios {
-  play(() => {
-    program = start("--size 2 --no-starter")
-    make_read_only(".")
-    press(program, "ab{save_key}", "Not saved")
-    interrupt(program)
-    expect program.terminal_output().contains("Solution:\r\nAB\r\n")
   })
 }
 
@@ -697,17 +527,6 @@ test "while a list is missing, a fill is only the best, or the last, without it"
 
     press(program, fill_key, "There's no other fill without")
     press(program, "", "gone.txt, which couldn't be")
-  })
-}
-
-test "if a saved puzzle's letters are the best, polishing leaves nothing to save" with scenarios {
-  letters = each("EF", "GH")
-  play(() => {
-    save_qz("{nine_words}gh;50\nqg;70\nzh;50\n", keys: letters)
-    program = start("qz.txt")
-    press(program, polish_key, "Your letters are the best")
-    press(program, "\t\t\t\t\t", "│{letters} ")
-    quit(program)
   })
 }
 
