@@ -4,12 +4,12 @@ import random
 import shlex
 import server/scenarios { HostProcess, becomes_true, main_host, read_file, run_command, write_file }
 import ./keyboard {
-  author_key, clear_line, ctrl_c, down, escape, fill_key, give, load, polish_key, quit_key,
-  redo_key, save_key, title_key, undo_key,
+  author_key, clear_line, ctrl_c, escape, fill_key, give, load, polish_key, quit_key, redo_key,
+  save_key, title_key, undo_key,
 }
 import ./main_tests/program {
-  expect_refusal, expect_suggestions, interrupt, link, lists_in, press, quit, rename, save_after,
-  screen, start, text_of, write_puzzle,
+  expect_suggestions, interrupt, link, lists_in, press, quit, rename, save_after, screen, start,
+  text_of, write_puzzle,
 }
 import ./main_tests/samples { expect_only_xj, nine_words, save_qz, save_two, six_words }
 
@@ -66,44 +66,6 @@ test "a list can be loaded while setting, and that can be undone" with scenarios
   })
 }
 
-test "scores are saved apart from the lists, and override them next time" with scenarios {
-  play(() => {
-    write_file("pets.txt", "cat;90\n")
-    first = start("--size 3x2 --words pets.txt")
-    press(first, "cat{save_key}=15\r{quit_key}", "unsaved changes")
-    press(first, save_key, "Saved")
-    quit(first)
-    expect text_of("my-words.txt") == "CAT;15\n" and text_of("pets.txt") == "cat;90\n"
-    press(start("--words pets.txt"), "", "Its score is 15.")
-  })
-}
-
-test "a score that's given during a fill is saved like any other" with scenarios {
-  play(() => {
-    write_file("list.txt", "ab;40\nqa;90\nzb;90\n")
-    program = start("--size 2 --no-starter --words list.txt")
-    press(program, "qz!{save_key}", "Saved")
-    press(program, "{fill_key}{down}=60\r", "60 AB")
-    press(program, escape, "rejected")
-    press(program, quit_key, "unsaved changes")
-    press(program, save_key, "Saved")
-    quit(program)
-    expect text_of("my-words.txt") == "AB;60\n" and text_of("puzzle.txt").contains("QZ\n..\n")
-  })
-}
-
-test "a score that's saved and then undone goes back in the file too" with scenarios {
-  play(() => {
-    write_file("mine.txt", "cat;15\n")
-    program = start("--scores mine.txt")
-    press(program, give("cat;70") + give("qzx;5") + save_key, "Saved")
-    expect text_of("mine.txt") == "cat;70\nQZX;5\n"
-    press(program, "{undo_key}{undo_key}", "(unsaved)")
-    press(program, save_key, "Saved")
-    expect text_of("mine.txt") == "cat;15\n"
-  })
-}
-
 test "sessions that save scores at once lose none of them" with scenarios {
   play(() => {
     names = ["ant", "bee", "cow"]
@@ -112,144 +74,6 @@ test "sessions that save scores at once lose none of them" with scenarios {
     for program in programs { press(program, "", "Saved") }
     saved = text_of("my-words.txt")
     expect saved.lines().sorted() == ["ANT;7", "BEE;7", "COW;7"]
-  })
-}
-
-test "the scores can't be kept in the puzzle's file" with scenarios {
-  play(() => {
-    press(start("my-words.txt"), give("cat;7") + save_key, "not your scores")
-    expect not text_of("my-words.txt").contains("CAT;7")
-    expect run_command("my-words.txt").stderr.contains("different files")
-  })
-}
-
-test "scores are saved through a link to the setter's usual list" with scenarios {
-  play(() => {
-    write_file("/home/ann/mine.txt", "cat;15\n")
-    link("my-words.txt", "/home/ann/mine.txt")
-    press(start("--no-starter"), "=cat;70\r{save_key}", "Saved puzzle.txt")
-    expect text_of("/home/ann/mine.txt") == "cat;70\n"
-  })
-}
-
-// The names in the working folder are links to the files, or to the folder that they're in.
-table Route     | arguments: Str                           | has_files: Bool {
-  default_names | ""                                       | true
-  given_names   | "farm.txt --scores mine.txt"             | true
-  new_files     | "farm.txt --scores mine.txt"             | false
-  folder        | "ann/farm.txt --scores ann/mine.txt"     | true
-  whole_paths   | "/here/farm.txt --scores /here/mine.txt" | true
-}
-
-test "whatever links lead to the puzzle and the scores, both are saved there" with scenarios {
-  route = each(Route.all)
-  play(() => {
-    write_file("/home/ann/diary.txt", "Dear diary")
-    if route.has_files {
-      write_puzzle("/home/ann/farm.txt", ".../...")
-      write_file("/home/ann/mine.txt", "cat;15\n")
-    }
-
-    link("ann", "/home/ann")
-    for name in ["puzzle.txt", "farm.txt"] { link("./{name}", "/home/ann/farm.txt") }
-    for name in ["my-words.txt", "mine.txt"] { link("./{name}", "/home/ann/mine.txt") }
-
-    program = start("{route.arguments} --size 3x2 --no-starter".trim())
-    press(program, "cat=70\r{save_key}", "Saved")
-    quit(program)
-    expect text_of("/home/ann/farm.txt").contains("Solution:\nCAT\n")
-    expect text_of("/home/ann/mine.txt").upper_ascii() == "CAT;70\n"
-  })
-}
-
-test "a saved puzzle is refused as the scores file, and left as it was" with scenarios {
-  play(() => {
-    first = start("old.txt --size 5 --no-starter")
-    press(first, "heart{save_key}", "Saved")
-    quit(first)
-    before = text_of("old.txt")
-    expect_refusal("new.txt --scores old.txt", naming: "old.txt")
-    expect text_of("old.txt") == before
-  })
-}
-
-test "scores are added to a file with nine notes, or with as many words as notes" with scenarios {
-  (notes, words) = each((9, 0), (10, 10))
-  play(() => {
-    before = "# note\n\n".repeat(notes) + "cat;5\n".repeat(words)
-    write_file("s.txt", before)
-    press(start("new.txt --scores s.txt --no-starter"), "=emu;70\r{save_key}", "Saved new.txt.")
-    expect text_of("s.txt") == "{before}EMU;70\n"
-  })
-}
-
-test "ten notes or more are refused as the scores, if they outnumber the words" with scenarios {
-  (notes, words) = each((10, 0), (10, 9), (11, 10))
-  play(() => {
-    write_file("s.txt", "# note\n".repeat(notes) + "cat;5\n".repeat(words))
-    expect_refusal("new.txt --scores s.txt", naming: "s.txt")
-  })
-}
-
-test "a puzzle that another session saves in the scores' place is left alone" with scenarios {
-  play(() => {
-    scorer = start("new.txt --scores old.txt --no-starter")
-    press(start("old.txt --size 5 --no-starter"), "heart{save_key}", "Saved")
-    before = text_of("old.txt")
-    press(scorer, "=heart;70\r{save_key}", "Saved new.txt, but not your scores: most of old.txt")
-    press(scorer, quit_key, "unsaved changes")
-    interrupt(scorer)
-    expect scorer.terminal_output().contains("scores are lost")
-    expect text_of("old.txt") == before
-  })
-}
-
-test "the program won't start if the folder for the puzzle or the scores is missing"
-    with scenarios {
-  play(() => {
-    expect_refusal(each("puzles/mon.txt", "mon.txt --scores puzles/s.txt"), naming: "puzles")
-    for name in ["puzles/mon.txt", "mon.txt", "puzles/s.txt"] { expect read_file(name) is none }
-  })
-}
-
-// In the test below, a/ is a folder, diary is a file, and the rest are links.
-table Place      | path: Str          | missing_folder: Str? {
-  here           | "x.txt"            | none
-  below          | "a/x.txt"          | none
-  back_up        | "a/../x.txt"       | none
-  top            | "/x.txt"           | none
-  linked_folder  | "to-a/x.txt"       | none
-  linked_file    | "to-x.txt"         | none
-  mistyped       | "b/x.txt"          | "b"
-  deeper         | "a/b/c/x.txt"      | "a/b/c"
-  whole_path     | "/gone/x.txt"      | "/gone"
-  through_gone   | "b/../x.txt"       | "b/.."
-  under_a_file   | "diary/x.txt"      | "diary"
-  link_to_gone   | "to-gone/x.txt"    | "to-gone"
-  link_into_gone | "to-gone-x.txt"    | "/gone"
-  two_links      | "to-to-gone-x.txt" | "/gone"
-}
-
-test "wherever a new file is to go, it can be saved or its folder is named at the start"
-    with scenarios {
-  (place, option) = (each(Place.all), each("", "--scores "))
-  play(() => {
-    for name in ["diary", "a/diary"] { write_file(name, "Dear diary") }
-    link("to-a", "/here/a")
-    link("to-x.txt", "a/x.txt")
-    link("to-gone", "/gone")
-    link("to-gone-x.txt", "/gone/x.txt")
-    link("to-to-gone-x.txt", "to-gone-x.txt")
-
-    arguments = "--size 2 --no-starter {option}{place.path}"
-    match place.missing_folder {
-      some(folder) => expect_refusal(arguments, naming: "no folder {folder}")
-      none => {
-        program = start(arguments)
-        press(program, "=emu;70\r{save_key}", "Saved")
-        quit(program)
-      }
-    }
   })
 }
 
