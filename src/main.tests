@@ -2,14 +2,14 @@
 import file_details
 import random
 import shlex
-import server/scenarios { HostProcess, becomes_true, main_host, read_file, run_command, write_file }
+import server/scenarios { HostProcess, becomes_true, main_host, run_command, write_file }
 import ./keyboard {
   author_key, clear_line, ctrl_c, escape, fill_key, give, load, polish_key, quit_key, redo_key,
   save_key, title_key, undo_key,
 }
 import ./main_tests/program {
-  expect_suggestions, interrupt, link, lists_in, press, quit, rename, save_after, screen, start,
-  text_of, write_puzzle,
+  expect_suggestions, interrupt, link, lists_in, press, quit, rename, screen, start, text_of,
+  write_puzzle,
 }
 import ./main_tests/samples { expect_only_xj, nine_words, save_qz, save_two, six_words }
 
@@ -63,17 +63,6 @@ test "a list can be loaded while setting, and that can be undone" with scenarios
     press(program, ".txt\r", "Loaded 2 words from ./pets.txt.")
     press(program, "", "2 of 2 fit")
     press(program, undo_key, "No allowed word matches.")
-  })
-}
-
-test "sessions that save scores at once lose none of them" with scenarios {
-  play(() => {
-    names = ["ant", "bee", "cow"]
-    programs = names.map(name => start("{name}.txt"))
-    for at, program in programs { program.type_text(give("{names[at]};7") + save_key) }
-    for program in programs { press(program, "", "Saved") }
-    saved = text_of("my-words.txt")
-    expect saved.lines().sorted() == ["ANT;7", "BEE;7", "COW;7"]
   })
 }
 
@@ -351,214 +340,6 @@ test "while a list is missing, a fill is only the best, or the last, without it"
 
     press(program, fill_key, "There's no other fill without")
     press(program, "", "gone.txt, which couldn't be")
-  })
-}
-
-// Starts two sessions that share a scores file.
-fn start_two() -> (HostProcess, HostProcess) {
-  (start("a.txt --size 2 --no-starter"), start("b.txt --size 2 --no-starter"))
-}
-
-test "a score is unsaved work and is written, even if the word had it at the start" with scenarios {
-  is_interrupted = each(false, true)
-  play(() => {
-    write_file("my-words.txt", "CAT;60\n")
-    (a, b) = start_two()
-    save_after(b, give("cat;0"))
-    press(a, give("cat;60"), "CAT scores 60.")
-    if is_interrupted {
-      interrupt(a)
-    } else {
-      press(a, quit_key, "unsaved changes")
-      press(a, save_key, "Saved")
-    }
-
-    expect text_of("my-words.txt") == "CAT;60\n"
-  })
-}
-
-test "a saved score is only written again if it's given again" with scenarios {
-  play(() => {
-    (a, b) = start_two()
-    save_after(a, give("cat;70"))
-    save_after(b, give("cat;0"))
-    save_after(a, give("emu;70"))
-    expect text_of("my-words.txt") == "CAT;0\nEMU;70\n"
-    save_after(a, give("cat;70"))
-    expect text_of("my-words.txt") == "CAT;70\nEMU;70\n"
-  })
-}
-
-test "undo and redo leave a score that another session has saved since, and say so" with scenarios {
-  play(() => {
-    (a, b) = start_two()
-    save_after(a, give("cat;70"))
-    save_after(b, give("cat;0"))
-    for key in [undo_key, redo_key] {
-      save_after(a, key)
-      expect text_of("my-words.txt") == "CAT;0\n" and screen(a).contains("CAT")
-    }
-
-    quit(a)
-  })
-}
-
-test "undo and redo change a saved line, unless it has been changed by hand" with scenarios {
-  by_hand = each("cat;0;overused\n", "cat;0;overused", "CAT;70;a favorite\n", "")
-  play(() => {
-    program = start("--size 2 --no-starter")
-    save_after(program, give("cat;70"))
-    save_after(program, undo_key)
-    expect text_of("my-words.txt") == ""
-    save_after(program, redo_key)
-    expect text_of("my-words.txt") == "CAT;70\n" and not screen(program).contains("CAT")
-
-    write_file("my-words.txt", by_hand)
-    for key in [undo_key, redo_key] {
-      save_after(program, key)
-      expect text_of("my-words.txt") == by_hand
-    }
-  })
-}
-
-test "Ctrl-C after an undo leaves a score that another session has saved since" with scenarios {
-  play(() => {
-    (a, b) = start_two()
-    save_after(a, give("cat;70"))
-    save_after(b, give("cat;0"))
-    press(a, undo_key, "Undone")
-    interrupt(a)
-    expect text_of("my-words.txt") == "CAT;0\n" and a.terminal_output().contains("line for CAT")
-  })
-}
-
-test "undoing a score that replaced another session's puts that one back" with scenarios {
-  play(() => {
-    (a, b) = start_two()
-    save_after(b, give("cat;0"))
-    save_after(a, give("cat;70"))
-    save_after(a, undo_key)
-    expect text_of("my-words.txt") == "CAT;0\n"
-  })
-}
-
-test "a line is still the session's own after an editor changes its ending" with scenarios {
-  play(() => {
-    program = start("--size 2 --no-starter")
-    save_after(program, give("cat;70"))
-    write_file("my-words.txt", "emu;5\r\nCAT;70\r\n")
-    save_after(program, undo_key)
-    expect text_of("my-words.txt") == "emu;5\r\n"
-  })
-}
-
-const shared_words = ["CAT", "EMU"]
-
-// `number` tells it from the same score given at another time.
-data Given { word: Text, score: Int, number: Int }
-
-// What the rules say about one session's scores.
-type Scorer {
-  program: HostProcess,
-  done: List<Given> = [],
-  undone: List<Given> = [],
-  // What was done at the last save, and what has been given since.
-  saved: List<Given> = [],
-  recent: List<Given> = [],
-  // For each word that it has saved, the lines that it wrote and the other score that they
-  // replaced.
-  wrote: Map<Text, List<Text>> = Map(),
-  replaced: Map<Text, Int?> = Map(),
-  // The words whose lines it has since found changed.
-  overtaken: Set<Text> = Set(),
-}
-
-fn latest(steps: [Given], word: Str) -> Given? { try steps.last_where(step => step.word == word) }
-
-fn lines_for(word: Str) -> List<Text> {
-  text = read_file("my-words.txt") else ""
-  text.lines().filter(line => line.upper_ascii().starts_with(word)).map(line => Text(line))
-}
-
-fn score_in_file(word: Str) -> Int? {
-  try (try (try lines_for(word).last()).split(';').get(1)).to_int()
-}
-
-fn Scorer.give(edit self, given: Given) {
-  @program.type_text(give("{given.word};{given.score}"))
-  @done.push(given)
-  @recent.push(given)
-  @undone.clear()
-}
-
-fn Scorer.undo(edit self) {
-  @program.type_text(undo_key)
-  if @done.pop() is some(step) { @undone.push(step) }
-}
-
-fn Scorer.redo(edit self) {
-  @program.type_text(redo_key)
-  if @undone.pop() is some(step) { @done.push(step) }
-}
-
-// Saves, and checks what that does to each word's lines.
-fn Scorer.save(edit self) {
-  is_unsaved = shared_words.any(word => latest(@done, word) != latest(@saved, word))
-  press(@program, "=", "Word;score")
-  expect screen(@program).contains("(unsaved)") == is_unsaved
-  press(@program, ctrl_c, "? keys")
-
-  before = shared_words.map(word => (lines_for(word), score_in_file(word)))
-  save_after(@program, "")
-  expect not screen(@program).contains("(unsaved)")
-  for at, word in shared_words {
-    (lines, score) = before[at]
-    if is_unsaved and @wrote.has(word) and @wrote[word] != lines { @overtaken.add(word) }
-
-    in_force = latest(@done, word)
-    is_changed = in_force != latest(@saved, word)
-    is_new = in_force is some(given) and @recent.has(given)
-    is_left = is_changed and not is_new and @overtaken.has(word)
-    expect screen(@program).cut_text("Saved").1?.contains(word) == is_left
-    if is_left or not is_changed {
-      expect lines_for(word) == lines
-      continue
-    }
-
-    if @overtaken.has(word) or not @wrote.has(word) { @replaced[word] = score }
-    expect score_in_file(word) == (in_force?.score else @replaced[word])
-    @wrote[word] = lines_for(word)
-    _ = @overtaken.swap_remove(word)
-  }
-
-  (@saved, @recent) = (@done, [])
-}
-
-fn edit_by_hand(word: Str, line: Str) {
-  others = shared_words.filter(other => other != word).flat_map(other => lines_for(other))
-  write_file("my-words.txt", "{others.join("\n")}\n{line}")
-}
-
-test "whatever two sessions and an editor do to one scores file, no score is lost" (seed: u64)
-    with scenarios {
-  set_time_limit(120s)
-  play(() => {
-    var rng = random.new(seed)
-    if rng.chance(0.5) { write_file("my-words.txt", "CAT;60\n") }
-    (a, b) = start_two()
-    var scorers = [Scorer { program: a }, Scorer { program: b }]
-    for number in 0..40 {
-      edit scorer = scorers[rng.below(2)]
-      (word, score) = (shared_words[rng.below(3) / 2], [0, 60, 70][rng.below(3)])
-      match rng.below(8) {
-        0..=2 => scorer.give(Given { word, score, number })
-        3..=5 => scorer.undo()
-        6 => scorer.redo()
-        else => edit_by_hand(word, ["", "{word};{score}", "{word};{score};overused"][rng.below(3)])
-      }
-
-      if rng.chance(0.6) { scorer.save() }
-    }
   })
 }
 

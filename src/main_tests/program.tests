@@ -17,6 +17,11 @@ pub fn start(arguments: Str) -> HostProcess {
   program
 }
 
+// Starts two sessions that share a scores file.
+pub fn start_two() -> (HostProcess, HostProcess) {
+  (start("a.txt --size 2 --no-starter"), start("b.txt --size 2 --no-starter"))
+}
+
 pub fn expect_refusal(arguments: Str, naming: Str) {
   program = start_command(arguments, has_terminal: true)
   expect program.wait_for_exit(2s) == 1 and program.terminal_output().contains(naming)
