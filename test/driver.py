@@ -1,4 +1,4 @@
-"""Runs the built program on a terminal, for the scripts in this folder."""
+"""Runs the built program on a terminal, and reads what it saves, for the scripts here."""
 import contextlib
 import os
 import pty
@@ -12,6 +12,7 @@ import time
 KEY_SECONDS = 5
 WORK_SECONDS = 50
 ROWS, COLUMNS = 40, 120
+UP, DOWN, RIGHT, LEFT = "\x1b[A", "\x1b[B", "\x1b[C", "\x1b[D"
 FILL, REFILL, POLISH, SAVE = "\x06", "\x12", "\x10", "\x13"
 ESCAPE, CLEAR_LINE, LOAD, UNDO = "\x1b", "\x15", "\x0f", "\x1a"
 
@@ -71,3 +72,13 @@ def running(*arguments):
         os.kill(pid, signal.SIGKILL)
         os.waitpid(pid, 0)
         os.close(terminal)
+
+
+def saved_entries(name, height):
+    """Returns the entries in a saved puzzle's solution, which have to be complete and different."""
+    with open(name) as file:
+        rows = file.read().split("Solution:")[1].split()[:height]
+    lines = rows + ["".join(column) for column in zip(*rows)]
+    entries = [entry for line in lines for entry in line.split("#") if entry]
+    assert all(entry.isalpha() for entry in entries) and len(set(entries)) == len(entries)
+    return entries

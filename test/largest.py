@@ -9,7 +9,7 @@ import sys
 
 sys.dont_write_bytecode = True
 from driver import CLEAR_LINE, ESCAPE, FILL, LOAD, POLISH, REFILL, SAVE, UNDO
-from driver import KEY_SECONDS, WORK_SECONDS, running
+from driver import KEY_SECONDS, WORK_SECONDS, running, saved_entries
 
 
 @contextlib.contextmanager
@@ -100,11 +100,8 @@ def test_scoring(words):
 
 def saved_scores(words):
     """Checks the saved fill, and returns its scores from the weakest up."""
-    with open("rooms.txt") as file:
-        rows = file.read().split("Solution:")[1].split()[:99]
-    lines = rows + ["".join(column) for column in zip(*rows)]
-    entries = [entry for line in lines for entry in line.split("#") if entry]
-    assert rows[0][0] == "E" and len(set(entries)) == len(entries) == 3200
+    entries = saved_entries("rooms.txt", height=99)
+    assert entries[0][0] == "E" and len(entries) == 3200
     assert all(entry in words for entry in entries)
     return sorted(words[entry] for entry in entries)
 
@@ -133,7 +130,7 @@ def test_reopening():
     with workbench("rooms.txt", "--scores", "scores.txt", lists=()) as press:
         press("", "pipe couldn't be loaded")
         press("", "Loaded 500,000 words from words.txt")
-        press("=\x15emu;7\r", "EMU scores 7")
+        press(f"={CLEAR_LINE}emu;7\r", "EMU scores 7")
         press(SAVE, "Saved rooms.txt.")
         with open("scores.txt", "a") as file:
             file.write("emu;0\n")

@@ -5,10 +5,10 @@ import sys
 from pathlib import Path
 
 sys.dont_write_bytecode = True
-from driver import CLEAR_LINE, KEY_SECONDS, POLISH, SAVE, WORK_SECONDS, running
+from driver import CLEAR_LINE, DOWN, LEFT, POLISH, RIGHT, SAVE, UP
+from driver import KEY_SECONDS, WORK_SECONDS, running, saved_entries
 
 TIME_LIMIT = 20
-LEFT, DOWN, RIGHT, UP = "\x1b[D", "\x1b[B", "\x1b[C", "\x1b[A"
 
 # The other rows are these turned round. The second grid has no fill without entries of score 25.
 EASY = """
@@ -50,13 +50,10 @@ def figures(screen):
 
 
 def kept_entries(press, name):
+    """Keeps and saves the fill, checks that it has no near repeat, and returns its entries."""
     press("\r", "kept")
     press(SAVE, "Saved")
-    with open(name) as file:
-        rows = file.read().split("Solution:")[1].split()[:15]
-    lines = rows + ["".join(column) for column in zip(*rows)]
-    entries = [entry for line in lines for entry in line.split("#") if entry]
-    assert all(entry.isalpha() for entry in entries) and len(set(entries)) == len(entries)
+    entries = saved_entries(name, height=15)
     for entry in entries:
         endings = ["S", "ES", "ED", "ING"] + ["D"] * entry.endswith("E")
         assert not any(entry + ending in entries for ending in endings), entry
