@@ -9,6 +9,7 @@ pub const shift_tab = "\x1b[Z"
 pub const delete = "\x1b[3~"
 pub const backspace = "\x7f"
 pub const escape = "\x1b"
+pub const f1 = "\x1bOP"
 pub const ctrl_c = "\x03"
 pub const ctrl_h = "\x08"
 
@@ -19,6 +20,7 @@ pub const undo_key = "\x1a"
 pub const redo_key = "\x19"
 pub const save_key = "\x13"
 pub const quit_key = "\x11"
+pub const redraw_key = "\x0c"
 pub const load_key = "\x0f"
 pub const title_key = "\x14"
 pub const author_key = "\x01"

@@ -21,6 +21,13 @@ test "the program won't start on a file that isn't a puzzle, or with the wrong s
   })
 }
 
+test "the program won't start with a time limit of 0s" with scenarios {
+  play(() => {
+    refused = run_command("--time-limit 0s")
+    expect refused.exit_code == 2 and refused.stderr.contains("has to be more than 0s")
+  })
+}
+
 test "the program says so if there's no terminal" with scenarios {
   play(() => {
     refused = run_command("")

@@ -53,6 +53,18 @@ test "lists on the command line are loaded in order, and skipped lines are repor
   })
 }
 
+test "a later list lifts an earlier one's ban, and a comma doesn't separate words" with scenarios {
+  play(() => {
+    write_file("l.txt", "cat;0\ndog;10\nant,bee\n")
+    write_file("m.txt", "cat\n")
+    write_puzzle("puzzle.txt", ".../###")
+    program = start("--no-starter --words l.txt --words m.txt")
+    press(program, "", "Loaded 3 words from l.txt. Loaded 1 word from m.txt.")
+    expect_suggestions(program, "CAT 50 DOG 10")
+    expect screen(program).cut_text("CAT") is (_, some(below)) and below.contains("DOG")
+  })
+}
+
 test "a device is loaded from the command line, but isn't remembered" with scenarios {
   play(() => {
     write_file("/dev/words", six_words)

@@ -2,7 +2,7 @@
 import server/scenarios { becomes_true, write_file }
 import /src/keyboard { escape, fill_key, load, polish_key, save_key, title_key, undo_key }
 import /src/main { play }
-import ./program { interrupt, lists_in, press, quit, rename, screen, start, text_of }
+import ./program { interrupt, lists_in, press, quit, rename, screen, start, text_of, write_puzzle }
 import ./samples { expect_only_xj, nine_words, save_qz, save_two }
 
 test "a list that can't be loaded is reported, and saving keeps its name and its place"
@@ -34,6 +34,24 @@ test "while a list is missing, a fill is only called impossible without it" with
 
     rename("away.txt", "w.txt")
     expect_only_xj(start("two.txt"))
+  })
+}
+
+test "a verdict names every list that's missing" with scenarios {
+  play(() => {
+    write_puzzle("puzzle.txt", ".../###")
+    settings = "Starter list: off\nWord list: a.txt\nWord list: b.txt\n"
+    write_file("puzzle.txt", text_of("puzzle.txt") + settings)
+    program = start("")
+    press(program, fill_key, "Impossible")
+    expect screen(program)
+      .words()
+      .list()
+      .join(" ")
+      .contains(
+        "Impossible without a.txt and b.txt, which couldn't be loaded: "
+          + "no allowed words fill that around your letters. 1 Across runs out of words."
+      )
   })
 }
 

@@ -22,6 +22,17 @@ test "unsaved work is rescued after Ctrl-C or a signal, and replaces nothing" wi
   })
 }
 
+test "a signal rescues the grid, but not a clue that's still being typed" with scenarios {
+  play(() => {
+    program = start("--size 5")
+    press(program, "heart!'Ticker", "Ticker")
+    program.signal(:hup)
+    expect program.wait_for_exit(10s) != 0
+    rescued = text_of("rescued-puzzle-1.txt")
+    expect rescued.contains("HEART") and not rescued.contains("Ticker")
+  })
+}
+
 test "a save that fails offers Ctrl-C, which leaves a copy even if nothing was typed"
     with scenarios {
   (obstacle, (typed, top_row)) = (each(Obstacle.all), each(("", ".."), ("ab", "AB")))

@@ -1,6 +1,6 @@
 // Saving the puzzle, and quitting.
 import server/scenarios { becomes_true, read_file, write_file }
-import /src/keyboard { polish_key, quit_key, save_key, title_key }
+import /src/keyboard { escape, f1, fill_key, polish_key, quit_key, redraw_key, save_key, title_key }
 import /src/main { play }
 import ./program { press, quit, rename, screen, start, text_of }
 import ./samples { nine_words, save_qz }
@@ -27,6 +27,36 @@ test "quitting with unsaved work takes two presses in a row" with scenarios {
     press(program, "b{quit_key}", "AB.")
     quit(program)
     expect read_file("puzzle.txt") is none and read_file("rescued-puzzle-1.txt") is none
+  })
+}
+
+test "F1 and \" do as ? and ' do, and Ctrl-L doesn't count between two presses of Ctrl-Q"
+    with scenarios {
+  play(() => {
+    program = start("--size 3")
+    press(program, f1, "load a word list")
+    program.type_text("x")
+    expect becomes_true(2s, () => not screen(program).contains("load a word list"))
+    press(program, "cat\"", "Clue for CAT:")
+    press(program, escape, "? keys")
+    press(program, quit_key, "unsaved changes")
+
+    drawn = program.terminal_output().size
+    program.type_text(redraw_key)
+    expect becomes_true(2s, () => program.terminal_output()[drawn..].contains("unsaved changes"))
+    expect screen(program).contains("unsaved changes")
+    quit(program)
+  })
+}
+
+test "Ctrl-Q drops a fill that's on offer without asking, if all else is saved" with scenarios {
+  play(() => {
+    program = start("--size 5")
+    press(program, "heart!{save_key}", "Saved")
+    saved = text_of("puzzle.txt")
+    press(program, fill_key, "keep it")
+    quit(program)
+    expect text_of("puzzle.txt") == saved and read_file("rescued-puzzle-1.txt") is none
   })
 }
 

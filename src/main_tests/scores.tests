@@ -2,7 +2,7 @@
 import server/scenarios { run_command, write_file }
 import /src/keyboard { down, escape, fill_key, give, quit_key, save_key, undo_key }
 import /src/main { play }
-import ./program { expect_refusal, interrupt, press, quit, start, text_of }
+import ./program { expect_refusal, interrupt, press, quit, save_after, start, text_of }
 
 test "scores are saved apart from the lists, and override them next time" with scenarios {
   play(() => {
@@ -39,6 +39,17 @@ test "a score that's saved and then undone goes back in the file too" with scena
     press(program, "{undo_key}{undo_key}", "(unsaved)")
     press(program, save_key, "Saved")
     expect text_of("mine.txt") == "cat;15\n"
+  })
+}
+
+test "a score's line keeps its comment when it's saved, and when that's undone" with scenarios {
+  play(() => {
+    write_file("my-words.txt", "dog;40;pet\n")
+    program = start("--size 3")
+    save_after(program, give("dog;70"))
+    expect text_of("my-words.txt") == "dog;70;pet\n"
+    save_after(program, undo_key)
+    expect text_of("my-words.txt") == "dog;40;pet\n"
   })
 }
 

@@ -59,6 +59,18 @@ test "undo and redo leave a score that another session has saved since, and say 
   })
 }
 
+test "undo leaves each line that has changed, but not one that was saved with the very same score"
+    with scenarios {
+  play(() => {
+    (a, b) = start_two()
+    save_after(a, give("cat;70") + give("emu;70") + give("owl;70"))
+    save_after(b, give("cat;0") + give("emu;0") + give("owl;70"))
+    save_after(a, undo_key.repeat(3))
+    press(a, "", "Saved a.txt. Left the lines for CAT, EMU, which had changed elsewhere.")
+    expect text_of("my-words.txt") == "CAT;0\nEMU;0\n"
+  })
+}
+
 test "Ctrl-C after an undo leaves a score that another session has saved since" with scenarios {
   play(() => {
     (a, b) = start_two()
