@@ -119,11 +119,6 @@ pub fn Drafts.check(edit self, request: Request, effort: Int) -> Proposal? {
 
 fn trial_of(draft: Draft, request: Request) -> Search {
   var filled = copy request.before.value
-  for at in request.open {
-    filled.write(at, draft.letters.value[at]) catch _ {
-      panic("an open square is neither a block nor locked")
-    }
-  }
-
-  Search.new(filled, request.open, request.lexicon, 0, Entries { own: [], others: [] })
+  filled.write_open(request.open, draft.letters.value)
+  Search.for_completion(filled, request.open, request.lexicon)
 }

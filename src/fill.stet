@@ -164,25 +164,14 @@ fn search_for(request: Request, now: Duration, judged: Entries?) -> Search {
     if request.is_solved_by(letters) { result.could_find(letters) }
   }
 
-  (before, open) = (request.before, request.open)
-  var cleared = copy before.value
-  for index, at in open {
-    invariant every each, square in cleared.squares {
-      if open[..index].has(each) {
-        square is :empty and before.squares[each] is not :block
-      } else {
-        square == before.squares[each]
-      }
-    }
-
-    cleared.write(at, none) catch _ { panic("an open square is neither a block nor locked") }
-  }
+  var cleared = copy request.before.value
+  cleared.write_open(request.open, none)
 
   // So whatever would solve the request is among the answers that the search is to look for.
-  prove request.is_posed_by(cleared, open, request.lexicon)
+  prove request.is_posed_by(cleared, request.open, request.lexicon)
 
   // The time is the seed, so that asking again gives another fill.
-  Search.new(cleared, open, request.lexicon, u64.wrap(now.micros()), judged)
+  Search.new(cleared, request.open, request.lexicon, u64.wrap(now.micros()), judged)
 }
 
 // Searches for about this much effort, if it's searching.

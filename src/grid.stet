@@ -265,6 +265,38 @@ pub fn Grid.write(edit self, at: Size, letter: Letter?) {
   @squares[at] = if letter is some(written) { :filled(written, :unlocked) } else { :empty }
 }
 
+// Gives each open square its letter from `letters`, which has one for every square of the grid.
+// With none, it empties them.
+pub fn Grid.write_open(edit self, open: [Size], letters: [Letter]?) {
+  claim @width == old @width and @squares.size == (old @squares).size
+  claim every at, square in @squares {
+    if open.has(at) {
+      square is not :block
+        and (old @squares)[at] is not :block
+        and square.letter() == letters?.get(at)
+    } else {
+      square == (old @squares)[at]
+    }
+  }
+
+  for index, at in open {
+    invariant has_same_locked_squares(old @squares, @squares) and @width == old @width
+    invariant every each, square in @squares {
+      if open[..index].has(each) {
+        square is not :block
+          and (old @squares)[each] is not :block
+          and square.letter() == letters?.get(each)
+      } else {
+        square == (old @squares)[each]
+      }
+    }
+
+    @write(at, letters.map(all => all[at])) catch _ {
+      panic("an open square is neither a block nor locked")
+    }
+  }
+}
+
 // Locks the letters of the entry through `at`, or unlocks them if it has locked them all already.
 // Returns true if it locked them.
 pub fn Grid.toggle_lock(edit self, at: Size, direction: Direction) -> Bool {

@@ -53,7 +53,7 @@ pub fn Patcher.improve(edit self, best: Proposal, effort: Int) -> List<Letter>? 
     left -= max(patch.search.effort() - spent, step_effort)
     if patch.search.progress is :found(_) {
       letters = patch.search.solution()
-      write(edit @filled, patch.squares, at => letters[at])
+      @filled.write_open(patch.squares, letters)
       patch.search.raise_bar(quality_of(@filled, patch.entries, request))
       improved = letters
     } else if patch.search.progress is :exhausted or patch.search.dead_ends > patch.patience {
@@ -87,7 +87,7 @@ fn Patcher.patch_around(edit self, target: Slot, request: Request) -> Patch {
   squares = @squares_near(target, Set.of(request.open))
   entries = Entries.of(@filled, squares)
   var cleared = copy @filled
-  write(edit cleared, squares, _ => none)
+  cleared.write_open(squares, none)
 
   // It's given all of the open squares, so that every entry that sticks out stays completable.
   var search = Search.new(cleared, request.open, request.lexicon, u64(@rng.below(1 << 60)), entries)
@@ -128,12 +128,4 @@ fn a_step_above(current: Quality) -> Quality {
 
 fn quality_of(filled: Grid, entries: Entries, request: Request) -> Quality {
   Quality.of(filled, entries, request.lexicon.value) else panic("a fill's entries are allowed")
-}
-
-fn write(edit filled: Grid, squares: [Size], letter_at: fn(Size) -> Letter?) {
-  for at in squares {
-    filled.write(at, letter_at(at)) catch _ {
-      panic("an open square is neither a block nor locked")
-    }
-  }
 }

@@ -143,6 +143,17 @@ pub fn Search.new(
   }
 }
 
+// Looks for any way to complete the slots that stick out of `open`, whose squares all have letters.
+pub fn Search.for_completion(
+  filled: Grid,
+  take open: List<Size>,
+  words: Frozen<Lexicon>,
+) -> Search {
+  // Sparing the neighbors would be wasted, since no letter that it finds goes in the grid. A search
+  // that judges entries doesn't spare them, and with none to judge, it takes any answer.
+  Search.new(filled, open, words, seed: 0, judged: Entries { own: [], others: [] })
+}
+
 fn slots_through(network: Network, squares: [Size]) -> Set<Size> {
   claim every slot in result {
     any at in squares {
