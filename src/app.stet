@@ -51,10 +51,16 @@ pub type App {
   // A fill is always for the grid, the words and the lowest score that are in force.
   claim if @fill is some(current) { @editor.document.is_subject_of(current.request) }
   // Searching changes nothing of the setter's, however it ends, until they keep a fill.
-  claim every method except [change, rescore, place_suggestion, keep_fill, move, turn, skip_slots] {
-    identical(@editor, old @editor)
-  }
-  claim every method except [change, rescore, place_suggestion, keep_fill] {
+  claim every method except [
+    change,
+    give_score,
+    place_suggestion,
+    keep_fill,
+    move,
+    turn,
+    skip_slots,
+  ] { identical(@editor, old @editor) }
+  claim every method except [change, give_score, place_suggestion, keep_fill] {
     identical(@editor.document, (old @editor).document)
   }
   // A fill stays the one that was asked for.
@@ -87,7 +93,7 @@ pub fn App.change<T, E>(edit self, make: fn(edit Editor) -> T fails E) -> T {
 }
 
 // Scores a word, as a step of its own to undo. Any fill carries on by the new score.
-pub fn App.rescore(edit self, scored: Scored, now: Duration) {
+pub fn App.give_score(edit self, scored: Scored, now: Duration) {
   claim @editor.lexicon().own_score(scored.word) == scored.score
 
   // It writes nothing in the grid, and the setter keeps their place.
@@ -100,8 +106,8 @@ pub fn App.rescore(edit self, scored: Scored, now: Duration) {
   claim @editor.cursor == (old @editor).cursor and identical(@region, old @region)
   claim (@fill is none) == (old @fill is none)
 
-  if @editor.rescore(scored) and edit @fill is some(current) {
-    current.rescore(@editor.document.lexicon, scored.word, now)
+  if @editor.give_score(scored) and edit @fill is some(current) {
+    current.rejudge(@editor.document.lexicon, scored.word, now)
   }
 
   ban = if @editor.lexicon().allows(scored.word) { "" } else { ", so it isn't allowed" }

@@ -19,8 +19,8 @@ pub fn Draft.answer(self, request: Request) -> List<Letter> {
   request.open.map(at => @letters.value[at])
 }
 
-pub fn Draft.rescore(edit self, entries: Entries, words: Lexicon) {
-  @quality.rescore(@letters.value, entries, words)
+pub fn Draft.rejudge(edit self, entries: Entries, words: Lexicon) {
+  @quality.rejudge(@letters.value, entries, words)
 }
 
 // Returns none unless the open squares have letters that make allowed words, which the setter
@@ -79,8 +79,8 @@ pub fn Drafts.raise(edit self, take draft: Draft, request: Request) {
 }
 
 // Judges the drafts by new scores, and drops those with an entry that's no longer allowed.
-pub fn Drafts.rescore(edit self, entries: Entries, words: Lexicon) {
-  for edit draft in @stack { draft.rescore(entries, words) }
+pub fn Drafts.rejudge(edit self, entries: Entries, words: Lexicon) {
+  for edit draft in @stack { draft.rejudge(entries, words) }
   @stack.retain(draft => draft.quality.at_most[words.min_score - 1] == 0)
   @trial = none
 }

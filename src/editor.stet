@@ -244,11 +244,14 @@ pub fn Editor.add_words(edit self, take words: List<Scored>, take source: Source
 
 // Returns false if the setter had given it that score already. The words then stay as they are, but
 // it's still a step to undo.
-pub fn Editor.rescore(edit self, scored: Scored) -> Bool {
+pub fn Editor.give_score(edit self, scored: Scored) -> Bool {
   is_different = @lexicon().own_score(scored.word) != scored.score
   var changed = copy @document
   changed.scored_at.edit_value(revisions => revisions[scored.word] = @revision)
-  if is_different { changed.lexicon.edit_value(words => words.rescore(scored)) }
+  if is_different {
+    changed.lexicon.edit_value(words => words.give_score(scored))
+  }
+
   @change(changed)
   is_different
 }

@@ -31,7 +31,7 @@ test "saving scores never changes a saved puzzle, whenever it took their file's 
 
   word: Text = if rng.chance(0.5) { other.grid.rows()[0] } else { "EMU" }
   var edited = Editor.new(Grid(2, 2), Writing {}, Lexicon.new())
-  _ = edited.rescore(Scored { word, score: 70 })
+  _ = edited.give_score(Scored { word, score: 70 })
   expect opened.save_scores(edited) fails Problem { .. }
   expect io.read_text("old.txt") == other.text()
 }

@@ -70,8 +70,8 @@ pub type Fill {
   // What's on offer was checked against what was asked, with the latest scores.
   claim if @proposal is some(offered) { identical(offered.request, @request) }
   // Once polishing has a fill on offer, that only gives way to a better one, until a score changes.
-  claim every method except [rescore] { @is_no_worse_than(old self) }
-  claim every method except [rescore] { identical(@request, old @request) }
+  claim every method except [rejudge] { @is_no_worse_than(old self) }
+  claim every method except [rejudge] { identical(@request, old @request) }
   claim every method {
     @scope == old @scope and (old @polish is none or @polish is not none)
   }
@@ -272,7 +272,7 @@ fn patcher_for(request: Request, now: Duration) -> Patcher {
 
 // Carries on in the same squares, with words that differ by this one's score. Nothing that the
 // search ruled out still counts, since the score may have let it in.
-pub fn Fill.rescore(edit self, lexicon: Frozen<Lexicon>, word: Word, now: Duration) {
+pub fn Fill.rejudge(edit self, lexicon: Frozen<Lexicon>, word: Word, now: Duration) {
   claim identical(@request, Request { ..old @request, lexicon })
 
   if @proposal.take() is some(offered) { @place = Place { shown: offered.after, status: @status } }
@@ -281,10 +281,10 @@ pub fn Fill.rescore(edit self, lexicon: Frozen<Lexicon>, word: Word, now: Durati
   @request.lexicon = lexicon
 
   entries = @request.entries()
-  @drafts.rescore(entries, lexicon.value)
+  @drafts.rejudge(entries, lexicon.value)
   if edit @polish is some(polish) {
     polish.patcher = patcher_for(@request, now)
-    if edit polish.start is some(start) { start.rescore(entries, lexicon.value) }
+    if edit polish.start is some(start) { start.rejudge(entries, lexicon.value) }
 
     // Checking the setter's letters takes the fill off offer. So once they've been ruled out, they
     // only get another chance from a word that they could use.

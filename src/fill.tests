@@ -154,8 +154,8 @@ test "a better fill that was passed over is offered as soon as polishing starts"
 fn Fill.score(edit self, line: Str, now: Duration = 0s) {
   var words = copy @request.lexicon.value
   scored = word_list.parse_line(line) else panic("it's a word and a score")
-  words.rescore(scored)
-  @rescore(Frozen.of(words), scored.word, now)
+  words.give_score(scored)
+  @rejudge(Frozen.of(words), scored.word, now)
 }
 
 // Starts to fill the top row, and passes over other fills until it's this one.

@@ -76,7 +76,7 @@ fn of_length(scores: Map<Word, Score>, length: Size) -> List<Scored> {
 }
 
 // Scores a word, and adds it if it's new.
-pub fn Lexicon.rescore(edit self, scored: Scored) {
+pub fn Lexicon.give_score(edit self, scored: Scored) {
   @new_scores[scored.word] = scored.score
   @put(scored.word.size, [scored])
 }

@@ -82,7 +82,7 @@ fn score_word(edit state: App, line: Str, now: Duration) {
     advice: "Type a word, a semicolon and a score from 0 to 100, as in ice cream;60",
   }
 
-  state.rescore(scored, now)
+  state.give_score(scored, now)
 }
 
 fn parse_min_score(line: Str) -> MinScore? { MinScore.of(try line.to_int()) }

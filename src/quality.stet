@@ -66,7 +66,7 @@ pub fn Quality.of(after: Grid, entries: Entries, words: Lexicon) -> Quality? {
 }
 
 // Judges the same fill by other scores, even if they don't allow it.
-pub fn Quality.rescore(edit self, letters: [Letter], entries: Entries, words: Lexicon) {
+pub fn Quality.rejudge(edit self, letters: [Letter], entries: Entries, words: Lexicon) {
   scores = entries.own.map(slot => {
     words.score(slot.squares.map(at => u8(letters[at]))) else panic("a score removes no word")
   })
