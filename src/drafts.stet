@@ -1,7 +1,8 @@
-// The fills that the setter has had, any of which may go back on offer.
+// The fills that the setter has had, and the order in which they go back on offer.
 //
-// A draft is only letters. It has to pass the check again to be offered, since the words may have
-// changed.
+// They're a stack, and the highest that's an allowed fill is the one to offer. In a plain fill
+// that's the latest, and in polishing, they're ranked so that it's the best. A draft is only
+// letters. It has to pass the check again to be offered, since the words may have changed.
 import ./grid { Letter }
 import ./lexicon { Lexicon }
 import ./proposal { Proposal, Request }
@@ -25,7 +26,7 @@ pub fn Draft.rejudge(edit self, entries: Entries, words: Lexicon) {
 
 // Returns none unless the open squares have letters that make allowed words, which the setter
 // doesn't have in other entries.
-pub fn own_letters(request: Request, entries: Entries) -> Draft? {
+fn own_letters(request: Request, entries: Entries) -> Draft? {
   before = request.before.value
   if request.open.any(at => before.squares[at] is :empty) { return none }
   used = Set.of(entries.others)
@@ -38,7 +39,7 @@ pub fn own_letters(request: Request, entries: Entries) -> Draft? {
 
 // Returns whether the word is free, and matches the setter's letters in an entry through the open
 // squares.
-pub fn could_use(request: Request, entries: Entries, word: Word) -> Bool {
+fn could_use(request: Request, entries: Entries, word: Word) -> Bool {
   (before, open) = (request.before.value, Set.of(request.open))
   not entries.others.has(word.bytes) and slots.of(before).any(slot => {
     slot.squares.size == word.size
@@ -68,14 +69,34 @@ fn Drafts.find(self, draft: Draft, request: Request) -> Size? {
   @stack.find_last_where(each => each.answer(request) == answer)
 }
 
-pub fn Drafts.has(self, draft: Draft, request: Request) -> Bool {
-  @find(draft, request) is not none
-}
-
 // Puts the draft on top, or if it's here already, moves it there.
-pub fn Drafts.raise(edit self, take draft: Draft, request: Request) {
+fn Drafts.raise(edit self, take draft: Draft, request: Request) {
   known = @find(draft, request)
   @push(if known is some(at) { @stack.remove(at) } else { draft })
+}
+
+// Puts the fill that polishing starts from on top. That's the better of the setter's letters and
+// the fill on offer, and their letters win a tie.
+pub fn Drafts.raise_starting_fill(edit self, request: Request, entries: Entries, has_offer: Bool) {
+  own = own_letters(request, entries) else return
+  top = copy @stack.last()
+  @raise(own, request)
+  if has_offer and top is some(offered) and offered.quality.is_better_than(own.quality) {
+    @raise(offered, request)
+  }
+}
+
+// Puts the setter's letters on top after a score, so that they win a tie in the ranking. `let_in`
+// is the word, if the score has newly allowed it.
+pub fn Drafts.raise_own_letters(edit self, request: Request, entries: Entries, let_in: Word?) {
+  own = own_letters(request, entries) else return
+
+  // Checking them takes the fill off offer. So once they've been ruled out, they only get another
+  // chance from a word that they could use.
+  if @find(own, request) is not none
+      or (let_in is some(word) and could_use(request, entries, word)) {
+    @raise(own, request)
+  }
 }
 
 // Judges the drafts by new scores, and drops those with an entry that's no longer allowed.
@@ -111,9 +132,18 @@ pub fn Drafts.check(edit self, request: Request, effort: Int) -> Proposal? {
     @trial = none
   }
 
-  next = try @stack.last()
-  allowed = Proposal.checked(request, next.letters.value)
-  if allowed is none { @trial = trial_of(next, request) }
+  @check_top(request)
+}
+
+// Returns the top draft if it's an allowed fill as it stands. This never searches, so it can be
+// done while a key is handled. If the draft needs a trial, that's left for `check`.
+pub fn Drafts.check_top(edit self, request: Request) -> Proposal? {
+  claim if result is some(allowed) { identical(allowed.request, request) }
+
+  if @trial is not none { return none }
+  top = try @stack.last()
+  allowed = Proposal.checked(request, top.letters.value)
+  if allowed is none { @trial = trial_of(top, request) }
   allowed
 }
 

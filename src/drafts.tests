@@ -34,7 +34,7 @@ test "a draft is dropped if an entry that sticks out of it can't be completed" {
   expect had.first_allowed(request) == "DOG/.##" and had.stack.size == 2
 
   // Once it's known how, that needs no search.
-  expect had.check(request, 0) is not none
+  expect had.check_top(request) is not none
 
   had = stacked(["cat", "emu"], request)
   expect had.first_allowed(request) is none

@@ -185,7 +185,7 @@ pub fn Fill.work(edit self, effort: Int, now: Duration, time_limit: Duration) {
 
   :searching(started) = @status else return
   if @is_checking_drafts() {
-    @check_drafts(effort)
+    @offer_draft(@drafts.check(@request, effort))
   } else if @polish is not none and @proposal is not none {
     // The patcher makes most of the gains in a large region, but only the search can end.
     @advance_search(effort.ceil_div(3))
@@ -249,21 +249,14 @@ pub fn Fill.start_polishing(edit self, now: Duration) {
   if @polish is not none { return @keep_looking(now) }
 
   entries = @request.entries()
-  offered = @proposal.take()
-  if drafts.own_letters(@request, entries) is some(own) {
-    shown = copy @drafts.stack.last()
-    @drafts.raise(own, @request)
-    if offered is not none and shown is some(rival) and rival.quality.is_better_than(own.quality) {
-      @drafts.raise(rival, @request)
-    }
-  }
-
+  @drafts.raise_starting_fill(@request, entries, has_offer: @proposal is not none)
+  @proposal = none
   (@polish, @place) = (Polish { patcher: patcher_for(@request, now) }, none)
 
   // The old search has ruled out the fills that it gave, and one of those may be the best.
   @search = search_for(@request, now, entries)
   @status = :searching(now)
-  @check_drafts(0)
+  @offer_draft(@drafts.check_top(@request))
 }
 
 fn patcher_for(request: Request, now: Duration) -> Patcher {
@@ -277,7 +270,12 @@ pub fn Fill.rejudge(edit self, lexicon: Frozen<Lexicon>, word: Word, now: Durati
 
   if @proposal.take() is some(offered) { @place = Place { shown: offered.after, status: @status } }
   if @place is not none or @status is :found | :ruled_out { @status = :searching(now) }
-  is_let_in = lexicon.allows(word) and not @request.lexicon.allows(word)
+  let_in: Word? = if lexicon.allows(word) and not @request.lexicon.allows(word) {
+    word
+  } else {
+    none
+  }
+
   @request.lexicon = lexicon
 
   entries = @request.entries()
@@ -285,20 +283,12 @@ pub fn Fill.rejudge(edit self, lexicon: Frozen<Lexicon>, word: Word, now: Durati
   if edit @polish is some(polish) {
     polish.patcher = patcher_for(@request, now)
     if edit polish.start is some(start) { start.rejudge(entries, lexicon.value) }
-
-    // Checking the setter's letters takes the fill off offer. So once they've been ruled out, they
-    // only get another chance from a word that they could use.
-    if drafts.own_letters(@request, entries) is some(own)
-        and (@drafts.has(own, @request)
-          or (is_let_in and drafts.could_use(@request, entries, word))) {
-      @drafts.raise(own, @request)
-    }
-
+    @drafts.raise_own_letters(@request, entries, let_in)
     @drafts.rank()
   }
 
   @search = search_for(@request, now, @polish.map(_ => entries))
-  @check_drafts(0)
+  @offer_draft(@drafts.check_top(@request))
 }
 
 // A draft is only a fill if the entries that stick out can be completed. Until that's settled,
@@ -312,20 +302,21 @@ pub fn Fill.is_trying_own_letters(self) -> Bool {
     and @request.open.all(at => @request.before.squares[at].letter() == top.letters.value[at])
 }
 
-// Works towards offering the highest draft that's an allowed fill.
-fn Fill.check_drafts(edit self, effort: Int) {
+// Takes the result of checking the drafts, and puts the top one on offer if it passed.
+fn Fill.offer_draft(edit self, take checked: Proposal?) {
   proved require @proposal is none and @search.progress is :searching
+  proved require if checked is some(draft) { identical(draft.request, @request) }
   claim @search.progress == old @search.progress
   claim @status == old @status
     or (old @place is not none and @place is none and @proposal is not none)
 
-  var allowed = @drafts.check(@request, effort)
+  var allowed = checked
 
   // The starting fill is settled first, though one that was passed over may be better.
   if allowed is not none and edit @polish is some(polish) and polish.start is none {
     polish.start = @drafts.stack.last()
     @drafts.rank()
-    allowed = @drafts.check(@request, 0)
+    allowed = @drafts.check_top(@request)
   }
 
   if allowed is some(best) and @polish is not none {
