@@ -2,6 +2,8 @@
 // it's being polished, the search only gives answers that are better than the last.
 //
 // Times are counted from the start of the session.
+part fill/recovery
+
 import ./bar { Goal }
 import ./drafts { Draft, Drafts }
 import ./grid { Grid, Letter }
@@ -29,9 +31,6 @@ pub data Polish {
   patcher: Patcher,
 }
 
-// What was on offer when a score was given, and what the fill was doing.
-data Place { shown: Grid, status: Status }
-
 pub type Fill {
   pub readonly status: Status,
   pub readonly scope: Scope,
@@ -42,8 +41,8 @@ pub type Fill {
   // Every fill that has been on offer, and in polishing, the setter's letters too, until they're
   // ruled out.
   drafts: Drafts = Drafts.new(),
-  // This is only kept while the drafts are being checked against the new score.
-  place: Place? = none,
+  // This is only kept from a score until the drafts have been checked against it.
+  withdrawn: Withdrawn? = none,
 }
   // Nothing is called impossible until the search has run out of things to try. A search that has
   // run out of time still has some.
@@ -180,7 +179,7 @@ pub fn Fill.work(edit self, effort: Int, now: Duration, time_limit: Duration) {
   // checked, it may go back to what it was doing before.
   claim if old @status is :searching(started) and @search.progress is :searching {
     @status == (if now - started >= time_limit { :out_of_time } else { old @status })
-      or (old @place is not none and @place is none and @proposal is not none)
+      or @has_recovered_since(old self)
   }
 
   :searching(started) = @status else return
@@ -251,7 +250,7 @@ pub fn Fill.start_polishing(edit self, now: Duration) {
   entries = @request.entries()
   @drafts.raise_starting_fill(@request, entries, has_offer: @proposal is not none)
   @proposal = none
-  (@polish, @place) = (Polish { patcher: patcher_for(@request, now) }, none)
+  (@polish, @withdrawn) = (Polish { patcher: patcher_for(@request, now) }, none)
 
   // The old search has ruled out the fills that it gave, and one of those may be the best.
   @search = search_for(@request, now, entries)
@@ -261,86 +260,6 @@ pub fn Fill.start_polishing(edit self, now: Duration) {
 
 fn patcher_for(request: Request, now: Duration) -> Patcher {
   Patcher.new(request.before.value, u64.wrap(now.micros()))
-}
-
-// Carries on in the same squares, with words that differ by this one's score. Nothing that the
-// search ruled out still counts, since the score may have let it in.
-pub fn Fill.rejudge(edit self, lexicon: Frozen<Lexicon>, word: Word, now: Duration) {
-  claim identical(@request, Request { ..old @request, lexicon })
-
-  if @proposal.take() is some(offered) { @place = Place { shown: offered.after, status: @status } }
-  if @place is not none or @status is :found | :ruled_out { @status = :searching(now) }
-  let_in: Word? = if lexicon.allows(word) and not @request.lexicon.allows(word) {
-    word
-  } else {
-    none
-  }
-
-  @request.lexicon = lexicon
-
-  entries = @request.entries()
-  @drafts.rejudge(entries, lexicon.value)
-  if edit @polish is some(polish) {
-    polish.patcher = patcher_for(@request, now)
-    if edit polish.start is some(start) { start.rejudge(entries, lexicon.value) }
-    @drafts.raise_own_letters(@request, entries, let_in)
-    @drafts.rank()
-  }
-
-  @search = search_for(@request, now, @polish.map(_ => entries))
-  @offer_draft(@drafts.check_top(@request))
-}
-
-// A draft is only a fill if the entries that stick out can be completed. Until that's settled,
-// nothing is offered, since it might be worse than the draft.
-fn Fill.is_checking_drafts(self) -> Bool { @proposal is none and not @drafts.stack.is_empty() }
-
-pub fn Fill.is_trying_own_letters(self) -> Bool {
-  @polish is not none
-    and @proposal is none
-    and @drafts.stack.last() is some(top)
-    and @request.open.all(at => @request.before.squares[at].letter() == top.letters.value[at])
-}
-
-// Takes the result of checking the drafts, and puts the top one on offer if it passed.
-fn Fill.offer_draft(edit self, take checked: Proposal?) {
-  proved require @proposal is none and @search.progress is :searching
-  proved require if checked is some(draft) { identical(draft.request, @request) }
-  claim @search.progress == old @search.progress
-  claim @status == old @status
-    or (old @place is not none and @place is none and @proposal is not none)
-
-  var allowed = checked
-
-  // The starting fill is settled first, though one that was passed over may be better.
-  if allowed is not none and edit @polish is some(polish) and polish.start is none {
-    polish.start = @drafts.stack.last()
-    @drafts.rank()
-    allowed = @drafts.check_top(@request)
-  }
-
-  if allowed is some(best) and @polish is not none {
-    _ = @offer_if_better(best)
-  } else if allowed is some(latest) {
-    @search.skip(@drafts.stack.map(draft => draft.answer(@request)))
-    @proposal = latest
-  }
-
-  if not @is_checking_drafts() { @return_to_place() }
-}
-
-// If a score has left the same fill on offer, it doesn't set off a search for another. Otherwise
-// the search looks for one like it, so that most of the setter's reading and of the polishing isn't
-// lost.
-fn Fill.return_to_place(edit self) {
-  proved require @search.progress is :searching
-
-  place = @place.take() else return
-  if @proposal?.after != place.shown { return @search.follow(place.shown) }
-  match place.status {
-    :searching(_) | :out_of_time => @status = place.status
-    :found | :ruled_out => if @polish is none { @status = :found }
-  }
 }
 
 // The setter is only told that there's no fill if this is true.
