@@ -1,8 +1,8 @@
-// One attempt to fill a region: a search with a time limit, and the last answer that it gave. Once
-// it's being polished, the search only gives answers that are better than the last.
+// One attempt to fill a region: a search with a time limit, and the last answer that it gave. Its
+// parts polish that answer, and recover from a score.
 //
 // Times are counted from the start of the session.
-part fill/recovery
+part fill/polishing, fill/recovery
 
 import ./bar { Goal }
 import ./drafts { Draft, Drafts }
@@ -24,12 +24,6 @@ pub type Status =
   | out_of_time
   // There's no fill, or none but those that were already proposed, or in polishing, none better.
   | ruled_out
-
-pub data Polish {
-  // The first fill to beat.
-  start: Draft? = none,
-  patcher: Patcher,
-}
 
 pub type Fill {
   pub readonly status: Status,
@@ -74,22 +68,6 @@ pub type Fill {
   claim every method {
     @scope == old @scope and (old @polish is none or @polish is not none)
   }
-
-spec fn Fill.is_no_worse_than(self, earlier: Fill) -> Bool {
-  if earlier.polish is not none and earlier.proposal is some(was) {
-    @polish is not none
-      and @proposal is some(offered)
-      and (identical(offered, was) or offered.quality.outranks(was.quality))
-  } else {
-    true
-  }
-}
-
-spec fn Fill.has_progress_of(self, earlier: Fill) -> Bool {
-  @status == earlier.status
-    and @search.progress == earlier.search.progress
-    and (@polish is none) == (earlier.polish is none)
-}
 
 // The square is in an entry, and has nothing that this kind of fill has to keep.
 pub spec fn is_fillable(start: Grid, scope: Scope, at: Size) -> Bool {
@@ -217,49 +195,11 @@ fn Fill.advance_search(edit self, effort: Int) {
   }
 }
 
-fn Fill.advance_patcher(edit self, effort: Int) {
-  claim @has_progress_of(old self)
-
-  edit polish = @polish else return
-  best = @proposal else return
-  if polish.patcher.improve(best, effort) is some(letters) { @offer_improvement(letters) }
-}
-
-fn Fill.offer_improvement(edit self, letters: [Letter]) {
-  proved require @polish is not none
-  claim @has_progress_of(old self)
-
-  if not @offer_if_better(record(edit @drafts, @request, letters)) {
-    panic("a polished fill is no better than the last")
-  }
-
-  if edit @polish is some(polish) and polish.start is none { polish.start = @drafts.stack.last() }
-}
-
 // Checks a new fill, and adds it to the drafts.
 fn record(edit had: Drafts, request: Request, letters: [Letter]) -> Proposal {
   found = Proposal.checked(request, letters) else panic("the search broke a rule of fills")
   had.push(Draft { letters: Frozen.of(copy letters), quality: found.quality })
   found
-}
-
-// Starts to look for the best fill of the same squares, or carries on from where the time ran out.
-pub fn Fill.start_polishing(edit self, now: Duration) {
-  if @polish is not none { return @keep_looking(now) }
-
-  entries = @request.entries()
-  @drafts.raise_starting_fill(@request, entries, has_offer: @proposal is not none)
-  @proposal = none
-  (@polish, @withdrawn) = (Polish { patcher: patcher_for(@request, now) }, none)
-
-  // The old search has ruled out the fills that it gave, and one of those may be the best.
-  @search = search_for(@request, now, entries)
-  @status = :searching(now)
-  @offer_draft(@drafts.check_top(@request))
-}
-
-fn patcher_for(request: Request, now: Duration) -> Patcher {
-  Patcher.new(request.before.value, u64.wrap(now.micros()))
 }
 
 // The setter is only told that there's no fill if this is true.
@@ -269,48 +209,6 @@ pub fn Fill.is_impossible(self) -> Bool {
   }
 
   @status is :ruled_out and @proposal is none
-}
-
-// The setter is only told that a fill is the best if this is true.
-pub fn Fill.has_best(self) -> Bool {
-  claim if result {
-    @proposal is some(best) and every letters: List<Letter> {
-      not (@request.is_solved_by(letters)
-        and best.quality.is_beaten_by(letters, @request.entries(), @request.lexicon.value))
-    }
-  }
-
-  @polish is not none and @status is :ruled_out and @proposal is not none
-}
-
-pub fn Fill.are_own_letters_best(self) -> Bool {
-  @has_best() and @proposal?.after == @request.before.value
-}
-
-// Returns false if what's on offer is as good.
-fn Fill.offer_if_better(edit self, take rival: Proposal) -> Bool {
-  proved require @polish is not none and identical(rival.request, @request)
-  claim @has_progress_of(old self)
-
-  if not rival.beats(@proposal) { return false }
-  prove every letters: List<Letter> {
-    if @proposal is some(offered)
-        and rival.quality.is_beaten_by(letters, @request.entries(), @request.lexicon.value) {
-      offered.quality.is_beaten_by(letters, @request.entries(), @request.lexicon.value)
-    }
-  } by {
-    quality.beats_worse(
-      rival.quality,
-      @proposal?.quality else rival.quality,
-      letters,
-      @request.entries(),
-      @request.lexicon.value,
-    )
-  }
-
-  @search.raise_bar(rival.quality)
-  @proposal = rival
-  true
 }
 
 // Looks for another fill, or carries on from where the time ran out.
