@@ -4,7 +4,7 @@ import ./grid { Direction, Grid, Letter, Mirror }
 import ./lexicon { Lexicon, MinScore }
 import ./proposal { Proposal, Request }
 import ./slots { Slot }
-import ./sources { Source }
+import ./lists { Source }
 import ./word_list { Scored, Word }
 import ./writing { Writing }
 
@@ -236,7 +236,8 @@ fn Editor.change_lexicon(edit self, take changed: Lexicon) {
   @change(Document { ..@document, lexicon: Frozen.of(changed) })
 }
 
-pub fn Editor.add_words(edit self, take words: List<Scored>, take source: Source?) {
+// Brings in a list's words in place of any that it gave before, as one change.
+pub fn Editor.load_list(edit self, take words: List<Scored>, take source: Source?) {
   var changed = copy @lexicon()
   changed.load(words, source)
   @change_lexicon(changed)

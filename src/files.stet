@@ -7,7 +7,7 @@ import ./grid { Grid }
 import ./lexicon { Lexicon, MinScore }
 import ./saved_scores { SavedScores }
 import ./sheet { Puzzle }
-import ./sources { Source, Sources }
+import ./lists { Lists, Source }
 import ./word_list { Word, WordList }
 import ./word_settings { ListName, WordSettings }
 import ./writing { Writing }
@@ -16,6 +16,10 @@ pub type Problem { pub message: LogLine }
 
 // Another program has written the puzzle's file since it was opened or saved.
 pub type ChangedOnDisk {}
+
+// What the setter has chosen of the words. It has every load, so that loading the same list again
+// is unsaved work too.
+data WordChoice { min_score: MinScore = 1, has_starter: Bool = true, loads: List<Source> = [] }
 
 pub type Files {
   pub readonly puzzle_path: Path,
@@ -26,7 +30,7 @@ pub type Files {
   // What its file held then, if there was one.
   on_disk: Frozen<List<u8>?>,
   // The words that were chosen then. At the start, that includes what the options chose.
-  saved_choice: (MinScore, Sources) = (1, Sources {}),
+  saved_choice: WordChoice = WordChoice {},
   has_failed_save: Bool = false,
   // The word list that keeps the setter's own scores, and this session's scores that are in it.
   pub readonly scores_path: Path,
@@ -112,14 +116,20 @@ fn read_if_present(path: Path) -> List<u8>? fails Problem {
 fn puzzle_in(document: Document, name_of: fn(Source) -> ListName) -> Puzzle {
   words = WordSettings {
     min_score: document.lexicon.min_score,
-    has_starter: document.lexicon.sources.has_starter,
-    lists: document.lexicon.sources.lists().map(source => name_of(source)),
+    has_starter: document.lexicon.lists.has_starter,
+    lists: document.lexicon.lists.sources().map(source => name_of(source)),
   }
 
   Puzzle { grid: document.grid.value, writing: document.writing.value, words }
 }
 
-fn choice_in(words: Lexicon) -> (MinScore, Sources) { (words.min_score, words.sources) }
+fn choice_in(words: Lexicon) -> WordChoice {
+  WordChoice {
+    min_score: words.min_score,
+    has_starter: words.lists.has_starter,
+    loads: words.lists.history(),
+  }
+}
 
 // From now on, this choice of lists and lowest score isn't unsaved work.
 pub fn Files.settle_choice(edit self, words: Lexicon) { @saved_choice = choice_in(words) }
@@ -226,10 +236,10 @@ pub fn Loaded.report(self, name: Str) -> Text {
 
 // A hard link has a full path of its own. So a file that's already loaded keeps the path that it
 // had, which shows that it's the same list.
-pub fn Loaded.source_among(self, known: Sources) -> Source? {
+pub fn Loaded.source_among(self, known: Lists) -> Source? {
   source = try @source
   path = system.any_path(source.path)
-  twin = known.lists().first_where(list => {
+  twin = known.sources().first_where(list => {
     io.is_same_file(path, system.any_path(list.path)) catch _ { false }
   })
 

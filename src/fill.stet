@@ -220,7 +220,7 @@ pub fn Fill.keep_looking(edit self, now: Duration) {
 
 // Returns the words that follow a verdict if it was reached while a remembered list was missing.
 pub fn Fill.caveat(self) -> Text {
-  missing = @request.lexicon.sources.lists().filter(list => list.is_missing)
+  missing = @request.lexicon.lists.sources().filter(list => list.is_missing)
   if missing.is_empty() { return "" }
   " without {missing.map(list => list.name).join(" and ")}, which couldn't be loaded"
 }

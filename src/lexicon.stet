@@ -1,22 +1,17 @@
 // All the words that the setter has loaded, and which of them are allowed.
 import ./grid { max_side }
 import ./shelf { Shelf }
-import ./sources { Source, Sources }
+import ./lists as sources { ByLength, Lists, Source }
 import ./word_list { Score, Scored, Word }
 
 // A score of 0 always bans a word.
 pub type MinScore = Int where 1 <= it <= 100
 
-// The words that one list gave, for each length from 0 up.
-data Listing { source: Source?, by_length: Frozen<List<List<Scored>>> }
-
 pub type Lexicon {
   // There's one for each length, from 0 up.
   pub readonly shelves: List<Frozen<Shelf>>,
   pub min_score: MinScore = 1,
-  pub sources: Sources = Sources {},
-  // These are kept so that a word which leaves one list can go back to its score in another.
-  listings: List<Listing> = [],
+  pub lists: Lists = Lists.new(),
   // The scores that the setter has given in this session, and in earlier ones. No list overrides
   // them.
   new_scores: Map<Word, Score> = Map(),
@@ -34,23 +29,15 @@ pub fn Lexicon.add(edit self, take words: List<Scored>) { @load(words, none) }
 // new score, unless the setter has scored it.
 pub fn Lexicon.load(edit self, take words: List<Scored>, take source: Source?) {
   words.retain(scored => @own_score(scored.word) is none)
-  latest = Listing { source, by_length: Frozen.of(split_by_length(words)) }
-  replaced = @listings.filter(earlier => latest.replaces(earlier))
-  @listings.retain(earlier => not latest.replaces(earlier))
-  @listings.push(latest)
-  if source is some(known) { @sources.loads.push(known) }
-
-  for length, added in latest.by_length.value {
-    if replaced.all(earlier => has_all(added, earlier.by_length.value[length])) {
+  latest = Frozen.of(split_by_length(words))
+  replaced = @lists.add(source, latest)
+  for length, added in latest.value {
+    if replaced.all(earlier => has_all(added, earlier.value[length])) {
       @put(length, added)
     } else {
       @restock(length)
     }
   }
-}
-
-fn Listing.replaces(self, earlier: Listing) -> Bool {
-  @source is some(ours) and earlier.source is some(theirs) and ours.is_same_list(theirs)
 }
 
 fn has_all(words: [Scored], wanted: [Scored]) -> Bool {
@@ -60,8 +47,7 @@ fn has_all(words: [Scored], wanted: [Scored]) -> Bool {
 
 // Builds a shelf afresh, from the lists in their order and then the setter's scores.
 fn Lexicon.restock(edit self, length: Size) {
-  var words = List<Scored>()
-  for listing in @listings { words.extend(listing.by_length.value[length]) }
+  var words = @lists.words(length)
   words.append(of_length(@earlier_scores.value, length) + of_length(@new_scores, length))
   @shelves[length] = Frozen.of(Shelf.new(length))
   @put(length, words)
@@ -91,7 +77,7 @@ pub fn Lexicon.own_score(self, word: Word) -> Score? {
   @new_scores.get(word) else @earlier_scores.value.get(word)
 }
 
-fn split_by_length(take words: List<Scored>) -> List<List<Scored>> {
+fn split_by_length(take words: List<Scored>) -> ByLength {
   var by_length = List.filled(max_side + 1, List<Scored>())
   for scored in take words { by_length[scored.word.size].push(scored) }
   by_length

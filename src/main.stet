@@ -78,18 +78,18 @@ fn load_words(options: Options, opened: Files) -> (Lexicon, List<Text>) {
   saved = opened.saved.words
   uses_saved_lists = options.words.is_empty() and not options.no_starter
   words.min_score = options.min_score else saved.min_score
-  words.sources.has_starter = if uses_saved_lists {
+  words.lists.has_starter = if uses_saved_lists {
     saved.has_starter
   } else {
     not options.no_starter
   }
 
-  if words.sources.has_starter { words.add(starter.words()) }
+  if words.lists.has_starter { words.add(starter.words()) }
   if uses_saved_lists { reports = load_remembered(edit words, opened) }
   for file in options.words {
     loaded = opened.load(file.path())
     reports.push(loaded.report(file.text()))
-    words.load(loaded.list.words, loaded.source_among(words.sources))
+    words.load(loaded.list.words, loaded.source_among(words.lists))
   }
 
   own = opened.read_scores()
@@ -109,7 +109,7 @@ fn load_remembered(edit words: Lexicon, opened: Files) -> List<Text> {
     }
 
     reports.push(loaded.report(name))
-    words.load(loaded.list.words, loaded.source_among(words.sources))
+    words.load(loaded.list.words, loaded.source_among(words.lists))
   }
 
   problems + reports

@@ -73,8 +73,8 @@ fn load_words(edit state: App, name: Str) {
   }
 
   state.notice = loaded.report(name)
-  source = loaded.source_among(state.editor.lexicon().sources)
-  state.change((edit editor) => editor.add_words(loaded.list.words, source))
+  source = loaded.source_among(state.editor.lexicon().lists)
+  state.change((edit editor) => editor.load_list(loaded.list.words, source))
 }
 
 fn score_word(edit state: App, line: Str, now: Duration) {
