@@ -3,6 +3,7 @@ import ./editor { Document, Editor }
 import ./files { Files }
 import ./fill { Fill, Scope }
 import ./grid { Grid, Letter }
+import ./lexicon { Lexicon }
 import ./prompts { Prompt }
 import ./region { Region }
 import ./slots { Slot }
@@ -94,13 +95,17 @@ pub fn App.change<T, E>(edit self, make: fn(edit Editor) -> T fails E) -> T {
 
 // Scores a word, as a step of its own to undo. Any fill carries on by the new score.
 pub fn App.give_score(edit self, scored: Scored, now: Duration) {
-  claim @editor.lexicon().own_score(scored.word) == scored.score
+  // The score is recorded, and if it's a different one, it's passed on to the words.
+  claim @editor.document.own_scores.get(scored.word) == scored.score
+  claim if (old @editor).document.own_scores.get(scored.word) != scored.score {
+    Lexicon.set_scores(words: [scored]) called
+  }
 
   // It writes nothing in the grid, and the setter keeps their place.
   claim identical(@editor.document, Document {
     ..(old @editor).document,
     lexicon: @editor.document.lexicon,
-    scored_at: @editor.document.scored_at,
+    own_scores: @editor.document.own_scores,
   })
 
   claim @editor.cursor == (old @editor).cursor and identical(@region, old @region)
@@ -301,7 +306,7 @@ pub fn App.polish_fill(edit self, now: Duration) {
 pub fn App.keep_fill(edit self) {
   // Any score that was given during the fill stays.
   claim identical(@editor.document.lexicon, (old @editor).document.lexicon)
-  claim identical(@editor.document.scored_at, (old @editor).document.scored_at)
+  claim identical(@editor.document.own_scores, (old @editor).document.own_scores)
   claim match (old @fill)?.proposal {
     some(offered) => @editor.grid() == offered.after
     none => identical(@editor, old @editor)

@@ -2,6 +2,7 @@
 // undo.
 import ./grid { Direction, Grid, Letter, Mirror }
 import ./lexicon { Lexicon, MinScore }
+import ./own_scores { OwnScores }
 import ./proposal { Proposal, Request }
 import ./slots { Slot }
 import ./lists { Source }
@@ -15,9 +16,9 @@ pub data Document {
   grid: Frozen<Grid>,
   writing: Frozen<Writing>,
   lexicon: Frozen<Lexicon>,
-  // For each word that's been scored in this session, the editor's revision at the time. That tells
-  // a score from the same one given again, which has to be saved again.
-  scored_at: Frozen<Map<Word, Int>> = Frozen.of(Map()),
+  // The lexicon goes by these. They're kept apart from it, so that giving a word the same score
+  // again doesn't disturb a fill.
+  own_scores: Frozen<OwnScores>,
 }
 
 // The document on the other side of a change, and where that change was made.
@@ -53,12 +54,21 @@ spec fn is_added(before: [Version], document: Document, after: [Version]) -> Boo
     and identical(after[before.size].document, document)
 }
 
-pub fn Editor.new(take start: Grid, take written: Writing, take words: Lexicon) -> Editor {
+// `earlier_scores` are the setter's own, from earlier sessions.
+pub fn Editor.new(
+  take start: Grid,
+  take written: Writing,
+  take words: Lexicon,
+  take earlier_scores: List<Scored> = [],
+) -> Editor {
+  own = OwnScores.new(earlier_scores)
+  words.set_scores(earlier_scores)
   Editor {
     document: Document {
       grid: Frozen.of(start),
       writing: Frozen.of(written),
       lexicon: Frozen.of(words),
+      own_scores: Frozen.of(own),
     },
   }
 }
@@ -239,18 +249,18 @@ fn Editor.change_lexicon(edit self, take changed: Lexicon) {
 // Brings in a list's words in place of any that it gave before, as one change.
 pub fn Editor.load_list(edit self, take words: List<Scored>, take source: Source?) {
   var changed = copy @lexicon()
-  changed.load(words, source)
+  changed.load(words, source, @document.own_scores.value)
   @change_lexicon(changed)
 }
 
 // Returns false if the setter had given it that score already. The words then stay as they are, but
 // it's still a step to undo.
 pub fn Editor.give_score(edit self, scored: Scored) -> Bool {
-  is_different = @lexicon().own_score(scored.word) != scored.score
+  is_different = @document.own_scores.get(scored.word) != scored.score
   var changed = copy @document
-  changed.scored_at.edit_value(revisions => revisions[scored.word] = @revision)
+  changed.own_scores.edit_value(own => own.give(scored, @revision))
   if is_different {
-    changed.lexicon.edit_value(words => words.give_score(scored))
+    changed.lexicon.edit_value(words => words.set_scores([scored]))
   }
 
   @change(changed)

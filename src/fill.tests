@@ -154,7 +154,7 @@ test "a better fill that was passed over is offered as soon as polishing starts"
 fn Fill.score(edit self, line: Str, now: Duration = 0s) {
   var words = copy @request.lexicon.value
   scored = word_list.parse_line(line) else panic("it's a word and a score")
-  words.give_score(scored)
+  words.set_scores([scored])
   @rejudge(Frozen.of(words), scored.word, now)
 }
 

@@ -1,8 +1,9 @@
 // All the words that the setter has loaded, and which of them are allowed.
 import ./grid { max_side }
+import ./own_scores { OwnScores }
 import ./shelf { Shelf }
 import ./lists as sources { ByLength, Lists, Source }
-import ./word_list { Score, Scored, Word }
+import ./word_list { Score, Scored }
 
 // A score of 0 always bans a word.
 pub type MinScore = Int where 1 <= it <= 100
@@ -12,10 +13,6 @@ pub type Lexicon {
   pub readonly shelves: List<Frozen<Shelf>>,
   pub min_score: MinScore = 1,
   pub lists: Lists = Lists.new(),
-  // The scores that the setter has given in this session, and in earlier ones. No list overrides
-  // them.
-  new_scores: Map<Word, Score> = Map(),
-  earlier_scores: Frozen<Map<Word, Score>> = Frozen.of(Map()),
 }
 
 pub fn Lexicon.new() -> Lexicon {
@@ -26,16 +23,21 @@ pub fn Lexicon.new() -> Lexicon {
 pub fn Lexicon.add(edit self, take words: List<Scored>) { @load(words, none) }
 
 // Adds a list's words, in place of any that it gave before. A word that's already here takes its
-// new score, unless the setter has scored it.
-pub fn Lexicon.load(edit self, take words: List<Scored>, take source: Source?) {
-  words.retain(scored => @own_score(scored.word) is none)
+// new score, unless it has one of the setter's `own`.
+pub fn Lexicon.load(
+  edit self,
+  take words: List<Scored>,
+  take source: Source?,
+  own: OwnScores = OwnScores.new(),
+) {
+  words.retain(scored => own.get(scored.word) is none)
   latest = Frozen.of(split_by_length(words))
   replaced = @lists.add(source, latest)
   for length, added in latest.value {
     if replaced.all(earlier => has_all(added, earlier.value[length])) {
       @put(length, added)
     } else {
-      @restock(length)
+      @restock(length, own)
     }
   }
 }
@@ -46,35 +48,14 @@ fn has_all(words: [Scored], wanted: [Scored]) -> Bool {
 }
 
 // Builds a shelf afresh, from the lists in their order and then the setter's scores.
-fn Lexicon.restock(edit self, length: Size) {
-  var words = @lists.words(length)
-  words.append(of_length(@earlier_scores.value, length) + of_length(@new_scores, length))
+fn Lexicon.restock(edit self, length: Size, own: OwnScores) {
   @shelves[length] = Frozen.of(Shelf.new(length))
-  @put(length, words)
+  @put(length, @lists.words(length) + own.of_length(length))
 }
 
-fn of_length(scores: Map<Word, Score>, length: Size) -> List<Scored> {
-  scores.filter_map((word, score) => if word.size == length {
-    Scored { word, score }
-  } else {
-    none
-  })
-}
-
-// Scores a word, and adds it if it's new.
-pub fn Lexicon.give_score(edit self, scored: Scored) {
-  @new_scores[scored.word] = scored.score
-  @put(scored.word.size, [scored])
-}
-
-// Brings in the scores that were saved by earlier sessions.
-pub fn Lexicon.restore_scores(edit self, take words: List<Scored>) {
-  @earlier_scores = Frozen.of(Map.of(words, scored => (scored.word, scored.score)))
+// Gives the words these scores, and adds any that are new.
+pub fn Lexicon.set_scores(edit self, take words: List<Scored>) {
   for length, added in split_by_length(words) { @put(length, added) }
-}
-
-pub fn Lexicon.own_score(self, word: Word) -> Score? {
-  @new_scores.get(word) else @earlier_scores.value.get(word)
 }
 
 fn split_by_length(take words: List<Scored>) -> ByLength {

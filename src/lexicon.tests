@@ -22,12 +22,3 @@ test "each word has the last score that any list gave it" (lists: List<List<(Spe
     expect words.score(each.name.upper_ascii()) == model.get(each.name)
   }
 }
-
-test "the setter's own scores outlast any list" {
-  var words = lexicon_of("cat;10 dog;10")
-  words.restore_scores([Scored { word: "CAT", score: 20 }, Scored { word: "DOG", score: 20 }])
-  words.give_score(Scored { word: "DOG", score: 30 })
-  words.add(word_list.parse("cat;90\ndog;90\nemu;90").words)
-  expect words.score("CAT") == 20 and words.score("DOG") == 30 and words.score("EMU") == 90
-  expect words.own_score("CAT") == 20 and words.own_score("EMU") is none
-}

@@ -64,17 +64,21 @@ fn open(options: Options) -> App {
     fail Problem { message: "{puzzle_path.display()} already has a grid of another size" }
   }
 
-  (words, reports) = load_words(options, opened)
+  var reports = List<Text>()
+  words = load_lists(options, opened, edit reports)
   opened.settle_choice(words)
-  editor = Editor.new(opened.saved.grid, opened.saved.writing, words)
+
+  own = opened.read_scores()
+  if own != WordList {} { reports.push(own.report("{opened.scores_path.display()}")) }
+  editor = Editor.new(opened.saved.grid, opened.saved.writing, words, own.words)
   var app = App.new(editor, opened, options.time_limit)
   app.notice = reports.join(" ")
   app
 }
 
-// Returns the words, and what to tell the setter about each list.
-fn load_words(options: Options, opened: Files) -> (Lexicon, List<Text>) {
-  var words = Lexicon.new(), reports = List<Text>()
+// Returns the words, and adds what to tell the setter about each list to `reports`.
+fn load_lists(options: Options, opened: Files, edit reports: List<Text>) -> Lexicon {
+  var words = Lexicon.new()
   saved = opened.saved.words
   uses_saved_lists = options.words.is_empty() and not options.no_starter
   words.min_score = options.min_score else saved.min_score
@@ -85,17 +89,14 @@ fn load_words(options: Options, opened: Files) -> (Lexicon, List<Text>) {
   }
 
   if words.lists.has_starter { words.add(starter.words()) }
-  if uses_saved_lists { reports = load_remembered(edit words, opened) }
+  if uses_saved_lists { reports.append(load_remembered(edit words, opened)) }
   for file in options.words {
     loaded = opened.load(file.path())
     reports.push(loaded.report(file.text()))
     words.load(loaded.list.words, loaded.source_among(words.lists))
   }
 
-  own = opened.read_scores()
-  if own != WordList {} { reports.push(own.report("{opened.scores_path.display()}")) }
-  words.restore_scores(own.words)
-  (words, reports)
+  words
 }
 
 // Returns what to tell the setter, starting with what's missing.

@@ -132,11 +132,12 @@ fn compare_scoring_with_plain_setter(seed: u64) -> Text {
 
   if bench.offer() is some(last) {
     expect not reading.is_polishing or reading.merit(last) == best
-    words = copy bench.app.editor.lexicon()
+    before = copy bench.app.editor.document
     keeps = rng.chance(0.5)
     _ = bench.press(if keeps { "\r" } else { escape })
     expect paper_of(bench.app.editor.grid()) == if keeps { last } else { paper }
-    expect bench.app.editor.lexicon() == words
+    after = bench.app.editor.document
+    expect after.lexicon == before.lexicon and after.own_scores == before.own_scores
   }
 
   verdict
