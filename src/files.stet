@@ -5,10 +5,10 @@ import system
 import ./editor { Document, Editor }
 import ./grid { Grid }
 import ./lexicon { Lexicon, MinScore }
-import ./saved_scores { SavedScores }
+import ./saved_scores { Outcome, SavedScores }
 import ./sheet { Puzzle }
 import ./lists { Lists, Source }
-import ./word_list { Word, WordList }
+import ./word_list { WordList }
 import ./word_settings { ListName, WordSettings }
 import ./writing { Writing }
 
@@ -189,23 +189,23 @@ pub fn Files.save_scores(edit self, edited: Editor) -> Text? {
   }
 
   check_apart(@puzzle_path, @scores_path)
-  var saved = SavedScores.new(), left = List<Word>()
+
+  // The plan is made again if the file changes meanwhile, and only counts once it's written.
+  var planned: Outcome? = none
   io.update(@scores_path, had => {
     _ = parse_scores(had else [], @scores_path)
-
-    // This runs again if the file changes meanwhile, and the write may yet fail.
-    var attempt = copy @saved_scores
-    (text, untouched) = attempt.save(edited, had else [])
-    (saved, left) = (attempt, untouched)
+    (text, outcome) = @saved_scores.plan(edited, had else [])
+    planned = outcome
     text
   }) catch io.Error(e) {
     fail Problem { message: "{e}" }
   }
 
-  @saved_scores = saved
-  if left.is_empty() { return none }
-  lines = if left.size == 1 { "line" } else { "lines" }
-  "Left the {lines} for {left.join(", ")}, which had changed elsewhere."
+  Outcome { after, left_alone } = planned else panic("an update calls its function")
+  @saved_scores = after
+  if left_alone.is_empty() { return none }
+  lines = if left_alone.size == 1 { "line" } else { "lines" }
+  "Left the {lines} for {left_alone.join(", ")}, which had changed elsewhere."
 }
 
 // A rescued copy goes in the working folder, so its lists are named from there.

@@ -5,17 +5,23 @@ import ./editor { Document, Editor }
 import ./own_scores { Given }
 import ./word_list { Score, Word }
 
-// A word's lines as this session wrote them, and the score from elsewhere that it wrote over.
-data Written { lines: List<u8>, replaced: Score? }
+// What has become of the lines for a word that this session has saved.
+type Lines =
+  // They're still as it wrote them. `replaced` is the score from elsewhere that it wrote over.
+  | ours(text: List<u8>, replaced: Score?)
+  // A save found them changed, so they're left alone even if they later read the same again.
+  | changed_elsewhere
 
 pub type SavedScores {
   // The editor's revision at the last save, and the scores that had been given then.
   revision: Int = 0,
   given: Map<Word, Given> = Map(),
-  // There's an entry for each word that has been saved. It's none once the word's lines have been
-  // found changed, so that they're left alone even if they later come to read the same again.
-  written: Map<Word, Written?> = Map(),
+  lines: Map<Word, Lines> = Map(),
 }
+
+// What this session will have saved once the file is written, and the words whose lines an undo or
+// a redo leaves alone.
+pub data Outcome { after: SavedScores, left_alone: List<Word> }
 
 pub fn SavedScores.new() -> SavedScores { SavedScores {} }
 
@@ -28,33 +34,32 @@ pub fn SavedScores.settle(edit self, edited: Editor) {
   (@revision, @given) = (edited.revision, edited.document.own_scores.given)
 }
 
-// Takes what the file holds. Returns what it's to hold, and the words that were left alone.
-pub fn SavedScores.save(edit self, edited: Editor, text: [u8]) -> (List<u8>, List<Word>) {
+// Takes what the file holds, and returns what a save is to write in its place.
+pub fn SavedScores.plan(self, edited: Editor, text: [u8]) -> (List<u8>, Outcome) {
   given = edited.document.own_scores.given
-  words = Set.of(@written.keys() + given.keys())
-  var changes = Map<Word, Score?>(), left = List<Word>()
-  for word, lines in word_list.lines_by_word(text, words) {
-    if @written.get(word) is some(some(ours)) and ours.lines != lines { @written[word] = none }
-    if given.get(word) == @given.get(word) { continue }
+  var after = copy self, changes = Map<Word, Score?>(), left_alone = List<Word>()
+  for word, found in word_list.lines_by_word(text, Set.of(@lines.keys() + given.keys())) {
+    if @lines.get(word) is some(:ours(written, _)) and written != found {
+      after.lines[word] = :changed_elsewhere
+    }
 
+    if given.get(word) == @given.get(word) { continue }
     is_new = given.get(word) is some(latest) and latest.revision >= @revision
-    replaced: Score? = match @written.get(word) {
-      some(some(ours)) => ours.replaced
-      some(none) if not is_new => {
-        left.push(word)
+    replaced: Score? = match copy after.lines.get(word) {
+      some(:ours(_, earlier)) => earlier
+      some(:changed_elsewhere) if not is_new => {
+        left_alone.push(word)
         continue
       }
-      else => word_list.parse(lines).words.last()?.score
+      some(:changed_elsewhere) | none => word_list.parse(found).words.last()?.score
     }
 
     score = given.get(word)?.score else replaced
     changes[word] = score
-    @written[word] = Written {
-      lines: word_list.with_scores(lines, Map.of_pairs([(word, score)])),
-      replaced,
-    }
+    after.lines[word] = :ours(word_list.with_scores(found, Map.of_pairs([(word, score)])), replaced)
   }
 
-  @settle(edited)
-  (if changes.is_empty() { copy text } else { word_list.with_scores(text, changes) }, left)
+  after.settle(edited)
+  changed = if changes.is_empty() { copy text } else { word_list.with_scores(text, changes) }
+  (changed, Outcome { after, left_alone })
 }
