@@ -14,6 +14,8 @@ import ./writing { Writing }
 
 pub type Problem { pub message: LogLine }
 
+fn unreadable(cause: io.Error) -> Problem { Problem { message: "can't read {cause}" } }
+
 // Another program has written the puzzle's file since it was opened or saved.
 pub type ChangedOnDisk {}
 
@@ -60,12 +62,12 @@ pub fn Files.open(puzzle_path: Path, scores_path: Path, take blank: Grid) -> Fil
 // Returns the full path of the folder that a save would write in, which has to exist.
 fn folder_of(path: Path) -> Text fails Problem {
   folder = system.any_path(parent_of(target_of(path)))
-  details = io.stat(folder) catch e { fail Problem { message: "can't read {e}" } }
+  details = io.stat(folder) catch e { fail unreadable(e) }
   if details?.kind != :folder {
     fail Problem { message: "there's no folder {folder.display()}" }
   }
 
-  full_path(folder) catch e { fail Problem { message: "can't read {e}" } }
+  full_path(folder) catch e { fail unreadable(e) }
 }
 
 // `io.real_path` can leave a /./ in its answer, which would end up in a list's name.
@@ -97,10 +99,7 @@ fn last_name(path: Str) -> Str { path.cut_last('/').1 else path }
 
 // This can only tell once the file exists, so it's asked again before the scores are saved.
 fn check_apart(puzzle_path: Path, scores_path: Path) fails Problem {
-  is_shared = io.is_same_file(puzzle_path, scores_path) catch e {
-    fail Problem { message: "can't read {e}" }
-  }
-
+  is_shared = io.is_same_file(puzzle_path, scores_path) catch e { fail unreadable(e) }
   if is_shared {
     fail Problem { message: "the puzzle and the scores need different files" }
   }
@@ -109,7 +108,7 @@ fn check_apart(puzzle_path: Path, scores_path: Path) fails Problem {
 fn read_if_present(path: Path) -> List<u8>? fails Problem {
   io.read(path) catch e {
     if e.reason is :missing { return none }
-    fail Problem { message: "can't read {e}" }
+    fail unreadable(e)
   }
 }
 
@@ -234,67 +233,60 @@ pub fn Loaded.report(self, name: Str) -> Text {
   @list.report(name) + caveat
 }
 
-// A hard link has a full path of its own. So a file that's already loaded keeps the path that it
-// had, which shows that it's the same list.
-pub fn Loaded.source_among(self, known: Lists) -> Source? {
-  source = try @source
-  path = system.any_path(source.path)
-  twin = known.sources().first_where(list => {
-    io.is_same_file(path, system.any_path(list.path)) catch _ { false }
-  })
-
-  Source { ..source, path: twin?.path else source.path }
-}
-
-// Reads a word list. A file with no words in it is taken for a mistake.
-pub fn Files.load(self, path: Path) -> Loaded fails Problem {
-  list = word_list.parse(io.read(path) catch e { fail Problem { message: "can't read {e}" } })
+// Reads a word list from anything, even a pipe or a device, which might never end. So it's only for
+// the command line. A file with no words in it is taken for a mistake.
+pub fn Files.read_list_or_pipe(self, path: Path, known: Lists) -> Loaded fails Problem {
+  list = word_list.parse(io.read(path) catch e { fail unreadable(e) })
   if list.words.is_empty() {
     fail Problem { message: "{path.display()} has no lines such as word;50" }
   }
 
-  Loaded { list, source: @source_of(path) }
+  Loaded { list, source: @source_of(path, known) }
 }
 
-fn Files.source_of(self, path: Path) -> Source? {
+// Reads a word list, but refuses a pipe or a device, which would freeze the screen.
+pub fn Files.read_list_file(self, name: Str, known: Lists) -> Loaded fails Problem {
+  path = system.any_path(name)
+  details = io.stat(path) catch e { fail unreadable(e) }
+  if details is some(found) and found.kind is not :file {
+    fail Problem { message: "{path.display()} isn't a file" }
+  }
+
+  @read_list_or_pipe(path, known)
+}
+
+fn Files.source_of(self, path: Path, known: Lists) -> Source? {
   if (io.stat(path) catch _ { none })?.kind != :file { return none }
   full = full_path(path) catch _ { return none }
-  Source { name: name_below(@folder, path.display()) else full, path: full }
+
+  // A hard link has a full path of its own. So a file that's already loaded keeps the path that it
+  // had, which shows that it's the same list.
+  twin = known.sources().first_where(list => {
+    io.is_same_file(system.any_path(full), system.any_path(list.path)) catch _ { false }
+  })
+
+  Source { name: name_below(@folder, path.display()) else full, path: twin?.path else full }
 }
 
-// Reads a word list whose name the setter has typed. No shell has seen it, to expand a ~/.
-pub fn Files.load_typed(self, name: Str) -> Loaded fails Problem {
-  below_home = name.strip_prefix("~/") else return @load_file(name)
+// No shell has seen a name that the setter types, so this expands a leading ~/.
+pub fn expand_home(name: Str) -> Text fails Problem {
+  below_home = name.strip_prefix("~/") else return name
   home = Env.get("HOME") else ""
   if home.is_empty() {
     fail Problem { message: "HOME isn't set, so ~ has no meaning" }
   }
 
-  @load_file("{home}/{below_home}")
+  "{home}/{below_home}"
 }
 
-// Reads a word list that the puzzle names.
-pub fn Files.load_remembered(self, name: ListName) -> Loaded fails Problem {
-  @load_file(path_from(@folder, name))
-}
+// Returns the path of a list that the puzzle names.
+pub fn Files.remembered_path(self, name: ListName) -> Text { path_from(@folder, name) }
 
 // Stands for a list that the puzzle names, but that couldn't be loaded.
 pub fn Files.missing_source(self, name: ListName) -> Source {
-  path = path_from(@folder, name)
+  path = @remembered_path(name)
   folder = target_of(system.any_path(parent_of(path)))
   Source { name, path: path_from(folder, last_name(path)), is_missing: true }
-}
-
-fn Files.load_file(self, name: Str) -> Loaded fails Problem {
-  path = system.any_path(name)
-
-  // A pipe or a device might never end, and would freeze the screen.
-  details = io.stat(path) catch e { fail Problem { message: "can't read {e}" } }
-  if details is some(found) and found.kind is not :file {
-    fail Problem { message: "{path.display()} isn't a file" }
-  }
-
-  @load(path)
 }
 
 // Names `path` from `folder`, if it's below that, or is reached by a link that is.

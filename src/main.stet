@@ -91,9 +91,9 @@ fn load_lists(options: Options, opened: Files, edit reports: List<Text>) -> Lexi
   if words.lists.has_starter { words.add(starter.words()) }
   if uses_saved_lists { reports.append(load_remembered(edit words, opened)) }
   for file in options.words {
-    loaded = opened.load(file.path())
+    loaded = opened.read_list_or_pipe(file.path(), words.lists)
     reports.push(loaded.report(file.text()))
-    words.load(loaded.list.words, loaded.source_among(words.lists))
+    words.load(loaded.list.words, loaded.source)
   }
 
   words
@@ -103,14 +103,14 @@ fn load_lists(options: Options, opened: Files, edit reports: List<Text>) -> Lexi
 fn load_remembered(edit words: Lexicon, opened: Files) -> List<Text> {
   var problems = List<Text>(), reports = List<Text>()
   for name in opened.saved.words.lists {
-    loaded = opened.load_remembered(name) catch problem {
+    loaded = opened.read_list_file(opened.remembered_path(name), words.lists) catch problem {
       problems.push("{name} couldn't be loaded: {problem.message}.")
       words.load([], opened.missing_source(name))
       continue
     }
 
     reports.push(loaded.report(name))
-    words.load(loaded.list.words, loaded.source_among(words.lists))
+    words.load(loaded.list.words, loaded.source)
   }
 
   problems + reports

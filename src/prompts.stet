@@ -1,5 +1,6 @@
 // The questions that are asked on the bottom line, and what their answers do.
 import ./app { App }
+import ./files
 import ./lexicon { MinScore }
 import ./word_list
 import ./writing { Line, Writing }
@@ -68,13 +69,13 @@ fn set_writing(edit state: App, take written: Writing) {
 }
 
 fn load_words(edit state: App, name: Str) {
-  loaded = state.files.load_typed(name) catch problem {
+  known = state.editor.lexicon().lists
+  loaded = state.files.read_list_file(files.expand_home(name), known) catch problem {
     fail BadAnswer { advice: "Not loaded: {problem.message}" }
   }
 
   state.notice = loaded.report(name)
-  source = loaded.source_among(state.editor.lexicon().lists)
-  state.change((edit editor) => editor.load_list(loaded.list.words, source))
+  state.change((edit editor) => editor.load_list(loaded.list.words, loaded.source))
 }
 
 fn score_word(edit state: App, line: Str, now: Duration) {
