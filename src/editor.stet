@@ -2,10 +2,10 @@
 // undo.
 import ./grid { Direction, Grid, Letter, Mirror }
 import ./lexicon { Lexicon, MinScore }
+import ./lists { Source }
 import ./own_scores { OwnScores }
 import ./proposal { Proposal, Request }
 import ./slots { Slot }
-import ./lists { Source }
 import ./word_list { Scored, Word }
 import ./writing { Writing }
 

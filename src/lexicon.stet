@@ -1,8 +1,8 @@
 // All the words that the setter has loaded, and which of them are allowed.
 import ./grid { max_side }
+import ./lists { ByLength, Lists, Source }
 import ./own_scores { OwnScores }
 import ./shelf { Shelf }
-import ./lists as sources { ByLength, Lists, Source }
 import ./word_list { Score, Scored }
 
 // A score of 0 always bans a word.

@@ -6,9 +6,9 @@ import /src/keyboard {
   author_key, backspace, down, escape, fill_key, give, polish_key, refill_key, right, title_key,
   undo_key,
 }
+import /src/lists { Source }
 import /src/plain_setter { Merit, Paper }
 import /src/small_puzzles { small_puzzle }
-import /src/lists
 import ./bench { Bench, nine_words }
 
 const twelve_words = "{nine_words} gh;50 qg;70 zh;50"
@@ -191,7 +191,7 @@ test "the figures stay in view on 80 by 24, however much else there is to show" 
   rows = stems.map(stem => ".....#/######/{stem}s").join("/######/")
   var words = lexicon_of(stems.join(" ") + " other;7")
   for at in 0..each(0, 1, 9) {
-    words.load([], lists.Source { name: "lists/gone-{at}.txt", path: "/{at}", is_missing: true })
+    words.load([], Source { name: "lists/gone-{at}.txt", path: "/{at}", is_missing: true })
   }
 
   var bench = Bench.of(grid_of(rows), words, size: (80, 24))
