@@ -180,8 +180,7 @@ pub fn App.selected_suggestion(self) -> Suggestion? {
 // cursor if it's complete.
 pub fn App.word_at_hand(self) -> Text? {
   if @fill is none and @selected_suggestion() is some(selected) { return selected.word }
-  pattern = (try @editor.slot()).pattern(@shown_grid())
-  if pattern.has('.') { none } else { pattern }
+  (try @editor.slot()).entry(@shown_grid())
 }
 
 // Moves the selection down the list, stopping at either end.
@@ -208,8 +207,8 @@ fn non_word_notice(document: Document, placed: Slot, squares: [Size]) -> Text {
   all = slots.of(document.grid.value)
   non_words = squares.filter_map(at => {
     crossing = all[try slots.find(all, at, placed.direction.turned())]
-    word = crossing.pattern(document.grid.value)
-    if word.has('.') or document.lexicon.allows(word) { none } else { (crossing.name(), word) }
+    word = try crossing.entry(document.grid.value)
+    if document.lexicon.allows(word) { none } else { (crossing.name(), word) }
   })
 
   (name, word) = non_words.first() else return ""

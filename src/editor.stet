@@ -130,10 +130,7 @@ pub fn Editor.slot(self) -> Slot? {
 }
 
 // Returns the entry that the cursor is in, if it's complete.
-pub fn Editor.entry(self) -> Text? {
-  pattern = (try @slot()).pattern(@grid())
-  if pattern.has('.') { none } else { pattern }
-}
+pub fn Editor.entry(self) -> Text? { (try @slot()).entry(@grid()) }
 
 pub fn Editor.move(edit self, columns: Int, rows: Int) {
   if @grid().offset(@cursor.at, columns, rows) is some(to) { @cursor.at = to }
@@ -159,7 +156,7 @@ pub fn Editor.skip_to_unclued(edit self) -> Bool {
   current = slots.find(all, @cursor.at, @cursor.direction) else 0
   for step in 1..=all.size {
     next = all[(current + step) % all.size]
-    if next.pattern(@grid()).has('.') or @writing().clue(@grid(), next) is not none { continue }
+    if next.entry(@grid()) is none or @writing().clue(@grid(), next) is not none { continue }
     @cursor = Cursor { at: next.squares[0], direction: next.direction }
     return true
   }

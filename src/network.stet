@@ -95,8 +95,7 @@ fn split_entries(start: Grid) -> (List<Slot>, List<Text>) {
   for index, slot in all {
     invariant every later in index..all.size { not open.has(all[later]) }
 
-    pattern = slot.pattern(start)
-    if pattern.has('.') { open.push(slot) } else { used.push(pattern) }
+    if slot.entry(start) is some(word) { used.push(word) } else { open.push(slot) }
   }
 
   (open, used)

@@ -39,10 +39,9 @@ pub fn show(app: App) {
 fn current_entry(app: App) {
   slot = app.editor.slot() else return ui.text("There's no entry here.", style: muted)
   ui.label("{slot.name()} ({slot.squares.size})", style: heading)
-  pattern = slot.pattern(app.editor.grid())
-  ui.label(pattern)
-  if not pattern.has('.') {
-    complete_entry(app, pattern)
+  ui.label(slot.pattern(app.editor.grid()))
+  if slot.entry(app.editor.grid()) is some(entry) {
+    complete_entry(app, entry)
   } else if app.choices is some(choices) {
     stuck_crossings(choices.stuck)
     suggestion_list(choices)

@@ -160,11 +160,9 @@ fn read_writing(lines: [Str], solution: Grid) -> Writing {
   for direction in Direction.all {
     clues = section(lines, "{direction.title}:")
     for at, slot in all.filter(slot => slot.direction == direction) {
-      answer = slot.pattern(solution)
+      answer = slot.entry(solution) else continue
       clue = clues.get(at)?.strip_prefix("{slot.number}.")?.strip_suffix("({answer.size})")
-      if clue is some(text) and not answer.has('.') {
-        written.set_clue(answer, writing.line_of(text))
-      }
+      if clue is some(text) { written.set_clue(answer, writing.line_of(text)) }
     }
   }
 

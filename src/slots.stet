@@ -110,3 +110,9 @@ pub fn Slot.pattern(self, grid: Grid) -> Text {
   for at in @squares { pattern.push(grid.squares[at].letter() else '.') }
   pattern
 }
+
+// Returns the slot's letters, or none if it has an empty square.
+pub fn Slot.entry(self, grid: Grid) -> Text? {
+  pattern = @pattern(grid)
+  if pattern.has('.') { none } else { pattern }
+}
