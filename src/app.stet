@@ -18,7 +18,9 @@ const slice_effort = 3_000_000
 pub data Choices {
   slot: Size,
   words: Frozen<List<Suggestion>>,
-  // The crossings that are shaded red, which the words' figures leave out.
+  // The entries that cross its empty squares, and those of them that are shaded red, which the
+  // words' figures leave out.
+  crossings: List<Slot>,
   stuck: List<Slot>,
   selected: Size = 0,
 }
@@ -164,11 +166,17 @@ fn App.advance_survey(edit self) {
 fn App.update_choices(edit self) {
   slot = slots.find(@survey.network.slots.value, @editor.cursor.at, @editor.cursor.direction)
   if slot == @choices?.slot { return }
-  @choices = slot.map(current => Choices {
-    slot: current,
-    words: Frozen.of(suggestions.ranked(@survey.network, @shown_grid(), current)),
-    stuck: @survey.stuck_crossings(current),
-  })
+  @choices = slot.map(current => @choices_for(current))
+}
+
+fn App.choices_for(self, slot: Size) -> Choices {
+  (all, crossings) = (@survey.network.slots.value, @survey.crossings(slot))
+  Choices {
+    slot,
+    words: Frozen.of(suggestions.ranked(@survey.network, @shown_grid(), slot)),
+    crossings: crossings.map(other => all[other]),
+    stuck: crossings.filter(other => @survey.is_stuck(other)).map(other => all[other]),
+  }
 }
 
 pub fn App.selected_suggestion(self) -> Suggestion? {
@@ -191,22 +199,23 @@ pub fn App.select_later(edit self, count: Int) {
 }
 
 pub fn App.place_suggestion(edit self) {
-  (some(chosen), some(slot)) = (@selected_suggestion(), @editor.slot()) else {
+  (some(choices), some(chosen), some(slot)) = (
+    @choices,
+    @selected_suggestion(),
+    @editor.slot(),
+  ) else {
     @notice = "There's no suggestion to place."
     return
   }
 
-  gaps = slot.squares.filter(at => @editor.grid().squares[at] is :empty)
   @change((edit editor) => editor.place(slot, chosen.word))
-  @notice = non_word_notice(@editor.document, slot, gaps)
+  @notice = non_word_notice(@editor.document, choices.crossings)
 }
 
-// Says which of the entries that cross `placed` at these squares are complete and aren't allowed.
-// Nothing else would, since only empty squares are shaded.
-fn non_word_notice(document: Document, placed: Slot, squares: [Size]) -> Text {
-  all = slots.of(document.grid.value)
-  non_words = squares.filter_map(at => {
-    crossing = all[try slots.find(all, at, placed.direction.turned())]
+// Says which of these crossings are complete and aren't allowed. Nothing else would, since only
+// empty squares are shaded.
+fn non_word_notice(document: Document, crossings: [Slot]) -> Text {
+  non_words = crossings.filter_map(crossing => {
     word = try crossing.entry(document.grid.value)
     if document.lexicon.allows(word) { none } else { (crossing.name(), word) }
   })

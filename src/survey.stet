@@ -4,7 +4,6 @@ import ./candidates
 import ./grid { Grid, Letter }
 import ./lexicon { Lexicon }
 import ./network { Network }
-import ./slots { Slot }
 
 // How much choice there is in an empty square. A square has the worse of its two entries'
 // pressures.
@@ -64,15 +63,18 @@ pub fn Survey.outlooks(self) -> List<Outlook> {
   })
 }
 
-// Returns the crossings that are stuck at a slot's empty squares, in order along it.
-pub fn Survey.stuck_crossings(self, slot: Size) -> List<Slot> {
-  require @is_finished()
-
+// Returns the slots that cross this one at its empty squares, in order along it.
+pub fn Survey.crossings(self, slot: Size) -> List<Size> {
   @network.slots[slot].squares
     .filter(at => @start.squares[at] is :empty)
     .flat_map(at => @network.slots_at[at])
-    .filter(other => other != slot and @pressure(other) is :stuck)
-    .map(other => @network.slots[other])
+    .filter(other => other != slot)
+}
+
+pub fn Survey.is_stuck(self, slot: Size) -> Bool {
+  require @is_finished()
+
+  @pressure(slot) is :stuck
 }
 
 fn Survey.pressure(self, slot: Size) -> Pressure {
