@@ -2,8 +2,9 @@
 import ./editor { Document, Editor }
 import ./files { Files }
 import ./fill { Fill, Scope }
-import ./grid { Grid, Letter }
+import ./grid { Grid }
 import ./lexicon { Lexicon }
+import ./notices { Notice }
 import ./prompts { Prompt }
 import ./region { Region }
 import ./slots { Slot }
@@ -33,9 +34,7 @@ pub type App {
   // What the last key refused to do without being pressed again.
   pub warning: Warning? = none,
   // What the last key did, or why it did nothing.
-  pub notice: Text = "",
-  // What the last score did. A verdict may follow from that, so it's added and doesn't replace it.
-  score_notice: Text = "",
+  pub readonly notice: Notice = Notice(""),
   pub shows_help: Bool = false,
   pub prompt: Prompt? = none,
   region: Region = Region.new(),
@@ -89,6 +88,10 @@ pub fn App.new(take editor: Editor, take opened: Files, time_limit: Duration) ->
   app
 }
 
+pub fn App.tell(edit self, take text: Text) { @notice = Notice(text) }
+
+pub fn App.clear_notice(edit self) { @tell("") }
+
 // Makes an edit. That ends any fill, which was for the document as it was before.
 pub fn App.change<T, E>(edit self, make: fn(edit Editor) -> T fails E) -> T {
   @fill = none
@@ -117,9 +120,7 @@ pub fn App.give_score(edit self, scored: Scored, now: Duration) {
     current.rejudge(@editor.document.lexicon, scored.word, now)
   }
 
-  ban = if @editor.lexicon().allows(scored.word) { "" } else { ", so it isn't allowed" }
-  @score_notice = "{scored.word} scores {scored.score}{ban}."
-  @notice = @score_notice
+  @notice = notices.about_score(scored, @editor.lexicon())
 }
 
 pub fn App.move(edit self, columns: Int, rows: Int) { @editor.move(columns, rows) }
@@ -204,37 +205,19 @@ pub fn App.place_suggestion(edit self) {
     @selected_suggestion(),
     @editor.slot(),
   ) else {
-    @notice = "There's no suggestion to place."
+    @tell("There's no suggestion to place.")
     return
   }
 
   @change((edit editor) => editor.place(slot, chosen.word))
-  @notice = non_word_notice(@editor.document, choices.crossings)
-}
-
-// Says which of these crossings are complete and aren't allowed. Nothing else would, since only
-// empty squares are shaded.
-fn non_word_notice(document: Document, crossings: [Slot]) -> Text {
-  non_words = crossings.filter_map(crossing => {
-    word = try crossing.entry(document.grid.value)
-    if document.lexicon.allows(word) { none } else { (crossing.name(), word) }
-  })
-
-  (name, word) = non_words.first() else return ""
-  rest = match non_words.size - 1 {
-    0 => ""
-    1 => " Nor is 1 more crossing."
-    else => " Nor are {non_words.size - 1} more crossings."
-  }
-
-  "{name} is now {word}, which isn't an allowed word.{rest}"
+  @tell(notices.about_non_words(@editor.document, choices.crossings))
 }
 
 pub fn App.marked(self) -> Set<Size> { @region.squares(@editor.grid().width, @editor.cursor.at) }
 
 pub fn App.mark_corner(edit self) {
   @region.mark_corner(@editor.grid().width, @editor.cursor.at)
-  if @region.anchor is not none { @notice = "Move to the opposite corner, and press , again." }
+  if @region.anchor is not none { @tell("Move to the opposite corner, and press , again.") }
 }
 
 pub fn App.mark_entry(edit self) {
@@ -259,10 +242,10 @@ pub fn App.start_fill(edit self, scope: Scope, now: Duration) {
 
   @fill = Fill.start(@editor.document.grid, @editor.document.lexicon, marked, scope, now)
   if @fill is none {
-    @notice = match scope {
+    @tell(match scope {
       :empty_squares => "There are no empty squares there to fill."
       :unlocked_squares => "There are no unlocked squares there to fill."
-    }
+    })
   }
 }
 
@@ -272,35 +255,9 @@ fn App.advance_fill(edit self, now: Duration) {
 
   // A score that's being typed may change the verdict. Until then, the panel gives it.
   if @prompt is not none { return }
-  verdict = if current.is_impossible() {
-    impossible_notice(current)
-  } else if current.are_own_letters_best() {
-    "Your letters are the best fill{current.caveat()}. Nothing has changed."
-  } else {
-    return
-  }
-
-  follows_score = not @notice.is_empty() and @notice == @score_notice
-  @notice = if follows_score { "{@notice}\n{verdict}" } else { verdict }
+  verdict = notices.final_verdict(current) else return
+  @notice = @notice.with_verdict(verdict)
   @fill = none
-}
-
-fn impossible_notice(failed: Fill) -> Text {
-  // The setter is only told this if no letters at all would do.
-  proved require every letters: List<Letter> { not failed.request.is_solved_by(letters) }
-
-  kept = match failed.scope {
-    :empty_squares => "your letters"
-    :unlocked_squares => "the locked and unmarked letters"
-  }
-
-  cause = if failed.search.hopeless is some(slot) {
-    " {slot.name()} runs out of words."
-  } else {
-    ""
-  }
-
-  "Impossible{failed.caveat()}: no allowed words fill that around {kept}.{cause}"
 }
 
 pub fn App.keep_looking(edit self, now: Duration) {
@@ -321,23 +278,26 @@ pub fn App.keep_fill(edit self) {
   }
 
   accepted = @fill?.proposal else {
-    @notice = "Nothing was kept, since no fill was on offer."
+    @tell("Nothing was kept, since no fill was on offer.")
     return
   }
 
   @editor.keep(accepted)
-  (@fill, @region, @notice) = (none, Region.new(), "The fill is kept.")
+  (@fill, @region) = (none, Region.new())
+  @tell("The fill is kept.")
 }
 
 // Stops the search, and rejects anything that it found.
 pub fn App.drop_fill(edit self) {
   claim identical(@editor, old @editor) and @fill is none
 
-  @notice = if @fill?.proposal is not none {
-    "The fill is rejected."
-  } else {
-    "Stopped, with nothing decided."
-  }
+  @tell(
+    if @fill?.proposal is not none {
+      "The fill is rejected."
+    } else {
+      "Stopped, with nothing decided."
+    }
+  )
 
   @fill = none
 }

@@ -16,20 +16,20 @@ pub fn press(edit app: App, key: Key, mods: Mods) -> Bool {
 
   // Moving about leaves the notice, since a search's verdict can arrive at any moment.
   warning = app.warning.take()
-  if warning is not none { app.notice.clear() }
+  if warning is not none { app.clear_notice() }
   if app.prompt is none and move(edit app, key, mods) { return true }
 
-  app.notice.clear()
+  app.clear_notice()
   match (key, mods) {
     (:escape, :plain) | (:char('c'), :ctrl) if app.prompt is not none => app.prompt = none
-    _ if app.prompt is not none => app.notice = "Press Enter or Esc first."
+    _ if app.prompt is not none => app.tell("Press Enter or Esc first.")
     (:char('q'), :ctrl) => quit(edit app, is_sure: warning == :unsaved_work)
     (:char('?') | :function(1), :plain) => app.shows_help = true
     (:char('='), :plain) => prompts.ask(edit app, :word_score)
     _ if app.fill is not none => steer_fill(edit app, key, mods)
     (:char('s'), :ctrl) => save(edit app, overwrites: warning == :changed_on_disk)
     else => return edit_grid(edit app, key, mods) catch refusal {
-      app.notice = refusal.message
+      app.tell(refusal.message)
       true
     }
   }
@@ -40,31 +40,28 @@ pub fn press(edit app: App, key: Key, mods: Mods) -> Bool {
 fn quit(edit app: App, is_sure: Bool) {
   if is_sure or app.files.is_saved(app.editor.document) { return ui.quit() }
   app.warning = :unsaved_work
-  app.notice = "There are unsaved changes. ^S saves them, and ^Q again quits without them."
+  app.tell("There are unsaved changes. ^S saves them, and ^Q again quits without them.")
 }
 
 fn save(edit app: App, overwrites: Bool) {
   name = app.files.puzzle_path.display()
   app.files.save_puzzle(app.editor.document, overwrites) catch e {
-    match e {
-      io.Error(problem) => app.notice = "Not saved: {problem}"
+    reason: Text = match e {
+      io.Error(problem) => "{problem}"
       files.ChangedOnDisk(_) => {
         app.warning = :changed_on_disk
-        app.notice = "Not saved: something else has changed {name}. ^S again replaces it."
+        "something else has changed {name}. ^S again replaces it."
       }
     }
 
-    app.notice.add("\nCtrl-C quits and leaves a rescued copy.")
-    return
+    return app.tell("Not saved: {reason}\nCtrl-C quits and leaves a rescued copy.")
   }
 
   caveat = app.files.save_scores(app.editor) catch e {
-    app.notice = "Saved {name}, but not your scores: {e.message}"
-    return
+    return app.tell("Saved {name}, but not your scores: {e.message}")
   }
 
-  app.notice = "Saved {name}."
-  if caveat is some(text) { app.notice.add(" {text}") }
+  app.tell(if caveat is some(text) { "Saved {name}. {text}" } else { "Saved {name}." })
 }
 
 fn move(edit app: App, key: Key, mods: Mods) -> Bool {
@@ -88,7 +85,7 @@ fn steer_fill(edit app: App, key: Key, mods: Mods) {
     (:escape, :plain) | (:char('z' | 'c'), :ctrl) => app.drop_fill()
     (:char('f' | 'r'), :ctrl) => app.keep_looking(ui.elapsed())
     (:char('p'), :ctrl) => app.polish_fill(ui.elapsed())
-    else => app.notice = "Finish with this fill first."
+    else => app.tell("Finish with this fill first.")
   }
 }
 
@@ -98,10 +95,9 @@ fn edit_grid(edit app: App, key: Key, mods: Mods) -> Bool {
       app.change((edit editor) => editor.type_letter(letter))
     (:char('.' | '#'), :plain) => app.change((edit editor) => editor.toggle_block())
     (:char('%'), :plain) => app.change((edit editor) => editor.change_mirror())
-    (:char('!'), :plain) => app.notice = if app.change((edit editor) => editor.toggle_lock()) {
-      "Locked."
-    } else {
-      "Unlocked."
+    (:char('!'), :plain) => {
+      is_locked = app.change((edit editor) => editor.toggle_lock())
+      app.tell(if is_locked { "Locked." } else { "Unlocked." })
     }
     (:char('['), :plain) => app.select_later(-1)
     (:char(']'), :plain) => app.select_later(1)
@@ -125,15 +121,13 @@ fn edit_grid(edit app: App, key: Key, mods: Mods) -> Bool {
     // Some terminals send Ctrl-H for Backspace.
     (:backspace, :plain) | (:char('h'), :ctrl) => app.change((edit editor) => editor.backspace())
     (:delete, :plain) => app.change((edit editor) => editor.erase())
-    (:char('z'), :ctrl) => app.notice = if app.change((edit editor) => editor.undo()) {
-      "Undone."
-    } else {
-      "Nothing to undo."
+    (:char('z'), :ctrl) => {
+      is_undone = app.change((edit editor) => editor.undo())
+      app.tell(if is_undone { "Undone." } else { "Nothing to undo." })
     }
-    (:char('y'), :ctrl) => app.notice = if app.change((edit editor) => editor.redo()) {
-      "Redone."
-    } else {
-      "Nothing to redo."
+    (:char('y'), :ctrl) => {
+      is_redone = app.change((edit editor) => editor.redo())
+      app.tell(if is_redone { "Redone." } else { "Nothing to redo." })
     }
     else => return false
   }

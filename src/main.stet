@@ -72,7 +72,7 @@ fn open(options: Options) -> App {
   if own != WordList {} { reports.push(own.report("{opened.scores_path.display()}")) }
   editor = Editor.new(opened.saved.grid, opened.saved.writing, words, own.words)
   var app = App.new(editor, opened, options.time_limit)
-  app.notice = reports.join(" ")
+  app.tell(reports.join(" "))
   app
 }
 

@@ -39,14 +39,18 @@ pub fn ask(edit state: App, question: Question) {
 pub fn ask_for_clue(edit state: App) {
   match state.editor.entry() {
     some(entry) => ask(edit state, :clue(entry))
-    none => state.notice = "An entry needs all of its letters before it has a clue."
+    none => state.tell("An entry needs all of its letters before it has a clue.")
   }
 }
 
 // Acts on the answer. If it won't do, the prompt stays open for it to be corrected.
 pub fn submit(edit state: App, prompt: Prompt, now: Duration) {
-  (state.prompt, state.notice) = (none, "")
-  act_on(edit state, prompt, now) catch bad { (state.prompt, state.notice) = (prompt, bad.advice) }
+  state.prompt = none
+  state.clear_notice()
+  act_on(edit state, prompt, now) catch bad {
+    state.prompt = prompt
+    state.tell(bad.advice)
+  }
 }
 
 fn act_on(edit state: App, prompt: Prompt, now: Duration) {
@@ -74,7 +78,7 @@ fn load_words(edit state: App, name: Str) {
     fail BadAnswer { advice: "Not loaded: {problem.message}" }
   }
 
-  state.notice = loaded.report(name)
+  state.tell(loaded.report(name))
   state.change((edit editor) => editor.load_list(loaded.list.words, loaded.source))
 }
 

@@ -31,7 +31,7 @@ pub fn show(edit app: App) {
     ui.column(width: :fixed(panel_width), () => panel.show(app))
   })
 
-  ui.text(app.notice, style: Style { bold: true })
+  ui.text(app.notice.text, style: Style { bold: true })
   if app.prompt is not none {
     prompt_line(edit app)
   } else {

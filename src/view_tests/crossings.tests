@@ -57,10 +57,10 @@ fn compare_crossings(seed: u64) -> (Int, Int) {
     not other.pattern(after).has('.') and (scores.get(other.pattern(after)) else 0) < 2
   })
 
-  expect slot.pattern(after) == chosen.word and bench.app.notice.is_empty() == made.is_empty()
+  expect slot.pattern(after) == chosen.word and bench.app.notice.text.is_empty() == made.is_empty()
   if made.first() is some(first) {
-    expect bench.app.notice.starts_with("{first.name()} is now {first.pattern(after)},")
-    expect bench.app.notice.contains(" {made.size - 1} more") == (made.size > 1)
+    expect bench.app.notice.text.starts_with("{first.name()} is now {first.pattern(after)},")
+    expect bench.app.notice.text.contains(" {made.size - 1} more") == (made.size > 1)
   }
 
   (red.size, made.size)
