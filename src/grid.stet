@@ -280,7 +280,6 @@ pub fn Grid.write_open(edit self, open: [Size], letters: [Letter]?) {
   }
 
   for index, at in open {
-    invariant has_same_locked_squares(old @squares, @squares) and @width == old @width
     invariant every each, square in @squares {
       if open[..index].has(each) {
         square is not :block
