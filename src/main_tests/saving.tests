@@ -5,6 +5,22 @@ import /src/main { play }
 import ./program { press, quit, rename, screen, start, text_of }
 import ./samples { nine_words, save_qz }
 
+test "README.md's first puzzle runs as it's shown" with scenarios {
+  play(() => {
+    program = start("mini.txt --size 5")
+    press(program, "piano!{fill_key}", "Here's a fill.")
+
+    // It's the only one, so the example doesn't depend on luck.
+    press(program, fill_key, "There's no other fill.")
+    press(program, "\r'It has 88 keys\r", "Clue for ADIOS:")
+    press(program, escape, "? keys")
+    press(program, save_key, "Saved")
+    quit(program)
+    expect text_of("mini.txt").contains("Across:\n1. It has 88 keys (5)\n")
+    expect text_of("mini.txt").contains("Solution:\nPIANO\nADIOS\nRADII\nTHESE\nSORER\n")
+  })
+}
+
 test "a puzzle is saved, and opens again with its locks and clues" with scenarios {
   play(() => {
     first = start("farm.txt --size 3x2")
