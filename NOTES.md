@@ -3,8 +3,8 @@
 ## Rules that must always hold
 1. A fill, polished or not, never changes a letter that I locked, its lock, a block, or anything
    outside what I marked.
-2. Nor does it repeat an entry. Every entry that it writes in is an allowed word, or can still become
-   one along with the others. That goes by the words and the lowest score when I keep it.
+2. A fill never repeats an entry. Every entry that it writes in is an allowed word, or can still
+   become one along with the others. That goes by the words and the lowest score when I keep it.
 3. If I'm told that a corner is impossible, it really is. If time ran out, I'm told that instead.
 4. Polishing never offers me something worse than I had. If I'm told that a fill is the best,
    there's no better one.
@@ -32,8 +32,8 @@ These are the ones that neither SPEC.md nor README.md gives.
 - A clue belongs to its answer, so it needs a complete entry. If the answer leaves the grid, its
   clue is saved under "Spare clues" in case it comes back. Repeated entries share a clue.
 - Only Enter, Esc and Ctrl-C end a prompt, and it has to be ended before saving or quitting.
-- In the grid, a paste or a key with Alt does nothing. A key that comes within 50 ms of Esc counts as
-  that key with Alt.
+- In the grid, a paste or a key with Alt does nothing. A key that comes within 50 ms of Esc counts
+  as that key with Alt.
 
 ### Shading and suggestions
 - Shading follows the crossings but doesn't search, so an unshaded corner can still be impossible.
@@ -63,7 +63,8 @@ These are the ones that neither SPEC.md nor README.md gives.
   since the score may change its verdict.
 - The panel's figures go by the new score, even for a starting fill that's no longer allowed.
 - A fill that a score rules out is forgotten, so a later score doesn't bring it straight back. While
-  the search looks for one like it, the last that was passed over, and is still allowed, is on offer.
+  the search looks for one like it, the last that was passed over, and is still allowed, is on
+  offer.
 - In polishing, a score ranks the setter's letters and every fill that was offered afresh, and the
   best of them goes on offer. The setter's letters win a tie, and then the fill that was showing.
 - A word doesn't fit a fill's entry if it has the wrong length, clashes with a letter that the fill
@@ -83,8 +84,8 @@ These are the ones that neither SPEC.md nor README.md gives.
   saved or undone. Options aren't, but the next save keeps them.
 - Lists are named from the folder that the puzzle is really in, if it's reached by a link, and a
   rescued puzzle's from the working folder. Links to a list are followed too, but one that leads out
-  of the puzzle's folder keeps its own name. A list that's loaded twice, by any names, is named once,
-  and its scores count, in its later place.
+  of the puzzle's folder keeps its own name. A list that's loaded twice, by any names, is named
+  once, and its scores count, in its later place.
 - The only list that's written to is the one that keeps the setter's scores, even if it's also
   loaded as a list or has a few other things in it.
 - Saving after a score is undone puts back this session's earlier score for the word. If it gave

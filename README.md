@@ -1,9 +1,9 @@
 # Crossword Setter's Workbench
 
 This is a full-screen terminal program for setting crosswords. You type in your theme entries and
-place the blocks, and it helps you with the rest of the grid. It shades the squares where choices are
-running thin, ranks the words for the current entry, and fills any region that you mark. You then
-write the clues, and it saves the numbered puzzle as plain text.
+place the blocks, and it helps you with the rest of the grid. It shades the squares where choices
+are running thin, ranks the words for the current entry, and fills any region that you mark. You
+then write the clues, and it saves the numbered puzzle as plain text.
 
 ## A first puzzle
 Build the program, and start a 5 by 5:
@@ -194,8 +194,8 @@ since this session saved it, they leave it alone, and the save names the word. T
 saved elsewhere, doesn't change the line, so it goes if you undo yours.
 
 ## The saved puzzle
-A saved puzzle is plain text: an empty numbered grid, the clues, and then the solution. The program opens the
-same file to carry on, so you can mend a clue in it by hand.
+A saved puzzle is plain text: an empty numbered grid, the clues, and then the solution. The program
+opens the same file to carry on, so you can mend a clue in it by hand.
 
 It also remembers its words, in lines that you can edit. They're left out for the starter list
 alone with a lowest score of 1.
